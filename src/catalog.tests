@@ -1,0 +1,31 @@
+import test_tabs { css, open_tab }
+import server/scenarios { TestClient, anonymous }
+import ./account { joined, signed_in }
+import ./main { play }
+
+pub fn sample_bone(name: Str) -> Bone {
+  Bone { name, species: "Thylacoleo carnifex", study_price: 240, display_price: 95.50 }
+}
+
+pub fn add_bone(preparator: TestClient, name: Str) -> Text {
+  preparator.send(Server.catalog.add(sample_bone(name)))
+}
+
+test "a visitor sees the bones that are on sale, and no others" with scenarios, test_tabs {
+  play(() => {
+    admin = signed_in("admin")
+    _ = add_bone(admin, "Skull")
+    _ = admin.send(Server.catalog.add(Bone { ..sample_bone("Jaw"), is_on_sale: false }))
+    expect open_tab("/").texts(css("main h2")) == ["Skull"]
+  })
+}
+
+test "only staff can add or change a bone" with scenarios {
+  play(() => {
+    (skull, ann) = (add_bone(signed_in("admin"), "Skull"), joined("ann"))
+    free = Edit.of(sample_bone("Skull"), Bone { ..sample_bone("Skull"), study_price: 0 })
+    expect ann.send(Server.catalog.update(skull, free)) fails e and e.kind is :forbidden
+    expect add_bone(ann, "Jaw") fails e and e.kind is :forbidden
+    expect add_bone(anonymous(), "Jaw") fails e and e.kind is :signed_out
+  })
+}
