@@ -1,0 +1,63 @@
+// One rubber mold, and the arithmetic of what's left in it. Its casts come out in order, so a
+// cast's number is its place in the mold's life, and a failed pour takes a number like any other.
+import /share/bone { Quality }
+import /share/limits { Limits }
+
+pub type Outcome = good | failed
+
+pub data Pour { outcome: Outcome, note: Text = "", preparator_id: Text, at: Moment }
+
+// The pours aren't counted anywhere else, so none can be recorded without using up a cast.
+pub data Mold { limits: Limits, pours: List<Pour> = [], is_retired: Bool = false }
+  where pours.size <= limits.expected
+
+// How many casts of each quality are booked on a mold.
+pub data Load { study: Size = 0, display: Size = 0 }
+
+pub fn Mold.used(self) -> Size { @pours.size }
+
+pub fn Mold.left(self) -> Size {
+  if @is_retired { 0 } else { @limits.expected - @used() }
+}
+
+pub fn Mold.sharp_left(self) -> Size { min(@left(), max(0, @limits.sharp - @used())) }
+
+// How many of the casts that are left are closed to display orders.
+pub fn Mold.saved_left(self) -> Size {
+  if @limits.saves_sharp { @sharp_left() } else { 0 }
+}
+
+pub fn Mold.failures(self) -> Size { @pours.count(pour => pour.outcome is :failed) }
+
+// Study casts are poured first, then any others that are saved, and then display casts.
+pub fn Mold.can_hold(self, study: Size, display: Size) -> Bool {
+  claim if result and study > 0 { @pours.size + study <= @limits.sharp }
+  claim if result { @pours.size + study + display <= @limits.expected }
+  claim if result and @is_retired { study + display == 0 }
+
+  study <= @sharp_left() and max(study, @saved_left()) + display <= @left()
+}
+
+// How many more casts of one quality could be booked beside `load`.
+pub fn Mold.room_for(self, quality: Quality, load: Load) -> Size {
+  require @can_hold(load.study, load.display)
+  claim every more in 0..=200 {
+    (more <= result) == match quality {
+      :study => @can_hold(load.study + more, load.display)
+      :display => @can_hold(load.study, load.display + more)
+    }
+  }
+
+  match quality {
+    :study => min(@sharp_left(), @left() - load.display) - load.study
+    :display => @left() - max(load.study, @saved_left()) - load.display
+  }
+}
+
+// Whether the mold can do less than it could `earlier`, for a reason other than a good pour.
+pub fn Mold.has_worn_since(self, earlier: Mold) -> Bool {
+  @failures() > earlier.failures()
+    or @limits.expected < earlier.limits.expected
+    or @limits.sharp < earlier.limits.sharp
+    or (@is_retired and not earlier.is_retired)
+}
