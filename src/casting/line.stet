@@ -1,0 +1,60 @@
+// All the casting of one bone: its molds, a request for each cast that's on order, and the drawer
+// of good casts that nobody has claimed. Nothing here knows who a customer is.
+part booking
+
+import server/store
+import /share/bone { Quality }
+import /share/limits { Limits }
+import ./mold { Load, Mold }
+
+// `mold` is a position in the line's molds, and `number` counts that mold's pours from 1.
+pub data Cast { mold: Size, number: Size }
+
+// A booked request has no number of its own, since that changes as others go ahead of it.
+pub type Place = waiting | booked(mold: Size) | made(Cast)
+
+// An order for three casts makes three requests.
+pub data Request { order: Int, quality: Quality, place: Place }
+
+pub type Line {
+  pub readonly molds: List<Mold> = [],
+  pub readonly requests: Map<Int, Request> = Map(),  // by id, oldest first
+  pub readonly drawer: List<Cast> = [],
+  next_id: Int = 0,
+}
+  // No mold is promised more casts than it has left, or more study casts than it has sharp ones.
+  // allow(slow-guard): a bone has only a few molds, and only staff can add one.
+  claim every at, mold in @molds {
+    mold.can_hold(booked(@requests, at, :study), booked(@requests, at, :display))
+  }
+  claim every id, request in @requests { id < @next_id and is_possible(@molds, request) }
+  claim every cast in @drawer { was_poured(@molds, cast) }
+
+pub Line is store.Row
+
+fn booked(requests: Map<Int, Request>, mold: Size, quality: Quality) -> Size {
+  requests.count((_, request) => request.place == :booked(mold) and request.quality == quality)
+}
+
+fn was_poured(molds: [Mold], cast: Cast) -> Bool {
+  cast.mold < molds.size and cast.number <= molds[cast.mold].used()
+}
+
+fn is_possible(molds: [Mold], request: Request) -> Bool {
+  match request.place {
+    :waiting => true
+    :booked(mold) => mold < molds.size
+    :made(cast) => was_poured(molds, cast)
+      and (request.quality is :display or cast.number <= molds[cast.mold].limits.sharp)
+  }
+}
+
+pub fn Line.new() -> Line { Line {} }
+
+pub fn Line.load(self, mold: Size) -> Load {
+  Load { study: booked(@requests, mold, :study), display: booked(@requests, mold, :display) }
+}
+
+pub fn Line.places_of(self, order: Int) -> List<Place> {
+  @requests.values().filter(request => request.order == order).map(request => request.place)
+}

@@ -1,0 +1,51 @@
+fn limits(expected: Int, sharp: Int, saves_sharp: Bool = false) -> Limits {
+  Limits { expected, sharp, saves_sharp }
+}
+
+fn line_with(molds: [Limits]) -> Line {
+  var line = Line()
+  for mold in molds { line.add_mold(mold) }
+  line
+}
+
+// ## Booking
+
+test "study casts past the sharp limit wait for a new mold" {
+  var line = line_with([limits(10, 2)])
+  line.add_order(1, :study, 3)
+  expect line.places_of(1) == [:booked(0), :booked(0), :waiting]
+  expect line.available(:study) == 0 and line.available(:display) == 8
+}
+
+test "a study order waits if going first would push a display cast off the mold" {
+  var line = line_with([limits(4, 2)])
+  line.add_order(1, :display, 3)
+  line.add_order(2, :study, 2)
+  expect line.places_of(1) == [:booked(0), :booked(0), :booked(0)]
+  expect line.places_of(2) == [:booked(0), :waiting]
+}
+
+test "a display order can't have the sharp casts that a mold saves" {
+  var line = line_with([limits(4, 2, saves_sharp: true)])
+  line.add_order(1, :display, 3)
+  line.add_order(2, :study, 2)
+  expect line.places_of(1) == [:booked(0), :booked(0), :waiting]
+  expect line.places_of(2) == [:booked(0), :booked(0)]
+}
+
+test "a new mold goes to waiting study orders first, and then to the oldest" {
+  var line = Line()
+  line.add_order(1, :display, 1)
+  line.add_order(2, :display, 2)
+  line.add_order(3, :study, 2)
+  line.add_mold(limits(3, 1))
+  expect line.places_of(1) == [:booked(0)]
+  expect line.places_of(2) == [:booked(0), :waiting]
+  expect line.places_of(3) == [:booked(0), :waiting]
+}
+
+test "an order uses the most worn mold first, and runs on to the next" {
+  var line = line_with([limits(9, 5), limits(2, 1)])
+  line.add_order(1, :display, 3)
+  expect line.places_of(1) == [:booked(1), :booked(1), :booked(0)]
+}
