@@ -1,6 +1,7 @@
 // All the casting of one bone: its molds, a request for each cast that's on order, and the drawer
 // of good casts that nobody has claimed. Nothing here knows who a customer is.
 part booking
+part sequence
 
 import server/store
 import /share/bone { Quality }
@@ -15,6 +16,10 @@ pub type Place = waiting | booked(mold: Size) | made(Cast)
 
 // An order for three casts makes three requests.
 pub data Request { order: Int, quality: Quality, place: Place }
+
+fn Request.is_booked(self, mold: Size, quality: Quality) -> Bool {
+  @place == :booked(mold) and @quality == quality
+}
 
 pub type Line {
   pub readonly molds: List<Mold> = [],
@@ -33,7 +38,7 @@ pub type Line {
 pub Line is store.Row
 
 fn booked(requests: Map<Int, Request>, mold: Size, quality: Quality) -> Size {
-  requests.count((_, request) => request.place == :booked(mold) and request.quality == quality)
+  requests.count((_, request) => request.is_booked(mold, quality))
 }
 
 fn was_poured(molds: [Mold], cast: Cast) -> Bool {

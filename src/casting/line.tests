@@ -8,6 +8,14 @@ fn line_with(molds: [Limits]) -> Line {
   line
 }
 
+// Each cast's number and its order, where 0 stands for a cast that's saved.
+fn plan(line: Line, mold: Size) -> List<(Int, Int)> {
+  line.sequence(mold).map(slot => {
+    id = slot.request_id else return (slot.number, 0)
+    (slot.number, line.requests.get(id)?.order else panic("a slot's request exists"))
+  })
+}
+
 // ## Booking
 
 test "study casts past the sharp limit wait for a new mold" {
@@ -48,4 +56,23 @@ test "an order uses the most worn mold first, and runs on to the next" {
   var line = line_with([limits(9, 5), limits(2, 1)])
   line.add_order(1, :display, 3)
   expect line.places_of(1) == [:booked(1), :booked(1), :booked(0)]
+}
+
+// ## The sequence
+
+test "study orders are poured first, and each kind in the order that it came" {
+  var line = line_with([limits(10, 4)])
+  line.add_order(1, :display, 2)
+  line.add_order(2, :study, 1)
+  line.add_order(3, :display, 1)
+  line.add_order(4, :study, 1)
+  expect plan(line, 0) == [(1, 2), (2, 4), (3, 1), (4, 1), (5, 3)]
+}
+
+test "saved casts stand between the study and display orders until they're claimed" {
+  var line = line_with([limits(10, 3, saves_sharp: true)])
+  line.add_order(1, :display, 1)
+  expect plan(line, 0) == [(1, 0), (2, 0), (3, 0), (4, 1)]
+  line.add_order(2, :study, 2)
+  expect plan(line, 0) == [(1, 2), (2, 2), (3, 0), (4, 1)]
 }

@@ -1,0 +1,62 @@
+// The order in which a mold's casts will be poured, which gives each booked request its number.
+part of line
+
+// A cast that's still to be poured. One with no request is saved for research, and will go in the
+// drawer unless a study order claims it first.
+pub data Slot { number: Int, request_id: Int? }
+
+// The casts that are spoken for, from the next pour on. Any after these are free.
+pub fn Line.sequence(self, mold: Size) -> List<Slot> {
+  require mold < @molds.size
+  spec limits = @molds[mold].limits
+
+  // The numbers run on from the last pour, so none is given out twice, and stay within the mold.
+  claim every i, slot in result {
+    slot.number == @molds[mold].pours.size + 1 + i and slot.number <= limits.expected
+  }
+
+  // A study cast is never past the sharp limit, and a display cast is never one that's saved.
+  claim every slot in result {
+    if slot.request_id is some(id) {
+      @requests.get(id) is some(request)
+        and request.place == :booked(mold)
+        and match request.quality {
+          :study => slot.number <= limits.sharp
+          :display => not limits.saves_sharp or slot.number > limits.sharp
+        }
+    }
+  }
+
+  // Nobody who is booked is left out.
+  claim every id, request in @requests {
+    if request.place == :booked(mold) {
+      any slot in result { slot.request_id == id }
+    }
+  }
+
+  (study, display) = (@booked_ids(mold, :study), @booked_ids(mold, :display))
+  display_start = max(study.size, @molds[mold].saved_left())
+  List.filled_by(display_start + display.size, i => Slot {
+    number: @molds[mold].used() + 1 + i,
+    request_id: if i < display_start { study.get(i) } else { display[i - display_start] },
+  })
+}
+
+// The requests of one quality that are booked on a mold, oldest first.
+fn Line.booked_ids(self, mold: Size, quality: Quality) -> List<Int> {
+  claim result.size == booked(@requests, mold, quality)
+  claim every id in result {
+    @requests.get(id) is some(request) and request.is_booked(mold, quality)
+  }
+
+  claim every id, request in @requests {
+    if request.is_booked(mold, quality) { result.has(id) }
+  }
+
+  var ids = List<Int>()
+  for id, request in @requests {
+    if request.is_booked(mold, quality) { ids.push(id) }
+  }
+
+  ids
+}
