@@ -13,7 +13,7 @@ pub fn Line.add_order(edit self, order: Int, quality: Quality, quantity: Size) {
     id = @next_id
     @next_id += 1
     @requests[id] = Request { order, quality, place: :waiting }
-    _ = @book(id)
+    _ = @take_from_drawer(id) or @book(id)
   }
 }
 
@@ -24,29 +24,78 @@ pub fn Line.add_mold(edit self, limits: Limits) {
 
 // How many more casts of this quality could be ordered before any had to wait.
 pub fn Line.available(self, quality: Quality) -> Int {
-  var total = 0
+  var total: Int = @drawer.count(cast => @suits(cast, quality))
   for at, mold in @molds { total += mold.room_for(quality, @load(at)) }
   total
 }
 
-// Offers whatever is free to those who are waiting: study orders first, and then the oldest.
+// Offers whatever is free to those who could use it: study orders first, and then the oldest. The
+// drawer comes before the molds, since a booked request that it fills leaves room on one.
 fn Line.fill_gaps(edit self) {
-  for quality in [Quality.study, Quality.display] {
-    for id in @requests.keys() {
-      if @requests.get(id) is some(request)
-          and request.quality == quality
-          and request.place is :waiting {
-        if not @book(id) { break }
-      }
-    }
+  claim @improves_on(old self)
+
+  @offer_drawer(:study)
+  @offer_drawer(:display)
+  @offer_molds(:study)
+  @offer_molds(:display)
+}
+
+fn Line.offer_drawer(edit self, quality: Quality) {
+  claim @improves_on(old self)
+
+  for id in @ids_where(it => it.quality == quality and it.place is not :made(_)) {
+    invariant @improves_on(old self)
+
+    if not @take_from_drawer(id) { break }
+  }
+}
+
+fn Line.offer_molds(edit self, quality: Quality) {
+  claim @improves_on(old self)
+
+  for id in @ids_where(it => it.quality == quality and it.place is :waiting) {
+    invariant @improves_on(old self)
+
+    if not @book(id) { break }
+  }
+}
+
+// The molds are as they were, and each request is where it was or further along.
+spec fn Line.improves_on(self, earlier: Line) -> Bool {
+  identical(@molds, earlier.molds) and every id, was in earlier.requests {
+    @requests.get(id) is some(now)
+      and (now.place == was.place or was.place is :waiting or now.place is :made(_))
+  }
+}
+
+fn Line.ids_where(self, is_wanted: fn(Request) -> Bool) -> List<Int> {
+  @requests.keys().filter(id => is_wanted(@requests[id]))
+}
+
+// Fills a request from the drawer, and returns false if nothing there suits it. A display order
+// only gets a sharp cast if there's no other.
+fn Line.take_from_drawer(edit self, id: Int) -> Bool {
+  quality = @requests[id].quality
+  at = @drawer.find_where(cast => @suits(cast, quality) and not @is_sharp(cast))
+    else @drawer.find_where(cast => @suits(cast, quality))
+    else return false
+  @requests[id].place = :made(@drawer.remove(at))
+  true
+}
+
+fn Line.suits(self, cast: Cast, quality: Quality) -> Bool {
+  match quality {
+    :study => @is_sharp(cast)
+    :display => not (@is_sharp(cast) and @molds[cast.mold].limits.saves_sharp)
   }
 }
 
 // Books a waiting request on a mold, and returns false if none has room.
 fn Line.book(edit self, id: Int) -> Bool {
-  request = @requests.get(id) else return false
+  request = @requests[id]
+  if request.place is not :waiting { return false }
   mold = @best_mold(request.quality) else return false
-  @requests[id] = Request { ..request, place: :booked(mold) }
+  @requests[id].place = :booked(mold)
   true
 }
 

@@ -1,12 +1,14 @@
 // All the casting of one bone: its molds, a request for each cast that's on order, and the drawer
 // of good casts that nobody has claimed. Nothing here knows who a customer is.
 part booking
+part pouring
+part promises
 part sequence
 
 import server/store
 import /share/bone { Quality }
 import /share/limits { Limits }
-import ./mold { Load, Mold }
+import ./mold { Load, Mold, Pour }
 
 // `mold` is a position in the line's molds, and `number` counts that mold's pours from 1.
 pub data Cast { mold: Size, number: Size }
@@ -59,6 +61,8 @@ pub fn Line.new() -> Line { Line {} }
 pub fn Line.load(self, mold: Size) -> Load {
   Load { study: booked(@requests, mold, :study), display: booked(@requests, mold, :display) }
 }
+
+pub fn Line.is_sharp(self, cast: Cast) -> Bool { cast.number <= @molds[cast.mold].limits.sharp }
 
 pub fn Line.places_of(self, order: Int) -> List<Place> {
   @requests.values().filter(request => request.order == order).map(request => request.place)

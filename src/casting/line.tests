@@ -1,3 +1,5 @@
+import ./mold { pour }
+
 fn limits(expected: Int, sharp: Int, saves_sharp: Bool = false) -> Limits {
   Limits { expected, sharp, saves_sharp }
 }
@@ -7,6 +9,8 @@ fn line_with(molds: [Limits]) -> Line {
   for mold in molds { line.add_mold(mold) }
   line
 }
+
+fn made(mold: Size, number: Size) -> Place { :made(Cast { mold, number }) }
 
 // Each cast's number and its order, where 0 stands for a cast that's saved.
 fn plan(line: Line, mold: Size) -> List<(Int, Int)> {
@@ -75,4 +79,57 @@ test "saved casts stand between the study and display orders until they're claim
   expect plan(line, 0) == [(1, 0), (2, 0), (3, 0), (4, 1)]
   line.add_order(2, :study, 2)
   expect plan(line, 0) == [(1, 2), (2, 2), (3, 0), (4, 1)]
+}
+
+// ## Pours
+
+test "a good pour goes to whoever is first, and nobody else's number changes" {
+  var line = line_with([limits(5, 2)])
+  line.add_order(1, :display, 2)
+  line.add_order(2, :study, 1)
+  line.record(0, pour(:good))
+  expect line.places_of(2) == [made(0, 1)] and plan(line, 0) == [(2, 1), (3, 1)]
+}
+
+test "a failure moves everyone one later, and pushes the last display cast off a full mold" {
+  var line = line_with([limits(3, 2)])
+  line.add_order(1, :display, 1)
+  line.add_order(2, :display, 1)
+  line.add_order(3, :study, 1)
+  line.record(0, pour(:failed))
+  expect plan(line, 0) == [(2, 3), (3, 1)] and line.places_of(2) == [:waiting]
+}
+
+test "a failure pushes a study cast off rather than past the sharp limit" {
+  var line = line_with([limits(9, 2)])
+  line.add_order(1, :study, 1)
+  line.add_order(2, :study, 1)
+  line.add_order(3, :display, 1)
+  line.record(0, pour(:failed))
+  expect plan(line, 0) == [(2, 1), (3, 3)] and line.places_of(2) == [:waiting]
+}
+
+test "a cast that's pushed off moves to another mold that has room, but displaces nobody" {
+  var line = line_with([limits(2, 0), limits(2, 1)])
+  line.add_order(1, :display, 3)
+  line.record(0, pour(:failed))
+  expect line.places_of(1) == [:booked(0), :booked(1), :booked(1)]
+  line.record(0, pour(:failed))
+  expect line.places_of(1) == [:waiting, :booked(1), :booked(1)]
+}
+
+test "a saved cast waits in the drawer for a study order" {
+  var line = line_with([limits(2, 1, saves_sharp: true)])
+  line.add_order(1, :display, 2)
+  line.record(0, pour(:good))
+  expect line.places_of(1) == [:booked(0), :waiting] and line.available(:study) == 1
+  line.add_order(2, :study, 1)
+  expect line.places_of(2) == [made(0, 1)] and line.drawer.is_empty()
+}
+
+test "a display order takes a soft cast from the drawer before a sharp one" {
+  var line = line_with([limits(3, 1)])
+  for _ in 0..2 { line.record(0, pour(:good)) }
+  line.add_order(1, :display, 1)
+  expect line.places_of(1) == [made(0, 2)]
 }

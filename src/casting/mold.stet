@@ -61,3 +61,9 @@ pub fn Mold.has_worn_since(self, earlier: Mold) -> Bool {
     or @limits.sharp < earlier.limits.sharp
     or (@is_retired and not earlier.is_retired)
 }
+
+// Whether this could be a later state of `earlier`. A cast that came out sharp may be with a
+// researcher by now, so the sharp limit can't drop below it.
+pub fn Mold.follows(self, earlier: Mold) -> Bool {
+  @used() >= earlier.used() and @limits.sharp >= min(earlier.limits.sharp, earlier.used())
+}

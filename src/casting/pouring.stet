@@ -1,0 +1,67 @@
+// Recording pours, which is what wears a mold out.
+part of line
+
+// A good cast goes to whoever is first in the mold's sequence, or else in the drawer. After a
+// failure everyone moves one cast later, and whoever no longer fits looks for another mold.
+pub fn Line.record(edit self, mold: Size, pour: Pour) {
+  require mold < @molds.size and @molds[mold].left() > 0
+
+  // Every pour uses up exactly one cast, of this mold alone.
+  claim @molds.size == (old @molds).size
+  claim @molds[mold].left() == (old @molds)[mold].left() - 1
+  claim @molds[mold].pours == (old @molds)[mold].pours + [pour]
+  claim every at, other in @molds { at == mold or other == (old @molds)[at] }
+  claim @keeps_promises_of(old self)
+
+  var poured = copy @molds[mold]
+  poured.pours.push(pour)
+  match pour.outcome {
+    :good => @hand_out(mold, poured)
+    :failed => @refit(mold, poured)
+  }
+
+  @fill_gaps()
+}
+
+// The request that the mold's next good cast is for.
+pub fn Line.next_request(self, mold: Size) -> Int? {
+  require mold < @molds.size
+
+  if @booked_ids(mold, :study).first() is some(id) { return id }
+  if @molds[mold].saved_left() > 0 { none } else { @booked_ids(mold, :display).first() }
+}
+
+fn Line.hand_out(edit self, mold: Size, poured: Mold) {
+  proved require mold < @molds.size and @molds[mold].left() > 0
+  proved require poured.limits == @molds[mold].limits and not poured.is_retired
+  proved require poured.used() == @molds[mold].used() + 1
+
+  cast = Cast { mold, number: poured.used() }
+  match @next_request(mold) {
+    some(id) => @requests[id].place = :made(cast)
+    none => @drawer.push(cast)
+  }
+
+  @molds[mold] = poured
+}
+
+// Puts `changed` in the mold's place, once it has shed the requests that it can't hold. The newest
+// go first, and a study request only goes if it's past the sharp limit.
+fn Line.refit(edit self, mold: Size, changed: Mold) {
+  proved require mold < @molds.size and changed.follows(@molds[mold])
+  claim @molds.size == (old @molds).size and @molds[mold] == changed
+  claim every at, other in @molds { at == mold or other == (old @molds)[at] }
+  claim every id, request in old @requests {
+    request.place is :booked(mold_was) and mold_was == mold or @requests.get(id) == request
+  }
+
+  loop {
+    load = @load(mold)
+    if changed.can_hold(load.study, load.display) { break }
+    quality = if load.study > changed.sharp_left() { Quality.study } else { Quality.display }
+    newest = @booked_ids(mold, quality).last() else panic("an empty mold can hold its load")
+    @requests[newest].place = :waiting
+  }
+
+  @molds[mold] = changed
+}

@@ -1,0 +1,25 @@
+// What no change to a line may do. The store holds every change to these, in `State.rules`.
+part of line
+
+// A cast that was accepted on a mold stays there until it's made or its order is closed, unless
+// that mold has worn.
+pub fn Line.keeps_promises_of(self, earlier: Line) -> Bool {
+  every id, request in earlier.requests {
+    match (request.place, @requests.get(id)?.place) {
+      (:booked(mold), some(:waiting)) => @has_worn_since(earlier, mold)
+      (:booked(mold), some(:booked(now))) => now == mold or @has_worn_since(earlier, mold)
+      else => true
+    }
+  }
+}
+
+fn Line.has_worn_since(self, earlier: Line, mold: Size) -> Bool {
+  @molds.get(mold) is some(now) and earlier.molds.get(mold) is some(was) and now.has_worn_since(was)
+}
+
+// No mold is removed, and no pour is changed or forgotten.
+pub fn Line.keeps_pours_of(self, earlier: Line) -> Bool {
+  earlier.molds.size <= @molds.size and every at, mold in earlier.molds {
+    mold.used() <= @molds[at].used() and @molds[at].pours[..mold.used()] == mold.pours
+  }
+}
