@@ -63,8 +63,7 @@ fn Line.offer_molds(edit self, quality: Quality) {
 // The molds are as they were, and each request is where it was or further along.
 spec fn Line.improves_on(self, earlier: Line) -> Bool {
   identical(@molds, earlier.molds) and every id, was in earlier.requests {
-    @requests.get(id) is some(now)
-      and (now.place == was.place or was.place is :waiting or now.place is :made(_))
+    @requests.get(id) is some(now) and now.is_no_worse_than(was)
   }
 }
 

@@ -1,8 +1,10 @@
 // All the casting of one bone: its molds, a request for each cast that's on order, and the drawer
 // of good casts that nobody has claimed. Nothing here knows who a customer is.
 part booking
+part closing
 part pouring
 part promises
+part revising
 part sequence
 
 import server/store

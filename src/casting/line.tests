@@ -133,3 +133,57 @@ test "a display order takes a soft cast from the drawer before a sharp one" {
   line.add_order(1, :display, 1)
   expect line.places_of(1) == [made(0, 2)]
 }
+
+// ## Second thoughts
+
+test "a canceled order's casts go to those who were waiting" {
+  var line = line_with([limits(2, 0)])
+  line.add_order(1, :display, 2)
+  line.add_order(2, :display, 3)
+  line.record(0, pour(:good))
+  line.cancel(1)
+  expect line.places_of(1) == [] and line.places_of(2) == [made(0, 1), :booked(0), :waiting]
+}
+
+test "lowering the sharp limit pushes off the newest study casts" {
+  var line = line_with([limits(9, 3)])
+  line.add_order(1, :study, 1)
+  line.add_order(2, :study, 2)
+  line.revise(0, limits(9, 1), false)
+  expect plan(line, 0) == [(1, 1)] and line.places_of(2) == [:waiting, :waiting]
+}
+
+test "retiring a mold pushes everyone off, and bringing it back books them again" {
+  var line = line_with([limits(9, 3)])
+  line.add_order(1, :display, 1)
+  line.revise(0, limits(9, 3), true)
+  expect line.places_of(1) == [:waiting]
+  line.revise(0, limits(9, 3), false)
+  expect line.places_of(1) == [:booked(0)]
+}
+
+test "releasing saved casts gives the drawer to display orders" {
+  var line = line_with([limits(1, 1, saves_sharp: true)])
+  line.add_order(1, :display, 1)
+  line.record(0, pour(:good))
+  line.revise(0, limits(1, 1), false)
+  expect line.places_of(1) == [made(0, 1)]
+}
+
+test "a revision can't rewrite the past, or save casts that are promised" {
+  var line = line_with([limits(5, 3)])
+  line.add_order(1, :display, 5)
+  for _ in 0..2 { line.record(0, pour(:good)) }
+  expect line.revise(0, limits(1, 1), false) fails :fewer_than_poured
+  expect line.revise(0, limits(5, 1), false) fails :unsharpens_a_cast
+  expect line.revise(0, limits(5, 3, saves_sharp: true), false) fails :takes_promised
+}
+
+test "a broken cast is poured again, ahead of later orders" {
+  var line = line_with([limits(5, 0)])
+  line.add_order(1, :display, 1)
+  line.add_order(2, :display, 1)
+  line.record(0, pour(:good))
+  expect line.write_off(Cast { mold: 0, number: 1 })
+  expect plan(line, 0) == [(2, 1), (3, 2)]
+}

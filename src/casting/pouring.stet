@@ -11,7 +11,7 @@ pub fn Line.record(edit self, mold: Size, pour: Pour) {
   claim @molds[mold].left() == (old @molds)[mold].left() - 1
   claim @molds[mold].pours == (old @molds)[mold].pours + [pour]
   claim every at, other in @molds { at == mold or other == (old @molds)[at] }
-  claim @keeps_promises_of(old self)
+  claim @keeps_promises_of(old self) and @keeps_pours_of(old self)
 
   var poured = copy @molds[mold]
   poured.pours.push(pour)
@@ -53,6 +53,10 @@ fn Line.refit(edit self, mold: Size, changed: Mold) {
   claim every at, other in @molds { at == mold or other == (old @molds)[at] }
   claim every id, request in old @requests {
     request.place is :booked(mold_was) and mold_was == mold or @requests.get(id) == request
+  }
+
+  claim if changed.can_hold((old self).load(mold).study, (old self).load(mold).display) {
+    identical(@requests, old @requests)
   }
 
   loop {

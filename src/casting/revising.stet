@@ -1,0 +1,46 @@
+// The preparator's second thoughts about a mold, and casts that break after they're made.
+part of line
+
+pub type BadRevision =
+  | fewer_than_poured  // More casts have been poured than it would expect.
+  | unsharpens_a_cast  // A cast that came out sharp would stop counting as one.
+  | takes_promised     // It would save casts for research that display orders were promised.
+
+// Changes a mold's numbers, retires it or brings it back.
+pub fn Line.revise(edit self, mold: Size, limits: Limits, is_retired: Bool) {
+  require mold < @molds.size
+  claim @keeps_promises_of(old self) and @keeps_pours_of(old self)
+  claim if fails { identical(self, old self) }
+  claim if succeeds {
+    @molds[mold].limits == limits and @molds[mold].is_retired == is_retired
+  }
+
+  was = copy @molds[mold]
+  if limits.expected < was.used() { fail BadRevision.fewer_than_poured }
+  revised = Mold { limits, pours: was.pours, is_retired }
+  if not revised.follows(was) { fail BadRevision.unsharpens_a_cast }
+
+  load = @load(mold)
+  if not revised.can_hold(load.study, load.display) and not revised.has_worn_since(was) {
+    fail BadRevision.takes_promised
+  }
+
+  @refit(mold, revised)
+  @fill_gaps()
+}
+
+// Forgets a cast that's broken. If it was made for a request, that looks for a place again, ahead
+// of any that came later. Returns false if the cast isn't here, as when it has been sent.
+pub fn Line.write_off(edit self, cast: Cast) -> Bool {
+  claim @keeps_promises_of(old self) and identical(@molds, old @molds)
+
+  if @drawer.find(cast) is some(at) {
+    _ = @drawer.remove(at)
+    return true
+  }
+
+  id = @requests.keys().first_where(id => @requests[id].place == :made(cast)) else return false
+  @requests[id].place = :waiting
+  @fill_gaps()
+  true
+}
