@@ -2,6 +2,7 @@
 import calls
 import server/backend { Password, Session, User }
 import ../share/joining { anyone_may_join }
+import ./access
 import ./account_mail
 import ./roles { Role }
 import ./state { database, State }
@@ -10,10 +11,20 @@ pub type UserName = state.UserName
 
 pub fn name_of(db: State, user_id: Str) -> Text { db.names.get(user_id) else "" }
 
-export query my_name(user: User, db: State) -> Text { name_of(db, user.id) }
+pub data Viewer { name: Text, is_staff: Bool, is_admin: Bool }
 
-export query is_staff(user: User) -> Bool { user.role >= Role.preparator.rank() }
-export query is_admin(user: User) -> Bool { user.role >= Role.admin.rank() }
+export query me(user: User, db: State) -> Viewer { describe(db, user) }
+
+// The same for a screen that visitors may see too, who get none.
+export query viewer(user: User?, db: State) -> Viewer? by anyone { describe(db, try user) }
+
+fn describe(db: State, user: User) -> Viewer {
+  Viewer {
+    name: name_of(db, user.id),
+    is_staff: access.is_staff(user),
+    is_admin: user.role >= Role.admin.rank(),
+  }
+}
 
 // The page calls this twice: the first call mails a code, and the second brings it. Without that, a
 // stranger could take someone's address, and be given their records by staff who go by it. The

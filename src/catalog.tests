@@ -29,3 +29,16 @@ test "only staff can add or change a bone" with scenarios {
     expect add_bone(anonymous(), "Jaw") fails e and e.kind is :signed_out
   })
 }
+
+test "a search finds a bone by its name or its species, with both prices"
+    with scenarios, test_tabs {
+  play(() => {
+    admin = signed_in("admin")
+    _ = add_bone(admin, "Skull")
+    _ = admin.send(Server.catalog.add(Bone { ..sample_bone("Jaw"), species: "Diprotodon" }))
+    tab = open_tab("/")
+    tab.type("Search", each("jaw", "dipro"))
+    expect tab.texts(css("main h2")) == ["Jaw"]
+    expect tab.texts(css(".offer b")) == ["$240.00", "$95.50"]
+  })
+}

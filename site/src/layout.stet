@@ -1,4 +1,10 @@
 // What the screens share.
+import avatar { Avatar }
+import icons { Icon }
+import router
+import widgets/dialog
+import widgets/toasts
+import ../../src/account
 import ./sign_in { SignInAgain }
 
 // Goes around every screen.
@@ -6,15 +12,72 @@ pub view Layout(children: view()) {
   <title>"Casts Left in the Mold"</title>
   if Server.session_ended { <SignInAgain/> }
 
-  // Put any header in here too. An invisible screen keeps its typing and its scroll position.
-  <div class.signed-out={Server.session_ended}>
-    <main class="flow narrow">children()</main>
-  </div>
+  // An invisible screen keeps its typing and its scroll position.
+  <div class.signed-out={Server.session_ended}>children()</div>
+  <dialog.ConfirmDialog/>
+  <toasts.ToastList/>
 
   // The last title wins, and the screen's may be private.
   if Server.session_ended { <title>"Sign in again"</title> }
 }
 
+// The frame for signing in and for errors, which needs nothing from the server.
+pub view Doorway(children: view()) in Layout {
+  <main class="flow narrow doorway"><Brand/>children()</main>
+}
+
+// The frame for every other screen.
+pub view Shell(children: view()) in Layout {
+  live viewer = await Server.account.viewer()
+
+  task live { await Server.follow_changes() }
+
+  <div class="shell">
+    <header>
+      <Brand/>
+      <nav>
+        <NavLink to="/" is_current={is_under("") or is_under("bones")}>
+          <Icon name={icons.bone}/>"Catalog"
+        </NavLink>
+        if @viewer?.is_staff == true {
+          <NavLink to="/people" is_current={is_under("people")}>
+            <Icon name={icons.users}/>"People"
+          </NavLink>
+        }
+      </nav>
+      <div class="row">
+        if @viewer is some(viewer) {
+          <a class="account" href="/account" aria-label="Your account">
+            <Avatar name={viewer.name}/>
+            <span class="wide-only">{viewer.name}</span>
+          </a>
+          <button class="ghost small wide-only" on.click={Server.sign_out("/")}>"Sign out"</button>
+        } else {
+          <a class="button" href="/sign-in">"Sign in"</a>
+        }
+      </div>
+    </header>
+    <main class="flow">children()</main>
+  </div>
+}
+
+view Brand() {
+  <a class="brand" href="/"><Icon name={icons.shell}/>"Casts Left in the Mold"</a>
+}
+
+view NavLink(to: Href, is_current: Bool, children: view()) {
+  <a href={to} aria-current={if is_current { "page" }}>
+    children()
+  </a>
+}
+
+fn is_under(segment: Str) -> Bool { (router.segments().first() else "") == segment }
+
 // An input and its label. If what's typed is refused, Stet puts the reason after the label, inside
 // the div.
-pub view Field(label: Str, ...input) {<div><label>{label} <input .../></label></div>}
+pub view Field(label: Str, hint: Str = "", ...input) {
+  <div>
+    <label>{label} <input .../></label>
+    if not hint.is_empty() { <small class="muted">{hint}</small> }
+  </div>
+}

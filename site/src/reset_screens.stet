@@ -1,9 +1,9 @@
 // A form that asks for a link by email, and the form that a reset link or an invitation opens.
 import router
 import ../../src/reset
-import ./layout { Field, Layout }
+import ./layout { Doorway, Field }
 
-view ForgotPassword() at "/forgot-password" in Layout {
+view ForgotPassword() at "/forgot-password" in Doorway {
   var is_sent = false
 
   <title>"Forgot your password?"</title>
@@ -23,12 +23,12 @@ view ForgotPassword() at "/forgot-password" in Layout {
         "If that address has an account, a link is on its way. We send at most one every ten minutes. If your invitation has expired, ask to be invited again."
       }
     </p>
-    <a href="/">"Back"</a>
+    <a href="/sign-in">"Back"</a>
   </form>
 }
 
 // The mailed link is /reset#CODE. Opening a second one in the same tab changes only the code.
-view ChoosePassword() at "/reset" in Layout {
+view ChoosePassword() at "/reset" in Doorway {
   var is_set = false
 
   <title>"Choose a password"</title>
@@ -36,7 +36,7 @@ view ChoosePassword() at "/reset" in Layout {
   if @is_set and router.fragment().is_empty() {
     <p role="status">"Your password has been set."</p>
     // Someone else may be signed in on this browser.
-    <button class="primary" autofocus on.click={Server.sign_out("/account")}>
+    <button class="primary" autofocus on.click={Server.sign_out("/sign-in")}>
       "Sign in with it"
     </button>
   } else {
