@@ -34,6 +34,8 @@
 .two-columns > * { min-width: 0 }
 @media (width > 56rem) { .two-columns { grid-template-columns: 3fr 2fr } }
 
+.field-row { display: grid; grid-template-columns: repeat(auto-fit, minmax(10rem, 1fr)); gap: 1rem }
+
 .plate { border-radius: var(--radius); overflow: hidden }
 .prose { white-space: pre-line; overflow-wrap: anywhere }
 .short-form { max-width: 28rem }

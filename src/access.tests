@@ -32,7 +32,9 @@ test "only staff can tell what a member's email address is" with scenarios {
   })
 }
 
-const only_for_staff = "/_calls/people/* /_calls/catalog/add /_calls/catalog/update"
+const only_for_staff = """
+  /_calls/people/* /_calls/account/staff /_calls/catalog/add /_calls/catalog/update /_calls/bench/*
+  """
 
 // List what a lower role may use after `except`, so that a route that's added later is refused too.
 const only_for_admins = """

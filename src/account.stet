@@ -1,6 +1,6 @@
 // Joining, signing in, and a user's own account.
 import calls
-import server/backend { Password, Session, User }
+import server/backend { Password, Session, Staff, User }
 import ../share/joining { anyone_may_join }
 import ./access
 import ./account_mail
@@ -15,7 +15,10 @@ pub data Viewer { name: Text, is_staff: Bool, is_admin: Bool }
 
 export query me(user: User, db: State) -> Viewer { describe(db, user) }
 
-// The same for a screen that visitors may see too, who get none.
+// A screen that's only for staff awaits this, so that nobody else is shown its form.
+export query staff(_: Staff) -> Bool { true }
+
+// Like `me`, for a screen that visitors may see too, who get none.
 export query viewer(user: User?, db: State) -> Viewer? by anyone { describe(db, try user) }
 
 fn describe(db: State, user: User) -> Viewer {

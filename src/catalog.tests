@@ -42,3 +42,25 @@ test "a search finds a bone by its name or its species, with both prices"
     expect tab.texts(css(".offer b")) == ["$240.00", "$95.50"]
   })
 }
+
+test "a preparator lists a bone, and later takes it off sale" with scenarios, test_tabs {
+  play(() => {
+    tab = signed_in("admin").open_tab("/sign-in")
+    tab.click("List a bone")
+    tab.type("Name", "Giant wombat tooth")
+    tab.type("Species", "Phascolonus gigas")
+    tab.type("Study price ($)", "-5")
+    tab.type("Display price ($)", "19.95")
+    tab.click("Save")
+    expect tab.is_visible("Enter a price from $0 to $100,000.")
+    tab.type("Study price ($)", "60")
+    tab.click("Save")
+    expect open_tab("/", browser: "visitor").texts(css(".offer b")) == ["$60.00", "$19.95"]
+
+    tab.click("Edit")
+    tab.click("On sale")
+    tab.click("Save")
+    expect tab.is_visible("Phascolonus gigas · Off sale")
+    expect open_tab("/", browser: "visitor").is_visible("No bones are on sale yet.")
+  })
+}

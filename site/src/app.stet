@@ -4,6 +4,9 @@ import calls { CallError }
 import site
 import ./layout { Doorway }
 import ./account_screen
+import ./bench/bench_screen
+import ./bench/bone_form
+import ./bench/station_screen
 import ./bone_screen
 import ./catalog_screen
 import ./people_screen

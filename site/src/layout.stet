@@ -40,6 +40,9 @@ pub view Shell(children: view()) in Layout {
           <Icon name={icons.bone}/>"Catalog"
         </NavLink>
         if @viewer?.is_staff == true {
+          <NavLink to="/bench" is_current={is_under("bench")}>
+            <Icon name={icons.paint_bucket}/>"Bench"
+          </NavLink>
           <NavLink to="/people" is_current={is_under("people")}>
             <Icon name={icons.users}/>"People"
           </NavLink>

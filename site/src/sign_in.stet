@@ -11,7 +11,13 @@ view SignInScreen(bone: Text? = none) at "/sign-in" in Doorway {
   live me = await Server.account.me()
 
   task move_on {
-    if bone is some(id) { router.replace("/bones/{id}") } else { router.replace("/") }
+    if bone is some(id) {
+      router.replace("/bones/{id}")
+    } else if @me.is_staff {
+      router.replace("/bench")
+    } else {
+      router.replace("/")
+    }
   }
 
   <p>"Welcome, {@me.name}."</p>
