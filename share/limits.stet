@@ -5,5 +5,5 @@ pub type SharpCasts = Int where 0 <= it <= 200, "Enter a number from 0 to 200."
 
 // Casts are numbered from 1, and those up to `sharp` are good enough for study. While a mold
 // `saves_sharp`, display orders can't have them even if no researcher has asked yet.
-pub data Limits { expected: ExpectedCasts, sharp: SharpCasts, saves_sharp: Bool }
+pub data Limits { expected: ExpectedCasts, sharp: SharpCasts, saves_sharp: Bool = true }
   where sharp <= expected, "A mold can't have more sharp casts than casts."

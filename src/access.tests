@@ -12,7 +12,7 @@ test "each route keeps users apart" with scenarios {
   access_test.run(play, set_up_users, [
     :shared("/_calls/account/join"),
     :shared("/_calls/reset/*"),
-    :shared("/_calls/catalog/on_sale /_calls/catalog/listing"),
+    :shared("/_calls/catalog/on_sale /_calls/catalog/listing /_calls/catalog/molds_in_use"),
   ])
 }
 
@@ -34,6 +34,7 @@ test "only staff can tell what a member's email address is" with scenarios {
 
 const only_for_staff = """
   /_calls/people/* /_calls/account/staff /_calls/catalog/add /_calls/catalog/update /_calls/bench/*
+  /_calls/molds/*
   """
 
 // List what a lower role may use after `except`, so that a route that's added later is refused too.

@@ -4,6 +4,7 @@ import server/members
 import server/saved_state
 import server/store
 import ../share/bone { Bone }
+import ./casting/line { Line }
 import ./roles { Role }
 
 // A form shows the message that follows each `where`.
@@ -16,6 +17,7 @@ pub type State {
   // By user id. Show these to others, and not email addresses.
   pub names: store.Table<Text, UserName> = store.Table(),
   pub specimens: store.Table<Text, Specimen> = store.Table(),  // by bone id
+  pub lines: store.Table<Text, Line> = store.Table(),  // by bone id, once it has a mold or an order
 }
 
 pub State is store.Tables
@@ -42,7 +44,7 @@ pub State is saved_state.Stored {
   // nothing is saved. state.tests breaks each one on purpose.
   fn rules(before: State, after: State, edit tx: saved_state.Tx) {
     // A new table won't compile until it's listed here. Give it a rule, or write `name: _`.
-    State { names, specimens } = after
+    State { names, specimens, lines } = after
 
     is_staff = tx.role >= Role.preparator.rank()
 
@@ -53,5 +55,20 @@ pub State is saved_state.Stored {
       specimens.all_changes(before.specimens, (_, _, specimen) => is_staff and specimen is not none)
     kept_catalog = tx.keeps_rule("only staff change a bone, and none is removed", catalog_is_kept)
     proved require kept_catalog
+
+    pours_stay = lines.all_changes(before.lines, (_, was, now) => {
+      now is some(line) and line.keeps_pours_of(was else Line())
+    })
+
+    kept_pours = tx.keeps_rule("a recorded pour is never changed or removed", pours_stay)
+    proved require kept_pours
+
+    promises_stay = lines.all_changes(before.lines, (_, was, now) => {
+      now is some(line) and line.keeps_promises_of(was else Line())
+    })
+
+    kept_promises =
+      tx.keeps_rule("an accepted cast only leaves a mold that has worn", promises_stay)
+    proved require kept_promises
   }
 }

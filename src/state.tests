@@ -1,26 +1,39 @@
 // These tests break each rule in `State.rules` on purpose. The mutations never do, so nothing else
 // would notice if a rule were weakened or removed.
+import ../share/limits { Limits }
+import ./casting/mold { Outcome, pour }
 import ./catalog { sample_bone }
 
 // Returns whether the rules let `user_id` make this edit, starting from a State that has one
-// bone.
+// bone, with a good pour behind it and order 1 booked.
 fn is_allowed(user_id: Str, role: Int = 0, make_edit: fn(edit State)) -> Bool {
   var before = State {}
   before.specimens.insert("skull", Specimen { bone: sample_bone("Skull") })
+  before.lines.put("skull", line_after([:good], is_booked: true))
   var after = copy before, tx = saved_state.fake_tx(user_id, Moment.epoch(), role)
   make_edit(edit after)
   saved_state.run_rules(before, after, edit tx)
   tx.broken_rule is none  // It's an Error, whose text() is the rule's message, or else its name.
 }
 
+// The same line as that State's, or another history of it. Order 1 may be booked or waiting.
+fn line_after(pours: [Outcome], is_booked: Bool) -> Line {
+  var line = Line()
+  line.add_mold(Limits { expected: 5, sharp: 0 })
+  for outcome in pours { line.record(0, pour(outcome)) }
+  line.add_order(1, if is_booked { :display } else { :study }, 2)
+  line
+}
+
+const staff = Role.preparator.rank()
+
 test "only staff can set someone else's name" {
   expect is_allowed("ann", current => current.names.put("ann", "Ann"))
   expect not is_allowed("bo", current => current.names.put("ann", "Ann"))
-  expect is_allowed("bo", Role.preparator.rank(), current => current.names.put("ann", "Ann"))
+  expect is_allowed("bo", staff, current => current.names.put("ann", "Ann"))
 }
 
 test "only staff change a bone, and none is removed" {
-  staff = Role.preparator.rank()
   expect is_allowed("pat", staff, current => current.specimens.put("jaw", Specimen {
     bone: sample_bone("Jaw"),
   }))
@@ -30,4 +43,32 @@ test "only staff change a bone, and none is removed" {
   }))
 
   expect not is_allowed("pat", staff, current => current.specimens.remove("skull"))
+}
+
+test "a recorded pour is never changed or removed" {
+  expect is_allowed(
+    "pat",
+    staff,
+    current => current.lines.put("skull", line_after([:good, :failed], true)),
+  )
+  expect not is_allowed(
+    "pat",
+    staff,
+    current => current.lines.put("skull", line_after([:failed], true)),
+  )
+  expect not is_allowed("pat", staff, current => current.lines.put("skull", line_after([], true)))
+  expect not is_allowed("pat", staff, current => current.lines.remove("skull"))
+}
+
+test "an accepted cast only leaves a mold that has worn" {
+  expect is_allowed(
+    "pat",
+    staff,
+    current => current.lines.put("skull", line_after([:good, :failed], false)),
+  )
+  expect not is_allowed(
+    "pat",
+    staff,
+    current => current.lines.put("skull", line_after([:good, :good], false)),
+  )
 }

@@ -1,10 +1,14 @@
 // One bone, as customers see it.
-import ../../src/catalog
+import /src/catalog
+import /src/strips { Strip }
 import ./drawing { Drawing }
 import ./layout { Shell }
+import ./strip { Legend, MoldStrip }
+import ./words
 
 view BoneScreen(id: Text) at "/bones/{id}" in Shell {
   live listing = await Server.catalog.listing(id)
+  live strips = await Server.catalog.molds_in_use(id)
   live bone = @listing.bone
 
   <title>{@bone.name}</title>
@@ -15,6 +19,20 @@ view BoneScreen(id: Text) at "/bones/{id}" in Shell {
     <div class="stack">
       <div class="plate"><Drawing shape={@bone.shape}/></div>
       <p class="prose">{@bone.description}</p>
+      <Molds strips={@strips}/>
     </div>
   </div>
+}
+
+view Molds(strips: List<Strip>) {
+  <h2>"What's left in the mold"</h2>
+  if strips.is_empty() {
+    <p class="empty">"There's no mold in use. Orders wait for the next one."</p>
+    return
+  }
+  for strip in strips {
+    <p><b>{words.mold(strip.mold)}</b><span class="muted">" · {words.life_left(strip)}"</span></p>
+    <MoldStrip strip={strip}/>
+  }
+  <Legend/>
 }

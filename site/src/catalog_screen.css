@@ -23,4 +23,3 @@ input[type="search"] { width: min(22rem, 100%) }
 
 .offer { display: grid; grid-template-columns: 4.5rem 1fr auto; align-items: center; padding: 0.25rem 1rem }
 .offer .badge { justify-self: start }
-.offer b { grid-column: 3 }

@@ -1,7 +1,6 @@
 // The first screen, which anyone can see.
 import text_search
-import ../../share/bone { Quality }
-import ../../src/catalog { Listing }
+import /src/catalog { Listing }
 import ./drawing { Drawing }
 import ./layout { Shell }
 import ./words
@@ -40,10 +39,11 @@ view BoneCard(listing: Listing) {
       <h2><a href="/bones/{listing.id}">{listing.bone.name}</a></h2>
       <p><i>{listing.bone.species}</i></p>
     </hgroup>
-    for quality in Quality.all {
+    for offer in listing.offers {
       <p class="offer">
-        <span class="badge {quality.name}">{quality.label}</span>
-        <b class="number">{words.dollars(listing.bone.price(quality))}</b>
+        <span class="badge {offer.quality.name}">{offer.quality.label}</span>
+        <span class="muted stock">{words.stock(offer.available)}</span>
+        <b class="number">{words.dollars(offer.price)}</b>
       </p>
     }
   </li>

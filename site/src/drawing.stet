@@ -1,5 +1,5 @@
 // A line drawing for each kind of bone, like a plate in a monograph.
-import ../../share/bone { Shape }
+import /share/bone { Shape }
 
 pub view Drawing(shape: Shape) {
   <svg class="drawing" viewBox="0 0 200 120" role="img" aria-label="Drawing: {shape.label}">

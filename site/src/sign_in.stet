@@ -1,8 +1,8 @@
 // Signing in and joining. Either one loads the page afresh, at the same address.
 import calls
 import router
-import ../../share/joining { anyone_may_join }
-import ../../src/account
+import /share/joining { anyone_may_join }
+import /src/account
 import ./layout { Doorway, Field }
 
 // A visitor's query is refused here, so they get the error page's sign-in form. Once they're in,

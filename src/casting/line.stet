@@ -64,6 +64,15 @@ pub fn Line.load(self, mold: Size) -> Load {
   Load { study: booked(@requests, mold, :study), display: booked(@requests, mold, :display) }
 }
 
+pub fn Line.molds_in_use(self) -> List<Size> {
+  var in_use = List<Size>()
+  for at, mold in @molds {
+    if mold.left() > 0 { in_use.push(at) }
+  }
+
+  in_use
+}
+
 pub fn Line.is_sharp(self, cast: Cast) -> Bool { cast.number <= @molds[cast.mold].limits.sharp }
 
 pub fn Line.places_of(self, order: Int) -> List<Place> {
