@@ -2,7 +2,9 @@
 // test the user themselves. An export that takes `Staff` is for preparators and admins alone.
 import calls
 import server/backend { User }
+import server/private_rows { Private }
 import ./casting/line { Line }
+import ./order { Order }
 import ./roles { Role }
 import ./state { Specimen, State }
 
@@ -17,4 +19,36 @@ pub fn specimen(db: State, id: Str) -> Specimen {
 pub fn line(db: State, bone_id: Str) -> Line {
   _ = specimen(db, bone_id)
   db.lines.get(bone_id) else Line()
+}
+
+// ## Orders
+
+// The only way into a private row.
+pub fn open<T>(user: User, stored: Private<T>) -> read T? {
+  from stored
+
+  claim (result is not none) == (stored.owner == user.id or user.role >= Role.preparator.rank())
+
+  if stored.owner != user.id and not is_staff(user) { return none }
+  stored.read(private_rows.read_as(stored.owner))
+}
+
+pub data FoundOrder { number: Int, customer_id: Text, order: Order }
+
+// Someone else's order is refused just as one that doesn't exist is.
+pub fn order(db: State, user: User, number: Int) -> FoundOrder {
+  claim if succeeds {
+    result.customer_id == user.id or user.role >= Role.preparator.rank()
+  }
+
+  if db.orders.get(number) is some(stored) and open(user, stored) is some(order) {
+    return FoundOrder { number, customer_id: stored.owner, order }
+  }
+
+  fail calls.not_found("You have no order with that number.")
+}
+
+// Oldest first.
+pub fn own_orders(db: State, user: User) -> List<FoundOrder> {
+  db.orders.all_with_key(it => it.customer, user.id).keys().map(number => order(db, user, number))
 }

@@ -1,8 +1,13 @@
+import calls { Seen }
 import server/access_test { Customer }
 import server/scenarios { anonymous }
 import server/two_worlds
+import ../share/ordering { Wanted }
 import ./account { joined, signed_in }
+import ./catalog { sample_bone }
 import ./main { play }
+import ./molds { add_skull }
+import ./orders { wanted }
 import ./people { invited }
 
 // This fails if a user can see or change what's another's, or use what's only for staff. It finds
@@ -13,6 +18,7 @@ test "each route keeps users apart" with scenarios {
     :shared("/_calls/account/join"),
     :shared("/_calls/reset/*"),
     :shared("/_calls/catalog/on_sale /_calls/catalog/listing /_calls/catalog/molds_in_use"),
+    :shared_input("/_calls/orders/place", "bone_id"),
   ])
 }
 
@@ -50,6 +56,11 @@ fn set_up_users(name: Str) -> Customer {
   expect signed_out.post("/_calls/sign_out", "").status() == 204
   ((clerk, _), (leaver, leaver_id)) =
     (invited("clerk-{name}", :preparator), invited("left-{name}", :preparator))
+
+  skull = add_skull(admin, 20, 5)
+  theirs = Wanted { ..wanted(:study, 2), institution: "{name} museum", address: "{name} street" }
+  _ = user.send(Server.orders.place(skull, Seen.of(sample_bone("Skull")), 30, theirs))
+
   Customer {
     people: [user],
     staff: [copy admin, copy clerk],  // They may see every user's data.

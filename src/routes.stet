@@ -6,6 +6,7 @@ import ./account_mail
 import ./bench
 import ./catalog
 import ./molds
+import ./orders
 import ./people
 import ./reset
 import ./state { database }
@@ -23,6 +24,7 @@ pub fn add(edit router: backend.Router) {
   bench.add_routes(edit router)
   catalog.add_routes(edit router)
   molds.add_routes(edit router)
+  orders.add_routes(edit router)
   people.add_routes(edit router)
   reset.add_routes(edit router)
   backend.add_sign_out(edit router, database)

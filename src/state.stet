@@ -1,11 +1,14 @@
 // What the server saves, and the rules that it follows. Rows are held in memory, and each change is
 // synced to a log on disk before the reply is sent.
 import server/members
+import server/private_rows { Private }
 import server/saved_state
 import server/store
 import ../share/bone { Bone }
 import ./casting/line { Line }
+import ./order { Order, OrderIndexes }
 import ./roles { Role }
+import ./rules
 
 // A form shows the message that follows each `where`.
 pub type UserName = Text
@@ -18,6 +21,9 @@ pub type State {
   pub names: store.Table<Text, UserName> = store.Table(),
   pub specimens: store.Table<Text, Specimen> = store.Table(),  // by bone id
   pub lines: store.Table<Text, Line> = store.Table(),  // by bone id, once it has a mold or an order
+
+  // By number. Each is private to its customer, and access.stet lets staff in too.
+  pub orders: store.Table<Int, Private<Order>, store.InMemory, OrderIndexes> = store.Table(),
 }
 
 pub State is store.Tables
@@ -44,7 +50,7 @@ pub State is saved_state.Stored {
   // nothing is saved. state.tests breaks each one on purpose.
   fn rules(before: State, after: State, edit tx: saved_state.Tx) {
     // A new table won't compile until it's listed here. Give it a rule, or write `name: _`.
-    State { names, specimens, lines } = after
+    State { names, specimens, lines: _, orders: _ } = after
 
     is_staff = tx.role >= Role.preparator.rank()
 
@@ -56,19 +62,32 @@ pub State is saved_state.Stored {
     kept_catalog = tx.keeps_rule("only staff change a bone, and none is removed", catalog_is_kept)
     proved require kept_catalog
 
-    pours_stay = lines.all_changes(before.lines, (_, was, now) => {
-      now is some(line) and line.keeps_pours_of(was else Line())
-    })
-
-    kept_pours = tx.keeps_rule("a recorded pour is never changed or removed", pours_stay)
+    kept_pours =
+      tx.keeps_rule("a recorded pour is never changed or removed", rules.pours_stay(before, after))
     proved require kept_pours
 
-    promises_stay = lines.all_changes(before.lines, (_, was, now) => {
-      now is some(line) and line.keeps_promises_of(was else Line())
-    })
-
-    kept_promises =
-      tx.keeps_rule("an accepted cast only leaves a mold that has worn", promises_stay)
+    kept_promises = tx.keeps_rule(
+      "an accepted cast only leaves a mold that has worn",
+      rules.promises_stay(before, after),
+    )
     proved require kept_promises
+
+    kept_others = tx.keeps_rule(
+      "a customer never changes a mold or sets back another's cast",
+      is_staff or rules.others_are_spared(before, after, tx.user_id),
+    )
+    proved require kept_others
+
+    kept_owners = tx.keeps_rule(
+      "only its customer places an order, and only they or staff change it",
+      rules.orders_stay_with_owners(before, after, tx.user_id, is_staff),
+    )
+    proved require kept_owners
+
+    kept_terms = tx.keeps_rule(
+      "an order keeps its terms, and is closed only once",
+      rules.orders_are_only_closed(before, after),
+    )
+    proved require kept_terms
   }
 }

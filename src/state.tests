@@ -3,13 +3,16 @@
 import ../share/limits { Limits }
 import ./casting/mold { Outcome, pour }
 import ./catalog { sample_bone }
+import ./orders { wanted }
 
 // Returns whether the rules let `user_id` make this edit, starting from a State that has one
-// bone, with a good pour behind it and order 1 booked.
+// bone, with a good pour behind it and Ann's order 1 booked. Her order 2 is canceled.
 fn is_allowed(user_id: Str, role: Int = 0, make_edit: fn(edit State)) -> Bool {
   var before = State {}
   before.specimens.insert("skull", Specimen { bone: sample_bone("Skull") })
   before.lines.put("skull", line_after([:good], is_booked: true))
+  before.orders.insert(1, order_by("ann"))
+  before.orders.insert(2, order_by("ann", status: :canceled("")))
   var after = copy before, tx = saved_state.fake_tx(user_id, Moment.epoch(), role)
   make_edit(edit after)
   saved_state.run_rules(before, after, edit tx)
@@ -23,6 +26,20 @@ fn line_after(pours: [Outcome], is_booked: Bool) -> Line {
   for outcome in pours { line.record(0, pour(outcome)) }
   line.add_order(1, if is_booked { :display } else { :study }, 2)
   line
+}
+
+fn order_by(
+  customer_id: Str,
+  unit_price: Int = 95,
+  status: order.Status = :open,
+) -> Private<Order> {
+  Private(customer_id, Order {
+    bone_id: "skull",
+    wanted: wanted(:display, 2),
+    unit_price: bone.Dollars.units(unit_price * 100),
+    placed_at: Moment.epoch(),
+    status,
+  })
 }
 
 const staff = Role.preparator.rank()
@@ -71,4 +88,37 @@ test "an accepted cast only leaves a mold that has worn" {
     staff,
     current => current.lines.put("skull", line_after([:good, :good], false)),
   )
+}
+
+test "a customer never changes a mold or sets back another's cast" {
+  var without_order = line_after([:good], true)
+  without_order.cancel(1)
+  expect is_allowed("ann", current => current.lines.put("skull", without_order))
+  expect not is_allowed("bo", current => current.lines.put("skull", without_order))
+
+  var with_pour = line_after([:good], true)
+  with_pour.record(0, pour(:failed))
+  expect not is_allowed("ann", current => current.lines.put("skull", with_pour))
+
+  var with_breakage = line_after([:good], true)
+  expect with_breakage.write_off(line.Cast { mold: 0, number: 1 })
+  expect is_allowed("pat", staff, current => current.lines.put("skull", with_breakage))
+  expect not is_allowed("bo", current => current.lines.put("skull", with_breakage))
+}
+
+test "only its customer places an order, and only they or staff change it" {
+  expect is_allowed("bo", current => current.orders.put(3, order_by("bo")))
+  expect not is_allowed("pat", staff, current => current.orders.put(3, order_by("bo")))
+  expect not is_allowed("bo", current => current.orders.put(1, order_by("bo")))
+  expect not is_allowed("ann", current => current.orders.remove(1))
+
+  canceled = order_by("ann", status: :canceled(""))
+  expect is_allowed("ann", current => current.orders.put(1, canceled))
+  expect is_allowed("pat", staff, current => current.orders.put(1, canceled))
+  expect not is_allowed("bo", current => current.orders.put(1, canceled))
+}
+
+test "an order keeps its terms, and is closed only once" {
+  expect not is_allowed("ann", current => current.orders.put(1, order_by("ann", unit_price: 1)))
+  expect not is_allowed("ann", current => current.orders.put(2, order_by("ann")))
 }

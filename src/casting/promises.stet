@@ -25,12 +25,12 @@ pub fn Line.keeps_pours_of(self, earlier: Line) -> Bool {
 }
 
 // The molds are as they were, and every order but this one is where it was or further along.
-pub fn Line.spares_all_but(self, order: Int, earlier: Line) -> Bool {
+spec fn Line.spares_all_but(self, order: Int, earlier: Line) -> Bool {
   @molds == earlier.molds and every id, was in earlier.requests {
     if @requests.get(id) is some(now) { now.is_no_worse_than(was) } else { was.order == order }
   }
 }
 
-fn Request.is_no_worse_than(self, earlier: Request) -> Bool {
+pub fn Request.is_no_worse_than(self, earlier: Request) -> Bool {
   @place == earlier.place or earlier.place is :waiting or @place is :made(_)
 }

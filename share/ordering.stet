@@ -1,0 +1,27 @@
+// What a customer says when ordering, and how an order can stand.
+import ./bone { Name, Quality }
+
+pub const max_quantity = 30
+
+pub type Quantity = Int where 1 <= it <= max_quantity, "Order from 1 to 30 at a time."
+
+pub type Address = Text
+  where not it.is_blank() and it.char_count() <= 300, "Enter an address of up to 300 characters."
+
+pub type Note = Text where it.char_count() <= 500, "Keep it to 500 characters."
+
+pub data Wanted {
+  quality: Quality = :display,
+  quantity: Quantity = 1,
+  institution: Name,
+  address: Address,
+  note: Note = "",
+}
+
+pub table Stage | label: Str           | tone: Literal {
+  waiting       | "Waiting for a mold" | "warning"
+  booked        | "Accepted"           | "hue-1"
+  ready         | "Ready to send"      | "success"
+  sent          | "Sent"               | "plain"
+  canceled      | "Canceled"           | "plain"
+}

@@ -1,0 +1,60 @@
+// Placing orders and closing them.
+import calls { Seen }
+import server/backend { Tx, User }
+import server/private_rows { Private }
+import ../share/bone { Bone }
+import ../share/ordering { Wanted }
+import ./access
+import ./casting/line { Line }
+import ./order { Order }
+import ./state { State }
+
+const first_number = 1001
+
+// Orders are accepted with nobody's approval, so this bounds what one account can tie up.
+const max_open_orders = 40
+
+// Returns the order's number. `expected_to_wait` is how many of the casts the customer was told
+// would wait for a new mold.
+export mutation place(
+  user: User,
+  edit db: State,
+  edit tx: Tx,
+  bone_id: Text,
+  seen: Seen<Bone>,
+  expected_to_wait: Int,
+  wanted: Wanted,
+) -> Int {
+  bone = access.specimen(db, bone_id).bone
+  if not bone.is_on_sale { fail calls.invalid("This bone has been taken off sale.") }
+  seen.check_unchanged(
+    bone,
+    "This bone's price or details have changed. Check them and order again.",
+  )
+  check_open_orders(db, user)
+
+  var line = access.line(db, bone_id)
+  number = first_number + db.orders.size()
+  line.add_order(number, wanted.quality, wanted.quantity)
+  check_wait(line, number, expected_to_wait)
+
+  order = Order { bone_id, wanted, unit_price: bone.price(wanted.quality), placed_at: tx.now }
+  db.orders.insert(number, Private(tx.user_id, order))
+  db.lines.put(bone_id, line)
+  number
+}
+
+fn check_open_orders(db: State, user: User) {
+  if access.own_orders(db, user).count(it => it.order.status is :open) >= max_open_orders {
+    fail calls.invalid("You have {max_open_orders} orders open. Please wait until some are sent.")
+  }
+}
+
+fn check_wait(line: Line, number: Int, expected_to_wait: Int) {
+  waiting = line.places_of(number).count(place => place is :waiting)
+  if waiting > expected_to_wait {
+    fail calls.invalid(
+      "Fewer casts are left than when you looked, so {waiting} of yours would wait for a new mold. Nothing was ordered. Order again if that suits you."
+    )
+  }
+}

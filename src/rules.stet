@@ -1,0 +1,47 @@
+// The tests behind `State.rules`. Each is given the State before a change and after it.
+import server/private_rows
+import ./casting/line { Line }
+import ./state { State }
+
+pub fn pours_stay(before: State, after: State) -> Bool {
+  after.lines.all_changes(before.lines, (_, was, now) => {
+    now is some(line) and line.keeps_pours_of(was else Line())
+  })
+}
+
+pub fn promises_stay(before: State, after: State) -> Bool {
+  after.lines.all_changes(before.lines, (_, was, now) => {
+    now is some(line) and line.keeps_promises_of(was else Line())
+  })
+}
+
+// The molds are as they were, and each request is no worse off, or was this customer's and is gone.
+pub fn others_are_spared(before: State, after: State, customer_id: Str) -> Bool {
+  after.lines.all_changes(before.lines, (_, was, now) => {
+    (earlier, later) = (was else Line(), now else return false)
+    later.molds == earlier.molds and every id, request in earlier.requests {
+      match later.requests.get(id) {
+        some(kept) => kept.is_no_worse_than(request)
+        none => before.orders.get(request.order)?.owner == customer_id
+      }
+    }
+  })
+}
+
+pub fn orders_stay_with_owners(before: State, after: State, user_id: Str, is_staff: Bool) -> Bool {
+  after.orders.all_changes(before.orders, (_, was, now) => {
+    later = now else return false
+    earlier = was else return later.owner == user_id
+    later.owner == earlier.owner and (is_staff or later.owner == user_id)
+  })
+}
+
+pub fn orders_are_only_closed(before: State, after: State) -> Bool {
+  after.orders.all_changes(before.orders, (_, was, now) => {
+    (some(earlier), some(later)) = (was, now) else return true
+    reader = private_rows.read_as(earlier.owner)
+    earlier.read(reader) is some(order)
+      and later.read(reader) is some(changed)
+      and order.can_become(changed)
+  })
+}
