@@ -38,6 +38,22 @@ test "only staff can tell what a member's email address is" with scenarios {
   })
 }
 
+test "only staff and the customer can tell who an order is for, or where it's going"
+    with scenarios {
+  set_time_limit(5m)
+  two_worlds.run(play, worlds => {
+    (skull, ann, bo) = (add_skull(signed_in("admin"), 20, 5), joined("ann"), joined("bo"))
+    (seen, one) = (Seen.of(sample_bone("Skull")), wanted(:study, 2))
+    other = Wanted { ..one, institution: "Flinders", address: "2 Sturt Road", note: "For a thesis" }
+    _ = worlds.secretly_either(
+      owner: ann,
+      outsiders: [bo, anonymous()],
+      () => ann.post_call(Server.orders.place(skull, seen, 0, one)),
+      () => ann.post_call(Server.orders.place(skull, seen, 0, other)),
+    )
+  })
+}
+
 const only_for_staff = """
   /_calls/people/* /_calls/account/staff /_calls/catalog/add /_calls/catalog/update /_calls/bench/*
   /_calls/molds/*

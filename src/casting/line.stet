@@ -73,6 +73,11 @@ pub fn Line.molds_in_use(self) -> List<Size> {
   in_use
 }
 
+// Oldest first, which is the order in which they'll be given places.
+pub fn Line.waiting(self, quality: Quality) -> List<Request> {
+  @requests.values().filter(request => request.place is :waiting and request.quality == quality)
+}
+
 pub fn Line.is_sharp(self, cast: Cast) -> Bool { cast.number <= @molds[cast.mold].limits.sharp }
 
 pub fn Line.places_of(self, order: Int) -> List<Place> {
