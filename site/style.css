@@ -37,6 +37,8 @@
 .field-row { display: grid; grid-template-columns: repeat(auto-fit, minmax(10rem, 1fr)); gap: 1rem }
 
 .plate { border-radius: var(--radius); overflow: hidden }
+.thumbnail { flex: none; width: 5rem }
+.stage { font-family: var(--font-sans); letter-spacing: normal; vertical-align: middle }
 .prose { white-space: pre-line; overflow-wrap: anywhere }
 .short-form { max-width: 28rem }
 

@@ -1,7 +1,8 @@
-import server/scenarios { TestClient }
-import ./account { joined, signed_in }
+import test_tabs { BrowserTab, css, open_tab }
+import server/scenarios { TestClient, wait }
+import ./account { join_by_form, joined, signed_in }
 import ./main { play }
-import ./molds { add_skull }
+import ./molds { add_skull, cells }
 import ./orders { ordering }
 import ./catalog
 
@@ -31,5 +32,73 @@ test "a customer sees only their own orders, and staff see any" with scenarios {
     cells = bo.send(Server.tracking.one(bos)).molds[0].cells
     expect cells.filter_map(cell => cell.order) == [bos]
     expect bo.send(Server.catalog.molds_in_use(skull))[0].cells.all(cell => cell.order is none)
+  })
+}
+
+// ## Through the page
+
+fn fill_in_order(tab: BrowserTab, quality: Str, quantity: Int) {
+  tab.click(quality)
+  tab.type("How many", "{quantity}")
+  tab.type("School or museum", "Flinders University")
+  tab.type("Delivery address", "2 Sturt Road")
+}
+
+test "a visitor joins, orders more study casts than are left, and sees which wait"
+    with scenarios, test_tabs {
+  play(() => {
+    skull = add_skull(signed_in("admin"), 8, 3)
+    _ = joined("bo").send(ordering(skull, :study, 1))
+    tab = open_tab("/")
+    tab.click("Skull")
+    tab.click("Sign in to order")
+    join_by_form(tab, "ann")
+    fill_in_order(tab, "Study", 3)
+    expect tab.is_visible("2 casts will be accepted now, and 1 will wait for a new mold.")
+    expect tab.is_visible("Total $720.00")
+    tab.click("Place order")
+
+    expect tab.texts(css(".casts li div"))
+      == ["Mold 1, cast 2", "Mold 1, cast 3", "Waiting for a new mold"]
+    expect tab.texts(css(".casts .status"))
+      == ["1 pour ahead of it", "2 pours ahead of it", "Number 1 in line"]
+    expect cells(tab, "use-study") == "1 2 3" and cells(tab, "marked") == "2 3"
+    expect tab.is_visible("3 × $240.00 = $720.00")
+
+    tab.click("My orders")
+    expect tab.texts(css(".tally")) == ["2 to pour, 1 waiting"]
+    expect tab.texts(css(".stage")) == ["Waiting for a mold"]
+  })
+}
+
+test "a second order starts with the last address, and is placed once on any network"
+    with scenarios, test_tabs {
+  play(() => {
+    (skull, ann) = (add_skull(signed_in("admin"), 8, 3), joined("ann"))
+    _ = ann.send(ordering(skull, :study, 1))
+    tab = ann.open_tab("/bones/{skull}")
+    expect tab.value("Delivery address") == "1 Cave Road" and tab.is_visible("Total $95.50")
+    tab.set_network(each(:lost_request(1), :lost_reply(1), :repeat(5s)))
+    tab.click("Place order")
+    wait(45s)
+    expect tab.address() == "/orders/1002" and ann.send(Server.tracking.mine()).size == 2
+  })
+}
+
+test "someone who is beaten to the last cast is asked before they're made to wait"
+    with scenarios, test_tabs {
+  play(() => {
+    (skull, ann, bo) = (add_skull(signed_in("admin"), 8, 1), joined("ann"), joined("bo"))
+    tab = ann.open_tab("/bones/{skull}")
+    fill_in_order(tab, "Study", 1)
+    tab.set_network(:late_request(2s))
+    tab.click("Place order")
+    _ = bo.send(ordering(skull, :study, 1))
+    tab.set_network(:ok)
+    wait(10s)
+    expect tab.has_text(css("form"), "Nothing was ordered.")
+    expect tab.is_visible("1 cast will wait for a new mold.")
+    tab.click("Place order")
+    expect tab.is_visible("Number 1 in line")
   })
 }

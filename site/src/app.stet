@@ -9,6 +9,8 @@ import ./bench/bone_form
 import ./bench/station_screen
 import ./bone_screen
 import ./catalog_screen
+import ./my_orders_screen
+import ./order_screen
 import ./people_screen
 import ./reset_screens
 import ./sign_in { SignInForm }

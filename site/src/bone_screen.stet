@@ -1,14 +1,17 @@
 // One bone, as customers see it.
 import /src/catalog
 import /src/strips { Strip }
+import /src/tracking
 import ./drawing { Drawing }
 import ./layout { Shell }
+import ./order_form { OfferText, OrderForm }
 import ./strip { Legend, MoldStrip }
 import ./words
 
 view BoneScreen(id: Text) at "/bones/{id}" in Shell {
   live listing = await Server.catalog.listing(id)
   live strips = await Server.catalog.molds_in_use(id)
+  live last_delivery = await Server.tracking.last_delivery()
   live bone = @listing.bone
 
   <title>{@bone.name}</title>
@@ -21,6 +24,17 @@ view BoneScreen(id: Text) at "/bones/{id}" in Shell {
       <p class="prose">{@bone.description}</p>
       <Molds strips={@strips}/>
     </div>
+    if not @bone.is_on_sale {
+      <p class="alert">"This bone isn't on sale at the moment."</p>
+    } else if @last_delivery is some(delivery) {
+      <OrderForm listing={@listing} last_delivery={delivery}/>
+    } else {
+      <div class="card stack">
+        <h2>"Order casts"</h2>
+        for offer in @listing.offers { <OfferText offer={offer}/> }
+        <a class="button primary" href="/sign-in?bone={id}">"Sign in to order"</a>
+      </div>
+    }
   </div>
 }
 

@@ -2,6 +2,7 @@
 import locale
 import /share/bone { Dollars }
 import /src/strips { Strip }
+import /src/tracking { OrderSummary }
 
 pub fn dollars(amount: Dollars) -> Text { locale.money(amount, "AUD") }
 
@@ -19,4 +20,16 @@ pub fn life_left(strip: Strip) -> Text {
 
 pub fn stock(available: Int) -> Text {
   if available == 0 { "Waiting list" } else { "{available} left" }
+}
+
+pub fn cast(position: Int, number: Int) -> Text { "{mold(position)}, cast {number}" }
+
+pub fn contents(order: OrderSummary) -> Text {
+  "{order.quantity} × {order.bone}, {order.quality.name}"
+}
+
+// Such as "1 made, 2 waiting". It's empty once the order is closed.
+pub fn tally(order: OrderSummary) -> Text {
+  counts = [(order.made, "made"), (order.booked, "to pour"), (order.waiting, "waiting")]
+  counts.filter(it => it.0 > 0).map(it => "{it.0} {it.1}").join(", ")
 }

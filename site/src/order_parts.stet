@@ -1,0 +1,6 @@
+// What every screen that shows an order uses.
+import /share/ordering { Stage }
+
+pub view StageBadge(stage: Stage) {
+  <span class="badge stage {stage.tone}">{stage.label}</span>
+}
