@@ -1,24 +1,103 @@
 // What the preparator sees of each bone and its molds.
-import server/backend { Staff }
-import ../share/bone { Bone }
+import server/backend { Staff, User }
+import ../share/bone { Bone, Quality }
 import ./access
+import ./casting/line { Line }
 import ./state { State }
 import ./strips { Strip }
 
-// A bone, and how its casting stands.
-pub data Station { key id: Text, bone: Bone, molds: List<Strip> }
+// Enough of an order to write on a cast's tag.
+pub data Tag { order: Int, institution: Text, quality: Quality }
 
-export query stations(_: Staff, db: State) -> List<Station> {
-  db.specimens.all().keys().map(id => describe(db, id))
+// Casts in a row for the same order, or for the drawer if there's no tag.
+pub data Run { key first: Int, last: Int, tag: Tag? }
+
+// A pour is recorded against this, so that two people can't both record the same one.
+pub data NextPour { bone_id: Text, mold: Size, number: Int, tag: Tag? }
+
+// `at_risk` is the order that would lose a place if the next pour failed.
+pub data BenchMold { strip: Strip, queue: List<Run>, next: NextPour?, at_risk: Tag? }
+
+pub data Waiter { tag: Tag, count: Int }
+
+pub data Spare { mold: Size, number: Size, is_sharp: Bool }
+
+// A bone, and how its casting stands.
+pub data Station {
+  key id: Text,
+  bone: Bone,
+  molds: List<BenchMold>,
+  waiting: List<Waiter>,
+  drawer: List<Spare>,
 }
 
-export query station(_: Staff, db: State, id: Text) -> Station { describe(db, id) }
+export query stations(staff: Staff, db: State) -> List<Station> {
+  db.specimens.all().keys().map(id => describe(db, staff, id))
+}
 
-fn describe(db: State, id: Str) -> Station {
+export query station(staff: Staff, db: State, id: Text) -> Station { describe(db, staff, id) }
+
+fn describe(db: State, staff: Staff, id: Str) -> Station {
   line = access.line(db, id)
   Station {
     id,
     bone: access.specimen(db, id).bone,
-    molds: List.filled_by(line.molds.size, mold => strips.of(line, mold, _ => true)),
+    molds: List.filled_by(line.molds.size, mold => BenchMold {
+      strip: strips.of(line, mold, _ => true),
+      queue: queue(db, staff, line, mold),
+      next: next_pour(db, staff, id, line, mold),
+      at_risk: line.at_risk(mold)
+        .map(id_at_risk => tag(db, staff, line.requests[id_at_risk].order)),
+    }),
+    waiting: waiters(db, staff, line),
+    drawer: line.drawer.map(cast => Spare {
+      mold: cast.mold,
+      number: cast.number,
+      is_sharp: line.is_sharp(cast),
+    }),
   }
+}
+
+fn tag(db: State, staff: Staff, order: Int) -> Tag {
+  wanted = access.order(db, User.of_staff(staff), order).order.wanted
+  Tag { order, institution: wanted.institution, quality: wanted.quality }
+}
+
+// This is none if the mold has no casts left.
+pub fn next_pour(db: State, staff: Staff, bone_id: Str, line: Line, mold: Size) -> NextPour? {
+  if mold >= line.molds.size or line.molds[mold].left() == 0 { return none }
+  NextPour {
+    bone_id,
+    mold,
+    number: line.molds[mold].used() + 1,
+    tag: line.next_request(mold).map(id => tag(db, staff, line.requests[id].order)),
+  }
+}
+
+fn queue(db: State, staff: Staff, line: Line, mold: Size) -> List<Run> {
+  var runs = List<Run>()
+  for slot in line.sequence(mold) {
+    order = slot.request_id.map(id => line.requests[id].order)
+    if runs.last() is some(run) and run.tag?.order == order {
+      runs[runs.size - 1].last = slot.number
+    } else {
+      runs.push(Run {
+        first: slot.number,
+        last: slot.number,
+        tag: order.map(it => tag(db, staff, it)),
+      })
+    }
+  }
+
+  runs
+}
+
+// In the order that a new mold would serve them.
+fn waiters(db: State, staff: Staff, line: Line) -> List<Waiter> {
+  var counts = Map<Int, Int>()
+  for quality in Quality.all {
+    for request in line.waiting(quality) { counts.get_or_insert(request.order, 0) += 1 }
+  }
+
+  counts.map((order, count) => Waiter { tag: tag(db, staff, order), count })
 }

@@ -8,6 +8,7 @@ import ./catalog
 import ./molds
 import ./orders
 import ./people
+import ./pours
 import ./reset
 import ./state { database }
 import ./tracking
@@ -27,6 +28,7 @@ pub fn add(edit router: backend.Router) {
   molds.add_routes(edit router)
   orders.add_routes(edit router)
   people.add_routes(edit router)
+  pours.add_routes(edit router)
   reset.add_routes(edit router)
   tracking.add_routes(edit router)
   backend.add_sign_out(edit router, database)

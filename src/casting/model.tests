@@ -80,7 +80,9 @@ fn record_pour(edit world: World, mold: Size, outcome: Outcome) {
       and world.line.requests[id].place != was.place
   })
 
-  expect pushed_off <= if outcome is :failed { 1 } else { 0 }
+  warned_of = if outcome is :failed { before.at_risk(mold) } else { none }
+  expect pushed_off <= if warned_of is none { 0 } else { 1 }
+  if warned_of is some(id) { expect world.line.requests[id].place != :booked(mold) }
 
   if outcome is :good {
     world.good.push(cast)

@@ -31,6 +31,16 @@ pub fn Line.next_request(self, mold: Size) -> Int? {
   if @molds[mold].saved_left() > 0 { none } else { @booked_ids(mold, :display).first() }
 }
 
+// The request that would lose its place on the mold if the next pour failed.
+pub fn Line.at_risk(self, mold: Size) -> Int? {
+  require mold < @molds.size
+
+  if @molds[mold].left() == 0 { return none }
+  var failed = copy @molds[mold]
+  failed.pours.push(Pour { outcome: :failed, preparator_id: "", at: Moment.epoch() })
+  @first_to_go(mold, failed)
+}
+
 fn Line.hand_out(edit self, mold: Size, poured: Mold) {
   proved require mold < @molds.size and @molds[mold].left() > 0
   proved require poured.limits == @molds[mold].limits and not poured.is_retired
@@ -45,8 +55,7 @@ fn Line.hand_out(edit self, mold: Size, poured: Mold) {
   @molds[mold] = poured
 }
 
-// Puts `changed` in the mold's place, once it has shed the requests that it can't hold. The newest
-// go first, and a study request only goes if it's past the sharp limit.
+// Puts `changed` in the mold's place, once it has shed the requests that it can't hold.
 fn Line.refit(edit self, mold: Size, changed: Mold) {
   proved require mold < @molds.size and changed.follows(@molds[mold])
   claim @molds.size == (old @molds).size and @molds[mold] == changed
@@ -59,13 +68,18 @@ fn Line.refit(edit self, mold: Size, changed: Mold) {
     identical(@requests, old @requests)
   }
 
-  loop {
-    load = @load(mold)
-    if changed.can_hold(load.study, load.display) { break }
-    quality = if load.study > changed.sharp_left() { Quality.study } else { Quality.display }
-    newest = @booked_ids(mold, quality).last() else panic("an empty mold can hold its load")
-    @requests[newest].place = :waiting
-  }
-
+  while @first_to_go(mold, changed) is some(id) { @requests[id].place = :waiting }
   @molds[mold] = changed
+}
+
+// The newest study request if there are too many to be sharp, or else the newest display request.
+// It's none if `changed` can hold them all.
+fn Line.first_to_go(self, mold: Size, changed: Mold) -> Int? {
+  spec booked_now = @load(mold)
+  claim (result is none) == changed.can_hold(booked_now.study, booked_now.display)
+  claim if result is some(id) { @requests.get(id)?.place == :booked(mold) }
+
+  load = @load(mold)
+  if changed.can_hold(load.study, load.display) { return none }
+  @booked_ids(mold, if load.study > changed.sharp_left() { :study } else { :display }).last()
 }

@@ -32,5 +32,5 @@ view StationScreen(id: Text) at "/bench/bones/{id}" in Shell {
   } else {
     <Legend/>
   }
-  for strip in @station.molds { <MoldCard strip={strip}/> }
+  for mold in @station.molds key mold.strip.mold { <MoldCard strip={mold.strip}/> }
 }

@@ -1,0 +1,75 @@
+import tasks
+import server/scenarios { TestClient, kill, start }
+import ./account { joined, signed_in }
+import ./main { play }
+import ./molds { add_skull }
+import ./orders { available, ordering }
+import ./people { invited }
+import ./tracking { casts_of }
+
+fn next_on(preparator: TestClient, bone_id: Str) -> Seen<NextPour> {
+  station = preparator.send(Server.bench.station(bone_id))
+  Seen.of(station.molds[0].next else panic("the mold has casts left"))
+}
+
+// Records pours from a bone's first mold.
+pub fn pour(preparator: TestClient, bone_id: Str, outcomes: [Outcome]) {
+  for outcome in outcomes {
+    preparator.send(Server.pours.record(next_on(preparator, bone_id), outcome, ""))
+  }
+}
+
+test "a failed pour uses a cast and pushes the last order off, which lasts through a restart"
+    with scenarios {
+  play(() => {
+    (admin, ann, bo) = (signed_in("admin"), joined("ann"), joined("bo"))
+    skull = add_skull(admin, 3, 0)
+    (first, last) = (ann.send(ordering(skull, :display, 2)), bo.send(ordering(skull, :display, 1)))
+    pour(admin, skull, [:good, :failed])
+    kill()
+    start([])
+    expect casts_of(ann, first) == [:made(0, 1), :booked(0, 3, 0)]
+    expect casts_of(bo, last) == [:waiting(0)]
+  })
+}
+
+test "two preparators who record the same pour use up one cast" with scenarios {
+  play(() => {
+    simulate(only: [], () => {
+      preparators = [signed_in("admin"), invited("pat", :preparator).0]
+      skull = add_skull(preparators[0], 5, 2)
+      call = Server.pours.record(next_on(preparators[0], skull), :failed, "")
+      replies = tasks.map_index(2, i => preparators[i].post_call(call))
+      expect replies.count(reply => reply.contains("has changed")) == 1
+      expect available(skull) == [1, 4]
+    })
+  })
+}
+
+test "a pour isn't recorded for one order when a study order has since gone first" with scenarios {
+  play(() => {
+    (admin, ann) = (signed_in("admin"), joined("ann"))
+    skull = add_skull(admin, 5, 2)
+    _ = ann.send(ordering(skull, :display, 1))
+    seen = next_on(admin, skull)
+    _ = ann.send(ordering(skull, :study, 1))
+    expect admin.send(Server.pours.record(seen, :good, "")) fails e
+      and e.code == "changed_elsewhere"
+  })
+}
+
+test "a customer can't record a pour, and nobody can from a mold that's spent or unlisted"
+    with scenarios {
+  play(() => {
+    admin = signed_in("admin")
+    skull = add_skull(admin, 1, 1)
+    seen = next_on(admin, skull)
+    expect joined("ann").send(Server.pours.record(seen, :failed, "")) fails e
+      and e.kind is :forbidden
+
+    pour(admin, skull, [:good])
+    beyond = Seen.of(NextPour { bone_id: skull, mold: each(0, 7), number: 2, tag: none })
+    expect admin.send(Server.pours.record(beyond, :good, "")) fails e
+      and e.message.contains("no casts left")
+  })
+}
