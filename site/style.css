@@ -36,6 +36,21 @@
 
 .field-row { display: grid; grid-template-columns: repeat(auto-fit, minmax(10rem, 1fr)); gap: 1rem }
 
+.choices { display: grid; gap: 0.5rem }
+
+.choice {
+  display: flex;
+  gap: 0.75rem;
+  padding: 0.75rem;
+  border: 1px solid var(--border);
+  border-radius: var(--radius);
+  cursor: pointer;
+}
+
+.choice:has(:checked) { border-color: var(--primary); box-shadow: 0 0 0 1px var(--primary) }
+.choice > span { display: grid; font-weight: normal }
+
+.grow { flex: 1 }
 .plate { border-radius: var(--radius); overflow: hidden }
 .thumbnail { flex: none; width: 5rem }
 .stage { font-family: var(--font-sans); letter-spacing: normal; vertical-align: middle }

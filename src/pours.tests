@@ -1,8 +1,9 @@
 import tasks
-import server/scenarios { TestClient, kill, start }
+import test_tabs { BrowserTab, css }
+import server/scenarios { TestClient, kill, start, wait }
 import ./account { joined, signed_in }
 import ./main { play }
-import ./molds { add_skull }
+import ./molds { add_skull, cells }
 import ./orders { available, ordering }
 import ./people { invited }
 import ./tracking { casts_of }
@@ -71,5 +72,71 @@ test "a customer can't record a pour, and nobody can from a mold that's spent or
     beyond = Seen.of(NextPour { bone_id: skull, mold: each(0, 7), number: 2, tag: none })
     expect admin.send(Server.pours.record(beyond, :good, "")) fails e
       and e.message.contains("no casts left")
+  })
+}
+
+// ## Through the page
+
+fn record_by_form(tab: BrowserTab, outcome: Str, note: Str = "") {
+  tab.click(outcome)
+  tab.type("Note (optional)", note)
+  tab.click("Record")
+}
+
+test "the bench shows the sequence, and what a failure will do before it's recorded"
+    with scenarios, test_tabs {
+  play(() => {
+    (admin, ann) = (signed_in("admin"), joined("ann"))
+    skull = add_skull(admin, 6, 3, saves_sharp: true)
+    _ = ann.send(ordering(skull, :display, 4))
+    _ = ann.send(ordering(skull, :study, 2))
+    tab = admin.open_tab("/bench/bones/{skull}")
+    expect tab.texts(css(".queue .casts")) == ["Casts 1–2", "Cast 3", "Casts 4–6"]
+    expect tab.texts(css(".queue a")) == ["Naracoorte High (1002)", "Naracoorte High (1001)"]
+    expect tab.texts(css(".waiting .number")) == ["1 cast"]
+
+    tab.click("Record a pour of Skull, Mold 1")
+    expect tab.is_visible("It uses up a cast, but nobody loses their place.")
+    record_by_form(tab, "Failed", note: "Bubbles")
+    tab.click("Record a pour of Skull, Mold 1")
+    expect tab.is_visible(
+      "It uses up a cast, and pushes one for Naracoorte High (1002) off this mold."
+    )
+    record_by_form(tab, "Failed")
+    tab.click("Record a pour of Skull, Mold 1")
+    record_by_form(tab, "Good")
+
+    expect cells(tab, "use-failed") == "1 2" and cells(tab, "use-good") == "3"
+    expect cells(tab, "use-display") == "4 5 6" and tab.is_visible("3 casts left, none sharp")
+    expect tab.texts(css(".waiting a")) == ["Naracoorte High (1002)", "Naracoorte High (1001)"]
+    expect tab.texts(css("td .status")) == ["Good", "Failed", "Failed"]
+      and tab.is_visible("Bubbles")
+  })
+}
+
+test "a pour is recorded once on any network, and an unclaimed cast goes in the drawer"
+    with scenarios, test_tabs {
+  play(() => {
+    admin = signed_in("admin")
+    tab = admin.open_tab("/bench/bones/{add_skull(admin, 6, 3)}")
+    tab.click("Record a pour of Skull, Mold 1")
+    tab.set_network(each(:lost_request(1), :lost_reply(1), :repeat(5s)))
+    record_by_form(tab, "Good")
+    wait(45s)
+    expect cells(tab, "use-good") == "1" and tab.texts(css(".drawer li div")) == ["Mold 1, cast 1"]
+  })
+}
+
+test "a dialog that's open when someone else records the pour doesn't record another"
+    with scenarios, test_tabs {
+  play(() => {
+    admin = signed_in("admin")
+    skull = add_skull(admin, 6, 3)
+    tab = admin.open_tab("/bench/bones/{skull}")
+    tab.click("Record a pour of Skull, Mold 1")
+    pour(invited("pat", :preparator).0, skull, [:good])
+    wait(15s)
+    record_by_form(tab, "Good")
+    expect tab.has_text(css("body"), "has changed") and cells(tab, "use-good") == "1"
   })
 }

@@ -1,14 +1,31 @@
-// One mold on a bone's bench screen.
-import /src/strips { Strip }
+// One mold on a bone's bench screen, with its sequence.
+import /src/bench { BenchMold, Run }
 import ../strip { MoldStrip }
 import ../words
+import ./pour_button { PourButton }
+import ./tags { TagLine }
 
-pub view MoldCard(strip: Strip) {
+pub view MoldCard(bone: Str, mold: BenchMold) {
+  strip = mold.strip
+
   <article class="card stack" aria-label={words.mold(strip.mold)}>
     <div class="row">
-      <h2>{words.mold(strip.mold)}</h2>
-      <span class="muted life">{words.life_left(strip)}</span>
+      <hgroup class="grow">
+        <h2>{words.mold(strip.mold)}</h2><p class="life">{words.life_left(strip)}</p>
+      </hgroup>
+      if mold.next is some(next) { <PourButton bone={bone} mold={mold} next={next}/> }
     </div>
     <MoldStrip strip={strip}/>
+    if not mold.queue.is_empty() {
+      <ol class="list queue" aria-label="Sequence">
+        for run in mold.queue {
+          <li><span class="number muted casts">{numbers(run)}</span><TagLine tag={run.tag}/></li>
+        }
+      </ol>
+    }
   </article>
+}
+
+fn numbers(run: Run) -> Text {
+  if run.first == run.last { "Cast {run.first}" } else { "Casts {run.first}–{run.last}" }
 }

@@ -1,13 +1,18 @@
 // One bone, as the preparator sees it.
 import icons { Icon }
-import /src/bench
+import /src/bench { Spare, Waiter }
+import /src/pours
 import ../layout { Shell }
 import ../strip { Legend }
+import ../words
 import ./mold_card { MoldCard }
 import ./mold_forms { NewMoldDialog }
+import ./pour_log { PourLog }
+import ./tags { TagLine }
 
 view StationScreen(id: Text) at "/bench/bones/{id}" in Shell {
   live station = await Server.bench.station(id)
+  live pours = await Server.pours.log(id)
   live bone = @station.bone
   var is_adding_mold = false
 
@@ -27,10 +32,58 @@ view StationScreen(id: Text) at "/bench/bones/{id}" in Shell {
   if @is_adding_mold {
     <NewMoldDialog bone_id={id} on.close={@is_adding_mold = false}/>
   }
-  if @station.molds.is_empty() {
-    <p class="empty">"This bone has no mold yet, so any orders will wait."</p>
-  } else {
-    <Legend/>
-  }
-  for mold in @station.molds key mold.strip.mold { <MoldCard strip={mold.strip}/> }
+  <div class="two-columns">
+    <div class="stack">
+      if @station.molds.is_empty() {
+        <p class="empty">"This bone has no mold yet, so any orders will wait."</p>
+      } else {
+        <Legend/>
+      }
+
+      // Those that are spent go last.
+      for mold in @station.molds.sorted_by(it => it.next is none) key mold.strip.mold {
+        <MoldCard bone={@bone.name} mold={mold}/>
+      }
+    </div>
+    <div class="stack">
+      <WaitingList waiting={@station.waiting}/>
+      <Drawer spares={@station.drawer}/>
+    </div>
+  </div>
+  <section><h2>"Pours"</h2><PourLog pours={@pours}/></section>
+}
+
+view WaitingList(waiting: List<Waiter>) {
+  <div class="card stack">
+    <h2>"Waiting for a new mold"</h2>
+    if waiting.is_empty() {
+      <p class="muted">"Nobody is waiting."</p>
+    } else {
+      <ol class="list waiting">
+        for waiter in waiting key waiter.tag.order {
+          <li>
+            <TagLine tag={waiter.tag}/><span class="number end">{words.casts(waiter.count)}</span>
+          </li>
+        }
+      </ol>
+    }
+  </div>
+}
+
+view Drawer(spares: List<Spare>) {
+  <div class="card stack">
+    <h2>"In the drawer"</h2>
+    if spares.is_empty() {
+      <p class="muted">"Empty. A cast that has no order waits here for one."</p>
+    } else {
+      <ul class="list drawer">
+        for spare in spares key (spare.mold, spare.number) {
+          <li>
+            <div>{words.cast(spare.mold, spare.number)}</div>
+            if spare.is_sharp { <span class="badge study">"Sharp"</span> }
+          </li>
+        }
+      </ul>
+    }
+  </div>
 }

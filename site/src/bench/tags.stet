@@ -1,0 +1,17 @@
+// How the bench names the order that a cast is for.
+import /src/bench { Tag }
+
+// No tag means that the cast goes in the drawer.
+pub view TagLine(tag: Tag?) {
+  <span class="tag">
+    if tag is some(found) {
+      <span class="badge {found.quality.name}">{found.quality.label}</span>
+      <a href="/orders/{found.order}">{describe(found)}</a>
+    } else {
+      <span class="badge">"Spare"</span>
+      <span class="muted">"For the drawer"</span>
+    }
+  </span>
+}
+
+pub fn describe(tag: Tag) -> Text { "{tag.institution} ({tag.order})" }
