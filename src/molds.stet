@@ -1,11 +1,72 @@
-// What the preparator does to molds.
+// What the preparator does to molds and to the casts that are on the site.
+import calls { Edit }
 import server/backend { Staff }
 import ../share/limits { Limits }
 import ./access
+import ./casting/line { Cast, Line }
 import ./state { State }
+
+pub data Setup { limits: Limits, is_retired: Bool }
 
 export mutation add(_: Staff, edit db: State, bone_id: Text, limits: Limits) {
   var line = access.line(db, bone_id)
   line.add_mold(limits)
+  db.lines.put(bone_id, line)
+}
+
+// How many accepted casts a revision would push off the mold. One that would be refused pushes off
+// none.
+export query pushed_off_by(_: Staff, db: State, bone_id: Text, mold: Size, setup: Setup) -> Int {
+  before = line_with_mold(db, bone_id, mold)
+  var after = copy before
+  after.revise(mold, setup.limits, setup.is_retired) catch _ { return 0 }
+  after.pushed_off_since(before).size
+}
+
+// `may_push_off` is the number that the preparator was shown.
+export mutation revise(
+  _: Staff,
+  edit db: State,
+  bone_id: Text,
+  mold: Size,
+  may_push_off: Int,
+  change: Edit<Setup>,
+) -> Setup {
+  before = line_with_mold(db, bone_id, mold)
+  saved = before.molds[mold]
+  setup = change.over(Setup { limits: saved.limits, is_retired: saved.is_retired })
+
+  var line = copy before
+  line.revise(mold, setup.limits, setup.is_retired) catch refusal {
+    fail calls.invalid(explain(refusal))
+  }
+
+  if line.pushed_off_since(before).size > may_push_off {
+    fail calls.invalid("That would push off more casts than you were shown. Check and save again.")
+  }
+
+  db.lines.put(bone_id, line)
+  setup
+}
+
+fn line_with_mold(db: State, bone_id: Str, mold: Size) -> Line {
+  line = access.line(db, bone_id)
+  if mold >= line.molds.size { fail calls.not_found("There's no such mold.") }
+  line
+}
+
+table explain(refusal: line.BadRevision) -> Str {
+  :fewer_than_poured => "More casts than that have already been poured."
+  :unsharpens_a_cast => "The sharp limit can't go below a cast that has already come out sharp."
+  :takes_promised    => "That would save casts that are already promised to display orders."
+}
+
+// For a cast that has broken, or that was recorded as good by mistake.
+export mutation write_off(_: Staff, edit db: State, bone_id: Text, mold: Size, number: Size) {
+  var line = access.line(db, bone_id)
+  if not line.write_off(Cast { mold, number }) {
+    fail calls.invalid("That cast has already been sent or written off.")
+  }
+
   db.lines.put(bone_id, line)
 }

@@ -3,6 +3,9 @@ import server/scenarios { TestClient }
 import ./account { joined, signed_in }
 import ./catalog { add_bone }
 import ./main { play }
+import ./orders { available, ordering }
+import ./pours { pour }
+import ./tracking { casts_of }
 
 // Lists a skull with one mold, and returns the bone's id.
 pub fn add_skull(
@@ -48,5 +51,61 @@ test "only staff can list a mold, and only for a bone that exists" with scenario
     skull = add_bone(admin, "Skull")
     expect joined("ann").send(Server.molds.add(skull, limits)) fails e and e.kind is :forbidden
     expect admin.send(Server.molds.add("no-bone", limits)) fails e and e.kind is :not_found
+  })
+}
+
+test "a preparator sees how many casts a revision pushes off before saving it"
+    with scenarios, test_tabs {
+  play(() => {
+    (admin, ann) = (signed_in("admin"), joined("ann"))
+    skull = add_skull(admin, 6, 3)
+    (study, _) = (ann.send(ordering(skull, :study, 3)), ann.send(ordering(skull, :display, 2)))
+    tab = admin.open_tab("/bench/bones/{skull}")
+    tab.click("Revise Mold 1")
+    tab.type("Sharp casts", "1")
+    expect tab.has_text(css("dialog"), "This pushes 2 casts off the mold")
+    tab.click("Save")
+    expect casts_of(ann, study) == [:booked(0, 1, 0), :waiting(0), :waiting(1)]
+
+    tab.click("Revise Mold 1")
+    tab.click("Retired, because it's torn or perished")
+    expect tab.has_text(css("dialog"), "This pushes 3 casts off the mold")
+    tab.click("Save")
+    expect tab.texts(css(".life")) == ["Retired"] and cells(tab, "use-lost") == "1 2 3 4 5 6"
+    expect tab.texts(css(".waiting .number")) == ["3 casts", "2 casts"]
+  })
+}
+
+test "a revision that's refused says why, and changes nothing" with scenarios {
+  play(() => {
+    (admin, ann) = (signed_in("admin"), joined("ann"))
+    skull = add_skull(admin, 6, 4)
+    _ = ann.send(ordering(skull, :display, 5))
+    pour(admin, skull, [:good, :good])
+
+    was = Setup { limits: Limits { expected: 6, sharp: 4, saves_sharp: false }, is_retired: false }
+    (limits, reason) = each(
+      (Limits { ..was.limits, expected: 1, sharp: 1 }, "already been poured"),
+      (Limits { ..was.limits, sharp: 1 }, "already come out sharp"),
+      (Limits { ..was.limits, saves_sharp: true }, "already promised"),
+      (Limits { ..was.limits, expected: 4 }, "more casts than you were shown"),
+    )
+    revising = Server.molds.revise(skull, 0, 0, Edit.of(was, Setup { limits, is_retired: false }))
+    expect admin.send(revising) fails e and e.message.contains(reason)
+    expect ann.send(revising) fails e and e.kind is :forbidden
+    expect available(skull) == [1, 1]
+  })
+}
+
+test "a spare that breaks is written off, once" with scenarios, test_tabs {
+  play(() => {
+    admin = signed_in("admin")
+    skull = add_skull(admin, 6, 1)
+    pour(admin, skull, [:good])
+    tab = admin.open_tab("/bench/bones/{skull}")
+    tab.click("Write off Mold 1, cast 1")
+    tab.click("Write it off")
+    expect available(skull) == [0, 5]
+    expect admin.send(Server.molds.write_off(skull, 0, 1)) fails e and e.message.contains("already")
   })
 }

@@ -7,7 +7,7 @@ import ./casting/line { Line, Slot }
 pub data Cell { key number: Int, use: CastUse, order: Int? = none }
 
 pub data Strip {
-  key mold: Int,
+  key mold: Size,
   limits: Limits,
   is_retired: Bool,
   left: Int,

@@ -30,7 +30,7 @@ pub data OrderSummary {
 // Where one cast of an order is. `ahead` counts pours for a booked cast, and casts of the same
 // quality for one that's waiting.
 pub type Progress =
-  | made(mold: Int, number: Int)
+  | made(mold: Size, number: Size)
   | booked(mold: Int, number: Int, ahead: Int)
   | waiting(ahead: Int)
 

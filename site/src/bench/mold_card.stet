@@ -2,10 +2,13 @@
 import /src/bench { BenchMold, Run }
 import ../strip { MoldStrip }
 import ../words
+import ./mold_forms { ReviseDialog }
 import ./pour_button { PourButton }
 import ./tags { TagLine }
 
-pub view MoldCard(bone: Str, mold: BenchMold) {
+pub view MoldCard(bone_id: Text, bone: Str, mold: BenchMold) {
+  var is_revising = false
+
   strip = mold.strip
 
   <article class="card stack" aria-label={words.mold(strip.mold)}>
@@ -13,6 +16,13 @@ pub view MoldCard(bone: Str, mold: BenchMold) {
       <hgroup class="grow">
         <h2>{words.mold(strip.mold)}</h2><p class="life">{words.life_left(strip)}</p>
       </hgroup>
+      <button
+        class="ghost"
+        aria-label="Revise {words.mold(strip.mold)}"
+        on.click={@is_revising = true}
+      >
+        "Revise"
+      </button>
       if mold.next is some(next) { <PourButton bone={bone} mold={mold} next={next}/> }
     </div>
     <MoldStrip strip={strip}/>
@@ -24,6 +34,9 @@ pub view MoldCard(bone: Str, mold: BenchMold) {
       </ol>
     }
   </article>
+  if @is_revising {
+    <ReviseDialog bone_id={bone_id} strip={strip} on.close={@is_revising = false}/>
+  }
 }
 
 fn numbers(run: Run) -> Text {

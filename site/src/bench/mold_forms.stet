@@ -2,8 +2,10 @@
 import editing { Draft }
 import widgets/dialog
 import /share/limits { Limits }
-import /src/molds
+import /src/molds { Setup }
+import /src/strips { Strip }
 import ../layout { Field }
+import ../words
 
 pub view NewMoldDialog(bone_id: Text, on.close) {
   var draft = Draft<Limits>.blank()
@@ -22,6 +24,42 @@ pub view NewMoldDialog(bone_id: Text, on.close) {
       <footer>
         <button type="button" on.click={on.close()}>"Cancel"</button>
         <button class="primary">"List the mold"</button>
+      </footer>
+    </form>
+  </dialog.Dialog>
+}
+
+pub view ReviseDialog(bone_id: Text, strip: Strip, on.close) {
+  live saved = Setup { limits: strip.limits, is_retired: strip.is_retired }
+  var draft = Draft.of(@saved)
+  live preview = Server.molds.pushed_off_by(bone_id, strip.mold, @draft.value() else @saved)
+  live pushed_off = @preview else 0
+
+  <dialog.Dialog aria-label="Revise a mold" on.close={on.close()}>
+    <h2>"Revise {words.mold(strip.mold)}"</h2>
+    <form
+      edits={edit @draft}
+      key={strip.mold}
+      on.submit={
+        await Server.molds.revise(bone_id, strip.mold, @pushed_off, form)
+        await on.close()
+      }
+    >
+      <LimitFields limits={edit @draft.limits}/>
+      <label>
+        <input type="checkbox" role="switch" checked={edit @draft.is_retired}/>
+        "Retired, because it's torn or perished"
+      </label>
+      if @pushed_off > 0 {
+        <p role="status" class="alert warning">
+          "This pushes {words.casts(@pushed_off)} off the mold, to another that has room or else to the waiting list."
+        </p>
+      }
+      <footer>
+        <button type="button" on.click={on.close()}>"Cancel"</button>
+        <button class={if @pushed_off > 0 { "danger" } else { "primary" }}>
+          "Save"
+        </button>
       </footer>
     </form>
   </dialog.Dialog>

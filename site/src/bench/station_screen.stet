@@ -9,6 +9,7 @@ import ./mold_card { MoldCard }
 import ./mold_forms { NewMoldDialog }
 import ./pour_log { PourLog }
 import ./tags { TagLine }
+import ./write_off_button { WriteOffButton }
 
 view StationScreen(id: Text) at "/bench/bones/{id}" in Shell {
   live station = await Server.bench.station(id)
@@ -42,12 +43,12 @@ view StationScreen(id: Text) at "/bench/bones/{id}" in Shell {
 
       // Those that are spent go last.
       for mold in @station.molds.sorted_by(it => it.next is none) key mold.strip.mold {
-        <MoldCard bone={@bone.name} mold={mold}/>
+        <MoldCard bone_id={id} bone={@bone.name} mold={mold}/>
       }
     </div>
     <div class="stack">
       <WaitingList waiting={@station.waiting}/>
-      <Drawer spares={@station.drawer}/>
+      <Drawer bone_id={id} spares={@station.drawer}/>
     </div>
   </div>
   <section><h2>"Pours"</h2><PourLog pours={@pours}/></section>
@@ -70,7 +71,7 @@ view WaitingList(waiting: List<Waiter>) {
   </div>
 }
 
-view Drawer(spares: List<Spare>) {
+view Drawer(bone_id: Text, spares: List<Spare>) {
   <div class="card stack">
     <h2>"In the drawer"</h2>
     if spares.is_empty() {
@@ -81,6 +82,7 @@ view Drawer(spares: List<Spare>) {
           <li>
             <div>{words.cast(spare.mold, spare.number)}</div>
             if spare.is_sharp { <span class="badge study">"Sharp"</span> }
+            <WriteOffButton bone_id={bone_id} mold={spare.mold} number={spare.number}/>
           </li>
         }
       </ul>
