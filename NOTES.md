@@ -25,4 +25,4 @@
 - A customer also places orders, in their own name only. They see and cancel their own, and nobody else's.
 - A preparator also lists bones and molds, records pours, and sees, sends and cancels any order. They can invite and disable customers.
 - An admin can do all that a preparator can, and gives out the roles.
-- An order keeps the price that it was placed at, and once it's sent or canceled it stays that way.
+- An order keeps the price that it was placed at, and once it's all sent or is canceled it stays that way.

@@ -1,13 +1,14 @@
 // Placing orders and closing them.
 import calls { Seen }
-import server/backend { Tx, User }
+import server/backend { Staff, Tx, User }
 import server/private_rows { Private }
 import ../share/bone { Bone }
-import ../share/ordering { Wanted }
-import ./access
+import ../share/ordering { Note, Wanted }
+import ./access { FoundOrder }
 import ./casting/line { Line }
-import ./order { Order }
+import ./order { Cancellation, Order, Parcel }
 import ./state { State }
+import ./tracking { Standing }
 
 const first_number = 1001
 
@@ -45,7 +46,7 @@ export mutation place(
 }
 
 fn check_open_orders(db: State, user: User) {
-  if access.own_orders(db, user).count(it => it.order.status is :open) >= max_open_orders {
+  if access.own_orders(db, user).count(it => it.order.is_open()) >= max_open_orders {
     fail calls.invalid("You have {max_open_orders} orders open. Please wait until some are sent.")
   }
 }
@@ -57,4 +58,48 @@ fn check_wait(line: Line, number: Int, expected_to_wait: Int) {
       "Fewer casts are left than when you looked, so {waiting} of yours would wait for a new mold. Nothing was ordered. Order again if that suits you."
     )
   }
+}
+
+// Sends whichever of the order's casts have been made.
+export mutation send(staff: Staff, edit db: State, seen: Seen<Standing>, note: Note) {
+  var found = open_order(db, User.of_staff(staff), seen)
+  var line = access.line(db, found.order.bone_id)
+  casts = line.send(found.number)
+  if casts.is_empty() {
+    fail calls.invalid("None of this order's casts is ready to send.")
+  }
+
+  found.order.parcels.push(Parcel { casts, note })
+  save(edit db, found, line)
+}
+
+export mutation cancel(user: User, edit db: State, seen: Seen<Standing>, reason: Note) {
+  var found = open_order(db, user, seen)
+  by_staff = found.customer_id != user.id
+  if by_staff and reason.is_blank() {
+    fail calls.invalid("Tell the customer why.", field: "reason")
+  }
+
+  var line = access.line(db, found.order.bone_id)
+  line.cancel(found.number)
+  found.order.cancellation = Cancellation { by_staff, reason }
+  save(edit db, found, line)
+}
+
+fn open_order(db: State, user: User, seen: Seen<Standing>) -> FoundOrder {
+  found = access.order(db, user, seen.value.number)
+  if not found.order.is_open() {
+    fail calls.invalid("This order has already been sent or canceled.")
+  }
+
+  seen.check_unchanged(
+    tracking.standing(db, found),
+    "This order has changed. Check it and try again.",
+  )
+  found
+}
+
+fn save(edit db: State, found: FoundOrder, line: Line) {
+  db.orders.put(found.number, Private(found.customer_id, found.order))
+  db.lines.put(found.order.bone_id, line)
 }

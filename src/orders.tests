@@ -2,10 +2,13 @@ import calls { Edit, ExportCall }
 import tasks
 import server/scenarios { TestClient, anonymous, kill, start }
 import ../share/bone { Quality }
+import ../share/ordering { Stage }
 import ./account { joined, signed_in }
 import ./catalog { sample_bone }
 import ./main { play }
 import ./molds { add_skull }
+import ./pours { pour }
+import ./tracking { casts_of }
 
 pub fn wanted(quality: Quality, quantity: Int) -> Wanted {
   Wanted { quality, quantity, institution: "Naracoorte High", address: "1 Cave Road" }
@@ -74,5 +77,62 @@ test "a visitor can't order, and a customer can't have more than forty orders op
     for _ in 0..40 { _ = ann.send(ordering(skull, :display, 1)) }
     expect ann.send(ordering(skull, :display, 1)) fails e and e.message.contains("40 orders open")
     expect joined("bo").send(ordering(skull, :display, 1)) == 1041
+  })
+}
+
+// ## Sending and canceling
+
+pub fn seen_by(person: TestClient, order: Int) -> Seen<Standing> {
+  Seen.of(person.send(Server.tracking.one(order)).standing)
+}
+
+test "canceling passes what was made and what was booked to those who wait" with scenarios {
+  play(() => {
+    (admin, ann, bo) = (signed_in("admin"), joined("ann"), joined("bo"))
+    skull = add_skull(admin, 2, 0)
+    (anns, bos) = (ann.send(ordering(skull, :display, 2)), bo.send(ordering(skull, :display, 2)))
+    before_the_pour = seen_by(ann, anns)
+    pour(admin, skull, [:good])
+    expect ann.send(Server.orders.cancel(before_the_pour, "")) fails e
+      and e.code == "changed_elsewhere"
+
+    ann.send(Server.orders.cancel(seen_by(ann, anns), ""))
+    expect casts_of(ann, anns) == [] and casts_of(bo, bos) == [:made(0, 1), :booked(0, 2, 0)]
+  })
+}
+
+test "an order goes in parcels as it's made, and is then closed" with scenarios {
+  play(() => {
+    (admin, ann) = (signed_in("admin"), joined("ann"))
+    skull = add_skull(admin, 5, 0)
+    order = ann.send(ordering(skull, :display, 2))
+    expect admin.send(Server.orders.send(seen_by(admin, order), "")) fails e
+      and e.message.contains("ready")
+
+    for stage in [Stage.booked, Stage.sent] {
+      pour(admin, skull, [:good])
+      admin.send(Server.orders.send(seen_by(admin, order), ""))
+      expect ann.send(Server.tracking.one(order)).summary.stage == stage
+    }
+
+    expect casts_of(ann, order) == [:sent(0, 1), :sent(0, 2)]
+    expect ann.send(Server.orders.cancel(seen_by(ann, order), "")) fails e
+      and e.message.contains("already been sent")
+    expect admin.send(Server.molds.write_off(skull, 0, 1)) fails e
+      and e.message.contains("already been sent")
+  })
+}
+
+test "only staff send an order, and they need a reason to cancel one" with scenarios {
+  play(() => {
+    (admin, ann, bo) = (signed_in("admin"), joined("ann"), joined("bo"))
+    skull = add_skull(admin, 5, 0)
+    order = ann.send(ordering(skull, :display, 1))
+    pour(admin, skull, [:good])
+    seen = seen_by(ann, order)
+    expect ann.send(Server.orders.send(seen, "")) fails e and e.kind is :forbidden
+    expect bo.send(Server.orders.cancel(seen, "Mine now")) fails e and e.kind is :not_found
+    expect admin.send(Server.orders.cancel(seen, " ")) fails e
+      and e.message == "Tell the customer why."
   })
 }

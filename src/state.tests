@@ -12,7 +12,7 @@ fn is_allowed(user_id: Str, role: Int = 0, make_edit: fn(edit State)) -> Bool {
   before.specimens.insert("skull", Specimen { bone: sample_bone("Skull") })
   before.lines.put("skull", line_after([:good], is_booked: true))
   before.orders.insert(1, order_by("ann"))
-  before.orders.insert(2, order_by("ann", status: :canceled("")))
+  before.orders.insert(2, order_by("ann", is_canceled: true))
   var after = copy before, tx = saved_state.fake_tx(user_id, Moment.epoch(), role)
   make_edit(edit after)
   saved_state.run_rules(before, after, edit tx)
@@ -28,17 +28,17 @@ fn line_after(pours: [Outcome], is_booked: Bool) -> Line {
   line
 }
 
-fn order_by(
-  customer_id: Str,
-  unit_price: Int = 95,
-  status: order.Status = :open,
-) -> Private<Order> {
+fn order_by(customer_id: Str, unit_price: Int = 95, is_canceled: Bool = false) -> Private<Order> {
   Private(customer_id, Order {
     bone_id: "skull",
     wanted: wanted(:display, 2),
     unit_price: bone.Dollars.units(unit_price * 100),
     placed_at: Moment.epoch(),
-    status,
+    cancellation: if is_canceled {
+      order.Cancellation { by_staff: false, reason: "" }
+    } else {
+      none
+    },
   })
 }
 
@@ -112,7 +112,7 @@ test "only its customer places an order, and only they or staff change it" {
   expect not is_allowed("bo", current => current.orders.put(1, order_by("bo")))
   expect not is_allowed("ann", current => current.orders.remove(1))
 
-  canceled = order_by("ann", status: :canceled(""))
+  canceled = order_by("ann", is_canceled: true)
   expect is_allowed("ann", current => current.orders.put(1, canceled))
   expect is_allowed("pat", staff, current => current.orders.put(1, canceled))
   expect not is_allowed("bo", current => current.orders.put(1, canceled))

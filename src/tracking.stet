@@ -4,12 +4,13 @@ import ../share/bone { Dollars, Quality, Shape }
 import ../share/ordering { Stage }
 import ./access { FoundOrder }
 import ./account
-import ./casting/line { Line, Place }
+import ./casting/line { Cast, Line, Place }
 import ./order { Order }
 import ./state { State }
 import ./strips { Strip }
 
-// `made`, `booked` and `waiting` count an open order's casts.
+// `sent`, `made`, `booked` and `waiting` count its casts. A canceled order's total is for those
+// that were sent.
 pub data OrderSummary {
   key number: Int,
   bone_id: Text,
@@ -22,6 +23,7 @@ pub data OrderSummary {
   institution: Text,
   placed_at: Moment,
   stage: Stage,
+  sent: Int,
   made: Int,
   booked: Int,
   waiting: Int,
@@ -30,11 +32,16 @@ pub data OrderSummary {
 // Where one cast of an order is. `ahead` counts pours for a booked cast, and casts of the same
 // quality for one that's waiting.
 pub type Progress =
+  | sent(mold: Size, number: Size)
   | made(mold: Size, number: Size)
   | booked(mold: Int, number: Int, ahead: Int)
   | waiting(ahead: Int)
 
+// What a decision to send or cancel depends on: the casts that would go in a parcel or the drawer.
+pub data Standing { number: Int, made: List<Cast> }
+
 pub data OrderDetails {
+  standing: Standing,
   summary: OrderSummary,
   unit_price: Dollars,
   address: Text,
@@ -55,15 +62,13 @@ export query one(user: User, db: State, number: Int) -> OrderDetails {
   line = access.line(db, found.order.bone_id)
   places = line.places_of(number)
   OrderDetails {
+    standing: standing(db, found),
     summary: summarize(db, found),
     unit_price: found.order.unit_price,
     address: found.order.wanted.address,
     note: found.order.wanted.note,
-    casts: match found.order.status {
-      :open => progress(line, number)
-      :sent(casts, _) => casts.map(cast => Progress.made(cast.mold, cast.number))
-      :canceled(_) => []
-    },
+    casts: found.order.sent().map(cast => Progress.sent(cast.mold, cast.number))
+      + progress(line, number),
     molds: line.molds_in_use()
       .filter(mold => places.has(:booked(mold)))
       .map(mold => strips.of(line, mold, order => order == number)),
@@ -77,15 +82,23 @@ export query last_delivery(user: User?, db: State) -> Delivery? by anyone {
   Delivery { institution: last.institution, address: last.address }
 }
 
+pub fn standing(db: State, found: FoundOrder) -> Standing {
+  Standing {
+    number: found.number,
+    made: access.line(db, found.order.bone_id).made_for(found.number),
+  }
+}
+
 fn summarize(db: State, found: FoundOrder) -> OrderSummary {
   order = found.order
   bone = access.specimen(db, order.bone_id).bone
-  places: List<Place> = if order.status is :open {
+  places: List<Place> = if order.is_open() {
     access.line(db, order.bone_id).places_of(found.number)
   } else {
     []
   }
 
+  charged: Int = if order.cancellation is none { order.wanted.quantity } else { order.sent().size }
   OrderSummary {
     number: found.number,
     bone_id: order.bone_id,
@@ -93,11 +106,12 @@ fn summarize(db: State, found: FoundOrder) -> OrderSummary {
     shape: bone.shape,
     quality: order.wanted.quality,
     quantity: order.wanted.quantity,
-    total: Dollars.units(order.unit_price.units * order.wanted.quantity),
+    total: Dollars.units(order.unit_price.units * charged),
     customer: account.name_of(db, found.customer_id),
     institution: order.wanted.institution,
     placed_at: order.placed_at,
     stage: stage_of(order, places),
+    sent: order.sent().size,
     made: places.count(place => place is :made(_)),
     booked: places.count(place => place is :booked(_)),
     waiting: places.count(place => place is :waiting),
@@ -105,22 +119,15 @@ fn summarize(db: State, found: FoundOrder) -> OrderSummary {
 }
 
 fn stage_of(order: Order, places: [Place]) -> Stage {
-  match order.status {
-    :sent(_, _) => :sent
-    :canceled(_) => :canceled
-    :open if places.has(:waiting) => :waiting
-    :open if places.all(place => place is :made(_)) => :ready
-    :open => :booked
-  }
+  if order.cancellation is not none { return :canceled }
+  if not order.is_open() { return :sent }
+  if places.has(:waiting) { return :waiting }
+  if places.all(place => place is :made(_)) { :ready } else { :booked }
 }
 
 // The order's casts that are made, then those that are booked, and then those that wait.
 fn progress(line: Line, order: Int) -> List<Progress> {
-  var casts = List<Progress>()
-  for place in line.places_of(order) {
-    if place is :made(cast) { casts.push(:made(cast.mold, cast.number)) }
-  }
-
+  var casts = line.made_for(order).map(cast => Progress.made(cast.mold, cast.number))
   for mold in line.molds_in_use() {
     for ahead, slot in line.sequence(mold) {
       if slot.request_id is some(id) and line.requests[id].order == order {

@@ -46,6 +46,10 @@ view Casts(details: OrderDetails) {
 view CastRow(cast: Progress) {
   <li>
     match cast {
+      :sent(mold, number) => {
+        <div>{words.cast(mold, number)}</div>
+        <span class="status success">"Sent"</span>
+      }
       :made(mold, number) => {
         <div>{words.cast(mold, number)}</div>
         <span class="status success">"Made"</span>

@@ -28,8 +28,13 @@ pub fn contents(order: OrderSummary) -> Text {
   "{order.quantity} × {order.bone}, {order.quality.name}"
 }
 
-// Such as "1 made, 2 waiting". It's empty once the order is closed.
+// Such as "1 made, 2 waiting".
 pub fn tally(order: OrderSummary) -> Text {
-  counts = [(order.made, "made"), (order.booked, "to pour"), (order.waiting, "waiting")]
+  counts = [
+    (order.sent, "sent"),
+    (order.made, "made"),
+    (order.booked, "to pour"),
+    (order.waiting, "waiting"),
+  ]
   counts.filter(it => it.0 > 0).map(it => "{it.0} {it.1}").join(", ")
 }

@@ -1,4 +1,4 @@
-// Taking an order off the line.
+// Taking requests off the line.
 part of line
 
 // What was made for the order goes in the drawer, and what it had booked is offered to others.
@@ -9,22 +9,19 @@ pub fn Line.cancel(edit self, order: Int) {
     if request.order == order and request.place is :made(cast) { @drawer.push(cast) }
   }
 
-  @remove(order)
+  @requests.retain((_, request) => request.order != order)
   @fill_gaps()
 }
 
-// Returns the order's casts, or none if any of them isn't made yet.
-pub fn Line.send(edit self, order: Int) -> List<Cast>? {
+// Returns the casts that have been made for the order. The rest of it stays on the line.
+pub fn Line.send(edit self, order: Int) -> List<Cast> {
   claim @spares_all_but(order, old self)
 
-  var casts = List<Cast>()
-  for place in @places_of(order) {
-    :made(cast) = place else return none
-    casts.push(cast)
-  }
-
-  @remove(order)
+  casts = @made_for(order)
+  @requests.retain((_, request) => request.order != order or request.place is not :made(_))
   casts
 }
 
-fn Line.remove(edit self, order: Int) { @requests.retain((_, request) => request.order != order) }
+pub fn Line.made_for(self, order: Int) -> List<Cast> {
+  @places_of(order).filter_map(place => if place is :made(cast) { cast } else { none })
+}

@@ -93,11 +93,10 @@ fn record_pour(edit world: World, mold: Size, outcome: Outcome) {
 }
 
 fn send_order(edit world: World, order: Int) {
-  is_ready = world.line.places_of(order).all(place => place is :made(_))
-  sent = world.line.send(order)
-  expect (sent is not none) == is_ready
-  casts = sent else return
-  expect casts.size == world.open.swap_remove(order)
+  ready = world.line.places_of(order).count(place => place is :made(_))
+  casts = world.line.send(order)
+  expect casts.size == ready
+  world.open[order] -= ready
   world.good.retain(cast => not casts.has(cast))
 }
 

@@ -28,6 +28,7 @@ pub view PourButton(bone: Str, mold: BenchMold, next: NextPour) {
   if @is_open {
     <dialog.Dialog aria-label="Record a pour" on.close={@is_open = false}>
       <hgroup><h2>{words.cast(next.mold, next.number)}</h2><p>{bone}</p></hgroup>
+      // allow(unchecked-edit): this adds a pour, and its fields start empty.
       <form key={next.number} on.submit={await record(form)}>
         if next.tag?.quality == :display and mold.strip.sharp_left > 0 {
           <p class="alert warning">"This spends a sharp cast on a display order."</p>
