@@ -4,7 +4,7 @@ import calls
 import server/backend { User }
 import server/private_rows { Private }
 import ./casting/line { Line }
-import ./order { Order }
+import ./order { Event, Order }
 import ./roles { Role }
 import ./state { Specimen, State }
 
@@ -51,4 +51,9 @@ pub fn order(db: State, user: User, number: Int) -> FoundOrder {
 // Oldest first.
 pub fn own_orders(db: State, user: User) -> List<FoundOrder> {
   db.orders.all_with_key(it => it.customer, user.id).keys().map(number => order(db, user, number))
+}
+
+// Oldest first.
+pub fn history(db: State, user: User, order_number: Int) -> List<Event> {
+  db.history.all().under(order_number).values().filter_map(stored => copy open(user, stored))
 }

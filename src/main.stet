@@ -18,7 +18,7 @@ import ./routes
 import ./rules
 import ./state { database }
 
-// Only these can look inside a saved order.
+// Only these can look inside a saved order or its history.
 claim never uses private_rows.read_as except [access.open, rules.orders_are_only_closed]
 
 fn main() {

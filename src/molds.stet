@@ -1,17 +1,18 @@
 // What the preparator does to molds and to the casts that are on the site.
 import calls { Edit }
-import server/backend { Staff }
+import server/backend { Staff, Tx }
 import ../share/limits { Limits }
 import ./access
 import ./casting/line { Cast, Line }
+import ./history
 import ./state { State }
 
 pub data Setup { limits: Limits, is_retired: Bool }
 
-export mutation add(_: Staff, edit db: State, bone_id: Text, limits: Limits) {
+export mutation add(_: Staff, edit db: State, edit tx: Tx, bone_id: Text, limits: Limits) {
   var line = access.line(db, bone_id)
   line.add_mold(limits)
-  db.lines.put(bone_id, line)
+  history.save_line(edit db, edit tx, bone_id, line)
 }
 
 // How many accepted casts a revision would push off the mold. One that would be refused pushes off
@@ -20,13 +21,14 @@ export query pushed_off_by(_: Staff, db: State, bone_id: Text, mold: Size, setup
   before = line_with_mold(db, bone_id, mold)
   var after = copy before
   after.revise(mold, setup.limits, setup.is_retired) catch _ { return 0 }
-  after.pushed_off_since(before).size
+  after.pushed_off_since(before)
 }
 
 // `may_push_off` is the number that the preparator was shown.
 export mutation revise(
   _: Staff,
   edit db: State,
+  edit tx: Tx,
   bone_id: Text,
   mold: Size,
   may_push_off: Int,
@@ -41,11 +43,11 @@ export mutation revise(
     fail calls.invalid(explain(refusal))
   }
 
-  if line.pushed_off_since(before).size > may_push_off {
+  if line.pushed_off_since(before) > may_push_off {
     fail calls.invalid("That would push off more casts than you were shown. Check and save again.")
   }
 
-  db.lines.put(bone_id, line)
+  history.save_line(edit db, edit tx, bone_id, line)
   setup
 }
 
@@ -62,11 +64,18 @@ table explain(refusal: line.BadRevision) -> Str {
 }
 
 // For a cast that has broken, or that was recorded as good by mistake.
-export mutation write_off(_: Staff, edit db: State, bone_id: Text, mold: Size, number: Size) {
+export mutation write_off(
+  _: Staff,
+  edit db: State,
+  edit tx: Tx,
+  bone_id: Text,
+  mold: Size,
+  number: Size,
+) {
   var line = access.line(db, bone_id)
   if not line.write_off(Cast { mold, number }) {
     fail calls.invalid("That cast has already been sent or written off.")
   }
 
-  db.lines.put(bone_id, line)
+  history.save_line(edit db, edit tx, bone_id, line)
 }

@@ -6,7 +6,8 @@ import ../share/bone { Bone }
 import ../share/ordering { Note, Wanted }
 import ./access { FoundOrder }
 import ./casting/line { Line }
-import ./order { Cancellation, Order, Parcel }
+import ./history
+import ./order { Order }
 import ./state { State }
 import ./tracking { Standing }
 
@@ -37,11 +38,13 @@ export mutation place(
   var line = access.line(db, bone_id)
   number = first_number + db.orders.size()
   line.add_order(number, wanted.quality, wanted.quantity)
-  check_wait(line, number, expected_to_wait)
+  waiting = line.places_of(number).count(place => place is :waiting)
+  check_wait(waiting, expected_to_wait)
 
   order = Order { bone_id, wanted, unit_price: bone.price(wanted.quality), placed_at: tx.now }
   db.orders.insert(number, Private(tx.user_id, order))
-  db.lines.put(bone_id, line)
+  history.add(edit db, edit tx, number, :placed(wanted.quantity - waiting, waiting))
+  history.save_line(edit db, edit tx, bone_id, line)
   number
 }
 
@@ -51,8 +54,7 @@ fn check_open_orders(db: State, user: User) {
   }
 }
 
-fn check_wait(line: Line, number: Int, expected_to_wait: Int) {
-  waiting = line.places_of(number).count(place => place is :waiting)
+fn check_wait(waiting: Int, expected_to_wait: Int) {
   if waiting > expected_to_wait {
     fail calls.invalid(
       "Fewer casts are left than when you looked, so {waiting} of yours would wait for a new mold. Nothing was ordered. Order again if that suits you."
@@ -61,7 +63,7 @@ fn check_wait(line: Line, number: Int, expected_to_wait: Int) {
 }
 
 // Sends whichever of the order's casts have been made.
-export mutation send(staff: Staff, edit db: State, seen: Seen<Standing>, note: Note) {
+export mutation send(staff: Staff, edit db: State, edit tx: Tx, seen: Seen<Standing>, note: Note) {
   var found = open_order(db, User.of_staff(staff), seen)
   var line = access.line(db, found.order.bone_id)
   casts = line.send(found.number)
@@ -69,11 +71,18 @@ export mutation send(staff: Staff, edit db: State, seen: Seen<Standing>, note: N
     fail calls.invalid("None of this order's casts is ready to send.")
   }
 
-  found.order.parcels.push(Parcel { casts, note })
-  save(edit db, found, line)
+  found.order.sent += casts
+  history.add(edit db, edit tx, found.number, :sent(casts.size, note))
+  save(edit db, edit tx, found, line)
 }
 
-export mutation cancel(user: User, edit db: State, seen: Seen<Standing>, reason: Note) {
+export mutation cancel(
+  user: User,
+  edit db: State,
+  edit tx: Tx,
+  seen: Seen<Standing>,
+  reason: Note,
+) {
   var found = open_order(db, user, seen)
   by_staff = found.customer_id != user.id
   if by_staff and reason.is_blank() {
@@ -82,8 +91,9 @@ export mutation cancel(user: User, edit db: State, seen: Seen<Standing>, reason:
 
   var line = access.line(db, found.order.bone_id)
   line.cancel(found.number)
-  found.order.cancellation = Cancellation { by_staff, reason }
-  save(edit db, found, line)
+  found.order.is_canceled = true
+  history.add(edit db, edit tx, found.number, :canceled(by_staff, reason))
+  save(edit db, edit tx, found, line)
 }
 
 fn open_order(db: State, user: User, seen: Seen<Standing>) -> FoundOrder {
@@ -99,7 +109,7 @@ fn open_order(db: State, user: User, seen: Seen<Standing>) -> FoundOrder {
   found
 }
 
-fn save(edit db: State, found: FoundOrder, line: Line) {
+fn save(edit db: State, edit tx: Tx, found: FoundOrder, line: Line) {
   db.orders.put(found.number, Private(found.customer_id, found.order))
-  db.lines.put(found.order.bone_id, line)
+  history.save_line(edit db, edit tx, found.order.bone_id, line)
 }

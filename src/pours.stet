@@ -6,6 +6,7 @@ import ./access
 import ./account
 import ./bench { NextPour }
 import ./casting/mold { Outcome, Pour }
+import ./history
 import ./state { State }
 
 export mutation record(
@@ -23,7 +24,7 @@ export mutation record(
   seen.check_unchanged(next, "The next pour on this mold has changed. Check it and record again.")
 
   line.record(mold, Pour { outcome, note, preparator_id: tx.user_id, at: tx.now })
-  db.lines.put(bone_id, line)
+  history.save_line(edit db, edit tx, bone_id, line)
 }
 
 pub data LoggedPour {

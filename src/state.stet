@@ -6,7 +6,7 @@ import server/saved_state
 import server/store
 import ../share/bone { Bone }
 import ./casting/line { Line }
-import ./order { Order, OrderIndexes }
+import ./order { Event, Order, OrderIndexes }
 import ./roles { Role }
 import ./rules
 
@@ -24,6 +24,7 @@ pub type State {
 
   // By number. Each is private to its customer, and access.stet lets staff in too.
   pub orders: store.Table<Int, Private<Order>, store.InMemory, OrderIndexes> = store.Table(),
+  pub history: store.Table<(Int, Text), Private<Event>> = store.Table(),  // by order and id
 }
 
 pub State is store.Tables
@@ -50,7 +51,7 @@ pub State is saved_state.Stored {
   // nothing is saved. state.tests breaks each one on purpose.
   fn rules(before: State, after: State, edit tx: saved_state.Tx) {
     // A new table won't compile until it's listed here. Give it a rule, or write `name: _`.
-    State { names, specimens, lines: _, orders: _ } = after
+    State { names, specimens, lines: _, orders: _, history } = after
 
     is_staff = tx.role >= Role.preparator.rank()
 
@@ -89,5 +90,11 @@ pub State is saved_state.Stored {
       rules.orders_are_only_closed(before, after),
     )
     proved require kept_terms
+
+    kept_history = tx.keeps_rule(
+      "an order's history is only added to",
+      history.all_old_rows(before.history, _ => false),
+    )
+    proved require kept_history
   }
 }

@@ -13,6 +13,11 @@ fn is_allowed(user_id: Str, role: Int = 0, make_edit: fn(edit State)) -> Bool {
   before.lines.put("skull", line_after([:good], is_booked: true))
   before.orders.insert(1, order_by("ann"))
   before.orders.insert(2, order_by("ann", is_canceled: true))
+  before.history.insert((1, "a"), Private("ann", Event {
+    at: Moment.epoch(),
+    happening: :placed(2, 0),
+  }))
+
   var after = copy before, tx = saved_state.fake_tx(user_id, Moment.epoch(), role)
   make_edit(edit after)
   saved_state.run_rules(before, after, edit tx)
@@ -34,11 +39,7 @@ fn order_by(customer_id: Str, unit_price: Int = 95, is_canceled: Bool = false) -
     wanted: wanted(:display, 2),
     unit_price: bone.Dollars.units(unit_price * 100),
     placed_at: Moment.epoch(),
-    cancellation: if is_canceled {
-      order.Cancellation { by_staff: false, reason: "" }
-    } else {
-      none
-    },
+    is_canceled,
   })
 }
 
@@ -121,4 +122,11 @@ test "only its customer places an order, and only they or staff change it" {
 test "an order keeps its terms, and is closed only once" {
   expect not is_allowed("ann", current => current.orders.put(1, order_by("ann", unit_price: 1)))
   expect not is_allowed("ann", current => current.orders.put(2, order_by("ann")))
+}
+
+test "an order's history is only added to" {
+  sent = Private("ann", Event { at: Moment.epoch(), happening: :sent(1, "") })
+  expect is_allowed("pat", staff, current => current.history.put((1, "b"), sent))
+  expect not is_allowed("pat", staff, current => current.history.put((1, "a"), sent))
+  expect not is_allowed("pat", staff, current => current.history.remove((1, "a")))
 }

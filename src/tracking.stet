@@ -5,7 +5,7 @@ import ../share/ordering { Stage }
 import ./access { FoundOrder }
 import ./account
 import ./casting/line { Cast, Line, Place }
-import ./order { Order }
+import ./order { Event, Order }
 import ./state { State }
 import ./strips { Strip }
 
@@ -47,7 +47,8 @@ pub data OrderDetails {
   address: Text,
   note: Text,
   casts: List<Progress>,
-  molds: List<Strip>,  // those that it's booked on
+  molds: List<Strip>,    // those that it's booked on
+  history: List<Event>,  // newest first
 }
 
 pub data Delivery { institution: Text = "", address: Text = "" }
@@ -67,11 +68,12 @@ export query one(user: User, db: State, number: Int) -> OrderDetails {
     unit_price: found.order.unit_price,
     address: found.order.wanted.address,
     note: found.order.wanted.note,
-    casts: found.order.sent().map(cast => Progress.sent(cast.mold, cast.number))
+    casts: found.order.sent.map(cast => Progress.sent(cast.mold, cast.number))
       + progress(line, number),
     molds: line.molds_in_use()
       .filter(mold => places.has(:booked(mold)))
       .map(mold => strips.of(line, mold, order => order == number)),
+    history: access.history(db, user, number).reversed(),
   }
 }
 
@@ -98,7 +100,7 @@ fn summarize(db: State, found: FoundOrder) -> OrderSummary {
     []
   }
 
-  charged: Int = if order.cancellation is none { order.wanted.quantity } else { order.sent().size }
+  charged: Int = if order.is_canceled { order.sent.size } else { order.wanted.quantity }
   OrderSummary {
     number: found.number,
     bone_id: order.bone_id,
@@ -111,7 +113,7 @@ fn summarize(db: State, found: FoundOrder) -> OrderSummary {
     institution: order.wanted.institution,
     placed_at: order.placed_at,
     stage: stage_of(order, places),
-    sent: order.sent().size,
+    sent: order.sent.size,
     made: places.count(place => place is :made(_)),
     booked: places.count(place => place is :booked(_)),
     waiting: places.count(place => place is :waiting),
@@ -119,7 +121,7 @@ fn summarize(db: State, found: FoundOrder) -> OrderSummary {
 }
 
 fn stage_of(order: Order, places: [Place]) -> Stage {
-  if order.cancellation is not none { return :canceled }
+  if order.is_canceled { return :canceled }
   if not order.is_open() { return :sent }
   if places.has(:waiting) { return :waiting }
   if places.all(place => place is :made(_)) { :ready } else { :booked }

@@ -6,9 +6,11 @@ part pouring
 part promises
 part revising
 part sequence
+part shifts
 
 import server/store
 import /share/bone { Quality }
+import /share/happening { Cause, Shift }
 import /share/limits { Limits }
 import ./mold { Load, Mold, Pour }
 

@@ -13,16 +13,6 @@ pub fn Line.keeps_promises_of(self, earlier: Line) -> Bool {
   }
 }
 
-// The ids of the requests that have lost the mold that they were booked on.
-pub fn Line.pushed_off_since(self, earlier: Line) -> List<Int> {
-  earlier.requests.keys()
-    .filter(id => match (earlier.requests[id].place, @requests.get(id)?.place) {
-      (:booked(_), some(:waiting)) => true
-      (:booked(was), some(:booked(now))) => now != was
-      else => false
-    })
-}
-
 fn Line.has_worn_since(self, earlier: Line, mold: Size) -> Bool {
   @molds.get(mold) is some(now) and earlier.molds.get(mold) is some(was) and now.has_worn_since(was)
 }

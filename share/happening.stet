@@ -1,0 +1,41 @@
+// The things that can happen to an order, in the words that its page and its emails use.
+
+pub type Cause = failed_pour | worn_mold
+
+// What a change to a bone's line can do to one cast that's on order.
+pub type Shift = accepted | made | moved(Cause) | pushed_off(Cause) | broken
+
+pub type Happening =
+  | placed(accepted: Int, waiting: Int)
+  | shifted(shift: Shift, count: Int)
+  | sent(count: Int, note: Text)
+  | canceled(by_staff: Bool, reason: Text)
+
+pub fn Happening.describe(self) -> Text {
+  match self {
+    :placed(accepted, 0) => "Ordered, with {casts(accepted)} accepted."
+    :placed(0, waiting) => "Ordered, with {casts(waiting)} waiting for a new mold."
+    :placed(accepted, waiting) =>
+      "Ordered, with {casts(accepted)} accepted and {waiting} waiting for a new mold."
+    :shifted(:accepted, count) => "Found a place on a mold for {casts(count)}."
+    :shifted(:made, count) => "{casts(count)} made."
+    :shifted(:moved(cause), count) => "{explain(cause)}, so {casts(count)} moved to another mold."
+    :shifted(:pushed_off(cause), count) =>
+      "{explain(cause)}, so {casts(count)} must wait for a new mold."
+    :shifted(:broken, count) => "{casts(count)} had to be written off, and will be replaced."
+    :sent(count, note) => "{casts(count)} sent. {note}".trim()
+    :canceled(true, reason) => "Canceled by the fossil site. {reason}".trim()
+    :canceled(false, reason) => "Canceled by the customer. {reason}".trim()
+  }
+}
+
+pub fn Happening.is_setback(self) -> Bool {
+  self is :shifted(:pushed_off(_) | :broken, _) | :canceled(true, _)
+}
+
+table explain(cause: Cause) -> Str {
+  :failed_pour => "A pour failed"
+  :worn_mold   => "A mold wore out sooner than expected"
+}
+
+fn casts(count: Int) -> Text { count.with_noun("cast", "casts") }

@@ -1,0 +1,39 @@
+// What a change did to the orders that were already on the line, so that their customers can be
+// told.
+part of line
+
+// How many casts of each order were shifted in each way.
+pub fn Line.shifts_since(self, earlier: Line) -> Map<(Int, Shift), Int> {
+  var counts = Map<(Int, Shift), Int>()
+  for id, was in earlier.requests {
+    now = @requests.get(id) else continue
+    if now.place == was.place { continue }
+    counts.get_or_insert((was.order, @shift(earlier, was.place, now.place)), 0) += 1
+  }
+
+  counts
+}
+
+// How many casts have lost the mold that they were booked on.
+pub fn Line.pushed_off_since(self, earlier: Line) -> Int {
+  var total = 0
+  for (_, shift), count in @shifts_since(earlier) {
+    if shift is :moved(_) | :pushed_off(_) { total += count }
+  }
+
+  total
+}
+
+fn Line.shift(self, earlier: Line, from: Place, to: Place) -> Shift {
+  match (from, to) {
+    (:made(_), _) => :broken
+    (_, :made(_)) => :made
+    (:waiting, _) => :accepted
+    (:booked(mold), :booked(_)) => :moved(@cause(earlier, mold))
+    (:booked(mold), :waiting) => :pushed_off(@cause(earlier, mold))
+  }
+}
+
+fn Line.cause(self, earlier: Line, mold: Size) -> Cause {
+  if @molds[mold].used() > earlier.molds[mold].used() { :failed_pour } else { :worn_mold }
+}

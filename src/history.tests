@@ -1,0 +1,46 @@
+import calls { Edit }
+import server/scenarios { TestClient }
+import ../share/limits { Limits }
+import ./account { joined, signed_in }
+import ./main { play }
+import ./molds { Setup, add_skull }
+import ./orders { ordering }
+import ./pours { pour }
+import ./tracking
+
+// Oldest first.
+fn story(customer: TestClient, order: Int) -> List<Text> {
+  customer.send(Server.tracking.one(order)).history.reversed().map(it => it.happening.describe())
+}
+
+test "an order's history tells of each thing that moved its casts, and nothing else"
+    with scenarios {
+  play(() => {
+    (admin, ann, bo) = (signed_in("admin"), joined("ann"), joined("bo"))
+    skull = add_skull(admin, 4, 1)
+    (anns, bos) = (ann.send(ordering(skull, :display, 1)), bo.send(ordering(skull, :display, 4)))
+    pour(admin, skull, [:failed, :good])
+    admin.send(Server.molds.add(skull, Limits { expected: 3, sharp: 0 }))
+
+    was = Setup { limits: Limits { expected: 4, sharp: 1, saves_sharp: false }, is_retired: false }
+    _ = admin.send(Server.molds.revise(skull, 0, 2, Edit.of(was, Setup {
+      ..was,
+      is_retired: true,
+    })))
+
+    admin.send(Server.molds.write_off(skull, 0, 2))
+
+    expect story(ann, anns) == [
+      "Ordered, with 1 cast accepted.",
+      "1 cast made.",
+      "1 cast had to be written off, and will be replaced.",
+    ]
+    expect story(bo, bos) == [
+      "Ordered, with 3 casts accepted and 1 waiting for a new mold.",
+      "A pour failed, so 1 cast must wait for a new mold.",
+      "Found a place on a mold for 2 casts.",
+      "A mold wore out sooner than expected, so 1 cast moved to another mold.",
+      "A mold wore out sooner than expected, so 1 cast must wait for a new mold.",
+    ]
+  })
+}
