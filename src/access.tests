@@ -56,7 +56,7 @@ test "only staff and the customer can tell who an order is for, or where it's go
 
 const only_for_staff = """
   /_calls/people/* /_calls/account/staff /_calls/catalog/add /_calls/catalog/update /_calls/bench/*
-  /_calls/molds/* /_calls/pours/* /_calls/orders/send
+  /_calls/molds/* /_calls/pours/* /_calls/orders/send /_calls/tracking/all
   """
 
 // List what a lower role may use after `except`, so that a route that's added later is refused too.

@@ -1,5 +1,5 @@
 // How orders stand, for their customers and for staff.
-import server/backend { User }
+import server/backend { Staff, User }
 import ../share/bone { Dollars, Quality, Shape }
 import ../share/ordering { Stage }
 import ./access { FoundOrder }
@@ -56,6 +56,12 @@ pub data Delivery { institution: Text = "", address: Text = "" }
 // Newest first.
 export query mine(user: User, db: State) -> List<OrderSummary> {
   access.own_orders(db, user).reversed().map(found => summarize(db, found))
+}
+
+export query all(staff: Staff, db: State) -> List<OrderSummary> {
+  db.orders.all()
+    .keys()
+    .map(number => summarize(db, access.order(db, User.of_staff(staff), number)))
 }
 
 export query one(user: User, db: State, number: Int) -> OrderDetails {

@@ -4,6 +4,7 @@ import ./account { join_by_form, joined, signed_in }
 import ./main { play }
 import ./molds { add_skull, cells }
 import ./orders { ordering }
+import ./pours { pour }
 import ./catalog
 
 pub fn casts_of(customer: TestClient, order: Int) -> List<Progress> {
@@ -100,5 +101,53 @@ test "someone who is beaten to the last cast is asked before they're made to wai
     expect tab.is_visible("1 cast will wait for a new mold.")
     tab.click("Place order")
     expect tab.is_visible("Number 1 in line")
+  })
+}
+
+test "staff send what's made, and the customer cancels the rest and pays only for that"
+    with scenarios, test_tabs {
+  play(() => {
+    (admin, ann) = (signed_in("admin"), joined("ann"))
+    skull = add_skull(admin, 8, 2)
+    order = ann.send(ordering(skull, :study, 3))
+    (office, home) = (admin.open_tab("/orders/{order}"), ann.open_tab("/orders/{order}"))
+    pour(admin, skull, [:failed, :good])
+    wait(15s)
+    expect home.is_visible("A pour failed, so 1 cast must wait for a new mold.")
+    expect not home.is_visible("Send 1 cast") and not home.is_visible("Write off")
+
+    office.click("Send 1 cast")
+    expect office.texts(css(".packing li")) == ["Mold 1, cast 2"]
+    office.type("Note for the customer (optional)", "Post 7QX")
+    office.click("Mark as sent")
+    wait(15s)
+    expect home.texts(css(".casts .status")) == ["Sent", "Number 1 in line", "Number 2 in line"]
+
+    home.click("Cancel order")
+    home.click("Cancel it")
+    expect home.texts(css(".history .prose"))[..2]
+      == ["Canceled by the customer.", "1 cast sent. Post 7QX"]
+    expect home.is_visible("1 × $240.00 = $240.00") and not home.is_visible("Cancel order")
+  })
+}
+
+test "staff see every order, newest first, and a customer can't" with scenarios, test_tabs {
+  play(() => {
+    (admin, ann, bo) = (signed_in("admin"), joined("ann"), joined("bo"))
+    tab = admin.open_tab("/all-orders")
+    expect tab.is_visible("Nobody has ordered yet.")
+    skull = add_skull(admin, 4, 1)
+    _ = ann.send(ordering(skull, :study, 1))
+    _ = bo.send(ordering(skull, :display, 2))
+    _ = ann.send(ordering(skull, :display, 2))
+    pour(admin, skull, [:good, :good])
+
+    tab.reload()
+    expect tab.texts(css(".row-link")) == ["1003", "1002", "1001"]
+    expect tab.texts(css(".stage")) == ["Waiting for a mold", "Accepted", "Ready to send"]
+    expect tab.is_visible("1 made, 1 to pour") and tab.count(css("td", text: "$191.00")) == 2
+    tab.type("Search", "ann")
+    expect tab.texts(css(".row-link")) == ["1003", "1001"]
+    expect bo.send(Server.tracking.all()) fails e and e.kind is :forbidden
   })
 }

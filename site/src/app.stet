@@ -6,6 +6,7 @@ import ./layout { Doorway }
 import ./account_screen
 import ./bench/bench_screen
 import ./bench/bone_form
+import ./bench/orders_screen
 import ./bench/station_screen
 import ./bone_screen
 import ./catalog_screen

@@ -50,6 +50,9 @@ pub view Shell(children: view()) in Layout {
           <NavLink to="/bench" is_current={is_under("bench")}>
             <Icon name={icons.paint_bucket}/>"Bench"
           </NavLink>
+          <NavLink to="/all-orders" is_current={is_under("all-orders") or is_under("orders")}>
+            <Icon name={icons.package}/>"Orders"
+          </NavLink>
           <NavLink to="/people" is_current={is_under("people")}>
             <Icon name={icons.users}/>"People"
           </NavLink>

@@ -1,34 +1,61 @@
 // One order, for its customer or for staff.
 import locale
+import /src/account
+import /src/order { Event }
 import /src/tracking { OrderDetails, Progress }
+import ./bench/write_off_button { WriteOffButton }
 import ./layout { Shell }
+import ./order_actions { OrderActions }
 import ./order_parts { StageBadge }
 import ./strip { Legend, MoldStrip }
 import ./words
 
 view OrderScreen(number: Int) at "/orders/{number}" in Shell {
   live details = await Server.tracking.one(number)
+  live me = await Server.account.me()
   live order = @details.summary
 
   <title>"Order {number}"</title>
   <header>
     <hgroup>
       <h1>"Order {number} " <StageBadge stage={@order.stage}/></h1>
-      <p><a href="/bones/{@order.bone_id}">{words.contents(@order)}</a></p>
+      <p>
+        if @me.is_staff {
+          <a href="/bench/bones/{@order.bone_id}">{words.contents(@order)}</a>
+        } else {
+          <a href="/bones/{@order.bone_id}">{words.contents(@order)}</a>
+        }
+      </p>
     </hgroup>
+    if @order.stage is not :sent | :canceled {
+      <OrderActions standing={@details.standing} is_staff={@me.is_staff}/>
+    }
   </header>
   <div class="two-columns">
     <div class="stack">
-      if not @details.casts.is_empty() { <Casts details={@details}/> }
+      if not @details.casts.is_empty() { <Casts details={@details} is_staff={@me.is_staff}/> }
+      <History events={@details.history}/>
     </div>
     <Facts details={@details}/>
   </div>
 }
 
-view Casts(details: OrderDetails) {
+view Casts(details: OrderDetails, is_staff: Bool) {
   <h2>"Casts"</h2>
   <ul class="list casts">
-    for i, cast in details.casts key i { <CastRow cast={cast}/> }
+    for i, cast in details.casts key i {
+      <li>
+        <CastProgress cast={cast}/>
+        if is_staff and cast is :made(mold, number) {
+          <WriteOffButton
+            key={(mold, number)}
+            bone_id={details.summary.bone_id}
+            mold={mold}
+            number={number}
+          />
+        }
+      </li>
+    }
   </ul>
   if details.molds.is_empty() { return }
   for strip in details.molds {
@@ -43,42 +70,53 @@ view Casts(details: OrderDetails) {
   </p>
 }
 
-view CastRow(cast: Progress) {
-  <li>
-    match cast {
-      :sent(mold, number) => {
-        <div>{words.cast(mold, number)}</div>
-        <span class="status success">"Sent"</span>
-      }
-      :made(mold, number) => {
-        <div>{words.cast(mold, number)}</div>
-        <span class="status success">"Made"</span>
-      }
-      :booked(mold, number, ahead) => {
-        <div>{words.cast(mold, number)}</div>
-        <span class="status">
-          if ahead == 0 {
-            "Next to be poured"
-          } else {
-            "{ahead.with_noun("pour", "pours")} ahead of it"
-          }
-        </span>
-      }
-      :waiting(ahead) => {
-        <div>"Waiting for a new mold"</div>
-        <span class="status warning">"Number {ahead + 1} in line"</span>
-      }
+view CastProgress(cast: Progress) {
+  match cast {
+    :sent(mold, number) => {
+      <div>{words.cast(mold, number)}</div>
+      <span class="status success">"Sent"</span>
     }
-  </li>
+    :made(mold, number) => {
+      <div>{words.cast(mold, number)}</div>
+      <span class="status success">"Made"</span>
+    }
+    :booked(mold, number, ahead) => {
+      <div>{words.cast(mold, number)}</div>
+      <span class="status">
+        if ahead == 0 {
+          "Next to be poured"
+        } else {
+          "{ahead.with_noun("pour", "pours")} ahead of it"
+        }
+      </span>
+    }
+    :waiting(ahead) => {
+      <div>"Waiting for a new mold"</div>
+      <span class="status warning">"Number {ahead + 1} in line"</span>
+    }
+  }
+}
+
+view History(events: List<Event>) {
+  <h2>"History"</h2>
+  <ol class="history">
+    for i, entry in events key i {
+      <li class.setback={entry.happening.is_setback()}>
+        <span class="prose">{entry.happening.describe()}</span>
+        <small class="muted">{locale.date_time(entry.at)}</small>
+      </li>
+    }
+  </ol>
 }
 
 view Facts(details: OrderDetails) {
   order = details.summary
+  charged = if order.stage is :canceled { order.sent } else { order.quantity }
 
   <dl class="card facts">
     <dt>"Total"</dt>
     <dd>
-      "{order.quantity} × {words.dollars(details.unit_price)} = "
+      "{charged} × {words.dollars(details.unit_price)} = "
       <b>{words.dollars(order.total)}</b>
     </dd>
     <dt>"Ordered"</dt>

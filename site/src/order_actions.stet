@@ -1,0 +1,83 @@
+// The buttons that send an order's casts and cancel it. Each dialog shows all that its decision
+// depends on, so only a change after it opens has to stop the person.
+import calls
+import icons { Icon }
+import widgets/dialog
+import /src/orders
+import /src/tracking { Standing }
+import ./layout { Field }
+import ./words
+
+type Asking = send | cancel
+
+pub view OrderActions(standing: Standing, is_staff: Bool) {
+  var asking: Asking? = none
+
+  <button on.click={@asking = :cancel}>"Cancel order"</button>
+  if is_staff and not standing.made.is_empty() {
+    <button class="primary" on.click={@asking = :send}>
+      <Icon name={icons.truck}/>"Send {words.casts(standing.made.size)}"
+    </button>
+  }
+  if @asking == :send {
+    <SendDialog standing={standing} on.close={@asking = none}/>
+  }
+  if @asking == :cancel {
+    <CancelDialog standing={standing} is_staff={is_staff} on.close={@asking = none}/>
+  }
+}
+
+view SendDialog(standing: Standing, on.close) {
+  live decision = calls.deciding_on(standing)
+
+  <dialog.Dialog aria-label="Send casts" on.close={on.close()}>
+    <h2>"Pack these for order {standing.number}"</h2>
+    <form
+      on.submit={
+        await Server.orders.send(@decision.seen, form)
+        await on.close()
+      }
+    >
+      <ul class="packing">
+        for cast in standing.made key (cast.mold, cast.number) {
+          <li>{words.cast(cast.mold, cast.number)}</li>
+        }
+      </ul>
+      <Field label="Note for the customer (optional)" name="note" placeholder="Tracking number"/>
+      <footer>
+        <button type="button" on.click={on.close()}>"Not yet"</button>
+        <button class="primary">"Mark as sent"</button>
+      </footer>
+    </form>
+  </dialog.Dialog>
+}
+
+view CancelDialog(standing: Standing, is_staff: Bool, on.close) {
+  live decision = calls.deciding_on(standing)
+
+  <dialog.Dialog aria-label="Cancel this order?" on.close={on.close()}>
+    <h2>"Cancel order {standing.number}?"</h2>
+    <form
+      on.submit={
+        await Server.orders.cancel(@decision.seen, form)
+        await on.close()
+      }
+    >
+      <p>
+        "Whatever hasn't been sent will be offered to other orders"
+        if not standing.made.is_empty() {
+          ", including {words.casts(standing.made.size)} already made"
+        }
+        ". This can't be undone."
+      </p>
+      <Field
+        label={if is_staff { "Reason, for the customer" } else { "Reason (optional)" }}
+        name="reason"
+      />
+      <footer>
+        <button type="button" on.click={on.close()}>"Keep it"</button>
+        <button class="danger">"Cancel it"</button>
+      </footer>
+    </form>
+  </dialog.Dialog>
+}
