@@ -2,7 +2,7 @@
 import server/backend { Staff, User }
 import ../share/bone { Bone, Quality }
 import ./access
-import ./casting/line { Line }
+import ./casting/line { Line, Request }
 import ./state { State }
 import ./strips { Strip }
 
@@ -18,7 +18,8 @@ pub data NextPour { bone_id: Text, mold: Size, number: Int, tag: Tag? }
 // `at_risk` is the order that would lose a place if the next pour failed.
 pub data BenchMold { strip: Strip, queue: List<Run>, next: NextPour?, at_risk: Tag? }
 
-pub data Waiter { tag: Tag, count: Int }
+// Some of one order's casts.
+pub data Batch { tag: Tag, count: Int }
 
 pub data Spare { mold: Size, number: Size, is_sharp: Bool }
 
@@ -27,7 +28,8 @@ pub data Station {
   key id: Text,
   bone: Bone,
   molds: List<BenchMold>,
-  waiting: List<Waiter>,
+  waiting: List<Batch>,  // in the order that a new mold would serve them
+  made: List<Batch>,
   drawer: List<Spare>,
 }
 
@@ -49,7 +51,8 @@ fn describe(db: State, staff: Staff, id: Str) -> Station {
       at_risk: line.at_risk(mold)
         .map(id_at_risk => tag(db, staff, line.requests[id_at_risk].order)),
     }),
-    waiting: waiters(db, staff, line),
+    waiting: batches(db, staff, line.waiting(:study) + line.waiting(:display)),
+    made: batches(db, staff, line.requests.values().filter(request => request.place is :made(_))),
     drawer: line.drawer.map(cast => Spare {
       mold: cast.mold,
       number: cast.number,
@@ -92,12 +95,8 @@ fn queue(db: State, staff: Staff, line: Line, mold: Size) -> List<Run> {
   runs
 }
 
-// In the order that a new mold would serve them.
-fn waiters(db: State, staff: Staff, line: Line) -> List<Waiter> {
+fn batches(db: State, staff: Staff, requests: [Request]) -> List<Batch> {
   var counts = Map<Int, Int>()
-  for quality in Quality.all {
-    for request in line.waiting(quality) { counts.get_or_insert(request.order, 0) += 1 }
-  }
-
-  counts.map((order, count) => Waiter { tag: tag(db, staff, order), count })
+  for request in requests { counts.get_or_insert(request.order, 0) += 1 }
+  counts.map((order, count) => Batch { tag: tag(db, staff, order), count })
 }

@@ -1,7 +1,13 @@
-// The preparator's first screen.
+// The preparator's first screen: what to pour, which molds to make, and what to send.
 import icons { Icon }
-import /src/bench
+import /share/bone { Quality }
+import /src/bench { BenchMold, NextPour, Station }
+import ../drawing { Drawing }
 import ../layout { Shell }
+import ../strip { Legend, MoldStrip }
+import ../words
+import ./pour_button { PourButton }
+import ./tags { TagLine }
 
 view BenchScreen() at "/bench" in Shell {
   live stations = await Server.bench.stations()
@@ -11,9 +17,140 @@ view BenchScreen() at "/bench" in Shell {
     <h1>"Bench"</h1>
     <a class="button" href="/bench/new-bone"><Icon name={icons.plus}/>"List a bone"</a>
   </header>
-  <ul class="list">
-    for station in @stations {
-      <li><a href="/bench/bones/{station.id}">{station.bone.name}</a></li>
+  if @stations.is_empty() {
+    <p class="empty">"Begin by listing a bone, and then its first mold."</p>
+    return
+  }
+  <Totals stations={@stations}/>
+  <div class="two-columns">
+    <ToPour stations={@stations}/>
+    <div class="stack">
+      <MoldsToMake stations={@stations.filter(it => not it.waiting.is_empty())}/>
+      <ToSend stations={@stations.filter(it => not it.made.is_empty())}/>
+    </div>
+  </div>
+  <section>
+    <h2>"All bones"</h2>
+    <ul class="list bones">
+      for station in @stations { <BoneRow station={station}/> }
+    </ul>
+  </section>
+}
+
+view Totals(stations: List<Station>) {
+  <dl class="stats">
+    <div><dt>"Ordered casts to pour"</dt><dd>"{stations.sum(it => it.molds.sum(booked))}"</dd></div>
+    <div>
+      <dt>"Waiting for a new mold"</dt>
+      <dd>"{stations.sum(it => it.waiting.sum(batch => batch.count))}"</dd>
+    </div>
+    <div>
+      <dt>"Made and not yet sent"</dt>
+      <dd>"{stations.sum(it => it.made.sum(batch => batch.count))}"</dd>
+    </div>
+    <div><dt>"Spares in the drawer"</dt><dd>"{stations.sum(it => it.drawer.size)}"</dd></div>
+  </dl>
+}
+
+fn booked(mold: BenchMold) -> Int { mold.strip.cells.count(cell => cell.order is not none) }
+
+data Job { bone: Text, mold: BenchMold, next: NextPour }
+
+// The molds that have orders on them. Those whose next cast is for study come first, and then the
+// one with the oldest order.
+fn jobs(stations: [Station]) -> List<Job> {
+  var found = List<Job>()
+  for station in stations {
+    for mold in station.molds {
+      if mold.next is some(next) and booked(mold) > 0 {
+        found.push(Job { bone: station.bone.name, mold, next })
+      }
+    }
+  }
+
+  found.sorted_by(
+    job => (
+      job.next.tag?.quality != :study,
+      job.mold.strip.cells.filter_map(cell => cell.order).min() else 0,
+    )
+  )
+}
+
+view ToPour(stations: List<Station>) {
+  live to_pour = jobs(stations)
+
+  <div class="stack">
+    <h2>"Pour next"</h2>
+    if @to_pour.is_empty() {
+      <p class="empty">"No orders are booked on any mold."</p>
+    } else {
+      <Legend/>
+    }
+    for job in @to_pour key (job.next.bone_id, job.next.mold) {
+      <article class="card stack job">
+        <div class="row">
+          <div class="grow">
+            <h3>
+              <a href="/bench/bones/{job.next.bone_id}">{job.bone}</a>
+              <span class="muted">" · {words.cast(job.next.mold, job.next.number)}"</span>
+            </h3>
+            <TagLine tag={job.next.tag}/>
+          </div>
+          <PourButton bone={job.bone} mold={job.mold} next={job.next}/>
+        </div>
+        <MoldStrip strip={job.mold.strip}/>
+      </article>
+    }
+  </div>
+}
+
+view MoldsToMake(stations: List<Station>) {
+  <h2>"Molds to make"</h2>
+  if stations.is_empty() { <p class="muted">"Nobody is waiting for a new mold."</p> }
+  <ul class="list shortages">
+    for station in stations {
+      <li>
+        <div><a href="/bench/bones/{station.id}">{station.bone.name}</a></div>
+        for quality in Quality.all {
+          count = station.waiting.filter(it => it.tag.quality == quality).sum(it => it.count)
+          if count > 0 {
+            <span class="badge {quality.name}">"{count} {quality.name}"</span>
+          }
+        }
+      </li>
     }
   </ul>
+}
+
+view ToSend(stations: List<Station>) {
+  <h2>"Casts to send"</h2>
+  if stations.is_empty() { <p class="muted">"Everything that's made has been sent."</p> }
+  <ul class="list parcels">
+    for station in stations {
+      for batch in station.made key batch.tag.order {
+        <li>
+          <div>
+            <a href="/orders/{batch.tag.order}">{tags.describe(batch.tag)}</a>
+            <small>"{batch.count} × {station.bone.name}"</small>
+          </div>
+        </li>
+      }
+    }
+  </ul>
+}
+
+view BoneRow(station: Station) {
+  in_use = station.molds.filter(mold => mold.next is not none)
+
+  <li>
+    <span class="plate thumbnail"><Drawing shape={station.bone.shape}/></span>
+    <div>
+      <a href="/bench/bones/{station.id}">{station.bone.name}</a>
+      if in_use.is_empty() { <small>"No mold in use"</small> }
+      for mold in in_use key mold.strip.mold {
+        <small>"{words.mold(mold.strip.mold)}: {words.life_left(mold.strip)}"</small>
+      }
+    </div>
+    if not station.bone.is_on_sale { <span class="badge">"Off sale"</span> }
+  </li>
 }

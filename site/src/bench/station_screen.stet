@@ -1,6 +1,6 @@
 // One bone, as the preparator sees it.
 import icons { Icon }
-import /src/bench { Spare, Waiter }
+import /src/bench { Batch, Spare }
 import /src/pours
 import ../layout { Shell }
 import ../strip { Legend }
@@ -54,16 +54,16 @@ view StationScreen(id: Text) at "/bench/bones/{id}" in Shell {
   <section><h2>"Pours"</h2><PourLog pours={@pours}/></section>
 }
 
-view WaitingList(waiting: List<Waiter>) {
+view WaitingList(waiting: List<Batch>) {
   <div class="card stack">
     <h2>"Waiting for a new mold"</h2>
     if waiting.is_empty() {
       <p class="muted">"Nobody is waiting."</p>
     } else {
       <ol class="list waiting">
-        for waiter in waiting key waiter.tag.order {
+        for batch in waiting key batch.tag.order {
           <li>
-            <TagLine tag={waiter.tag}/><span class="number end">{words.casts(waiter.count)}</span>
+            <TagLine tag={batch.tag}/><span class="number end">{words.casts(batch.count)}</span>
           </li>
         }
       </ol>

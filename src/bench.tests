@@ -1,0 +1,76 @@
+import calls { Seen }
+import test_tabs { css }
+import server/scenarios { TestClient, wait }
+import ../share/bone { Shape }
+import ../share/limits { Limits }
+import ../share/ordering { Wanted }
+import ./account { joined, signed_in }
+import ./catalog { sample_bone }
+import ./main { play }
+import ./orders
+import ./pours { pour }
+import ./molds
+
+fn add(staff: TestClient, name: Str, species: Str, shape: Shape, molds: [Limits]) -> Text {
+  id = staff.send(Server.catalog.add(Bone { ..sample_bone(name), species, shape }))
+  for limits in molds { staff.send(Server.molds.add(id, limits)) }
+  id
+}
+
+fn order(customer: TestClient, institution: Str, bone_id: Str, quality: Quality, quantity: Int) {
+  seen = Seen.of(customer.send(Server.catalog.listing(bone_id)).bone)
+  wanted = Wanted { quality, quantity, institution, address: "12 Cave Road\nNaracoorte SA 5271" }
+  _ = customer.send(Server.orders.place(bone_id, seen, quantity, wanted))
+}
+
+// A few days at a busy site. Returns the admin, a teacher and the id of the skull.
+pub fn busy_site() -> (TestClient, TestClient, Text) {
+  (admin, teacher, curator) = (signed_in("admin"), joined("Tess"), joined("Carl"))
+  jaw = add(admin, "Diprotodon jaw", "Diprotodon optatum", :jaw, [
+    Limits { expected: 12, sharp: 2 },
+  ])
+  skull = add(admin, "Marsupial lion skull", "Thylacoleo carnifex", :skull, [
+    Limits { expected: 16, sharp: 6 },
+  ])
+  claw = add(admin, "Marsupial tapir claw", "Palorchestes azael", :claw, [])
+  _ = add(admin, "Giant wombat molar", "Phascolonus gigas", :tooth, [
+    Limits { expected: 30, sharp: 8 },
+  ])
+
+  order(teacher, "Naracoorte High", jaw, :display, 4)
+  order(teacher, "Naracoorte High", skull, :display, 12)
+  order(curator, "Flinders University", skull, :study, 4)
+  order(curator, "Flinders University", claw, :study, 1)
+  wait(26h)
+  pour(admin, jaw, [:good, :failed, :good])
+  pour(admin, skull, [:good, :failed, :good])
+  (admin, teacher, skull)
+}
+
+test "the bench adds up the work, and puts study pours first" with scenarios, test_tabs {
+  play(() => {
+    tab = busy_site().0.open_tab("/bench")
+
+    // The jaw has 3 display casts to pour, and the skull has 2 for study and 10 for display.
+    expect tab.texts(css(".stats dd")) == ["15", "3", "3", "1"]
+    expect tab.texts(css(".job h3"))
+      == ["Marsupial lion skull · Mold 1, cast 4", "Diprotodon jaw · Mold 1, cast 4"]
+    expect tab.texts(css(".job .tag a")) == ["Flinders University (1003)", "Naracoorte High (1001)"]
+    expect tab.texts(css(".shortages a")) == ["Marsupial lion skull", "Marsupial tapir claw"]
+    expect tab.texts(css(".shortages .badge")) == ["2 display", "1 study"]
+    expect tab.texts(css(".parcels small")) == ["1 × Diprotodon jaw", "2 × Marsupial lion skull"]
+    expect tab.texts(css(".bones small")) == [
+      "Mold 1: 9 casts left, none sharp",
+      "Mold 1: 13 casts left, 3 sharp",
+      "No mold in use",
+      "Mold 1: 30 casts left, 8 sharp",
+    ]
+  })
+}
+
+test "a customer is refused every screen of the bench" with scenarios, test_tabs {
+  play(() => {
+    tab = joined("ann").open_tab(each("/bench", "/bench/new-bone", "/all-orders", "/people"))
+    expect tab.is_visible("You don't have permission to do that.")
+  })
+}
