@@ -19,7 +19,7 @@ pub data Wanted {
 }
 
 pub table Stage | label: Str           | tone: Literal {
-  waiting       | "Waiting for a mold" | "warning"
+  waiting       | "Waiting for a mold" | "primary"
   booked        | "Accepted"           | "hue-1"
   ready         | "Ready to send"      | "success"
   sent          | "Sent"               | "plain"

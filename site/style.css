@@ -50,6 +50,9 @@
 .choice:has(:checked) { border-color: var(--primary); box-shadow: 0 0 0 1px var(--primary) }
 .choice > span { display: grid; font-weight: normal }
 
+.panel { display: grid; gap: 0.5rem }
+.panel > * { margin: 0 }
+form .alert { margin: 0 }
 .grow { flex: 1 }
 .plate { border-radius: var(--radius); overflow: hidden }
 .thumbnail { flex: none; width: 5rem }

@@ -41,7 +41,7 @@ test "a preparator lists a mold, and the catalog counts its casts" with scenario
     expect cells(tab, "sharp") == "1 2"
 
     catalog.reload()
-    expect catalog.texts(css(".offer .stock")) == ["2 left", "5 left"]
+    expect catalog.texts(css(".offer .stock")) == ["2 available", "5 available"]
   })
 }
 

@@ -64,9 +64,7 @@ pub view OrderForm(listing: Listing, last_delivery: Delivery) {
         required
       ></textarea>
     </label>
-    <label>
-      "What it's for (optional)" <textarea rows="1" value={edit @draft.note}></textarea>
-    </label>
+    <Field label="What it's for (optional)" value={edit @draft.note}/>
     <div class="row">
       <p class="total">"Total " <b class="number">{words.dollars(@total)}</b></p>
       <button class="primary end">"Place order"</button>

@@ -1,4 +1,4 @@
-.facts { display: grid; grid-template-columns: auto 1fr; gap: 0.6rem 1.25rem; margin: 0 }
+.facts { display: grid; align-items: baseline; grid-template-columns: auto 1fr; gap: 0.6rem 1.25rem; margin: 0 }
 .facts > * { margin: 0 }
 .facts dt { color: var(--muted-foreground); font-weight: normal }
 

@@ -2,6 +2,7 @@
 import locale
 import /src/account
 import /src/order { Event }
+import /src/strips { Strip }
 import /src/tracking { OrderDetails, Progress }
 import ./bench/write_off_button { WriteOffButton }
 import ./layout { Shell }
@@ -33,10 +34,16 @@ view OrderScreen(number: Int) at "/orders/{number}" in Shell {
   </header>
   <div class="two-columns">
     <div class="stack">
-      if not @details.casts.is_empty() { <Casts details={@details} is_staff={@me.is_staff}/> }
-      <History events={@details.history}/>
+      if not @details.molds.is_empty() {
+        <div class="card stack"><Molds strips={@details.molds}/></div>
+      }
+      if @details.casts.is_empty() {
+        <p class="empty">"This order was canceled before any cast was sent."</p>
+      } else {
+        <Casts details={@details} is_staff={@me.is_staff}/>
+      }
     </div>
-    <Facts details={@details}/>
+    <div class="stack"><Facts details={@details}/><History events={@details.history}/></div>
   </div>
 }
 
@@ -57,10 +64,13 @@ view Casts(details: OrderDetails, is_staff: Bool) {
       </li>
     }
   </ul>
-  if details.molds.is_empty() { return }
-  for strip in details.molds {
+}
+
+view Molds(strips: List<Strip>) {
+  <h2>"Place on the mold"</h2>
+  for strip in strips {
     <p>
-      <b>{words.mold(strip.mold)}</b><span class="muted">" · This order's casts are ringed"</span>
+      <b>{words.mold(strip.mold)}</b><span class="muted">" · The ringed casts are booked for this order"</span>
     </p>
     <MoldStrip strip={strip} marks_orders={true}/>
   }

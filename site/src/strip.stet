@@ -32,7 +32,7 @@ fn describe(cell: Cell, is_sharp: Bool) -> Text {
 
 pub view Legend() {
   <ul class="legend" aria-label="Key">
-    <li><span class="bar"></span>"Sharp enough for study"</li>
+    <li><span class="bar"></span>"Sharp"</li>
     for use in CastUse.all if use is not :lost {
       <li><span class="cell use-{use.name}"></span>{use.label}</li>
     }

@@ -19,7 +19,7 @@ pub fn life_left(strip: Strip) -> Text {
 }
 
 pub fn stock(available: Int) -> Text {
-  if available == 0 { "Waiting list" } else { "{available} left" }
+  if available == 0 { "Waiting list" } else { "{available} available" }
 }
 
 pub fn cast(position: Int, number: Int) -> Text { "{mold(position)}, cast {number}" }

@@ -1,3 +1,5 @@
+.stats { margin-bottom: 2rem }
+
 .job h3 { margin-bottom: 0.35rem; font-size: 1rem }
 .job h3 .muted { font-weight: normal }
 .job h3 a { color: inherit }

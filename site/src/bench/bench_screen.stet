@@ -25,8 +25,12 @@ view BenchScreen() at "/bench" in Shell {
   <div class="two-columns">
     <ToPour stations={@stations}/>
     <div class="stack">
-      <MoldsToMake stations={@stations.filter(it => not it.waiting.is_empty())}/>
-      <ToSend stations={@stations.filter(it => not it.made.is_empty())}/>
+      <div class="card panel">
+        <MoldsToMake stations={@stations.filter(it => not it.waiting.is_empty())}/>
+      </div>
+      <div class="card panel">
+        <ToSend stations={@stations.filter(it => not it.made.is_empty())}/>
+      </div>
     </div>
   </div>
   <section>

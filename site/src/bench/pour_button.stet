@@ -22,7 +22,11 @@ pub view PourButton(bone: Str, mold: BenchMold, next: NextPour) {
     @is_open = false
   }
 
-  <button aria-label="Record a pour of {bone}, {words.mold(next.mold)}" on.click={@is_open = true}>
+  <button
+    class="primary"
+    aria-label="Record a pour of {bone}, {words.mold(next.mold)}"
+    on.click={@is_open = true}
+  >
     <Icon name={icons.paint_bucket}/>"Record pour"
   </button>
   if @is_open {

@@ -55,7 +55,7 @@ view StationScreen(id: Text) at "/bench/bones/{id}" in Shell {
 }
 
 view WaitingList(waiting: List<Batch>) {
-  <div class="card stack">
+  <div class="card panel">
     <h2>"Waiting for a new mold"</h2>
     if waiting.is_empty() {
       <p class="muted">"Nobody is waiting."</p>
@@ -72,7 +72,7 @@ view WaitingList(waiting: List<Batch>) {
 }
 
 view Drawer(bone_id: Text, spares: List<Spare>) {
-  <div class="card stack">
+  <div class="card panel">
     <h2>"In the drawer"</h2>
     if spares.is_empty() {
       <p class="muted">"Empty. A cast that has no order waits here for one."</p>
