@@ -4,6 +4,7 @@ import server/private_rows { Private }
 import ../share/happening { Happening }
 import ./casting/line { Line }
 import ./order { Event }
+import ./order_mail
 import ./state { State }
 
 pub fn save_line(edit db: State, edit tx: Tx, bone_id: Str, line: Line) {
@@ -18,4 +19,5 @@ pub fn save_line(edit db: State, edit tx: Tx, bone_id: Str, line: Line) {
 pub fn add(edit db: State, edit tx: Tx, order: Int, happening: Happening) {
   stored = db.orders.get(order) else panic("an order is never removed")
   db.history.insert((order, tx.new_id()), Private(stored.owner, Event { at: tx.now, happening }))
+  order_mail.notify(edit tx, stored.owner, order, happening)
 }

@@ -12,6 +12,7 @@ import ./casting/line { Cast }
 pub data Order {
   bone_id: Text,
   wanted: Wanted,
+  email: Text,  // the customer's, for the invoice
   unit_price: Price,
   placed_at: Moment,
   sent: List<Cast> = [],

@@ -41,7 +41,15 @@ export mutation place(
   waiting = line.places_of(number).count(place => place is :waiting)
   check_wait(waiting, expected_to_wait)
 
-  order = Order { bone_id, wanted, unit_price: bone.price(wanted.quality), placed_at: tx.now }
+  email = tx.members.get(user.id)?.name else panic("a customer has an account")
+  order = Order {
+    bone_id,
+    wanted,
+    email,
+    unit_price: bone.price(wanted.quality),
+    placed_at: tx.now,
+  }
+
   db.orders.insert(number, Private(tx.user_id, order))
   history.add(edit db, edit tx, number, :placed(wanted.quantity - waiting, waiting))
   history.save_line(edit db, edit tx, bone_id, line)

@@ -37,6 +37,7 @@ fn order_by(customer_id: Str, unit_price: Int = 95, is_canceled: Bool = false) -
   Private(customer_id, Order {
     bone_id: "skull",
     wanted: wanted(:display, 2),
+    email: "",
     unit_price: bone.Dollars.units(unit_price * 100),
     placed_at: Moment.epoch(),
     is_canceled,

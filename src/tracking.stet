@@ -44,6 +44,7 @@ pub data OrderDetails {
   standing: Standing,
   summary: OrderSummary,
   unit_price: Dollars,
+  email: Text,
   address: Text,
   note: Text,
   casts: List<Progress>,
@@ -72,6 +73,7 @@ export query one(user: User, db: State, number: Int) -> OrderDetails {
     standing: standing(db, found),
     summary: summarize(db, found),
     unit_price: found.order.unit_price,
+    email: found.order.email,
     address: found.order.wanted.address,
     note: found.order.wanted.note,
     casts: found.order.sent.map(cast => Progress.sent(cast.mold, cast.number))

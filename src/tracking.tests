@@ -29,6 +29,7 @@ test "a customer sees only their own orders, and staff see any" with scenarios {
     expect bo.send(Server.tracking.mine()).map(order => order.number) == [bos]
     expect bo.send(Server.tracking.one(anns)) fails e and e.kind is :not_found
     expect admin.send(Server.tracking.one(anns)).address == "1 Cave Road"
+    expect admin.send(Server.tracking.one(anns)).email == "ann@example.com"
 
     cells = bo.send(Server.tracking.one(bos)).molds[0].cells
     expect cells.filter_map(cell => cell.order) == [bos]

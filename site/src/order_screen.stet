@@ -70,7 +70,8 @@ view Molds(strips: List<Strip>) {
   <h2>"Place on the mold"</h2>
   for strip in strips {
     <p>
-      <b>{words.mold(strip.mold)}</b><span class="muted">" · The ringed casts are booked for this order"</span>
+      <b>{words.mold(strip.mold)}</b>
+      <span class="muted">" · The ringed casts are booked for this order"</span>
     </p>
     <MoldStrip strip={strip} marks_orders={true}/>
   }
@@ -131,6 +132,8 @@ view Facts(details: OrderDetails) {
     </dd>
     <dt>"Ordered"</dt>
     <dd>"{locale.moment_date(order.placed_at)}, by {order.customer}"</dd>
+    <dt>"Email"</dt>
+    <dd class="prose">{details.email}</dd>
     <dt>"Deliver to"</dt>
     <dd class="prose">"{order.institution}\n{details.address}"</dd>
     if not details.note.is_blank() {

@@ -1,0 +1,52 @@
+// Emails a customer when there's news of their order that they shouldn't have to look for.
+import error
+import json { Json }
+import smtp
+import server/backend { Tx }
+import server/jobs
+import server/mail
+import ../share/happening { Happening }
+import ./mail_settings { Mailer }
+import ./state { database }
+
+data Notice { customer_id: Text, order: Int, news: Text }
+
+Notice is Json { is_saved = true }
+
+data Notices {}
+
+Notices is jobs.Queue {
+  name = "order-notices"
+  Value = Notice
+}
+
+// The job is saved with the change that it tells of, so a crash can't lose it.
+pub fn notify(edit tx: Tx, customer_id: Str, order: Int, happening: Happening) {
+  if happening.is_setback() or happening is :shifted(:accepted, _) | :sent(_, _) {
+    Notices {}.add(edit tx, customer_id, Notice { customer_id, order, news: happening.describe() })
+  }
+}
+
+// Runs until the server stops. If the settings are wrong, account_mail logs why, and the notices
+// wait.
+pub fn send_notices() {
+  (mailer, site_url) = (mail_settings.mailer(), mail_settings.site_url()) catch _ { return }
+  Notices {}.run_calls(database, :one_peer, job => send(mailer, site_url, job))
+}
+
+fn send(mailer: Mailer, site_url: Href, job: jobs.Job<Notice>) {
+  Notice { customer_id, order, news } = job.value
+  customer = database.members().get(customer_id) else return
+  address = smtp.Address.parse_international(customer.name)
+    else fail jobs.give_up(error.other("bad address"))
+
+  link: Href = "{site_url}/orders/{order}"
+  message = smtp.Mail {
+    sender: smtp.Mailbox { name: "Casts Left in the Mold", address: mailer.sender },
+    to: [smtp.Mailbox { name: "", address }],
+    subject: "News of your order {order}",
+    text: "{news}\n\nSee where it stands at {link}\n",
+  }
+
+  jobs.require_sent(mail.try_send_smtp(mailer.relay, job.idempotency_key, message))
+}

@@ -1,0 +1,32 @@
+import server/scenarios { Checkpoint, checkpoint, last_as_reply, wait }
+import ../share/limits { Limits }
+import ./account { joined, signed_in }
+import ./main { play }
+import ./molds { add_skull }
+import ./orders { ordering }
+import ./pours { pour }
+
+fn last_mail_to(name: Str, since: Checkpoint) -> Text? {
+  wait(1m)
+  sent = since.outgoing_calls("MAIL {name}@example.com")
+  if sent.is_empty() { none } else { copy last_as_reply(sent).body }
+}
+
+test "a customer is emailed when their cast is pushed off, and when it has a place again"
+    with scenarios {
+  play(() => {
+    (admin, ann, bo) = (signed_in("admin"), joined("ann"), joined("bo"))
+    (skull, since) = (add_skull(admin, 2, 0), checkpoint())
+    _ = ann.send(ordering(skull, :display, 1))
+    _ = bo.send(ordering(skull, :display, 1))
+
+    pour(admin, skull, [:failed, :good])
+    expect last_mail_to("bo", since) is some(text)
+      and text.starts_with("A pour failed, so 1 cast must wait for a new mold.")
+      and text.contains("https://app.example/orders/1002")
+
+    admin.send(Server.molds.add(skull, Limits { expected: 5, sharp: 1 }))
+    expect last_mail_to("bo", since) is some(text) and text.starts_with("Found a place")
+    expect last_mail_to("ann", since) is none
+  })
+}
