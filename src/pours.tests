@@ -140,3 +140,21 @@ test "a dialog that's open when someone else records the pour doesn't record ano
     expect tab.has_text(css("body"), "has changed") and cells(tab, "use-good") == "1"
   })
 }
+
+test "the preparator is warned before a sharp cast goes to display, and sees the mold wear out"
+    with scenarios, test_tabs {
+  play(() => {
+    admin = signed_in("admin")
+    skull = add_skull(admin, 2, 1)
+    _ = joined("ann").send(ordering(skull, :display, 2))
+    tab = admin.open_tab("/bench/bones/{skull}")
+    for is_sharp in [true, false] {
+      tab.click("Record a pour of Skull, Mold 1")
+      expect tab.is_visible("This spends a sharp cast on a display order.") == is_sharp
+      record_by_form(tab, "Good")
+    }
+
+    expect tab.is_visible("Mold 1, cast 2 is recorded as good.")
+    expect tab.texts(css(".life")) == ["Worn out"] and not tab.is_visible("Record pour")
+  })
+}
