@@ -3,7 +3,7 @@ import ../share/limits { Limits }
 import ./account { joined, signed_in }
 import ./main { play }
 import ./molds { add_skull }
-import ./orders { ordering }
+import ./orders { ordering, seen_by }
 import ./pours { pour }
 
 fn last_mail_to(name: Str, since: Checkpoint) -> Text? {
@@ -12,7 +12,7 @@ fn last_mail_to(name: Str, since: Checkpoint) -> Text? {
   if sent.is_empty() { none } else { copy last_as_reply(sent).body }
 }
 
-test "a customer is emailed when their cast is pushed off, and when it has a place again"
+test "a customer is emailed when their cast is pushed off, has a place again or is sent"
     with scenarios {
   play(() => {
     (admin, ann, bo) = (signed_in("admin"), joined("ann"), joined("bo"))
@@ -28,5 +28,8 @@ test "a customer is emailed when their cast is pushed off, and when it has a pla
     admin.send(Server.molds.add(skull, Limits { expected: 5, sharp: 1 }))
     expect last_mail_to("bo", since) is some(text) and text.starts_with("Found a place")
     expect last_mail_to("ann", since) is none
+
+    admin.send(Server.orders.send(seen_by(admin, 1001), "Post 7QX"))
+    expect last_mail_to("ann", since) is some(text) and text.starts_with("1 cast sent. Post 7QX")
   })
 }

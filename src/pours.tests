@@ -97,6 +97,7 @@ test "the bench shows the sequence, and what a failure will do before it's recor
 
     tab.click("Record a pour of Skull, Mold 1")
     expect tab.is_visible("It uses up a cast, but nobody loses their place.")
+    expect tab.is_visible("It goes to Naracoorte High (1002), for study.")
     record_by_form(tab, "Failed", note: "Bubbles")
     tab.click("Record a pour of Skull, Mold 1")
     expect tab.is_visible(
@@ -111,6 +112,7 @@ test "the bench shows the sequence, and what a failure will do before it's recor
     expect tab.texts(css(".waiting a")) == ["Naracoorte High (1002)", "Naracoorte High (1001)"]
     expect tab.texts(css("td .status")) == ["Good", "Failed", "Failed"]
       and tab.is_visible("Bubbles")
+    expect tab.count(css("td", text: "Admin")) == 3
   })
 }
 
@@ -124,6 +126,7 @@ test "a pour is recorded once on any network, and an unclaimed cast goes in the 
     record_by_form(tab, "Good")
     wait(45s)
     expect cells(tab, "use-good") == "1" and tab.texts(css(".drawer li div")) == ["Mold 1, cast 1"]
+    expect tab.texts(css(".drawer .badge")) == ["Sharp"]
   })
 }
 

@@ -1,5 +1,6 @@
 import test_tabs { BrowserTab, css, open_tab }
 import server/scenarios { TestClient, wait }
+import ../share/limits { Limits }
 import ./account { join_by_form, joined, signed_in }
 import ./main { play }
 import ./molds { add_skull, cells }
@@ -150,5 +151,26 @@ test "staff see every order, newest first, and a customer can't" with scenarios,
     tab.type("Search", "ann")
     expect tab.texts(css(".row-link")) == ["1003", "1001"]
     expect bo.send(Server.tracking.all()) fails e and e.kind is :forbidden
+  })
+}
+
+test "a customer's orders are listed newest first, and each shows just its own molds"
+    with scenarios, test_tabs {
+  play(() => {
+    (admin, ann) = (signed_in("admin"), joined("ann"))
+    tab = ann.open_tab("/orders")
+    expect tab.has_text(css("main"), "You haven't ordered anything yet.")
+    skull = add_skull(admin, 2, 0)
+    admin.send(Server.molds.add(skull, Limits { expected: 5, sharp: 2 }))
+    _ = ann.send(ordering(skull, :display, 3))
+    _ = ann.send(ordering(skull, :study, 1))
+
+    tab.reload()
+    expect tab.texts(css("main li a")) == ["1 × Skull, study", "3 × Skull, display"]
+    tab.click("1 × Skull, study")
+    expect tab.count(css(".strip")) == 1 and cells(tab, "marked") == "1"
+    tab.visit("/orders/1001")
+    expect tab.texts(css(".casts li div")) == ["Mold 1, cast 1", "Mold 1, cast 2", "Mold 2, cast 3"]
+    expect tab.count(css(".strip")) == 2 and cells(tab, "marked") == "1 2 3"
   })
 }

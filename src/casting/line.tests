@@ -145,6 +145,16 @@ test "a canceled order's casts go to those who were waiting" {
   expect line.places_of(1) == [] and line.places_of(2) == [made(0, 1), :booked(0), :waiting]
 }
 
+test "a sharp cast that comes free goes to a study order, even a later one that's booked" {
+  var line = line_with([limits(5, 3)])
+  line.add_order(1, :display, 1)
+  line.record(0, pour(:good))
+  line.add_order(2, :display, 1)
+  line.add_order(3, :study, 1)
+  line.cancel(1)
+  expect line.places_of(3) == [made(0, 1)] and plan(line, 0) == [(2, 2)]
+}
+
 test "lowering the sharp limit pushes off the newest study casts" {
   var line = line_with([limits(9, 3)])
   line.add_order(1, :study, 1)
