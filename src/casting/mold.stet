@@ -56,6 +56,13 @@ pub fn Mold.room_for(self, quality: Quality, load: Load) -> Size {
 
 // Whether the mold can do less than it could `earlier`, for a reason other than a good pour.
 pub fn Mold.has_worn_since(self, earlier: Mold) -> Bool {
+  // The rules and the code both call this, so only this claim would notice if it excused too much.
+  claim if result {
+    @pours.count(it => it.outcome == :failed) > earlier.pours.count(it => it.outcome == :failed)
+      or not (@limits.expected >= earlier.limits.expected and @limits.sharp >= earlier.limits.sharp)
+      or (@is_retired, earlier.is_retired) == (true, false)
+  }
+
   @failures() > earlier.failures()
     or @limits.expected < earlier.limits.expected
     or @limits.sharp < earlier.limits.sharp

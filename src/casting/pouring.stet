@@ -13,6 +13,11 @@ pub fn Line.record(edit self, mold: Size, pour: Pour) {
   claim every at, other in @molds { at == mold or other == (old @molds)[at] }
   claim @keeps_promises_of(old self) and @keeps_pours_of(old self)
 
+  // A good pour costs nobody their place.
+  claim if pour.outcome is :good {
+    every id, was in old @requests { @requests.get(id) is some(now) and now.is_no_worse_than(was) }
+  }
+
   var poured = copy @molds[mold]
   poured.pours.push(pour)
   match pour.outcome {
@@ -61,7 +66,7 @@ fn Line.refit(edit self, mold: Size, changed: Mold) {
   claim @molds.size == (old @molds).size and @molds[mold] == changed
   claim every at, other in @molds { at == mold or other == (old @molds)[at] }
   claim every id, request in old @requests {
-    request.place is :booked(mold_was) and mold_was == mold or @requests.get(id) == request
+    request.place == :booked(mold) or @requests.get(id) == request
   }
 
   claim if changed.can_hold((old self).load(mold).study, (old self).load(mold).display) {

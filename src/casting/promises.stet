@@ -1,4 +1,4 @@
-// What no change to a line may do. The store holds every change to these, in `State.rules`.
+// What every change to a line has to keep. `State.rules` holds each mutation to the public ones.
 part of line
 
 // A cast that was accepted on a mold stays there until it's made or its order is closed, unless
