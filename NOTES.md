@@ -32,12 +32,12 @@
 - An order is for one bone at one quality, and for 1 to 30 casts. A customer may have 40 orders open. A mold has 1 to 200 casts.
 - An order is accepted at once as far as there's room, and the rest of it waits. It's refused if the bone's details have changed since the customer looked, or if more of it would wait than they were told.
 - On each mold, study orders are poured first, then any saved casts that nobody has claimed, and then display orders. Within each kind the oldest order goes first. So an accepted cast's number can change while it keeps its mold.
-- An order takes a suitable cast from the drawer if there is one, and otherwise goes on the mold with room that has the fewest sharp casts left.
+- An order takes a suitable cast from the drawer if there is one, and otherwise goes on the mold with room that has the fewest sharp casts left. A display order takes a soft cast before a sharp one. In a tie, it's the cast that has been in the drawer longest, or the oldest mold.
 - A failed pour pushes off at most one cast: the newest study cast if it would now be past the sharp limit, or else the newest display cast if the mold is full. That cast takes a place on another mold if there's one free, and keeps its turn by the age of its order.
 - Whatever comes free goes to study orders first, and then to the oldest display order.
 - A pour can't be undone. A cast that breaks, or was recorded as good by mistake, is written off, and its order gets another. A pour that never happened is made up for by raising the mold's expected casts.
 - A mold with no casts left takes no pours until the preparator raises its numbers or brings it out of retirement.
-- The sharp limit can't be lowered below a cast that has already come out sharp. Saving can't be turned on, or the sharp limit raised, if that alone would push off a display order.
+- The sharp limit can't be lowered below a cast that has already come out sharp. Saving can't be turned on, or the sharp limit raised, if that would push off a display order that would otherwise keep its place, even when the mold's numbers are lowered at the same time.
 - Casts can be sent as they're made. Canceling covers whatever hasn't been sent, puts any that are made in the drawer, and leaves a total for just those that were sent. Staff have to give a reason.
 - A customer is emailed when a cast is pushed on to the waiting list, gets a place on a mold after waiting, is written off or is sent, and when staff cancel their order.
 - A bone that's off sale takes no new orders, and its open ones carry on.

@@ -189,6 +189,21 @@ test "a revision can't rewrite the past, or save casts that are promised" {
   expect line.revise(0, limits(5, 3, saves_sharp: true), false) fails :takes_promised
 }
 
+test "lowering a mold's numbers is no excuse for saving casts that are promised" {
+  var line = line_with([limits(6, 4)])
+  line.add_order(1, :display, 6)
+  lower = each(limits(6, 3, saves_sharp: true), limits(5, 4, saves_sharp: true))
+  expect line.revise(0, lower, false) fails :takes_promised
+}
+
+test "saving can be turned on as a mold wears, if it costs nobody else a place" {
+  var line = line_with([limits(6, 2)])
+  line.add_order(1, :study, 2)
+  line.add_order(2, :display, 4)
+  line.revise(0, limits(5, 2, saves_sharp: true), false)
+  expect line.places_of(2) == [:booked(0), :booked(0), :booked(0), :waiting]
+}
+
 test "a broken cast is poured again, ahead of later orders" {
   var line = line_with([limits(5, 0)])
   line.add_order(1, :display, 1)

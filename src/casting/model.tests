@@ -1,13 +1,15 @@
 // Random lives of a bone. After each step the line is checked against the brief, by counting what
-// has happened here and not by the line's own arithmetic.
+// has happened here, and against the plain version in plain.tests.
+import random
 import /share/bone { Quality }
 import /share/limits { Limits }
 import ./line { Cast, Line, Place }
 import ./mold { Outcome, pour }
+import ./plain { Plain, Ticket }
 
-type Few = Int where 0 <= it <= 3
+pub type Few = Int where 0 <= it <= 3
 
-type Step =
+pub type Step =
   | order(Quality, Few)
   | add_mold(soft: Few, sharp: Few, saves_sharp: Bool)
   | pour(mold: Few, Outcome)
@@ -16,51 +18,88 @@ type Step =
   | send(order: Few)
   | write_off(mold: Few, number: Few)
 
+type Steps = List<Step> where it.size <= 100  // The plain version is too slow for many more.
+
 // `open` has each open order's quantity, and `good` each good cast that's still on the site.
 data World {
   line: Line = Line(),
+  plain: Plain = Plain {},
   open: Map<Int, Int> = Map(),
   good: List<Cast> = [],
   next_order: Int = 1,
 }
 
-test "no run of orders, pours and second thoughts breaks the brief" (steps: List<Step>) {
+test "no run of orders, pours and second thoughts breaks the brief" (steps: Steps) {
+  live_through(steps)
+}
+
+// Generated lists are mostly too short for a mold to fill up and then wear.
+test "nor does a long and busy one" (seed: u32) { live_through(busy_life(seed, 60)) }
+
+pub fn busy_life(seed: u32, length: Size) -> List<Step> {
+  var rng = random.new(seed), steps = List<Step>()
+  for _ in 0..length {
+    (a, b, c, is_heads) = (rng.below(4), rng.below(4), rng.below(4), rng.below(2) == 0)
+    steps.push(match rng.below(16) {
+      0..=1 => :order(:study, a)
+      2..=3 => :order(:display, a)
+      4 => :add_mold(a, b, is_heads)
+      5..=8 => :pour(a, :good)
+      9 => :pour(a, :failed)
+      10..=11 => :revise(a, b, c, is_heads, rng.below(6) == 0)
+      12 => :cancel(a)
+      13 => :send(a)
+      else => :write_off(a, b)
+    })
+  }
+
+  steps
+}
+
+fn live_through(steps: [Step]) {
   var world = World {}
   for step in steps {
     take_step(edit world, step)
     expect_nothing_lost(world)
-    expect_nobody_waits_needlessly(world.line)
+    expect_nobody_waits_needlessly(world)
+    expect_same_as_plain(world.line, world.plain)
   }
 }
 
 fn take_step(edit world: World, step: Step) {
   match step {
     :order(quality, extra) => place_order(edit world, quality, extra + 1)
-    :add_mold(soft, sharp, saves_sharp) => world.line.add_mold(limits(soft, sharp, saves_sharp))
+    :add_mold(soft, sharp, saves_sharp) => {
+      world.line.add_mold(limits(soft, sharp, saves_sharp))
+      world.plain.add_mold(limits(soft, sharp, saves_sharp))
+    }
     :pour(mold, outcome) => record_pour(edit world, mold, outcome)
     :revise(mold, soft, sharp, saves_sharp, is_retired) => if mold < world.line.molds.size {
-      world.line.revise(mold, limits(soft, sharp, saves_sharp), is_retired) catch _ {}
+      revise(edit world, mold, limits(soft, sharp, saves_sharp), is_retired)
     }
     :cancel(nth) => if world.open.keys().get(nth) is some(order) {
       world.line.cancel(order)
+      world.plain.cancel(order)
       _ = world.open.swap_remove(order)
     }
     :send(nth) => if world.open.keys().get(nth) is some(order) { send_order(edit world, order) }
     :write_off(mold, number) => {
       cast = Cast { mold, number }
       expect world.line.write_off(cast) == world.good.has(cast)
+      expect world.plain.write_off(cast) == world.good.has(cast)
       world.good.retain(other => other != cast)
     }
   }
 }
 
-fn limits(soft: Few, sharp: Few, saves_sharp: Bool) -> Limits {
+pub fn limits(soft: Few, sharp: Few, saves_sharp: Bool) -> Limits {
   Limits { expected: sharp + soft + 1, sharp, saves_sharp }
 }
 
 fn place_order(edit world: World, quality: Quality, quantity: Size) {
-  (order, available) = (world.next_order, world.line.available(quality))
+  (order, available) = (world.next_order, world.plain.available(quality))
   world.line.add_order(order, quality, quantity)
+  world.plain.add_order(order, quality, quantity)
   world.open[order] = quantity
   world.next_order += 1
 
@@ -69,10 +108,12 @@ fn place_order(edit world: World, quality: Quality, quantity: Size) {
 }
 
 fn record_pour(edit world: World, mold: Size, outcome: Outcome) {
-  if (world.line.molds.get(mold)?.left() else 0) == 0 { return }
+  expect world.line.molds_in_use().has(mold) == world.plain.can_pour(mold)
+  if not world.plain.can_pour(mold) { return }
   before = copy world.line
   cast = Cast { mold, number: before.molds[mold].pours.size + 1 }
   world.line.record(mold, pour(outcome))
+  world.plain.pour(mold, outcome)
 
   pushed_off = before.requests.count((id, was) => {
     was.place == :booked(mold)
@@ -92,10 +133,18 @@ fn record_pour(edit world: World, mold: Size, outcome: Outcome) {
   }
 }
 
+fn revise(edit world: World, mold: Size, new_limits: Limits, is_retired: Bool) {
+  if world.plain.revise(mold, new_limits, is_retired) {
+    expect world.line.revise(mold, new_limits, is_retired) succeeds
+  } else {
+    expect world.line.revise(mold, new_limits, is_retired) fails _
+  }
+}
+
 fn send_order(edit world: World, order: Int) {
   ready = world.line.places_of(order).count(place => place is :made(_))
   casts = world.line.send(order)
-  expect casts.size == ready
+  expect casts.size == ready and casts == world.plain.send(order)
   world.open[order] -= ready
   world.good.retain(cast => not casts.has(cast))
 }
@@ -113,8 +162,27 @@ fn expect_nothing_lost(world: World) {
   expect held.size == world.good.size and world.good.all(cast => held.has(cast))
 }
 
-fn expect_nobody_waits_needlessly(line: Line) {
-  for _, request in line.requests {
-    if request.place is :waiting { expect line.available(request.quality) == 0 }
+fn expect_nobody_waits_needlessly(world: World) {
+  for quality in Quality.all {
+    available = world.plain.available(quality)
+    expect world.line.available(quality) == available
+    expect available == 0 or world.line.waiting(quality).is_empty()
+  }
+}
+
+// Everyone has the same place, and each booked cast has the same number.
+fn expect_same_as_plain(line: Line, plain: Plain) {
+  expect line.requests.map((_, it) => Ticket {
+    order: it.order,
+    quality: it.quality,
+    place: it.place,
+  }) == plain.tickets
+
+  expect line.drawer == plain.drawer
+
+  ids = line.requests.keys()
+  for mold in 0..line.molds.size {
+    numbers = line.sequence(mold).filter_map(slot => slot.request_id.map(id => (id, slot.number)))
+    expect numbers == plain.deal(mold).map(((at, number)) => (ids[at], number))
   }
 }

@@ -20,8 +20,10 @@ pub fn Line.revise(edit self, mold: Size, limits: Limits, is_retired: Bool) {
   revised = Mold { limits, pours: was.pours, is_retired }
   if not revised.follows(was) { fail BadRevision.unsharpens_a_cast }
 
+  // Wear may push display orders off, but saving more casts may not, even in the same revision.
   load = @load(mold)
-  if not revised.can_hold(load.study, load.display) and not revised.has_worn_since(was) {
+  saves_more = revised.saved_left() > max(load.study, was.saved_left())
+  if saves_more and revised.saved_left() + load.display > revised.left() {
     fail BadRevision.takes_promised
   }
 
