@@ -7,9 +7,11 @@ pub fn Line.add_order(edit self, order: Int, quality: Quality, quantity: Size) {
   // Everyone who ordered earlier keeps the place that they had.
   claim every id, request in old @requests { @requests.get(id) == request }
   claim @requests.size == (old @requests).size + quantity
-  claim identical(@molds, old @molds)
+  claim identical(@molds, old @molds) and @has_same_casts_as(old self)
 
   for _ in 0..quantity {
+    invariant @has_same_casts_as(old self)
+
     id = @next_id
     @next_id += 1
     @requests[id] = Request { order, quality, place: :waiting }
@@ -18,6 +20,8 @@ pub fn Line.add_order(edit self, order: Int, quality: Quality, quantity: Size) {
 }
 
 pub fn Line.add_mold(edit self, limits: Limits) {
+  claim @has_same_casts_as(old self)
+
   @molds.push(Mold { limits })
   @fill_gaps()
 }
@@ -43,9 +47,10 @@ fn Line.fill_gaps(edit self) {
 fn Line.offer_drawer(edit self, quality: Quality) {
   claim @improves_on(old self)
 
-  for id in @ids_where(it => it.quality == quality and it.place is not :made(_)) {
+  for id in @requests.keys() {
     invariant @improves_on(old self)
 
+    if @requests[id].quality != quality or @requests[id].place is :made(_) { continue }
     if not @take_from_drawer(id) { break }
   }
 }
@@ -53,27 +58,35 @@ fn Line.offer_drawer(edit self, quality: Quality) {
 fn Line.offer_molds(edit self, quality: Quality) {
   claim @improves_on(old self)
 
-  for id in @ids_where(it => it.quality == quality and it.place is :waiting) {
+  for id in @requests.keys() {
     invariant @improves_on(old self)
 
+    if @requests[id].quality != quality or @requests[id].place is not :waiting { continue }
     if not @book(id) { break }
   }
 }
 
-// The molds are as they were, and each request is where it was or further along.
+// The molds and casts are as they were, and each request is where it was or further along.
 spec fn Line.improves_on(self, earlier: Line) -> Bool {
-  identical(@molds, earlier.molds) and every id, was in earlier.requests {
-    @requests.get(id) is some(now) and now.is_no_worse_than(was)
-  }
-}
-
-fn Line.ids_where(self, is_wanted: fn(Request) -> Bool) -> List<Int> {
-  @requests.keys().filter(id => is_wanted(@requests[id]))
+  identical(@molds, earlier.molds)
+    and @has_same_casts_as(earlier)
+    and every id, was in earlier.requests {
+      @requests.get(id) is some(now) and now.is_no_worse_than(was)
+    }
 }
 
 // Fills a request from the drawer, and returns false if nothing there suits it. A display order
 // only gets a sharp cast if there's no other.
 fn Line.take_from_drawer(edit self, id: Int) -> Bool {
+  proved require @requests.get(id) is some(request) and request.place is not :made(_)
+  claim @improves_on(old self)
+  claim every other: Int {
+    other == id or @requests.get(other) == (old @requests).get(other)
+  }
+
+  claim @next_id == old @next_id and @requests.size == (old @requests).size
+  claim result or identical(self, old self)
+
   quality = @requests[id].quality
   at = @drawer.find_where(cast => @suits(cast, quality) and not @is_sharp(cast))
     else @drawer.find_where(cast => @suits(cast, quality))

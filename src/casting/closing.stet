@@ -3,13 +3,14 @@ part of line
 
 // What was made for the order goes in the drawer, and what it had booked is offered to others.
 pub fn Line.cancel(edit self, order: Int) {
-  claim @spares_all_but(order, old self)
+  claim @spares_all_but(order, old self) and @has_same_casts_as(old self)
 
-  for _, request in @requests {
-    if request.order == order and request.place is :made(cast) { @drawer.push(cast) }
+  @drawer += @made_for(order)
+  @requests.retain((_, request) => request.order != order)
+  prove every cast: Cast {
+    holders(@requests, @drawer, cast) == (old self).copies_of(cast)
   }
 
-  @requests.retain((_, request) => request.order != order)
   @fill_gaps()
 }
 
@@ -17,11 +18,32 @@ pub fn Line.cancel(edit self, order: Int) {
 pub fn Line.send(edit self, order: Int) -> List<Cast> {
   claim @spares_all_but(order, old self)
 
+  // A cast leaves the site just if it's in the parcel.
+  claim every cast: Cast {
+    @copies_of(cast) + result.count(it => it == cast) == (old self).copies_of(cast)
+  }
+
   casts = @made_for(order)
   @requests.retain((_, request) => request.order != order or request.place is not :made(_))
   casts
 }
 
 pub fn Line.made_for(self, order: Int) -> List<Cast> {
-  @places_of(order).filter_map(place => if place is :made(cast) { cast } else { none })
+  claim every cast: Cast {
+    result.count(it => it == cast)
+      == @requests.count((_, it) => it.order == order and it.place == :made(cast))
+  }
+
+  var casts = List<Cast>()
+  for at in 0..@requests.size {
+    invariant every cast: Cast {
+      casts.count(it => it == cast) == @requests.entry_list()[..at]
+        .count(it => it.value.order == order and it.value.place == :made(cast))
+    }
+
+    request = @requests.value_at(at)
+    if request.order == order and request.place is :made(cast) { casts.push(cast) }
+  }
+
+  casts
 }

@@ -39,7 +39,10 @@ pub type Line {
     mold.can_hold(booked(@requests, at, :study), booked(@requests, at, :display))
   }
   claim every id, request in @requests { id < @next_id and is_possible(@molds, request) }
-  claim every cast in @drawer { was_poured(@molds, cast) }
+  claim every cast in @drawer { came_out_good(@molds, cast) }
+  // No cast is with two orders, or with an order and in the drawer, or in the drawer twice.
+  // allow(slow-guard): only staff can make a cast.
+  claim is_each_held_once(@requests, @drawer)
 
 pub Line is store.Row
 
@@ -47,15 +50,30 @@ fn booked(requests: Map<Int, Request>, mold: Size, quality: Quality) -> Size {
   requests.count((_, request) => request.is_booked(mold, quality))
 }
 
-fn was_poured(molds: [Mold], cast: Cast) -> Bool {
-  cast.mold < molds.size and cast.number <= molds[cast.mold].used()
+// How many times a cast is held, by a request or in the drawer.
+fn holders(requests: Map<Int, Request>, drawer: [Cast], cast: Cast) -> Int {
+  requests.count((_, request) => request.place == :made(cast)) + drawer.count(it => it == cast)
+}
+
+fn is_each_held_once(requests: Map<Int, Request>, drawer: [Cast]) -> Bool {
+  claim result == every cast: Cast { holders(requests, drawer, cast) <= 1 }
+
+  drawer.all(cast => holders(requests, drawer, cast) == 1) and every _, request in requests {
+    request.place is not :made(cast) or holders(requests, drawer, cast) == 1
+  }
+}
+
+fn came_out_good(molds: [Mold], cast: Cast) -> Bool {
+  cast.mold < molds.size
+    and 1 <= cast.number <= molds[cast.mold].pours.size
+    and molds[cast.mold].pours[cast.number - 1].outcome is :good
 }
 
 fn is_possible(molds: [Mold], request: Request) -> Bool {
   match request.place {
     :waiting => true
     :booked(mold) => mold < molds.size
-    :made(cast) => was_poured(molds, cast)
+    :made(cast) => came_out_good(molds, cast)
       and (request.quality is :display or cast.number <= molds[cast.mold].limits.sharp)
   }
 }

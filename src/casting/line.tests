@@ -212,3 +212,30 @@ test "a broken cast is poured again, ahead of later orders" {
   expect line.write_off(Cast { mold: 0, number: 1 })
   expect plan(line, 0) == [(2, 1), (3, 2)]
 }
+
+// ## What a saved line may hold
+// No method breaks these claims, so nothing else would notice if one were weakened.
+
+test "only a pour that was recorded as good is a cast" {
+  molds = [Mold { limits: limits(5, 2), pours: [pour(:failed), pour(:good)] }]
+  expect came_out_good(molds, Cast { mold: 0, number: 2 })
+  expect not came_out_good(molds, Cast { mold: 0, number: each(0, 1, 3) })
+  expect not came_out_good(molds, Cast { mold: 1, number: 2 })
+}
+
+test "a cast is with one order or in the drawer, and never in two places" {
+  (first, second) = (Cast { mold: 0, number: 1 }, Cast { mold: 1, number: 1 })
+  expect is_each_held_once(requests_with([first]), [second])
+  expect not is_each_held_once(requests_with([first, first]), [])
+  expect not is_each_held_once(requests_with([first]), [first])
+  expect not is_each_held_once(requests_with([]), [second, second])
+}
+
+fn requests_with(casts: [Cast]) -> Map<Int, Request> {
+  var requests = Map<Int, Request>()
+  for id, cast in casts {
+    requests[id] = Request { order: id, quality: :display, place: :made(cast) }
+  }
+
+  requests
+}

@@ -72,5 +72,7 @@ pub fn Mold.has_worn_since(self, earlier: Mold) -> Bool {
 // Whether this could be a later state of `earlier`. A cast that came out sharp may be with a
 // researcher by now, so the sharp limit can't drop below it.
 pub fn Mold.follows(self, earlier: Mold) -> Bool {
-  @used() >= earlier.used() and @limits.sharp >= min(earlier.limits.sharp, earlier.used())
+  @used() >= earlier.used()
+    and @pours[..earlier.used()] == earlier.pours
+    and @limits.sharp >= min(earlier.limits.sharp, earlier.used())
 }

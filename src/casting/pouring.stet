@@ -13,6 +13,13 @@ pub fn Line.record(edit self, mold: Size, pour: Pour) {
   claim every at, other in @molds { at == mold or other == (old @molds)[at] }
   claim @keeps_promises_of(old self) and @keeps_pours_of(old self)
 
+  // A good pour adds its cast to those on the site, and a failed one adds nothing.
+  spec poured_cast = Cast { mold, number: (old @molds)[mold].pours.size + 1 }
+  claim every cast: Cast {
+    @copies_of(cast)
+      == (old self).copies_of(cast) + Int(pour.outcome is :good and cast == poured_cast)
+  }
+
   // A good pour costs nobody their place.
   claim if pour.outcome is :good {
     every id, was in old @requests { @requests.get(id) is some(now) and now.is_no_worse_than(was) }
@@ -49,7 +56,8 @@ pub fn Line.at_risk(self, mold: Size) -> Int? {
 fn Line.hand_out(edit self, mold: Size, poured: Mold) {
   proved require mold < @molds.size and @molds[mold].left() > 0
   proved require poured.limits == @molds[mold].limits and not poured.is_retired
-  proved require poured.used() == @molds[mold].used() + 1
+  proved require poured.used() == @molds[mold].used() + 1 and poured.follows(@molds[mold])
+  proved require poured.pours[poured.used() - 1].outcome is :good
 
   cast = Cast { mold, number: poured.used() }
   match @next_request(mold) {
@@ -64,6 +72,7 @@ fn Line.hand_out(edit self, mold: Size, poured: Mold) {
 fn Line.refit(edit self, mold: Size, changed: Mold) {
   proved require mold < @molds.size and changed.follows(@molds[mold])
   claim @molds.size == (old @molds).size and @molds[mold] == changed
+  claim @has_same_casts_as(old self)
   claim every at, other in @molds { at == mold or other == (old @molds)[at] }
   claim every id, request in old @requests {
     request.place == :booked(mold) or @requests.get(id) == request

@@ -34,3 +34,11 @@ spec fn Line.spares_all_but(self, order: Int, earlier: Line) -> Bool {
 pub fn Request.is_no_worse_than(self, earlier: Request) -> Bool {
   @place == earlier.place or earlier.place is :waiting or @place is :made(_)
 }
+
+// How many times the cast is on the site, with an order or in the drawer.
+pub spec fn Line.copies_of(self, cast: Cast) -> Int { holders(@requests, @drawer, cast) }
+
+// Casts may have changed hands, but none has come or gone.
+pub spec fn Line.has_same_casts_as(self, earlier: Line) -> Bool {
+  every cast: Cast { @copies_of(cast) == earlier.copies_of(cast) }
+}

@@ -10,6 +10,7 @@ pub type BadRevision =
 pub fn Line.revise(edit self, mold: Size, limits: Limits, is_retired: Bool) {
   require mold < @molds.size
   claim @keeps_promises_of(old self) and @keeps_pours_of(old self)
+  claim @has_same_casts_as(old self)
   claim if fails { identical(self, old self) }
   claim if succeeds {
     @molds[mold].limits == limits and @molds[mold].is_retired == is_retired
@@ -35,6 +36,10 @@ pub fn Line.revise(edit self, mold: Size, limits: Limits, is_retired: Bool) {
 // of any that came later. Returns false if the cast isn't here, as when it has been sent.
 pub fn Line.write_off(edit self, cast: Cast) -> Bool {
   claim @keeps_promises_of(old self) and identical(@molds, old @molds)
+  claim result == ((old self).copies_of(cast) > 0) and @copies_of(cast) == 0
+  claim every other: Cast {
+    other == cast or @copies_of(other) == (old self).copies_of(other)
+  }
 
   if @drawer.find(cast) is some(at) {
     _ = @drawer.remove(at)
