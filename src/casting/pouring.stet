@@ -20,6 +20,15 @@ pub fn Line.record(edit self, mold: Size, pour: Pour) {
       == (old self).copies_of(cast) + Int(pour.outcome is :good and cast == poured_cast)
   }
 
+  // Whoever the sequence showed with that cast's number gets that cast.
+  claim if pour.outcome is :good {
+    every slot in (old self).sequence(mold) {
+      if slot.number == poured_cast.number and slot.request_id is some(id) {
+        @requests.get(id)?.place == :made(poured_cast)
+      }
+    }
+  }
+
   // A good pour costs nobody their place.
   claim if pour.outcome is :good {
     every id, was in old @requests { @requests.get(id) is some(now) and now.is_no_worse_than(was) }
@@ -38,6 +47,7 @@ pub fn Line.record(edit self, mold: Size, pour: Pour) {
 // The request that the mold's next good cast is for.
 pub fn Line.next_request(self, mold: Size) -> Int? {
   require mold < @molds.size
+  claim result == @sequence(mold).first()?.request_id
 
   if @booked_ids(mold, :study).first() is some(id) { return id }
   if @molds[mold].saved_left() > 0 { none } else { @booked_ids(mold, :display).first() }

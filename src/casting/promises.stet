@@ -31,8 +31,14 @@ spec fn Line.spares_all_but(self, order: Int, earlier: Line) -> Bool {
   }
 }
 
+// It's for the same order, and has kept its mold or its cast, unless it has gone on to a later
+// stage.
 pub fn Request.is_no_worse_than(self, earlier: Request) -> Bool {
-  @place == earlier.place or earlier.place is :waiting or @place is :made(_)
+  @order == earlier.order and @quality == earlier.quality and match earlier.place {
+    :waiting => true
+    :booked(_) => @place == earlier.place or @place is :made(_)
+    :made(_) => @place == earlier.place
+  }
 }
 
 // How many times the cast is on the site, with an order or in the drawer.

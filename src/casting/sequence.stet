@@ -34,6 +34,13 @@ pub fn Line.sequence(self, mold: Size) -> List<Slot> {
     }
   }
 
+  // Nobody has two numbers.
+  claim every i, slot in result {
+    every earlier in result[..i] {
+      slot.request_id is none or slot.request_id != earlier.request_id
+    }
+  }
+
   (study, display) = (@booked_ids(mold, :study), @booked_ids(mold, :display))
   display_start = max(study.size, @molds[mold].saved_left())
   List.filled_by(display_start + display.size, i => Slot {
@@ -52,6 +59,8 @@ fn Line.booked_ids(self, mold: Size, quality: Quality) -> List<Int> {
   claim every id, request in @requests {
     if request.is_booked(mold, quality) { result.has(id) }
   }
+
+  claim every i, id in result { not result[..i].has(id) }
 
   var ids = List<Int>()
   for id, request in @requests {
