@@ -15,6 +15,13 @@ pub fn promises_stay(before: State, after: State) -> Bool {
   })
 }
 
+// Every line starts out empty, so a line that's never the first to break this always keeps it.
+pub fn nobody_is_left_waiting(before: State, after: State) -> Bool {
+  after.lines.all_changes(before.lines, (_, was, now) => {
+    (now else Line()).has_no_needless_wait() or not (was else Line()).has_no_needless_wait()
+  })
+}
+
 // The molds are as they were, and each request is no worse off, or was this customer's and is gone.
 pub fn others_are_spared(before: State, after: State, customer_id: Str) -> Bool {
   after.lines.all_changes(before.lines, (_, was, now) => {

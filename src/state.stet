@@ -98,4 +98,13 @@ pub State is saved_state.Stored {
     )
     proved require kept_history
   }
+
+  // These are true of all the rows. A release also tests them on the rows that it starts with.
+  fn invariants(before: State, after: State, edit checks: saved_state.Checks) {
+    kept_serving = checks.keeps_rule(
+      "nobody waits while there's a cast that they could have",
+      rules.nobody_is_left_waiting(before, after),
+    )
+    proved require kept_serving
+  }
 }

@@ -1,6 +1,7 @@
 // These tests break each rule in `State.rules` on purpose. The mutations never do, so nothing else
 // would notice if a rule were weakened or removed.
 import ../share/limits { Limits }
+import ./casting/line { Request, tampered }
 import ./casting/mold { Outcome, pour }
 import ./catalog { sample_bone }
 import ./orders { wanted }
@@ -90,6 +91,12 @@ test "an accepted cast only leaves a mold that has worn" {
     staff,
     current => current.lines.put("skull", line_after([:good, :good], false)),
   )
+}
+
+test "nobody waits while there's a cast that they could have" {
+  jaw = tampered(line_after([], true), (edit requests, edit _) => requests[0].place = :waiting)
+  expect not is_allowed("pat", staff, current => current.lines.put("jaw", jaw))
+  expect is_allowed("pat", staff, current => current.lines.put("jaw", line_after([], true)))
 }
 
 test "a customer never changes a mold or sets back another's cast" {

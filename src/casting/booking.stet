@@ -9,18 +9,46 @@ pub fn Line.add_order(edit self, order: Int, quality: Quality, quantity: Size) {
   claim @requests.size == (old @requests).size + quantity
   claim identical(@molds, old @molds) and @has_same_casts_as(old self)
 
+  // It's accepted as far as there's room.
+  claim if (old self).has_no_needless_wait() { @has_no_needless_wait() }
+
   for _ in 0..quantity {
     invariant @has_same_casts_as(old self)
+    invariant if (old self).has_no_needless_wait() { @has_no_needless_wait() }
 
-    id = @next_id
-    @next_id += 1
-    @requests[id] = Request { order, quality, place: :waiting }
-    _ = @take_from_drawer(id) or @book(id)
+    @add_request(order, quality)
   }
 }
 
+fn Line.add_request(edit self, order: Int, quality: Quality) {
+  claim every id, request in old @requests { @requests.get(id) == request }
+  claim @requests.size == (old @requests).size + 1
+  claim identical(@molds, old @molds) and @has_same_casts_as(old self)
+  claim if (old self).has_no_needless_wait() { @has_no_needless_wait() }
+
+  id = @next_id
+  @next_id += 1
+  @requests[id] = Request { order, quality, place: :waiting }
+  prove @has_no_more_room_than(old self)
+  _ = @take_from_drawer(id) or @book(id)
+  prove @has_no_more_room_than(old self)
+  prove every it: Quality {
+    if @has_mold_for(it) { (old self).has_mold_for(it) }
+  }
+
+  prove every it: Quality {
+    if @has_spare_for(it) { (old self).has_spare_for(it) }
+  }
+
+  prove if @requests[id].place is :waiting {
+    not @has_mold_for(quality) and not @has_spare_for(quality)
+  }
+
+  prove every other, request in @requests { other == id or (old @requests).get(other) == request }
+}
+
 pub fn Line.add_mold(edit self, limits: Limits) {
-  claim @has_same_casts_as(old self)
+  claim @has_same_casts_as(old self) and @has_no_needless_wait()
 
   @molds.push(Mold { limits })
   @fill_gaps()
@@ -36,7 +64,7 @@ pub fn Line.available(self, quality: Quality) -> Int {
 // Offers whatever is free to those who could use it: study orders first, and then the oldest. The
 // drawer comes before the molds, since a booked request that it fills leaves room on one.
 fn Line.fill_gaps(edit self) {
-  claim @improves_on(old self)
+  claim @improves_on(old self) and @has_no_needless_wait()
 
   @offer_drawer(:study)
   @offer_drawer(:display)
@@ -46,9 +74,12 @@ fn Line.fill_gaps(edit self) {
 
 fn Line.offer_drawer(edit self, quality: Quality) {
   claim @improves_on(old self)
+  claim not (@has_spare_for(quality) and @has_waiting(quality))
 
-  for id in @requests.keys() {
+  ids = @requests.keys()
+  for at, id in ids {
     invariant @improves_on(old self)
+    invariant @has_served(ids[..at], quality)
 
     if @requests[id].quality != quality or @requests[id].place is :made(_) { continue }
     if not @take_from_drawer(id) { break }
@@ -56,10 +87,13 @@ fn Line.offer_drawer(edit self, quality: Quality) {
 }
 
 fn Line.offer_molds(edit self, quality: Quality) {
-  claim @improves_on(old self)
+  claim @improves_on(old self) and @has_no_more_room_than(old self)
+  claim not (@has_mold_for(quality) and @has_waiting(quality))
 
-  for id in @requests.keys() {
-    invariant @improves_on(old self)
+  ids = @requests.keys()
+  for at, id in ids {
+    invariant @improves_on(old self) and @has_no_more_room_than(old self)
+    invariant @has_served(ids[..at], quality)
 
     if @requests[id].quality != quality or @requests[id].place is not :waiting { continue }
     if not @book(id) { break }
@@ -70,9 +104,25 @@ fn Line.offer_molds(edit self, quality: Quality) {
 spec fn Line.improves_on(self, earlier: Line) -> Bool {
   identical(@molds, earlier.molds)
     and @has_same_casts_as(earlier)
+    and (every id, _ in @requests { earlier.requests.has(id) })
+    and (every cast in @drawer { earlier.drawer.has(cast) })
     and every id, was in earlier.requests {
       @requests.get(id) is some(now) and now.is_no_worse_than(was)
     }
+}
+
+spec fn Line.has_no_more_room_than(self, earlier: Line) -> Bool {
+  every at in 0..@molds.size {
+    @load(at).study >= earlier.load(at).study and @load(at).display >= earlier.load(at).display
+  }
+}
+
+// None of these requests is waiting for a cast of this quality.
+spec fn Line.has_served(self, ids: [Int], quality: Quality) -> Bool {
+  every id in ids {
+    @requests.get(id) is some(request)
+      and not (request.place is :waiting and request.quality == quality)
+  }
 }
 
 // Fills a request from the drawer, and returns false if nothing there suits it. A display order
@@ -85,7 +135,9 @@ fn Line.take_from_drawer(edit self, id: Int) -> Bool {
   }
 
   claim @next_id == old @next_id and @requests.size == (old @requests).size
-  claim result or identical(self, old self)
+  claim if result { @requests[id].place is :made(_) } else { identical(self, old self) }
+  claim result == (old self).has_spare_for(@requests[id].quality)
+  claim if (old @requests)[id].place is :waiting { @has_no_more_room_than(old self) }
 
   quality = @requests[id].quality
   at = @drawer.find_where(cast => @suits(cast, quality) and not @is_sharp(cast))
@@ -104,9 +156,17 @@ fn Line.suits(self, cast: Cast, quality: Quality) -> Bool {
 
 // Books a waiting request on a mold, and returns false if none has room.
 fn Line.book(edit self, id: Int) -> Bool {
-  request = @requests[id]
-  if request.place is not :waiting { return false }
-  mold = @best_mold(request.quality) else return false
+  proved require @requests.get(id)?.place == :waiting
+  claim @improves_on(old self) and @has_no_more_room_than(old self)
+  claim every other: Int {
+    other == id or @requests.get(other) == (old @requests).get(other)
+  }
+
+  claim @next_id == old @next_id and @requests.size == (old @requests).size
+  claim if result { @requests[id].place is :booked(_) } else { identical(self, old self) }
+  claim result == (old self).has_mold_for(@requests[id].quality)
+
+  mold = @best_mold(@requests[id].quality) else return false
   @requests[id].place = :booked(mold)
   true
 }
@@ -135,5 +195,7 @@ fn Line.best_mold(self, quality: Quality) -> Size? {
 }
 
 fn Line.has_room(self, mold: Size, quality: Quality) -> Bool {
+  claim result == (mold < @molds.size and fits_one_more(@molds[mold], @load(mold), quality))
+
   mold < @molds.size and @molds[mold].room_for(quality, @load(mold)) > 0
 }

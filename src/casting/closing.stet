@@ -4,6 +4,7 @@ part of line
 // What was made for the order goes in the drawer, and what it had booked is offered to others.
 pub fn Line.cancel(edit self, order: Int) {
   claim @spares_all_but(order, old self) and @has_same_casts_as(old self)
+  claim @has_no_needless_wait()
 
   @drawer += @made_for(order)
   @requests.retain((_, request) => request.order != order)
@@ -17,6 +18,8 @@ pub fn Line.cancel(edit self, order: Int) {
 // Returns the casts that have been made for the order. The rest of it stays on the line.
 pub fn Line.send(edit self, order: Int) -> List<Cast> {
   claim @spares_all_but(order, old self)
+
+  claim if (old self).has_no_needless_wait() { @has_no_needless_wait() }
 
   // A cast leaves the site just if it's in the parcel.
   claim every cast: Cast {

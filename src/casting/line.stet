@@ -7,6 +7,7 @@ part promises
 part revising
 part sequence
 part shifts
+part supply
 
 import server/store
 import /share/bone { Quality }

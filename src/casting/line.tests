@@ -239,3 +239,30 @@ fn requests_with(casts: [Cast]) -> Map<Int, Request> {
 
   requests
 }
+
+// A line that no method would make, as if a later one had a bug.
+pub fn tampered(line: Line, change: fn(edit Map<Int, Request>, edit List<Cast>)) -> Line {
+  var requests = copy line.requests, drawer = copy line.drawer
+  change(edit requests, edit drawer)
+  Line { molds: line.molds, requests, drawer, next_id: line.next_id + 9 }
+}
+
+// Whether it would be right to make one more request wait.
+fn may_wait(line: Line, quality: Quality) -> Bool {
+  tampered(line, (edit requests, edit _) => {
+    requests[line.next_id] = Request { order: 9, quality, place: :waiting }
+  }).has_no_needless_wait()
+}
+
+test "a wait is needless just if a mold or the drawer has a cast for it" {
+  var line = line_with([limits(2, 1, saves_sharp: true)])
+  expect not may_wait(line, :study) and not may_wait(line, :display)
+  line.add_order(1, :display, 1)
+  expect not may_wait(line, :study) and may_wait(line, :display)
+
+  for _ in 0..2 { line.record(0, pour(:good)) }
+  expect not may_wait(line, :study) and may_wait(line, :display)
+  line.cancel(1)
+  line.add_order(2, :study, 1)
+  expect may_wait(line, :study) and not may_wait(line, :display)
+}

@@ -12,6 +12,7 @@ pub fn Line.record(edit self, mold: Size, pour: Pour) {
   claim @molds[mold].pours == (old @molds)[mold].pours + [pour]
   claim every at, other in @molds { at == mold or other == (old @molds)[at] }
   claim @keeps_promises_of(old self) and @keeps_pours_of(old self)
+  claim @has_no_needless_wait()
 
   // A good pour adds its cast to those on the site, and a failed one adds nothing.
   spec poured_cast = Cast { mold, number: (old @molds)[mold].pours.size + 1 }

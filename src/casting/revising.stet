@@ -13,7 +13,9 @@ pub fn Line.revise(edit self, mold: Size, limits: Limits, is_retired: Bool) {
   claim @has_same_casts_as(old self)
   claim if fails { identical(self, old self) }
   claim if succeeds {
-    @molds[mold].limits == limits and @molds[mold].is_retired == is_retired
+    @molds[mold].limits == limits
+      and @molds[mold].is_retired == is_retired
+      and @has_no_needless_wait()
   }
 
   was = copy @molds[mold]
@@ -36,6 +38,7 @@ pub fn Line.revise(edit self, mold: Size, limits: Limits, is_retired: Bool) {
 // of any that came later. Returns false if the cast isn't here, as when it has been sent.
 pub fn Line.write_off(edit self, cast: Cast) -> Bool {
   claim @keeps_promises_of(old self) and identical(@molds, old @molds)
+  claim if (old self).has_no_needless_wait() { @has_no_needless_wait() }
   claim result == ((old self).copies_of(cast) > 0) and @copies_of(cast) == 0
   claim every other: Cast {
     other == cast or @copies_of(other) == (old self).copies_of(other)
