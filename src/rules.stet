@@ -15,6 +15,12 @@ pub fn promises_stay(before: State, after: State) -> Bool {
   })
 }
 
+pub fn fewest_are_shed(before: State, after: State) -> Bool {
+  after.lines.all_changes(before.lines, (_, was, now) => {
+    now is some(line) and line.sheds_fewest_since(was else Line())
+  })
+}
+
 // Every line starts out empty, so a line that's never the first to break this always keeps it.
 pub fn nobody_is_left_waiting(before: State, after: State) -> Bool {
   after.lines.all_changes(before.lines, (_, was, now) => {

@@ -74,6 +74,12 @@ pub State is saved_state.Stored {
     )
     proved require kept_promises
 
+    kept_fewest = tx.keeps_rule(
+      "a mold that wears pushes off no more casts than it has to",
+      rules.fewest_are_shed(before, after),
+    )
+    proved require kept_fewest
+
     kept_others = tx.keeps_rule(
       "a customer never changes a mold or sets back another's cast",
       is_staff or rules.others_are_spared(before, after, tx.user_id),

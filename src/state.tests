@@ -1,43 +1,56 @@
 // These tests break each rule in `State.rules` on purpose. The mutations never do, so nothing else
-// would notice if a rule were weakened or removed.
+// would notice if a rule were weakened or removed. Each names the rule that it expects to break,
+// since otherwise one rule could cover for another.
 import ../share/limits { Limits }
-import ./casting/line { Request, tampered }
+import ./casting/line { Cast, Request, tampered }
 import ./casting/mold { Outcome, pour }
 import ./catalog { sample_bone }
 import ./orders { wanted }
 
-// Returns whether the rules let `user_id` make this edit, starting from a State that has one
-// bone, with a good pour behind it and Ann's order 1 booked. Her order 2 is canceled.
-fn is_allowed(user_id: Str, role: Int = 0, make_edit: fn(edit State)) -> Bool {
+// Returns the first rule that stops `user_id` from making this edit, or "" if none does. The State
+// has one bone, with a good pour behind it. Ann's order 1 has that cast and two more booked, which
+// leaves the mold one to spare. Her order 2 is canceled.
+fn broken_by(user_id: Str, role: Int = 0, make_edit: fn(edit State)) -> Text {
   var before = State {}
   before.specimens.insert("skull", Specimen { bone: sample_bone("Skull") })
-  before.lines.put("skull", line_after([:good], is_booked: true))
+  before.lines.put("skull", skull_line())
   before.orders.insert(1, order_by("ann"))
   before.orders.insert(2, order_by("ann", is_canceled: true))
   before.history.insert((1, "a"), Private("ann", Event {
     at: Moment.epoch(),
-    happening: :placed(2, 0),
+    happening: :placed(3, 0),
   }))
 
   var after = copy before, tx = saved_state.fake_tx(user_id, Moment.epoch(), role)
   make_edit(edit after)
   saved_state.run_rules(before, after, edit tx)
-  tx.broken_rule is none  // It's an Error, whose text() is the rule's message, or else its name.
+  tx.broken_rule?.text() else ""
 }
 
-// The same line as that State's, or another history of it. Order 1 may be booked or waiting.
-fn line_after(pours: [Outcome], is_booked: Bool) -> Line {
+// The same, for an edit that only replaces the skull's line.
+fn broken_by_line(user_id: Str, role: Int, line: Line) -> Text {
+  broken_by(user_id, role, current => current.lines.put("skull", line))
+}
+
+// That State's line, or another history of it.
+fn skull_line(pours: [Outcome] = [:good]) -> Line {
   var line = Line()
-  line.add_mold(Limits { expected: 5, sharp: 0 })
+  line.add_mold(Limits { expected: 4, sharp: 0 })
+  line.add_order(1, :display, 3)
   for outcome in pours { line.record(0, pour(outcome)) }
-  line.add_order(1, if is_booked { :display } else { :study }, 2)
   line
+}
+
+fn with_waiting(line: Line, ids: [Int]) -> Line {
+  tampered(line, (edit requests, edit _) => {
+    for id in ids { requests[id].place = :waiting }
+  })
 }
 
 fn order_by(customer_id: Str, unit_price: Int = 95, is_canceled: Bool = false) -> Private<Order> {
   Private(customer_id, Order {
     bone_id: "skull",
-    wanted: wanted(:display, 2),
+    wanted: wanted(:display, 3),
     email: "",
     unit_price: bone.Dollars.units(unit_price * 100),
     placed_at: Moment.epoch(),
@@ -45,96 +58,108 @@ fn order_by(customer_id: Str, unit_price: Int = 95, is_canceled: Bool = false) -
   })
 }
 
+const customer = Role.customer.rank()
 const staff = Role.preparator.rank()
 
 test "only staff can set someone else's name" {
-  expect is_allowed("ann", current => current.names.put("ann", "Ann"))
-  expect not is_allowed("bo", current => current.names.put("ann", "Ann"))
-  expect is_allowed("bo", staff, current => current.names.put("ann", "Ann"))
+  rule = "only staff can set someone else's name"
+  expect broken_by("ann", current => current.names.put("ann", "Ann")) == ""
+  expect broken_by("bo", current => current.names.put("ann", "Ann")) == rule
+  expect broken_by("bo", staff, current => current.names.put("ann", "Ann")) == ""
 }
 
 test "only staff change a bone, and none is removed" {
-  expect is_allowed("pat", staff, current => current.specimens.put("jaw", Specimen {
-    bone: sample_bone("Jaw"),
-  }))
-
-  expect not is_allowed("ann", current => current.specimens.put("jaw", Specimen {
-    bone: sample_bone("Jaw"),
-  }))
-
-  expect not is_allowed("pat", staff, current => current.specimens.remove("skull"))
+  rule = "only staff change a bone, and none is removed"
+  jaw = Specimen { bone: sample_bone("Jaw") }
+  expect broken_by("pat", staff, current => current.specimens.put("jaw", jaw)) == ""
+  expect broken_by("ann", current => current.specimens.put("jaw", jaw)) == rule
+  expect broken_by("pat", staff, current => current.specimens.remove("skull")) == rule
 }
 
 test "a recorded pour is never changed or removed" {
-  expect is_allowed(
-    "pat",
-    staff,
-    current => current.lines.put("skull", line_after([:good, :failed], true)),
-  )
-  expect not is_allowed(
-    "pat",
-    staff,
-    current => current.lines.put("skull", line_after([:failed], true)),
-  )
-  expect not is_allowed("pat", staff, current => current.lines.put("skull", line_after([], true)))
-  expect not is_allowed("pat", staff, current => current.lines.remove("skull"))
+  rule = "a recorded pour is never changed or removed"
+  expect broken_by_line("pat", staff, skull_line([:good, :failed])) == ""
+  expect broken_by_line("pat", staff, skull_line([:failed])) == rule
+  expect broken_by_line("pat", staff, skull_line([])) == rule
+  expect broken_by("pat", staff, current => current.lines.remove("skull")) == rule
 }
 
 test "an accepted cast only leaves a mold that has worn" {
-  expect is_allowed(
-    "pat",
-    staff,
-    current => current.lines.put("skull", line_after([:good, :failed], false)),
-  )
-  expect not is_allowed(
-    "pat",
-    staff,
-    current => current.lines.put("skull", line_after([:good, :good], false)),
-  )
+  rule = "an accepted cast only leaves a mold that has worn"
+  expect broken_by_line("pat", staff, skull_line([:good, :failed, :failed])) == ""
+  expect broken_by_line("pat", staff, with_waiting(skull_line([:good, :good]), [2])) == rule
+
+  var with_new_mold = skull_line()
+  with_new_mold.add_mold(Limits { expected: 4, sharp: 0 })
+  moved = tampered(with_new_mold, (edit requests, edit _) => requests[2].place = :booked(1))
+  expect broken_by_line("pat", staff, moved) == rule
+}
+
+test "a mold that wears pushes off no more casts than it has to" {
+  rule = "a mold that wears pushes off no more casts than it has to"
+
+  // One failure leaves room for both, and two leave room for one.
+  expect broken_by_line("pat", staff, with_waiting(skull_line([:good, :failed]), [2])) == rule
+  expect broken_by_line("pat", staff, with_waiting(skull_line([:good, :failed, :failed]), [1]))
+    == rule
+
+  var lowered = skull_line()
+  lowered.revise(0, Limits { expected: 2, sharp: 0 }, false)
+  expect broken_by_line("pat", staff, lowered) == ""
+  expect broken_by_line("pat", staff, with_waiting(lowered, [1])) == rule
+
+  // The mold can't hold either, but that's because it saves its casts now, and it has only lost
+  // one.
+  var saving = with_waiting(skull_line(), [1, 2])
+  saving.revise(0, Limits { expected: 3, sharp: 3 }, false)
+  expect broken_by_line("pat", staff, saving) == rule
 }
 
 test "nobody waits while there's a cast that they could have" {
-  jaw = tampered(line_after([], true), (edit requests, edit _) => requests[0].place = :waiting)
-  expect not is_allowed("pat", staff, current => current.lines.put("jaw", jaw))
-  expect is_allowed("pat", staff, current => current.lines.put("jaw", line_after([], true)))
+  rule = "nobody waits while there's a cast that they could have"
+  jaw = skull_line([])
+  expect broken_by("pat", staff, current => current.lines.put("jaw", jaw)) == ""
+  expect broken_by("pat", staff, current => current.lines.put("jaw", with_waiting(jaw, [0])))
+    == rule
 }
 
 test "a customer never changes a mold or sets back another's cast" {
-  var without_order = line_after([:good], true)
+  rule = "a customer never changes a mold or sets back another's cast"
+  var without_order = skull_line()
   without_order.cancel(1)
-  expect is_allowed("ann", current => current.lines.put("skull", without_order))
-  expect not is_allowed("bo", current => current.lines.put("skull", without_order))
+  expect broken_by_line("ann", customer, without_order) == ""
+  expect broken_by_line("bo", customer, without_order) == rule
+  expect broken_by_line("ann", customer, skull_line([:good, :failed])) == rule
 
-  var with_pour = line_after([:good], true)
-  with_pour.record(0, pour(:failed))
-  expect not is_allowed("ann", current => current.lines.put("skull", with_pour))
-
-  var with_breakage = line_after([:good], true)
-  expect with_breakage.write_off(line.Cast { mold: 0, number: 1 })
-  expect is_allowed("pat", staff, current => current.lines.put("skull", with_breakage))
-  expect not is_allowed("bo", current => current.lines.put("skull", with_breakage))
+  var with_breakage = skull_line()
+  expect with_breakage.write_off(Cast { mold: 0, number: 1 })
+  expect broken_by_line("pat", staff, with_breakage) == ""
+  expect broken_by_line("bo", customer, with_breakage) == rule
 }
 
 test "only its customer places an order, and only they or staff change it" {
-  expect is_allowed("bo", current => current.orders.put(3, order_by("bo")))
-  expect not is_allowed("pat", staff, current => current.orders.put(3, order_by("bo")))
-  expect not is_allowed("bo", current => current.orders.put(1, order_by("bo")))
-  expect not is_allowed("ann", current => current.orders.remove(1))
+  rule = "only its customer places an order, and only they or staff change it"
+  expect broken_by("bo", current => current.orders.put(3, order_by("bo"))) == ""
+  expect broken_by("pat", staff, current => current.orders.put(3, order_by("bo"))) == rule
+  expect broken_by("bo", current => current.orders.put(1, order_by("bo"))) == rule
+  expect broken_by("ann", current => current.orders.remove(1)) == rule
 
   canceled = order_by("ann", is_canceled: true)
-  expect is_allowed("ann", current => current.orders.put(1, canceled))
-  expect is_allowed("pat", staff, current => current.orders.put(1, canceled))
-  expect not is_allowed("bo", current => current.orders.put(1, canceled))
+  expect broken_by("ann", current => current.orders.put(1, canceled)) == ""
+  expect broken_by("pat", staff, current => current.orders.put(1, canceled)) == ""
+  expect broken_by("bo", current => current.orders.put(1, canceled)) == rule
 }
 
 test "an order keeps its terms, and is closed only once" {
-  expect not is_allowed("ann", current => current.orders.put(1, order_by("ann", unit_price: 1)))
-  expect not is_allowed("ann", current => current.orders.put(2, order_by("ann")))
+  rule = "an order keeps its terms, and is closed only once"
+  expect broken_by("ann", current => current.orders.put(1, order_by("ann", unit_price: 1))) == rule
+  expect broken_by("ann", current => current.orders.put(2, order_by("ann"))) == rule
 }
 
 test "an order's history is only added to" {
+  rule = "an order's history is only added to"
   sent = Private("ann", Event { at: Moment.epoch(), happening: :sent(1, "") })
-  expect is_allowed("pat", staff, current => current.history.put((1, "b"), sent))
-  expect not is_allowed("pat", staff, current => current.history.put((1, "a"), sent))
-  expect not is_allowed("pat", staff, current => current.history.remove((1, "a")))
+  expect broken_by("pat", staff, current => current.history.put((1, "b"), sent)) == ""
+  expect broken_by("pat", staff, current => current.history.put((1, "a"), sent)) == rule
+  expect broken_by("pat", staff, current => current.history.remove((1, "a"))) == rule
 }

@@ -2,6 +2,7 @@
 // of good casts that nobody has claimed. Nothing here knows who a customer is.
 part booking
 part closing
+part lemmas
 part pouring
 part promises
 part revising

@@ -56,7 +56,7 @@ pub fn Mold.room_for(self, quality: Quality, load: Load) -> Size {
 
 // Whether the mold can do less than it could `earlier`, for a reason other than a good pour.
 pub fn Mold.has_worn_since(self, earlier: Mold) -> Bool {
-  // The rules and the code both call this, so only this claim would notice if it excused too much.
+  // Only this claim would notice if the rules excused too much.
   claim if result {
     @pours.count(it => it.outcome == :failed) > earlier.pours.count(it => it.outcome == :failed)
       or not (@limits.expected >= earlier.limits.expected and @limits.sharp >= earlier.limits.sharp)
@@ -67,6 +67,27 @@ pub fn Mold.has_worn_since(self, earlier: Mold) -> Bool {
     or @limits.expected < earlier.limits.expected
     or @limits.sharp < earlier.limits.sharp
     or (@is_retired and not earlier.is_retired)
+}
+
+// The most casts that its wear since `earlier` could have cost: one for each failed pour, and one
+// for each that was taken off its numbers.
+pub fn Mold.wear_since(self, earlier: Mold) -> Int {
+  if @is_retired and not earlier.is_retired { return earlier.left() }
+  lowered = max(earlier.limits.expected - @limits.expected, earlier.limits.sharp - @limits.sharp)
+  @failures() - earlier.failures() + max(0, lowered)
+}
+
+// The fewest casts of each quality that have to go before it can hold the rest of `load`.
+pub fn Mold.excess(self, load: Load) -> Load {
+  claim result.study <= load.study and result.display <= load.display
+  claim @can_hold(load.study - result.study, load.display - result.display)
+  claim result.study == 0 or not @can_hold(load.study - result.study + 1, 0)
+  claim result.display == 0
+    or not @can_hold(load.study - result.study, load.display - result.display + 1)
+
+  study_kept = min(load.study, @sharp_left())
+  display_kept = min(load.display, @left() - max(study_kept, @saved_left()))
+  Load { study: load.study - study_kept, display: load.display - display_kept }
 }
 
 // Whether this could be a later state of `earlier`. A cast that came out sharp may be with a

@@ -40,3 +40,12 @@ test "a mold wears by a failure, lower numbers or retiring, and by nothing else"
   expect not mold_after([:good]).has_worn_since(fresh)
   expect not mold_after([], saves_sharp: true).has_worn_since(fresh)
 }
+
+test "each failure, and each cast taken off a mold's numbers, is one cast of wear" {
+  fresh = mold_after([])
+  expect mold_after([:good, :failed, :failed]).wear_since(mold_after([:good, :failed])) == 1
+  expect mold_after([:good], saves_sharp: true).wear_since(fresh) == 0
+  expect Mold { limits: Limits { expected: 8, sharp: 1 } }.wear_since(fresh) == 3
+  expect Mold { limits: Limits { expected: 7, sharp: 7 } }.wear_since(fresh) == 3
+  expect Mold { ..fresh, is_retired: true }.wear_since(fresh) == 10
+}

@@ -12,7 +12,7 @@ pub fn Line.record(edit self, mold: Size, pour: Pour) {
   claim @molds[mold].pours == (old @molds)[mold].pours + [pour]
   claim every at, other in @molds { at == mold or other == (old @molds)[at] }
   claim @keeps_promises_of(old self) and @keeps_pours_of(old self)
-  claim @has_no_needless_wait()
+  claim @sheds_fewest_since(old self) and @has_no_needless_wait()
 
   // A good pour adds its cast to those on the site, and a failed one adds nothing.
   spec poured_cast = Cast { mold, number: (old @molds)[mold].pours.size + 1 }
@@ -42,7 +42,10 @@ pub fn Line.record(edit self, mold: Size, pour: Pour) {
     :failed => @refit(mold, poured)
   }
 
+  spec shed = self
   @fill_gaps()
+  proof filling_pushes_none_off(old self, shed, self, mold, :study)
+  proof filling_pushes_none_off(old self, shed, self, mold, :display)
 }
 
 // The request that the mold's next good cast is for.
@@ -93,7 +96,29 @@ fn Line.refit(edit self, mold: Size, changed: Mold) {
     identical(@requests, old @requests)
   }
 
-  while @first_to_go(mold, changed) is some(id) { @requests[id].place = :waiting }
+  spec excess = changed.excess((old self).load(mold))
+  claim pushed_off(old @requests, @requests, mold, :study) <= excess.study
+  claim pushed_off(old @requests, @requests, mold, :display) <= excess.display
+
+  while @first_to_go(mold, changed) is some(id) {
+    invariant every other: Int {
+      @requests.get(other) == (old @requests).get(other) or @requests.get(other)?.place == :waiting
+    }
+
+    invariant every quality: Quality {
+      pushed_off(old @requests, @requests, mold, quality) + booked(@requests, mold, quality)
+        == booked(old @requests, mold, quality)
+    }
+
+    invariant pushed_off(old @requests, @requests, mold, :study) <= excess.study
+    invariant pushed_off(old @requests, @requests, mold, :display) <= excess.display
+
+    spec before = @requests
+    @requests[id].place = :waiting
+    proof one_more_is_pushed_off(old @requests, before, @requests, id, mold, :study)
+    proof one_more_is_pushed_off(old @requests, before, @requests, id, mold, :display)
+  }
+
   @molds[mold] = changed
 }
 
@@ -102,7 +127,11 @@ fn Line.refit(edit self, mold: Size, changed: Mold) {
 fn Line.first_to_go(self, mold: Size, changed: Mold) -> Int? {
   spec booked_now = @load(mold)
   claim (result is none) == changed.can_hold(booked_now.study, booked_now.display)
-  claim if result is some(id) { @requests.get(id)?.place == :booked(mold) }
+  claim if result is some(id) {
+    @requests.get(id) is some(request)
+      and request.place == :booked(mold)
+      and (request.quality is :study) == (booked_now.study > changed.sharp_left())
+  }
 
   load = @load(mold)
   if changed.can_hold(load.study, load.display) { return none }

@@ -17,6 +17,43 @@ fn Line.has_worn_since(self, earlier: Line, mold: Size) -> Bool {
   @molds.get(mold) is some(now) and earlier.molds.get(mold) is some(was) and now.has_worn_since(was)
 }
 
+// A mold that wears only gives up the casts that it can't hold any more, and no more of them than
+// it has lost. So a failed pour pushes off one at most, and none while there's a cast to spare.
+pub fn Line.sheds_fewest_since(self, earlier: Line) -> Bool {
+  every at in 0..earlier.molds.size {
+    not @has_worn_since(earlier, at) or @sheds_fewest_from(at, earlier)
+  }
+}
+
+fn Line.sheds_fewest_from(self, mold: Size, earlier: Line) -> Bool {
+  require mold < @molds.size and mold < earlier.molds.size
+
+  study = pushed_off(earlier.requests, @requests, mold, :study)
+  display = pushed_off(earlier.requests, @requests, mold, :display)
+  excess = @molds[mold].excess(earlier.load(mold))
+  study <= excess.study
+    and display <= excess.display
+    and study + display <= @molds[mold].wear_since(earlier.molds[mold])
+}
+
+fn pushed_off(
+  earlier: Map<Int, Request>,
+  later: Map<Int, Request>,
+  mold: Size,
+  quality: Quality,
+) -> Int {
+  earlier.count((id, was) => was.is_booked(mold, quality) and has_left(later.get(id)?.place, mold))
+}
+
+// Whether a request that was booked on the mold is now waiting, or is on another.
+fn has_left(place: Place?, mold: Size) -> Bool {
+  match place {
+    some(:waiting) => true
+    some(:booked(now)) => now != mold
+    some(:made(_)) | none => false
+  }
+}
+
 // No mold is removed, and no pour is changed or forgotten.
 pub fn Line.keeps_pours_of(self, earlier: Line) -> Bool {
   earlier.molds.size <= @molds.size and every at, mold in earlier.molds {

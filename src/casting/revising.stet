@@ -10,7 +10,7 @@ pub type BadRevision =
 pub fn Line.revise(edit self, mold: Size, limits: Limits, is_retired: Bool) {
   require mold < @molds.size
   claim @keeps_promises_of(old self) and @keeps_pours_of(old self)
-  claim @has_same_casts_as(old self)
+  claim @sheds_fewest_since(old self) and @has_same_casts_as(old self)
   claim if fails { identical(self, old self) }
   claim if succeeds {
     @molds[mold].limits == limits
@@ -31,7 +31,10 @@ pub fn Line.revise(edit self, mold: Size, limits: Limits, is_retired: Bool) {
   }
 
   @refit(mold, revised)
+  spec shed = self
   @fill_gaps()
+  proof filling_pushes_none_off(old self, shed, self, mold, :study)
+  proof filling_pushes_none_off(old self, shed, self, mold, :display)
 }
 
 // Forgets a cast that's broken. If it was made for a request, that looks for a place again, ahead
