@@ -4,7 +4,7 @@ import calls
 import server/backend { User }
 import server/private_rows { Private }
 import ./casting/line { Line }
-import ./order { Event, Order }
+import ./order { Event, Order, open_for_rules }
 import ./roles { Role }
 import ./state { Specimen, State }
 
@@ -17,6 +17,8 @@ pub fn specimen(db: State, id: Str) -> Specimen {
 
 // A line says nothing of who its orders are from, but only staff may be shown their numbers.
 pub fn line(db: State, bone_id: Str) -> Line {
+  claim if succeeds { identical(result, db.lines.row(bone_id) else Line()) }
+
   _ = specimen(db, bone_id)
   db.lines.get(bone_id) else Line()
 }
@@ -39,6 +41,13 @@ pub data FoundOrder { number: Int, customer_id: Text, order: Order }
 pub fn order(db: State, user: User, number: Int) -> FoundOrder {
   claim if succeeds {
     result.customer_id == user.id or user.role >= Role.preparator.rank()
+  }
+
+  claim if succeeds {
+    result.number == number
+      and db.orders.row(number) is some(stored)
+      and stored.owner == result.customer_id
+      and identical(result.order, open_for_rules(stored))
   }
 
   if db.orders.get(number) is some(stored) and open(user, stored) is some(order) {

@@ -8,8 +8,15 @@ import ./order_mail
 import ./state { State }
 
 pub fn save_line(edit db: State, edit tx: Tx, bone_id: Str, line: Line) {
+  claim identical(db.lines.row(bone_id), some(line))
+    and db.lines.differs_only_at(old db.lines, bone_id)
+  claim identical(db.orders, old db.orders) and only_grows(old db, db)
+
   earlier = db.lines.get(bone_id) else Line()
   for (order, shift), count in line.shifts_since(earlier) {
+    invariant identical(db.orders, old db.orders) and identical(db.lines, old db.lines)
+    invariant only_grows(old db, db)
+
     add(edit db, edit tx, order, :shifted(shift, count))
   }
 
@@ -17,7 +24,15 @@ pub fn save_line(edit db: State, edit tx: Tx, bone_id: Str, line: Line) {
 }
 
 pub fn add(edit db: State, edit tx: Tx, order: Int, happening: Happening) {
+  claim identical(db, State { ..old db, history: db.history }) and only_grows(old db, db)
+
   stored = db.orders.get(order) else panic("an order is never removed")
   db.history.insert((order, tx.new_id()), Private(stored.owner, Event { at: tx.now, happening }))
   order_mail.notify(edit tx, stored.owner, order, happening)
+}
+
+spec fn only_grows(before: State, after: State) -> Bool {
+  every key: (Int, Text) {
+    before.history.row(key) is none or identical(after.history.row(key), before.history.row(key))
+  }
 }

@@ -15,11 +15,10 @@ import server/saved_state
 import ./access
 import ./people
 import ./routes
-import ./rules
 import ./state { database }
 
 // Only these can look inside a saved order or its history.
-claim never uses private_rows.read_as except [access.open, rules.orders_are_only_closed]
+claim never uses private_rows.read_as except [access.open, state.State.rules]
 
 fn main() {
   system.private_file_modes()  // so that this machine's other users can't read what it saves

@@ -6,7 +6,7 @@ import server/store
 import ../share/bone { Price }
 import ../share/happening { Happening }
 import ../share/ordering { Wanted }
-import ./casting/line { Cast }
+import ./casting/line { Cast, Request }
 
 // Casts can be sent as they're made, and canceling covers whatever hasn't been.
 pub data Order {
@@ -32,8 +32,37 @@ pub OrderIndexes is store.Indexes<Int, Private<Order>> {
 
 pub fn Order.is_open(self) -> Bool { not @is_canceled and @sent.size < @wanted.quantity }
 
-// Nothing happens to a closed order, and the terms of an open one are fixed.
+pub fn Order.add_parcel(edit self, casts: [Cast]) {
+  claim identical(self, Order { ..old self, sent: @sent }) and @sent == (old @sent) + casts
+  claim @sent[..(old @sent).size] == old @sent
+  claim every cast in casts { @sent.has(cast) }
+  claim every at in (old @sent).size..@sent.size { casts.has(@sent[at]) }
+
+  @sent.extend(casts)
+}
+
+// Whether the order is no longer owed what this request of its own stood for.
+pub fn Order.settles(self, request: Request) -> Bool {
+  @is_canceled or (request.place is :made(cast) and @sent.has(cast))
+}
+
+// Nothing happens to a closed order. The terms of an open one are fixed, and what has been sent
+// stays sent.
 pub fn Order.can_become(self, later: Order) -> Bool {
-  later == self
-    or (@is_open() and later == Order { ..self, sent: later.sent, is_canceled: later.is_canceled })
+  has_same_terms = later == Order { ..self, sent: later.sent, is_canceled: later.is_canceled }
+  keeps_sent = @sent.size <= later.sent.size and later.sent[..@sent.size] == @sent
+  later == self or (@is_open() and has_same_terms and keeps_sent)
+}
+
+// Opens an order whoever it's from. A claim in main.stet keeps this for the store's rules.
+pub fn open_for_rules(stored: Private<Order>) -> read Order {
+  from stored
+
+  stored.read(private_rows.read_as(stored.owner)) else panic("its owner can read it")
+}
+
+pub fn seal(customer_id: Str, order: Order) -> Private<Order> {
+  claim result.owner == customer_id and identical(open_for_rules(result), order)
+
+  Private(customer_id, order)
 }

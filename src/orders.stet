@@ -1,13 +1,12 @@
 // Placing orders and closing them.
 import calls { Seen }
 import server/backend { Staff, Tx, User }
-import server/private_rows { Private }
 import ../share/bone { Bone }
 import ../share/ordering { Note, Wanted }
 import ./access { FoundOrder }
 import ./casting/line { Line }
 import ./history
-import ./order { Order }
+import ./order { Order, seal }
 import ./state { State }
 import ./tracking { Standing }
 
@@ -50,7 +49,7 @@ export mutation place(
     placed_at: tx.now,
   }
 
-  db.orders.insert(number, Private(tx.user_id, order))
+  db.orders.insert(number, seal(tx.user_id, order))
   history.add(edit db, edit tx, number, :placed(wanted.quantity - waiting, waiting))
   history.save_line(edit db, edit tx, bone_id, line)
   number
@@ -79,7 +78,7 @@ export mutation send(staff: Staff, edit db: State, edit tx: Tx, seen: Seen<Stand
     fail calls.invalid("None of this order's casts is ready to send.")
   }
 
-  found.order.sent += casts
+  found.order.add_parcel(casts)
   history.add(edit db, edit tx, found.number, :sent(casts.size, note))
   save(edit db, edit tx, found, line)
 }
@@ -118,6 +117,6 @@ fn open_order(db: State, user: User, seen: Seen<Standing>) -> FoundOrder {
 }
 
 fn save(edit db: State, edit tx: Tx, found: FoundOrder, line: Line) {
-  db.orders.put(found.number, Private(found.customer_id, found.order))
+  db.orders.put(found.number, seal(found.customer_id, found.order))
   history.save_line(edit db, edit tx, found.order.bone_id, line)
 }

@@ -1,6 +1,6 @@
 // The tests behind `State.rules`. Each is given the State before a change and after it.
-import server/private_rows
 import ./casting/line { Line }
+import ./order { open_for_rules }
 import ./state { State }
 
 pub fn pours_stay(before: State, after: State) -> Bool {
@@ -52,9 +52,31 @@ pub fn orders_stay_with_owners(before: State, after: State, user_id: Str, is_sta
 pub fn orders_are_only_closed(before: State, after: State) -> Bool {
   after.orders.all_changes(before.orders, (_, was, now) => {
     (some(earlier), some(later)) = (was, now) else return true
-    reader = private_rows.read_as(earlier.owner)
-    earlier.read(reader) is some(order)
-      and later.read(reader) is some(changed)
-      and order.can_become(changed)
+    open_for_rules(earlier).can_become(open_for_rules(later))
+  })
+}
+
+// Each cast that's added to an order's `sent` was waiting on the site for that very order.
+pub fn only_made_casts_are_sent(before: State, after: State, is_staff: Bool) -> Bool {
+  after.orders.all_changes(before.orders, (number, was, now) => {
+    stored = now else return true
+    later = open_for_rules(stored)
+    already_sent = if was is some(earlier) { open_for_rules(earlier).sent.size } else { 0 }
+    if later.sent.size <= already_sent { return true }
+    line = before.lines.get(later.bone_id) else Line()
+    is_staff and every at in already_sent..later.sent.size { line.has_made(later.sent[at], number) }
+  })
+}
+
+// A request stays on the line, for the same order, until its cast is sent or that order is
+// canceled.
+pub fn requests_stay(before: State, after: State) -> Bool {
+  after.lines.all_changes(before.lines, (_, was, now) => {
+    (earlier, later) = (was else Line(), now else return false)
+    later.carries_on_from(earlier) and every id, request in earlier.requests {
+      later.requests.has(id)
+        or (after.orders.get(request.order) is some(stored)
+          and open_for_rules(stored).settles(request))
+    }
   })
 }

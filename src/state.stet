@@ -98,6 +98,18 @@ pub State is saved_state.Stored {
     )
     proved require kept_terms
 
+    kept_parcels = tx.keeps_rule(
+      "only staff send a cast, and only one that was made for that order",
+      rules.only_made_casts_are_sent(before, after, is_staff),
+    )
+    proved require kept_parcels
+
+    kept_requests = tx.keeps_rule(
+      "an order's cast is never dropped or given to another",
+      rules.requests_stay(before, after),
+    )
+    proved require kept_requests
+
     kept_history = tx.keeps_rule(
       "an order's history is only added to",
       history.all_old_rows(before.history, _ => false),

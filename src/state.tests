@@ -2,7 +2,7 @@
 // would notice if a rule were weakened or removed. Each names the rule that it expects to break,
 // since otherwise one rule could cover for another.
 import ../share/limits { Limits }
-import ./casting/line { Cast, Request, tampered }
+import ./casting/line { Cast, tampered }
 import ./casting/mold { Outcome, pour }
 import ./catalog { sample_bone }
 import ./orders { wanted }
@@ -47,15 +47,44 @@ fn with_waiting(line: Line, ids: [Int]) -> Line {
   })
 }
 
-fn order_by(customer_id: Str, unit_price: Int = 95, is_canceled: Bool = false) -> Private<Order> {
+fn order_by(
+  customer_id: Str,
+  unit_price: Int = 95,
+  sent: [Cast] = [],
+  is_canceled: Bool = false,
+) -> Private<Order> {
   Private(customer_id, Order {
     bone_id: "skull",
     wanted: wanted(:display, 3),
     email: "",
     unit_price: bone.Dollars.units(unit_price * 100),
     placed_at: Moment.epoch(),
+    sent,
     is_canceled,
   })
+}
+
+const first_cast = Cast { mold: 0, number: 1 }
+
+// Each of these does to order 1 what the mutation would.
+fn cancel_order(edit current: State) {
+  current.orders.put(1, order_by("ann", is_canceled: true))
+  current.lines.put("skull", canceled_line())
+}
+
+fn send_order(edit current: State) {
+  current.orders.put(1, order_by("ann", sent: [first_cast]))
+  current.lines.put("skull", without(skull_line(), 0))
+}
+
+fn canceled_line() -> Line {
+  var line = skull_line()
+  line.cancel(1)
+  line
+}
+
+fn without(line: Line, id: Int) -> Line {
+  tampered(line, (edit requests, edit _) => requests.retain((other, _) => other != id))
 }
 
 const customer = Role.customer.rank()
@@ -125,14 +154,12 @@ test "nobody waits while there's a cast that they could have" {
 
 test "a customer never changes a mold or sets back another's cast" {
   rule = "a customer never changes a mold or sets back another's cast"
-  var without_order = skull_line()
-  without_order.cancel(1)
-  expect broken_by_line("ann", customer, without_order) == ""
-  expect broken_by_line("bo", customer, without_order) == rule
+  expect broken_by("ann", current => cancel_order(edit current)) == ""
+  expect broken_by_line("bo", customer, canceled_line()) == rule
   expect broken_by_line("ann", customer, skull_line([:good, :failed])) == rule
 
   var with_breakage = skull_line()
-  expect with_breakage.write_off(Cast { mold: 0, number: 1 })
+  expect with_breakage.write_off(first_cast)
   expect broken_by_line("pat", staff, with_breakage) == ""
   expect broken_by_line("bo", customer, with_breakage) == rule
 }
@@ -145,8 +172,8 @@ test "only its customer places an order, and only they or staff change it" {
   expect broken_by("ann", current => current.orders.remove(1)) == rule
 
   canceled = order_by("ann", is_canceled: true)
-  expect broken_by("ann", current => current.orders.put(1, canceled)) == ""
-  expect broken_by("pat", staff, current => current.orders.put(1, canceled)) == ""
+  expect broken_by("ann", current => cancel_order(edit current)) == ""
+  expect broken_by("pat", staff, current => cancel_order(edit current)) == ""
   expect broken_by("bo", current => current.orders.put(1, canceled)) == rule
 }
 
@@ -154,6 +181,47 @@ test "an order keeps its terms, and is closed only once" {
   rule = "an order keeps its terms, and is closed only once"
   expect broken_by("ann", current => current.orders.put(1, order_by("ann", unit_price: 1))) == rule
   expect broken_by("ann", current => current.orders.put(2, order_by("ann"))) == rule
+}
+
+test "what has been sent stays sent" {
+  second_cast = Cast { mold: 0, number: 2 }
+  partly_sent = copy order.open_for_rules(order_by("ann", sent: [first_cast]))
+  expect partly_sent.can_become(Order { ..partly_sent, sent: [first_cast, second_cast] })
+  expect not partly_sent.can_become(Order { ..partly_sent, sent: [] })
+  expect not partly_sent.can_become(Order { ..partly_sent, sent: [second_cast, first_cast] })
+}
+
+test "only staff send a cast, and only one that was made for that order" {
+  rule = "only staff send a cast, and only one that was made for that order"
+  expect broken_by("pat", staff, current => send_order(edit current)) == ""
+  expect broken_by("ann", current => send_order(edit current)) == rule
+
+  unmade = order_by("ann", sent: [first_cast, Cast { mold: 0, number: 2 }])
+  expect broken_by("pat", staff, current => current.orders.put(1, unmade)) == rule
+  anothers = order_by("pat", sent: [first_cast])
+  expect broken_by("pat", staff, current => current.orders.put(3, anothers)) == rule
+}
+
+test "an order's cast is never dropped or given to another" {
+  rule = "an order's cast is never dropped or given to another"
+  expect broken_by_line("pat", staff, without(skull_line(), each(0, 2))) == rule
+  expect broken_by_line("ann", customer, canceled_line()) == rule
+
+  // Sending one cast doesn't excuse dropping another.
+  expect broken_by("pat", staff, current => {
+    send_order(edit current)
+    current.lines.put("skull", without(without(skull_line(), 0), 2))
+  }) == rule
+
+  renamed = tampered(skull_line(), (edit requests, edit _) => requests[2].order = 2)
+  expect broken_by_line("pat", staff, renamed) == rule
+
+  taken_back = tampered(skull_line(), (edit requests, edit drawer) => {
+    requests[0].place = :booked(0)
+    drawer.push(first_cast)
+  })
+
+  expect broken_by_line("pat", staff, taken_back) == rule
 }
 
 test "an order's history is only added to" {

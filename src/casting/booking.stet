@@ -9,6 +9,8 @@ pub fn Line.add_order(edit self, order: Int, quality: Quality, quantity: Size) {
   claim @requests.size == (old @requests).size + quantity
   claim identical(@molds, old @molds) and @has_same_casts_as(old self)
 
+  claim @keeps_requests_of(old self)
+
   // It's accepted as far as there's room.
   claim if (old self).has_no_needless_wait() { @has_no_needless_wait() }
 
@@ -48,7 +50,7 @@ fn Line.add_request(edit self, order: Int, quality: Quality) {
 }
 
 pub fn Line.add_mold(edit self, limits: Limits) {
-  claim @has_same_casts_as(old self) and @has_no_needless_wait()
+  claim @has_same_casts_as(old self) and @keeps_requests_of(old self) and @has_no_needless_wait()
 
   @molds.push(Mold { limits })
   @fill_gaps()

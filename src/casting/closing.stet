@@ -4,7 +4,7 @@ part of line
 // What was made for the order goes in the drawer, and what it had booked is offered to others.
 pub fn Line.cancel(edit self, order: Int) {
   claim @spares_all_but(order, old self) and @has_same_casts_as(old self)
-  claim @has_no_needless_wait()
+  claim @carries_on_from(old self) and @has_no_needless_wait()
 
   @drawer += @made_for(order)
   @requests.retain((_, request) => request.order != order)
@@ -17,9 +17,19 @@ pub fn Line.cancel(edit self, order: Int) {
 
 // Returns the casts that have been made for the order. The rest of it stays on the line.
 pub fn Line.send(edit self, order: Int) -> List<Cast> {
-  claim @spares_all_but(order, old self)
+  claim @spares_all_but(order, old self) and @carries_on_from(old self)
 
   claim if (old self).has_no_needless_wait() { @has_no_needless_wait() }
+
+  // The parcel has just the casts that were made for the order, and no other request is touched.
+  claim every cast in result { (old self).has_made(cast, order) }
+  claim every id, was in old @requests {
+    if was.order == order and was.place is :made(cast) {
+      result.has(cast)
+    } else {
+      @requests.get(id) == was
+    }
+  }
 
   // A cast leaves the site just if it's in the parcel.
   claim every cast: Cast {
@@ -32,6 +42,7 @@ pub fn Line.send(edit self, order: Int) -> List<Cast> {
 }
 
 pub fn Line.made_for(self, order: Int) -> List<Cast> {
+  claim every cast: Cast { result.has(cast) == @has_made(cast, order) }
   claim every cast: Cast {
     result.count(it => it == cast)
       == @requests.count((_, it) => it.order == order and it.place == :made(cast))
@@ -49,4 +60,8 @@ pub fn Line.made_for(self, order: Int) -> List<Cast> {
   }
 
   casts
+}
+
+pub fn Line.has_made(self, cast: Cast, order: Int) -> Bool {
+  any _, request in @requests { request.order == order and request.place == :made(cast) }
 }

@@ -102,6 +102,9 @@ pub fn Line.waiting(self, quality: Quality) -> List<Request> {
 
 pub fn Line.is_sharp(self, cast: Cast) -> Bool { cast.number <= @molds[cast.mold].limits.sharp }
 
+// Whether the cast is on the site, with an order or in the drawer.
+pub fn Line.has_cast(self, cast: Cast) -> Bool { holders(@requests, @drawer, cast) > 0 }
+
 pub fn Line.places_of(self, order: Int) -> List<Place> {
   @requests.values().filter(request => request.order == order).map(request => request.place)
 }

@@ -1,8 +1,8 @@
 // What every change to a line has to keep. `State.rules` holds each mutation to the public ones.
 part of line
 
-// A cast that was accepted on a mold stays there until it's made or its order is closed, unless
-// that mold has worn.
+// A cast that was accepted on a mold stays there until it's made, unless that mold has worn. Only
+// its order can say whether it may leave the line altogether, so rules.stet tests that.
 pub fn Line.keeps_promises_of(self, earlier: Line) -> Bool {
   every id, request in earlier.requests {
     match (request.place, @requests.get(id)?.place) {
@@ -78,7 +78,22 @@ pub fn Request.is_no_worse_than(self, earlier: Request) -> Bool {
   }
 }
 
-// How many times the cast is on the site, with an order or in the drawer.
+// Each request that's still here is for the same order. If it had a cast, it has that one yet or
+// else that one has been written off.
+pub fn Line.carries_on_from(self, earlier: Line) -> Bool {
+  every id, was in earlier.requests {
+    @requests.get(id) is not some(now)
+      or (now.order == was.order
+        and now.quality == was.quality
+        and (was.place is not :made(cast) or now.place == was.place or not @has_cast(cast)))
+  }
+}
+
+pub spec fn Line.keeps_requests_of(self, earlier: Line) -> Bool {
+  @carries_on_from(earlier) and every id, _ in earlier.requests { @requests.has(id) }
+}
+
+// How many times the cast is on the site.
 pub spec fn Line.copies_of(self, cast: Cast) -> Int { holders(@requests, @drawer, cast) }
 
 // Casts may have changed hands, but none has come or gone.
