@@ -6,6 +6,7 @@ import ../share/ordering { Note, Wanted }
 import ./access { FoundOrder }
 import ./casting/line { Line }
 import ./history
+import ./ledger
 import ./order { Order, seal }
 import ./state { State }
 import ./tracking { Standing }
@@ -52,6 +53,7 @@ export mutation place(
   db.orders.insert(number, seal(tx.user_id, order))
   history.add(edit db, edit tx, number, :placed(wanted.quantity - waiting, waiting))
   history.save_line(edit db, edit tx, bone_id, line)
+  proof ledger.placing_keeps_balance(old db, db, number, order)
   number
 }
 
@@ -81,6 +83,7 @@ export mutation send(staff: Staff, edit db: State, edit tx: Tx, seen: Seen<Stand
   found.order.add_parcel(casts)
   history.add(edit db, edit tx, found.number, :sent(casts.size, note))
   save(edit db, edit tx, found, line)
+  proof ledger.sending_keeps_balance(old db, db, found.number, found.order, casts)
 }
 
 export mutation cancel(
@@ -101,6 +104,7 @@ export mutation cancel(
   found.order.is_canceled = true
   history.add(edit db, edit tx, found.number, :canceled(by_staff, reason))
   save(edit db, edit tx, found, line)
+  proof ledger.canceling_keeps_balance(old db, db, found.number, found.order)
 }
 
 fn open_order(db: State, user: User, seen: Seen<Standing>) -> FoundOrder {

@@ -6,6 +6,7 @@ import server/saved_state
 import server/store
 import ../share/bone { Bone }
 import ./casting/line { Line }
+import ./ledger
 import ./order { Event, Order, OrderIndexes }
 import ./roles { Role }
 import ./rules
@@ -119,6 +120,14 @@ pub State is saved_state.Stored {
 
   // These are true of all the rows. A release also tests them on the rows that it starts with.
   fn invariants(before: State, after: State, edit checks: saved_state.Checks) {
+    // A start goes from an empty State to all the saved rows. Any later change is proved instead.
+    // Keep this first, since a proof can't follow `have_passed` after a `keeps_rule`.
+    is_audited = before.orders.size() > 0 or ledger.audit(after)
+    checks.guard_rule("the orders and the lines agree", is_audited)
+    proved require if ledger.is_balanced(before) and checks.have_passed() {
+      ledger.is_balanced(after)
+    }
+
     kept_serving = checks.keeps_rule(
       "nobody waits while there's a cast that they could have",
       rules.nobody_is_left_waiting(before, after),

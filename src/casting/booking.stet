@@ -9,12 +9,14 @@ pub fn Line.add_order(edit self, order: Int, quality: Quality, quantity: Size) {
   claim @requests.size == (old @requests).size + quantity
   claim identical(@molds, old @molds) and @has_same_casts_as(old self)
 
-  claim @keeps_requests_of(old self)
+  claim @keeps_requests_of(old self) and @honors_casts_of(old self)
+  claim @adds_requests_to(old self, order, quality, quantity)
 
   // It's accepted as far as there's room.
   claim if (old self).has_no_needless_wait() { @has_no_needless_wait() }
 
-  for _ in 0..quantity {
+  for added in 0..quantity {
+    invariant @adds_requests_to(old self, order, quality, added)
     invariant @has_same_casts_as(old self)
     invariant if (old self).has_no_needless_wait() { @has_no_needless_wait() }
 
@@ -25,6 +27,7 @@ pub fn Line.add_order(edit self, order: Int, quality: Quality, quantity: Size) {
 fn Line.add_request(edit self, order: Int, quality: Quality) {
   claim every id, request in old @requests { @requests.get(id) == request }
   claim @requests.size == (old @requests).size + 1
+    and @adds_requests_to(old self, order, quality, 1)
   claim identical(@molds, old @molds) and @has_same_casts_as(old self)
   claim if (old self).has_no_needless_wait() { @has_no_needless_wait() }
 
@@ -49,7 +52,24 @@ fn Line.add_request(edit self, order: Int, quality: Quality) {
   prove every other, request in @requests { other == id or (old @requests).get(other) == request }
 }
 
+// That order is owed `count` more casts of this quality, and no other is owed any more or fewer.
+pub spec fn Line.adds_requests_to(
+  self,
+  earlier: Line,
+  order: Int,
+  quality: Quality,
+  count: Int,
+) -> Bool {
+  (every other: Int {
+    @owed_to(other) == earlier.owed_to(other) + if other == order { count } else { 0 }
+  })
+    and every id, request in @requests {
+      earlier.requests.get(id) == request or (request.order == order and request.quality == quality)
+    }
+}
+
 pub fn Line.add_mold(edit self, limits: Limits) {
+  claim @owes_the_same_as(old self) and @honors_casts_of(old self)
   claim @has_same_casts_as(old self) and @keeps_requests_of(old self) and @has_no_needless_wait()
 
   @molds.push(Mold { limits })
@@ -106,7 +126,7 @@ fn Line.offer_molds(edit self, quality: Quality) {
 spec fn Line.improves_on(self, earlier: Line) -> Bool {
   identical(@molds, earlier.molds)
     and @has_same_casts_as(earlier)
-    and (every id, _ in @requests { earlier.requests.has(id) })
+    and @owes_the_same_as(earlier)
     and (every cast in @drawer { earlier.drawer.has(cast) })
     and every id, was in earlier.requests {
       @requests.get(id) is some(now) and now.is_no_worse_than(was)

@@ -105,6 +105,16 @@ pub fn Line.is_sharp(self, cast: Cast) -> Bool { cast.number <= @molds[cast.mold
 // Whether the cast is on the site, with an order or in the drawer.
 pub fn Line.has_cast(self, cast: Cast) -> Bool { holders(@requests, @drawer, cast) > 0 }
 
+// Whether the cast came out good, and sharp enough for this quality, wherever it is now.
+pub fn Line.is_fit_for(self, cast: Cast, quality: Quality) -> Bool {
+  is_possible(@molds, Request { order: 0, quality, place: :made(cast) })
+}
+
+// How many casts the order is still owed.
+pub fn Line.owed_to(self, order: Int) -> Size {
+  @requests.count((_, request) => request.order == order)
+}
+
 pub fn Line.places_of(self, order: Int) -> List<Place> {
   @requests.values().filter(request => request.order == order).map(request => request.place)
 }

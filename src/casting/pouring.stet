@@ -13,7 +13,7 @@ pub fn Line.record(edit self, mold: Size, pour: Pour) {
   claim every at, other in @molds { at == mold or other == (old @molds)[at] }
   claim @keeps_promises_of(old self) and @keeps_pours_of(old self)
   claim @sheds_fewest_since(old self) and @has_no_needless_wait()
-  claim @keeps_requests_of(old self)
+  claim @keeps_requests_of(old self) and @owes_the_same_as(old self) and @honors_casts_of(old self)
 
   // A good pour adds its cast to those on the site, and a failed one adds nothing.
   spec poured_cast = Cast { mold, number: (old @molds)[mold].pours.size + 1 }
@@ -87,7 +87,7 @@ fn Line.hand_out(edit self, mold: Size, poured: Mold) {
 fn Line.refit(edit self, mold: Size, changed: Mold) {
   proved require mold < @molds.size and changed.follows(@molds[mold])
   claim @molds.size == (old @molds).size and @molds[mold] == changed
-  claim @has_same_casts_as(old self)
+  claim @has_same_casts_as(old self) and @owes_the_same_as(old self)
   claim every at, other in @molds { at == mold or other == (old @molds)[at] }
   claim every id, request in old @requests {
     @requests.get(id) == request
@@ -108,7 +108,7 @@ fn Line.refit(edit self, mold: Size, changed: Mold) {
       @requests.get(other) == (old @requests).get(other) or @requests.get(other)?.place == :waiting
     }
 
-    invariant @has_same_casts_as(old self)
+    invariant @has_same_casts_as(old self) and @owes_the_same_as(old self)
     invariant every quality: Quality {
       pushed_off(old @requests, @requests, mold, quality) + booked(@requests, mold, quality)
         == booked(old @requests, mold, quality)

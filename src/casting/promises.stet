@@ -100,3 +100,25 @@ pub spec fn Line.copies_of(self, cast: Cast) -> Int { holders(@requests, @drawer
 pub spec fn Line.has_same_casts_as(self, earlier: Line) -> Bool {
   every cast: Cast { @copies_of(cast) == earlier.copies_of(cast) }
 }
+
+// Every order is owed as many casts as it was, of the same quality.
+pub spec fn Line.owes_the_same_as(self, earlier: Line) -> Bool {
+  @has_no_new_requests(earlier) and every order: Int { @owed_to(order) == earlier.owed_to(order) }
+}
+
+pub spec fn Line.has_no_new_requests(self, earlier: Line) -> Bool {
+  every id, now in @requests {
+    earlier.requests.get(id) is some(was) and was.order == now.order and was.quality == now.quality
+  }
+}
+
+// A cast that was good or sharp still counts as that, and one that has left doesn't come back.
+pub spec fn Line.honors_casts_of(self, earlier: Line) -> Bool {
+  every cast: Cast {
+    every quality: Quality {
+      if earlier.is_fit_for(cast, quality) {
+        @is_fit_for(cast, quality) and @copies_of(cast) <= earlier.copies_of(cast)
+      }
+    }
+  }
+}

@@ -11,7 +11,7 @@ pub fn Line.revise(edit self, mold: Size, limits: Limits, is_retired: Bool) {
   require mold < @molds.size
   claim @keeps_promises_of(old self) and @keeps_pours_of(old self)
   claim @sheds_fewest_since(old self) and @has_same_casts_as(old self)
-  claim @keeps_requests_of(old self)
+  claim @keeps_requests_of(old self) and @owes_the_same_as(old self) and @honors_casts_of(old self)
   claim if fails { identical(self, old self) }
   claim if succeeds {
     @molds[mold].limits == limits
@@ -43,7 +43,7 @@ pub fn Line.revise(edit self, mold: Size, limits: Limits, is_retired: Bool) {
 pub fn Line.write_off(edit self, cast: Cast) -> Bool {
   claim @keeps_promises_of(old self) and identical(@molds, old @molds)
   claim if (old self).has_no_needless_wait() { @has_no_needless_wait() }
-  claim @keeps_requests_of(old self)
+  claim @keeps_requests_of(old self) and @owes_the_same_as(old self) and @honors_casts_of(old self)
   claim result == ((old self).copies_of(cast) > 0) and @copies_of(cast) == 0
   claim every other: Cast {
     other == cast or @copies_of(other) == (old self).copies_of(other)

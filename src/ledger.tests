@@ -1,0 +1,86 @@
+// These tests put the books out of balance on purpose. The mutations never do, so nothing else
+// would notice if the ledger asked for too little.
+import ../share/bone { Quality }
+import ../share/limits { Limits }
+import ./casting/line { tampered }
+import ./casting/mold { Outcome, pour }
+import ./orders { wanted }
+
+fn cast(number: Size) -> Cast { Cast { mold: 0, number } }
+
+fn skulls(quality: Quality, quantity: Int, sent: [Cast]) -> Order {
+  Order {
+    bone_id: "skull",
+    wanted: wanted(quality, quantity),
+    email: "",
+    unit_price: 95,
+    placed_at: Moment.epoch(),
+    sent,
+  }
+}
+
+// Only casts 1 and 2 are sharp, and 2 failed. Order 1 was sent cast 1, and waits for another. Order
+// 2 was sent cast 3. Cast 4 is in the drawer, and 5 was written off.
+fn books() -> State {
+  var line = Line()
+  line.add_mold(Limits { expected: 9, sharp: 2 })
+  line.add_order(1, :study, 2)
+  line.add_order(2, :display, 1)
+  for outcome in [Outcome.good, :failed, :good, :good, :good] { line.record(0, pour(outcome)) }
+  expect line.send(1) == [cast(1)] and line.send(2) == [cast(3)] and line.write_off(cast(5))
+
+  var db = State {}
+  db.lines.put("skull", line)
+  db.orders.put(1, order.seal("ann", skulls(:study, 2, [cast(1)])))
+  db.orders.put(2, order.seal("bo", skulls(:display, 1, [cast(3)])))
+  db
+}
+
+fn passes_with(number: Int, changed: Order) -> Bool {
+  var db = books()
+  db.orders.put(number, order.seal("ann", changed))
+  audit(db)
+}
+
+fn passes_with_requests(change: fn(edit Map<Int, Request>)) -> Bool {
+  var db = books()
+  line = db.lines.get("skull") else panic("the books have a skull")
+  db.lines.put("skull", tampered(line, (edit requests, edit _) => change(edit requests)))
+  audit(db)
+}
+
+expect audit(State {}) and audit(books())
+
+test "what an open order has been sent and what it's owed add up to its quantity" {
+  expect not passes_with(1, skulls(:study, 3, [cast(1)]))
+  expect not passes_with(1, skulls(:study, 2, []))
+  expect not passes_with(3, skulls(:display, 1, []))
+  expect not passes_with_requests((edit requests) => requests.clear())
+}
+
+test "a closed order is owed nothing, and was sent no more than it asked for" {
+  expect passes_with(2, Order { ..skulls(:display, 2, [cast(3)]), is_canceled: true })
+  expect not passes_with(1, skulls(:study, 1, [cast(1)]))
+  expect not passes_with(1, Order { ..skulls(:study, 2, [cast(1)]), is_canceled: true })
+  expect not passes_with(2, Order { ..skulls(:display, 1, [cast(3), cast(5)]), is_canceled: true })
+}
+
+test "each request is for an order of its own bone and quality" {
+  expect not passes_with(1, skulls(:display, 2, [cast(1)]))
+  expect not passes_with(1, Order { ..skulls(:study, 2, []), bone_id: "jaw", is_canceled: true })
+  expect not passes_with_requests((edit requests) => {
+    requests[5] = Request { order: 7, quality: :study, place: :waiting }
+  })
+}
+
+test "a cast that was sent came out good, and sharp if it was for study" {
+  expect passes_with(2, skulls(:display, 1, [cast(5)]))
+  expect not passes_with(2, skulls(:study, 1, [cast(3)]))
+  expect not passes_with(2, skulls(:display, 1, [cast(each(0, 2, 6))]))
+}
+
+test "a cast that was sent isn't sent again, and isn't still on the site" {
+  expect not passes_with(2, skulls(:display, 1, [cast(1)]))
+  expect not passes_with(2, skulls(:display, 2, [cast(3), cast(3)]))
+  expect not passes_with(2, skulls(:display, 1, [cast(4)]))
+}
