@@ -136,3 +136,28 @@ test "only staff send an order, and they need a reason to cancel one" with scena
       and e.message == "Tell the customer why."
   })
 }
+
+test "a cast that's sent, canceled and written off at once ends up in one place" with scenarios {
+  play(() => {
+    (admin, ann, bo) = (signed_in("admin"), joined("ann"), joined("bo"))
+    skull = add_skull(admin, 1, 0)
+    (anns, bos) = (ann.send(ordering(skull, :display, 1)), bo.send(ordering(skull, :display, 1)))
+    pour(admin, skull, [:good])
+    seen = seen_by(ann, anns)
+    simulate(only: [], () => {
+      is_done = tasks.map_index(3, i => match i {
+        0 => admin.post_call(Server.orders.send(seen, "")).status() == 200
+        1 => ann.post_call(Server.orders.cancel(seen, "")).status() == 200
+        else => admin.post_call(Server.molds.write_off(skull, 0, 1)).status() == 200
+      })
+
+      // A cancel passes the cast on to Bo, so a write-off can still follow it.
+      expect match (is_done, casts_of(ann, anns), casts_of(bo, bos)) {
+        ([true, false, false], [:sent(0, 1)], [:waiting(0)]) => true
+        ([false, true, true], [], [:waiting(0)]) => true
+        ([false, false, true], [:waiting(0)], [:waiting(1)]) => true
+        else => false
+      }
+    })
+  })
+}
