@@ -1,14 +1,17 @@
-import calls { Seen }
+import calls { Edit, Seen }
 import server/access_test { Customer }
-import server/scenarios { anonymous }
+import server/scenarios { TestClient, anonymous, checkpoint }
 import server/two_worlds
+import ../share/limits { Limits }
 import ../share/ordering { Wanted }
-import ./account { joined, signed_in }
+import ./account { joined, mailed_code, signed_in }
 import ./catalog { sample_bone }
 import ./main { play }
-import ./molds { add_skull }
+import ./molds { Setup, add_skull }
 import ./orders { wanted }
 import ./people { invited }
+import ./tracking { Standing }
+import ./reset
 
 // This fails if a user can see or change what's another's, or use what's only for staff. It finds
 // each export by itself, and the list has what the app means to share.
@@ -29,12 +32,14 @@ test "only staff can tell what a member's email address is" with scenarios {
   set_time_limit(5m)
   two_worlds.run(play, worlds => {
     (admin, (bo, _)) = (signed_in("admin"), invited("bo"))
+    skull = add_skull(admin, 20, 5)
     _ = worlds.secretly_either(
       owner: admin,
       outsiders: [bo, anonymous()],
       () => admin.post_call(Server.people.invite("Ann", "ann@example.com", :customer)),
       () => admin.post_call(Server.people.invite("Ann", "amy@example.com", :customer)),
     )
+    for outsider in [bo, anonymous()] { try_staff_mutations(outsider, skull) }
   })
 }
 
@@ -51,7 +56,28 @@ test "only staff and the customer can tell who an order is for, or where it's go
       () => ann.post_call(Server.orders.place(skull, seen, 0, one)),
       () => ann.post_call(Server.orders.place(skull, seen, 0, other)),
     )
+    for (outsider, forgetful) in [(bo, "cy"), (anonymous(), "di")] {
+      _ = joined(forgetful)
+      try_staff_mutations(outsider, skull)
+      _ = outsider.post_call(Server.orders.cancel(Seen.of(Standing { number: 1001, made: [] }), ""))
+      reset_password(outsider, forgetful)
+    }
   })
+}
+
+fn reset_password(outsider: TestClient, name: Str) {
+  since = checkpoint()
+  outsider.send(Server.reset.send_link("{name}@example.com"))
+  outsider.send(Server.reset.set_password(mailed_code(name, since), "a-new-password"))
+}
+
+// The tests above can't make up arguments for these.
+fn try_staff_mutations(outsider: TestClient, skull: Str) {
+  setup = Setup { limits: Limits { expected: 20, sharp: 5, saves_sharp: false }, is_retired: false }
+  retiring = Edit.of(setup, Setup { ..setup, is_retired: true })
+  _ = outsider.post_call(Server.molds.revise(skull, 0, 30, retiring))
+  _ = outsider.post_call(Server.molds.write_off(skull, 0, 1))
+  _ = outsider.post_call(Server.orders.send(Seen.of(Standing { number: 1001, made: [] }), ""))
 }
 
 const only_for_staff = """

@@ -33,3 +33,24 @@ test "a customer is emailed when their cast is pushed off, has a place again or 
     expect last_mail_to("ann", since) is some(text) and text.starts_with("1 cast sent. Post 7QX")
   })
 }
+
+test "a customer is emailed when a cast is written off or staff cancel, but not when they cancel"
+    with scenarios {
+  play(() => {
+    (admin, ann, bo) = (signed_in("admin"), joined("ann"), joined("bo"))
+    (skull, since) = (add_skull(admin, 5, 0), checkpoint())
+    (anns, bos) = (ann.send(ordering(skull, :display, 1)), bo.send(ordering(skull, :display, 1)))
+
+    pour(admin, skull, [:good])
+    admin.send(Server.molds.write_off(skull, 0, 1))
+    expect last_mail_to("ann", since) is some(text)
+      and text.starts_with("1 cast had to be written off")
+
+    admin.send(Server.orders.cancel(seen_by(admin, anns), "Unpaid."))
+    expect last_mail_to("ann", since) is some(text)
+      and text.starts_with("Canceled by the fossil site. Unpaid.")
+
+    bo.send(Server.orders.cancel(seen_by(bo, bos), ""))
+    expect last_mail_to("bo", since) is none
+  })
+}
