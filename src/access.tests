@@ -56,13 +56,32 @@ test "only staff and the customer can tell who an order is for, or where it's go
       () => ann.post_call(Server.orders.place(skull, seen, 0, one)),
       () => ann.post_call(Server.orders.place(skull, seen, 0, other)),
     )
-    for (outsider, forgetful) in [(bo, "cy"), (anonymous(), "di")] {
-      _ = joined(forgetful)
-      try_staff_mutations(outsider, skull)
-      _ = outsider.post_call(Server.orders.cancel(Seen.of(Standing { number: 1001, made: [] }), ""))
-      reset_password(outsider, forgetful)
-    }
+    pry_at_order([bo, anonymous()], skull)
   })
+}
+
+test "only staff and the customer can tell which customer placed an order" with scenarios {
+  set_time_limit(5m)
+  two_worlds.run(play, worlds => {
+    admin = signed_in("admin")
+    (skull, ann, amy, bo) = (add_skull(admin, 20, 5), joined("ann"), joined("amy"), joined("bo"))
+    _ = worlds.secretly_either(
+      owner: admin,
+      outsiders: [bo, anonymous()],
+      () => ann.post_call(orders.ordering(skull, :study, 2)),
+      () => amy.post_call(orders.ordering(skull, :study, 2)),
+    )
+    pry_at_order([bo, anonymous()], skull)
+  })
+}
+
+fn pry_at_order(outsiders: [TestClient], skull: Str) {
+  for at, outsider in outsiders {
+    try_staff_mutations(outsider, skull)
+    _ = outsider.post_call(Server.orders.cancel(Seen.of(Standing { number: 1001, made: [] }), ""))
+    _ = joined("forgetful{at}")
+    reset_password(outsider, "forgetful{at}")
+  }
 }
 
 fn reset_password(outsider: TestClient, name: Str) {
