@@ -61,6 +61,7 @@ pub fn open_for_rules(stored: Private<Order>) -> read Order {
   stored.read(private_rows.read_as(stored.owner)) else panic("its owner can read it")
 }
 
+// Save orders through this, since its claim tells the rules' proofs what's inside.
 pub fn seal(customer_id: Str, order: Order) -> Private<Order> {
   claim result.owner == customer_id and identical(open_for_rules(result), order)
 

@@ -8,7 +8,6 @@ pub fn Line.add_order(edit self, order: Int, quality: Quality, quantity: Size) {
   claim every id, request in old @requests { @requests.get(id) == request }
   claim @requests.size == (old @requests).size + quantity
   claim identical(@molds, old @molds) and @has_same_casts_as(old self)
-
   claim @keeps_requests_of(old self) and @honors_casts_of(old self)
   claim @adds_requests_to(old self, order, quality, quantity)
 
@@ -36,6 +35,8 @@ fn Line.add_request(edit self, order: Int, quality: Quality) {
   @requests[id] = Request { order, quality, place: :waiting }
   prove @has_no_more_room_than(old self)
   _ = @take_from_drawer(id) or @book(id)
+
+  // Nothing has come free for those who were waiting, and this one only waits if there's nothing.
   prove @has_no_more_room_than(old self)
   prove every it: Quality {
     if @has_mold_for(it) { (old self).has_mold_for(it) }

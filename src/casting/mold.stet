@@ -72,6 +72,13 @@ pub fn Mold.has_worn_since(self, earlier: Mold) -> Bool {
 // The most casts that its wear since `earlier` could have cost: one for each failed pour, and one
 // for each that was taken off its numbers.
 pub fn Mold.wear_since(self, earlier: Mold) -> Int {
+  // Only this claim would notice if a failure excused too much.
+  claim if @limits == earlier.limits and @is_retired == earlier.is_retired {
+    result
+      == @pours.count(it => it.outcome == :failed)
+        - earlier.pours.count(it => it.outcome == :failed)
+  }
+
   if @is_retired and not earlier.is_retired { return earlier.left() }
   lowered = max(earlier.limits.expected - @limits.expected, earlier.limits.sharp - @limits.sharp)
   @failures() - earlier.failures() + max(0, lowered)

@@ -1,4 +1,6 @@
-// What every change to a line has to keep. `State.rules` holds each mutation to the public ones.
+// What every change to a line has to keep. `State.rules` holds each mutation to the public
+// functions. The spec functions are what the line's methods claim, for the proofs of those rules
+// and of ledger.stet.
 part of line
 
 // A cast that was accepted on a mold stays there until it's made, unless that mold has worn. Only

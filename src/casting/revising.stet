@@ -19,6 +19,13 @@ pub fn Line.revise(edit self, mold: Size, limits: Limits, is_retired: Bool) {
       and @has_no_needless_wait()
   }
 
+  // A display order only loses its place if it would have lost it with no more casts saved.
+  claim if succeeds {
+    pushed_off(old @requests, @requests, mold, :display)
+      <= saving_no_more(@molds[mold], (old @molds)[mold].limits)
+        .excess((old self).load(mold)).display
+  }
+
   was = copy @molds[mold]
   if limits.expected < was.used() { fail BadRevision.fewer_than_poured }
   revised = Mold { limits, pours: was.pours, is_retired }
@@ -36,6 +43,17 @@ pub fn Line.revise(edit self, mold: Size, limits: Limits, is_retired: Bool) {
   @fill_gaps()
   proof filling_pushes_none_off(old self, shed, self, mold, :study)
   proof filling_pushes_none_off(old self, shed, self, mold, :display)
+}
+
+spec fn saving_no_more(revised: Mold, earlier: Limits) -> Mold {
+  Mold {
+    ..revised,
+    limits: Limits {
+      expected: revised.limits.expected,
+      sharp: min(revised.limits.sharp, earlier.sharp),
+      saves_sharp: revised.limits.saves_sharp and earlier.saves_sharp,
+    },
+  }
 }
 
 // Forgets a cast that's broken. If it was made for a request, that looks for a place again, ahead
