@@ -13,9 +13,12 @@
 
 - Every pour uses up one of its mold's casts, whether it's good or it fails. A recorded pour is never changed or removed.
 - A study order is never assigned a cast past the sharp limit.
-- No mold is promised more casts than it has left, and no cast is promised twice.
+- No mold is promised more casts than it has left, and no cast is promised twice. Only a good pour makes a cast, and it's with one order or in the drawer until it's sent or written off.
+- What an open order has been sent and what it's still owed add up to its quantity, at its own quality. A closed order is owed nothing.
+- A cast that's made for an order stays with it, unless it's written off or the order is canceled. Only staff send it, and it then stays sent.
+- A good pour goes to whoever was shown that cast's number just before it.
 - A new order never pushes an accepted cast off its mold.
-- An accepted cast only loses its mold when that mold wears: a pour fails, or the preparator retires it or lowers its numbers.
+- An accepted cast only loses its mold when that mold wears: a pour fails, or the preparator retires it or lowers its numbers. Even then, the mold keeps all that it can still hold.
 - While a mold saves its sharp casts, no display order is booked on one.
 - Nobody waits for a new mold while there's a cast that they could have.
 

@@ -14,33 +14,51 @@ Open http://127.0.0.1:8081, sign in, and list a bone and its first mold on the B
 
 For the code that does the casting:
 
-- Recording a pour uses up exactly one cast of that mold, whether it's good or it fails.
-- A study order never has a cast past the sharp limit, either made or still to be poured.
-- No mold is booked for more casts than it has left. Its sequence includes every booking, gives no number twice, and gives no saved cast to a display order.
+- Recording a pour uses up exactly one cast of that mold, whether it's good or it fails. A good one adds just that cast to the site, and only sending a cast or writing it off takes it away.
+- No mold is booked for more casts than it has left. Its sequence includes every booking once, gives no number twice, and gives no saved cast to a display order.
+- A good pour goes to whoever the sequence had at that number, and costs nobody their place.
 - Adding an order leaves every earlier order's casts on the molds that they had.
+- A revision never pushes a display order off by saving more casts for research.
 
 For every mutation, including any that's added later:
 
-- An accepted cast is only moved off its mold, to another or to the waiting list, if a pour from that mold fails, or it's retired, or its numbers are lowered.
+- A study order never has a cast past the sharp limit, whether it's still to be poured, made or sent.
+- Every cast that's with an order, in the drawer or sent was recorded as a good pour, and is in just one of those places. No two orders have the same one.
+- What an open order has been sent and what it's still owed add up to its quantity, and what it's owed is of its own bone and quality. A closed order is owed nothing, and none is sent more than it asked for.
+- An order is owed each cast until that's sent or the order is canceled. A cast that has been made for it stays with it until then, unless it's written off.
+- Only staff send a cast, and only to the order that it was made for. What's sent stays sent.
+- An accepted cast is only moved off its mold, to another or to the waiting list, if a pour from that mold fails, or it's retired, or its numbers are lowered. Even then no more are moved than the mold can't hold, and a failed pour moves one at most.
+- Nobody waits while the drawer has a cast that they may have, or a mold has room for one more of theirs. So an order is accepted as far as there's room.
 - A recorded pour is never changed or removed, and nor is an order's history.
 - A customer can't change a bone or a mold, or take away another customer's cast or its place on a mold.
 - An order is placed in its customer's own name, and only they or staff can change it. Its price never changes, and nor does anything else about it once it's closed.
 
-The one function that opens a saved order for a screen is proved to open it only for its customer or for staff. The proofs take Stet's store on trust.
+For privacy:
+
+- The one function that opens a saved order for a screen opens it only for its customer or for staff.
+- Apart from the casts that it takes up, a saved order makes no difference to the catalog, or to what another customer is sent or refused when they ask for an order's page. So neither shows who ordered or where it's going. This leaves out the order's history, which only the line above covers.
+
+The proofs take Stet's store on trust, and say nothing of a call that panics or of how long one takes. They'd also pass a server that refused every call.
+
+## What's checked as it runs
+
+- Only staff can set someone else's name. That's checked at each change, and isn't proved.
+- The proofs don't cover rows that another release saved. So when a release starts on such rows, it checks that no cast is in two places, that the orders agree with what's owed and sent, and that nobody waits needlessly. If they don't pass, it doesn't start.
 
 ## What's only tested
 
-- That an order is accepted whenever there's room, who goes first, and who is pushed off.
-- That a good cast goes to whoever is first in the sequence, that none is lost or handed out twice, and that saved casts in the drawer are kept from display orders.
-- That each mutation passes on what was asked for, and that no query shows one customer's details to another.
+- Who goes first, which mold or spare cast an order gets, who gets what comes free, and which order is the one that's pushed off.
+- How many casts the catalog says are available, and that saved casts in the drawer are kept from display orders.
+- That each mutation accepts a fair request and passes on what was asked for, and that the order page and the bench show the sequence's numbers.
+- That the other queries and the mutations give away nothing of another customer's order.
 - Prices and totals, the emails, and everything on the page.
 
-src/casting/model.tests runs random lives of a bone. The other .tests files mostly drive the real server and page as several people, with races, lost replies and restarts.
+src/casting/plain.tests is a slow, plain version of the rules, which shares no logic with the code. src/casting/model.tests compares the two on random lives of a bone, and src/server_model.tests plays such lives through the real server. src/state.tests and src/ledger.tests break the rules on purpose. The other .tests files mostly drive the real server and page as several people, with races, lost replies and restarts.
 
 ## Finding your way
 
 - **src/casting/** is the heart of it, and has no server in it. Start at line.stet.
-- **src/state.stet** has what's saved and its rules, and **src/access.stet** says who may see what. The other files in src/ export what the screens call.
+- **src/state.stet** has what's saved and its rules, **src/ledger.stet** ties each order to its bone's line, and **src/access.stet** says who may see what. Most other files in src/ export what the screens call.
 - **site/src/** is the page, with the preparator's screens in bench/. **share/** has the types that both sides use.
 
 The page uses Stet's look, data tables, dialogs, toasts and tooltips. It leaves out extra/sortable, since the rules decide the sequence and nobody may drag it, and uploads, since each bone has a built-in drawing and no photo.
