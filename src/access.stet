@@ -37,18 +37,19 @@ pub fn open<T>(user: User, stored: Private<T>) -> read T? {
 
 pub data FoundOrder { number: Int, customer_id: Text, order: Order }
 
+pub spec fn FoundOrder.is_saved_in(self, db: State) -> Bool {
+  db.orders.row(@number) is some(stored)
+    and stored.owner == @customer_id
+    and identical(@order, open_for_rules(stored))
+}
+
 // Someone else's order is refused just as one that doesn't exist is.
 pub fn order(db: State, user: User, number: Int) -> FoundOrder {
   claim if succeeds {
     result.customer_id == user.id or user.role >= Role.preparator.rank()
   }
 
-  claim if succeeds {
-    result.number == number
-      and db.orders.row(number) is some(stored)
-      and stored.owner == result.customer_id
-      and identical(result.order, open_for_rules(stored))
-  }
+  claim if succeeds { result.number == number and result.is_saved_in(db) }
 
   if db.orders.get(number) is some(stored) and open(user, stored) is some(order) {
     return FoundOrder { number, customer_id: stored.owner, order }

@@ -31,7 +31,7 @@ pub fn add(edit db: State, edit tx: Tx, order: Int, happening: Happening) {
   order_mail.notify(edit tx, stored.owner, order, happening)
 }
 
-spec fn only_grows(before: State, after: State) -> Bool {
+pub spec fn only_grows(before: State, after: State) -> Bool {
   every key: (Int, Text) {
     before.history.row(key) is none or identical(after.history.row(key), before.history.row(key))
   }

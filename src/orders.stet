@@ -108,6 +108,9 @@ export mutation cancel(
 }
 
 fn open_order(db: State, user: User, seen: Seen<Standing>) -> FoundOrder {
+  claim if succeeds { result.is_saved_in(db) and result.order.is_open() }
+  claim if succeeds { result.customer_id == user.id or access.is_staff(user) }
+
   found = access.order(db, user, seen.value.number)
   if not found.order.is_open() {
     fail calls.invalid("This order has already been sent or canceled.")
@@ -121,6 +124,11 @@ fn open_order(db: State, user: User, seen: Seen<Standing>) -> FoundOrder {
 }
 
 fn save(edit db: State, edit tx: Tx, found: FoundOrder, line: Line) {
+  claim found.is_saved_in(db) and db.orders.differs_only_at(old db.orders, found.number)
+  claim identical(db.lines.row(found.order.bone_id), some(line))
+  claim db.lines.differs_only_at(old db.lines, found.order.bone_id)
+    and history.only_grows(old db, db)
+
   db.orders.put(found.number, seal(found.customer_id, found.order))
   history.save_line(edit db, edit tx, found.order.bone_id, line)
 }

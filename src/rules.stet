@@ -1,6 +1,7 @@
-// The tests behind `State.rules`. Each is given the State before a change and after it.
+// The tests behind `State.rules`. Each public one is given the State before a change and after it.
+// The helpers' claims name an easy case, which shortens the proof for each mutation.
 import ./casting/line { Line }
-import ./order { open_for_rules }
+import ./order { Order, open_for_rules }
 import ./state { State }
 
 pub fn pours_stay(before: State, after: State) -> Bool {
@@ -28,17 +29,26 @@ pub fn nobody_is_left_waiting(before: State, after: State) -> Bool {
   })
 }
 
-// The molds are as they were, and each request is no worse off, or was this customer's and is gone.
 pub fn others_are_spared(before: State, after: State, customer_id: Str) -> Bool {
   after.lines.all_changes(before.lines, (_, was, now) => {
-    (earlier, later) = (was else Line(), now else return false)
-    later.molds == earlier.molds and every id, request in earlier.requests {
-      match later.requests.get(id) {
-        some(kept) => kept.is_no_worse_than(request)
-        none => before.orders.get(request.order)?.owner == customer_id
-      }
-    }
+    now is some(line) and spares_others(before, was else Line(), line, customer_id)
   })
+}
+
+// The molds are as they were, and each request is no worse off, or was this customer's and is gone.
+fn spares_others(before: State, earlier: Line, later: Line, customer_id: Str) -> Bool {
+  claim every order: Int {
+    if later.spares_all_but(order, earlier) and before.orders.row(order)?.owner == customer_id {
+      result
+    }
+  }
+
+  later.molds == earlier.molds and every id, request in earlier.requests {
+    match later.requests.get(id) {
+      some(kept) => kept.is_no_worse_than(request)
+      none => before.orders.get(request.order)?.owner == customer_id
+    }
+  }
 }
 
 pub fn orders_stay_with_owners(before: State, after: State, user_id: Str, is_staff: Bool) -> Bool {
@@ -60,12 +70,17 @@ pub fn orders_are_only_closed(before: State, after: State) -> Bool {
 pub fn only_made_casts_are_sent(before: State, after: State, is_staff: Bool) -> Bool {
   after.orders.all_changes(before.orders, (number, was, now) => {
     stored = now else return true
-    later = open_for_rules(stored)
     already_sent = if was is some(earlier) { open_for_rules(earlier).sent.size } else { 0 }
-    if later.sent.size <= already_sent { return true }
-    line = before.lines.get(later.bone_id) else Line()
-    is_staff and every at in already_sent..later.sent.size { line.has_made(later.sent[at], number) }
+    may_send(before, number, open_for_rules(stored), already_sent, is_staff)
   })
+}
+
+fn may_send(before: State, number: Int, order: Order, already_sent: Size, is_staff: Bool) -> Bool {
+  claim if order.sent.size <= already_sent { result }
+
+  if order.sent.size <= already_sent { return true }
+  line = before.lines.get(order.bone_id) else Line()
+  is_staff and every at in already_sent..order.sent.size { line.has_made(order.sent[at], number) }
 }
 
 // A request stays on the line, for the same order, until its cast is sent or that order is
@@ -73,10 +88,14 @@ pub fn only_made_casts_are_sent(before: State, after: State, is_staff: Bool) -> 
 pub fn requests_stay(before: State, after: State) -> Bool {
   after.lines.all_changes(before.lines, (_, was, now) => {
     (earlier, later) = (was else Line(), now else return false)
-    later.carries_on_from(earlier) and every id, request in earlier.requests {
-      later.requests.has(id)
-        or (after.orders.get(request.order) is some(stored)
-          and open_for_rules(stored).settles(request))
-    }
+    later.carries_on_from(earlier) and only_settled_leave(earlier, later, after)
   })
+}
+
+fn only_settled_leave(earlier: Line, later: Line, after: State) -> Bool {
+  every id, request in earlier.requests {
+    later.requests.has(id)
+      or (after.orders.get(request.order) is some(stored)
+        and open_for_rules(stored).settles(request))
+  }
 }

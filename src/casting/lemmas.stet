@@ -1,6 +1,14 @@
 // Steps that the line's proofs share. None of this runs.
 part of line
 
+// Finding people places breaks no promise that had been kept until then.
+proof fn filling_keeps_promises(first: Line, shed: Line, filled: Line) {
+  require filled.improves_on(shed)
+  require shed.keeps_promises_of(first) and shed.keeps_requests_of(first)
+  claim filled.keeps_promises_of(first)
+  claim filled.keeps_requests_of(first)
+}
+
 // Finding people places doesn't push anyone else off.
 proof fn filling_pushes_none_off(
   first: Line,

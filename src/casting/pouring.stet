@@ -43,8 +43,10 @@ pub fn Line.record(edit self, mold: Size, pour: Pour) {
     :failed => @refit(mold, poured)
   }
 
+  prove if pour.outcome is :failed { @has_worn_since(old self, mold) }
   spec shed = self
   @fill_gaps()
+  proof filling_keeps_promises(old self, shed, self)
   proof filling_pushes_none_off(old self, shed, self, mold, :study)
   proof filling_pushes_none_off(old self, shed, self, mold, :display)
 }
@@ -73,6 +75,21 @@ fn Line.hand_out(edit self, mold: Size, poured: Mold) {
   proved require poured.limits == @molds[mold].limits and not poured.is_retired
   proved require poured.used() == @molds[mold].used() + 1 and poured.follows(@molds[mold])
   proved require poured.pours[poured.used() - 1].outcome is :good
+  spec made = Cast { mold, number: poured.used() }
+  claim @molds.size == (old @molds).size and @molds[mold] == poured
+  claim every at, other in @molds { at == mold or other == (old @molds)[at] }
+  claim every cast: Cast {
+    @copies_of(cast) == (old self).copies_of(cast) + Int(cast == made)
+  }
+
+  claim @owes_the_same_as(old self)
+  claim every id, was in old @requests {
+    @requests.get(id) is some(now) and now.is_no_worse_than(was)
+  }
+
+  claim if (old self).sequence(mold).first()?.request_id is some(id) {
+    @requests.get(id)?.place == :made(made)
+  }
 
   cast = Cast { mold, number: poured.used() }
   match @next_request(mold) {

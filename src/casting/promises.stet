@@ -64,7 +64,7 @@ pub fn Line.keeps_pours_of(self, earlier: Line) -> Bool {
 }
 
 // The molds are as they were, and every order but this one is where it was or further along.
-spec fn Line.spares_all_but(self, order: Int, earlier: Line) -> Bool {
+pub spec fn Line.spares_all_but(self, order: Int, earlier: Line) -> Bool {
   @molds == earlier.molds and every id, was in earlier.requests {
     if @requests.get(id) is some(now) { now.is_no_worse_than(was) } else { was.order == order }
   }

@@ -41,6 +41,7 @@ pub fn Line.revise(edit self, mold: Size, limits: Limits, is_retired: Bool) {
   @refit(mold, revised)
   spec shed = self
   @fill_gaps()
+  proof filling_keeps_promises(old self, shed, self)
   proof filling_pushes_none_off(old self, shed, self, mold, :study)
   proof filling_pushes_none_off(old self, shed, self, mold, :display)
 }
@@ -74,6 +75,9 @@ pub fn Line.write_off(edit self, cast: Cast) -> Bool {
 
   id = @requests.keys().first_where(id => @requests[id].place == :made(cast)) else return false
   @requests[id].place = :waiting
+  prove not @has_cast(cast)
+  spec shed = self
   @fill_gaps()
+  proof filling_keeps_promises(old self, shed, self)
   true
 }
