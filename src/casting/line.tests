@@ -155,6 +155,24 @@ test "a sharp cast that comes free goes to a study order, even a later one that'
   expect line.places_of(3) == [made(0, 1)] and plan(line, 0) == [(2, 2)]
 }
 
+test "a place that's freed by a cast from the drawer goes to a study order first" {
+  var line = line_with([limits(1, 0), limits(1, 1)])
+  line.add_order(1, :display, 1)
+  line.record(0, pour(:good))
+  line.add_order(2, :display, 2)
+  line.add_order(3, :study, 1)
+  line.cancel(1)
+  expect line.places_of(2) == [made(0, 1), :waiting] and line.places_of(3) == [:booked(1)]
+}
+
+test "a cast that moves to another mold counts as pushed off, like one that has to wait" {
+  var line = line_with([limits(2, 0), limits(1, 1)])
+  line.add_order(1, :display, 2)
+  before = copy line
+  line.revise(0, limits(2, 0), true)
+  expect line.places_of(1) == [:booked(1), :waiting] and line.pushed_off_since(before) == 2
+}
+
 test "lowering the sharp limit pushes off the newest study casts" {
   var line = line_with([limits(9, 3)])
   line.add_order(1, :study, 1)
@@ -265,4 +283,14 @@ test "a wait is needless just if a mold or the drawer has a cast for it" {
   line.cancel(1)
   line.add_order(2, :study, 1)
   expect may_wait(line, :study) and not may_wait(line, :display)
+}
+
+test "a failure only excuses pushing off a study cast that would be past the sharp limit" {
+  var before = line_with([limits(9, 2)])
+  before.add_order(1, :study, 1)
+  var after = copy before
+  after.record(0, pour(:failed))
+  expect after.sheds_fewest_since(before)
+  expect not tampered(after, (edit requests, edit _) => requests[0].place = :waiting)
+    .sheds_fewest_since(before)
 }
