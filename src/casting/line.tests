@@ -1,4 +1,4 @@
-import ./mold { pour }
+import ./mold { Outcome, pour }
 
 fn limits(expected: Int, sharp: Int, saves_sharp: Bool = false) -> Limits {
   Limits { expected, sharp, saves_sharp }
@@ -205,6 +205,15 @@ test "a revision can't rewrite the past, or save casts that are promised" {
   expect line.revise(0, limits(1, 1), false) fails :fewer_than_poured
   expect line.revise(0, limits(5, 1), false) fails :unsharpens_a_cast
   expect line.revise(0, limits(5, 3, saves_sharp: true), false) fails :takes_promised
+}
+
+test "the sharp limit can be lowered past a pour that failed, but not past a good one" {
+  var line = line_with([limits(9, 5)])
+  line.add_order(1, :study, 3)
+  for outcome in [Outcome.good, :failed] { line.record(0, pour(outcome)) }
+  expect line.revise(0, limits(9, 0), false) fails :unsharpens_a_cast
+  expect line.revise(0, limits(9, 1), false) succeeds
+  expect line.places_of(1) == [made(0, 1), :waiting, :waiting]
 }
 
 test "lowering a mold's numbers is no excuse for saving casts that are promised" {
