@@ -5,7 +5,8 @@ import /share/limits { Limits }
 import ./line { Cast, Place }
 import ./mold { Outcome }
 
-pub data PlainMold { limits: Limits, poured: Size = 0, is_retired: Bool = false }
+// `good` has the numbers of the pours that made a cast.
+pub data PlainMold { limits: Limits, poured: Size = 0, good: List<Int> = [], is_retired: Bool = false }
 
 // One cast that's on order.
 pub data Ticket { order: Int, quality: Quality, place: Place = :waiting }
@@ -126,6 +127,7 @@ pub fn Plain.can_pour(self, mold: Size) -> Bool {
 pub fn Plain.pour(edit self, mold: Size, outcome: Outcome) {
   cast = Cast { mold, number: @molds[mold].poured + 1 }
   if outcome is :good {
+    @molds[mold].good.push(cast.number)
     match @deal(mold).first_where(((_, number)) => number == cast.number) {
       some((at, _)) => @tickets[at].place = :made(cast)
       none => @drawer.push(cast)
@@ -140,9 +142,8 @@ pub fn Plain.pour(edit self, mold: Size, outcome: Outcome) {
 // Returns false if the revision is refused.
 pub fn Plain.revise(edit self, mold: Size, limits: Limits, is_retired: Bool) -> Bool {
   was = copy @molds[mold]
-  if limits.expected < was.poured or limits.sharp < min(was.limits.sharp, was.poured) {
-    return false
-  }
+  if limits.expected < was.poured { return false }
+  if was.good.any(number => number <= was.limits.sharp and number > limits.sharp) { return false }
 
   var revised = copy self
   revised.molds[mold] = PlainMold { ..was, limits, is_retired }

@@ -26,6 +26,20 @@ pub fn Line.revise(edit self, mold: Size, limits: Limits, is_retired: Bool) {
         .excess((old self).load(mold)).display
   }
 
+  // It's only refused for a reason that's true.
+  spec earlier = (old @molds)[mold]
+  claim if fails :fewer_than_poured { limits.expected < earlier.pours.size }
+  claim if fails :unsharpens_a_cast {
+    any i, pour in earlier.pours { pour.outcome is :good and limits.sharp <= i < earlier.limits.sharp }
+  }
+
+  claim if fails :takes_promised {
+    limits.saves_sharp
+      and (limits.sharp > earlier.limits.sharp or not earlier.limits.saves_sharp)
+      and limits.sharp > earlier.pours.size + (old self).load(mold).study
+      and limits.sharp + (old self).load(mold).display > limits.expected
+  }
+
   was = copy @molds[mold]
   if limits.expected < was.used() { fail BadRevision.fewer_than_poured }
   revised = Mold { limits, pours: was.pours, is_retired }
