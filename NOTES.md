@@ -40,7 +40,7 @@
 - Whatever comes free goes to study orders first, and then to the oldest display order.
 - A pour can't be undone. A cast that breaks, or was recorded as good by mistake, is written off, and its order gets another. A pour that never happened is made up for by raising the mold's expected casts.
 - A mold with no casts left takes no pours until the preparator raises its numbers or brings it out of retirement.
-- The sharp limit can't be lowered below a cast that has already come out sharp. Saving can't be turned on, or the sharp limit raised, if that would push off a display order that would otherwise keep its place, even when the mold's numbers are lowered at the same time.
+- The sharp limit can't be lowered below a cast that has already come out sharp, though it can go below a failed pour. Saving can't be turned on, or the sharp limit raised, if that would push off a display order that would otherwise keep its place, even when the mold's numbers are lowered at the same time.
 - Casts can be sent as they're made. Canceling covers whatever hasn't been sent, puts any that are made in the drawer, and leaves a total for just those that were sent. Staff have to give a reason.
 - A customer is emailed when a cast is pushed on to the waiting list, gets a place on a mold after waiting, is written off or is sent, and when staff cancel their order.
 - A bone that's off sale takes no new orders, and its open ones carry on.

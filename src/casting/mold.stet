@@ -98,9 +98,11 @@ pub fn Mold.excess(self, load: Load) -> Load {
 }
 
 // Whether this could be a later state of `earlier`. A cast that came out sharp may be with a
-// researcher by now, so the sharp limit can't drop below it.
+// researcher by now, so the sharp limit can't drop below it. A failed pour made no cast.
 pub fn Mold.follows(self, earlier: Mold) -> Bool {
   @used() >= earlier.used()
     and @pours[..earlier.used()] == earlier.pours
-    and @limits.sharp >= min(earlier.limits.sharp, earlier.used())
+    and every i, pour in earlier.pours {
+      pour.outcome is :failed or i >= earlier.limits.sharp or i < @limits.sharp
+    }
 }

@@ -6,7 +6,12 @@ import ./line { Cast, Place }
 import ./mold { Outcome }
 
 // `good` has the numbers of the pours that made a cast.
-pub data PlainMold { limits: Limits, poured: Size = 0, good: List<Int> = [], is_retired: Bool = false }
+pub data PlainMold {
+  limits: Limits,
+  poured: Size = 0,
+  good: List<Int> = [],
+  is_retired: Bool = false,
+}
 
 // One cast that's on order.
 pub data Ticket { order: Int, quality: Quality, place: Place = :waiting }

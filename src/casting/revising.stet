@@ -30,7 +30,9 @@ pub fn Line.revise(edit self, mold: Size, limits: Limits, is_retired: Bool) {
   spec earlier = (old @molds)[mold]
   claim if fails :fewer_than_poured { limits.expected < earlier.pours.size }
   claim if fails :unsharpens_a_cast {
-    any i, pour in earlier.pours { pour.outcome is :good and limits.sharp <= i < earlier.limits.sharp }
+    any i, pour in earlier.pours {
+      pour.outcome is :good and limits.sharp <= i < earlier.limits.sharp
+    }
   }
 
   claim if fails :takes_promised {
