@@ -97,6 +97,22 @@ test "a revision that's refused says why, and changes nothing" with scenarios {
   })
 }
 
+test "a slip in the sharp limit doesn't give a researcher casts that were poured soft"
+    with scenarios, test_tabs {
+  play(() => {
+    (admin, ann) = (signed_in("admin"), joined("ann"))
+    skull = add_skull(admin, 10, 0)
+    pour(admin, skull, [:good, :good])
+    study = ann.send(ordering(skull, :study, 2))
+    tab = admin.open_tab("/bench/bones/{skull}")
+    tab.click("Revise Mold 1")
+    tab.type("Sharp casts", "9")
+    tab.click("Save")
+    expect casts_of(ann, study) == [:waiting(0), :waiting(1)]
+    expect tab.is_visible("The sharp limit can't take in a cast that has already come out soft.")
+  })
+}
+
 test "a spare that breaks is written off, once" with scenarios, test_tabs {
   play(() => {
     admin = signed_in("admin")
