@@ -33,9 +33,9 @@ fn broken_by_line(user_id: Str, role: Int, line: Line) -> Text {
 }
 
 // That State's line, or another history of it.
-fn skull_line(pours: [Outcome] = [:good]) -> Line {
+fn skull_line(pours: [Outcome] = [:good], sharp: Int = 1) -> Line {
   var line = Line()
-  line.add_mold(Limits { expected: 4, sharp: 0 })
+  line.add_mold(Limits { expected: 4, sharp, saves_sharp: false })
   line.add_order(1, :display, 3)
   for outcome in pours { line.record(0, pour(outcome)) }
   line
@@ -110,6 +110,7 @@ test "a recorded pour is never changed or removed" {
   expect broken_by_line("pat", staff, skull_line([:good, :failed])) == ""
   expect broken_by_line("pat", staff, skull_line([:failed])) == rule
   expect broken_by_line("pat", staff, skull_line([])) == rule
+  expect broken_by_line("pat", staff, skull_line(sharp: 0)) == rule
   expect broken_by("pat", staff, current => current.lines.remove("skull")) == rule
 }
 
@@ -133,7 +134,7 @@ test "a mold that wears pushes off no more casts than it has to" {
     == rule
 
   var lowered = skull_line()
-  lowered.revise(0, Limits { expected: 2, sharp: 0 }, false)
+  lowered.revise(0, Limits { expected: 2, sharp: 1 }, false)
   expect broken_by_line("pat", staff, lowered) == ""
   expect broken_by_line("pat", staff, with_waiting(lowered, [1])) == rule
 

@@ -294,6 +294,15 @@ test "a wait is needless just if a mold or the drawer has a cast for it" {
   expect may_wait(line, :study) and not may_wait(line, :display)
 }
 
+test "a good cast has been changed if the sharp limit moves across it, either way" {
+  outcome = each(Outcome.good, Outcome.failed)
+  var soft = line_with([limits(5, 0)]), sharp = line_with([limits(5, 1)])
+  soft.record(0, pour(outcome))
+  sharp.record(0, pour(outcome))
+  expect sharp.keeps_pours_of(soft) == (outcome is :failed)
+  expect soft.keeps_pours_of(sharp) == (outcome is :failed)
+}
+
 test "a failure only excuses pushing off a study cast that would be past the sharp limit" {
   var before = line_with([limits(9, 2)])
   before.add_order(1, :study, 1)

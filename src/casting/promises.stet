@@ -56,10 +56,15 @@ fn has_left(place: Place?, mold: Size) -> Bool {
   }
 }
 
-// No mold is removed, and no pour is changed or forgotten.
+// No mold is removed, and no pour is changed or forgotten. A good one stays as sharp or as soft as
+// it came out, or else moving the sharp limit could pass a soft cast as fit for study.
 pub fn Line.keeps_pours_of(self, earlier: Line) -> Bool {
   earlier.molds.size <= @molds.size and every at, mold in earlier.molds {
-    mold.used() <= @molds[at].used() and @molds[at].pours[..mold.used()] == mold.pours
+    mold.used() <= @molds[at].used()
+      and @molds[at].pours[..mold.used()] == mold.pours
+      and every i, pour in mold.pours {
+        pour.outcome is :failed or (i < @molds[at].limits.sharp) == (i < mold.limits.sharp)
+      }
   }
 }
 
