@@ -2,17 +2,18 @@
 
 ## Open questions about the brief
 
-1. **May a display order have a sharp cast that no researcher has asked for?** The brief saves the sharpest casts for research, but it also guards display orders against being pushed off, which only matters if they can fill a mold. So the preparator chooses for each mold. A new mold saves all of its sharp casts, and those that nobody has ordered by their turn are poured for the drawer, where they wait for a study order. If the preparator releases them, display orders may have those that are unclaimed, and study orders still go first.
-2. **What if a mold tears, or wears faster than expected?** The brief names only a failed pour as a reason for an accepted cast to lose its place. Here the preparator can also retire a mold or lower its numbers, after being shown how many casts that pushes off.
-3. **Who counts as a researcher?** The brief doesn't say, so any customer may order study quality. The preparator sees who ordered and why, and can cancel with a reason.
-4. **How is an order paid for?** The brief doesn't say. The app records the price, and the site invoices outside it.
+1. **May the preparator count a cast as sharp after recording it as soft?** The brief says that a study order never gets one past the sharp limit, and says nothing of changing the limit. Here it can't be raised over a good cast, since a slip would send soft casts to researchers and couldn't be taken back. The cost is that a limit that was set too low is stuck once a good cast has passed it, short of retiring the mold and listing it again. The alternative is to allow it after a warning.
+2. **May a display order have a sharp cast that no researcher has asked for?** The brief saves the sharpest casts for research, but it also guards display orders against being pushed off, which only matters if they can fill a mold. So the preparator chooses for each mold. A new mold saves all of its sharp casts, and those that nobody has ordered by their turn are poured for the drawer, where they wait for a study order. If the preparator releases them, display orders may have those that are unclaimed, and study orders still go first.
+3. **What if a mold tears, or wears faster than expected?** The brief names only a failed pour as a reason for an accepted cast to lose its place. Here the preparator can also retire a mold or lower its numbers, after being shown how many casts that pushes off.
+4. **Who counts as a researcher?** The brief doesn't say, so any customer may order study quality. The preparator sees who ordered and why, and can cancel with a reason.
+5. **How is an order paid for?** The brief doesn't say. The app records the price, and the site invoices outside it.
 
 ## Rules that must always hold
 
 **Casts**
 
 - Every pour uses up one of its mold's casts, whether it's good or it fails. A recorded pour is never changed or removed.
-- A study order is never assigned a cast past the sharp limit.
+- A study order is never assigned a cast past the sharp limit. A good cast stays as sharp or as soft as it was when it was recorded.
 - No mold is promised more casts than it has left, and no cast is promised twice. Only a good pour makes a cast, and it's with one order or in the drawer until it's sent or written off.
 - What an open order has been sent and what it's still owed add up to its quantity, at its own quality. A closed order is owed nothing.
 - A cast that's made for an order stays with it, unless it's written off or the order is canceled. Only staff send it, and it then stays sent.
@@ -38,9 +39,10 @@
 - An order takes a suitable cast from the drawer if there is one, and otherwise goes on the mold with room that has the fewest sharp casts left. A display order takes a soft cast before a sharp one. In a tie, it's the cast that has been in the drawer longest, or the oldest mold.
 - A failed pour pushes off at most one cast: the newest study cast if it would now be past the sharp limit, or else the newest display cast if the mold is full. That cast takes a place on another mold if there's one free, and keeps its turn by the age of its order.
 - Whatever comes free goes to study orders first, and then to the oldest display order.
-- A pour can't be undone. A cast that breaks, or was recorded as good by mistake, is written off, and its order gets another. A pour that never happened is made up for by raising the mold's expected casts.
+- A pour can't be undone. A cast that breaks, or was recorded as good by mistake, is written off, and its order gets another. A pour that never happened is made up for by raising the mold's numbers.
 - A mold with no casts left takes no pours until the preparator raises its numbers or brings it out of retirement.
-- The sharp limit can't be lowered below a cast that has already come out sharp, though it can go below a failed pour. Saving can't be turned on, or the sharp limit raised, if that would push off a display order that would otherwise keep its place, even when the mold's numbers are lowered at the same time.
+- The sharp limit can be moved across failed pours and casts that are still to come, but not across a good pour. So if a cast is sharper or softer than expected, revise the mold before recording it.
+- Saving can't be turned on, or the sharp limit raised, if that would push off a display order that would otherwise keep its place, even when the mold's numbers are lowered at the same time.
 - Casts can be sent as they're made. Canceling covers whatever hasn't been sent, puts any that are made in the drawer, and leaves a total for just those that were sent. Staff have to give a reason.
 - A customer is emailed when a cast is pushed on to the waiting list, gets a place on a mold after waiting, is written off or is sent, and when staff cancel their order.
 - A bone that's off sale takes no new orders, and its open ones carry on.

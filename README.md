@@ -18,7 +18,7 @@ For the code that does the casting:
 - No mold is booked for more casts than it has left. Its sequence includes every booking once, gives no number twice, and gives no saved cast to a display order.
 - A good pour goes to whoever the sequence had at that number, and costs nobody their place.
 - Adding an order leaves every earlier order's casts on the molds that they had.
-- A revision never pushes a display order off by saving more casts for research.
+- A revision never pushes a display order off by saving more casts for research, and is only refused for a reason that's true.
 
 For every mutation, including any that's added later:
 
@@ -29,7 +29,7 @@ For every mutation, including any that's added later:
 - Only staff send a cast, and only to the order that it was made for. What's sent stays sent.
 - An accepted cast is only moved off its mold, to another or to the waiting list, if a pour from that mold fails, or it's retired, or its numbers are lowered. Even then no more are moved than the mold can't hold, and a failed pour moves one at most.
 - Nobody waits while the drawer has a cast that they may have, or a mold has room for one more of theirs. So an order is accepted as far as there's room.
-- A recorded pour is never changed or removed, and nor is an order's history.
+- A recorded pour is never changed or removed, and nor is an order's history. Moving the sharp limit never makes a soft cast sharp, or a sharp one soft.
 - A customer can't change a bone or a mold, or take away another customer's cast or its place on a mold.
 - An order is placed in its customer's own name, and only they or staff can change it. Its price never changes, and nor does anything else about it once it's closed.
 

@@ -60,6 +60,7 @@ fn line_with_mold(db: State, bone_id: Str, mold: Size) -> Line {
 table explain(refusal: line.BadRevision) -> Str {
   :fewer_than_poured => "More casts than that have already been poured."
   :unsharpens_a_cast => "The sharp limit can't go below a cast that has already come out sharp."
+  :sharpens_a_cast   => "The sharp limit can't take in a cast that has already come out soft."
   :takes_promised    => "That would save casts that are already promised to display orders."
 }
 

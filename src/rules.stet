@@ -43,6 +43,8 @@ fn spares_others(before: State, earlier: Line, later: Line, customer_id: Str) ->
     }
   }
 
+  claim if later.only_adds_to(earlier) { result }
+
   later.molds == earlier.molds and every id, request in earlier.requests {
     match later.requests.get(id) {
       some(kept) => kept.is_no_worse_than(request)

@@ -5,9 +5,8 @@ part of line
 // mold.
 pub fn Line.add_order(edit self, order: Int, quality: Quality, quantity: Size) {
   // Everyone who ordered earlier keeps the place that they had.
-  claim every id, request in old @requests { @requests.get(id) == request }
-  claim @requests.size == (old @requests).size + quantity
-  claim identical(@molds, old @molds) and @has_same_casts_as(old self)
+  claim @only_adds_to(old self)
+  claim @requests.size == (old @requests).size + quantity and @has_same_casts_as(old self)
   claim @keeps_requests_of(old self) and @honors_casts_of(old self)
   claim @adds_requests_to(old self, order, quality, quantity)
 

@@ -216,6 +216,14 @@ test "the sharp limit can be lowered past a pour that failed, but not past a goo
   expect line.places_of(1) == [made(0, 1), :waiting, :waiting]
 }
 
+test "the sharp limit can be raised until a good cast has come out soft" {
+  var line = line_with([limits(9, 1)])
+  for outcome in [Outcome.good, :failed] { line.record(0, pour(outcome)) }
+  expect line.revise(0, limits(9, 3), false) succeeds
+  for _ in 0..2 { line.record(0, pour(:good)) }
+  expect line.revise(0, limits(9, 4), false) fails :sharpens_a_cast
+}
+
 test "lowering a mold's numbers is no excuse for saving casts that are promised" {
   var line = line_with([limits(6, 4)])
   line.add_order(1, :display, 6)

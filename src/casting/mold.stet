@@ -97,12 +97,15 @@ pub fn Mold.excess(self, load: Load) -> Load {
   Load { study: load.study - study_kept, display: load.display - display_kept }
 }
 
+// Whether a good cast has come out with a number past `after` and no later than `through`.
+pub fn Mold.has_cast_between(self, after: Int, through: Int) -> Bool {
+  any i, pour in @pours { pour.outcome is :good and after < i + 1 <= through }
+}
+
 // Whether this could be a later state of `earlier`. A cast that came out sharp may be with a
-// researcher by now, so the sharp limit can't drop below it. A failed pour made no cast.
-pub fn Mold.follows(self, earlier: Mold) -> Bool {
+// researcher by now, so the sharp limit can't drop below it.
+pub spec fn Mold.follows(self, earlier: Mold) -> Bool {
   @used() >= earlier.used()
     and @pours[..earlier.used()] == earlier.pours
-    and every i, pour in earlier.pours {
-      pour.outcome is :failed or i >= earlier.limits.sharp or i < @limits.sharp
-    }
+    and not earlier.has_cast_between(@limits.sharp, earlier.limits.sharp)
 }

@@ -148,7 +148,9 @@ pub fn Plain.pour(edit self, mold: Size, outcome: Outcome) {
 pub fn Plain.revise(edit self, mold: Size, limits: Limits, is_retired: Bool) -> Bool {
   was = copy @molds[mold]
   if limits.expected < was.poured { return false }
-  if was.good.any(number => (number <= was.limits.sharp) != (number <= limits.sharp)) { return false }
+  if was.good.any(number => (number <= was.limits.sharp) != (number <= limits.sharp)) {
+    return false
+  }
 
   var revised = copy self
   revised.molds[mold] = PlainMold { ..was, limits, is_retired }

@@ -75,6 +75,12 @@ pub spec fn Line.spares_all_but(self, order: Int, earlier: Line) -> Bool {
   }
 }
 
+// The molds and every request are just as they were, though there may be more requests.
+pub spec fn Line.only_adds_to(self, earlier: Line) -> Bool {
+  identical(@molds, earlier.molds)
+    and every id, was in earlier.requests { @requests.get(id) == was }
+}
+
 // It's for the same order, and has kept its mold or its cast, unless it has gone on to a later
 // stage.
 pub fn Request.is_no_worse_than(self, earlier: Request) -> Bool {

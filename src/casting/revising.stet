@@ -4,6 +4,7 @@ part of line
 pub type BadRevision =
   | fewer_than_poured  // More casts have been poured than it would expect.
   | unsharpens_a_cast  // A cast that came out sharp would stop counting as one.
+  | sharpens_a_cast    // A cast that came out soft would count as sharp.
   | takes_promised     // It would save casts for research that display orders were promised.
 
 // Changes a mold's numbers, retires it or brings it back.
@@ -35,6 +36,12 @@ pub fn Line.revise(edit self, mold: Size, limits: Limits, is_retired: Bool) {
     }
   }
 
+  claim if fails :sharpens_a_cast {
+    any i, pour in earlier.pours {
+      pour.outcome is :good and earlier.limits.sharp <= i < limits.sharp
+    }
+  }
+
   claim if fails :takes_promised {
     limits.saves_sharp
       and (limits.sharp > earlier.limits.sharp or not earlier.limits.saves_sharp)
@@ -44,8 +51,9 @@ pub fn Line.revise(edit self, mold: Size, limits: Limits, is_retired: Bool) {
 
   was = copy @molds[mold]
   if limits.expected < was.used() { fail BadRevision.fewer_than_poured }
+  if was.has_cast_between(limits.sharp, was.limits.sharp) { fail BadRevision.unsharpens_a_cast }
+  if was.has_cast_between(was.limits.sharp, limits.sharp) { fail BadRevision.sharpens_a_cast }
   revised = Mold { limits, pours: was.pours, is_retired }
-  if not revised.follows(was) { fail BadRevision.unsharpens_a_cast }
 
   // Wear may push display orders off, but saving more casts may not, even in the same revision.
   load = @load(mold)
