@@ -1,6 +1,6 @@
 import calls { Edit, ExportCall }
 import tasks
-import server/scenarios { TestClient, anonymous, kill, start }
+import server/scenarios { TestClient, anonymous, kill, start, wait }
 import ../share/bone { Quality }
 import ../share/ordering { Stage }
 import ./account { joined, signed_in }
@@ -77,6 +77,34 @@ test "a visitor can't order, and a customer can't have more than forty orders op
     for _ in 0..40 { _ = ann.send(ordering(skull, :display, 1)) }
     expect ann.send(ordering(skull, :display, 1)) fails e and e.message.contains("40 orders open")
     expect joined("bo").send(ordering(skull, :display, 1)) == 1041
+  })
+}
+
+fn order_and_cancel(customer: TestClient, skull: Str, times: Int) {
+  for _ in 0..times {
+    number = customer.send(ordering(skull, :display, 1))
+    customer.send(Server.orders.cancel(Seen.of(Standing { number, made: [] }), ""))
+  }
+}
+
+test "canceling doesn't let a customer place more than a hundred orders in a day" with scenarios {
+  play(() => {
+    (skull, ann) = (add_skull(signed_in("admin"), 10, 4), joined("ann"))
+    order_and_cancel(ann, skull, 60)
+    wait(12h)
+    for _ in 0..39 { _ = ann.send(ordering(skull, :display, 1)) }
+    order_and_cancel(ann, skull, 1)
+    kill()
+    start([])
+    expect ann.send(ordering(skull, :display, 1)) fails e and e.message.contains("100 orders")
+    expect joined("bo").send(ordering(skull, :display, 1)) == 1101
+
+    // The first sixty stop counting a day after they were placed, and the rest still count.
+    wait(11h + 59m)
+    expect ann.send(ordering(skull, :display, 1)) fails e and e.message.contains("100 orders")
+    wait(2m)
+    order_and_cancel(ann, skull, 60)
+    expect ann.send(ordering(skull, :display, 1)) fails e and e.message.contains("100 orders")
   })
 }
 
