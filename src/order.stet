@@ -24,11 +24,19 @@ pub data Event { at: Moment, happening: Happening }
 
 pub Event is Json
 
-pub data OrderIndexes { customer: store.Index<Text> }
+// Each key starts with the customer's id.
+pub data OrderIndexes { customer: store.Index<Text>, placed: store.Index<(Text, Moment)> }
 
 pub OrderIndexes is store.Indexes<Int, Private<Order>> {
-  fn add_keys(edit self, _number: Int, order: Private<Order>) { @customer.add(order.owner) }
+  fn add_keys(edit self, _number: Int, stored: Private<Order>) {
+    @customer.add(stored.owner)
+    @placed.add((stored.owner, stored.read_for_index(@placed).placed_at))
+  }
 }
+
+// No order is ever removed, so this bounds how fast one account can fill the store. It leaves room
+// to open as many orders as are allowed, cancel them all and start again.
+pub const max_daily_orders = 100
 
 pub fn Order.is_open(self) -> Bool { not @is_canceled and @sent.size < @wanted.quantity }
 

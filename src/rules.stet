@@ -1,7 +1,7 @@
 // The tests behind `State.rules`. Each public one is given the State before a change and after it.
 // The helpers' claims name an easy case, which shortens the proof for each mutation.
 import ./casting/line { Line }
-import ./order { Order, open_for_rules }
+import ./order { Order, max_daily_orders, open_for_rules }
 import ./state { State }
 
 pub fn pours_stay(before: State, after: State) -> Bool {
@@ -58,6 +58,13 @@ pub fn orders_stay_with_owners(before: State, after: State, user_id: Str, is_sta
     later = now else return false
     earlier = was else return later.owner == user_id
     later.owner == earlier.owner and (is_staff or later.owner == user_id)
+  })
+}
+
+pub fn orders_are_paced(before: State, after: State, now: Moment) -> Bool {
+  after.orders.all_changes(before.orders, (_, was, added) => {
+    (none, some(stored)) = (was, added) else return true
+    after.placed_in_last_day(stored.owner, now) <= max_daily_orders
   })
 }
 

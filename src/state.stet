@@ -31,6 +31,11 @@ pub type State {
 
 pub State is store.Tables
 
+// How many orders the customer has placed in the 24 hours up to `now`, including canceled ones.
+pub fn State.placed_in_last_day(self, customer_id: Text, now: Moment) -> Int {
+  @orders.all_by(it => it.placed).under(customer_id).after((customer_id, now - 24h)).count()
+}
+
 pub const database = saved_state.Database<State>.new()
 
 // Users sign in with an email address that they've shown is theirs. Their session is in a cookie.
@@ -59,6 +64,11 @@ pub State is saved_state.Stored {
 
     only_own_name = names.all_changes(before.names, (member_id, _, _) => member_id == tx.user_id)
     tx.guard_rule("only staff can set someone else's name", only_own_name or is_staff)
+
+    tx.guard_rule(
+      "a customer only places so many orders in a day",
+      rules.orders_are_paced(before, after, tx.now),
+    )
 
     catalog_is_kept =
       specimens.all_changes(before.specimens, (_, _, specimen) => is_staff and specimen is not none)

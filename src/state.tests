@@ -178,6 +178,16 @@ test "only its customer places an order, and only they or staff change it" {
   expect broken_by("bo", current => current.orders.put(1, canceled)) == rule
 }
 
+test "a customer only places so many orders in a day" {
+  rule = "a customer only places so many orders in a day"
+  (customer_id, last) = each(("ann", 100), ("bo", 102))  // Ann has placed two already.
+  for extra in 0..=1 {
+    expect broken_by(customer_id, current => {
+      for number in 3..=last + extra { current.orders.put(number, order_by(customer_id)) }
+    }) == if extra == 0 { "" } else { rule }
+  }
+}
+
 test "an order keeps its terms, and is closed only once" {
   rule = "an order keeps its terms, and is closed only once"
   expect broken_by("ann", current => current.orders.put(1, order_by("ann", unit_price: 1))) == rule
