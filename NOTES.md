@@ -33,7 +33,7 @@
 
 ## Other rules that a user would notice
 
-- An order is for one bone at one quality, and for 1 to 30 casts. A customer may have 40 orders open. A mold has 1 to 200 casts.
+- An order is for one bone at one quality, and for 1 to 30 casts. A customer may have 40 orders open, and may place 100 in any 24 hours, counting those that they cancel. A mold has 1 to 200 casts.
 - An order is accepted at once as far as there's room, and the rest of it waits. It's refused if the bone's details have changed since the customer looked, or if more of it would wait than they were told.
 - On each mold, study orders are poured first, then any saved casts that nobody has claimed, and then display orders. Within each kind the oldest order goes first. So an accepted cast's number can change while it keeps its mold.
 - An order takes a suitable cast from the drawer if there is one, and otherwise goes on the mold with room that has the fewest sharp casts left. A display order takes a soft cast before a sharp one. In a tie, it's the cast that has been in the drawer longest, or the oldest mold.

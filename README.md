@@ -42,7 +42,7 @@ The proofs take Stet's store on trust, and say nothing of a call that panics or 
 
 ## What's checked as it runs
 
-- Only staff can set someone else's name. That's checked at each change, and isn't proved.
+- Only staff can set someone else's name, and nobody places more than 100 orders in a day. Those are checked at each change, and aren't proved.
 - The proofs don't cover rows that another release saved. So when a release starts on such rows, it checks that no cast is in two places, that the orders agree with what's owed and sent, and that nobody waits needlessly. If they don't pass, it doesn't start.
 
 ## What's only tested

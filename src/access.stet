@@ -63,6 +63,11 @@ pub fn own_orders(db: State, user: User) -> List<FoundOrder> {
   db.orders.all_with_key(it => it.customer, user.id).keys().map(number => order(db, user, number))
 }
 
+pub fn newest_own_order(db: State, user: User) -> FoundOrder? {
+  newest = db.orders.all_with_key(it => it.customer, user.id).reversed().limit(1).keys()
+  order(db, user, try newest.first())
+}
+
 // Oldest first.
 pub fn history(db: State, user: User, order_number: Int) -> List<Event> {
   db.history.all().under(order_number).values().filter_map(stored => copy open(user, stored))

@@ -25,11 +25,16 @@ pub data Event { at: Moment, happening: Happening }
 pub Event is Json
 
 // Each key starts with the customer's id.
-pub data OrderIndexes { customer: store.Index<Text>, placed: store.Index<(Text, Moment)> }
+pub data OrderIndexes {
+  customer: store.Index<Text>,
+  open: store.Index<Text>,
+  placed: store.Index<(Text, Moment)>,
+}
 
 pub OrderIndexes is store.Indexes<Int, Private<Order>> {
   fn add_keys(edit self, _number: Int, stored: Private<Order>) {
     @customer.add(stored.owner)
+    if stored.read_for_index(@open).is_open() { @open.add(stored.owner) }
     @placed.add((stored.owner, stored.read_for_index(@placed).placed_at))
   }
 }

@@ -7,7 +7,7 @@ import ./access { FoundOrder }
 import ./casting/line { Line }
 import ./history
 import ./ledger
-import ./order { Order, seal }
+import ./order { Order, max_daily_orders, seal }
 import ./state { State }
 import ./tracking { Standing }
 
@@ -33,7 +33,7 @@ export mutation place(
     bone,
     "This bone's price or details have changed. Check them and order again.",
   )
-  check_open_orders(db, user)
+  check_limits(db, user, tx.now)
 
   var line = access.line(db, bone_id)
   number = first_number + db.orders.size()
@@ -57,9 +57,15 @@ export mutation place(
   number
 }
 
-fn check_open_orders(db: State, user: User) {
-  if access.own_orders(db, user).count(it => it.order.is_open()) >= max_open_orders {
+fn check_limits(db: State, user: User, now: Moment) {
+  if db.orders.count_by(it => it.open, user.id) >= max_open_orders {
     fail calls.invalid("You have {max_open_orders} orders open. Please wait until some are sent.")
+  }
+
+  if db.placed_in_last_day(user.id, now) >= max_daily_orders {
+    fail calls.invalid(
+      "You've placed {max_daily_orders} orders in a day. Please try again tomorrow."
+    )
   }
 }
 

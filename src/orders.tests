@@ -80,6 +80,24 @@ test "a visitor can't order, and a customer can't have more than forty orders op
   })
 }
 
+test "an order that's sent or canceled stops counting as open, but not one that's partly sent"
+    with scenarios {
+  play(() => {
+    (admin, ann) = (signed_in("admin"), joined("ann"))
+    skull = add_skull(admin, 10, 0)
+    for _ in 0..40 { _ = ann.send(ordering(skull, :display, 2)) }
+    for is_all_sent in [false, true] {
+      pour(admin, skull, [:good])
+      admin.send(Server.orders.send(seen_by(admin, 1001), ""))
+      expect (ann.post_call(ordering(skull, :display, 1)).status() == 200) == is_all_sent
+    }
+
+    ann.send(Server.orders.cancel(seen_by(ann, 1002), ""))
+    expect ann.send(ordering(skull, :display, 1)) == 1042
+    expect ann.send(ordering(skull, :display, 1)) fails e and e.message.contains("40 orders open")
+  })
+}
+
 fn order_and_cancel(customer: TestClient, skull: Str, times: Int) {
   for _ in 0..times {
     number = customer.send(ordering(skull, :display, 1))

@@ -87,8 +87,7 @@ export query one(user: User, db: State, number: Int) -> OrderDetails {
 
 // Where their last order went, so that they needn't type it again. A visitor gets none.
 export query last_delivery(user: User?, db: State) -> Delivery? by anyone {
-  orders = access.own_orders(db, try user)
-  last = orders.last()?.order.wanted else return Delivery {}
+  last = access.newest_own_order(db, try user)?.order.wanted else return Delivery {}
   Delivery { institution: last.institution, address: last.address }
 }
 

@@ -1,3 +1,4 @@
+import calls { Seen }
 import test_tabs { BrowserTab, css, open_tab }
 import server/scenarios { TestClient, wait }
 import ../share/limits { Limits }
@@ -35,6 +36,22 @@ test "a customer sees only their own orders, and staff see any" with scenarios {
     cells = bo.send(Server.tracking.one(bos)).molds[0].cells
     expect cells.filter_map(cell => cell.order) == [bos]
     expect bo.send(Server.catalog.molds_in_use(skull))[0].cells.all(cell => cell.order is none)
+  })
+}
+
+test "a customer is offered the address of their own newest order" with scenarios {
+  play(() => {
+    (skull, ann, bo) = (add_skull(signed_in("admin"), 5, 2), joined("ann"), joined("bo"))
+    expect ann.send(Server.tracking.last_delivery()) == Delivery {}
+    for (customer, address) in [(ann, "1 Old Road"), (ann, "2 New Road"), (bo, "3 Far Road")] {
+      var wanted = orders.wanted(:display, 1)
+      wanted.address = address
+      _ = customer.send(
+        Server.orders.place(skull, Seen.of(catalog.sample_bone("Skull")), 0, wanted)
+      )
+    }
+
+    expect ann.send(Server.tracking.last_delivery())?.address == "2 New Road"
   })
 }
 
