@@ -1,4 +1,4 @@
-import server/scenarios { Checkpoint, checkpoint, last_as_reply, wait }
+import server/scenarios { Checkpoint, checkpoint, last_as_reply, set_peer, wait }
 import ../share/limits { Limits }
 import ./account { joined, signed_in }
 import ./main { play }
@@ -52,5 +52,22 @@ test "a customer is emailed when a cast is written off or staff cancel, but not 
 
     bo.send(Server.orders.cancel(seen_by(bo, bos), ""))
     expect last_mail_to("bo", since) is none
+  })
+}
+
+test "a customer who has a place again isn't then told to wait, after the mail relay was down"
+    with scenarios {
+  play(() => {
+    (admin, ann) = (signed_in("admin"), joined("ann"))
+    (skull, since) = (add_skull(admin, 1, 0), checkpoint())
+    _ = ann.send(ordering(skull, :display, 1))
+
+    set_peer("smtp", :down)
+    pour(admin, skull, [:failed])
+    wait(3m)
+    admin.send(Server.molds.add(skull, Limits { expected: 5, sharp: 0 }))
+    set_peer("smtp", :ok)
+    wait(1h)
+    expect last_mail_to("ann", since) is some(text) and text.starts_with("Found a place")
   })
 }
