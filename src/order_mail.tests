@@ -1,4 +1,7 @@
-import server/scenarios { Checkpoint, checkpoint, last_as_reply, set_peer, wait }
+import random
+import server/scenarios {
+  Checkpoint, PeerResponse, checkpoint, kill, last_as_reply, set_peer, start, wait,
+}
 import ../share/limits { Limits }
 import ./account { joined, signed_in }
 import ./main { play }
@@ -70,4 +73,54 @@ test "a customer who has a place again isn't then told to wait, after the mail r
     wait(1h)
     expect last_mail_to("ann", since) is some(text) and text.starts_with("Found a place")
   })
+}
+
+test "all of an order's news arrives, and none after newer news, however the relay behaves" (
+  seed: u32,
+) with scenarios {
+  set_time_limit(2m)
+  play(() => {
+    (admin, ann) = (signed_in("admin"), joined("ann"))
+    (skulls, since) = ([add_skull(admin, 20, 0), add_skull(admin, 20, 0)], checkpoint())
+    for skull in skulls { _ = ann.send(ordering(skull, :display, 20)) }
+
+    // Each parcel's note is its number, so that the mails can be told apart.
+    var rng = random.new(seed), parcels = [0, 0]
+    for _ in 0..12 {
+      relay: [PeerResponse] = [:ok, :down, :down, :slow(10s)]
+      set_peer("smtp", relay[rng.below(4)], optional: true)
+      if rng.below(6) == 0 {
+        kill()
+        start([])
+      }
+
+      at = rng.below(2)
+      parcels[at] += 1
+      pour(admin, skulls[at], [:good])
+      admin.send(Server.orders.send(seen_by(admin, 1001 + at), "{parcels[at]}"))
+      wait([0s, 2s, 30s, 5m][rng.below(4)])
+    }
+
+    set_peer("smtp", :ok, optional: true)
+    wait(1h)
+    for at, count in parcels {
+      // A mail may repeat what has been told, but it skips nothing and begins with the newest so
+      // far.
+      var newest = 0
+      for mail in parcels_told_of(1001 + at, since) {
+        expect newest <= mail[0] <= newest + mail.size
+        expect mail == List.filled_by(mail.size, i => mail[0] - i)
+        newest = mail[0]
+      }
+
+      expect newest == count
+    }
+  })
+}
+
+// The parcels' numbers in each mail about the order, as those arrived.
+fn parcels_told_of(order: Int, since: Checkpoint) -> List<List<Int>> {
+  since.outgoing_calls("MAIL")
+    .filter(mail => mail.header("subject") == "News of your order {order}")
+    .map(mail => mail.body.lines().filter_map(line => line.cut_text("1 cast sent. ").1?.to_int()))
 }
