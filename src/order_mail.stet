@@ -22,16 +22,30 @@ Notices is jobs.Queue {
 
 // The job is saved with the change that it tells of, so a crash can't lose it.
 pub fn notify(edit tx: Tx, customer_id: Str, order: Int, happening: Happening) {
-  if happening.is_setback() or happening is :shifted(:accepted, _) | :sent(_, _) {
-    Notices {}.add(edit tx, customer_id, Notice { customer_id, order, news: happening.describe() })
+  if not (happening.is_setback() or happening is :shifted(:accepted, _) | :sent(_, _)) { return }
+
+  // Jobs are retried in any order, and old news that came last would be taken for how things stand.
+  // So an order has one job at most, which takes over whatever hasn't been sent yet.
+  owner: Text = "{order}"
+  var news = happening.describe()
+
+  // A job that another release saved may be unreadable, and is then left alone.
+  if (Notices {}.first_for(tx, owner) catch _ { none }) is some(unsent) {
+    news.add("\nBefore that: {unsent.value.news}")
+    Notices {}.cancel(edit tx, unsent)
   }
+
+  Notices {}.add(edit tx, owner, Notice { customer_id, order, news })
 }
 
 // Runs until the server stops. If the settings are wrong, account_mail logs why, and the notices
 // wait.
 pub fn send_notices() {
   (mailer, site_url) = (mail_settings.mailer(), mail_settings.site_url()) catch _ { return }
-  Notices {}.run_calls(database, :one_peer, job => send(mailer, site_url, job))
+
+  // A job that has been taken over may still be on its way, and mustn't be overtaken.
+  options = jobs.Options { max_concurrent_per_owner: 1 }
+  Notices {}.run_calls(database, :one_peer, job => send(mailer, site_url, job), options: options)
 }
 
 fn send(mailer: Mailer, site_url: Href, job: jobs.Job<Notice>) {

@@ -75,6 +75,23 @@ test "a customer who has a place again isn't then told to wait, after the mail r
   })
 }
 
+test "newer news waits for a mail that the relay is slow to take" with scenarios {
+  play(() => {
+    (admin, ann) = (signed_in("admin"), joined("ann"))
+    (skull, since) = (add_skull(admin, 1, 0), checkpoint())
+    _ = ann.send(ordering(skull, :display, 1))
+
+    set_peer("smtp", :slow(10s))
+    pour(admin, skull, [:failed])
+    wait(2s)
+    admin.send(Server.molds.add(skull, Limits { expected: 5, sharp: 0 }))
+    wait(1m)
+    expect since.outgoing_calls("MAIL") is [first, second]
+      and second.at - first.at >= 10_000
+      and second.body.starts_with("Found a place on a mold for 1 cast.\nBefore that: A pour failed")
+  })
+}
+
 test "all of an order's news arrives, and none after newer news, however the relay behaves" (
   seed: u32,
 ) with scenarios {
