@@ -147,6 +147,19 @@ test "canceling passes what was made and what was booked to those who wait" with
   })
 }
 
+test "a cancel is stopped if a parcel has gone since the customer looked" with scenarios {
+  play(() => {
+    (admin, ann) = (signed_in("admin"), joined("ann"))
+    skull = add_skull(admin, 5, 0)
+    order = ann.send(ordering(skull, :display, 3))
+    nothing_to_pay = seen_by(ann, order)
+    pour(admin, skull, [:good])
+    admin.send(Server.orders.send(seen_by(admin, order), ""))
+    expect ann.send(Server.orders.cancel(nothing_to_pay, "")) fails e
+      and e.code == "changed_elsewhere"
+  })
+}
+
 test "an order goes in parcels as it's made, and is then closed" with scenarios {
   play(() => {
     (admin, ann) = (signed_in("admin"), joined("ann"))
