@@ -8,7 +8,7 @@ import ./catalog { sample_bone }
 import ./main { play }
 import ./molds { add_skull }
 import ./pours { pour }
-import ./tracking { casts_of }
+import ./tracking { Progress, casts_of }
 
 pub fn wanted(quality: Quality, quantity: Int) -> Wanted {
   Wanted { quality, quantity, institution: "Naracoorte High", address: "1 Cave Road" }
@@ -158,6 +158,35 @@ test "a cancel is stopped if a parcel has gone since the customer looked" with s
     expect ann.send(Server.orders.cancel(nothing_to_pay, "")) fails e
       and e.code == "changed_elsewhere"
   })
+}
+
+type Meanwhile = good_pour | failed_pour | parcel | write_off
+
+test "a cancel goes through just if the order's made and sent casts are those that were shown"
+    with scenarios {
+  play(() => {
+    (admin, ann) = (signed_in("admin"), joined("ann"))
+    skull = add_skull(admin, 9, 0)
+    order = ann.send(ordering(skull, :display, 4))
+    if each(false, true) { pour(admin, skull, [:good]) }
+    (seen, shown) = (seen_by(ann, order), poured_casts(ann, order))
+
+    for _ in 0..2 {
+      match each(Meanwhile.all) {
+        :good_pour => pour(admin, skull, [:good])
+        :failed_pour => pour(admin, skull, [:failed])
+        :parcel => _ = admin.post_call(Server.orders.send(seen_by(admin, order), ""))
+        :write_off => _ = admin.post_call(Server.molds.write_off(skull, 0, 1))
+      }
+    }
+
+    is_as_shown = poured_casts(ann, order) == shown
+    expect (ann.post_call(Server.orders.cancel(seen, "")).status() == 200) == is_as_shown
+  })
+}
+
+fn poured_casts(customer: TestClient, order: Int) -> List<Progress> {
+  casts_of(customer, order).filter(cast => cast is :made(_, _) | :sent(_, _))
 }
 
 test "an order goes in parcels as it's made, and is then closed" with scenarios {
