@@ -43,7 +43,7 @@
 - A mold with no casts left takes no pours until the preparator raises its numbers or brings it out of retirement.
 - The sharp limit can be moved across failed pours and casts that are still to come, but not across a good pour. So if a cast is sharper or softer than expected, revise the mold before recording it.
 - Saving can't be turned on, or the sharp limit raised, if that would push off a display order that would otherwise keep its place, even when the mold's numbers are lowered at the same time.
-- Casts can be sent as they're made. Canceling covers whatever hasn't been sent, puts any that are made in the drawer, and leaves a total for just those that were sent. Staff have to give a reason.
+- Casts can be sent as they're made. Canceling covers whatever hasn't been sent, puts any that are made in the drawer, and leaves a total for just those that were sent. Staff have to give a reason. If the order's made or sent casts have changed since the person looked, they're asked again.
 - A customer is emailed when a cast is pushed on to the waiting list, gets a place on a mold after waiting, is written off or is sent, and when staff cancel their order. News that hasn't gone yet is repeated under the next, so an order's latest mail starts with its latest news. A mail is given up if the relay refuses it or is down for three days, and the news is then only on the order's page.
 - A bone that's off sale takes no new orders, and its open ones carry on.
 - Prices are in Australian dollars. Order numbers count up from 1001 across all customers.

@@ -37,8 +37,9 @@ pub type Progress =
   | booked(mold: Int, number: Int, ahead: Int)
   | waiting(ahead: Int)
 
-// What a decision to send or cancel depends on: the casts that would go in a parcel or the drawer.
-pub data Standing { number: Int, made: List<Cast> }
+// What a decision to send or cancel depends on: the casts that would go in a parcel or the drawer,
+// and how many have gone already and have to be paid for.
+pub data Standing { number: Int, made: List<Cast>, sent: Size = 0 }
 
 pub data OrderDetails {
   standing: Standing,
@@ -95,6 +96,7 @@ pub fn standing(db: State, found: FoundOrder) -> Standing {
   Standing {
     number: found.number,
     made: access.line(db, found.order.bone_id).made_for(found.number),
+    sent: found.order.sent.size,
   }
 }
 

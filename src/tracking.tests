@@ -143,6 +143,7 @@ test "staff send what's made, and the customer cancels the rest and pays only fo
     expect home.texts(css(".casts .status")) == ["Sent", "Number 1 in line", "Number 2 in line"]
 
     home.click("Cancel order")
+    expect home.is_visible("The total still includes 1 cast already sent.")
     home.click("Cancel it")
     expect home.texts(css(".history .prose"))[..2]
       == ["Canceled by the customer.", "1 cast sent. Post 7QX"]

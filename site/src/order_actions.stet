@@ -70,6 +70,9 @@ view CancelDialog(standing: Standing, is_staff: Bool, on.close) {
         }
         ". This can't be undone."
       </p>
+      if standing.sent > 0 {
+        <p>"The total still includes {words.casts(standing.sent)} already sent."</p>
+      }
       <Field
         label={if is_staff { "Reason, for the customer" } else { "Reason (optional)" }}
         name="reason"
