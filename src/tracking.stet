@@ -57,13 +57,12 @@ pub data Delivery { institution: Text = "", address: Text = "" }
 
 // Newest first.
 export query mine(user: User, db: State) -> List<OrderSummary> {
-  access.own_orders(db, user).reversed().map(found => summarize(db, found))
+  summarize_each(db, access.own_orders(db, user).reversed())
 }
 
 export query all(staff: Staff, db: State) -> List<OrderSummary> {
-  db.orders.all()
-    .keys()
-    .map(number => summarize(db, access.order(db, User.of_staff(staff), number)))
+  numbers = db.orders.all().keys()
+  summarize_each(db, numbers.map(number => access.order(db, User.of_staff(staff), number)))
 }
 
 export query one(user: User, db: State, number: Int) -> OrderDetails {
@@ -98,6 +97,10 @@ pub fn standing(db: State, found: FoundOrder) -> Standing {
     made: access.line(db, found.order.bone_id).made_for(found.number),
     sent: found.order.sent.size,
   }
+}
+
+fn summarize_each(db: State, orders: [FoundOrder]) -> List<OrderSummary> {
+  orders.map(found => summarize(db, found))
 }
 
 fn summarize(db: State, found: FoundOrder) -> OrderSummary {

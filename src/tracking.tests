@@ -8,6 +8,7 @@ import ./molds { add_skull, cells }
 import ./orders { ordering }
 import ./pours { pour }
 import ./catalog
+import ./state { Specimen }
 
 pub fn casts_of(customer: TestClient, order: Int) -> List<Progress> {
   customer.send(Server.tracking.one(order)).casts
@@ -53,6 +54,18 @@ test "a customer is offered the address of their own newest order" with scenario
 
     expect ann.send(Server.tracking.last_delivery())?.address == "2 New Road"
   })
+}
+
+// Going through the line once for each order would take far longer than a test is allowed.
+test "a list of orders takes time in proportion to its length" {
+  (count, wanted) = (20_000, orders.wanted(:display, 30))
+  order = Order { bone_id: "skull", wanted, email: "", unit_price: 95, placed_at: Moment.epoch() }
+  var db = State {}
+  db.specimens.put("skull", Specimen { bone: catalog.sample_bone("Skull") })
+  db.lines.put("skull", line.all_waiting(count, each_wants: 30))
+
+  found = List.filled_by(count, number => FoundOrder { number, customer_id: "ann", order })
+  expect summarize_each(db, found).count(it => it.waiting == 30 and it.stage is :waiting) == count
 }
 
 // ## Through the page

@@ -282,6 +282,16 @@ pub fn tampered(line: Line, change: fn(edit Map<Int, Request>, edit List<Cast>))
   Line { molds: line.molds, requests, drawer, next_id: line.next_id + 9 }
 }
 
+// A line with no mold, on which orders numbered from 0 wait. It's quicker than adding each one.
+pub fn all_waiting(orders: Size, each_wants: Size) -> Line {
+  var requests = Map<Int, Request>()
+  for id in 0..orders * each_wants {
+    requests[id] = Request { order: id / each_wants, quality: :display, place: :waiting }
+  }
+
+  Line { requests, next_id: requests.size }
+}
+
 // Whether it would be right to make one more request wait.
 fn may_wait(line: Line, quality: Quality) -> Bool {
   tampered(line, (edit requests, edit _) => {
