@@ -144,9 +144,12 @@ fn Site.send(edit self, at: Int) {
 
 fn Site.expect_all_is_shown(self) {
   expect available(@skull) == [@plain.available(:study), @plain.available(:display)]
+  listed = @admin.send(Server.tracking.all())
   for order in @orders {
     shown = @customer(order).send(Server.tracking.one(order.number))
     casts = @casts_of(order)
+    expect listed.has(shown.summary)
+      and @customer(order).send(Server.tracking.mine()).has(shown.summary)
     expect shown.casts == casts and shown.summary.stage == stage_of(order, casts)
 
     charged = if order.is_canceled { order.sent.size } else { order.quantity }

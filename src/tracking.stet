@@ -71,7 +71,7 @@ export query one(user: User, db: State, number: Int) -> OrderDetails {
   places = line.places_of(number)
   OrderDetails {
     standing: standing(db, found),
-    summary: summarize(db, found),
+    summary: summarize(db, found, places),
     unit_price: found.order.unit_price,
     email: found.order.email,
     address: found.order.wanted.address,
@@ -99,19 +99,26 @@ pub fn standing(db: State, found: FoundOrder) -> Standing {
   }
 }
 
+// A line may be long, so each is read just once.
 fn summarize_each(db: State, orders: [FoundOrder]) -> List<OrderSummary> {
-  orders.map(found => summarize(db, found))
-}
-
-fn summarize(db: State, found: FoundOrder) -> OrderSummary {
-  order = found.order
-  bone = access.specimen(db, order.bone_id).bone
-  places: List<Place> = if order.is_open() {
-    access.line(db, order.bone_id).places_of(found.number)
-  } else {
-    []
+  var bone_ids = Set<Text>(), places = Map<Int, List<Place>>()
+  for found in orders {
+    if found.order.is_open() { bone_ids.add(found.order.bone_id) }
   }
 
+  for bone_id in bone_ids {
+    for _, request in access.line(db, bone_id).requests {
+      places.get_or_insert(request.order, []).push(request.place)
+    }
+  }
+
+  orders.map(found => summarize(db, found, places.get(found.number) else []))
+}
+
+// `places` has one for each cast that the order is still owed.
+fn summarize(db: State, found: FoundOrder, places: [Place]) -> OrderSummary {
+  order = found.order
+  bone = access.specimen(db, order.bone_id).bone
   charged: Int = if order.is_canceled { order.sent.size } else { order.wanted.quantity }
   OrderSummary {
     number: found.number,
