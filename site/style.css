@@ -58,6 +58,10 @@ form .alert { margin: 0 }
 .thumbnail { flex: none; width: 5rem }
 .stage { font-family: var(--font-sans); letter-spacing: normal; vertical-align: middle }
 .prose { white-space: pre-line; overflow-wrap: anywhere }
+
+/* One long word from a customer would otherwise push the other columns out of sight. */
+td.wrap { overflow-wrap: anywhere }
+
 .short-form { max-width: 28rem }
 
 .sign-in { width: 100%; max-width: 24rem; margin-inline: auto }
