@@ -14,7 +14,7 @@
 
 - Every pour uses up one of its mold's casts, whether it's good or it fails. A recorded pour is never changed or removed.
 - A study order is never assigned a cast past the sharp limit. A good cast stays as sharp or as soft as it was when it was recorded.
-- No mold is promised more casts than it has left, and no cast is promised twice. Only a good pour makes a cast, and it's with one order or in the drawer until it's sent or written off.
+- No mold is promised more casts than it has left, and no cast is promised twice. Only a good pour makes a cast, and it's with one order or in the drawer until staff send it or write it off.
 - What an open order has been sent and what it's still owed add up to its quantity, at its own quality. A closed order is owed nothing.
 - A cast that's made for an order stays with it, unless it's written off or the order is canceled. Only staff send it, and it then stays sent.
 - A good pour goes to whoever was shown that cast's number just before it.

@@ -30,7 +30,7 @@ For every mutation, including any that's added later:
 - An accepted cast is only moved off its mold, to another or to the waiting list, if a pour from that mold fails, or it's retired, or its numbers are lowered. Even then no more are moved than the mold can't hold, and a failed pour moves one at most.
 - Nobody waits while the drawer has a cast that they may have, or a mold has room for one more of theirs. So an order is accepted as far as there's room.
 - A recorded pour is never changed or removed, and nor is an order's history. Moving the sharp limit never makes a soft cast sharp, or a sharp one soft.
-- A customer can't change a bone or a mold, or take away another customer's cast or its place on a mold.
+- A customer can't change a bone or a mold, or take away another customer's cast or its place on a mold. Only staff can take any cast off the site, even a spare.
 - An order is placed in its customer's own name, and only they or staff can change it. Its price never changes, and nor does anything else about it once it's closed.
 
 For privacy:

@@ -53,6 +53,12 @@ fn spares_others(before: State, earlier: Line, later: Line, customer_id: Str) ->
   }
 }
 
+pub fn casts_stay(before: State, after: State) -> Bool {
+  after.lines.all_changes(before.lines, (_, was, now) => {
+    now is some(line) and line.keeps_casts_of(was else Line())
+  })
+}
+
 pub fn orders_stay_with_owners(before: State, after: State, user_id: Str, is_staff: Bool) -> Bool {
   after.orders.all_changes(before.orders, (_, was, now) => {
     later = now else return false

@@ -121,6 +121,12 @@ pub State is saved_state.Stored {
     )
     proved require kept_requests
 
+    kept_casts = tx.keeps_rule(
+      "only staff take a cast off the site",
+      is_staff or rules.casts_stay(before, after),
+    )
+    proved require kept_casts
+
     kept_history = tx.keeps_rule(
       "an order's history is only added to",
       history.all_old_rows(before.history, _ => false),

@@ -235,6 +235,22 @@ test "an order's cast is never dropped or given to another" {
   expect broken_by_line("pat", staff, taken_back) == rule
 }
 
+test "only staff take a cast off the site" {
+  rule = "only staff take a cast off the site"
+
+  // Canceling puts the cast that was made in the drawer, and this loses it on the way.
+  var emptied = canceled_line()
+  expect emptied.write_off(first_cast)
+  (user_id, role, broken) = each(("ann", customer, rule), ("pat", staff, ""))
+  expect broken_by(user_id, role, current => {
+    cancel_order(edit current)
+    current.lines.put("skull", emptied)
+  }) == broken
+
+  // Nor may a spare go from the drawer.
+  expect not emptied.keeps_casts_of(canceled_line())
+}
+
 test "an order's history is only added to" {
   rule = "an order's history is only added to"
   sent = Private("ann", Event { at: Moment.epoch(), happening: :sent(1, "") })

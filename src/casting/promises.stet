@@ -106,6 +106,16 @@ pub spec fn Line.keeps_requests_of(self, earlier: Line) -> Bool {
   @carries_on_from(earlier) and every id, _ in earlier.requests { @requests.has(id) }
 }
 
+// Every cast that was on the site still is. Most haven't moved, which is quicker to see.
+pub fn Line.keeps_casts_of(self, earlier: Line) -> Bool {
+  claim if @has_same_casts_as(earlier) { result }
+
+  earlier.drawer.all(cast => @drawer.has(cast) or @has_cast(cast))
+    and every id, was in earlier.requests {
+      was.place is not :made(cast) or @requests.get(id)?.place == was.place or @has_cast(cast)
+    }
+}
+
 // How many times the cast is on the site.
 pub spec fn Line.copies_of(self, cast: Cast) -> Int { holders(@requests, @drawer, cast) }
 
