@@ -5,8 +5,9 @@
 1. **May the preparator count a cast as sharp after recording it as soft?** The brief says that a study order never gets one past the sharp limit, and says nothing of changing the limit. Here it can't be raised over a good cast, since a slip would send soft casts to researchers and couldn't be taken back. The cost is that a limit that was set too low is stuck once a good cast has passed it, short of retiring the mold and listing it again. The alternative is to allow it after a warning.
 2. **May a display order have a sharp cast that no researcher has asked for?** The brief saves the sharpest casts for research, but it also guards display orders against being pushed off, which only matters if they can fill a mold. So the preparator chooses for each mold. A new mold saves all of its sharp casts, and those that nobody has ordered by their turn are poured for the drawer, where they wait for a study order. If the preparator releases them, display orders may have those that are unclaimed, and study orders still go first.
 3. **What if a mold tears, or wears faster than expected?** The brief names only a failed pour as a reason for an accepted cast to lose its place. Here the preparator can also retire a mold or lower its numbers, after being shown how many casts that pushes off.
-4. **Who counts as a researcher?** The brief doesn't say, so any customer may order study quality. The preparator sees who ordered and why, and can cancel with a reason.
+4. **Who counts as a researcher, and how much may one account hold?** The brief doesn't say, so anyone can join and order study quality, with nobody's approval. One order can take 30 sharp casts, and one account can hold 1,200 casts ahead of every later order of that quality. The preparator sees who ordered and why, and can cancel each order with a reason. The limits are for each account, so someone with many addresses can still swell the list of orders, which staff load whole. The alternatives are to approve study orders, or to have staff invite every customer (share/joining.stet).
 5. **How is an order paid for?** The brief doesn't say. The app records the price, and the site invoices outside it.
+6. **What becomes of a disabled customer's orders?** The brief doesn't say. They keep their places until staff cancel them, and news of them is still emailed to that person, with any tracking number. The alternative is to cancel them, or to stop the mail.
 
 ## Rules that must always hold
 
@@ -40,7 +41,7 @@
 - A failed pour pushes off at most one cast: the newest study cast if it would now be past the sharp limit, or else the newest display cast if the mold is full. That cast takes a place on another mold if there's one free, and keeps its turn by the age of its order.
 - Whatever comes free goes to study orders first, and then to the oldest display order.
 - A pour can't be undone. A cast that breaks, or was recorded as good by mistake, is written off, and its order gets another. A pour that never happened is made up for by raising the mold's numbers.
-- A mold with no casts left takes no pours until the preparator raises its numbers or brings it out of retirement.
+- A mold with no casts left takes no pours until the preparator raises its numbers or brings it out of retirement. One that outlasts 200 has to be listed again.
 - The sharp limit can be moved across failed pours and casts that are still to come, but not across a good pour. So if a cast is sharper or softer than expected, revise the mold before recording it.
 - Saving can't be turned on, or the sharp limit raised, if that would push off a display order that would otherwise keep its place, even when the mold's numbers are lowered at the same time.
 - Casts can be sent as they're made. Canceling covers whatever hasn't been sent, puts any that are made in the drawer, and leaves a total for just those that were sent. Staff have to give a reason. If the order's made or sent casts have changed since the person looked, they're asked again.

@@ -36,7 +36,7 @@ For every mutation, including any that's added later:
 For privacy:
 
 - The one function that opens a saved order for a screen opens it only for its customer or for staff.
-- Apart from the casts that it takes up, a saved order makes no difference to the catalog, or to what another customer is sent or refused when they ask for an order's page. So neither shows who ordered or where it's going. This leaves out the order's history, which only the line above covers.
+- Apart from the casts that it takes up, a saved order makes no difference to the catalog, or to what another customer is sent or refused when they ask for an order's page. So neither shows who ordered or where it's going. This leaves out the order's history, which only the line above covers. Neither hides from the server's own code whose an order is, when it was placed or whether it's open, since those are in its indexes.
 
 The proofs take Stet's store on trust, and say nothing of a call that panics or of how long one takes. They'd also pass a server that refused every call.
 
@@ -51,9 +51,10 @@ The proofs take Stet's store on trust, and say nothing of a call that panics or 
 - How many casts the catalog says are available, and that saved casts in the drawer are kept from display orders.
 - That each mutation accepts a fair request and passes on what was asked for, and that the order page and the bench show the sequence's numbers.
 - That the other queries and the mutations give away nothing of another customer's order.
-- Prices and totals, the emails, and everything on the page.
+- The limit of 40 open orders, and that a pour, a parcel or a cancel is stopped if what the person saw has changed.
+- Prices and totals, the emails and their order, and everything on the page.
 
-src/casting/plain.tests is a slow, plain version of the rules, which shares no logic with the code. src/casting/model.tests compares the two on random lives of a bone, and src/server_model.tests plays such lives through the real server. src/state.tests and src/ledger.tests break the rules on purpose. The other .tests files mostly drive the real server and page as several people, with races, lost replies and restarts.
+src/casting/plain.tests is a slow, plain version of the rules, which shares no logic with the code. src/casting/model.tests compares the two on random lives of a bone, and src/server_model.tests plays such lives through the real server. src/state.tests and src/ledger.tests break the rules on purpose. The other .tests files mostly drive the real server and page as several people, with races, lost replies, restarts and a mail relay that fails.
 
 ## Finding your way
 

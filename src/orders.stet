@@ -13,7 +13,7 @@ import ./tracking { Standing }
 
 const first_number = 1001
 
-// Orders are accepted with nobody's approval, so this bounds what one account can tie up.
+// This bounds how long one account can make a line. It can still book a whole mold (NOTES.md).
 const max_open_orders = 40
 
 // Returns the order's number. `expected_to_wait` is how many of the casts the customer was told
