@@ -1,25 +1,21 @@
 # Notes
 
-## Open questions about the brief
+## Open questions
 
-1. **May the preparator count a cast as sharp after recording it as soft?** The brief says that a study order never gets one past the sharp limit, and says nothing of changing the limit. Here it can't be raised over a good cast, since a slip would send soft casts to researchers and couldn't be taken back. The cost is that a limit that was set too low is stuck once a good cast has passed it, short of retiring the mold and listing it again. The alternative is to allow it after a warning.
-2. **May a display order have a sharp cast that no researcher has asked for?** The brief saves the sharpest casts for research, but it also guards display orders against being pushed off, which only matters if they can fill a mold. So the preparator chooses for each mold. A new mold saves all of its sharp casts, and those that nobody has ordered by their turn are poured for the drawer, where they wait for a study order. If the preparator releases them, display orders may have those that are unclaimed, and study orders still go first.
-3. **What if a mold tears, or wears faster than expected?** The brief names only a failed pour as a reason for an accepted cast to lose its place. Here the preparator can also retire a mold or lower its numbers, after being shown how many casts that pushes off.
-4. **Who counts as a researcher, and how much may one account hold?** The brief doesn't say, so anyone can join and order study quality, with nobody's approval. One order can take 30 sharp casts, and one account can hold 1,200 casts ahead of every later order of that quality. The preparator sees who ordered and why, and can cancel each order with a reason. The limits are for each account, so someone with many addresses can still swell the list of orders, which staff load whole. The alternatives are to approve study orders, or to have staff invite every customer (share/joining.stet).
-5. **How is an order paid for?** The brief doesn't say. The app records the price, and the site invoices outside it.
-6. **What becomes of a disabled customer's orders?** The brief doesn't say. They keep their places until staff cancel them, and news of them is still emailed to that person, with any tracking number. The alternative is to cancel them, or to stop the mail.
+None.
 
 ## Rules that must always hold
 
 **Casts**
 
 - Every pour uses up one of its mold's casts, whether it's good or it fails. A recorded pour is never changed or removed.
-- A study order is never assigned a cast past the sharp limit. A good cast stays as sharp or as soft as it was when it was recorded.
-- No mold is promised more casts than it has left, and no cast is promised twice. Only a good pour makes a cast, and it's with one order or in the drawer until staff send it or write it off.
-- What an open order has been sent and what it's still owed add up to its quantity, at its own quality. A closed order is owed nothing.
-- A cast that's made for an order stays with it, unless it's written off or the order is canceled. Only staff send it, and it then stays sent.
+- A study order is never assigned a cast past the sharp limit. A good cast stays as sharp or as soft as it was when it was recorded, so a soft one never becomes sharp.
+- No mold is promised more casts than it has left, and no cast is promised twice. Only a good pour makes a cast, and it's with one item or in the drawer until staff send it or write it off.
+- Until an item is canceled, what it has been sent and what it's owed add up to its quantity, in its own bone and quality, at the price that it was placed at. A canceled item is owed nothing.
+- A cast that's made for an item stays with it, unless it's written off or the item is canceled. Only staff send it, and it then stays sent.
+- While an order is to be sent together, no parcel leaves behind anything that it's owed.
 - A good pour goes to whoever was shown that cast's number just before it.
-- A new order never pushes an accepted cast off its mold.
+- An order is placed whole or not at all, and never pushes an accepted cast off its mold.
 - An accepted cast only loses its mold when that mold wears: a pour fails, or the preparator retires it or lowers its numbers. Even then, the mold keeps all that it can still hold.
 - While a mold saves its sharp casts, no display order is booked on one.
 - Nobody waits for a new mold while there's a cast that they could have.
@@ -27,24 +23,50 @@
 **People**
 
 - A visitor sees the catalog and how many casts are left, but never who ordered them.
-- A customer also places orders, in their own name only. They see and cancel their own, and nobody else's.
-- A preparator also lists bones and molds, records pours, and sees, sends and cancels any order. They can invite and disable customers.
+- A customer also places orders, in their own name only. They see, switch and cancel their own, and nobody else's.
+- A basket is seen and changed by its owner alone, and not by staff. It reserves nothing.
+- A preparator also lists bones and molds, records pours, and sees, sends, switches and cancels any order. They can invite and disable customers.
 - An admin can do all that a preparator can, and gives out the roles.
-- An order keeps the price that it was placed at, and once it's all sent or is canceled it stays that way.
+- An order keeps the items that it was placed with, and an item that's all sent or is canceled stays that way. An order that's sent as it's made never goes back to being sent together.
 
 ## Other rules that a user would notice
 
-- An order is for one bone at one quality, and for 1 to 30 casts. A customer may have 40 orders open, and may place 100 in any 24 hours, counting those that they cancel. A mold has 1 to 200 casts.
-- An order is accepted at once as far as there's room, and the rest of it waits. It's refused if the bone's details have changed since the customer looked, or if more of it would wait than they were told.
+**Ordering**
+
+- An item is 1 to 30 casts of one bone at one quality, and a basket or an order has up to 10 items. Adding the same bone and quality again raises that item's quantity, and going past either limit is refused.
+- A customer may have 40 items open, and may place 100 in any 24 hours, counting those that they cancel. A basket that would pass either is refused whole. The limits are for each account, so one can hold 1,200 casts.
+- Anyone can join and order study quality, with nobody's approval. The preparator sees who ordered and why, and can cancel with a reason.
+- A basket shows today's prices, and how many of each item's casts would wait. If it has a bone at both qualities, the study item takes its places first.
+- An order is accepted at once as far as there's room, and the rest of it waits. Nothing is ordered if a bone is off sale, or its details have changed since the basket was shown, or more of an item would wait than was shown. The refusal names the bone, and the basket stays. It's also refused if the basket has been changed in another window.
+- A bone that's off sale can't be added to a basket or ordered. It stays in any basket that has it, and its open items carry on.
+- Prices are in Australian dollars. The app records them, and the site invoices outside it. Order numbers count up from 1001 across all customers.
+
+**Molds and the drawer**
+
+Here each item counts as an order of its own, and is as old as the order that it's in.
+
+- A mold has 1 to 200 casts. A new one saves all of its sharp casts, and those that nobody has ordered by their turn are poured for the drawer, where they wait for a study order. If the preparator releases them, display orders may have those that are unclaimed.
 - On each mold, study orders are poured first, then any saved casts that nobody has claimed, and then display orders. Within each kind the oldest order goes first. So an accepted cast's number can change while it keeps its mold.
 - An order takes a suitable cast from the drawer if there is one, and otherwise goes on the mold with room that has the fewest sharp casts left. A display order takes a soft cast before a sharp one. In a tie, it's the cast that has been in the drawer longest, or the oldest mold.
 - A failed pour pushes off at most one cast: the newest study cast if it would now be past the sharp limit, or else the newest display cast if the mold is full. That cast takes a place on another mold if there's one free, and keeps its turn by the age of its order.
 - Whatever comes free goes to study orders first, and then to the oldest display order.
 - A pour can't be undone. A cast that breaks, or was recorded as good by mistake, is written off, and its order gets another. A pour that never happened is made up for by raising the mold's numbers.
+- The preparator can retire a mold or lower its numbers, after being shown how many casts that pushes off.
 - A mold with no casts left takes no pours until the preparator raises its numbers or brings it out of retirement. One that outlasts 200 has to be listed again.
 - The sharp limit can be moved across failed pours and casts that are still to come, but not across a good pour. So if a cast is sharper or softer than expected, revise the mold before recording it.
 - Saving can't be turned on, or the sharp limit raised, if that would push off a display order that would otherwise keep its place, even when the mold's numbers are lowered at the same time.
-- Casts can be sent as they're made. Canceling covers whatever hasn't been sent, puts any that are made in the drawer, and leaves a total for just those that were sent. Staff have to give a reason. If the order's made or sent casts have changed since the person looked, they're asked again.
-- A customer is emailed when a cast is pushed on to the waiting list, gets a place on a mold after waiting, is written off or is sent, and when staff cancel their order. News that hasn't gone yet is repeated under the next, so an order's latest mail starts with its latest news. A mail is given up if the relay refuses it or is down for three days, and the news is then only on the order's page.
-- A bone that's off sale takes no new orders, and its open ones carry on.
-- Prices are in Australian dollars. Order numbers count up from 1001 across all customers.
+
+**Sending and canceling**
+
+- The customer chooses "Send as they're made", which is the default, or "Send together". A parcel takes every made cast of every item, and staff can print its packing slip first.
+- An order that's to be sent together can't be sent until all that it's still owed is made. While it's open, its customer or staff can switch it to "Send as they're made", which goes in its history.
+- One item or the whole order can be canceled. That covers whatever hasn't been sent, and puts any casts that are made in the drawer. The total then counts only what a canceled item was sent. Staff have to give a reason. If the made or sent casts of what's being canceled have changed since the person looked, they're asked again.
+- Canceling a whole order leaves alone any item that's all sent.
+- An item is open until it's all sent or is canceled, and an order while any item is. A closed order shows as Canceled if every item was, and otherwise as Sent. An open one is Waiting for a mold if any cast waits, Ready to send if all that's owed is made, and otherwise Accepted.
+
+**News**
+
+- A customer is emailed an order's items, what waits and its total when it's placed. They're also emailed when a cast is pushed on to the waiting list, gets a place on a mold after waiting or is written off, once for each parcel, and when staff cancel an item or the order.
+- News that hasn't gone yet is repeated under the next, so an order's latest mail starts with its latest news. A mail is given up if the relay refuses it or is down for three days, and the news is then only on the order's page.
+- News names each bone as it was called at the time, and its quality. Orders from before there were baskets have one item, sent as it's made, and their earlier news keeps its words, which name no bone.
+- A disabled customer keeps their places until staff cancel their orders, and is still emailed.
