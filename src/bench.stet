@@ -9,7 +9,7 @@ import ./strips { Strip }
 // Enough of an order to write on a cast's tag.
 pub data Tag { order: Int, institution: Text, quality: Quality }
 
-// Casts in a row for the same order, or for the drawer if there's no tag.
+// Casts in a row for the same item, or for the drawer if there's no tag.
 pub data Run { key first: Int, last: Int, tag: Tag? }
 
 // A pour is recorded against this, so that two people can't both record the same one.
@@ -18,7 +18,7 @@ pub data NextPour { bone_id: Text, mold: Size, number: Int, tag: Tag? }
 // `at_risk` is the order that would lose a place if the next pour failed.
 pub data BenchMold { strip: Strip, queue: List<Run>, next: NextPour?, at_risk: Tag? }
 
-// Some of one order's casts.
+// Some of one item's casts.
 pub data Batch { tag: Tag, count: Int }
 
 pub data Spare { mold: Size, number: Size, is_sharp: Bool }
@@ -48,8 +48,7 @@ fn describe(db: State, staff: Staff, id: Str) -> Station {
       strip: strips.of(line, mold, _ => true),
       queue: queue(db, staff, line, mold),
       next: next_pour(db, staff, id, line, mold),
-      at_risk: line.at_risk(mold)
-        .map(id_at_risk => tag(db, staff, line.requests[id_at_risk].order)),
+      at_risk: line.at_risk(mold).map(id_at_risk => tag(db, staff, line.requests[id_at_risk])),
     }),
     waiting: batches(db, staff, line.waiting(:study) + line.waiting(:display)),
     made: batches(db, staff, line.requests.values().filter(request => request.place is :made(_))),
@@ -61,9 +60,9 @@ fn describe(db: State, staff: Staff, id: Str) -> Station {
   }
 }
 
-fn tag(db: State, staff: Staff, order: Int) -> Tag {
-  wanted = access.order(db, User.of_staff(staff), order).order.wanted
-  Tag { order, institution: wanted.institution, quality: wanted.quality }
+fn tag(db: State, staff: Staff, request: Request) -> Tag {
+  wanted = access.order(db, User.of_staff(staff), request.order).order.wanted
+  Tag { order: request.order, institution: wanted.institution, quality: request.quality }
 }
 
 // This is none if the mold has no casts left.
@@ -73,21 +72,22 @@ pub fn next_pour(db: State, staff: Staff, bone_id: Str, line: Line, mold: Size) 
     bone_id,
     mold,
     number: line.molds[mold].used() + 1,
-    tag: line.next_request(mold).map(id => tag(db, staff, line.requests[id].order)),
+    tag: line.next_request(mold).map(id => tag(db, staff, line.requests[id])),
   }
 }
 
 fn queue(db: State, staff: Staff, line: Line, mold: Size) -> List<Run> {
   var runs = List<Run>()
   for slot in line.sequence(mold) {
-    order = slot.request_id.map(id => line.requests[id].order)
-    if runs.last() is some(run) and run.tag?.order == order {
+    request = slot.request_id.map(id => line.requests[id])
+    if runs.last() is some(run)
+        and (run.tag?.order, run.tag?.quality) == (request?.order, request?.quality) {
       runs[runs.size - 1].last = slot.number
     } else {
       runs.push(Run {
         first: slot.number,
         last: slot.number,
-        tag: order.map(it => tag(db, staff, it)),
+        tag: request.map(it => tag(db, staff, it)),
       })
     }
   }
@@ -96,7 +96,14 @@ fn queue(db: State, staff: Staff, line: Line, mold: Size) -> List<Run> {
 }
 
 fn batches(db: State, staff: Staff, requests: [Request]) -> List<Batch> {
-  var counts = Map<Int, Int>()
-  for request in requests { counts.get_or_insert(request.order, 0) += 1 }
-  counts.map((order, count) => Batch { tag: tag(db, staff, order), count })
+  var by_item = Map<(Int, Quality), Batch>()
+  for request in requests {
+    item = (request.order, request.quality)
+    by_item.get_or_insert_by(item, () => Batch {
+      tag: tag(db, staff, request),
+      count: 0,
+    }).count += 1
+  }
+
+  by_item.values()
 }

@@ -13,7 +13,7 @@ pub fn save_line(edit db: State, edit tx: Tx, bone_id: Str, line: Line) {
   claim identical(db.orders, old db.orders) and only_grows(old db, db)
 
   earlier = db.lines.get(bone_id) else Line()
-  for (order, shift), count in line.shifts_since(earlier) {
+  for (order, _, shift), count in line.shifts_since(earlier) {
     invariant identical(db.orders, old db.orders) and identical(db.lines, old db.lines)
     invariant only_grows(old db, db)
 

@@ -47,7 +47,7 @@ spec fn line_of(db: State, bone_id: Text) -> Line { db.lines.row(bone_id) else L
 fn matches(order: Order, number: Int, line: Line) -> Bool {
   unsent = order.wanted.quantity - order.sent.size
   unsent >= 0
-    and line.owed_to(number) == (if order.is_canceled { 0 } else { unsent })
+    and line.owed_to(number, order.wanted.quality) == (if order.is_canceled { 0 } else { unsent })
     and order.sent.all(cast => {
       line.is_fit_for(cast, order.wanted.quality)
         and not line.has_cast(cast)

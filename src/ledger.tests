@@ -27,7 +27,9 @@ fn books() -> State {
   line.add_order(1, :study, 2)
   line.add_order(2, :display, 1)
   for outcome in [Outcome.good, :failed, :good, :good, :good] { line.record(0, pour(outcome)) }
-  expect line.send(1) == [cast(1)] and line.send(2) == [cast(3)] and line.write_off(cast(5))
+  expect line.send(1, :study) == [cast(1)]
+    and line.send(2, :display) == [cast(3)]
+    and line.write_off(cast(5))
 
   var db = State {}
   db.lines.put("skull", line)

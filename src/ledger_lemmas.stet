@@ -13,7 +13,7 @@ pub proof fn placing_keeps_balance(before: State, after: State, number: Int, ord
   claim if is_balanced(before) { is_balanced(after) }
 
   if not is_balanced(before) { return }
-  prove earlier.owed_to(number) == 0
+  prove earlier.owed_to(number, order.wanted.quality) == 0
   prove orders_match_lines(after)
   prove requests_match_orders(after)
   prove no_cast_is_sent_twice(after)
@@ -32,7 +32,8 @@ pub proof fn sending_keeps_balance(
     and was.is_open()
     and identical(order, Order { ..was, sent: order.sent })
     and order.sent == was.sent + parcel
-  require saves_only(before, after, number, order) and later.has_sent(parcel, number, earlier)
+  require saves_only(before, after, number, order)
+    and later.has_sent(parcel, number, order.wanted.quality, earlier)
 
   claim if is_balanced(before) { is_balanced(after) }
 
@@ -56,7 +57,8 @@ pub proof fn canceling_keeps_balance(before: State, after: State, number: Int, o
 
   require order_at(before, number) is some(was)
     and identical(order, Order { ..was, is_canceled: true })
-  require saves_only(before, after, number, order) and later.has_canceled(number, earlier)
+  require saves_only(before, after, number, order)
+    and later.has_canceled(number, [order.wanted.quality], earlier)
 
   claim if is_balanced(before) { is_balanced(after) }
 

@@ -81,7 +81,7 @@ fn check_wait(waiting: Int, expected_to_wait: Int) {
 export mutation send(staff: Staff, edit db: State, edit tx: Tx, seen: Seen<Standing>, note: Note) {
   var found = open_order(db, User.of_staff(staff), seen)
   var line = access.line(db, found.order.bone_id)
-  casts = line.send(found.number)
+  casts = line.send(found.number, found.order.wanted.quality)
   if casts.is_empty() {
     fail calls.invalid("None of this order's casts is ready to send.")
   }

@@ -95,7 +95,9 @@ fn may_send(before: State, number: Int, order: Order, already_sent: Size, is_sta
 
   if order.sent.size <= already_sent { return true }
   line = before.lines.get(order.bone_id) else Line()
-  is_staff and every at in already_sent..order.sent.size { line.has_made(order.sent[at], number) }
+  is_staff and every at in already_sent..order.sent.size {
+    line.has_made(order.sent[at], number, order.wanted.quality)
+  }
 }
 
 // A request stays on the line, for the same order, until its cast is sent or that order is

@@ -61,6 +61,10 @@ test "everyone is shown what the plain version works out" (seed: u32) with scena
 fn Site.take_step(edit self, step: Step) {
   match step {
     :order(quality, extra) => @place(quality, extra + 1)
+    :order_both(study, display) => {
+      @place(:study, study + 1)
+      @place(:display, display + 1)
+    }
     :add_mold(soft, sharp, saves_sharp) => {
       @admin.send(Server.molds.add(@skull, limits(soft, sharp, saves_sharp)))
       @plain.add_mold(limits(soft, sharp, saves_sharp))
@@ -70,7 +74,7 @@ fn Site.take_step(edit self, step: Step) {
       limits: limits(soft, sharp, saves_sharp),
       is_retired,
     })
-    :cancel(nth) => if @open_orders().get(nth) is some(at) { @cancel(at) }
+    :cancel(nth) | :cancel_item(nth, _) => if @open_orders().get(nth) is some(at) { @cancel(at) }
     :send(nth) => if @open_orders().get(nth) is some(at) { @send(at) }
     :write_off(mold, number) => {
       reply = @admin.post_call(Server.molds.write_off(@skull, mold, number))
@@ -128,14 +132,14 @@ fn Site.revise(edit self, mold: Size, setup: Setup) {
 fn Site.cancel(edit self, at: Int) {
   order = copy @orders[at]
   @customer(order).send(Server.orders.cancel(seen_by(@customer(order), order.number), ""))
-  @plain.cancel(order.number)
+  @plain.cancel(order.number, [order.quality])
   @orders[at].is_canceled = true
 }
 
 fn Site.send(edit self, at: Int) {
   number = @orders[at].number
   reply = @admin.post_call(Server.orders.send(seen_by(@admin, number), ""))
-  parcel = @plain.send(number)
+  parcel = @plain.send(number, @orders[at].quality)
   expect_answer(reply.status(), is_accepted: not parcel.is_empty())
   @orders[at].sent += parcel
 }

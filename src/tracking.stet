@@ -94,7 +94,7 @@ export query last_delivery(user: User?, db: State) -> Delivery? by anyone {
 pub fn standing(db: State, found: FoundOrder) -> Standing {
   Standing {
     number: found.number,
-    made: access.line(db, found.order.bone_id).made_for(found.number),
+    made: access.line(db, found.order.bone_id).made_for(found.number, Quality.all),
     sent: found.order.sent.size,
   }
 }
@@ -148,7 +148,7 @@ fn stage_of(order: Order, places: [Place]) -> Stage {
 
 // The order's casts that are made, then those that are booked, and then those that wait.
 fn progress(line: Line, order: Int) -> List<Progress> {
-  var casts = line.made_for(order).map(cast => Progress.made(cast.mold, cast.number))
+  var casts = line.made_for(order, Quality.all).map(cast => Progress.made(cast.mold, cast.number))
   for mold in line.molds_in_use() {
     for ahead, slot in line.sequence(mold) {
       if slot.request_id is some(id) and line.requests[id].order == order {

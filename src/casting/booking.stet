@@ -1,8 +1,8 @@
 // Finding places for requests. Nothing in this file takes a place away.
 part of line
 
-// Gives each cast of a new order the best place that's free. Any that don't fit wait for a new
-// mold.
+// Gives each cast of a new order's item the best place that's free. Any that don't fit wait for a
+// new mold.
 pub fn Line.add_order(edit self, order: Int, quality: Quality, quantity: Size) {
   // Everyone who ordered earlier keeps the place that they had.
   claim @only_adds_to(old self)
@@ -52,7 +52,8 @@ fn Line.add_request(edit self, order: Int, quality: Quality) {
   prove every other, request in @requests { other == id or (old @requests).get(other) == request }
 }
 
-// That order is owed `count` more casts of this quality, and no other is owed any more or fewer.
+// That order is owed `count` more casts of this quality, and no other item is owed any more or
+// fewer.
 pub spec fn Line.adds_requests_to(
   self,
   earlier: Line,
@@ -61,7 +62,10 @@ pub spec fn Line.adds_requests_to(
   count: Int,
 ) -> Bool {
   (every other: Int {
-    @owed_to(other) == earlier.owed_to(other) + if other == order { count } else { 0 }
+    every kind: Quality {
+      @owed_to(other, kind)
+        == earlier.owed_to(other, kind) + if other == order and kind == quality { count } else { 0 }
+    }
   })
     and every id, request in @requests {
       earlier.requests.get(id) == request or (request.order == order and request.quality == quality)

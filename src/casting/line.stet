@@ -22,8 +22,13 @@ pub data Cast { mold: Size, number: Size }
 // A booked request has no number of its own, since that changes as others go ahead of it.
 pub type Place = waiting | booked(mold: Size) | made(Cast)
 
-// An order for three casts makes three requests.
+// An item of three casts makes three requests. An order has at most one item of each quality here.
 pub data Request { order: Int, quality: Quality, place: Place }
+
+// Whether it's for one of the order's items of these qualities.
+pub fn Request.is_for(self, order: Int, qualities: [Quality]) -> Bool {
+  @order == order and qualities.has(@quality)
+}
 
 fn Request.is_booked(self, mold: Size, quality: Quality) -> Bool {
   @place == :booked(mold) and @quality == quality
@@ -110,11 +115,13 @@ pub fn Line.is_fit_for(self, cast: Cast, quality: Quality) -> Bool {
   is_possible(@molds, Request { order: 0, quality, place: :made(cast) })
 }
 
-// How many casts the order is still owed.
-pub fn Line.owed_to(self, order: Int) -> Size {
-  @requests.count((_, request) => request.order == order)
+// How many casts of this quality the order is still owed.
+pub fn Line.owed_to(self, order: Int, quality: Quality) -> Size {
+  @requests.count((_, request) => request.order == order and request.quality == quality)
 }
 
-pub fn Line.places_of(self, order: Int) -> List<Place> {
-  @requests.values().filter(request => request.order == order).map(request => request.place)
+pub fn Line.places_of(self, order: Int, qualities: [Quality] = Quality.all) -> List<Place> {
+  @requests.values()
+    .filter(request => request.is_for(order, qualities))
+    .map(request => request.place)
 }

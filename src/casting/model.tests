@@ -11,20 +11,23 @@ pub type Few = Int where 0 <= it <= 3
 
 pub type Step =
   | order(Quality, Few)
+  | order_both(study: Few, display: Few)
   | add_mold(soft: Few, sharp: Few, saves_sharp: Bool)
   | pour(mold: Few, Outcome)
   | revise(mold: Few, soft: Few, sharp: Few, saves_sharp: Bool, is_retired: Bool)
   | cancel(order: Few)
+  | cancel_item(order: Few, Quality)
   | send(order: Few)
   | write_off(mold: Few, number: Few)
 
 type Steps = List<Step> where it.size <= 100  // The plain version is too slow for many more.
 
-// `open` has each open order's quantity, and `good` each good cast that's still on the site.
+// `open` has what each open order is owed of each quality, and `good` each good cast that's still
+// on the site.
 data World {
   line: Line = Line(),
   plain: Plain = Plain {},
-  open: Map<Int, Int> = Map(),
+  open: Map<Int, Map<Quality, Int>> = Map(),
   good: List<Cast> = [],
   next_order: Int = 1,
 }
@@ -40,7 +43,7 @@ pub fn busy_life(seed: u32, length: Size) -> List<Step> {
   var rng = random.new(seed), steps = List<Step>()
   for _ in 0..length {
     (a, b, c, is_heads) = (rng.below(4), rng.below(4), rng.below(4), rng.below(2) == 0)
-    steps.push(match rng.below(16) {
+    steps.push(match rng.below(18) {
       0..=1 => :order(:study, a)
       2..=3 => :order(:display, a)
       4 => :add_mold(a, b, is_heads)
@@ -49,6 +52,8 @@ pub fn busy_life(seed: u32, length: Size) -> List<Step> {
       10..=11 => :revise(a, b, c, is_heads, rng.below(6) == 0)
       12 => :cancel(a)
       13 => :send(a)
+      14 => :order_both(a, b)
+      15 => :cancel_item(a, if is_heads { :study } else { :display })
       else => :write_off(a, b)
     })
   }
@@ -68,7 +73,9 @@ fn live_through(steps: [Step]) {
 
 fn take_step(edit world: World, step: Step) {
   match step {
-    :order(quality, extra) => place_order(edit world, quality, extra + 1)
+    :order(quality, extra) => place_order(edit world, [(quality, extra + 1)])
+    :order_both(study, display) =>
+      place_order(edit world, [(:study, study + 1), (:display, display + 1)])
     :add_mold(soft, sharp, saves_sharp) => {
       world.line.add_mold(limits(soft, sharp, saves_sharp))
       world.plain.add_mold(limits(soft, sharp, saves_sharp))
@@ -79,10 +86,17 @@ fn take_step(edit world: World, step: Step) {
     }
     :cancel(nth) => if world.open.keys().get(nth) is some(order) {
       world.line.cancel(order)
-      world.plain.cancel(order)
+      world.plain.cancel(order, Quality.all)
       _ = world.open.swap_remove(order)
     }
-    :send(nth) => if world.open.keys().get(nth) is some(order) { send_order(edit world, order) }
+    :cancel_item(nth, quality) => if world.open.keys().get(nth) is some(order) {
+      world.line.cancel(order, qualities: [quality])
+      world.plain.cancel(order, [quality])
+      _ = world.open[order].swap_remove(quality)
+    }
+    :send(nth) => if world.open.keys().get(nth) is some(order) {
+      for quality in world.open[order].keys() { send_item(edit world, order, quality) }
+    }
     :write_off(mold, number) => {
       cast = Cast { mold, number }
       expect world.line.write_off(cast) == world.good.has(cast)
@@ -96,15 +110,19 @@ pub fn limits(soft: Few, sharp: Few, saves_sharp: Bool) -> Limits {
   Limits { expected: sharp + soft + 1, sharp, saves_sharp }
 }
 
-fn place_order(edit world: World, quality: Quality, quantity: Size) {
-  (order, available) = (world.next_order, world.plain.available(quality))
-  world.line.add_order(order, quality, quantity)
-  world.plain.add_order(order, quality, quantity)
-  world.open[order] = quantity
+fn place_order(edit world: World, items: [(Quality, Size)]) {
+  order = world.next_order
   world.next_order += 1
+  for (quality, quantity) in items {
+    available = world.plain.available(quality)
+    world.line.add_order(order, quality, quantity)
+    world.plain.add_order(order, quality, quantity)
+    world.open.get_or_insert(order, Map())[quality] = quantity
 
-  accepted = world.line.places_of(order).count(place => place is not :waiting)
-  expect accepted == min(quantity, available)
+    accepted =
+      world.line.places_of(order, qualities: [quality]).count(place => place is not :waiting)
+    expect accepted == min(quantity, available)
+  }
 }
 
 fn record_pour(edit world: World, mold: Size, outcome: Outcome) {
@@ -141,18 +159,20 @@ fn revise(edit world: World, mold: Size, new_limits: Limits, is_retired: Bool) {
   }
 }
 
-fn send_order(edit world: World, order: Int) {
-  ready = world.line.places_of(order).count(place => place is :made(_))
-  casts = world.line.send(order)
-  expect casts.size == ready and casts == world.plain.send(order)
-  world.open[order] -= ready
+fn send_item(edit world: World, order: Int, quality: Quality) {
+  ready = world.line.places_of(order, qualities: [quality]).count(place => place is :made(_))
+  casts = world.line.send(order, quality)
+  expect casts.size == ready and casts == world.plain.send(order, quality)
+  world.open[order][quality] -= ready
   world.good.retain(cast => not casts.has(cast))
 }
 
 // Each open order has all its requests, and each good cast is in exactly one place.
 fn expect_nothing_lost(world: World) {
-  expect world.line.requests.size == world.open.values().sum()
-  for order, quantity in world.open { expect world.line.places_of(order).size == quantity }
+  expect world.line.requests.size == world.open.values().sum(items => items.values().sum())
+  for order, items in world.open {
+    for quality, quantity in items { expect world.line.owed_to(order, quality) == quantity }
+  }
 
   var held = copy world.line.drawer
   for _, request in world.line.requests {

@@ -181,10 +181,14 @@ pub fn Plain.write_off(edit self, cast: Cast) -> Bool {
   is_here
 }
 
-pub fn Plain.send(edit self, order: Int) -> List<Cast> {
+pub fn Plain.send(edit self, order: Int, quality: Quality) -> List<Cast> {
+  @take_made(order, [quality])
+}
+
+fn Plain.take_made(edit self, order: Int, qualities: [Quality]) -> List<Cast> {
   var parcel = List<Cast>(), rest = List<Ticket>()
   for ticket in @tickets {
-    if ticket.order == order and ticket.place is :made(cast) {
+    if ticket.order == order and qualities.has(ticket.quality) and ticket.place is :made(cast) {
       parcel.push(cast)
     } else {
       rest.push(ticket)
@@ -195,9 +199,10 @@ pub fn Plain.send(edit self, order: Int) -> List<Cast> {
   parcel
 }
 
-pub fn Plain.cancel(edit self, order: Int) {
-  made = @send(order)
+// Cancels the order's items of these qualities.
+pub fn Plain.cancel(edit self, order: Int, qualities: [Quality]) {
+  made = @take_made(order, qualities)
   @drawer += made
-  @tickets.retain(ticket => ticket.order != order)
+  @tickets.retain(ticket => ticket.order != order or not qualities.has(ticket.quality))
   @share_out()
 }

@@ -126,7 +126,9 @@ pub spec fn Line.has_same_casts_as(self, earlier: Line) -> Bool {
 
 // Every order is owed as many casts as it was, of the same quality.
 pub spec fn Line.owes_the_same_as(self, earlier: Line) -> Bool {
-  @has_no_new_requests(earlier) and every order: Int { @owed_to(order) == earlier.owed_to(order) }
+  @has_no_new_requests(earlier) and every order: Int {
+    every quality: Quality { @owed_to(order, quality) == earlier.owed_to(order, quality) }
+  }
 }
 
 pub spec fn Line.has_no_new_requests(self, earlier: Line) -> Bool {

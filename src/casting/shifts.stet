@@ -2,13 +2,13 @@
 // told.
 part of line
 
-// How many casts of each order were shifted in each way.
-pub fn Line.shifts_since(self, earlier: Line) -> Map<(Int, Shift), Int> {
-  var counts = Map<(Int, Shift), Int>()
+// How many casts of each order's item were shifted in each way.
+pub fn Line.shifts_since(self, earlier: Line) -> Map<(Int, Quality, Shift), Int> {
+  var counts = Map<(Int, Quality, Shift), Int>()
   for id, was in earlier.requests {
     now = @requests.get(id) else continue
     if now.place == was.place { continue }
-    counts.get_or_insert((was.order, @shift(earlier, was.place, now.place)), 0) += 1
+    counts.get_or_insert((was.order, was.quality, @shift(earlier, was.place, now.place)), 0) += 1
   }
 
   counts
@@ -17,7 +17,7 @@ pub fn Line.shifts_since(self, earlier: Line) -> Map<(Int, Shift), Int> {
 // How many casts have lost the mold that they were booked on.
 pub fn Line.pushed_off_since(self, earlier: Line) -> Int {
   var total = 0
-  for (_, shift), count in @shifts_since(earlier) {
+  for (_, _, shift), count in @shifts_since(earlier) {
     if shift is :moved(_) | :pushed_off(_) { total += count }
   }
 

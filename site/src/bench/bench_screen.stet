@@ -131,12 +131,13 @@ view ToSend(stations: List<Station>) {
   if stations.is_empty() { <p class="muted">"Everything that's made has been sent."</p> }
   <ul class="list parcels">
     for station in stations {
-      for batch in station.made key batch.tag.order {
+      for batch in station.made key (batch.tag.order, batch.tag.quality) {
         <li>
           <div>
             <a href="/orders/{batch.tag.order}">{tags.describe(batch.tag)}</a>
             <small>"{batch.count} × {station.bone.name}"</small>
           </div>
+          <span class="badge {batch.tag.quality.name}">{batch.tag.quality.label}</span>
         </li>
       }
     }

@@ -61,7 +61,7 @@ view WaitingList(waiting: List<Batch>) {
       <p class="muted">"Nobody is waiting."</p>
     } else {
       <ol class="list waiting">
-        for batch in waiting key batch.tag.order {
+        for batch in waiting key (batch.tag.order, batch.tag.quality) {
           <li>
             <TagLine tag={batch.tag}/><span class="number end">{words.casts(batch.count)}</span>
           </li>
