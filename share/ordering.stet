@@ -2,6 +2,7 @@
 import ./bone { Name, Quality }
 
 pub const max_quantity = 30
+pub const max_items = 10
 
 pub type Quantity = Int where 1 <= it <= max_quantity, "Order from 1 to 30 at a time."
 
@@ -9,6 +10,9 @@ pub type Address = Text
   where not it.is_blank() and it.char_count() <= 300, "Enter an address of up to 300 characters."
 
 pub type Note = Text where it.char_count() <= 500, "Keep it to 500 characters."
+
+// What tells an item from the others in its order.
+pub data ItemKey { bone_id: Text, quality: Quality }
 
 pub data Wanted {
   quality: Quality = :display,

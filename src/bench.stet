@@ -61,8 +61,8 @@ fn describe(db: State, staff: Staff, id: Str) -> Station {
 }
 
 fn tag(db: State, staff: Staff, request: Request) -> Tag {
-  wanted = access.order(db, User.of_staff(staff), request.order).order.wanted
-  Tag { order: request.order, institution: wanted.institution, quality: request.quality }
+  order = access.order(db, User.of_staff(staff), request.order).order
+  Tag { order: request.order, institution: order.institution, quality: request.quality }
 }
 
 // This is none if the mold has no casts left.

@@ -2,21 +2,23 @@
 // would notice if the ledger asked for too little.
 import ../share/bone { Quality }
 import ../share/limits { Limits }
-import ./casting/line { tampered }
+import ./casting/line { Request, tampered }
 import ./casting/mold { Outcome, pour }
-import ./orders { wanted }
+import ./order { item_key, sample_order }
 
 fn cast(number: Size) -> Cast { Cast { mold: 0, number } }
 
-fn skulls(quality: Quality, quantity: Int, sent: [Cast]) -> Order {
-  Order {
-    bone_id: "skull",
-    wanted: wanted(quality, quantity),
-    email: "",
-    unit_price: 95,
-    placed_at: Moment.epoch(),
-    sent,
-  }
+fn casts(quantity: Int, sent: [Cast], is_canceled: Bool = false) -> Item {
+  Item { quantity, unit_price: 95, sent, is_canceled }
+}
+
+fn skulls(quality: Quality, quantity: Int, sent: [Cast], is_canceled: Bool = false) -> Order {
+  sample_order([(item_key("skull", quality), casts(quantity, sent, is_canceled))])
+}
+
+// An order with both qualities of skull.
+fn pair(study: Item, display: Item) -> Order {
+  sample_order([(item_key("skull", :study), study), (item_key("skull", :display), display)])
 }
 
 // Only casts 1 and 2 are sharp, and 2 failed. Order 1 was sent cast 1, and waits for another. Order
@@ -61,15 +63,17 @@ test "what an open order has been sent and what it's owed add up to its quantity
 }
 
 test "a closed order is owed nothing, and was sent no more than it asked for" {
-  expect passes_with(2, Order { ..skulls(:display, 2, [cast(3)]), is_canceled: true })
+  expect passes_with(2, skulls(:display, 2, [cast(3)], is_canceled: true))
   expect not passes_with(1, skulls(:study, 1, [cast(1)]))
-  expect not passes_with(1, Order { ..skulls(:study, 2, [cast(1)]), is_canceled: true })
-  expect not passes_with(2, Order { ..skulls(:display, 1, [cast(3), cast(5)]), is_canceled: true })
+  expect not passes_with(1, skulls(:study, 2, [cast(1)], is_canceled: true))
+  expect not passes_with(2, skulls(:display, 1, [cast(3), cast(5)], is_canceled: true))
 }
 
 test "each request is for an order of its own bone and quality" {
   expect not passes_with(1, skulls(:display, 2, [cast(1)]))
-  expect not passes_with(1, Order { ..skulls(:study, 2, []), bone_id: "jaw", is_canceled: true })
+  expect not passes_with(1, sample_order([
+    (item_key("jaw", :study), casts(2, [], is_canceled: true)),
+  ]))
   expect not passes_with_requests((edit requests) => {
     requests[5] = Request { order: 7, quality: :study, place: :waiting }
   })
@@ -85,4 +89,11 @@ test "a cast that was sent isn't sent again, and isn't still on the site" {
   expect not passes_with(2, skulls(:display, 1, [cast(1)]))
   expect not passes_with(2, skulls(:display, 2, [cast(3), cast(3)]))
   expect not passes_with(2, skulls(:display, 1, [cast(4)]))
+}
+
+test "each item of an order balances by itself, and no two have the same cast" {
+  expect passes_with(1, pair(casts(2, [cast(1)]), casts(1, [cast(5)])))
+  expect not passes_with(1, pair(casts(1, [cast(1)]), casts(2, [cast(5)])))
+  expect not passes_with(1, pair(casts(2, [cast(1)]), casts(1, [])))
+  expect not passes_with(1, pair(casts(2, [cast(1)]), casts(1, [cast(1)])))
 }

@@ -3,20 +3,47 @@
 part of ledger
 
 pub proof fn placing_keeps_balance(before: State, after: State, number: Int, order: Order) {
-  spec (earlier, later) = (line_of(before, order.bone_id), line_of(after, order.bone_id))
-
-  require order_at(before, number) is none and order.sent.is_empty() and not order.is_canceled
-  require saves_only(before, after, number, order)
-  require later.adds_requests_to(earlier, number, order.wanted.quality, order.wanted.quantity)
-  require later.honors_casts_of(earlier)
+  require order_at(before, number) is none and saves_order(before, after, number, order)
+  require every _, item in order.items { item.sent.is_empty() and not item.is_canceled }
+  require has_booked(before, after, number, order, order.items.keys())
 
   claim if is_balanced(before) { is_balanced(after) }
 
   if not is_balanced(before) { return }
-  prove earlier.owed_to(number, order.wanted.quality) == 0
-  prove orders_match_lines(after)
-  prove requests_match_orders(after)
+  prove items_match_lines(after)
+  prove requests_match_items(after)
   prove no_cast_is_sent_twice(after)
+}
+
+// The lines have gained requests for these of the order's items, and no others.
+pub spec fn has_booked(
+  before: State,
+  after: State,
+  number: Int,
+  order: Order,
+  keys: [ItemKey],
+) -> Bool {
+  every bone_id: Text {
+    (earlier, later) = (line_of(before, bone_id), line_of(after, bone_id))
+    later.honors_casts_of(earlier)
+      and (every id, request in later.requests {
+        earlier.requests.get(id) == request
+          or (request.order == number
+            and order.items.has(ItemKey { bone_id, quality: request.quality }))
+      })
+      and every other: Int {
+        every quality: Quality {
+          key = ItemKey { bone_id, quality }
+          later.owed_to(other, quality)
+            == earlier.owed_to(other, quality)
+              + if other == number and keys.has(key) {
+                order.items.get(key)?.quantity else 0
+              } else {
+                0
+              }
+        }
+      }
+  }
 }
 
 pub proof fn sending_keeps_balance(
@@ -24,53 +51,66 @@ pub proof fn sending_keeps_balance(
   after: State,
   number: Int,
   order: Order,
+  key: ItemKey,
   parcel: [Cast],
 ) {
-  spec (earlier, later) = (line_of(before, order.bone_id), line_of(after, order.bone_id))
+  spec (earlier, later) = (line_of(before, key.bone_id), line_of(after, key.bone_id))
 
-  require order_at(before, number) is some(was)
+  require item_at(before, number, key) is some(was)
     and was.is_open()
-    and identical(order, Order { ..was, sent: order.sent })
-    and order.sent == was.sent + parcel
-  require saves_only(before, after, number, order)
-    and later.has_sent(parcel, number, order.wanted.quality, earlier)
+    and order.items.get(key) is some(now)
+    and identical(now, Item { ..was, sent: now.sent })
+    and now.sent == was.sent + parcel
+  require every other: ItemKey {
+    other == key or identical(order.items.get(other), item_at(before, number, other))
+  }
+
+  require saves_order(before, after, number, order)
+    and after.lines.differs_only_at(before.lines, key.bone_id)
+  require later.has_sent(parcel, number, key.quality, earlier)
 
   claim if is_balanced(before) { is_balanced(after) }
 
   if not is_balanced(before) { return }
   prove every cast in parcel {
-    earlier.is_fit_for(cast, order.wanted.quality) and earlier.has_cast(cast)
+    earlier.is_fit_for(cast, key.quality) and earlier.has_cast(cast)
   }
 
   prove every cast in parcel {
     not later.has_cast(cast) and parcel.count(it => it == cast) == 1
   }
 
-  prove matches(order, number, later)
-  prove orders_match_lines(after)
-  prove requests_match_orders(after)
+  prove matches(order.items[key], number, key.quality, later)
+  prove items_match_lines(after)
+  prove requests_match_items(after)
   prove no_cast_is_sent_twice(after)
 }
 
-pub proof fn canceling_keeps_balance(before: State, after: State, number: Int, order: Order) {
-  spec (earlier, later) = (line_of(before, order.bone_id), line_of(after, order.bone_id))
+pub proof fn canceling_keeps_balance(
+  before: State,
+  after: State,
+  number: Int,
+  order: Order,
+  bone_id: Text,
+  qualities: [Quality],
+) {
+  spec (earlier, later) = (line_of(before, bone_id), line_of(after, bone_id))
 
-  require order_at(before, number) is some(was)
-    and identical(order, Order { ..was, is_canceled: true })
-  require saves_only(before, after, number, order)
-    and later.has_canceled(number, [order.wanted.quality], earlier)
+  require order_at(before, number) is some(was) and order.has_canceled(bone_id, qualities, was)
+  require saves_order(before, after, number, order)
+    and after.lines.differs_only_at(before.lines, bone_id)
+  require later.has_canceled(number, qualities, earlier)
 
   claim if is_balanced(before) { is_balanced(after) }
 
   if not is_balanced(before) { return }
-  prove orders_match_lines(after)
-  prove requests_match_orders(after)
+  prove items_match_lines(after)
+  prove requests_match_items(after)
   prove no_cast_is_sent_twice(after)
 }
 
-// The change saved this order and its bone's line, and no other.
-spec fn saves_only(before: State, after: State, number: Int, order: Order) -> Bool {
+// The change saved this order, and no other.
+spec fn saves_order(before: State, after: State, number: Int, order: Order) -> Bool {
   identical(order_at(after, number), some(order))
     and after.orders.differs_only_at(before.orders, number)
-    and after.lines.differs_only_at(before.lines, order.bone_id)
 }

@@ -1,22 +1,51 @@
-// An order as it's saved. While it's open, the casts that it's owed are requests on its bone's
-// line.
+// An order as it's saved. The casts that an open item is owed are requests on its bone's line.
 import json { Json }
 import server/private_rows { Private }
 import server/store
-import ../share/bone { Price }
+import ../share/bone { Name, Price, Quality }
 import ../share/happening { Happening }
-import ../share/ordering { Wanted }
+import ../share/ordering { Address, ItemKey, Note, Quantity, max_items }
 import ./casting/line { Cast, Request }
+import ./order_v1 { OrderV1 }
 
-// Casts can be sent as they're made, and canceling covers whatever hasn't been.
-pub data Order {
-  bone_id: Text,
-  wanted: Wanted,
-  email: Text,  // the customer's, for the invoice
+// Canceling an item covers whatever hasn't been sent.
+pub data Item {
+  quantity: Quantity,
   unit_price: Price,
-  placed_at: Moment,
   sent: List<Cast> = [],
   is_canceled: Bool = false,
+}
+
+pub data Order {
+  items: Map<ItemKey, Item>,
+  institution: Name,
+  address: Address,
+  note: Note = "",
+  email: Text,  // the customer's, for the invoice
+  placed_at: Moment,
+} where 1 <= items.size <= max_items
+
+pub Order is store.Row {
+  version = 2
+
+  fn upgrade(take old: OrderV1) -> Order {
+    var items = Map<ItemKey, Item>()
+    items[ItemKey { bone_id: old.bone_id, quality: old.wanted.quality }] = Item {
+      quantity: old.wanted.quantity,
+      unit_price: old.unit_price,
+      sent: old.sent,
+      is_canceled: old.is_canceled,
+    }
+
+    Order {
+      items,
+      institution: old.wanted.institution,
+      address: old.wanted.address,
+      note: old.wanted.note,
+      email: old.email,
+      placed_at: old.placed_at,
+    }
+  }
 }
 
 // Whoever may see an order is sent the whole of each event in its history.
@@ -27,26 +56,40 @@ pub Event is Json
 // Each key starts with the customer's id.
 pub data OrderIndexes {
   customer: store.Index<Text>,
-  open: store.Index<Text>,
-  placed: store.Index<(Text, Moment)>,
+  open_items: store.Index<Text>,
+  placed_items: store.Index<(Text, Moment, Int)>,  // a key for each item, ending in its position
 }
 
 pub OrderIndexes is store.Indexes<Int, Private<Order>> {
   fn add_keys(edit self, _number: Int, stored: Private<Order>) {
+    order = stored.read_for_index(@customer)
     @customer.add(stored.owner)
-    if stored.read_for_index(@open).is_open() { @open.add(stored.owner) }
-    @placed.add((stored.owner, stored.read_for_index(@placed).placed_at))
+    if order.is_open() {
+      @open_items.add_amount(stored.owner, order.open_items().size)
+    }
+
+    for position in 0..order.items.size {
+      @placed_items.add((stored.owner, order.placed_at, position))
+    }
   }
 }
 
 // No order is ever removed, so this bounds how fast one account can fill the store. It leaves room
-// to open as many orders as are allowed, cancel them all and start again.
-pub const max_daily_orders = 100
+// to open as many items as are allowed, cancel them all and start again.
+pub const max_daily_items = 100
 
-pub fn Order.is_open(self) -> Bool { not @is_canceled and @sent.size < @wanted.quantity }
+pub fn Item.is_open(self) -> Bool { not @is_canceled and @sent.size < @quantity }
 
-pub fn Order.add_parcel(edit self, casts: [Cast]) {
-  claim identical(self, Order { ..old self, sent: @sent }) and @sent == (old @sent) + casts
+pub fn Order.is_open(self) -> Bool {
+  any _, item in @items { item.is_open() }
+}
+
+pub fn Order.open_items(self) -> List<ItemKey> {
+  @items.keys().filter(key => @items[key].is_open())
+}
+
+pub fn Item.add_parcel(edit self, casts: [Cast]) {
+  claim identical(self, Item { ..old self, sent: @sent }) and @sent == (old @sent) + casts
   claim @sent[..(old @sent).size] == old @sent
   claim every cast in casts { @sent.has(cast) }
   claim every at in (old @sent).size..@sent.size { casts.has(@sent[at]) }
@@ -54,15 +97,41 @@ pub fn Order.add_parcel(edit self, casts: [Cast]) {
   @sent.extend(casts)
 }
 
-// Whether the order is no longer owed what this request of its own stood for.
-pub fn Order.settles(self, request: Request) -> Bool {
-  @is_canceled or (request.place is :made(cast) and @sent.has(cast))
+pub fn Order.cancel(edit self, bone_id: Text, qualities: [Quality]) {
+  claim @has_canceled(bone_id, qualities, old self)
+
+  for quality in qualities { @items[ItemKey { bone_id, quality }].is_canceled = true }
 }
 
-// Nothing happens to a closed order. The terms of an open one are fixed, and what has been sent
-// stays sent.
+// Its items of that bone and those qualities are canceled, and nothing else has changed.
+pub spec fn Order.has_canceled(self, bone_id: Text, qualities: [Quality], earlier: Order) -> Bool {
+  identical(self, Order { ..earlier, items: @items }) and every key: ItemKey {
+    if key.bone_id == bone_id and qualities.has(key.quality) {
+      earlier.items.get(key) is some(was)
+        and identical(@items.get(key), some(Item { ..was, is_canceled: true }))
+    } else {
+      identical(@items.get(key), earlier.items.get(key))
+    }
+  }
+}
+
+// Whether the order is no longer owed what this request of its own stood for.
+pub fn Order.settles(self, bone_id: Text, request: Request) -> Bool {
+  item = @items.get(ItemKey { bone_id, quality: request.quality }) else return false
+  item.is_canceled or (request.place is :made(cast) and item.sent.has(cast))
+}
+
+// An order keeps its terms and its items, and gains no more.
 pub fn Order.can_become(self, later: Order) -> Bool {
-  has_same_terms = later == Order { ..self, sent: later.sent, is_canceled: later.is_canceled }
+  later == Order { ..self, items: later.items }
+    and (every key, _ in later.items { @items.has(key) })
+    and every key, item in @items { later.items.get(key) is some(now) and item.can_become(now) }
+}
+
+// Nothing happens to a closed item. The terms of an open one are fixed, and what has been sent
+// stays sent.
+pub fn Item.can_become(self, later: Item) -> Bool {
+  has_same_terms = later == Item { ..self, sent: later.sent, is_canceled: later.is_canceled }
   keeps_sent = @sent.size <= later.sent.size and later.sent[..@sent.size] == @sent
   later == self or (@is_open() and has_same_terms and keeps_sent)
 }

@@ -1,20 +1,20 @@
 // Placing orders and closing them.
 import calls { Seen }
 import server/backend { Staff, Tx, User }
-import ../share/bone { Bone }
-import ../share/ordering { Note, Wanted }
+import ../share/bone { Bone, Quality }
+import ../share/ordering { ItemKey, Note, Wanted }
 import ./access { FoundOrder }
 import ./casting/line { Line }
 import ./history
 import ./ledger
-import ./order { Order, max_daily_orders, seal }
+import ./order { Item, Order, max_daily_items, seal }
 import ./state { State }
 import ./tracking { Standing }
 
 const first_number = 1001
 
 // This bounds how long one account can make a line. It can still book a whole mold (NOTES.md).
-const max_open_orders = 40
+const max_open_items = 40
 
 // Returns the order's number. `expected_to_wait` is how many of the casts the customer was told
 // would wait for a new mold.
@@ -33,7 +33,7 @@ export mutation place(
     bone,
     "This bone's price or details have changed. Check them and order again.",
   )
-  check_limits(db, user, tx.now)
+  check_limits(db, user, tx.now, 1)
 
   var line = access.line(db, bone_id)
   number = first_number + db.orders.size()
@@ -42,11 +42,13 @@ export mutation place(
   check_wait(waiting, expected_to_wait)
 
   email = tx.members.get(user.id)?.name else panic("a customer has an account")
+  item = Item { quantity: wanted.quantity, unit_price: bone.price(wanted.quality) }
   order = Order {
-    bone_id,
-    wanted,
+    items: Map.of_pairs([(ItemKey { bone_id, quality: wanted.quality }, item)]),
+    institution: wanted.institution,
+    address: wanted.address,
+    note: wanted.note,
     email,
-    unit_price: bone.price(wanted.quality),
     placed_at: tx.now,
   }
 
@@ -57,14 +59,18 @@ export mutation place(
   number
 }
 
-fn check_limits(db: State, user: User, now: Moment) {
-  if db.orders.count_by(it => it.open, user.id) >= max_open_orders {
-    fail calls.invalid("You have {max_open_orders} orders open. Please wait until some are sent.")
+fn check_limits(db: State, user: User, now: Moment, new_items: Size) {
+  open = db.orders.sum_by(it => it.open_items, user.id)
+  if open + new_items > max_open_items {
+    fail calls.invalid(
+      "You have {open} items open, and may have {max_open_items} at most. Please wait until some are sent."
+    )
   }
 
-  if db.placed_in_last_day(user.id, now) >= max_daily_orders {
+  placed = db.placed_in_last_day(user.id, now)
+  if placed + new_items > max_daily_items {
     fail calls.invalid(
-      "You've placed {max_daily_orders} orders in a day. Please try again tomorrow."
+      "You've ordered {placed} items in a day, and may order {max_daily_items} at most. Please try again tomorrow."
     )
   }
 }
@@ -77,19 +83,26 @@ fn check_wait(waiting: Int, expected_to_wait: Int) {
   }
 }
 
-// Sends whichever of the order's casts have been made.
+// Sends whichever of the order's casts have been made, in one parcel.
 export mutation send(staff: Staff, edit db: State, edit tx: Tx, seen: Seen<Standing>, note: Note) {
   var found = open_order(db, User.of_staff(staff), seen)
-  var line = access.line(db, found.order.bone_id)
-  casts = line.send(found.number, found.order.wanted.quality)
-  if casts.is_empty() {
+  var count = 0
+  for key in found.order.open_items() { count += send_item(edit db, edit tx, edit found, key) }
+  if count == 0 {
     fail calls.invalid("None of this order's casts is ready to send.")
   }
 
-  found.order.add_parcel(casts)
-  history.add(edit db, edit tx, found.number, :sent(casts.size, note))
-  save(edit db, edit tx, found, line)
-  proof ledger.sending_keeps_balance(old db, db, found.number, found.order, casts)
+  history.add(edit db, edit tx, found.number, :sent(count, note))
+}
+
+// Returns how many casts were sent.
+fn send_item(edit db: State, edit tx: Tx, edit found: FoundOrder, key: ItemKey) -> Size {
+  var line = access.line(db, key.bone_id)
+  casts = line.send(found.number, key.quality)
+  found.order.items[key].add_parcel(casts)
+  save(edit db, edit tx, found, key.bone_id, line)
+  proof ledger.sending_keeps_balance(old db, db, found.number, found.order, key, casts)
+  casts.size
 }
 
 export mutation cancel(
@@ -105,12 +118,26 @@ export mutation cancel(
     fail calls.invalid("Tell the customer why.", field: "reason")
   }
 
-  var line = access.line(db, found.order.bone_id)
-  line.cancel(found.number)
-  found.order.is_canceled = true
+  keys = found.order.open_items()
   history.add(edit db, edit tx, found.number, :canceled(by_staff, reason))
-  save(edit db, edit tx, found, line)
-  proof ledger.canceling_keeps_balance(old db, db, found.number, found.order)
+  for bone_id in Set.of(keys.map(key => key.bone_id)) {
+    qualities = Quality.all.filter(quality => keys.has(ItemKey { bone_id, quality }))
+    cancel_bone(edit db, edit tx, edit found, bone_id, qualities)
+  }
+}
+
+fn cancel_bone(
+  edit db: State,
+  edit tx: Tx,
+  edit found: FoundOrder,
+  bone_id: Text,
+  qualities: [Quality],
+) {
+  var line = access.line(db, bone_id)
+  line.cancel(found.number, qualities: qualities)
+  found.order.cancel(bone_id, qualities)
+  save(edit db, edit tx, found, bone_id, line)
+  proof ledger.canceling_keeps_balance(old db, db, found.number, found.order, bone_id, qualities)
 }
 
 fn open_order(db: State, user: User, seen: Seen<Standing>) -> FoundOrder {
@@ -129,12 +156,11 @@ fn open_order(db: State, user: User, seen: Seen<Standing>) -> FoundOrder {
   found
 }
 
-fn save(edit db: State, edit tx: Tx, found: FoundOrder, line: Line) {
+fn save(edit db: State, edit tx: Tx, found: FoundOrder, bone_id: Str, line: Line) {
   claim found.is_saved_in(db) and db.orders.differs_only_at(old db.orders, found.number)
-  claim identical(db.lines.row(found.order.bone_id), some(line))
-  claim db.lines.differs_only_at(old db.lines, found.order.bone_id)
-    and history.only_grows(old db, db)
+  claim identical(db.lines.row(bone_id), some(line))
+  claim db.lines.differs_only_at(old db.lines, bone_id) and history.only_grows(old db, db)
 
   db.orders.put(found.number, seal(found.customer_id, found.order))
-  history.save_line(edit db, edit tx, found.order.bone_id, line)
+  history.save_line(edit db, edit tx, bone_id, line)
 }

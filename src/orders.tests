@@ -70,12 +70,12 @@ test "nobody orders at a price that has changed, or a bone that's off sale" with
   })
 }
 
-test "a visitor can't order, and a customer can't have more than forty orders open" with scenarios {
+test "a visitor can't order, and a customer can't have more than forty items open" with scenarios {
   play(() => {
     (skull, ann) = (add_skull(signed_in("admin"), 10, 4), joined("ann"))
     expect anonymous().send(ordering(skull, :study, 1)) fails e and e.kind is :signed_out
     for _ in 0..40 { _ = ann.send(ordering(skull, :display, 1)) }
-    expect ann.send(ordering(skull, :display, 1)) fails e and e.message.contains("40 orders open")
+    expect ann.send(ordering(skull, :display, 1)) fails e and e.message.contains("40 items open")
     expect joined("bo").send(ordering(skull, :display, 1)) == 1041
   })
 }
@@ -94,7 +94,7 @@ test "an order that's sent or canceled stops counting as open, but not one that'
 
     ann.send(Server.orders.cancel(seen_by(ann, 1002), ""))
     expect ann.send(ordering(skull, :display, 1)) == 1042
-    expect ann.send(ordering(skull, :display, 1)) fails e and e.message.contains("40 orders open")
+    expect ann.send(ordering(skull, :display, 1)) fails e and e.message.contains("40 items open")
   })
 }
 
@@ -105,7 +105,7 @@ fn order_and_cancel(customer: TestClient, skull: Str, times: Int) {
   }
 }
 
-test "canceling doesn't let a customer place more than a hundred orders in a day" with scenarios {
+test "canceling doesn't let a customer order more than a hundred items in a day" with scenarios {
   play(() => {
     (skull, ann) = (add_skull(signed_in("admin"), 10, 4), joined("ann"))
     order_and_cancel(ann, skull, 60)
@@ -114,15 +114,15 @@ test "canceling doesn't let a customer place more than a hundred orders in a day
     order_and_cancel(ann, skull, 1)
     kill()
     start([])
-    expect ann.send(ordering(skull, :display, 1)) fails e and e.message.contains("100 orders")
+    expect ann.send(ordering(skull, :display, 1)) fails e and e.message.contains("100 items")
     expect joined("bo").send(ordering(skull, :display, 1)) == 1101
 
     // The first sixty stop counting a day after they were placed, and the rest still count.
     wait(11h + 59m)
-    expect ann.send(ordering(skull, :display, 1)) fails e and e.message.contains("100 orders")
+    expect ann.send(ordering(skull, :display, 1)) fails e and e.message.contains("100 items")
     wait(2m)
     order_and_cancel(ann, skull, 60)
-    expect ann.send(ordering(skull, :display, 1)) fails e and e.message.contains("100 orders")
+    expect ann.send(ordering(skull, :display, 1)) fails e and e.message.contains("100 items")
   })
 }
 

@@ -1,7 +1,9 @@
 // The tests behind `State.rules`. Each public one is given the State before a change and after it.
 // The helpers' claims name an easy case, which shortens the proof for each mutation.
+import server/private_rows { Private }
+import ../share/ordering { ItemKey }
 import ./casting/line { Line }
-import ./order { Order, max_daily_orders, open_for_rules }
+import ./order { Item, Order, max_daily_items, open_for_rules }
 import ./state { State }
 
 pub fn pours_stay(before: State, after: State) -> Bool {
@@ -70,7 +72,7 @@ pub fn orders_stay_with_owners(before: State, after: State, user_id: Str, is_sta
 pub fn orders_are_paced(before: State, after: State, now: Moment) -> Bool {
   after.orders.all_changes(before.orders, (_, was, added) => {
     (none, some(stored)) = (was, added) else return true
-    after.placed_in_last_day(stored.owner, now) <= max_daily_orders
+    after.placed_in_last_day(stored.owner, now) <= max_daily_items
   })
 }
 
@@ -81,38 +83,53 @@ pub fn orders_are_only_closed(before: State, after: State) -> Bool {
   })
 }
 
-// Each cast that's added to an order's `sent` was waiting on the site for that very order.
+// Each cast that's added to an item's `sent` was waiting on the site for that very item.
 pub fn only_made_casts_are_sent(before: State, after: State, is_staff: Bool) -> Bool {
   after.orders.all_changes(before.orders, (number, was, now) => {
     stored = now else return true
-    already_sent = if was is some(earlier) { open_for_rules(earlier).sent.size } else { 0 }
-    may_send(before, number, open_for_rules(stored), already_sent, is_staff)
+    every key, item in open_for_rules(stored).items {
+      may_send(before, number, key, item, count_sent(was, key), is_staff)
+    }
   })
 }
 
-fn may_send(before: State, number: Int, order: Order, already_sent: Size, is_staff: Bool) -> Bool {
-  claim if order.sent.size <= already_sent { result }
-
-  if order.sent.size <= already_sent { return true }
-  line = before.lines.get(order.bone_id) else Line()
-  is_staff and every at in already_sent..order.sent.size {
-    line.has_made(order.sent[at], number, order.wanted.quality)
+fn count_sent(stored: Private<Order>?, key: ItemKey) -> Size {
+  if stored is some(order) and open_for_rules(order).items.get(key) is some(item) {
+    item.sent.size
+  } else {
+    0
   }
 }
 
-// A request stays on the line, for the same order, until its cast is sent or that order is
-// canceled.
+fn may_send(
+  before: State,
+  number: Int,
+  key: ItemKey,
+  item: Item,
+  already_sent: Size,
+  is_staff: Bool,
+) -> Bool {
+  claim if item.sent.size <= already_sent { result }
+
+  if item.sent.size <= already_sent { return true }
+  line = before.lines.get(key.bone_id) else Line()
+  is_staff and every at in already_sent..item.sent.size {
+    line.has_made(item.sent[at], number, key.quality)
+  }
+}
+
+// A request stays on the line, for the same item, until its cast is sent or that item is canceled.
 pub fn requests_stay(before: State, after: State) -> Bool {
-  after.lines.all_changes(before.lines, (_, was, now) => {
+  after.lines.all_changes(before.lines, (bone_id, was, now) => {
     (earlier, later) = (was else Line(), now else return false)
-    later.carries_on_from(earlier) and only_settled_leave(earlier, later, after)
+    later.carries_on_from(earlier) and only_settled_leave(bone_id, earlier, later, after)
   })
 }
 
-fn only_settled_leave(earlier: Line, later: Line, after: State) -> Bool {
+fn only_settled_leave(bone_id: Text, earlier: Line, later: Line, after: State) -> Bool {
   every id, request in earlier.requests {
     later.requests.has(id)
       or (after.orders.get(request.order) is some(stored)
-        and open_for_rules(stored).settles(request))
+        and open_for_rules(stored).settles(bone_id, request))
   }
 }

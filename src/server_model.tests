@@ -154,7 +154,7 @@ fn Site.expect_all_is_shown(self) {
     casts = @casts_of(order)
     expect listed.has(shown.summary)
       and @customer(order).send(Server.tracking.mine()).has(shown.summary)
-    expect shown.casts == casts and shown.summary.stage == stage_of(order, casts)
+    expect shown.items[0].casts == casts and shown.summary.stage == stage_of(order, casts)
 
     charged = if order.is_canceled { order.sent.size } else { order.quantity }
     expect shown.summary.total

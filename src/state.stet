@@ -31,9 +31,9 @@ pub type State {
 
 pub State is store.Tables
 
-// How many orders the customer has placed in the 24 hours up to `now`, including canceled ones.
+// How many items the customer has ordered in the 24 hours up to `now`, including canceled ones.
 pub fn State.placed_in_last_day(self, customer_id: Text, now: Moment) -> Int {
-  @orders.all_by(it => it.placed).under(customer_id).after((customer_id, now - 24h)).count()
+  @orders.all_by(it => it.placed_items).under(customer_id).after((customer_id, now - 24h)).count()
 }
 
 pub const database = saved_state.Database<State>.new()
@@ -66,7 +66,7 @@ pub State is saved_state.Stored {
     tx.guard_rule("only staff can set someone else's name", only_own_name or is_staff)
 
     tx.guard_rule(
-      "a customer only places so many orders in a day",
+      "a customer only orders so many items in a day",
       rules.orders_are_paced(before, after, tx.now),
     )
 

@@ -5,7 +5,7 @@ import ../share/limits { Limits }
 import ./casting/line { Cast, tampered }
 import ./casting/mold { Outcome, pour }
 import ./catalog { sample_bone }
-import ./orders { wanted }
+import ./order { Item, item_key, sample_order }
 
 // Returns the first rule that stops `user_id` from making this edit, or "" if none does. The State
 // has one bone, with a good pour behind it. Ann's order 1 has that cast and two more booked, which
@@ -53,15 +53,16 @@ fn order_by(
   sent: [Cast] = [],
   is_canceled: Bool = false,
 ) -> Private<Order> {
-  Private(customer_id, Order {
-    bone_id: "skull",
-    wanted: wanted(:display, 3),
-    email: "",
-    unit_price: bone.Dollars.units(unit_price * 100),
-    placed_at: Moment.epoch(),
-    sent,
-    is_canceled,
-  })
+  item = Item { quantity: 3, unit_price: bone.Dollars.units(unit_price * 100), sent, is_canceled }
+  Private(customer_id, sample_order([(item_key("skull", :display), item)]))
+}
+
+// Like `order_by`, with a study item too.
+fn pair_by(customer_id: Str) -> Private<Order> {
+  Private(customer_id, sample_order([
+    (item_key("skull", :display), Item { quantity: 3, unit_price: 95 }),
+    (item_key("skull", :study), Item { quantity: 1, unit_price: 240 }),
+  ]))
 }
 
 const first_cast = Cast { mold: 0, number: 1 }
@@ -178,12 +179,19 @@ test "only its customer places an order, and only they or staff change it" {
   expect broken_by("bo", current => current.orders.put(1, canceled)) == rule
 }
 
-test "a customer only places so many orders in a day" {
-  rule = "a customer only places so many orders in a day"
+test "a customer only orders so many items in a day" {
+  rule = "a customer only orders so many items in a day"
   (customer_id, last) = each(("ann", 100), ("bo", 102))  // Ann has placed two already.
   for extra in 0..=1 {
     expect broken_by(customer_id, current => {
       for number in 3..=last + extra { current.orders.put(number, order_by(customer_id)) }
+    }) == if extra == 0 { "" } else { rule }
+  }
+
+  // Half as many orders reach the limit if each has two items.
+  for extra in 0..=1 {
+    expect broken_by(customer_id, current => {
+      for number in 3..=last / 2 + 1 + extra { current.orders.put(number, pair_by(customer_id)) }
     }) == if extra == 0 { "" } else { rule }
   }
 }
@@ -192,14 +200,20 @@ test "an order keeps its terms, and is closed only once" {
   rule = "an order keeps its terms, and is closed only once"
   expect broken_by("ann", current => current.orders.put(1, order_by("ann", unit_price: 1))) == rule
   expect broken_by("ann", current => current.orders.put(2, order_by("ann"))) == rule
+
+  // No item is added or dropped later, and the address stays.
+  expect broken_by("ann", current => current.orders.put(1, pair_by("ann"))) == rule
+  single = copy order.open_for_rules(order_by("ann"))
+  expect not order.open_for_rules(pair_by("ann")).can_become(single)
+  expect not single.can_become(Order { ..single, address: "2 Sturt Road" })
 }
 
 test "what has been sent stays sent" {
   second_cast = Cast { mold: 0, number: 2 }
-  partly_sent = copy order.open_for_rules(order_by("ann", sent: [first_cast]))
-  expect partly_sent.can_become(Order { ..partly_sent, sent: [first_cast, second_cast] })
-  expect not partly_sent.can_become(Order { ..partly_sent, sent: [] })
-  expect not partly_sent.can_become(Order { ..partly_sent, sent: [second_cast, first_cast] })
+  partly_sent = Item { quantity: 3, unit_price: 95, sent: [first_cast] }
+  expect partly_sent.can_become(Item { ..partly_sent, sent: [first_cast, second_cast] })
+  expect not partly_sent.can_become(Item { ..partly_sent, sent: [] })
+  expect not partly_sent.can_become(Item { ..partly_sent, sent: [second_cast, first_cast] })
 }
 
 test "only staff send a cast, and only one that was made for that order" {
@@ -211,6 +225,17 @@ test "only staff send a cast, and only one that was made for that order" {
   expect broken_by("pat", staff, current => current.orders.put(1, unmade)) == rule
   anothers = order_by("pat", sent: [first_cast])
   expect broken_by("pat", staff, current => current.orders.put(3, anothers)) == rule
+
+  // Nor may it go to another item of the same order.
+  var before = State {}
+  before.lines.put("skull", skull_line())
+  item = Item { quantity: 3, unit_price: 95, sent: [first_cast] }
+  for key in [item_key("skull", :display), item_key("skull", :study), item_key("jaw", :display)] {
+    var after = copy before
+    after.orders.put(1, Private("ann", sample_order([(key, item)])))
+    expect rules.only_made_casts_are_sent(before, after, true)
+      == (key == item_key("skull", :display))
+  }
 }
 
 test "an order's cast is never dropped or given to another" {

@@ -1,7 +1,7 @@
 // A mold's whole life as a row of cells, one for each cast, which is how every screen draws it.
 import ../share/limits { Limits }
 import ../share/cast_use { CastUse }
-import ./casting/line { Line, Slot }
+import ./casting/line { Line, Request, Slot }
 
 // `order` is only there for someone who may see that order.
 pub data Cell { key number: Int, use: CastUse, order: Int? = none }
@@ -15,7 +15,7 @@ pub data Strip {
   cells: List<Cell>,
 }
 
-pub fn of(line: Line, at: Size, may_see_order: fn(Int) -> Bool) -> Strip {
+pub fn of(line: Line, at: Size, may_see_order: fn(Request) -> Bool) -> Strip {
   mold = line.molds[at]
   var cells = List<Cell>()
   for i, pour in mold.pours {
@@ -37,12 +37,12 @@ pub fn of(line: Line, at: Size, may_see_order: fn(Int) -> Bool) -> Strip {
   }
 }
 
-fn booked_cell(line: Line, slot: Slot, may_see_order: fn(Int) -> Bool) -> Cell {
+fn booked_cell(line: Line, slot: Slot, may_see_order: fn(Request) -> Bool) -> Cell {
   id = slot.request_id else return Cell { number: slot.number, use: :saved }
   request = line.requests[id]
   Cell {
     number: slot.number,
     use: if request.quality is :study { :study } else { :display },
-    order: if may_see_order(request.order) { request.order } else { none },
+    order: if may_see_order(request) { request.order } else { none },
   }
 }

@@ -1,32 +1,39 @@
 // How orders stand, for their customers and for staff.
 import server/backend { Staff, User }
 import ../share/bone { Dollars, Quality, Shape }
-import ../share/ordering { Stage }
+import ../share/ordering { ItemKey, Stage }
 import ./access { FoundOrder }
 import ./account
 import ./casting/line { Cast, Line, Place }
-import ./order { Event, Order }
+import ./order { Event, Item }
 import ./state { State }
 import ./strips { Strip }
 
-// `sent`, `made`, `booked` and `waiting` count its casts. A canceled order's total is for those
+// `sent`, `made`, `booked` and `waiting` count its casts. A canceled item is only charged for those
 // that were sent.
-pub data OrderSummary {
-  key number: Int,
-  bone_id: Text,
+pub data ItemSummary {
+  key item: ItemKey,
   bone: Text,
   shape: Shape,
-  quality: Quality,
   quantity: Int,
+  unit_price: Dollars,
+  charged: Int,
   total: Dollars,
-  customer: Text,
-  institution: Text,
-  placed_at: Moment,
   stage: Stage,
   sent: Int,
   made: Int,
   booked: Int,
   waiting: Int,
+}
+
+pub data OrderSummary {
+  key number: Int,
+  items: List<ItemSummary>,
+  total: Dollars,
+  customer: Text,
+  institution: Text,
+  placed_at: Moment,
+  stage: Stage,
 }
 
 // Where one cast of an order is. `ahead` counts pours for a booked cast, and casts of the same
@@ -37,19 +44,25 @@ pub type Progress =
   | booked(mold: Int, number: Int, ahead: Int)
   | waiting(ahead: Int)
 
+pub data MadeCast { item: ItemKey, cast: Cast }
+
 // What a decision to send or cancel depends on: the casts that would go in a parcel or the drawer,
 // and how many have gone already and have to be paid for.
-pub data Standing { number: Int, made: List<Cast>, sent: Size = 0 }
+pub data Standing { number: Int, made: List<MadeCast>, sent: Int = 0 }
+
+pub data ItemDetails {
+  summary: ItemSummary,
+  casts: List<Progress>,
+  molds: List<Strip>,  // those that it's booked on
+}
 
 pub data OrderDetails {
   standing: Standing,
   summary: OrderSummary,
-  unit_price: Dollars,
   email: Text,
   address: Text,
   note: Text,
-  casts: List<Progress>,
-  molds: List<Strip>,    // those that it's booked on
+  items: List<ItemDetails>,
   history: List<Event>,  // newest first
 }
 
@@ -67,100 +80,126 @@ export query all(staff: Staff, db: State) -> List<OrderSummary> {
 
 export query one(user: User, db: State, number: Int) -> OrderDetails {
   found = access.order(db, user, number)
-  line = access.line(db, found.order.bone_id)
-  places = line.places_of(number)
+  items = found.order.items.map((key, item) => describe_item(db, number, key, item))
   OrderDetails {
     standing: standing(db, found),
-    summary: summarize(db, found, places),
-    unit_price: found.order.unit_price,
+    summary: summarize(db, found, items.map(item => item.summary)),
     email: found.order.email,
-    address: found.order.wanted.address,
-    note: found.order.wanted.note,
-    casts: found.order.sent.map(cast => Progress.sent(cast.mold, cast.number))
-      + progress(line, number),
-    molds: line.molds_in_use()
-      .filter(mold => places.has(:booked(mold)))
-      .map(mold => strips.of(line, mold, order => order == number)),
+    address: found.order.address,
+    note: found.order.note,
+    items,
     history: access.history(db, user, number).reversed(),
   }
 }
 
 // Where their last order went, so that they needn't type it again. A visitor gets none.
 export query last_delivery(user: User?, db: State) -> Delivery? by anyone {
-  last = access.newest_own_order(db, try user)?.order.wanted else return Delivery {}
+  last = access.newest_own_order(db, try user)?.order else return Delivery {}
   Delivery { institution: last.institution, address: last.address }
 }
 
 pub fn standing(db: State, found: FoundOrder) -> Standing {
-  Standing {
-    number: found.number,
-    made: access.line(db, found.order.bone_id).made_for(found.number, Quality.all),
-    sent: found.order.sent.size,
+  var made = List<MadeCast>(), sent = 0
+  for key, item in found.order.items {
+    made += access.line(db, key.bone_id)
+      .made_for(found.number, [key.quality])
+      .map(cast => MadeCast { item: key, cast })
+    sent += item.sent.size
+  }
+
+  Standing { number: found.number, made, sent }
+}
+
+fn describe_item(db: State, number: Int, key: ItemKey, item: Item) -> ItemDetails {
+  line = access.line(db, key.bone_id)
+  places = line.places_of(number, qualities: [key.quality])
+  ItemDetails {
+    summary: summarize_item(db, key, item, places),
+    casts: item.sent.map(cast => Progress.sent(cast.mold, cast.number))
+      + progress(line, number, key.quality),
+    molds: line.molds_in_use()
+      .filter(mold => places.has(:booked(mold)))
+      .map(mold => strips.of(line, mold, request => request.is_for(number, [key.quality]))),
   }
 }
 
 // A line may be long, so each is read just once.
 fn summarize_each(db: State, orders: [FoundOrder]) -> List<OrderSummary> {
-  var bone_ids = Set<Text>(), places = Map<Int, List<Place>>()
-  for found in orders {
-    if found.order.is_open() { bone_ids.add(found.order.bone_id) }
-  }
-
-  for bone_id in bone_ids {
-    for _, request in access.line(db, bone_id).requests {
-      places.get_or_insert(request.order, []).push(request.place)
-    }
-  }
-
-  orders.map(found => summarize(db, found, places.get(found.number) else []))
+  var places = Map<Text, Map<(Int, Quality), List<Place>>>()  // by bone, and then by item
+  orders.map(found => summarize(db, found, found.order.items.map((key, item) => {
+    if not item.is_open() { return summarize_item(db, key, item, []) }
+    edit on_line =
+      places.get_or_insert_by(key.bone_id, () => places_by_item(access.line(db, key.bone_id)))
+    summarize_item(db, key, item, on_line.get((found.number, key.quality)) else [])
+  })))
 }
 
-// `places` has one for each cast that the order is still owed.
-fn summarize(db: State, found: FoundOrder, places: [Place]) -> OrderSummary {
-  order = found.order
-  bone = access.specimen(db, order.bone_id).bone
-  charged: Int = if order.is_canceled { order.sent.size } else { order.wanted.quantity }
+fn places_by_item(line: Line) -> Map<(Int, Quality), List<Place>> {
+  var places = Map<(Int, Quality), List<Place>>()
+  for _, request in line.requests {
+    places.get_or_insert((request.order, request.quality), []).push(request.place)
+  }
+
+  places
+}
+
+fn summarize(db: State, found: FoundOrder, items: [ItemSummary]) -> OrderSummary {
   OrderSummary {
     number: found.number,
-    bone_id: order.bone_id,
+    items,
+    total: Dollars.units(items.sum(item => item.total.units)),
+    customer: account.name_of(db, found.customer_id),
+    institution: found.order.institution,
+    placed_at: found.order.placed_at,
+    stage: order_stage(items.map(item => item.stage)),
+  }
+}
+
+// `places` has one for each cast that the item is still owed.
+fn summarize_item(db: State, key: ItemKey, item: Item, places: [Place]) -> ItemSummary {
+  bone = access.specimen(db, key.bone_id).bone
+  charged: Int = if item.is_canceled { item.sent.size } else { item.quantity }
+  ItemSummary {
+    item: key,
     bone: bone.name,
     shape: bone.shape,
-    quality: order.wanted.quality,
-    quantity: order.wanted.quantity,
-    total: Dollars.units(order.unit_price.units * charged),
-    customer: account.name_of(db, found.customer_id),
-    institution: order.wanted.institution,
-    placed_at: order.placed_at,
-    stage: stage_of(order, places),
-    sent: order.sent.size,
+    quantity: item.quantity,
+    unit_price: item.unit_price,
+    charged,
+    total: Dollars.units(item.unit_price.units * charged),
+    stage: item_stage(item, places),
+    sent: item.sent.size,
     made: places.count(place => place is :made(_)),
     booked: places.count(place => place is :booked(_)),
     waiting: places.count(place => place is :waiting),
   }
 }
 
-fn stage_of(order: Order, places: [Place]) -> Stage {
-  if order.is_canceled { return :canceled }
-  if not order.is_open() { return :sent }
+fn item_stage(item: Item, places: [Place]) -> Stage {
+  if item.is_canceled { return :canceled }
+  if not item.is_open() { return :sent }
   if places.has(:waiting) { return :waiting }
   if places.all(place => place is :made(_)) { :ready } else { :booked }
 }
 
-// The order's casts that are made, then those that are booked, and then those that wait.
-fn progress(line: Line, order: Int) -> List<Progress> {
-  var casts = line.made_for(order, Quality.all).map(cast => Progress.made(cast.mold, cast.number))
+// An order is as far along as its least advanced item, and is only canceled if they all are.
+fn order_stage(items: [Stage]) -> Stage {
+  [Stage.waiting, :booked, :ready, :sent].first_where(stage => items.has(stage)) else :canceled
+}
+
+// The item's casts that are made, then those that are booked, and then those that wait.
+fn progress(line: Line, order: Int, quality: Quality) -> List<Progress> {
+  var casts = line.made_for(order, [quality]).map(cast => Progress.made(cast.mold, cast.number))
   for mold in line.molds_in_use() {
     for ahead, slot in line.sequence(mold) {
-      if slot.request_id is some(id) and line.requests[id].order == order {
+      if slot.request_id is some(id) and line.requests[id].is_for(order, [quality]) {
         casts.push(:booked(mold, slot.number, ahead))
       }
     }
   }
 
-  for quality in Quality.all {
-    for ahead, request in line.waiting(quality) {
-      if request.order == order { casts.push(:waiting(ahead)) }
-    }
+  for ahead, request in line.waiting(quality) {
+    if request.order == order { casts.push(:waiting(ahead)) }
   }
 
   casts

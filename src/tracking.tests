@@ -5,13 +5,14 @@ import ../share/limits { Limits }
 import ./account { join_by_form, joined, signed_in }
 import ./main { play }
 import ./molds { add_skull, cells }
+import ./order { item_key, sample_order }
 import ./orders { ordering }
 import ./pours { pour }
 import ./catalog
 import ./state { Specimen }
 
 pub fn casts_of(customer: TestClient, order: Int) -> List<Progress> {
-  customer.send(Server.tracking.one(order)).casts
+  customer.send(Server.tracking.one(order)).items.flat_map(item => item.casts)
 }
 
 test "a later study order goes first, and takes only what's free" with scenarios {
@@ -34,7 +35,7 @@ test "a customer sees only their own orders, and staff see any" with scenarios {
     expect admin.send(Server.tracking.one(anns)).address == "1 Cave Road"
     expect admin.send(Server.tracking.one(anns)).email == "ann@example.com"
 
-    cells = bo.send(Server.tracking.one(bos)).molds[0].cells
+    cells = bo.send(Server.tracking.one(bos)).items[0].molds[0].cells
     expect cells.filter_map(cell => cell.order) == [bos]
     expect bo.send(Server.catalog.molds_in_use(skull))[0].cells.all(cell => cell.order is none)
   })
@@ -58,14 +59,15 @@ test "a customer is offered the address of their own newest order" with scenario
 
 // Going through the line once for each order would take far longer than a test is allowed.
 test "a list of orders takes time in proportion to its length" {
-  (count, wanted) = (20_000, orders.wanted(:display, 30))
-  order = Order { bone_id: "skull", wanted, email: "", unit_price: 95, placed_at: Moment.epoch() }
+  count = 20_000
+  order = sample_order([(item_key("skull", :display), Item { quantity: 30, unit_price: 95 })])
   var db = State {}
   db.specimens.put("skull", Specimen { bone: catalog.sample_bone("Skull") })
   db.lines.put("skull", line.all_waiting(count, each_wants: 30))
 
   found = List.filled_by(count, number => FoundOrder { number, customer_id: "ann", order })
-  expect summarize_each(db, found).count(it => it.waiting == 30 and it.stage is :waiting) == count
+  expect summarize_each(db, found).count(it => it.items[0].waiting == 30 and it.stage is :waiting)
+    == count
 }
 
 // ## Through the page
@@ -91,6 +93,9 @@ test "a visitor joins, orders more study casts than are left, and sees which wai
     expect tab.is_visible("Total $720.00")
     tab.click("Place order")
 
+    expect tab.texts(css(".item .tally")) == ["0 sent, 0 made, 2 booked, 1 waiting"]
+    expect tab.count(css(".casts li")) == 0 and tab.count(css(".strip")) == 0
+    tab.click("Casts of Skull, study")
     expect tab.texts(css(".casts li div"))
       == ["Mold 1, cast 2", "Mold 1, cast 3", "Waiting for a new mold"]
     expect tab.texts(css(".casts .status"))
@@ -132,6 +137,7 @@ test "someone who is beaten to the last cast is asked before they're made to wai
     expect tab.has_text(css("form"), "Nothing was ordered.")
     expect tab.is_visible("1 cast will wait for a new mold.")
     tab.click("Place order")
+    tab.click("Casts of Skull, study")
     expect tab.is_visible("Number 1 in line")
   })
 }
@@ -146,7 +152,9 @@ test "staff send what's made, and the customer cancels the rest and pays only fo
     pour(admin, skull, [:failed, :good])
     wait(15s)
     expect home.is_visible("A pour failed, so 1 cast must wait for a new mold.")
+    for tab in [home, office] { tab.click("Casts of Skull, study") }
     expect not home.is_visible("Send 1 cast") and not home.is_visible("Write off")
+    expect office.is_visible("Write off")
 
     office.click("Send 1 cast")
     expect office.texts(css(".packing li")) == ["Mold 1, cast 2"]
@@ -199,8 +207,10 @@ test "a customer's orders are listed newest first, and each shows just its own m
     tab.reload()
     expect tab.texts(css("main li a")) == ["1 × Skull, study", "3 × Skull, display"]
     tab.click("1 × Skull, study")
+    tab.click("Casts of Skull, study")
     expect tab.count(css(".strip")) == 1 and cells(tab, "marked") == "1"
     tab.visit("/orders/1001")
+    tab.click("Casts of Skull, display")
     expect tab.texts(css(".casts li div")) == ["Mold 1, cast 1", "Mold 1, cast 2", "Mold 2, cast 3"]
     expect tab.count(css(".strip")) == 2 and cells(tab, "marked") == "1 2 3"
   })

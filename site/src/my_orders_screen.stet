@@ -23,14 +23,16 @@ view MyOrdersScreen() at "/orders" in Shell {
 
 view OrderRow(order: OrderSummary) {
   <li>
-    <span class="plate thumbnail wide-only"><Drawing shape={order.shape}/></span>
+    if order.items.first() is some(first) {
+      <span class="plate thumbnail wide-only"><Drawing shape={first.shape}/></span>
+    }
     <div>
-      <a href="/orders/{order.number}">{words.contents(order)}</a>
+      <a href="/orders/{order.number}">{order.items.map(words.contents).join(" · ")}</a>
       <small>
         "Order {order.number} · {locale.moment_date(order.placed_at)} · {words.dollars(order.total)}"
       </small>
     </div>
-    <span class="muted tally">{words.tally(order)}</span>
+    <span class="muted tally">{words.tally(order.items)}</span>
     <StageBadge stage={order.stage}/>
   </li>
 }

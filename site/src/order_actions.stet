@@ -39,8 +39,8 @@ view SendDialog(standing: Standing, on.close) {
       }
     >
       <ul class="packing">
-        for cast in standing.made key (cast.mold, cast.number) {
-          <li>{words.cast(cast.mold, cast.number)}</li>
+        for made in standing.made key (made.item.bone_id, made.cast.mold, made.cast.number) {
+          <li>{words.cast(made.cast.mold, made.cast.number)}</li>
         }
       </ul>
       <Field label="Note for the customer (optional)" name="note" placeholder="Tracking number"/>

@@ -1,3 +1,5 @@
+.item h2 { margin: 0; font-size: 1.1rem; overflow-wrap: anywhere }
+
 .facts { display: grid; align-items: baseline; grid-template-columns: auto 1fr; gap: 0.6rem 1.25rem; margin: 0 }
 .facts > * { margin: 0 }
 .facts dt { color: var(--muted-foreground); font-weight: normal }

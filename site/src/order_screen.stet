@@ -3,7 +3,7 @@ import locale
 import /src/account
 import /src/order { Event }
 import /src/strips { Strip }
-import /src/tracking { OrderDetails, Progress }
+import /src/tracking { ItemDetails, OrderDetails, Progress }
 import ./bench/write_off_button { WriteOffButton }
 import ./layout { Shell }
 import ./order_actions { OrderActions }
@@ -18,37 +18,63 @@ view OrderScreen(number: Int) at "/orders/{number}" in Shell {
 
   <title>"Order {number}"</title>
   <header>
-    <hgroup>
-      <h1>"Order {number} " <StageBadge stage={@order.stage}/></h1>
-      <p>
-        if @me.is_staff {
-          <a href="/bench/bones/{@order.bone_id}">{words.contents(@order)}</a>
-        } else {
-          <a href="/bones/{@order.bone_id}">{words.contents(@order)}</a>
-        }
-      </p>
-    </hgroup>
+    <h1>"Order {number} " <StageBadge stage={@order.stage}/></h1>
     if @order.stage is not :sent | :canceled {
       <OrderActions standing={@details.standing} is_staff={@me.is_staff}/>
     }
   </header>
   <div class="two-columns">
     <div class="stack">
-      if not @details.molds.is_empty() {
-        <div class="card stack"><Molds strips={@details.molds}/></div>
-      }
-      if @details.casts.is_empty() {
-        <p class="empty">"This order was canceled before any cast was sent."</p>
-      } else {
-        <Casts details={@details} is_staff={@me.is_staff}/>
+      for item in @details.items key item.summary.item {
+        <ItemCard details={item} is_staff={@me.is_staff}/>
       }
     </div>
     <div class="stack"><Facts details={@details}/><History events={@details.history}/></div>
   </div>
 }
 
-view Casts(details: OrderDetails, is_staff: Bool) {
-  <h2>"Casts"</h2>
+// An order may have 300 casts, so an item only lists its own when it's asked to.
+view ItemCard(details: ItemDetails, is_staff: Bool) {
+  var shows_casts = false
+  live item = details.summary
+
+  <article class="card stack item" aria-label={words.item_name(@item)}>
+    <div class="row">
+      <h2 class="grow">
+        if is_staff {
+          <a href="/bench/bones/{@item.item.bone_id}">{words.contents(@item)}</a>
+        } else {
+          <a href="/bones/{@item.item.bone_id}">{words.contents(@item)}</a>
+        }
+      </h2>
+      if @item.stage is :canceled { <span class="badge">"Canceled"</span> }
+      <span class="number price">
+        "{@item.charged} × {words.dollars(@item.unit_price)} = {words.dollars(@item.total)}"
+      </span>
+    </div>
+    <div class="row">
+      <span class="grow tally">
+        "{@item.sent} sent, {@item.made} made, {@item.booked} booked, {@item.waiting} waiting"
+      </span>
+      if not details.casts.is_empty() {
+        <button
+          class="ghost small"
+          aria-label="Casts of {words.item_name(@item)}"
+          aria-expanded={@shows_casts}
+          on.click={@shows_casts = not @shows_casts}
+        >
+          if @shows_casts { "Hide casts" } else { "Show casts" }
+        </button>
+      }
+    </div>
+    if @shows_casts {
+      if not details.molds.is_empty() { <Molds strips={details.molds}/> }
+      <Casts details={details} is_staff={is_staff}/>
+    }
+  </article>
+}
+
+view Casts(details: ItemDetails, is_staff: Bool) {
   <ul class="list casts">
     for i, cast in details.casts key i {
       <li>
@@ -56,7 +82,7 @@ view Casts(details: OrderDetails, is_staff: Bool) {
         if is_staff and cast is :made(mold, number) {
           <WriteOffButton
             key={(mold, number)}
-            bone_id={details.summary.bone_id}
+            bone_id={details.summary.item.bone_id}
             mold={mold}
             number={number}
           />
@@ -67,11 +93,10 @@ view Casts(details: OrderDetails, is_staff: Bool) {
 }
 
 view Molds(strips: List<Strip>) {
-  <h2>"Place on the mold"</h2>
   for strip in strips {
     <p>
       <b>{words.mold(strip.mold)}</b>
-      <span class="muted">" · The ringed casts are booked for this order"</span>
+      <span class="muted">" · The ringed casts are booked for this item"</span>
     </p>
     <MoldStrip strip={strip} marks_orders={true}/>
   }
@@ -122,14 +147,10 @@ view History(events: List<Event>) {
 
 view Facts(details: OrderDetails) {
   order = details.summary
-  charged = if order.stage is :canceled { order.sent } else { order.quantity }
 
   <dl class="card facts">
     <dt>"Total"</dt>
-    <dd>
-      "{charged} × {words.dollars(details.unit_price)} = "
-      <b>{words.dollars(order.total)}</b>
-    </dd>
+    <dd class="total"><b>{words.dollars(order.total)}</b></dd>
     <dt>"Ordered"</dt>
     <dd>"{locale.moment_date(order.placed_at)}, by {order.customer}"</dd>
     <dt>"Email"</dt>

@@ -2,7 +2,7 @@
 import locale
 import /share/bone { Dollars }
 import /src/strips { Strip }
-import /src/tracking { OrderSummary }
+import /src/tracking { ItemSummary }
 
 pub fn dollars(amount: Dollars) -> Text { locale.money(amount, "AUD") }
 
@@ -24,17 +24,17 @@ pub fn stock(available: Int) -> Text {
 
 pub fn cast(position: Int, number: Int) -> Text { "{mold(position)}, cast {number}" }
 
-pub fn contents(order: OrderSummary) -> Text {
-  "{order.quantity} × {order.bone}, {order.quality.name}"
-}
+pub fn item_name(item: ItemSummary) -> Text { "{item.bone}, {item.item.quality.name}" }
+
+pub fn contents(item: ItemSummary) -> Text { "{item.quantity} × {item_name(item)}" }
 
 // Such as "1 made, 2 waiting".
-pub fn tally(order: OrderSummary) -> Text {
+pub fn tally(items: [ItemSummary]) -> Text {
   counts = [
-    (order.sent, "sent"),
-    (order.made, "made"),
-    (order.booked, "to pour"),
-    (order.waiting, "waiting"),
+    (items.sum(it => it.sent), "sent"),
+    (items.sum(it => it.made), "made"),
+    (items.sum(it => it.booked), "to pour"),
+    (items.sum(it => it.waiting), "waiting"),
   ]
   counts.filter(it => it.0 > 0).map(it => "{it.0} {it.1}").join(", ")
 }

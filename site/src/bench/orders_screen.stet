@@ -13,8 +13,8 @@ data Row {
   number: Int,
   institution: Text,
   customer: Text,
-  bone: Text,
-  quality: Quality,
+  bone: List<Text>,
+  quality: List<Quality>,
   tally: Text,
   stage: Stage,
   total: Dollars,
@@ -24,14 +24,14 @@ data Row {
 Row is fields.Fields
 
 fn Row.new(order: OrderSummary) -> Row {
-  OrderSummary { number, institution, customer, bone, quality, stage, total, placed_at, .. } = order
+  OrderSummary { number, institution, customer, items, stage, total, placed_at } = order
   Row {
     number,
     institution,
     customer,
-    bone,
-    quality,
-    tally: words.tally(order),
+    bone: Set.of(items.map(it => it.bone)).keys(),
+    quality: Quality.all.filter(quality => items.any(it => it.item.quality == quality)),
+    tally: words.tally(items),
     stage,
     total,
     placed_at,
@@ -88,7 +88,9 @@ view OrdersScreen(
         "institution" => <div>
           {row.institution}<br/><small class="muted">{row.customer}</small>
         </div>
-        "quality" => <span class="badge {row.quality.name}">{row.quality.label}</span>
+        "quality" => for quality in row.quality {
+          <span class="badge {quality.name}">{quality.label}</span>
+        }
         "stage" => <StageBadge stage={row.stage}/>
         "total" => "{words.dollars(row.total)}"
         "placed_at" => "{locale.moment_date(row.placed_at)}"
