@@ -1,0 +1,28 @@
+#!/usr/bin/env python3
+"""Starts the built server on data that the last release before baskets wrote.
+
+In that data, Ann has ordered 3 display jaws as order 1001, and cast 1 has been poured and sent.
+"""
+import pathlib
+import sys
+import tarfile
+
+SUPPORT = pathlib.Path(__file__).resolve().parent / "support"
+sys.path.insert(0, str(SUPPORT))
+from app import server, signed_in
+
+tarfile.open(SUPPORT / "before_baskets.tar.gz").extractall()
+
+with server():
+    ann = signed_in("ann")
+    order = ann.call("tracking/one", number=1001)
+    [item] = order["items"]
+    assert (item["summary"]["bone"], item["summary"]["item"]["quality"]) == ("Jaw", "display")
+    assert item["casts"] == [{"sent": [0, 1]}, {"booked": [0, 2, 0]}, {"booked": [0, 3, 1]}]
+    assert (order["summary"]["total"], order["summary"]["stage"]) == (120, "booked")
+    assert (order["address"], order["note"]) == ("1 Cave Road", "For Year 9")
+    assert [event["happening"] for event in order["history"]] == [
+        {"sent": [1, "Post 7QX"]},
+        {"shifted": ["made", 1]},
+        {"placed": [3, 0]},
+    ]
