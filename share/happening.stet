@@ -1,4 +1,5 @@
 // The things that can happen to an order, in the words that its page and its emails use.
+import ./bone { Quality }
 
 pub type Cause = failed_pour | worn_mold
 
@@ -11,7 +12,22 @@ pub type Happening =
   | sent(count: Int, note: Text)
   | canceled(by_staff: Bool, reason: Text)
 
-pub fn Happening.describe(self) -> Text {
+// The casts of one item that a piece of news is about. `bone` is the name that it had then, and
+// `waiting` is only for an order that has just been placed.
+pub data Mention { bone: Text, quality: Quality, count: Int, waiting: Int = 0 }
+
+// A sentence, and then a line for each item.
+pub fn Happening.describe(self, mentions: [Mention]) -> Text {
+  var text = @sentence()
+  for mention in mentions {
+    text.add("\n{mention.count} × {mention.bone}, {mention.quality.name}")
+    if mention.waiting > 0 { text.add(" ({mention.waiting} waiting)") }
+  }
+
+  text
+}
+
+fn Happening.sentence(self) -> Text {
   match self {
     :placed(accepted, 0) => "Ordered, with {casts(accepted)} accepted."
     :placed(0, waiting) => "Ordered, with {casts(waiting)} waiting for a new mold."

@@ -9,8 +9,10 @@ import ./pours { pour }
 import ./tracking
 
 // Oldest first.
-fn story(customer: TestClient, order: Int) -> List<Text> {
-  customer.send(Server.tracking.one(order)).history.reversed().map(it => it.happening.describe())
+pub fn story(customer: TestClient, order: Int) -> List<Text> {
+  customer.send(Server.tracking.one(order)).history
+    .reversed()
+    .map(it => it.happening.describe(it.mentions))
 }
 
 test "an order's history tells of each thing that moved its casts, and nothing else"
@@ -31,16 +33,16 @@ test "an order's history tells of each thing that moved its casts, and nothing e
     admin.send(Server.molds.write_off(skull, 0, 2))
 
     expect story(ann, anns) == [
-      "Ordered, with 1 cast accepted.",
-      "1 cast made.",
-      "1 cast had to be written off, and will be replaced.",
+      "Ordered, with 1 cast accepted.\n1 × Skull, display",
+      "1 cast made.\n1 × Skull, display",
+      "1 cast had to be written off, and will be replaced.\n1 × Skull, display",
     ]
     expect story(bo, bos) == [
-      "Ordered, with 3 casts accepted and 1 waiting for a new mold.",
-      "A pour failed, so 1 cast must wait for a new mold.",
-      "Found a place on a mold for 2 casts.",
-      "A mold wore out sooner than expected, so 1 cast moved to another mold.",
-      "A mold wore out sooner than expected, so 1 cast must wait for a new mold.",
+      "Ordered, with 3 casts accepted and 1 waiting for a new mold.\n4 × Skull, display (1 waiting)",
+      "A pour failed, so 1 cast must wait for a new mold.\n1 × Skull, display",
+      "Found a place on a mold for 2 casts.\n2 × Skull, display",
+      "A mold wore out sooner than expected, so 1 cast moved to another mold.\n1 × Skull, display",
+      "A mold wore out sooner than expected, so 1 cast must wait for a new mold.\n1 × Skull, display",
     ]
   })
 }

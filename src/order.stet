@@ -3,7 +3,7 @@ import json { Json }
 import server/private_rows { Private }
 import server/store
 import ../share/bone { Name, Price, Quality }
-import ../share/happening { Happening }
+import ../share/happening { Happening, Mention }
 import ../share/ordering { Address, ItemKey, Note, Quantity, max_items }
 import ./casting/line { Cast, Request }
 import ./order_v1 { OrderV1 }
@@ -48,8 +48,9 @@ pub Order is store.Row {
   }
 }
 
-// Whoever may see an order is sent the whole of each event in its history.
-pub data Event { at: Moment, happening: Happening }
+// Whoever may see an order is sent the whole of each event in its history. One from before there
+// were baskets mentions no item.
+pub data Event { at: Moment, happening: Happening, mentions: List<Mention> = [] }
 
 pub Event is Json
 
@@ -79,6 +80,8 @@ pub OrderIndexes is store.Indexes<Int, Private<Order>> {
 pub const max_daily_items = 100
 
 pub fn Item.is_open(self) -> Bool { not @is_canceled and @sent.size < @quantity }
+
+pub fn Item.unsent(self) -> Int { @quantity - @sent.size }
 
 pub fn Order.is_open(self) -> Bool {
   any _, item in @items { item.is_open() }

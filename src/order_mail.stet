@@ -5,8 +5,8 @@ import smtp
 import server/backend { Tx }
 import server/jobs
 import server/mail
-import ../share/happening { Happening }
 import ./mail_settings { Mailer }
+import ./order { Event }
 import ./state { database }
 
 data Notice { customer_id: Text, order: Int, news: Text }
@@ -20,14 +20,18 @@ Notices is jobs.Queue {
   Value = Notice
 }
 
-// The job is saved with the change that it tells of, so a crash can't lose it.
-pub fn notify(edit tx: Tx, customer_id: Str, order: Int, happening: Happening) {
-  if not (happening.is_setback() or happening is :shifted(:accepted, _) | :sent(_, _)) { return }
+pub fn notify(edit tx: Tx, customer_id: Str, order: Int, event: Event) {
+  happening = event.happening
+  if happening.is_setback() or happening is :shifted(:accepted, _) | :sent(_, _) {
+    tell(edit tx, customer_id, order, happening.describe(event.mentions))
+  }
+}
 
+// The job is saved with the change that it tells of, so a crash can't lose it.
+pub fn tell(edit tx: Tx, customer_id: Str, order: Int, take news: Text) {
   // Jobs are retried in any order, and old news that came last would be taken for how things stand.
   // So an order has one job at most, which takes over whatever hasn't been sent yet.
   owner: Text = "{order}"
-  var news = happening.describe()
 
   // A job that another release saved may be unreadable, and is then left alone.
   if (Notices {}.first_for(tx, owner) catch _ { none }) is some(unsent) {

@@ -25,7 +25,9 @@ test "a customer is emailed when their cast is pushed off, has a place again or 
 
     pour(admin, skull, [:failed, :good])
     expect last_mail_to("bo", since) is some(text)
-      and text.starts_with("A pour failed, so 1 cast must wait for a new mold.")
+      and text.starts_with(
+        "A pour failed, so 1 cast must wait for a new mold.\n1 × Skull, display\n"
+      )
       and text.contains("https://app.example/orders/1002")
 
     admin.send(Server.molds.add(skull, Limits { expected: 5, sharp: 1 }))
@@ -33,7 +35,8 @@ test "a customer is emailed when their cast is pushed off, has a place again or 
     expect last_mail_to("ann", since) is none
 
     admin.send(Server.orders.send(seen_by(admin, 1001), "Post 7QX"))
-    expect last_mail_to("ann", since) is some(text) and text.starts_with("1 cast sent. Post 7QX")
+    expect last_mail_to("ann", since) is some(text)
+      and text.starts_with("1 cast sent. Post 7QX\n1 × Skull, display\n")
   })
 }
 
@@ -51,7 +54,7 @@ test "a customer is emailed when a cast is written off or staff cancel, but not 
 
     admin.send(Server.orders.cancel(seen_by(admin, anns), "Unpaid."))
     expect last_mail_to("ann", since) is some(text)
-      and text.starts_with("Canceled by the fossil site. Unpaid.")
+      and text.starts_with("Canceled by the fossil site. Unpaid.\n1 × Skull, display\n")
 
     bo.send(Server.orders.cancel(seen_by(bo, bos), ""))
     expect last_mail_to("bo", since) is none
@@ -88,7 +91,9 @@ test "newer news waits for a mail that the relay is slow to take" with scenarios
     wait(1m)
     expect since.outgoing_calls("MAIL") is [first, second]
       and second.at - first.at >= 10_000
-      and second.body.starts_with("Found a place on a mold for 1 cast.\nBefore that: A pour failed")
+      and second.body.starts_with(
+        "Found a place on a mold for 1 cast.\n1 × Skull, display\nBefore that: A pour failed"
+      )
   })
 }
 

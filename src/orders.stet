@@ -2,6 +2,7 @@
 import calls { Seen }
 import server/backend { Staff, Tx, User }
 import ../share/bone { Bone, Quality }
+import ../share/happening { Mention }
 import ../share/ordering { ItemKey, Note, Wanted }
 import ./access { FoundOrder }
 import ./casting/line { Line }
@@ -53,7 +54,9 @@ export mutation place(
   }
 
   db.orders.insert(number, seal(tx.user_id, order))
-  history.add(edit db, edit tx, number, :placed(wanted.quantity - waiting, waiting))
+  history.add(edit db, edit tx, number, :placed(wanted.quantity - waiting, waiting), [
+    history.mention(db, ItemKey { bone_id, quality: wanted.quality }, wanted.quantity, waiting),
+  ])
   history.save_line(edit db, edit tx, bone_id, line)
   proof ledger.placing_keeps_balance(old db, db, number, order)
   number
@@ -86,13 +89,17 @@ fn check_wait(waiting: Int, expected_to_wait: Int) {
 // Sends whichever of the order's casts have been made, in one parcel.
 export mutation send(staff: Staff, edit db: State, edit tx: Tx, seen: Seen<Standing>, note: Note) {
   var found = open_order(db, User.of_staff(staff), seen)
-  var count = 0
-  for key in found.order.open_items() { count += send_item(edit db, edit tx, edit found, key) }
-  if count == 0 {
+  var parcel = List<Mention>()
+  for key in found.order.open_items() {
+    count = send_item(edit db, edit tx, edit found, key)
+    if count > 0 { parcel.push(history.mention(db, key, count)) }
+  }
+
+  if parcel.is_empty() {
     fail calls.invalid("None of this order's casts is ready to send.")
   }
 
-  history.add(edit db, edit tx, found.number, :sent(count, note))
+  history.add(edit db, edit tx, found.number, :sent(parcel.sum(it => it.count), note), parcel)
 }
 
 // Returns how many casts were sent.
@@ -119,7 +126,8 @@ export mutation cancel(
   }
 
   keys = found.order.open_items()
-  history.add(edit db, edit tx, found.number, :canceled(by_staff, reason))
+  unsent = keys.map(key => history.mention(db, key, found.order.items[key].unsent()))
+  history.add(edit db, edit tx, found.number, :canceled(by_staff, reason), unsent)
   for bone_id in Set.of(keys.map(key => key.bone_id)) {
     qualities = Quality.all.filter(quality => keys.has(ItemKey { bone_id, quality }))
     cancel_bone(edit db, edit tx, edit found, bone_id, qualities)

@@ -151,7 +151,7 @@ test "staff send what's made, and the customer cancels the rest and pays only fo
     (office, home) = (admin.open_tab("/orders/{order}"), ann.open_tab("/orders/{order}"))
     pour(admin, skull, [:failed, :good])
     wait(15s)
-    expect home.is_visible("A pour failed, so 1 cast must wait for a new mold.")
+    expect home.is_visible("A pour failed, so 1 cast must wait for a new mold.\n1 × Skull, study")
     for tab in [home, office] { tab.click("Casts of Skull, study") }
     expect not home.is_visible("Send 1 cast") and not home.is_visible("Write off")
     expect office.is_visible("Write off")
@@ -167,7 +167,7 @@ test "staff send what's made, and the customer cancels the rest and pays only fo
     expect home.is_visible("The total still includes 1 cast already sent.")
     home.click("Cancel it")
     expect home.texts(css(".history .prose"))[..2]
-      == ["Canceled by the customer.", "1 cast sent. Post 7QX"]
+      == ["Canceled by the customer. 2 × Skull, study", "1 cast sent. Post 7QX 1 × Skull, study"]
     expect home.is_visible("1 × $240.00 = $240.00") and not home.is_visible("Cancel order")
   })
 }

@@ -138,7 +138,7 @@ view History(events: List<Event>) {
   <ol class="history">
     for i, entry in events key i {
       <li class.setback={entry.happening.is_setback()}>
-        <span class="prose">{entry.happening.describe()}</span>
+        <span class="prose">{entry.happening.describe(entry.mentions)}</span>
         <small class="muted">{locale.date_time(entry.at)}</small>
       </li>
     }
