@@ -6,7 +6,7 @@ import server/private_rows { Private }
 import ./casting/line { Line }
 import ./order { Event, Order, open_for_rules }
 import ./roles { Role }
-import ./state { Specimen, State }
+import ./state { Basket, Specimen, State }
 
 pub fn is_staff(user: User) -> Bool { user.role >= Role.preparator.rank() }
 
@@ -71,4 +71,12 @@ pub fn newest_own_order(db: State, user: User) -> FoundOrder? {
 // Oldest first.
 pub fn history(db: State, user: User, order_number: Int) -> List<Event> {
   db.history.all().under(order_number).values().filter_map(stored => copy open(user, stored))
+}
+
+// ## Baskets
+
+// The user's own. Not even staff are given another's.
+pub fn basket(db: State, user: User) -> Basket {
+  stored = db.baskets.get(user.id) else return Basket {}
+  open(user, stored) else panic("a basket is saved under its owner's id")
 }

@@ -5,11 +5,14 @@ import server/two_worlds
 import ../share/limits { Limits }
 import ../share/ordering { Wanted }
 import ./account { joined, mailed_code, signed_in }
+import ./basket
 import ./catalog { sample_bone }
 import ./main { play }
 import ./molds { Setup, add_skull }
+import ./order { item_key }
 import ./orders { wanted }
 import ./people { invited }
+import ./pours { pour }
 import ./tracking { Standing }
 import ./reset
 
@@ -21,7 +24,7 @@ test "each route keeps users apart" with scenarios {
     :shared("/_calls/account/join"),
     :shared("/_calls/reset/*"),
     :shared("/_calls/catalog/on_sale /_calls/catalog/listing /_calls/catalog/molds_in_use"),
-    :shared_input("/_calls/orders/place", "bone_id"),
+    :shared_input("/_calls/orders/place /_calls/basket/*", "bone_id"),
   ])
 }
 
@@ -75,10 +78,27 @@ test "only staff and the customer can tell which customer placed an order" with 
   })
 }
 
+test "not even staff can tell what's in a customer's basket" with scenarios {
+  set_time_limit(5m)
+  two_worlds.run(play, worlds => {
+    (admin, ann, bo) = (signed_in("admin"), joined("ann"), joined("bo"))
+    skull = add_skull(admin, 20, 5)
+    _ = worlds.secretly_either(
+      owner: ann,
+      outsiders: [admin, bo, anonymous()],
+      () => ann.post_call(Server.basket.add(skull, :study, 2)),
+      () => ann.post_call(Server.basket.add(skull, :display, 7)),
+    )
+    pour(admin, skull, [:good])
+    pry_at_order([admin, bo, anonymous()], skull)
+  })
+}
+
 fn pry_at_order(outsiders: [TestClient], skull: Str) {
   for at, outsider in outsiders {
     try_staff_mutations(outsider, skull)
     _ = outsider.post_call(Server.orders.cancel(Seen.of(Standing { number: 1001, made: [] }), ""))
+    _ = outsider.post_call(Server.basket.set_quantity(item_key(skull, :study), 1))
     _ = joined("forgetful{at}")
     reset_password(outsider, "forgetful{at}")
   }
@@ -121,6 +141,8 @@ fn set_up_users(name: Str) -> Customer {
   skull = add_skull(admin, 20, 5)
   theirs = Wanted { ..wanted(:study, 2), institution: "{name} museum", address: "{name} street" }
   _ = user.send(Server.orders.place(skull, Seen.of(sample_bone("Skull")), 30, theirs))
+
+  user.send(Server.basket.add(skull, :display, 3))
 
   Customer {
     people: [user],

@@ -18,7 +18,7 @@ import ./privacy
 import ./routes
 import ./state { database }
 
-// Only these can look inside a saved order or its history.
+// Only these can look inside a saved order, its history or a basket.
 claim never uses private_rows.read_as except [
   access.open,
   state.State.rules,

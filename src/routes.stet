@@ -3,6 +3,7 @@ import server/backend
 import server/http
 import ./account
 import ./account_mail
+import ./basket
 import ./bench
 import ./catalog
 import ./molds
@@ -24,6 +25,7 @@ pub fn config() -> http.Config {
 // A file's add_routes serves its queries and mutations.
 pub fn add(edit router: backend.Router) {
   account.add_routes(edit router)
+  basket.add_routes(edit router)
   bench.add_routes(edit router)
   catalog.add_routes(edit router)
   molds.add_routes(edit router)

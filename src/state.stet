@@ -5,6 +5,7 @@ import server/private_rows { Private }
 import server/saved_state
 import server/store
 import ../share/bone { Bone }
+import ../share/ordering { ItemKey, Quantity, max_items }
 import ./casting/line { Line }
 import ./ledger
 import ./order { Event, Order, OrderIndexes }
@@ -18,6 +19,9 @@ pub type UserName = Text
 // A saved bone. What the site knows of one and doesn't publish would go beside `bone`.
 pub data Specimen { bone: Bone }
 
+// How many casts of each item a customer means to order, in the order that they were added.
+pub data Basket { items: Map<ItemKey, Quantity> = Map() } where items.size <= max_items
+
 pub type State {
   // By user id. Show these to others, and not email addresses.
   pub names: store.Table<Text, UserName> = store.Table(),
@@ -27,6 +31,7 @@ pub type State {
   // By number. Each is private to its customer, and access.stet lets staff in too.
   pub orders: store.Table<Int, Private<Order>, store.InMemory, OrderIndexes> = store.Table(),
   pub history: store.Table<(Int, Text), Private<Event>> = store.Table(),  // by order and id
+  pub baskets: store.Table<Text, Private<Basket>> = store.Table(),        // by customer id
 }
 
 pub State is store.Tables
@@ -58,7 +63,7 @@ pub State is saved_state.Stored {
   // nothing is saved. state.tests breaks each one on purpose.
   fn rules(before: State, after: State, edit tx: saved_state.Tx) {
     // A new table won't compile until it's listed here. Give it a rule, or write `name: _`.
-    State { names, specimens, lines: _, orders: _, history } = after
+    State { names, specimens, lines: _, orders: _, history, baskets } = after
 
     is_staff = tx.role >= Role.preparator.rank()
 
@@ -69,6 +74,13 @@ pub State is saved_state.Stored {
       "a customer only orders so many items in a day",
       rules.orders_are_paced(before, after, tx.now),
     )
+
+    only_own_basket = baskets.all_changes(before.baskets, (customer_id, _, basket) => {
+      customer_id == tx.user_id and (basket is none or basket?.owner == customer_id)
+    })
+
+    kept_baskets = tx.keeps_rule("only its owner changes a basket", only_own_basket)
+    proved require kept_baskets
 
     catalog_is_kept =
       specimens.all_changes(before.specimens, (_, _, specimen) => is_staff and specimen is not none)

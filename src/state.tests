@@ -283,3 +283,11 @@ test "an order's history is only added to" {
   expect broken_by("pat", staff, current => current.history.put((1, "a"), sent)) == rule
   expect broken_by("pat", staff, current => current.history.remove((1, "a"))) == rule
 }
+
+test "only its owner changes a basket" {
+  rule = "only its owner changes a basket"
+  anns = Private("ann", Basket {})
+  expect broken_by("ann", current => current.baskets.put("ann", anns)) == ""
+  expect broken_by("pat", staff, current => current.baskets.put("ann", anns)) == rule
+  expect broken_by("bo", current => current.baskets.put("bo", anns)) == rule
+}
