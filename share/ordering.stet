@@ -14,13 +14,8 @@ pub type Note = Text where it.char_count() <= 500, "Keep it to 500 characters."
 // What tells an item from the others in its order.
 pub data ItemKey { bone_id: Text, quality: Quality }
 
-pub data Wanted {
-  quality: Quality = :display,
-  quantity: Quantity = 1,
-  institution: Name,
-  address: Address,
-  note: Note = "",
-}
+// What a customer adds to their basket when they order it.
+pub data Checkout { institution: Name, address: Address, note: Note = "" }
 
 pub table Stage | label: Str           | tone: Literal {
   waiting       | "Waiting for a mold" | "primary"

@@ -3,14 +3,13 @@ import server/access_test { Customer }
 import server/scenarios { TestClient, anonymous, checkpoint }
 import server/two_worlds
 import ../share/limits { Limits }
-import ../share/ordering { Wanted }
+import ../share/ordering { Checkout }
 import ./account { joined, mailed_code, signed_in }
 import ./basket
-import ./catalog { sample_bone }
 import ./main { play }
 import ./molds { Setup, add_skull }
 import ./order { item_key }
-import ./orders { wanted }
+import ./orders { buy, buying, placing }
 import ./people { invited }
 import ./pours { pour }
 import ./tracking { Standing }
@@ -25,6 +24,12 @@ test "each route keeps users apart" with scenarios {
     :shared("/_calls/reset/*"),
     :shared("/_calls/catalog/on_sale /_calls/catalog/listing /_calls/catalog/molds_in_use"),
     :shared_input("/_calls/orders/place /_calls/basket/*", "bone_id"),
+
+    // These are free text, so they accept another's id. The test can't look into that for itself,
+    // since placing an order empties the basket.
+    :shared_input("/_calls/orders/place", "institution"),
+    :shared_input("/_calls/orders/place", "address"),
+    :shared_input("/_calls/orders/place", "note"),
   ])
 }
 
@@ -51,13 +56,13 @@ test "only staff and the customer can tell who an order is for, or where it's go
   set_time_limit(5m)
   two_worlds.run(play, worlds => {
     (skull, ann, bo) = (add_skull(signed_in("admin"), 20, 5), joined("ann"), joined("bo"))
-    (seen, one) = (Seen.of(sample_bone("Skull")), wanted(:study, 2))
-    other = Wanted { ..one, institution: "Flinders", address: "2 Sturt Road", note: "For a thesis" }
+    ann.send(Server.basket.add(skull, :study, 2))
+    other = Checkout { institution: "Flinders", address: "2 Sturt Road", note: "For a thesis" }
     _ = worlds.secretly_either(
       owner: ann,
       outsiders: [bo, anonymous()],
-      () => ann.post_call(Server.orders.place(skull, seen, 0, one)),
-      () => ann.post_call(Server.orders.place(skull, seen, 0, other)),
+      () => ann.post_call(placing(ann)),
+      () => ann.post_call(placing(ann, checkout: other)),
     )
     pry_at_order([bo, anonymous()], skull)
   })
@@ -71,8 +76,8 @@ test "only staff and the customer can tell which customer placed an order" with 
     _ = worlds.secretly_either(
       owner: admin,
       outsiders: [bo, anonymous()],
-      () => ann.post_call(orders.ordering(skull, :study, 2)),
-      () => amy.post_call(orders.ordering(skull, :study, 2)),
+      () => ann.post_call(buying(ann, skull, :study, 2)),
+      () => amy.post_call(buying(amy, skull, :study, 2)),
     )
     pry_at_order([bo, anonymous()], skull)
   })
@@ -98,6 +103,7 @@ fn pry_at_order(outsiders: [TestClient], skull: Str) {
   for at, outsider in outsiders {
     try_staff_mutations(outsider, skull)
     _ = outsider.post_call(Server.orders.cancel(Seen.of(Standing { number: 1001, made: [] }), ""))
+    _ = outsider.post_call(Server.basket.add(skull, :study, 3))
     _ = outsider.post_call(Server.basket.set_quantity(item_key(skull, :study), 1))
     _ = joined("forgetful{at}")
     reset_password(outsider, "forgetful{at}")
@@ -139,8 +145,8 @@ fn set_up_users(name: Str) -> Customer {
     (invited("clerk-{name}", :preparator), invited("left-{name}", :preparator))
 
   skull = add_skull(admin, 20, 5)
-  theirs = Wanted { ..wanted(:study, 2), institution: "{name} museum", address: "{name} street" }
-  _ = user.send(Server.orders.place(skull, Seen.of(sample_bone("Skull")), 30, theirs))
+  theirs = Checkout { institution: "{name} museum", address: "{name} street" }
+  _ = buy(user, skull, :study, 2, checkout: theirs)
 
   user.send(Server.basket.add(skull, :display, 3))
 

@@ -53,7 +53,8 @@ export mutation add(
   quality: Quality,
   quantity: Quantity,
 ) {
-  check_on_sale(access.specimen(db, bone_id).bone)
+  bone = access.specimen(db, bone_id).bone
+  if not bone.is_on_sale { fail calls.invalid("{bone.name} has been taken off sale.") }
   key = ItemKey { bone_id, quality }
   var items = access.basket(db, user).items
   if not items.has(key) and items.size >= max_items {
@@ -85,10 +86,6 @@ export mutation set_quantity(
 
 export mutation remove(user: User, edit db: State, edit tx: Tx, item: ItemKey) {
   save(edit db, tx, Basket { items: access.basket(db, user).items.filter((key, _) => key != item) })
-}
-
-pub fn check_on_sale(bone: Bone) {
-  if not bone.is_on_sale { fail calls.invalid("{bone.name} has been taken off sale.") }
 }
 
 fn save(edit db: State, tx: Tx, basket: Basket) {

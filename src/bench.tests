@@ -1,9 +1,8 @@
-import calls { Seen }
 import test_tabs { css }
 import server/scenarios { TestClient, wait }
 import ../share/bone { Shape }
 import ../share/limits { Limits }
-import ../share/ordering { Wanted }
+import ../share/ordering { Checkout }
 import ./account { joined, signed_in }
 import ./catalog { sample_bone }
 import ./main { play }
@@ -18,9 +17,8 @@ fn add(staff: TestClient, name: Str, species: Str, shape: Shape, molds: [Limits]
 }
 
 fn order(customer: TestClient, institution: Str, bone_id: Str, quality: Quality, quantity: Int) {
-  seen = Seen.of(customer.send(Server.catalog.listing(bone_id)).bone)
-  wanted = Wanted { quality, quantity, institution, address: "12 Cave Road\nNaracoorte SA 5271" }
-  _ = customer.send(Server.orders.place(bone_id, seen, quantity, wanted))
+  checkout = Checkout { institution, address: "12 Cave Road\nNaracoorte SA 5271" }
+  _ = orders.buy(customer, bone_id, quality, quantity, checkout: checkout)
 }
 
 // A few days at a busy site. Returns the admin, a teacher and the id of the skull.

@@ -4,7 +4,7 @@ import ../share/limits { Limits }
 import ./account { joined, signed_in }
 import ./main { play }
 import ./molds { Setup, add_skull }
-import ./orders { ordering }
+import ./orders { buy }
 import ./pours { pour }
 import ./tracking
 
@@ -20,7 +20,7 @@ test "an order's history tells of each thing that moved its casts, and nothing e
   play(() => {
     (admin, ann, bo) = (signed_in("admin"), joined("ann"), joined("bo"))
     skull = add_skull(admin, 4, 1)
-    (anns, bos) = (ann.send(ordering(skull, :display, 1)), bo.send(ordering(skull, :display, 4)))
+    (anns, bos) = (buy(ann, skull, :display, 1), buy(bo, skull, :display, 4))
     pour(admin, skull, [:failed, :good])
     admin.send(Server.molds.add(skull, Limits { expected: 3, sharp: 0 }))
 

@@ -3,7 +3,7 @@ import server/scenarios { TestClient }
 import ./account { joined, signed_in }
 import ./catalog { add_bone }
 import ./main { play }
-import ./orders { available, ordering }
+import ./orders { available, buy }
 import ./pours { pour }
 import ./tracking { casts_of }
 
@@ -59,7 +59,7 @@ test "a preparator sees how many casts a revision pushes off before saving it"
   play(() => {
     (admin, ann) = (signed_in("admin"), joined("ann"))
     skull = add_skull(admin, 6, 3)
-    (study, _) = (ann.send(ordering(skull, :study, 3)), ann.send(ordering(skull, :display, 2)))
+    (study, _) = (buy(ann, skull, :study, 3), buy(ann, skull, :display, 2))
     tab = admin.open_tab("/bench/bones/{skull}")
     tab.click("Revise Mold 1")
     tab.type("Sharp casts", "1")
@@ -80,7 +80,7 @@ test "a revision that's refused says why, and changes nothing" with scenarios {
   play(() => {
     (admin, ann) = (signed_in("admin"), joined("ann"))
     skull = add_skull(admin, 6, 4)
-    _ = ann.send(ordering(skull, :display, 5))
+    _ = buy(ann, skull, :display, 5)
     pour(admin, skull, [:good, :good])
 
     was = Setup { limits: Limits { expected: 6, sharp: 4, saves_sharp: false }, is_retired: false }
@@ -103,7 +103,7 @@ test "a slip in the sharp limit doesn't give a researcher casts that were poured
     (admin, ann) = (signed_in("admin"), joined("ann"))
     skull = add_skull(admin, 10, 0)
     pour(admin, skull, [:good, :good])
-    study = ann.send(ordering(skull, :study, 2))
+    study = buy(ann, skull, :study, 2)
     tab = admin.open_tab("/bench/bones/{skull}")
     tab.click("Revise Mold 1")
     tab.type("Sharp casts", "9")

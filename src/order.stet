@@ -2,7 +2,7 @@
 import json { Json }
 import server/private_rows { Private }
 import server/store
-import ../share/bone { Name, Price, Quality }
+import ../share/bone { Dollars, Name, Price, Quality }
 import ../share/happening { Happening, Mention }
 import ../share/ordering { Address, ItemKey, Note, Quantity, max_items }
 import ./casting/line { Cast, Request }
@@ -82,6 +82,17 @@ pub const max_daily_items = 100
 pub fn Item.is_open(self) -> Bool { not @is_canceled and @sent.size < @quantity }
 
 pub fn Item.unsent(self) -> Int { @quantity - @sent.size }
+
+// A canceled item is only charged for the casts that were sent.
+pub fn Item.charged(self) -> Int {
+  if @is_canceled { @sent.size } else { @quantity }
+}
+
+pub fn Item.total(self) -> Dollars { Dollars.units(@unit_price.units * @charged()) }
+
+pub fn Order.total(self) -> Dollars {
+  Dollars.units(@items.values().sum(item => item.total().units))
+}
 
 pub fn Order.is_open(self) -> Bool {
   any _, item in @items { item.is_open() }

@@ -1,4 +1,4 @@
-// Emails a customer when there's news of their order that they shouldn't have to look for.
+// Emails a customer their new order, and any news of it that they shouldn't have to look for.
 import error
 import json { Json }
 import smtp

@@ -6,8 +6,13 @@ import ../share/limits { Limits }
 import ./account { joined, signed_in }
 import ./main { play }
 import ./molds { add_skull }
-import ./orders { ordering, seen_by }
+import ./orders { buy, seen_by }
 import ./pours { pour }
+
+pub fn once_mail_has_gone() -> Checkpoint {
+  wait(1m)
+  checkpoint()
+}
 
 fn last_mail_to(name: Str, since: Checkpoint) -> Text? {
   wait(1m)
@@ -19,9 +24,10 @@ test "a customer is emailed when their cast is pushed off, has a place again or 
     with scenarios {
   play(() => {
     (admin, ann, bo) = (signed_in("admin"), joined("ann"), joined("bo"))
-    (skull, since) = (add_skull(admin, 2, 0), checkpoint())
-    _ = ann.send(ordering(skull, :display, 1))
-    _ = bo.send(ordering(skull, :display, 1))
+    skull = add_skull(admin, 2, 0)
+    _ = buy(ann, skull, :display, 1)
+    _ = buy(bo, skull, :display, 1)
+    since = once_mail_has_gone()
 
     pour(admin, skull, [:failed, :good])
     expect last_mail_to("bo", since) is some(text)
@@ -44,8 +50,9 @@ test "a customer is emailed when a cast is written off or staff cancel, but not 
     with scenarios {
   play(() => {
     (admin, ann, bo) = (signed_in("admin"), joined("ann"), joined("bo"))
-    (skull, since) = (add_skull(admin, 5, 0), checkpoint())
-    (anns, bos) = (ann.send(ordering(skull, :display, 1)), bo.send(ordering(skull, :display, 1)))
+    skull = add_skull(admin, 5, 0)
+    (anns, bos) = (buy(ann, skull, :display, 1), buy(bo, skull, :display, 1))
+    since = once_mail_has_gone()
 
     pour(admin, skull, [:good])
     admin.send(Server.molds.write_off(skull, 0, 1))
@@ -65,8 +72,9 @@ test "a customer who has a place again isn't then told to wait, after the mail r
     with scenarios {
   play(() => {
     (admin, ann) = (signed_in("admin"), joined("ann"))
-    (skull, since) = (add_skull(admin, 1, 0), checkpoint())
-    _ = ann.send(ordering(skull, :display, 1))
+    skull = add_skull(admin, 1, 0)
+    _ = buy(ann, skull, :display, 1)
+    since = once_mail_has_gone()
 
     set_peer("smtp", :down)
     pour(admin, skull, [:failed])
@@ -81,8 +89,9 @@ test "a customer who has a place again isn't then told to wait, after the mail r
 test "newer news waits for a mail that the relay is slow to take" with scenarios {
   play(() => {
     (admin, ann) = (signed_in("admin"), joined("ann"))
-    (skull, since) = (add_skull(admin, 1, 0), checkpoint())
-    _ = ann.send(ordering(skull, :display, 1))
+    skull = add_skull(admin, 1, 0)
+    _ = buy(ann, skull, :display, 1)
+    since = once_mail_has_gone()
 
     set_peer("smtp", :slow(10s))
     pour(admin, skull, [:failed])
@@ -103,8 +112,9 @@ test "all of an order's news arrives, and none after newer news, however the rel
   set_time_limit(2m)
   play(() => {
     (admin, ann) = (signed_in("admin"), joined("ann"))
-    (skulls, since) = ([add_skull(admin, 20, 0), add_skull(admin, 20, 0)], checkpoint())
-    for skull in skulls { _ = ann.send(ordering(skull, :display, 20)) }
+    skulls = [add_skull(admin, 20, 0), add_skull(admin, 20, 0)]
+    for skull in skulls { _ = buy(ann, skull, :display, 20) }
+    since = once_mail_has_gone()
 
     // Each parcel's note is its number, so that the mails can be told apart.
     var rng = random.new(seed), parcels = [0, 0]

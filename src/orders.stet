@@ -1,15 +1,17 @@
 // Placing orders and closing them.
 import calls { Seen }
 import server/backend { Staff, Tx, User }
-import ../share/bone { Bone, Quality }
-import ../share/happening { Mention }
-import ../share/ordering { ItemKey, Note, Wanted }
+import ../share/bone { Quality }
+import ../share/happening { Happening, Mention }
+import ../share/ordering { Checkout, ItemKey, Note }
 import ./access { FoundOrder }
+import ./basket { Quote, QuotedItem }
 import ./casting/line { Line }
 import ./history
 import ./ledger
 import ./order { Item, Order, max_daily_items, seal }
-import ./state { State }
+import ./order_mail
+import ./state { Basket, State }
 import ./tracking { Standing }
 
 const first_number = 1001
@@ -17,49 +19,96 @@ const first_number = 1001
 // This bounds how long one account can make a line. It can still book a whole mold (NOTES.md).
 const max_open_items = 40
 
-// Returns the order's number. `expected_to_wait` is how many of the casts the customer was told
-// would wait for a new mold.
+// Orders all that's in the basket, and returns the order's number. A refusal saves nothing.
 export mutation place(
   user: User,
   edit db: State,
   edit tx: Tx,
-  bone_id: Text,
-  seen: Seen<Bone>,
-  expected_to_wait: Int,
-  wanted: Wanted,
+  seen: Seen<Quote>,
+  checkout: Checkout,
 ) -> Int {
-  bone = access.specimen(db, bone_id).bone
-  if not bone.is_on_sale { fail calls.invalid("This bone has been taken off sale.") }
-  seen.check_unchanged(
-    bone,
-    "This bone's price or details have changed. Check them and order again.",
-  )
-  check_limits(db, user, tx.now, 1)
+  (basket, shown) = (access.basket(db, user), seen.value.items)
+  if basket.items.is_empty() { fail calls.invalid("Your basket is empty.") }
+  if shown.map(it => (it.item, it.quantity))
+      != basket.items.map((key, quantity) => (key, quantity)) {
+    fail calls.invalid("Your basket has changed since you looked. Check it and order again.")
+  }
 
-  var line = access.line(db, bone_id)
+  check_limits(db, user, tx.now, basket.items.size)
+
   number = first_number + db.orders.size()
-  line.add_order(number, wanted.quality, wanted.quantity)
-  waiting = line.places_of(number).count(place => place is :waiting)
-  check_wait(waiting, expected_to_wait)
-
-  email = tx.members.get(user.id)?.name else panic("a customer has an account")
-  item = Item { quantity: wanted.quantity, unit_price: bone.price(wanted.quality) }
   order = Order {
-    items: Map.of_pairs([(ItemKey { bone_id, quality: wanted.quality }, item)]),
-    institution: wanted.institution,
-    address: wanted.address,
-    note: wanted.note,
-    email,
+    items: priced(db, basket),
+    institution: checkout.institution,
+    address: checkout.address,
+    note: checkout.note,
+    email: tx.members.get(user.id)?.name else panic("a customer has an account"),
     placed_at: tx.now,
   }
 
   db.orders.insert(number, seal(tx.user_id, order))
-  history.add(edit db, edit tx, number, :placed(wanted.quantity - waiting, waiting), [
-    history.mention(db, ItemKey { bone_id, quality: wanted.quality }, wanted.quantity, waiting),
-  ])
-  history.save_line(edit db, edit tx, bone_id, line)
+  book(edit db, edit tx, number, order)
   proof ledger.placing_keeps_balance(old db, db, number, order)
+
+  objections = shown.filter_map(it => objection(db, number, it))
+  if not objections.is_empty() {
+    fail calls.invalid(
+      "{objections.join(" ")} Nothing was ordered. Check your basket and order again."
+    )
+  }
+
+  confirm(edit db, edit tx, number, order)
+  db.baskets.remove(tx.user_id)
   number
+}
+
+fn priced(db: State, basket: Basket) -> Map<ItemKey, Item> {
+  var items = Map<ItemKey, Item>()
+  for key, quantity in basket.items {
+    items[key] = Item {
+      quantity,
+      unit_price: access.specimen(db, key.bone_id).bone.price(key.quality),
+    }
+  }
+
+  items
+}
+
+// Study items take their places first.
+fn book(edit db: State, edit tx: Tx, number: Int, order: Order) {
+  for key in order.items.keys().sorted_by(key => key.quality is :display) {
+    var line = access.line(db, key.bone_id)
+    line.add_order(number, key.quality, order.items[key].quantity)
+    history.save_line(edit db, edit tx, key.bone_id, line)
+  }
+}
+
+fn count_waiting(db: State, number: Int, key: ItemKey) -> Int {
+  access.line(db, key.bone_id)
+    .places_of(number, qualities: [key.quality])
+    .count(place => place is :waiting)
+}
+
+// Why an item that has been given its places can't be ordered as it was shown.
+fn objection(db: State, number: Int, shown: QuotedItem) -> Text? {
+  bone = access.specimen(db, shown.item.bone_id).bone
+  name = "{bone.name} ({shown.item.quality.name})"
+  if not bone.is_on_sale { return "{name} has been taken off sale." }
+  if bone != shown.bone { return "The price or details of {name} have changed." }
+  waiting = count_waiting(db, number, shown.item)
+  if waiting <= shown.waiting { return none }
+  "Fewer casts of {name} are left than when you looked, so {waiting} of yours would wait for a new mold."
+}
+
+// Begins the order's history, and mails that to the customer with the total.
+fn confirm(edit db: State, edit tx: Tx, number: Int, order: Order) {
+  items = order.items.map(
+    (key, item) => history.mention(db, key, item.quantity, count_waiting(db, number, key))
+  )
+  waiting = items.sum(it => it.waiting)
+  placed = Happening.placed(items.sum(it => it.count) - waiting, waiting)
+  history.add(edit db, edit tx, number, placed, items)
+  order_mail.tell(edit tx, tx.user_id, number, "{placed.describe(items)}\nTotal: ${order.total()}")
 }
 
 fn check_limits(db: State, user: User, now: Moment, new_items: Size) {
@@ -74,14 +123,6 @@ fn check_limits(db: State, user: User, now: Moment, new_items: Size) {
   if placed + new_items > max_daily_items {
     fail calls.invalid(
       "You've ordered {placed} items in a day, and may order {max_daily_items} at most. Please try again tomorrow."
-    )
-  }
-}
-
-fn check_wait(waiting: Int, expected_to_wait: Int) {
-  if waiting > expected_to_wait {
-    fail calls.invalid(
-      "Fewer casts are left than when you looked, so {waiting} of yours would wait for a new mold. Nothing was ordered. Order again if that suits you."
     )
   }
 }

@@ -1,27 +1,50 @@
 import calls { Edit, ExportCall }
 import tasks
 import server/scenarios { TestClient, anonymous, kill, start, wait }
-import ../share/bone { Quality }
+import ../share/bone { Bone, Quality }
 import ../share/ordering { Stage }
 import ./account { joined, signed_in }
+import ./basket
 import ./catalog { sample_bone }
 import ./main { play }
 import ./molds { add_skull }
 import ./pours { pour }
 import ./tracking { Progress, casts_of }
 
-pub fn wanted(quality: Quality, quantity: Int) -> Wanted {
-  Wanted { quality, quantity, institution: "Naracoorte High", address: "1 Cave Road" }
+pub fn delivery() -> Checkout {
+  Checkout { institution: "Naracoorte High", address: "1 Cave Road" }
 }
 
-// An order for skulls, from someone who doesn't mind waiting unless `may_wait` says so.
-pub fn ordering(
-  skull: Str,
+// The call that orders the customer's basket, on the figures that it shows now.
+pub fn placing(customer: TestClient, checkout: Checkout = delivery()) -> ExportCall<Int> {
+  Server.orders.place(Seen.of(customer.send(Server.basket.mine())), checkout)
+}
+
+// Leaves just this item in the customer's basket, and returns the call that orders it.
+pub fn buying(
+  customer: TestClient,
+  bone_id: Str,
   quality: Quality,
   quantity: Int,
-  may_wait: Int = 30,
+  checkout: Checkout = delivery(),
 ) -> ExportCall<Int> {
-  Server.orders.place(skull, Seen.of(sample_bone("Skull")), may_wait, wanted(quality, quantity))
+  for left in customer.send(Server.basket.mine()).items {
+    customer.send(Server.basket.remove(left.item))
+  }
+
+  customer.send(Server.basket.add(bone_id, quality, quantity))
+  placing(customer, checkout: checkout)
+}
+
+// Places an order of one item, and returns its number.
+pub fn buy(
+  customer: TestClient,
+  bone_id: Str,
+  quality: Quality,
+  quantity: Int,
+  checkout: Checkout = delivery(),
+) -> Int {
+  customer.send(buying(customer, bone_id, quality, quantity, checkout: checkout))
 }
 
 // How many study casts and how many display casts the catalog offers.
@@ -34,8 +57,8 @@ test "five schools race for three casts, and exactly three get one" with scenari
     simulate(only: [], () => {
       skull = add_skull(signed_in("admin"), 3, 0)
       schools = ["ann", "bo", "cy", "di", "ed"].map(name => joined(name))
-      call = ordering(skull, :display, 1, may_wait: 0)
-      replies = tasks.map_index(schools.size, i => schools[i].post_call(call))
+      orders = schools.map(school => buying(school, skull, :display, 1))
+      replies = tasks.map_index(schools.size, i => schools[i].post_call(orders[i]))
       expect replies.count(reply => reply.status() == 200) == 3
       expect replies.count(reply => reply.contains("1 of yours would wait")) == 2
     })
@@ -45,9 +68,11 @@ test "five schools race for three casts, and exactly three get one" with scenari
 test "an order is placed once, even if the server crashes or its disk fails" with scenarios {
   play(() => {
     skull = add_skull(signed_in("admin"), 10, 4)
-    same_call = joined("ann").with_header("idempotency-key", "first-order")
-    _ = simulate(() => same_call.post_call(ordering(skull, :study, 3)))
-    expect same_call.send(ordering(skull, :study, 3)) == 1001
+    ann = joined("ann")
+    (call, same_key) =
+      (buying(ann, skull, :study, 3), ann.with_header("idempotency-key", "first-order"))
+    _ = simulate(() => same_key.post_call(call))
+    expect same_key.send(call) == 1001
     kill()
     start([])
     expect available(skull) == [1, 7]
@@ -58,14 +83,15 @@ test "nobody orders at a price that has changed, or a bone that's off sale" with
   play(() => {
     (admin, ann) = (signed_in("admin"), joined("ann"))
     (skull, was) = (add_skull(admin, 10, 4), sample_bone("Skull"))
+    at_old_price = buying(ann, skull, :study, 1)
     dearer = Bone { ..was, study_price: 900 }
     _ = admin.send(Server.catalog.update(skull, Edit.of(was, dearer)))
-    expect ann.send(ordering(skull, :study, 1)) fails e and e.message.contains("price")
+    expect ann.send(at_old_price) fails e and e.message.contains("price or details of Skull")
 
     withdrawn = Bone { ..was, is_on_sale: false }
     _ = admin.send(Server.catalog.update(skull, Edit.of(dearer, withdrawn)))
-    expect ann.send(Server.orders.place(skull, Seen.of(withdrawn), 0, wanted(:study, 1))) fails e
-      and e.message == "This bone has been taken off sale."
+    expect ann.send(placing(ann)) fails e
+      and e.message.starts_with("Skull (study) has been taken off sale.")
     expect available(skull) == [4, 10]
   })
 }
@@ -73,10 +99,10 @@ test "nobody orders at a price that has changed, or a bone that's off sale" with
 test "a visitor can't order, and a customer can't have more than forty items open" with scenarios {
   play(() => {
     (skull, ann) = (add_skull(signed_in("admin"), 10, 4), joined("ann"))
-    expect anonymous().send(ordering(skull, :study, 1)) fails e and e.kind is :signed_out
-    for _ in 0..40 { _ = ann.send(ordering(skull, :display, 1)) }
-    expect ann.send(ordering(skull, :display, 1)) fails e and e.message.contains("40 items open")
-    expect joined("bo").send(ordering(skull, :display, 1)) == 1041
+    expect anonymous().send(buying(ann, skull, :study, 1)) fails e and e.kind is :signed_out
+    for _ in 0..40 { _ = buy(ann, skull, :display, 1) }
+    expect buy(ann, skull, :display, 1) fails e and e.message.contains("40 items open")
+    expect buy(joined("bo"), skull, :display, 1) == 1041
   })
 }
 
@@ -85,22 +111,22 @@ test "an order that's sent or canceled stops counting as open, but not one that'
   play(() => {
     (admin, ann) = (signed_in("admin"), joined("ann"))
     skull = add_skull(admin, 10, 0)
-    for _ in 0..40 { _ = ann.send(ordering(skull, :display, 2)) }
+    for _ in 0..40 { _ = buy(ann, skull, :display, 2) }
     for is_all_sent in [false, true] {
       pour(admin, skull, [:good])
       admin.send(Server.orders.send(seen_by(admin, 1001), ""))
-      expect (ann.post_call(ordering(skull, :display, 1)).status() == 200) == is_all_sent
+      expect (ann.post_call(buying(ann, skull, :display, 1)).status() == 200) == is_all_sent
     }
 
     ann.send(Server.orders.cancel(seen_by(ann, 1002), ""))
-    expect ann.send(ordering(skull, :display, 1)) == 1042
-    expect ann.send(ordering(skull, :display, 1)) fails e and e.message.contains("40 items open")
+    expect buy(ann, skull, :display, 1) == 1042
+    expect buy(ann, skull, :display, 1) fails e and e.message.contains("40 items open")
   })
 }
 
 fn order_and_cancel(customer: TestClient, skull: Str, times: Int) {
   for _ in 0..times {
-    number = customer.send(ordering(skull, :display, 1))
+    number = buy(customer, skull, :display, 1)
     customer.send(Server.orders.cancel(Seen.of(Standing { number, made: [] }), ""))
   }
 }
@@ -110,19 +136,19 @@ test "canceling doesn't let a customer order more than a hundred items in a day"
     (skull, ann) = (add_skull(signed_in("admin"), 10, 4), joined("ann"))
     order_and_cancel(ann, skull, 60)
     wait(12h)
-    for _ in 0..39 { _ = ann.send(ordering(skull, :display, 1)) }
+    for _ in 0..39 { _ = buy(ann, skull, :display, 1) }
     order_and_cancel(ann, skull, 1)
     kill()
     start([])
-    expect ann.send(ordering(skull, :display, 1)) fails e and e.message.contains("100 items")
-    expect joined("bo").send(ordering(skull, :display, 1)) == 1101
+    expect buy(ann, skull, :display, 1) fails e and e.message.contains("100 items")
+    expect buy(joined("bo"), skull, :display, 1) == 1101
 
     // The first sixty stop counting a day after they were placed, and the rest still count.
     wait(11h + 59m)
-    expect ann.send(ordering(skull, :display, 1)) fails e and e.message.contains("100 items")
+    expect buy(ann, skull, :display, 1) fails e and e.message.contains("100 items")
     wait(2m)
     order_and_cancel(ann, skull, 60)
-    expect ann.send(ordering(skull, :display, 1)) fails e and e.message.contains("100 items")
+    expect buy(ann, skull, :display, 1) fails e and e.message.contains("100 items")
   })
 }
 
@@ -136,7 +162,7 @@ test "canceling passes what was made and what was booked to those who wait" with
   play(() => {
     (admin, ann, bo) = (signed_in("admin"), joined("ann"), joined("bo"))
     skull = add_skull(admin, 2, 0)
-    (anns, bos) = (ann.send(ordering(skull, :display, 2)), bo.send(ordering(skull, :display, 2)))
+    (anns, bos) = (buy(ann, skull, :display, 2), buy(bo, skull, :display, 2))
     before_the_pour = seen_by(ann, anns)
     pour(admin, skull, [:good])
     expect ann.send(Server.orders.cancel(before_the_pour, "")) fails e
@@ -151,7 +177,7 @@ test "a cancel is stopped if a parcel has gone since the customer looked" with s
   play(() => {
     (admin, ann) = (signed_in("admin"), joined("ann"))
     skull = add_skull(admin, 5, 0)
-    order = ann.send(ordering(skull, :display, 3))
+    order = buy(ann, skull, :display, 3)
     nothing_to_pay = seen_by(ann, order)
     pour(admin, skull, [:good])
     admin.send(Server.orders.send(seen_by(admin, order), ""))
@@ -167,7 +193,7 @@ test "a cancel goes through just if the order's made and sent casts are those th
   play(() => {
     (admin, ann) = (signed_in("admin"), joined("ann"))
     skull = add_skull(admin, 9, 0)
-    order = ann.send(ordering(skull, :display, 4))
+    order = buy(ann, skull, :display, 4)
     if each(false, true) { pour(admin, skull, [:good]) }
     (seen, shown) = (seen_by(ann, order), poured_casts(ann, order))
 
@@ -193,7 +219,7 @@ test "an order goes in parcels as it's made, and is then closed" with scenarios 
   play(() => {
     (admin, ann) = (signed_in("admin"), joined("ann"))
     skull = add_skull(admin, 5, 0)
-    order = ann.send(ordering(skull, :display, 2))
+    order = buy(ann, skull, :display, 2)
     expect admin.send(Server.orders.send(seen_by(admin, order), "")) fails e
       and e.message.contains("ready")
 
@@ -215,7 +241,7 @@ test "only staff send an order, and they need a reason to cancel one" with scena
   play(() => {
     (admin, ann, bo) = (signed_in("admin"), joined("ann"), joined("bo"))
     skull = add_skull(admin, 5, 0)
-    order = ann.send(ordering(skull, :display, 1))
+    order = buy(ann, skull, :display, 1)
     pour(admin, skull, [:good])
     seen = seen_by(ann, order)
     expect ann.send(Server.orders.send(seen, "")) fails e and e.kind is :forbidden
@@ -229,7 +255,7 @@ test "a cast that's sent, canceled and written off at once ends up in one place"
   play(() => {
     (admin, ann, bo) = (signed_in("admin"), joined("ann"), joined("bo"))
     skull = add_skull(admin, 1, 0)
-    (anns, bos) = (ann.send(ordering(skull, :display, 1)), bo.send(ordering(skull, :display, 1)))
+    (anns, bos) = (buy(ann, skull, :display, 1), buy(bo, skull, :display, 1))
     pour(admin, skull, [:good])
     seen = seen_by(ann, anns)
     simulate(only: [], () => {

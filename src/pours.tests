@@ -4,7 +4,7 @@ import server/scenarios { TestClient, kill, start, wait }
 import ./account { joined, signed_in }
 import ./main { play }
 import ./molds { add_skull, cells }
-import ./orders { available, ordering }
+import ./orders { available, buy }
 import ./people { invited }
 import ./tracking { casts_of }
 
@@ -25,7 +25,7 @@ test "a failed pour uses a cast and pushes the last order off, which lasts throu
   play(() => {
     (admin, ann, bo) = (signed_in("admin"), joined("ann"), joined("bo"))
     skull = add_skull(admin, 3, 0)
-    (first, last) = (ann.send(ordering(skull, :display, 2)), bo.send(ordering(skull, :display, 1)))
+    (first, last) = (buy(ann, skull, :display, 2), buy(bo, skull, :display, 1))
     pour(admin, skull, [:good, :failed])
     kill()
     start([])
@@ -51,9 +51,9 @@ test "a pour isn't recorded for one order when a study order has since gone firs
   play(() => {
     (admin, ann) = (signed_in("admin"), joined("ann"))
     skull = add_skull(admin, 5, 2)
-    _ = ann.send(ordering(skull, :display, 1))
+    _ = buy(ann, skull, :display, 1)
     seen = next_on(admin, skull)
-    _ = ann.send(ordering(skull, :study, 1))
+    _ = buy(ann, skull, :study, 1)
     expect admin.send(Server.pours.record(seen, :good, "")) fails e
       and e.code == "changed_elsewhere"
   })
@@ -88,8 +88,8 @@ test "the bench shows the sequence, and what a failure will do before it's recor
   play(() => {
     (admin, ann) = (signed_in("admin"), joined("ann"))
     skull = add_skull(admin, 6, 3, saves_sharp: true)
-    _ = ann.send(ordering(skull, :display, 4))
-    _ = ann.send(ordering(skull, :study, 2))
+    _ = buy(ann, skull, :display, 4)
+    _ = buy(ann, skull, :study, 2)
     tab = admin.open_tab("/bench/bones/{skull}")
     expect tab.texts(css(".queue .casts")) == ["Casts 1–2", "Cast 3", "Casts 4–6"]
     expect tab.texts(css(".queue a")) == ["Naracoorte High (1002)", "Naracoorte High (1001)"]
@@ -149,7 +149,7 @@ test "the preparator is warned before a sharp cast goes to display, and sees the
   play(() => {
     admin = signed_in("admin")
     skull = add_skull(admin, 2, 1)
-    _ = joined("ann").send(ordering(skull, :display, 2))
+    _ = buy(joined("ann"), skull, :display, 2)
     tab = admin.open_tab("/bench/bones/{skull}")
     for is_sharp in [true, false] {
       tab.click("Record a pour of Skull, Mold 1")

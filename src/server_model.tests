@@ -12,7 +12,7 @@ import ./casting/plain { Plain }
 import ./catalog { add_bone }
 import ./main { play }
 import ./molds { Setup }
-import ./orders { available, seen_by }
+import ./orders { available, buy, seen_by }
 import ./tracking { Progress }
 import ./bench
 import ./pours
@@ -95,12 +95,9 @@ fn Site.open_orders(self) -> List<Int> {
     .filter(at => not @orders[at].is_canceled and @orders[at].sent.size < @orders[at].quantity)
 }
 
-// The customer will only put up with the wait that the catalog led them to expect.
 fn Site.place(edit self, quality: Quality, quantity: Size) {
   order = PlainOrder { number: 1001 + @orders.size, quality, quantity }
-  may_wait = max(0, quantity - @plain.available(quality))
-  expect @customer(order).send(orders.ordering(@skull, quality, quantity, may_wait: may_wait))
-    == order.number
+  expect buy(@customer(order), @skull, quality, quantity) == order.number
   @plain.add_order(order.number, quality, quantity)
   @orders.push(order)
 }

@@ -9,8 +9,7 @@ import ./order { Event, Item }
 import ./state { State }
 import ./strips { Strip }
 
-// `sent`, `made`, `booked` and `waiting` count its casts. A canceled item is only charged for those
-// that were sent.
+// `sent`, `made`, `booked` and `waiting` count its casts, and `charged` those that are paid for.
 pub data ItemSummary {
   key item: ItemKey,
   bone: Text,
@@ -92,9 +91,9 @@ export query one(user: User, db: State, number: Int) -> OrderDetails {
   }
 }
 
-// Where their last order went, so that they needn't type it again. A visitor gets none.
-export query last_delivery(user: User?, db: State) -> Delivery? by anyone {
-  last = access.newest_own_order(db, try user)?.order else return Delivery {}
+// Where their last order went, so that they needn't type it again.
+export query last_delivery(user: User, db: State) -> Delivery {
+  last = access.newest_own_order(db, user)?.order else return Delivery {}
   Delivery { institution: last.institution, address: last.address }
 }
 
@@ -147,7 +146,7 @@ fn summarize(db: State, found: FoundOrder, items: [ItemSummary]) -> OrderSummary
   OrderSummary {
     number: found.number,
     items,
-    total: Dollars.units(items.sum(item => item.total.units)),
+    total: found.order.total(),
     customer: account.name_of(db, found.customer_id),
     institution: found.order.institution,
     placed_at: found.order.placed_at,
@@ -158,15 +157,14 @@ fn summarize(db: State, found: FoundOrder, items: [ItemSummary]) -> OrderSummary
 // `places` has one for each cast that the item is still owed.
 fn summarize_item(db: State, key: ItemKey, item: Item, places: [Place]) -> ItemSummary {
   bone = access.specimen(db, key.bone_id).bone
-  charged: Int = if item.is_canceled { item.sent.size } else { item.quantity }
   ItemSummary {
     item: key,
     bone: bone.name,
     shape: bone.shape,
     quantity: item.quantity,
     unit_price: item.unit_price,
-    charged,
-    total: Dollars.units(item.unit_price.units * charged),
+    charged: item.charged(),
+    total: item.total(),
     stage: item_stage(item, places),
     sent: item.sent.size,
     made: places.count(place => place is :made(_)),

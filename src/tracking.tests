@@ -1,12 +1,12 @@
-import calls { Seen }
 import test_tabs { BrowserTab, css, open_tab }
 import server/scenarios { TestClient, wait }
 import ../share/limits { Limits }
+import ../share/ordering { Checkout }
 import ./account { join_by_form, joined, signed_in }
 import ./main { play }
 import ./molds { add_skull, cells }
 import ./order { item_key, sample_order }
-import ./orders { ordering }
+import ./orders { buy }
 import ./pours { pour }
 import ./catalog
 import ./state { Specimen }
@@ -18,8 +18,8 @@ pub fn casts_of(customer: TestClient, order: Int) -> List<Progress> {
 test "a later study order goes first, and takes only what's free" with scenarios {
   play(() => {
     (skull, school, museum) = (add_skull(signed_in("admin"), 3, 3), joined("ann"), joined("bo"))
-    display = school.send(ordering(skull, :display, 2))
-    study = museum.send(ordering(skull, :study, 3))
+    display = buy(school, skull, :display, 2)
+    study = buy(museum, skull, :study, 3)
     expect casts_of(school, display) == [:booked(0, 2, 1), :booked(0, 3, 2)]
     expect casts_of(museum, study) == [:booked(0, 1, 0), :waiting(0), :waiting(1)]
   })
@@ -29,7 +29,7 @@ test "a customer sees only their own orders, and staff see any" with scenarios {
   play(() => {
     (admin, ann, bo) = (signed_in("admin"), joined("ann"), joined("bo"))
     skull = add_skull(admin, 5, 2)
-    (anns, bos) = (ann.send(ordering(skull, :study, 1)), bo.send(ordering(skull, :study, 1)))
+    (anns, bos) = (buy(ann, skull, :study, 1), buy(bo, skull, :study, 1))
     expect bo.send(Server.tracking.mine()).map(order => order.number) == [bos]
     expect bo.send(Server.tracking.one(anns)) fails e and e.kind is :not_found
     expect admin.send(Server.tracking.one(anns)).address == "1 Cave Road"
@@ -46,14 +46,10 @@ test "a customer is offered the address of their own newest order" with scenario
     (skull, ann, bo) = (add_skull(signed_in("admin"), 5, 2), joined("ann"), joined("bo"))
     expect ann.send(Server.tracking.last_delivery()) == Delivery {}
     for (customer, address) in [(ann, "1 Old Road"), (ann, "2 New Road"), (bo, "3 Far Road")] {
-      var wanted = orders.wanted(:display, 1)
-      wanted.address = address
-      _ = customer.send(
-        Server.orders.place(skull, Seen.of(catalog.sample_bone("Skull")), 0, wanted)
-      )
+      _ = buy(customer, skull, :display, 1, checkout: Checkout { institution: "Flinders", address })
     }
 
-    expect ann.send(Server.tracking.last_delivery())?.address == "2 New Road"
+    expect ann.send(Server.tracking.last_delivery()).address == "2 New Road"
   })
 }
 
@@ -75,6 +71,7 @@ test "a list of orders takes time in proportion to its length" {
 fn fill_in_order(tab: BrowserTab, quality: Str, quantity: Int) {
   tab.click(quality)
   tab.type("How many", "{quantity}")
+  tab.click("Add to basket")
   tab.type("School or museum", "Flinders University")
   tab.type("Delivery address", "2 Sturt Road")
 }
@@ -83,13 +80,13 @@ test "a visitor joins, orders more study casts than are left, and sees which wai
     with scenarios, test_tabs {
   play(() => {
     skull = add_skull(signed_in("admin"), 8, 3)
-    _ = joined("bo").send(ordering(skull, :study, 1))
+    _ = buy(joined("bo"), skull, :study, 1)
     tab = open_tab("/")
     tab.click("Skull")
     tab.click("Sign in to order")
     join_by_form(tab, "ann")
     fill_in_order(tab, "Study", 3)
-    expect tab.is_visible("2 casts will be accepted now, and 1 will wait for a new mold.")
+    expect tab.is_visible("1 would wait for a new mold")
     expect tab.is_visible("Total $720.00")
     tab.click("Place order")
 
@@ -113,8 +110,9 @@ test "a second order starts with the last address, and is placed once on any net
     with scenarios, test_tabs {
   play(() => {
     (skull, ann) = (add_skull(signed_in("admin"), 8, 3), joined("ann"))
-    _ = ann.send(ordering(skull, :study, 1))
+    _ = buy(ann, skull, :study, 1)
     tab = ann.open_tab("/bones/{skull}")
+    tab.click("Add to basket")
     expect tab.value("Delivery address") == "1 Cave Road" and tab.is_visible("Total $95.50")
     tab.set_network(each(:lost_request(1), :lost_reply(1), :repeat(5s)))
     tab.click("Place order")
@@ -131,11 +129,11 @@ test "someone who is beaten to the last cast is asked before they're made to wai
     fill_in_order(tab, "Study", 1)
     tab.set_network(:late_request(2s))
     tab.click("Place order")
-    _ = bo.send(ordering(skull, :study, 1))
+    _ = buy(bo, skull, :study, 1)
     tab.set_network(:ok)
     wait(10s)
     expect tab.has_text(css("form"), "Nothing was ordered.")
-    expect tab.is_visible("1 cast will wait for a new mold.")
+    expect tab.is_visible("1 would wait for a new mold")
     tab.click("Place order")
     tab.click("Casts of Skull, study")
     expect tab.is_visible("Number 1 in line")
@@ -147,7 +145,7 @@ test "staff send what's made, and the customer cancels the rest and pays only fo
   play(() => {
     (admin, ann) = (signed_in("admin"), joined("ann"))
     skull = add_skull(admin, 8, 2)
-    order = ann.send(ordering(skull, :study, 3))
+    order = buy(ann, skull, :study, 3)
     (office, home) = (admin.open_tab("/orders/{order}"), ann.open_tab("/orders/{order}"))
     pour(admin, skull, [:failed, :good])
     wait(15s)
@@ -178,9 +176,9 @@ test "staff see every order, newest first, and a customer can't" with scenarios,
     tab = admin.open_tab("/all-orders")
     expect tab.is_visible("Nobody has ordered yet.")
     skull = add_skull(admin, 4, 1)
-    _ = ann.send(ordering(skull, :study, 1))
-    _ = bo.send(ordering(skull, :display, 2))
-    _ = ann.send(ordering(skull, :display, 2))
+    _ = buy(ann, skull, :study, 1)
+    _ = buy(bo, skull, :display, 2)
+    _ = buy(ann, skull, :display, 2)
     pour(admin, skull, [:good, :good])
 
     tab.reload()
@@ -201,8 +199,8 @@ test "a customer's orders are listed newest first, and each shows just its own m
     expect tab.has_text(css("main"), "You haven't ordered anything yet.")
     skull = add_skull(admin, 2, 0)
     admin.send(Server.molds.add(skull, Limits { expected: 5, sharp: 2 }))
-    _ = ann.send(ordering(skull, :display, 3))
-    _ = ann.send(ordering(skull, :study, 1))
+    _ = buy(ann, skull, :display, 3)
+    _ = buy(ann, skull, :study, 1)
 
     tab.reload()
     expect tab.texts(css("main li a")) == ["1 × Skull, study", "3 × Skull, display"]

@@ -4,6 +4,7 @@ import calls { CallError }
 import site
 import ./layout { Doorway }
 import ./account_screen
+import ./basket_screen
 import ./bench/bench_screen
 import ./bench/bone_form
 import ./bench/orders_screen

@@ -1,17 +1,17 @@
 // One bone, as customers see it.
+import /src/account
 import /src/catalog
 import /src/strips { Strip }
-import /src/tracking
+import ./add_form { AddForm, OfferText }
 import ./drawing { Drawing }
 import ./layout { Shell }
-import ./order_form { OfferText, OrderForm }
 import ./strip { Legend, MoldStrip }
 import ./words
 
 view BoneScreen(id: Text) at "/bones/{id}" in Shell {
   live listing = await Server.catalog.listing(id)
   live strips = await Server.catalog.molds_in_use(id)
-  live last_delivery = await Server.tracking.last_delivery()
+  live viewer = await Server.account.viewer()
   live bone = @listing.bone
 
   <title>{@bone.name}</title>
@@ -26,8 +26,8 @@ view BoneScreen(id: Text) at "/bones/{id}" in Shell {
     </div>
     if not @bone.is_on_sale {
       <p class="alert">"This bone isn't on sale at the moment."</p>
-    } else if @last_delivery is some(delivery) {
-      <OrderForm listing={@listing} last_delivery={delivery}/>
+    } else if @viewer is not none {
+      <AddForm listing={@listing}/>
     } else {
       <div class="card stack">
         <h2>"Order casts"</h2>

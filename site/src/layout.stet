@@ -41,6 +41,11 @@ pub view Shell(children: view()) in Layout {
         <NavLink to="/" is_current={is_under("") or is_under("bones")}>
           <Icon name={icons.bone}/>"Catalog"
         </NavLink>
+        if @viewer is not none {
+          <NavLink to="/basket" is_current={is_under("basket")}>
+            <Icon name={icons.shopping_basket}/>"Basket"
+          </NavLink>
+        }
         if @viewer?.is_staff == false {
           <NavLink to="/orders" is_current={is_under("orders")}>
             <Icon name={icons.package}/>"My orders"

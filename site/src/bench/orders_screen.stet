@@ -88,9 +88,9 @@ view OrdersScreen(
         "institution" => <div>
           {row.institution}<br/><small class="muted">{row.customer}</small>
         </div>
-        "quality" => for quality in row.quality {
-          <span class="badge {quality.name}">{quality.label}</span>
-        }
+        "quality" => <span class="qualities">
+          for quality in row.quality { <span class="badge {quality.name}">{quality.label}</span> }
+        </span>
         "stage" => <StageBadge stage={row.stage}/>
         "total" => "{words.dollars(row.total)}"
         "placed_at" => "{locale.moment_date(row.placed_at)}"

@@ -1,0 +1,135 @@
+// A customer's basket, which says beforehand how many casts would have to wait, and the form that
+// orders it.
+import calls { Seen }
+import editing { Draft }
+import router
+import /share/ordering { Checkout, ItemKey, Quantity, max_quantity }
+import /src/basket { Quote, QuotedItem }
+import /src/orders
+import /src/tracking { Delivery }
+import ./drawing { Drawing }
+import ./layout { Field, Shell }
+import ./words
+
+view BasketScreen() at "/basket" in Shell {
+  live quote = await Server.basket.mine()
+  live last_delivery = await Server.tracking.last_delivery()
+
+  // The figures follow other people's changes, which the customer may not notice. So the order is
+  // placed on those from their own last press, and the server names any bone that's worse since.
+  var agreed = @quote
+
+  // A quantity of none removes the item.
+  action change(item: ItemKey, quantity: Quantity?) {
+    queue if running
+
+    match quantity {
+      some(count) => await Server.basket.set_quantity(item, count)
+      none => await Server.basket.remove(item)
+    }
+
+    @agreed = @quote
+  }
+
+  fn place(checkout: Checkout) {
+    number = await Server.orders.place(Seen.of(least_waiting(@agreed, @quote)), checkout) catch e {
+      if e.kind is :invalid { @agreed = await Server.basket.mine() }
+      fail e
+    }
+
+    router.push("/orders/{number}")
+  }
+
+  <title>"Basket"</title>
+  <header><h1>"Basket"</h1><a class="button" href="/">"Add more bones"</a></header>
+  if @quote.items.is_empty() {
+    <p class="empty">"Your basket is empty."</p>
+    return
+  }
+  <div class="two-columns">
+    <div class="stack">
+      <ul class="list basket">
+        for item in @quote.items {
+          <ItemRow item={item} on.change={change(item.item, value)}/>
+        }
+      </ul>
+      <p class="muted">
+        "Nothing is reserved until you place the order. After that, no later order can take your places."
+      </p>
+    </div>
+    <CheckoutForm
+      quote={@quote}
+      last_delivery={@last_delivery}
+      is_changing={change.running}
+      on.place={await place(value)}
+    />
+  </div>
+}
+
+// The agreed figures, but with fewer waiting wherever the latest show that.
+fn least_waiting(agreed: Quote, latest: Quote) -> Quote {
+  Quote {
+    ..agreed,
+    items: agreed.items.map(was => {
+      now = latest.items.first_where(it => it.item == was.item) else was
+      QuotedItem { ..was, waiting: min(was.waiting, now.waiting) }
+    }),
+  }
+}
+
+view ItemRow(item: QuotedItem, on.change: Quantity?) {
+  name = "{item.bone.name}, {item.item.quality.name}"
+
+  <li>
+    <span class="plate thumbnail wide-only"><Drawing shape={item.bone.shape}/></span>
+    <div>
+      <a href="/bones/{item.item.bone_id}">{name}</a>
+      <small>"{words.dollars(item.bone.price(item.item.quality))} each"</small>
+      if not item.bone.is_on_sale {
+        <span class="status danger">"Off sale"</span>
+      } else if item.waiting > 0 {
+        <span class="status warning">"{item.waiting} would wait for a new mold"</span>
+      } else {
+        <span class="status success">"None would wait"</span>
+      }
+    </div>
+    <select aria-label="How many of {name}" value={item.quantity} on.change={on.change(value)}>
+      for count in 1..=max_quantity { <option value="{count}">"{count}"</option> }
+    </select>
+    <b class="number price">{words.dollars(item.price)}</b>
+    <button class="ghost small" aria-label="Remove {name}" on.click={on.change(none)}>
+      "Remove"
+    </button>
+  </li>
+}
+
+view CheckoutForm(quote: Quote, last_delivery: Delivery, is_changing: Bool, on.place: Checkout) {
+  var draft = Draft<Checkout>.blank().preset((edit new) => {
+    editing.enter(edit new.institution, last_delivery.institution)
+    editing.enter(edit new.address, last_delivery.address)
+  })
+
+  <form class="card" edits={edit @draft} key="checkout" on.submit={await on.place(form)}>
+    <h2>"Delivery"</h2>
+    <Field
+      label="School or museum"
+      autocomplete="organization"
+      value={edit @draft.institution}
+      required
+    />
+    <label>
+      "Delivery address"
+      <textarea
+        rows="2"
+        autocomplete="street-address"
+        value={edit @draft.address}
+        required
+      ></textarea>
+    </label>
+    <Field label="What it's for (optional)" value={edit @draft.note}/>
+    <div class="row">
+      <p class="total">"Total " <b class="number">{words.dollars(quote.total)}</b></p>
+      <button class="primary end" disabled={is_changing}>"Place order"</button>
+    </div>
+  </form>
+}

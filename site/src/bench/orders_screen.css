@@ -1,0 +1,1 @@
+.qualities { display: inline-flex; gap: 0.25rem }
