@@ -11,6 +11,7 @@ pub type Happening =
   | shifted(shift: Shift, count: Int)
   | sent(count: Int, note: Text)
   | canceled(by_staff: Bool, reason: Text)
+  | item_canceled(by_staff: Bool, reason: Text)
 
 // The casts of one item that a piece of news is about. `bone` is the name that it had then, and
 // `waiting` is only for an order that has just been placed.
@@ -40,18 +41,22 @@ fn Happening.sentence(self) -> Text {
       "{explain(cause)}, so {casts(count)} must wait for a new mold."
     :shifted(:broken, count) => "{casts(count)} had to be written off, and will be replaced."
     :sent(count, note) => "{casts(count)} sent. {note}".trim()
-    :canceled(true, reason) => "Canceled by the fossil site. {reason}".trim()
-    :canceled(false, reason) => "Canceled by the customer. {reason}".trim()
+    :canceled(by_staff, reason) => "Canceled by {who(by_staff)}. {reason}".trim()
+    :item_canceled(by_staff, reason) => "An item was canceled by {who(by_staff)}. {reason}".trim()
   }
 }
 
 pub fn Happening.is_setback(self) -> Bool {
-  self is :shifted(:pushed_off(_) | :broken, _) | :canceled(true, _)
+  self is :shifted(:pushed_off(_) | :broken, _) | :canceled(true, _) | :item_canceled(true, _)
 }
 
 table explain(cause: Cause) -> Str {
   :failed_pour => "A pour failed"
   :worn_mold   => "A mold wore out sooner than expected"
+}
+
+fn who(is_staff: Bool) -> Str {
+  if is_staff { "the fossil site" } else { "the customer" }
 }
 
 fn casts(count: Int) -> Text { count.with_noun("cast", "casts") }

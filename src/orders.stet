@@ -129,7 +129,8 @@ fn check_limits(db: State, user: User, now: Moment, new_items: Size) {
 
 // Sends whichever of the order's casts have been made, in one parcel.
 export mutation send(staff: Staff, edit db: State, edit tx: Tx, seen: Seen<Standing>, note: Note) {
-  var found = open_order(db, User.of_staff(staff), seen)
+  var found = open_order(db, User.of_staff(staff), seen.value.number)
+  check_standing(db, found, none, seen)
   var parcel = List<Mention>()
   for key in found.order.open_items() {
     count = send_item(edit db, edit tx, edit found, key)
@@ -153,6 +154,7 @@ fn send_item(edit db: State, edit tx: Tx, edit found: FoundOrder, key: ItemKey) 
   casts.size
 }
 
+// Cancels the item that was seen, or else all of the order that's still open.
 export mutation cancel(
   user: User,
   edit db: State,
@@ -160,15 +162,28 @@ export mutation cancel(
   seen: Seen<Standing>,
   reason: Note,
 ) {
-  var found = open_order(db, user, seen)
+  var found = open_order(db, user, seen.value.number)
+  only = seen.value.item
+  keys = found.order.open_items().filter(key => only is none or only == key)
+  if keys.is_empty() {
+    fail calls.invalid("That item has already been sent or canceled.")
+  }
+
+  check_standing(db, found, only, seen)
+
   by_staff = found.customer_id != user.id
   if by_staff and reason.is_blank() {
     fail calls.invalid("Tell the customer why.", field: "reason")
   }
 
-  keys = found.order.open_items()
   unsent = keys.map(key => history.mention(db, key, found.order.items[key].unsent()))
-  history.add(edit db, edit tx, found.number, :canceled(by_staff, reason), unsent)
+  canceled: Happening = if only is none {
+    :canceled(by_staff, reason)
+  } else {
+    :item_canceled(by_staff, reason)
+  }
+
+  history.add(edit db, edit tx, found.number, canceled, unsent)
   for bone_id in Set.of(keys.map(key => key.bone_id)) {
     qualities = Quality.all.filter(quality => keys.has(ItemKey { bone_id, quality }))
     cancel_bone(edit db, edit tx, edit found, bone_id, qualities)
@@ -189,20 +204,23 @@ fn cancel_bone(
   proof ledger.canceling_keeps_balance(old db, db, found.number, found.order, bone_id, qualities)
 }
 
-fn open_order(db: State, user: User, seen: Seen<Standing>) -> FoundOrder {
+fn open_order(db: State, user: User, number: Int) -> FoundOrder {
   claim if succeeds { result.is_saved_in(db) and result.order.is_open() }
   claim if succeeds { result.customer_id == user.id or access.is_staff(user) }
 
-  found = access.order(db, user, seen.value.number)
+  found = access.order(db, user, number)
   if not found.order.is_open() {
     fail calls.invalid("This order has already been sent or canceled.")
   }
 
+  found
+}
+
+fn check_standing(db: State, found: FoundOrder, only: ItemKey?, seen: Seen<Standing>) {
   seen.check_unchanged(
-    tracking.standing(db, found),
+    tracking.standing(db, found, only),
     "This order has changed. Check it and try again.",
   )
-  found
 }
 
 fn save(edit db: State, edit tx: Tx, found: FoundOrder, bone_id: Str, line: Line) {

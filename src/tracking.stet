@@ -46,10 +46,12 @@ pub type Progress =
 pub data MadeCast { item: ItemKey, cast: Cast }
 
 // What a decision to send or cancel depends on: the casts that would go in a parcel or the drawer,
-// and how many have gone already and have to be paid for.
-pub data Standing { number: Int, made: List<MadeCast>, sent: Int = 0 }
+// and how many have gone already and have to be paid for. It covers the whole order if `item` is
+// none.
+pub data Standing { number: Int, item: ItemKey? = none, made: List<MadeCast>, sent: Int = 0 }
 
 pub data ItemDetails {
+  standing: Standing,
   summary: ItemSummary,
   casts: List<Progress>,
   molds: List<Strip>,  // those that it's booked on
@@ -79,9 +81,9 @@ export query all(staff: Staff, db: State) -> List<OrderSummary> {
 
 export query one(user: User, db: State, number: Int) -> OrderDetails {
   found = access.order(db, user, number)
-  items = found.order.items.map((key, item) => describe_item(db, number, key, item))
+  items = found.order.items.map((key, item) => describe_item(db, found, key, item))
   OrderDetails {
-    standing: standing(db, found),
+    standing: standing(db, found, none),
     summary: summarize(db, found, items.map(item => item.summary)),
     email: found.order.email,
     address: found.order.address,
@@ -97,22 +99,24 @@ export query last_delivery(user: User, db: State) -> Delivery {
   Delivery { institution: last.institution, address: last.address }
 }
 
-pub fn standing(db: State, found: FoundOrder) -> Standing {
+pub fn standing(db: State, found: FoundOrder, only: ItemKey?) -> Standing {
   var made = List<MadeCast>(), sent = 0
   for key, item in found.order.items {
+    if only is some(wanted) and key != wanted { continue }
     made += access.line(db, key.bone_id)
       .made_for(found.number, [key.quality])
       .map(cast => MadeCast { item: key, cast })
     sent += item.sent.size
   }
 
-  Standing { number: found.number, made, sent }
+  Standing { number: found.number, item: only, made, sent }
 }
 
-fn describe_item(db: State, number: Int, key: ItemKey, item: Item) -> ItemDetails {
-  line = access.line(db, key.bone_id)
+fn describe_item(db: State, found: FoundOrder, key: ItemKey, item: Item) -> ItemDetails {
+  (number, line) = (found.number, access.line(db, key.bone_id))
   places = line.places_of(number, qualities: [key.quality])
   ItemDetails {
+    standing: standing(db, found, key),
     summary: summarize_item(db, key, item, places),
     casts: item.sent.map(cast => Progress.sent(cast.mold, cast.number))
       + progress(line, number, key.quality),

@@ -6,6 +6,7 @@ import ./layout { Field }
 import ./words
 
 pub view AddForm(listing: Listing) {
+  // allow(unchecked-edit): this adds to the basket, and shows nothing that it replaces.
   <form
     class="card"
     key={listing.id}

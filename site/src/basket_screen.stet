@@ -32,7 +32,9 @@ view BasketScreen() at "/basket" in Shell {
   }
 
   fn place(checkout: Checkout) {
-    number = await Server.orders.place(Seen.of(least_waiting(@agreed, @quote)), checkout) catch e {
+    // allow(unchecked-edit): `agreed` does the job of `deciding_on`, which wouldn't name the bone.
+    seen = Seen.of(least_waiting(@agreed, @quote))
+    number = await Server.orders.place(seen, checkout) catch e {
       if e.kind is :invalid { @agreed = await Server.basket.mine() }
       fail e
     }

@@ -1,5 +1,5 @@
-// The buttons that send an order's casts and cancel it. Each dialog shows all that its decision
-// depends on, so only a change after it opens has to stop the person.
+// The buttons that send an order's casts and cancel it or an item. Each dialog shows all that its
+// decision depends on, so only a change after it opens has to stop the person.
 import calls
 import icons { Icon }
 import widgets/dialog
@@ -23,7 +23,28 @@ pub view OrderActions(standing: Standing, is_staff: Bool) {
     <SendDialog standing={standing} on.close={@asking = none}/>
   }
   if @asking == :cancel {
-    <CancelDialog standing={standing} is_staff={is_staff} on.close={@asking = none}/>
+    <CancelDialog
+      what="order {standing.number}"
+      standing={standing}
+      is_staff={is_staff}
+      on.close={@asking = none}
+    />
+  }
+}
+
+pub view CancelItemButton(name: Str, standing: Standing, is_staff: Bool) {
+  var is_asking = false
+
+  <button class="ghost small" aria-label="Cancel {name}" on.click={@is_asking = true}>
+    "Cancel item"
+  </button>
+  if @is_asking {
+    <CancelDialog
+      what={name}
+      standing={standing}
+      is_staff={is_staff}
+      on.close={@is_asking = false}
+    />
   }
 }
 
@@ -52,11 +73,11 @@ view SendDialog(standing: Standing, on.close) {
   </dialog.Dialog>
 }
 
-view CancelDialog(standing: Standing, is_staff: Bool, on.close) {
+view CancelDialog(what: Str, standing: Standing, is_staff: Bool, on.close) {
   live decision = calls.deciding_on(standing)
 
-  <dialog.Dialog aria-label="Cancel this order?" on.close={on.close()}>
-    <h2>"Cancel order {standing.number}?"</h2>
+  <dialog.Dialog aria-label="Cancel {what}?" on.close={on.close()}>
+    <h2>"Cancel {what}?"</h2>
     <form
       on.submit={
         await Server.orders.cancel(@decision.seen, form)

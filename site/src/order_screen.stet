@@ -6,7 +6,7 @@ import /src/strips { Strip }
 import /src/tracking { ItemDetails, OrderDetails, Progress }
 import ./bench/write_off_button { WriteOffButton }
 import ./layout { Shell }
-import ./order_actions { OrderActions }
+import ./order_actions { CancelItemButton, OrderActions }
 import ./order_parts { StageBadge }
 import ./strip { Legend, MoldStrip }
 import ./words
@@ -26,7 +26,7 @@ view OrderScreen(number: Int) at "/orders/{number}" in Shell {
   <div class="two-columns">
     <div class="stack">
       for item in @details.items key item.summary.item {
-        <ItemCard details={item} is_staff={@me.is_staff}/>
+        <ItemCard details={item} is_staff={@me.is_staff} is_only_item={@details.items.size == 1}/>
       }
     </div>
     <div class="stack"><Facts details={@details}/><History events={@details.history}/></div>
@@ -34,7 +34,7 @@ view OrderScreen(number: Int) at "/orders/{number}" in Shell {
 }
 
 // An order may have 300 casts, so an item only lists its own when it's asked to.
-view ItemCard(details: ItemDetails, is_staff: Bool) {
+view ItemCard(details: ItemDetails, is_staff: Bool, is_only_item: Bool) {
   var shows_casts = false
   live item = details.summary
 
@@ -56,6 +56,13 @@ view ItemCard(details: ItemDetails, is_staff: Bool) {
       <span class="grow tally">
         "{@item.sent} sent, {@item.made} made, {@item.booked} booked, {@item.waiting} waiting"
       </span>
+      if not is_only_item and @item.stage is not :sent | :canceled {
+        <CancelItemButton
+          name={words.item_name(@item)}
+          standing={details.standing}
+          is_staff={is_staff}
+        />
+      }
       if not details.casts.is_empty() {
         <button
           class="ghost small"

@@ -1,0 +1,149 @@
+// Canceling some or all of an order that has several items.
+import calls { ExportCall, Seen }
+import test_tabs { css }
+import server/scenarios { TestClient, wait }
+import ./account { joined }
+import ./basket { fill, open_shop }
+import ./bench
+import ./history { story }
+import ./main { play }
+import ./order_mail { once_mail_has_gone }
+import ./orders { buy, placing, seen_by }
+import ./checkout { numbers, status }
+import ./pours { pour }
+import ./tracking { casts_of }
+
+// The call that cancels the item at this position in order 1001, as the person sees it now.
+pub fn canceling(person: TestClient, item: Size, reason: Str = "") -> ExportCall<()> {
+  Server.orders.cancel(Seen.of(person.send(Server.tracking.one(1001)).items[item].standing), reason)
+}
+
+test "canceling the study item passes its places to the same order's display item" with scenarios {
+  play(() => {
+    (shop, ann) = (open_shop(), joined("ann"))
+    fill(ann, [(shop.jaw, :display, 4), (shop.jaw, :study, 2)])
+    expect numbers(ann, ann.send(placing(ann))) == [[3, 4, 5, 0], [1, 2]]
+    study = canceling(ann, 1)
+    ann.send(study)
+    expect numbers(ann, 1001) == [[1, 2, 3, 4], []] and status(ann, 1001) == "Accepted, $160.00"
+    expect story(ann, 1001)[1..] == [
+      "An item was canceled by the customer.\n2 × Jaw, study",
+      "Found a place on a mold for 1 cast.\n1 × Jaw, display",
+    ]
+    expect ann.send(study) fails e and e.message == "That item has already been sent or canceled."
+  })
+}
+
+test "canceling a whole order doesn't first give one of its items the other's places"
+    with scenarios {
+  play(() => {
+    (shop, ann, bo) = (open_shop(), joined("ann"), joined("bo"))
+    fill(ann, [(shop.jaw, :study, 2), (shop.skull, :display, 1), (shop.jaw, :display, 4)])
+    (anns, bos) = (ann.send(placing(ann)), buy(bo, shop.jaw, :display, 5))
+    since = once_mail_has_gone()
+    ann.send(Server.orders.cancel(seen_by(ann, anns), ""))
+    expect story(ann, anns)[1..]
+      == ["Canceled by the customer.\n2 × Jaw, study\n1 × Skull, display\n4 × Jaw, display"]
+    expect story(bo, bos)[1..] == ["Found a place on a mold for 5 casts.\n5 × Jaw, display"]
+    expect status(ann, anns) == "Canceled, $0.00" and orders.available(shop.skull) == [4, 6]
+    wait(1m)
+    expect since.outgoing_calls("MAIL ann@example.com").is_empty()
+  })
+}
+
+test "a canceled item is charged for what it was sent, and the order carries on" with scenarios {
+  play(() => {
+    (shop, ann) = (open_shop(), joined("ann"))
+    fill(ann, [(shop.skull, :display, 1), (shop.jaw, :display, 5)])
+    (order, since) = (ann.send(placing(ann)), once_mail_has_gone())
+    pour(shop.admin, shop.jaw, [:failed])
+    wait(1m)
+    expect numbers(ann, order) == [[5], [2, 3, 4, 5, 0]]
+    expect since.outgoing_calls("MAIL") is [mail]
+      and mail.body.starts_with(
+        "A pour failed, so 1 cast must wait for a new mold.\n1 × Jaw, display\n"
+      )
+
+    pour(shop.admin, shop.jaw, [:good, :good])
+    shop.admin.send(Server.orders.send(seen_by(shop.admin, order), ""))
+    pour(shop.admin, shop.jaw, [:good])
+    ann.send(canceling(ann, 1))
+    expect shop.admin.send(Server.bench.station(shop.jaw)).drawer.map(it => it.number) == [4]
+    expect status(ann, order) == "Accepted, $175.50"
+    ann.send(canceling(ann, 0))
+    expect status(ann, order) == "Canceled, $80.00"
+  })
+}
+
+test "an item that's all sent isn't canceled with the rest, so the order ends as sent"
+    with scenarios {
+  play(() => {
+    (shop, ann) = (open_shop(), joined("ann"))
+    fill(ann, [(shop.jaw, :study, 1), (shop.claw, :display, 1)])
+    order = ann.send(placing(ann))
+    pour(shop.admin, shop.jaw, [:good])
+    shop.admin.send(Server.orders.send(seen_by(shop.admin, order), ""))
+    expect ann.send(canceling(ann, 0)) fails e and e.message.contains("already been sent")
+    ann.send(Server.orders.cancel(seen_by(ann, order), ""))
+    expect status(ann, order) == "Sent, $120.00" and casts_of(ann, order) == [:sent(0, 1)]
+  })
+}
+
+test "a cancel is only stopped by a change to the casts of what it cancels" with scenarios {
+  play(() => {
+    (shop, ann) = (open_shop(), joined("ann"))
+    fill(ann, [(shop.skull, :study, 2), (shop.jaw, :display, 2)])
+    order = ann.send(placing(ann))
+    (skulls, jaws) = (canceling(ann, 0), canceling(ann, 1))
+    whole = Server.orders.cancel(seen_by(ann, order), "")
+    pour(shop.admin, shop.jaw, [:good])
+    if each(false, true) {
+      shop.admin.send(Server.orders.send(seen_by(shop.admin, order), ""))
+    }
+
+    for stale in [whole, jaws] {
+      expect ann.send(stale) fails e and e.code == "changed_elsewhere"
+    }
+
+    ann.send(skulls)
+  })
+}
+
+test "a canceled item stops counting as open" with scenarios {
+  play(() => {
+    (shop, ann) = (open_shop(), joined("ann"))
+    for _ in 0..20 {
+      fill(ann, [(shop.claw, :display, 1), (shop.claw, :study, 1)])
+      _ = ann.send(placing(ann))
+    }
+
+    ann.send(canceling(ann, 0))
+    expect buy(ann, shop.jaw, :display, 1) == 1021
+    expect buy(ann, shop.jaw, :display, 1) fails e and e.message.contains("40 items open")
+  })
+}
+
+test "staff cancel an item with a reason, which is emailed, and a stranger can't"
+    with scenarios, test_tabs {
+  play(() => {
+    (shop, ann) = (open_shop(), joined("ann"))
+    fill(ann, [(shop.skull, :study, 1), (shop.jaw, :display, 2)])
+    (_, since) = (ann.send(placing(ann)), once_mail_has_gone())
+    expect joined("bo").send(canceling(ann, 1)) fails e and e.kind is :not_found
+
+    tab = shop.admin.open_tab("/orders/1001")
+    tab.click("Cancel Jaw, display")
+    tab.click("Cancel it")
+    expect tab.is_visible("Tell the customer why.")
+    tab.type("Reason, for the customer", "It's on loan.")
+    tab.click("Cancel it")
+    expect tab.texts(css(".item .price")) == ["1 × $240.00 = $240.00", "0 × $40.00 = $0.00"]
+    expect tab.texts(css(".item .badge")) == ["Canceled"]
+      and tab.texts(css(".stage")) == ["Accepted"]
+    wait(1m)
+    expect since.outgoing_calls("MAIL ann@example.com") is [mail]
+      and mail.body.starts_with(
+        "An item was canceled by the fossil site. It's on loan.\n2 × Jaw, display\n"
+      )
+  })
+}
