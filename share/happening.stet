@@ -12,6 +12,7 @@ pub type Happening =
   | sent(count: Int, note: Text)
   | canceled(by_staff: Bool, reason: Text)
   | item_canceled(by_staff: Bool, reason: Text)
+  | switched(by_staff: Bool)
 
 // The casts of one item that a piece of news is about. `bone` is the name that it had then, and
 // `waiting` is only for an order that has just been placed.
@@ -43,6 +44,7 @@ fn Happening.sentence(self) -> Text {
     :sent(count, note) => "{casts(count)} sent. {note}".trim()
     :canceled(by_staff, reason) => "Canceled by {who(by_staff)}. {reason}".trim()
     :item_canceled(by_staff, reason) => "An item was canceled by {who(by_staff)}. {reason}".trim()
+    :switched(by_staff) => "Switched to “Send as they're made” by {who(by_staff)}."
   }
 }
 

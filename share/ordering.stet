@@ -14,8 +14,18 @@ pub type Note = Text where it.char_count() <= 500, "Keep it to 500 characters."
 // What tells an item from the others in its order.
 pub data ItemKey { bone_id: Text, quality: Quality }
 
+pub table Sending | label: Str {
+  as_made         | "Send as they're made"
+  together        | "Send together"
+}
+
 // What a customer adds to their basket when they order it.
-pub data Checkout { institution: Name, address: Address, note: Note = "" }
+pub data Checkout {
+  institution: Name,
+  address: Address,
+  note: Note = "",
+  sending: Sending = :as_made,
+}
 
 pub table Stage | label: Str           | tone: Literal {
   waiting       | "Waiting for a mold" | "primary"

@@ -57,7 +57,13 @@ test "only staff and the customer can tell who an order is for, or where it's go
   two_worlds.run(play, worlds => {
     (skull, ann, bo) = (add_skull(signed_in("admin"), 20, 5), joined("ann"), joined("bo"))
     ann.send(Server.basket.add(skull, :study, 2))
-    other = Checkout { institution: "Flinders", address: "2 Sturt Road", note: "For a thesis" }
+    other = Checkout {
+      institution: "Flinders",
+      address: "2 Sturt Road",
+      note: "For a thesis",
+      sending: :together,
+    }
+
     _ = worlds.secretly_either(
       owner: ann,
       outsiders: [bo, anonymous()],
@@ -102,7 +108,7 @@ test "not even staff can tell what's in a customer's basket" with scenarios {
 fn pry_at_order(outsiders: [TestClient], skull: Str) {
   for at, outsider in outsiders {
     try_staff_mutations(outsider, skull)
-    _ = outsider.post_call(Server.orders.cancel(Seen.of(Standing { number: 1001, made: [] }), ""))
+    _ = outsider.post_call(Server.orders.switch_to_as_made(1001))
     _ = outsider.post_call(Server.basket.add(skull, :study, 3))
     _ = outsider.post_call(Server.basket.set_quantity(item_key(skull, :study), 1))
     _ = joined("forgetful{at}")
@@ -122,6 +128,7 @@ fn try_staff_mutations(outsider: TestClient, skull: Str) {
   retiring = Edit.of(setup, Setup { ..setup, is_retired: true })
   _ = outsider.post_call(Server.molds.revise(skull, 0, 30, retiring))
   _ = outsider.post_call(Server.molds.write_off(skull, 0, 1))
+  _ = outsider.post_call(Server.orders.cancel(Seen.of(Standing { number: 1001, made: [] }), ""))
   _ = outsider.post_call(Server.orders.send(Seen.of(Standing { number: 1001, made: [] }), ""))
 }
 
@@ -145,7 +152,7 @@ fn set_up_users(name: Str) -> Customer {
     (invited("clerk-{name}", :preparator), invited("left-{name}", :preparator))
 
   skull = add_skull(admin, 20, 5)
-  theirs = Checkout { institution: "{name} museum", address: "{name} street" }
+  theirs = Checkout { institution: "{name} museum", address: "{name} street", sending: :together }
   _ = buy(user, skull, :study, 2, checkout: theirs)
 
   user.send(Server.basket.add(skull, :display, 3))

@@ -1,6 +1,7 @@
 // What the preparator sees of each bone and its molds.
 import server/backend { Staff, User }
 import ../share/bone { Bone, Quality }
+import ../share/ordering { Sending }
 import ./access
 import ./casting/line { Line, Request }
 import ./state { State }
@@ -19,7 +20,7 @@ pub data NextPour { bone_id: Text, mold: Size, number: Int, tag: Tag? }
 pub data BenchMold { strip: Strip, queue: List<Run>, next: NextPour?, at_risk: Tag? }
 
 // Some of one item's casts.
-pub data Batch { tag: Tag, count: Int }
+pub data Batch { tag: Tag, sending: Sending, count: Int }
 
 pub data Spare { mold: Size, number: Size, is_sharp: Bool }
 
@@ -101,6 +102,7 @@ fn batches(db: State, staff: Staff, requests: [Request]) -> List<Batch> {
     item = (request.order, request.quality)
     by_item.get_or_insert_by(item, () => Batch {
       tag: tag(db, staff, request),
+      sending: access.order(db, User.of_staff(staff), request.order).order.sending,
       count: 0,
     }).count += 1
   }

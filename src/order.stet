@@ -4,7 +4,7 @@ import server/private_rows { Private }
 import server/store
 import ../share/bone { Dollars, Name, Price, Quality }
 import ../share/happening { Happening, Mention }
-import ../share/ordering { Address, ItemKey, Note, Quantity, max_items }
+import ../share/ordering { Address, ItemKey, Note, Quantity, Sending, max_items }
 import ./casting/line { Cast, Request }
 import ./order_v1 { OrderV1 }
 
@@ -23,6 +23,7 @@ pub data Order {
   note: Note = "",
   email: Text,  // the customer's, for the invoice
   placed_at: Moment,
+  sending: Sending = :as_made,
 } where 1 <= items.size <= max_items
 
 pub Order is store.Row {
@@ -135,9 +136,11 @@ pub fn Order.settles(self, bone_id: Text, request: Request) -> Bool {
   item.is_canceled or (request.place is :made(cast) and item.sent.has(cast))
 }
 
-// An order keeps its terms and its items, and gains no more.
+// An order keeps its terms and its items, and gains no more. While it's open, it can stop being
+// sent together.
 pub fn Order.can_become(self, later: Order) -> Bool {
-  later == Order { ..self, items: later.items }
+  later == Order { ..self, items: later.items, sending: later.sending }
+    and (later.sending == @sending or (@is_open() and later.sending is :as_made))
     and (every key, _ in later.items { @items.has(key) })
     and every key, item in @items { later.items.get(key) is some(now) and item.can_become(now) }
 }

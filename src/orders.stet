@@ -1,4 +1,4 @@
-// Placing orders and closing them.
+// Placing orders, sending them and canceling them.
 import calls { Seen }
 import server/backend { Staff, Tx, User }
 import ../share/bone { Quality }
@@ -44,6 +44,7 @@ export mutation place(
     note: checkout.note,
     email: tx.members.get(user.id)?.name else panic("a customer has an account"),
     placed_at: tx.now,
+    sending: checkout.sending,
   }
 
   db.orders.insert(number, seal(tx.user_id, order))
@@ -92,12 +93,16 @@ fn count_waiting(db: State, number: Int, key: ItemKey) -> Int {
 // Why an item that has been given its places can't be ordered as it was shown.
 fn objection(db: State, number: Int, shown: QuotedItem) -> Text? {
   bone = access.specimen(db, shown.item.bone_id).bone
-  name = "{bone.name} ({shown.item.quality.name})"
+  name = name_of(db, shown.item)
   if not bone.is_on_sale { return "{name} has been taken off sale." }
   if bone != shown.bone { return "The price or details of {name} have changed." }
   waiting = count_waiting(db, number, shown.item)
   if waiting <= shown.waiting { return none }
   "Fewer casts of {name} are left than when you looked, so {waiting} of yours would wait for a new mold."
+}
+
+fn name_of(db: State, key: ItemKey) -> Text {
+  "{access.specimen(db, key.bone_id).bone.name} ({key.quality.name})"
 }
 
 // Begins the order's history, and mails that to the customer with the total.
@@ -137,6 +142,11 @@ export mutation send(staff: Staff, edit db: State, edit tx: Tx, seen: Seen<Stand
     if count > 0 { parcel.push(history.mention(db, key, count)) }
   }
 
+  if found.order.sending is :together and found.order.is_open() {
+    unmade = found.order.open_items().map(key => name_of(db, key)).join(", ")
+    fail calls.invalid("This order is to be sent together, and is held up by {unmade}.")
+  }
+
   if parcel.is_empty() {
     fail calls.invalid("None of this order's casts is ready to send.")
   }
@@ -152,6 +162,18 @@ fn send_item(edit db: State, edit tx: Tx, edit found: FoundOrder, key: ItemKey) 
   save(edit db, edit tx, found, key.bone_id, line)
   proof ledger.sending_keeps_balance(old db, db, found.number, found.order, key, casts)
   casts.size
+}
+
+// There's no way back to sending it together.
+export mutation switch_to_as_made(user: User, edit db: State, edit tx: Tx, number: Int) {
+  var found = open_order(db, user, number)
+  if found.order.sending is :as_made {
+    fail calls.invalid("This order's casts are already sent as they're made.")
+  }
+
+  found.order.sending = :as_made
+  db.orders.put(number, seal(found.customer_id, found.order))
+  history.add(edit db, edit tx, number, :switched(found.customer_id != user.id), [])
 }
 
 // Cancels the item that was seen, or else all of the order that's still open.

@@ -118,6 +118,18 @@ fn may_send(
   }
 }
 
+// A parcel for an order that's to be sent together has to close it, and the ledger says that a
+// closed order is owed nothing.
+pub fn sets_go_whole(before: State, after: State) -> Bool {
+  after.orders.all_changes(before.orders, (_, was, now) => {
+    (some(earlier), some(stored)) = (was, now) else return true
+    later = open_for_rules(stored)
+    open_for_rules(earlier).sending is :as_made
+      or not later.is_open()
+      or every key, item in later.items { item.sent.size <= count_sent(was, key) }
+  })
+}
+
 // A request stays on the line, for the same item, until its cast is sent or that item is canceled.
 pub fn requests_stay(before: State, after: State) -> Bool {
   after.lines.all_changes(before.lines, (bone_id, was, now) => {

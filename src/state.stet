@@ -127,6 +127,12 @@ pub State is saved_state.Stored {
     )
     proved require kept_parcels
 
+    kept_sets = tx.keeps_rule(
+      "no parcel leaves behind part of an order that's to be sent together",
+      rules.sets_go_whole(before, after),
+    )
+    proved require kept_sets
+
     kept_requests = tx.keeps_rule(
       "an order's cast is never dropped or given to another",
       rules.requests_stay(before, after),

@@ -2,6 +2,7 @@
 // would notice if a rule were weakened or removed. Each names the rule that it expects to break,
 // since otherwise one rule could cover for another.
 import ../share/limits { Limits }
+import ../share/ordering { Sending }
 import ./casting/line { Cast, tampered }
 import ./casting/mold { Outcome, pour }
 import ./catalog { sample_bone }
@@ -52,9 +53,10 @@ fn order_by(
   unit_price: Int = 95,
   sent: [Cast] = [],
   is_canceled: Bool = false,
+  sending: Sending = :as_made,
 ) -> Private<Order> {
   item = Item { quantity: 3, unit_price: bone.Dollars.units(unit_price * 100), sent, is_canceled }
-  Private(customer_id, sample_order([(item_key("skull", :display), item)]))
+  Private(customer_id, Order { ..sample_order([(item_key("skull", :display), item)]), sending })
 }
 
 // Like `order_by`, with a study item too.
@@ -206,6 +208,34 @@ test "an order keeps its terms, and is closed only once" {
   single = copy order.open_for_rules(order_by("ann"))
   expect not order.open_for_rules(pair_by("ann")).can_become(single)
   expect not single.can_become(Order { ..single, address: "2 Sturt Road" })
+}
+
+test "an order only stops being sent together, and only while it's open" {
+  rule = "an order keeps its terms, and is closed only once"
+  expect broken_by("ann", current => current.orders.put(1, order_by("ann", sending: :together)))
+    == rule
+
+  is_canceled = each(false, true)
+  together =
+    copy order.open_for_rules(order_by("ann", is_canceled: is_canceled, sending: :together))
+  expect together.can_become(Order { ..together, sending: :as_made }) == not is_canceled
+}
+
+test "no parcel leaves behind part of an order that's to be sent together" {
+  rule = "no parcel leaves behind part of an order that's to be sent together"
+
+  // All three casts are made. Switching in the same change is no excuse for sending just one.
+  var before = State {}, line = skull_line([:good, :good, :good])
+  before.lines.put("skull", line)
+  before.orders.insert(1, order_by("ann", sending: :together))
+  (count, sending) = (each(1, 3), each(Sending.all))
+  var after = copy before, tx = saved_state.fake_tx("pat", Moment.epoch(), staff)
+  for id in 0..count { line = without(line, id) }
+  sent = List.filled_by(count, id => Cast { mold: 0, number: id + 1 })
+  after.lines.put("skull", line)
+  after.orders.put(1, order_by("ann", sent: sent, sending: sending))
+  saved_state.run_rules(before, after, edit tx)
+  expect (tx.broken_rule?.text() else "") == if count == 3 { "" } else { rule }
 }
 
 test "what has been sent stays sent" {

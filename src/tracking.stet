@@ -1,7 +1,7 @@
 // How orders stand, for their customers and for staff.
 import server/backend { Staff, User }
 import ../share/bone { Dollars, Quality, Shape }
-import ../share/ordering { ItemKey, Stage }
+import ../share/ordering { ItemKey, Sending, Stage }
 import ./access { FoundOrder }
 import ./account
 import ./casting/line { Cast, Line, Place }
@@ -63,6 +63,7 @@ pub data OrderDetails {
   email: Text,
   address: Text,
   note: Text,
+  sending: Sending,
   items: List<ItemDetails>,
   history: List<Event>,  // newest first
 }
@@ -88,6 +89,7 @@ export query one(user: User, db: State, number: Int) -> OrderDetails {
     email: found.order.email,
     address: found.order.address,
     note: found.order.note,
+    sending: found.order.sending,
     items,
     history: access.history(db, user, number).reversed(),
   }

@@ -21,8 +21,13 @@ with server():
     assert item["casts"] == [{"sent": [0, 1]}, {"booked": [0, 2, 0]}, {"booked": [0, 3, 1]}]
     assert (order["summary"]["total"], order["summary"]["stage"]) == (120, "booked")
     assert (order["address"], order["note"]) == ("1 Cave Road", "For Year 9")
+    assert order["sending"] == "as_made"
     assert [event["happening"] for event in order["history"]] == [
         {"sent": [1, "Post 7QX"]},
         {"shifted": ["made", 1]},
         {"placed": [3, 0]},
     ]
+
+    ann.call("basket/add", **item["summary"]["item"], quantity=1)
+    checkout = {"institution": "Naracoorte High", "address": "1 Cave Road"}
+    assert ann.call("orders/place", seen=ann.call("basket/mine"), checkout=checkout) == 1002

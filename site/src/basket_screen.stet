@@ -3,7 +3,7 @@
 import calls { Seen }
 import editing { Draft }
 import router
-import /share/ordering { Checkout, ItemKey, Quantity, max_quantity }
+import /share/ordering { Checkout, ItemKey, Quantity, Sending, max_quantity }
 import /src/basket { Quote, QuotedItem }
 import /src/orders
 import /src/tracking { Delivery }
@@ -129,9 +129,28 @@ view CheckoutForm(quote: Quote, last_delivery: Delivery, is_changing: Bool, on.p
       ></textarea>
     </label>
     <Field label="What it's for (optional)" value={edit @draft.note}/>
+    <div class="choices" role="radiogroup" aria-label="Sending">
+      for sending in Sending.all {
+        <label class="choice">
+          <input
+            type="radio"
+            name="sending"
+            aria-label={sending.label}
+            value={sending.name}
+            checked={edit @draft.sending}
+          />
+          <span><b>{sending.label}</b><small class="muted">{explain(sending)}</small></span>
+        </label>
+      }
+    </div>
     <div class="row">
       <p class="total">"Total " <b class="number">{words.dollars(quote.total)}</b></p>
       <button class="primary end" disabled={is_changing}>"Place order"</button>
     </div>
   </form>
+}
+
+table explain(sending: Sending) -> Str {
+  :as_made  => "Each parcel takes whatever is ready."
+  :together => "One parcel, once every cast is made."
 }

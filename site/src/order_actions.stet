@@ -10,11 +10,11 @@ import ./words
 
 type Asking = send | cancel
 
-pub view OrderActions(standing: Standing, is_staff: Bool) {
+pub view OrderActions(standing: Standing, is_staff: Bool, is_held_up: Bool) {
   var asking: Asking? = none
 
   <button on.click={@asking = :cancel}>"Cancel order"</button>
-  if is_staff and not standing.made.is_empty() {
+  if is_staff and not is_held_up and not standing.made.is_empty() {
     <button class="primary" on.click={@asking = :send}>
       <Icon name={icons.truck}/>"Send {words.casts(standing.made.size)}"
     </button>
@@ -30,6 +30,24 @@ pub view OrderActions(standing: Standing, is_staff: Bool) {
       on.close={@asking = none}
     />
   }
+}
+
+pub view SwitchButton(number: Int) {
+  <button
+    class="small"
+    on.click={
+      detail = "It can't be switched back to being sent together."
+      if await dialog.confirm(
+        "Send this order's casts as they're made?",
+        detail,
+        accept: "Switch",
+      ) {
+        await Server.orders.switch_to_as_made(number)
+      }
+    }
+  >
+    "Send as they're made instead"
+  </button>
 }
 
 pub view CancelItemButton(name: Str, standing: Standing, is_staff: Bool) {

@@ -1,3 +1,4 @@
+.holdups ul { margin: 0.25rem 0 0 }
 .item h2 { margin: 0; font-size: 1.1rem; overflow-wrap: anywhere }
 
 .facts { display: grid; align-items: baseline; grid-template-columns: auto 1fr; gap: 0.6rem 1.25rem; margin: 0 }

@@ -3,10 +3,10 @@ import locale
 import /src/account
 import /src/order { Event }
 import /src/strips { Strip }
-import /src/tracking { ItemDetails, OrderDetails, Progress }
+import /src/tracking { ItemDetails, ItemSummary, OrderDetails, Progress }
 import ./bench/write_off_button { WriteOffButton }
 import ./layout { Shell }
-import ./order_actions { CancelItemButton, OrderActions }
+import ./order_actions { CancelItemButton, OrderActions, SwitchButton }
 import ./order_parts { StageBadge }
 import ./strip { Legend, MoldStrip }
 import ./words
@@ -15,14 +15,16 @@ view OrderScreen(number: Int) at "/orders/{number}" in Shell {
   live details = await Server.tracking.one(number)
   live me = await Server.account.me()
   live order = @details.summary
+  live is_held_up = @details.sending is :together and @order.stage is :waiting | :booked
 
   <title>"Order {number}"</title>
   <header>
     <h1>"Order {number} " <StageBadge stage={@order.stage}/></h1>
     if @order.stage is not :sent | :canceled {
-      <OrderActions standing={@details.standing} is_staff={@me.is_staff}/>
+      <OrderActions standing={@details.standing} is_staff={@me.is_staff} is_held_up={@is_held_up}/>
     }
   </header>
+  if @is_held_up { <Holdups items={@order.items}/> }
   <div class="two-columns">
     <div class="stack">
       for item in @details.items key item.summary.item {
@@ -30,6 +32,19 @@ view OrderScreen(number: Int) at "/orders/{number}" in Shell {
       }
     </div>
     <div class="stack"><Facts details={@details}/><History events={@details.history}/></div>
+  </div>
+}
+
+view Holdups(items: List<ItemSummary>) {
+  <div class="alert warning holdups">
+    <div>
+      "This order is to be sent together, and is held up by:"
+      <ul>
+        for item in items if item.booked + item.waiting > 0 {
+          <li>"{words.item_name(item)}: {words.tally([ItemSummary { ..item, made: 0 }])}"</li>
+        }
+      </ul>
+    </div>
   </div>
 }
 
@@ -164,6 +179,13 @@ view Facts(details: OrderDetails) {
     <dd class="prose">{details.email}</dd>
     <dt>"Deliver to"</dt>
     <dd class="prose">"{order.institution}\n{details.address}"</dd>
+    <dt>"Sending"</dt>
+    <dd class="row">
+      <span class="sending">{details.sending.label}</span>
+      if details.sending is :together and order.stage is not :sent | :canceled {
+        <SwitchButton number={order.number}/>
+      }
+    </dd>
     if not details.note.is_blank() {
       <dt>"Purpose"</dt>
       <dd class="prose">{details.note}</dd>

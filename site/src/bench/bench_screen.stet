@@ -137,6 +137,7 @@ view ToSend(stations: List<Station>) {
             <a href="/orders/{batch.tag.order}">{tags.describe(batch.tag)}</a>
             <small>"{batch.count} × {station.bone.name}"</small>
           </div>
+          if batch.sending is :together { <span class="badge">{batch.sending.label}</span> }
           <span class="badge {batch.tag.quality.name}">{batch.tag.quality.label}</span>
         </li>
       }
