@@ -87,9 +87,33 @@ test "an order that's to be sent together waits for its last cast, and says so"
     since = once_mail_has_gone()
     expect home.count(css(".holdups")) == 0
     office.click("Send 2 casts")
+    expect office.is_visible("Packing slip for order 1001")
+    expect office.texts(css("dialog .address")) == ["Naracoorte High 1 Cave Road"]
+    expect office.texts(css(".packing li"))
+      == ["Skull, study · Mold 1, cast 1", "Jaw, display · Mold 1, cast 2"]
+    office.click("Print slip")
+    expect status(ann, 1001) == "Ready to send, $280.00"
     office.click("Mark as sent")
     wait(1m)
     expect status(ann, 1001) == "Sent, $280.00" and since.outgoing_calls("MAIL").size == 1
+  })
+}
+
+test "a cast that's made after the slip is printed stops the parcel" with scenarios, test_tabs {
+  play(() => {
+    (shop, ann) = (open_shop(), joined("ann"))
+    fill(ann, [(shop.skull, :study, 1), (shop.jaw, :display, 1)])
+    order = ann.send(placing(ann))
+    pour(shop.admin, shop.skull, [:good])
+    office = shop.admin.open_tab("/orders/{order}")
+    office.click("Send 1 cast")
+    expect office.texts(css(".packing li")) == ["Skull, study · Mold 1, cast 1"]
+    office.click("Print slip")
+
+    pour(shop.admin, shop.jaw, [:good])
+    wait(15s)
+    office.click("Mark as sent")
+    expect status(ann, order) == "Ready to send, $280.00" and office.count(css(".packing li")) == 2
   })
 }
 

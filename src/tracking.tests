@@ -155,7 +155,7 @@ test "staff send what's made, and the customer cancels the rest and pays only fo
     expect office.is_visible("Write off")
 
     office.click("Send 1 cast")
-    expect office.texts(css(".packing li")) == ["Mold 1, cast 2"]
+    expect office.texts(css(".packing li")) == ["Skull, study · Mold 1, cast 2"]
     office.type("Note for the customer (optional)", "Post 7QX")
     office.click("Mark as sent")
     wait(15s)

@@ -2,16 +2,19 @@
 // decision depends on, so only a change after it opens has to stop the person.
 import calls
 import icons { Icon }
+import page { Window }
 import widgets/dialog
 import /src/orders
-import /src/tracking { Standing }
+import /src/tracking { OrderDetails, Standing }
 import ./layout { Field }
 import ./words
 
 type Asking = send | cancel
 
-pub view OrderActions(standing: Standing, is_staff: Bool, is_held_up: Bool) {
+pub view OrderActions(details: OrderDetails, is_staff: Bool, is_held_up: Bool) {
   var asking: Asking? = none
+
+  standing = details.standing
 
   <button on.click={@asking = :cancel}>"Cancel order"</button>
   if is_staff and not is_held_up and not standing.made.is_empty() {
@@ -20,7 +23,7 @@ pub view OrderActions(standing: Standing, is_staff: Bool, is_held_up: Bool) {
     </button>
   }
   if @asking == :send {
-    <SendDialog standing={standing} on.close={@asking = none}/>
+    <SendDialog details={details} on.close={@asking = none}/>
   }
   if @asking == :cancel {
     <CancelDialog
@@ -66,29 +69,42 @@ pub view CancelItemButton(name: Str, standing: Standing, is_staff: Bool) {
   }
 }
 
-view SendDialog(standing: Standing, on.close) {
-  live decision = calls.deciding_on(standing)
+// An open dialog is printed in place of the page. So the slip is the very list that's decided on,
+// and a cast that's made after it's printed stops the parcel.
+view SendDialog(details: OrderDetails, on.close) {
+  live decision = calls.deciding_on(details.standing)
 
   <dialog.Dialog aria-label="Send casts" on.close={on.close()}>
-    <h2>"Pack these for order {standing.number}"</h2>
+    <PackingSlip details={details}/>
     <form
+      class="unprinted"
       on.submit={
         await Server.orders.send(@decision.seen, form)
         await on.close()
       }
     >
-      <ul class="packing">
-        for made in standing.made key (made.item.bone_id, made.cast.mold, made.cast.number) {
-          <li>{words.cast(made.cast.mold, made.cast.number)}</li>
-        }
-      </ul>
       <Field label="Note for the customer (optional)" name="note" placeholder="Tracking number"/>
       <footer>
         <button type="button" on.click={on.close()}>"Not yet"</button>
+        <button type="button" on.click={Window.print()}><Icon name={icons.printer}/>"Print slip"</button>
         <button class="primary">"Mark as sent"</button>
       </footer>
     </form>
   </dialog.Dialog>
+}
+
+view PackingSlip(details: OrderDetails) {
+  order = details.summary
+
+  <h2>"Packing slip for order {order.number}"</h2>
+  <p class="prose address">"{order.institution}\n{details.address}"</p>
+  <ol class="packing">
+    for item in details.items key item.summary.item {
+      for made in item.standing.made key (made.cast.mold, made.cast.number) {
+        <li>"{words.item_name(item.summary)} · {words.cast(made.cast.mold, made.cast.number)}"</li>
+      }
+    }
+  </ol>
 }
 
 view CancelDialog(what: Str, standing: Standing, is_staff: Bool, on.close) {

@@ -21,7 +21,7 @@ view OrderScreen(number: Int) at "/orders/{number}" in Shell {
   <header>
     <h1>"Order {number} " <StageBadge stage={@order.stage}/></h1>
     if @order.stage is not :sent | :canceled {
-      <OrderActions standing={@details.standing} is_staff={@me.is_staff} is_held_up={@is_held_up}/>
+      <OrderActions details={@details} is_staff={@me.is_staff} is_held_up={@is_held_up}/>
     }
   </header>
   if @is_held_up { <Holdups items={@order.items}/> }
