@@ -1,0 +1,65 @@
+#!/usr/bin/env python3
+"""Takes the largest order through the built server: 10 items of 30 casts, with the longest texts."""
+import pathlib
+import sys
+
+sys.path.insert(0, str(pathlib.Path(__file__).resolve().parent / "support"))
+from app import server, signed_in
+
+CHECKOUT = {"institution": "🦴" * 80, "address": "🦴" * 300, "note": "🦴" * 500, "sending": "together"}
+
+
+def add_bone(staff, name):
+    bone = {
+        "name": name.ljust(80, "🦴"),
+        "species": "🦴" * 80,
+        "description": "🦴" * 1000,
+        "study_price": 100_000,
+        "display_price": 100_000,
+    }
+    bone_id = staff.call("catalog/add", bone=bone)
+    staff.call("molds/add", bone_id=bone_id, limits={"expected": 200, "sharp": 30})
+    return bone_id
+
+
+def order_everything(customer, bones):
+    for bone_id in bones:
+        for quality in ["display", "study"]:
+            customer.call("basket/add", bone_id=bone_id, quality=quality, quantity=30)
+    return customer.call("orders/place", seen=customer.call("basket/mine"), checkout=CHECKOUT)
+
+
+def pour_everything(staff, bones):
+    for bone_id in bones:
+        for _ in range(60):
+            pour = staff.call("bench/station", id=bone_id)["molds"][0]["next"]
+            staff.call("pours/record", seen=pour, outcome="good", note="")
+
+
+def main():
+    admin = signed_in("admin")
+    bones = [add_bone(admin, f"Bone {at}") for at in range(5)]
+
+    # Four such orders are all that one account may have open.
+    first, second, _, _ = [order_everything(admin, bones) for _ in range(4)]
+    pour_everything(admin, bones)
+
+    # Canceling the first passes all of its casts to the second.
+    admin.call("orders/cancel", seen=admin.call("tracking/one", number=first)["standing"], reason="")
+    standing = admin.call("tracking/one", number=second)["standing"]
+    assert len(standing["made"]) == 300
+    admin.call("orders/send", seen=standing, note="🦴" * 500)
+
+    assert [(order["stage"], order["total"]) for order in admin.call("tracking/all")] == [
+        ("canceled", 0),
+        ("sent", 30_000_000),
+        ("waiting", 30_000_000),
+        ("waiting", 30_000_000),
+    ]
+    for export, seconds in admin.slowest.items():
+        print(f"{export}: {seconds * 1000:.0f} ms")
+
+
+if __name__ == "__main__":
+    with server():
+        main()
