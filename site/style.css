@@ -71,3 +71,8 @@ td.wrap { overflow-wrap: anywhere }
 .sign-in-again > .row { order: -1 }
 .sign-in-again::backdrop { background: var(--background) }
 fieldset[name=code] { display: contents }
+
+/* A packing slip is printed alone. A long order's page would otherwise follow it on more sheets. */
+@media print {
+  body:has(.packing) :not(dialog, dialog *, :has(.packing)) { display: none }
+}
