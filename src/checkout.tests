@@ -129,13 +129,12 @@ test "nothing is ordered if the basket has been changed in another window" with 
 test "of two sets that race for the last casts, one is ordered whole and the other not at all"
     with scenarios {
   play(() => {
+    (shop, schools) = (open_shop(), [joined("ann"), joined("bo")])
+    fill(schools[0], [(shop.skull, :display, 2), (shop.jaw, :display, 3)])
+    fill(schools[1], [(shop.jaw, :display, 3), (shop.skull, :display, 2)])
+    orders = schools.map(school => placing(school))
     simulate(only: [], () => {
-      (shop, schools) = (open_shop(), [joined("ann"), joined("bo")])
-      fill(schools[0], [(shop.skull, :display, 2), (shop.jaw, :display, 3)])
-      fill(schools[1], [(shop.jaw, :display, 3), (shop.skull, :display, 2)])
-
       // Each school presses twice.
-      orders = schools.map(school => placing(school))
       replies = tasks.map_index(4, i => schools[i % 2].post_call(orders[i % 2]))
       expect replies.map(reply => reply.status()).sorted() == [200, 400, 400, 400]
       expect available(shop.skull) == [4, 4] and available(shop.jaw) == [2, 2]
@@ -227,6 +226,26 @@ test "a customer fills a basket, changes it and orders it, and each list has one
       == ["2 × Skull, display · 3 × Jaw, display · 1 × Claw, display"]
     office = shop.admin.open_tab("/all-orders")
     expect office.texts(css(".row-link")) == ["1001"] and office.is_visible("5 to pour, 1 waiting")
+  })
+}
+
+test "a second basket starts afresh, apart from the address" with scenarios, test_tabs {
+  play(() => {
+    _ = open_shop()
+    tab = joined("ann").open_tab("/")
+    add_by_form(tab, "Jaw", "Study", 2)
+    tab.type("What it's for (optional)", "Year 9")
+    tab.click("Send together")
+    place_by_form(tab)
+    expect tab.is_visible("Year 9")
+
+    tab.click("Catalog")
+    tab.click("Jaw")
+    expect tab.value("How many") == "1" and tab.is_checked("Display")
+    tab.click("Add to basket")
+    expect tab.value("Delivery address") == "1 Cave Road"
+      and tab.value("What it's for (optional)") == ""
+    expect tab.is_checked("Send as they're made") and not tab.screen().contains("Year 9")
   })
 }
 

@@ -1,9 +1,10 @@
-// Random lives of a bone, played through the real server. After each step, what each person is
-// shown has to match the plain version in casting/plain.tests.
+// Random lives of two bones, played through the real server. After each step, what each person is
+// shown has to match the plain version in casting/plain.tests, and the plain orders here.
 import calls { Edit, Seen }
+import random
 import server/scenarios { TestClient, kill, start }
 import ../share/bone { Dollars, Quality }
-import ../share/ordering { Stage }
+import ../share/ordering { Checkout, Stage }
 import ./account { joined, signed_in }
 import ./casting/line { Cast }
 import ./casting/model { Step, busy_life, limits }
@@ -12,24 +13,30 @@ import ./casting/plain { Plain }
 import ./catalog { add_bone }
 import ./main { play }
 import ./molds { Setup }
-import ./orders { available, buy, seen_by }
+import ./orders { available, delivery, placing, seen_by }
 import ./tracking { Progress }
+import ./basket
 import ./bench
 import ./pours
 
-data PlainOrder {
-  number: Int,
+// `bone` is a position in the site's bones.
+data PlainItem {
+  bone: Size,
   quality: Quality,
-  quantity: Int,
+  quantity: Size,
   sent: List<Cast> = [],
   is_canceled: Bool = false,
 }
 
+fn PlainItem.is_open(self) -> Bool { not @is_canceled and @sent.size < @quantity }
+
+data PlainOrder { number: Int, items: List<PlainItem>, is_together: Bool }
+
 data Site {
   admin: TestClient,
   customers: List<TestClient>,
-  skull: Text,
-  plain: Plain = Plain {},
+  bones: List<Text>,
+  plains: List<Plain> = [Plain {}, Plain {}],
   orders: List<PlainOrder> = [],
 }
 
@@ -42,11 +49,21 @@ test "everyone is shown what the plain version works out" (seed: u32) with scena
     var site = Site {
       admin: copy admin,
       customers: [joined("ann"), joined("bo")],
-      skull: add_bone(admin, "Skull"),
+      bones: [add_bone(admin, "Skull"), add_bone(admin, "Jaw")],
     }
 
-    for step in [Step.add_mold(2, 2, seed % 2 == 0)] + busy_life(seed, 24) {
-      site.take_step(step)
+    var rng = random.new(seed +% 1)
+    for bone in 0..2 {
+      site.take_step(:add_mold(2, 2, rng.below(2) == 0), bone, edit rng)
+    }
+
+    // Most steps go to the first bone, so that its molds fill up and wear.
+    for step in busy_life(seed, 32) {
+      site.take_step(step, Int(rng.below(4) == 0), edit rng)
+      if rng.below(12) == 0 and not site.orders.is_empty() {
+        site.switch(rng.below(site.orders.size))
+      }
+
       site.expect_all_is_shown()
     }
 
@@ -58,27 +75,32 @@ test "everyone is shown what the plain version works out" (seed: u32) with scena
 
 // ## Steps
 
-fn Site.take_step(edit self, step: Step) {
+fn Site.take_step(edit self, step: Step, bone: Size, edit rng: random.Rng) {
+  molds = @plains[bone].molds.size
   match step {
-    :order(quality, extra) => @place(quality, extra + 1)
-    :order_both(study, display) => {
-      @place(:study, study + 1)
-      @place(:display, display + 1)
-    }
+    :order(quality, extra) => @place([PlainItem { bone, quality, quantity: extra + 1 }], edit rng)
+    :order_both(study, display) => @place(
+      [
+        PlainItem { bone, quality: :display, quantity: display + 1 },
+        PlainItem { bone, quality: :study, quantity: study + 1 },
+      ],
+      edit rng,
+    )
     :add_mold(soft, sharp, saves_sharp) => {
-      @admin.send(Server.molds.add(@skull, limits(soft, sharp, saves_sharp)))
-      @plain.add_mold(limits(soft, sharp, saves_sharp))
+      @admin.send(Server.molds.add(@bones[bone], limits(soft, sharp, saves_sharp)))
+      @plains[bone].add_mold(limits(soft, sharp, saves_sharp))
     }
-    :pour(mold, outcome) => @pour(mold % @plain.molds.size, outcome)
-    :revise(mold, soft, sharp, saves_sharp, is_retired) => @revise(mold % @plain.molds.size, Setup {
-      limits: limits(soft, sharp, saves_sharp),
-      is_retired,
-    })
-    :cancel(nth) | :cancel_item(nth, _) => if @open_orders().get(nth) is some(at) { @cancel(at) }
+    :pour(mold, outcome) => @pour(bone, mold % molds, outcome)
+    :revise(mold, soft, sharp, saves_sharp, is_retired) =>
+      @revise(bone, mold % molds, Setup { limits: limits(soft, sharp, saves_sharp), is_retired })
+    :cancel(nth) => if @open_orders().get(nth) is some(at) { @cancel(at) }
+    :cancel_item(nth, _) => if @open_orders().get(nth) is some(at) {
+      @cancel_item(at, rng.below(@orders[at].items.size))
+    }
     :send(nth) => if @open_orders().get(nth) is some(at) { @send(at) }
     :write_off(mold, number) => {
-      reply = @admin.post_call(Server.molds.write_off(@skull, mold, number))
-      expect_answer(reply.status(), is_accepted: @plain.write_off(Cast { mold, number }))
+      reply = @admin.post_call(Server.molds.write_off(@bones[bone], mold, number))
+      expect_answer(reply.status(), is_accepted: @plains[bone].write_off(Cast { mold, number }))
     }
   }
 }
@@ -90,94 +112,160 @@ fn expect_answer(status: Int, is_accepted: Bool) {
 
 // Their positions in `orders`.
 fn Site.open_orders(self) -> List<Int> {
-  List
-    .filled_by(@orders.size, at => at)
-    .filter(at => not @orders[at].is_canceled and @orders[at].sent.size < @orders[at].quantity)
+  List.filled_by(@orders.size, at => at).filter(at => @orders[at].items.any(it => it.is_open()))
 }
 
-fn Site.place(edit self, quality: Quality, quantity: Size) {
-  order = PlainOrder { number: 1001 + @orders.size, quality, quantity }
-  expect buy(@customer(order), @skull, quality, quantity) == order.number
-  @plain.add_order(order.number, quality, quantity)
+// Half of the orders have an item of the other bone too. The basket has to say just what will wait.
+fn Site.place(edit self, take items: List<PlainItem>, edit rng: random.Rng) {
+  if rng.below(2) == 0 {
+    items.push(PlainItem {
+      bone: 1 - items[0].bone,
+      quality: Quality.all[rng.below(2)],
+      quantity: 1,
+    })
+  }
+
+  order = PlainOrder { number: 1001 + @orders.size, items, is_together: rng.below(2) == 0 }
+  for quality in [Quality.study, :display] {
+    for item in order.items {
+      if item.quality == quality {
+        @plains[item.bone].add_order(order.number, quality, item.quantity)
+      }
+    }
+  }
+
+  customer = @customer(order)
+  basket.fill(customer, order.items.map(it => (copy @bones[it.bone], it.quality, Int(it.quantity))))
+  expect customer.send(Server.basket.mine()).items.map(it => it.waiting)
+    == order.items.map(item => @casts_of(order, item).count(cast => cast is :waiting(_)))
+
+  checkout = Checkout {
+    ..delivery(),
+    sending: if order.is_together { :together } else { :as_made },
+  }
+
+  expect customer.send(placing(customer, checkout: checkout)) == order.number
   @orders.push(order)
 }
 
-fn Site.pour(edit self, mold: Size, outcome: Outcome) {
-  next = @admin.send(Server.bench.station(@skull)).molds[mold].next
-  expect (next is not none) == @plain.can_pour(mold)
+fn Site.pour(edit self, bone: Size, mold: Size, outcome: Outcome) {
+  next = @admin.send(Server.bench.station(@bones[bone])).molds[mold].next
+  expect (next is not none) == @plains[bone].can_pour(mold)
   shown = next else return
 
-  number = @plain.molds[mold].poured + 1
-  first = @plain.deal(mold).first_where(it => it.1 == number)
-  expect shown.number == number and shown.tag?.order == first.map(it => @plain.tickets[it.0].order)
+  number = @plains[bone].molds[mold].poured + 1
+  first = @plains[bone].deal(mold).first_where(it => it.1 == number)
+  expect shown.number == number
+    and shown.tag?.order == first.map(it => @plains[bone].tickets[it.0].order)
   @admin.send(Server.pours.record(Seen.of(shown), outcome, ""))
-  @plain.pour(mold, outcome)
+  @plains[bone].pour(mold, outcome)
 }
 
-fn Site.revise(edit self, mold: Size, setup: Setup) {
-  was = Setup { limits: @plain.molds[mold].limits, is_retired: @plain.molds[mold].is_retired }
-  warned_of = @admin.send(Server.molds.pushed_off_by(@skull, mold, setup))
-  reply = @admin.post_call(Server.molds.revise(@skull, mold, warned_of, Edit.of(was, setup)))
+fn Site.revise(edit self, bone: Size, mold: Size, setup: Setup) {
+  was = Setup {
+    limits: @plains[bone].molds[mold].limits,
+    is_retired: @plains[bone].molds[mold].is_retired,
+  }
 
-  booked_before = @plain.deal(mold).map(it => it.0)
-  expect_answer(reply.status(), is_accepted: @plain.revise(mold, setup.limits, setup.is_retired))
+  warned_of = @admin.send(Server.molds.pushed_off_by(@bones[bone], mold, setup))
+  reply = @admin.post_call(Server.molds.revise(@bones[bone], mold, warned_of, Edit.of(was, setup)))
+
+  booked_before = @plains[bone].deal(mold).map(it => it.0)
+  expect_answer(
+    reply.status(),
+    is_accepted: @plains[bone].revise(mold, setup.limits, setup.is_retired),
+  )
   expect warned_of == booked_before.count(at => {
-    @plain.tickets[at].place is not :made(_) and @plain.tickets[at].place != :booked(mold)
+    @plains[bone].tickets[at].place is not :made(_)
+      and @plains[bone].tickets[at].place != :booked(mold)
   })
 }
 
 fn Site.cancel(edit self, at: Int) {
   order = copy @orders[at]
   @customer(order).send(Server.orders.cancel(seen_by(@customer(order), order.number), ""))
-  @plain.cancel(order.number, [order.quality])
-  @orders[at].is_canceled = true
+  for edit plain in @plains { plain.cancel(order.number, Quality.all) }
+  for edit item in @orders[at].items {
+    if item.is_open() { item.is_canceled = true }
+  }
+}
+
+fn Site.cancel_item(edit self, at: Int, position: Size) {
+  order = copy @orders[at]
+  item = order.items[position]
+  shown = @customer(order).send(Server.tracking.one(order.number)).items[position].standing
+  reply = @customer(order).post_call(Server.orders.cancel(Seen.of(shown), ""))
+  expect_answer(reply.status(), is_accepted: item.is_open())
+  if not item.is_open() { return }
+  @plains[item.bone].cancel(order.number, [item.quality])
+  @orders[at].items[position].is_canceled = true
 }
 
 fn Site.send(edit self, at: Int) {
-  number = @orders[at].number
-  reply = @admin.post_call(Server.orders.send(seen_by(@admin, number), ""))
-  parcel = @plain.send(number, @orders[at].quality)
-  expect_answer(reply.status(), is_accepted: not parcel.is_empty())
-  @orders[at].sent += parcel
+  order = copy @orders[at]
+  owed = @plains.flat_map(plain => plain.tickets.filter(it => it.order == order.number))
+  made = owed.count(it => it.place is :made(_))
+  may_go = made > 0 and (made == owed.size or not order.is_together)
+  reply = @admin.post_call(Server.orders.send(seen_by(@admin, order.number), ""))
+  expect_answer(reply.status(), is_accepted: may_go)
+  if not may_go { return }
+  for edit item in @orders[at].items {
+    item.sent += @plains[item.bone].send(order.number, item.quality)
+  }
+}
+
+fn Site.switch(edit self, at: Int) {
+  order = copy @orders[at]
+  may_switch = order.is_together and @open_orders().has(at)
+  reply = @customer(order).post_call(Server.orders.switch_to_as_made(order.number))
+  expect_answer(reply.status(), is_accepted: may_switch)
+  if may_switch { @orders[at].is_together = false }
 }
 
 // ## What's shown
 
 fn Site.expect_all_is_shown(self) {
-  expect available(@skull) == [@plain.available(:study), @plain.available(:display)]
+  for bone, plain in @plains {
+    expect available(@bones[bone]) == [plain.available(:study), plain.available(:display)]
+  }
+
   listed = @admin.send(Server.tracking.all())
+  own_lists = @customers.map(customer => customer.send(Server.tracking.mine()))
   for order in @orders {
     shown = @customer(order).send(Server.tracking.one(order.number))
-    casts = @casts_of(order)
-    expect listed.has(shown.summary)
-      and @customer(order).send(Server.tracking.mine()).has(shown.summary)
-    expect shown.items[0].casts == casts and shown.summary.stage == stage_of(order, casts)
-
-    charged = if order.is_canceled { order.sent.size } else { order.quantity }
-    expect shown.summary.total
-      == Dollars.units(charged * if order.quality is :study { 24_000 } else { 9_550 })
+    casts = order.items.map(item => @casts_of(order, item))
+    expect listed.has(shown.summary) and own_lists[order.number % 2].has(shown.summary)
+    expect shown.items.map(it => it.casts) == casts
+    expect shown.summary.stage == stage_of(order, casts.flat_map(it => it))
+    expect shown.summary.total == Dollars.units(order.items.sum(cents))
+    expect (shown.sending is :together) == order.is_together
   }
 }
 
-fn Site.casts_of(self, order: PlainOrder) -> List<Progress> {
-  var casts = order.sent.map(cast => Progress.sent(cast.mold, cast.number))
-  for ticket in @plain.tickets {
+fn cents(item: PlainItem) -> Int {
+  charged = if item.is_canceled { item.sent.size } else { item.quantity }
+  charged * if item.quality is :study { 24_000 } else { 9_550 }
+}
+
+fn Site.casts_of(self, order: PlainOrder, item: PlainItem) -> List<Progress> {
+  plain = @plains[item.bone]
+  tickets = plain.tickets.filter(it => it.quality == item.quality)
+  var casts = item.sent.map(cast => Progress.sent(cast.mold, cast.number))
+  for ticket in tickets {
     if ticket.order == order.number and ticket.place is :made(cast) {
       casts.push(:made(cast.mold, cast.number))
     }
   }
 
-  for mold, plain_mold in @plain.molds {
-    for (at, number) in @plain.deal(mold) {
-      if @plain.tickets[at].order == order.number {
+  for mold, plain_mold in plain.molds {
+    for (at, number) in plain.deal(mold) {
+      if plain.tickets[at].order == order.number and plain.tickets[at].quality == item.quality {
         casts.push(:booked(mold, number, number - plain_mold.poured - 1))
       }
     }
   }
 
-  for ahead, ticket in @plain.tickets.filter(
-    it => it.place is :waiting and it.quality == order.quality
-  ) {
+  for ahead, ticket in tickets.filter(it => it.place is :waiting) {
     if ticket.order == order.number { casts.push(:waiting(ahead)) }
   }
 
@@ -185,7 +273,7 @@ fn Site.casts_of(self, order: PlainOrder) -> List<Progress> {
 }
 
 fn stage_of(order: PlainOrder, casts: [Progress]) -> Stage {
-  if order.is_canceled { return :canceled }
+  if order.items.all(it => it.is_canceled) { return :canceled }
   if casts.any(it => it is :waiting(_)) { return :waiting }
   if casts.any(it => it is :booked(_, _, _)) { return :booked }
   if casts.any(it => it is :made(_, _)) { :ready } else { :sent }
