@@ -3,21 +3,18 @@ import server/backend { Tx }
 import server/private_rows { Private }
 import ../share/happening { Happening, Mention }
 import ../share/ordering { ItemKey }
-import ./access
 import ./casting/line { Line }
 import ./order { Event }
 import ./order_mail
 import ./state { State }
 
 pub fn save_line(edit db: State, edit tx: Tx, bone_id: Str, line: Line) {
-  claim identical(db.lines.row(bone_id), some(line))
-    and db.lines.differs_only_at(old db.lines, bone_id)
-  claim identical(db.orders, old db.orders) and only_grows(old db, db)
+  claim saves_only(old db, db, bone_id, line) and identical(db.orders, old db.orders)
 
   earlier = db.lines.get(bone_id) else Line()
   for (order, quality, shift), count in line.shifts_since(earlier) {
     invariant identical(db.orders, old db.orders) and identical(db.lines, old db.lines)
-    invariant only_grows(old db, db)
+    invariant keeps_the_rest(old db, db)
 
     casts = mention(db, ItemKey { bone_id, quality }, count)
     add(edit db, edit tx, order, :shifted(shift, count), [casts])
@@ -27,7 +24,8 @@ pub fn save_line(edit db: State, edit tx: Tx, bone_id: Str, line: Line) {
 }
 
 pub fn mention(db: State, key: ItemKey, count: Int, waiting: Int = 0) -> Mention {
-  Mention { bone: access.specimen(db, key.bone_id).bone.name, quality: key.quality, count, waiting }
+  specimen = db.specimens.get(key.bone_id) else panic("a bone is never removed")
+  Mention { bone: specimen.bone.name, quality: key.quality, count, waiting }
 }
 
 pub fn add(edit db: State, edit tx: Tx, order: Int, happening: Happening, mentions: [Mention]) {
@@ -37,6 +35,23 @@ pub fn add(edit db: State, edit tx: Tx, order: Int, happening: Happening, mentio
   event = Event { at: tx.now, happening, mentions }
   db.history.insert((order, tx.new_id()), Private(stored.owner, event))
   order_mail.notify(edit tx, stored.owner, order, event)
+}
+
+// The bone has this line, and no other has changed.
+pub spec fn saves_only(before: State, after: State, bone_id: Str, line: Line) -> Bool {
+  identical(after.lines.row(bone_id), some(line))
+    and after.lines.differs_only_at(before.lines, bone_id)
+    and keeps_the_rest(before, after)
+}
+
+// Apart from the lines and the orders, only the history has changed.
+pub spec fn keeps_the_rest(before: State, after: State) -> Bool {
+  identical(after, State {
+    ..before,
+    lines: after.lines,
+    orders: after.orders,
+    history: after.history,
+  }) and only_grows(before, after)
 }
 
 pub spec fn only_grows(before: State, after: State) -> Bool {

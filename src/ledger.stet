@@ -45,7 +45,7 @@ spec fn no_cast_is_sent_twice(db: State) -> Bool {
   }
 }
 
-spec fn order_at(db: State, number: Int) -> Order? { open_for_rules(try db.orders.row(number)) }
+pub spec fn order_at(db: State, number: Int) -> Order? { open_for_rules(try db.orders.row(number)) }
 
 spec fn item_at(db: State, number: Int, key: ItemKey) -> Item? {
   (try order_at(db, number)).items.get(key)

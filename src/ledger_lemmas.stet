@@ -46,6 +46,29 @@ pub spec fn has_booked(
   }
 }
 
+// One more item has been booked.
+pub proof fn booking_goes_on(
+  first: State,
+  second: State,
+  third: State,
+  number: Int,
+  order: Order,
+  keys: [ItemKey],
+  at: Size,
+) {
+  require at < keys.size and order.items.has(keys[at]) and not keys[..at].has(keys[at])
+
+  spec key = keys[at]
+  spec (earlier, later) = (line_of(second, key.bone_id), line_of(third, key.bone_id))
+
+  require has_booked(first, second, number, order, keys[..at])
+  require third.lines.differs_only_at(second.lines, key.bone_id)
+  require later.adds_requests_to(earlier, number, key.quality, order.items[key].quantity)
+  require later.honors_casts_of(earlier)
+
+  claim has_booked(first, third, number, order, keys[..at + 1])
+}
+
 pub proof fn sending_keeps_balance(
   before: State,
   after: State,

@@ -99,8 +99,15 @@ pub fn Order.is_open(self) -> Bool {
   any _, item in @items { item.is_open() }
 }
 
+pub fn Order.has_open(self, key: ItemKey) -> Bool {
+  @items.get(key) is some(item) and item.is_open()
+}
+
 pub fn Order.open_items(self) -> List<ItemKey> {
-  @items.keys().filter(key => @items[key].is_open())
+  claim every key in result { @has_open(key) }
+  claim every i, key in result { not result[..i].has(key) }
+
+  @items.keys().filter(key => @has_open(key))
 }
 
 pub fn Item.add_parcel(edit self, casts: [Cast]) {
@@ -127,6 +134,16 @@ pub spec fn Order.has_canceled(self, bone_id: Text, qualities: [Quality], earlie
     } else {
       identical(@items.get(key), earlier.items.get(key))
     }
+  }
+}
+
+pub fn Order.has_sent_nothing(self) -> Bool {
+  every _, item in @items { item.sent.is_empty() }
+}
+
+pub fn Order.has_sent_nothing_since(self, earlier: Order) -> Bool {
+  every key, item in @items {
+    earlier.items.get(key) is some(was) and item.sent.size <= was.sent.size
   }
 }
 

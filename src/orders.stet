@@ -1,4 +1,7 @@
 // Placing orders, sending them and canceling them.
+part order_lemmas
+part order_steps
+
 import calls { Seen }
 import server/backend { Staff, Tx, User }
 import ../share/bone { Quality }
@@ -6,11 +9,12 @@ import ../share/happening { Happening, Mention }
 import ../share/ordering { Checkout, ItemKey, Note }
 import ./access { FoundOrder }
 import ./basket { Quote, QuotedItem }
-import ./casting/line { Line }
+import ./casting/line { Line, Request }
 import ./history
-import ./ledger
+import ./ledger { is_balanced, line_of }
 import ./order { Item, Order, max_daily_items, seal }
 import ./order_mail
+import ./rules
 import ./state { Basket, State }
 import ./tracking { Standing }
 
@@ -27,6 +31,14 @@ export mutation place(
   seen: Seen<Quote>,
   checkout: Checkout,
 ) -> Int {
+  // The order has all that was in the basket and no more, at today's prices.
+  claim if succeeds {
+    ledger.order_at(db, result) is some(placed)
+      and (old db).baskets.row(user.id) is some(stored)
+      and access.open(user, stored) is some(was)
+      and is_priced_from(placed.items, was, old db)
+  }
+
   (basket, shown) = (access.basket(db, user), seen.value.items)
   if basket.items.is_empty() { fail calls.invalid("Your basket is empty.") }
   if shown.map(it => (it.item, it.quantity))
@@ -64,6 +76,8 @@ export mutation place(
 }
 
 fn priced(db: State, basket: Basket) -> Map<ItemKey, Item> {
+  claim if succeeds { is_priced_from(result, basket, db) }
+
   var items = Map<ItemKey, Item>()
   for key, quantity in basket.items {
     items[key] = Item {
@@ -73,15 +87,6 @@ fn priced(db: State, basket: Basket) -> Map<ItemKey, Item> {
   }
 
   items
-}
-
-// Study items take their places first.
-fn book(edit db: State, edit tx: Tx, number: Int, order: Order) {
-  for key in order.items.keys().sorted_by(key => key.quality is :display) {
-    var line = access.line(db, key.bone_id)
-    line.add_order(number, key.quality, order.items[key].quantity)
-    history.save_line(edit db, edit tx, key.bone_id, line)
-  }
 }
 
 fn count_waiting(db: State, number: Int, key: ItemKey) -> Int {
@@ -107,6 +112,8 @@ fn name_of(db: State, key: ItemKey) -> Text {
 
 // Begins the order's history, and mails that to the customer with the total.
 fn confirm(edit db: State, edit tx: Tx, number: Int, order: Order) {
+  claim identical(db, State { ..old db, history: db.history }) and history.only_grows(old db, db)
+
   items = order.items.map(
     (key, item) => history.mention(db, key, item.quantity, count_waiting(db, number, key))
   )
@@ -136,12 +143,7 @@ fn check_limits(db: State, user: User, now: Moment, new_items: Size) {
 export mutation send(staff: Staff, edit db: State, edit tx: Tx, seen: Seen<Standing>, note: Note) {
   var found = open_order(db, User.of_staff(staff), seen.value.number)
   check_standing(db, found, none, seen)
-  var parcel = List<Mention>()
-  for key in found.order.open_items() {
-    count = send_item(edit db, edit tx, edit found, key)
-    if count > 0 { parcel.push(history.mention(db, key, count)) }
-  }
-
+  parcel = send_made(edit db, edit tx, edit found)
   if found.order.sending is :together and found.order.is_open() {
     unmade = found.order.open_items().map(key => name_of(db, key)).join(", ")
     fail calls.invalid("This order is to be sent together, and is held up by {unmade}.")
@@ -152,16 +154,6 @@ export mutation send(staff: Staff, edit db: State, edit tx: Tx, seen: Seen<Stand
   }
 
   history.add(edit db, edit tx, found.number, :sent(parcel.sum(it => it.count), note), parcel)
-}
-
-// Returns how many casts were sent.
-fn send_item(edit db: State, edit tx: Tx, edit found: FoundOrder, key: ItemKey) -> Size {
-  var line = access.line(db, key.bone_id)
-  casts = line.send(found.number, key.quality)
-  found.order.items[key].add_parcel(casts)
-  save(edit db, edit tx, found, key.bone_id, line)
-  proof ledger.sending_keeps_balance(old db, db, found.number, found.order, key, casts)
-  casts.size
 }
 
 // There's no way back to sending it together.
@@ -206,24 +198,7 @@ export mutation cancel(
   }
 
   history.add(edit db, edit tx, found.number, canceled, unsent)
-  for bone_id in Set.of(keys.map(key => key.bone_id)) {
-    qualities = Quality.all.filter(quality => keys.has(ItemKey { bone_id, quality }))
-    cancel_bone(edit db, edit tx, edit found, bone_id, qualities)
-  }
-}
-
-fn cancel_bone(
-  edit db: State,
-  edit tx: Tx,
-  edit found: FoundOrder,
-  bone_id: Text,
-  qualities: [Quality],
-) {
-  var line = access.line(db, bone_id)
-  line.cancel(found.number, qualities: qualities)
-  found.order.cancel(bone_id, qualities)
-  save(edit db, edit tx, found, bone_id, line)
-  proof ledger.canceling_keeps_balance(old db, db, found.number, found.order, bone_id, qualities)
+  cancel_items(edit db, edit tx, edit found, keys)
 }
 
 fn open_order(db: State, user: User, number: Int) -> FoundOrder {
@@ -243,13 +218,4 @@ fn check_standing(db: State, found: FoundOrder, only: ItemKey?, seen: Seen<Stand
     tracking.standing(db, found, only),
     "This order has changed. Check it and try again.",
   )
-}
-
-fn save(edit db: State, edit tx: Tx, found: FoundOrder, bone_id: Str, line: Line) {
-  claim found.is_saved_in(db) and db.orders.differs_only_at(old db.orders, found.number)
-  claim identical(db.lines.row(bone_id), some(line))
-  claim db.lines.differs_only_at(old db.lines, bone_id) and history.only_grows(old db, db)
-
-  db.orders.put(found.number, seal(found.customer_id, found.order))
-  history.save_line(edit db, edit tx, bone_id, line)
 }

@@ -1,10 +1,13 @@
-// Proves that what's in one customer's order makes no difference to what an outsider is sent.
-// Nothing calls this code. access.tests tries the queries that aren't here, and the mutations.
+// Proves that what's in one customer's order or basket makes no difference to what an outsider is
+// sent. Nothing calls this code. access.tests tries the queries that aren't here, and the
+// mutations.
 import server/backend { User }
+import server/private_rows { Private }
+import ./basket
 import ./catalog
 import ./order { Order, seal }
 import ./roles { Role }
-import ./state { State }
+import ./state { Basket, State }
 import ./tracking
 
 type Outcome<T, E> = replied(T) | refused(E)
@@ -35,6 +38,22 @@ pub fn catalog_hides_orders(
     outcome(() => catalog.molds_in_use(viewer, db, bone_id)),
     outcome(() => catalog.on_sale(viewer, db)),
   )
+  proof_only(identical(before, after))
+}
+
+// Rewrites another customer's basket. The viewer may be staff.
+pub fn basket_hides_others(
+  edit db: State,
+  viewer: User,
+  other_customer: Text,
+  other_basket: Basket,
+) -> ProofOnly<Bool> fails nothing {
+  claim result
+
+  if other_customer == viewer.id { return proof_only(true) }
+  before = outcome(() => basket.mine(viewer, db))
+  db.baskets.put(other_customer, Private(other_customer, other_basket))
+  after = outcome(() => basket.mine(viewer, db))
   proof_only(identical(before, after))
 }
 

@@ -1,9 +1,7 @@
 // The tests behind `State.rules`. Each public one is given the State before a change and after it.
 // The helpers' claims name an easy case, which shortens the proof for each mutation.
-import server/private_rows { Private }
-import ../share/ordering { ItemKey }
 import ./casting/line { Line }
-import ./order { Item, Order, max_daily_items, open_for_rules }
+import ./order { Order, max_daily_items, open_for_rules }
 import ./state { State }
 
 pub fn pours_stay(before: State, after: State) -> Bool {
@@ -87,34 +85,24 @@ pub fn orders_are_only_closed(before: State, after: State) -> Bool {
 pub fn only_made_casts_are_sent(before: State, after: State, is_staff: Bool) -> Bool {
   after.orders.all_changes(before.orders, (number, was, now) => {
     stored = now else return true
-    every key, item in open_for_rules(stored).items {
-      may_send(before, number, key, item, count_sent(was, key), is_staff)
-    }
+    earlier = was else return open_for_rules(stored).has_sent_nothing()
+    may_send(before, number, open_for_rules(earlier), open_for_rules(stored), is_staff)
   })
 }
 
-fn count_sent(stored: Private<Order>?, key: ItemKey) -> Size {
-  if stored is some(order) and open_for_rules(order).items.get(key) is some(item) {
-    item.sent.size
-  } else {
-    0
-  }
+fn may_send(before: State, number: Int, earlier: Order, later: Order, is_staff: Bool) -> Bool {
+  claim if later.has_sent_nothing_since(earlier) { result }
+
+  later.has_sent_nothing_since(earlier)
+    or (is_staff and sends_what_was_made(before, number, earlier, later))
 }
 
-fn may_send(
-  before: State,
-  number: Int,
-  key: ItemKey,
-  item: Item,
-  already_sent: Size,
-  is_staff: Bool,
-) -> Bool {
-  claim if item.sent.size <= already_sent { result }
-
-  if item.sent.size <= already_sent { return true }
-  line = before.lines.get(key.bone_id) else Line()
-  is_staff and every at in already_sent..item.sent.size {
-    line.has_made(item.sent[at], number, key.quality)
+pub fn sends_what_was_made(before: State, number: Int, earlier: Order, later: Order) -> Bool {
+  every key, item in later.items {
+    line = before.lines.get(key.bone_id) else Line()
+    earlier.items.get(key) is some(was) and every at in was.sent.size..item.sent.size {
+      line.has_made(item.sent[at], number, key.quality)
+    }
   }
 }
 
@@ -122,11 +110,9 @@ fn may_send(
 // closed order is owed nothing.
 pub fn sets_go_whole(before: State, after: State) -> Bool {
   after.orders.all_changes(before.orders, (_, was, now) => {
-    (some(earlier), some(stored)) = (was, now) else return true
-    later = open_for_rules(stored)
-    open_for_rules(earlier).sending is :as_made
-      or not later.is_open()
-      or every key, item in later.items { item.sent.size <= count_sent(was, key) }
+    (some(old_row), some(new_row)) = (was, now) else return true
+    (earlier, later) = (open_for_rules(old_row), open_for_rules(new_row))
+    earlier.sending is :as_made or later.has_sent_nothing_since(earlier) or not later.is_open()
   })
 }
 

@@ -261,6 +261,7 @@ test "only staff send a cast, and only one that was made for that order" {
   before.lines.put("skull", skull_line())
   item = Item { quantity: 3, unit_price: 95, sent: [first_cast] }
   for key in [item_key("skull", :display), item_key("skull", :study), item_key("jaw", :display)] {
+    before.orders.put(1, Private("ann", sample_order([(key, Item { ..item, sent: [] })])))
     var after = copy before
     after.orders.put(1, Private("ann", sample_order([(key, item)])))
     expect rules.only_made_casts_are_sent(before, after, true)

@@ -86,7 +86,9 @@ view SendDialog(details: OrderDetails, on.close) {
       <Field label="Note for the customer (optional)" name="note" placeholder="Tracking number"/>
       <footer>
         <button type="button" on.click={on.close()}>"Not yet"</button>
-        <button type="button" on.click={Window.print()}><Icon name={icons.printer}/>"Print slip"</button>
+        <button type="button" on.click={Window.print()}>
+          <Icon name={icons.printer}/>"Print slip"
+        </button>
         <button class="primary">"Mark as sent"</button>
       </footer>
     </form>

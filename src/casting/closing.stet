@@ -49,6 +49,14 @@ pub fn Line.send(edit self, order: Int, quality: Quality) -> List<Cast> {
   @requests.retain(
     (_, request) => not request.is_for(order, [quality]) or request.place is not :made(_)
   )
+  prove @owed_to(order, quality) == (old self).owed_to(order, quality) - casts.size
+  prove every other: Int {
+    every kind: Quality {
+      (other == order and kind == quality)
+        or @owed_to(other, kind) == (old self).owed_to(other, kind)
+    }
+  }
+
   casts
 }
 
