@@ -20,7 +20,7 @@ import ./tracking { Standing }
 
 const first_number = 1001
 
-// This bounds how long one account can make a line. It can still book a whole mold (NOTES.md).
+// This bounds how long one account can make a line. It can still book a whole mold.
 const max_open_items = 40
 
 // Orders all that's in the basket, and returns the order's number. A refusal saves nothing.
