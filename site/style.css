@@ -74,5 +74,5 @@ fieldset[name=code] { display: contents }
 
 /* A packing slip is printed alone. A long order's page would otherwise follow it on more sheets. */
 @media print {
-  body:has(.packing) :not(dialog, dialog *, :has(.packing)) { display: none }
+  header:has(.packing) ~ *, header:has(.packing) > :is(h1, button) { display: none }
 }
