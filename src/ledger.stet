@@ -9,7 +9,7 @@ import ./order { Item, Order, open_for_rules }
 import ./state { State }
 
 pub spec fn is_balanced(db: State) -> Bool {
-  opaque  // so that a proof passes it along whole, as that of a start has to
+  opaque  // so that a proof passes it along whole
 
   items_match_lines(db) and requests_match_items(db) and no_cast_is_sent_twice(db)
 }

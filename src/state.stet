@@ -158,7 +158,7 @@ pub State is saved_state.Stored {
     // Keep this first, since a proof can't follow `have_passed` after a `keeps_rule`.
     is_audited = before.orders.size() > 0 or ledger.audit(after)
     checks.guard_rule("the orders and the lines agree", is_audited)
-    proved require if ledger.is_balanced(before) and checks.have_passed() {
+    proved require if ledger.is_balanced(before) and is_audited and checks.have_passed() {
       ledger.is_balanced(after)
     }
 

@@ -322,3 +322,13 @@ test "only its owner changes a basket" {
   expect broken_by("pat", staff, current => current.baskets.put("ann", anns)) == rule
   expect broken_by("bo", current => current.baskets.put("bo", anns)) == rule
 }
+
+test "a start is refused if the orders and the lines don't agree" {
+  var saved = State {}, tx = saved_state.fake_tx("ann", Moment.epoch(), staff)
+  saved.orders.insert(1, order_by("ann"))
+  has_line = each(false, true)
+  if has_line { saved.lines.put("skull", skull_line()) }
+  saved_state.run_rules(State {}, saved, edit tx)
+  expect (tx.broken_rule?.text() else "")
+    == if has_line { "" } else { "the orders and the lines agree" }
+}
