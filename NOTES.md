@@ -2,7 +2,7 @@
 
 ## Open questions
 
-None.
+- Should an urgent display order go ahead of *every* other cast on its mold, as its ticket says? Two rules below forbid that, and they were kept. It goes ahead of study casts only while those all stay within the sharp limit, and it never takes a cast that the mold is saving. On a mold of 8 with 5 sharp and released, an urgent order of 3 display casts beside 4 study casts gets casts 1, 6 and 7. If the 5 are saved it gets 6 to 8, until the preparator releases them.
 
 ## Rules that must always hold
 
@@ -16,6 +16,7 @@ None.
 - While an order is to be sent together, no parcel leaves behind anything that it's owed.
 - A good pour goes to whoever was shown that cast's number just before it.
 - An order is placed whole or not at all, and never pushes an accepted cast off its mold.
+- Marking an order as urgent, or taking the mark off, never changes what any order is owed or costs, and never takes a made cast from anyone.
 - An accepted cast only loses its mold when that mold wears: a pour fails, or the preparator retires it or lowers its numbers. Even then, the mold keeps all that it can still hold.
 - While a mold saves its sharp casts, no display order is booked on one.
 - Nobody waits for a new mold while there's a cast that they could have.
@@ -26,6 +27,7 @@ None.
 - A customer also places orders, in their own name only. They see, switch and cancel their own, and nobody else's.
 - A basket is seen and changed by its owner alone, and not by staff. It reserves nothing.
 - A preparator also lists bones and molds, records pours, and sees, sends, switches and cancels any order. They can invite and disable customers.
+- Only staff mark an order as urgent, or take the mark off. The mark covers all of the order's items.
 - An admin can do all that a preparator can, and gives out the roles.
 - An order keeps the items that it was placed with, and an item that's all sent or is canceled stays that way. An order that's sent as it's made never goes back to being sent together.
 
@@ -43,10 +45,10 @@ None.
 
 **Molds and the drawer**
 
-Here each item counts as an order of its own, and is as old as the order that it's in.
+Here each item counts as an order of its own, and is as old as the order that it's in. Between casts of the same quality, an urgent order counts as older than any that isn't.
 
 - A mold has 1 to 200 casts. A new one saves all of its sharp casts, and those that nobody has ordered by their turn are poured for the drawer, where they wait for a study order. If the preparator releases them, display orders may have those that are unclaimed.
-- On each mold, study orders are poured first, then any saved casts that nobody has claimed, and then display orders. Within each kind the oldest order goes first. So an accepted cast's number can change while it keeps its mold.
+- On each mold, urgent orders are poured first, as far as **Urgent orders** allows. Then come study orders, then any saved casts that nobody has claimed, and then display orders. Within each kind the oldest order goes first. So an accepted cast's number can change while it keeps its mold.
 - An order takes a suitable cast from the drawer if there is one, and otherwise goes on the mold with room that has the fewest sharp casts left. A display order takes a soft cast before a sharp one. In a tie, it's the cast that has been in the drawer longest, or the oldest mold.
 - A failed pour pushes off at most one cast: the newest study cast if it would now be past the sharp limit, or else the newest display cast if the mold is full. That cast takes a place on another mold if there's one free, and keeps its turn by the age of its order.
 - Whatever comes free goes to study orders first, and then to the oldest display order.
@@ -56,10 +58,20 @@ Here each item counts as an order of its own, and is as old as the order that it
 - The sharp limit can be moved across failed pours and casts that are still to come, but not across a good pour. So if a cast is sharper or softer than expected, revise the mold before recording it.
 - Saving can't be turned on, or the sharp limit raised, if that would push off a display order that would otherwise keep its place, even when the mold's numbers are lowered at the same time.
 
+**Urgent orders**
+
+- Staff can mark an open order, or take its mark off, after which it goes back to its usual turn. Either is refused if the order is closed or is that way already.
+- Among urgent orders on a mold the oldest goes first, whatever its quality and whenever it was marked. An order's study item goes before its display item.
+- Urgent display casts go ahead of study casts only as far as there are sharp casts that no study order needs, and the rest of them follow the last study cast. So a failed pour or a new study order can move one back. On a mold that saves its sharp casts, they come straight after the saved ones.
+- The mark moves no cast on to a mold or off one. An urgent cast that's waiting goes ahead of those that aren't urgent, and waits until something comes free.
+- While it's open, an urgent order shows "Urgent" on its page, in both lists and on the bench. Its history records each marking and unmarking, and nobody is emailed. Other customers see only their own new numbers.
+- The bench's "Pour next" lists first the molds whose next cast is for study. Within those and within the rest, it goes by each mold's oldest order, where an urgent one counts as older.
+
 **Sending and canceling**
 
 - The customer chooses "Send as they're made", which is the default, or "Send together". A parcel takes every made cast of every item, and staff can print its packing slip first.
 - An order that's to be sent together can't be sent until all that it's still owed is made. While it's open, its customer or staff can switch it to "Send as they're made", which goes in its history.
+- The bench's "Casts to send" lists only the orders that can be sent now, urgent ones first and then the oldest. Each has one row, which names all of its made casts. "Made and not yet sent" still counts those that are held up.
 - One item or the whole order can be canceled. That covers whatever hasn't been sent, and puts any casts that are made in the drawer. The total then counts only what a canceled item was sent. Staff have to give a reason. If the made or sent casts of what's being canceled have changed since the person looked, they're asked again.
 - Canceling a whole order leaves alone any item that's all sent.
 - An item is open until it's all sent or is canceled, and an order while any item is. A closed order shows as Canceled if every item was, and otherwise as Sent. An open one is Waiting for a mold if any cast waits, Ready to send if all that's owed is made, and otherwise Accepted.
