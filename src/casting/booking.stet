@@ -87,8 +87,8 @@ pub fn Line.available(self, quality: Quality) -> Int {
   total
 }
 
-// Offers whatever is free to those who could use it: study orders first, and then the oldest. The
-// drawer comes before the molds, since a booked request that it fills leaves room on one.
+// Offers whatever is free to those who could use it: study orders first, and each quality in turn.
+// The drawer comes before the molds, since a booked request that it fills leaves room on one.
 fn Line.fill_gaps(edit self) {
   claim @improves_on(old self) and @has_no_needless_wait()
 
@@ -102,7 +102,7 @@ fn Line.offer_drawer(edit self, quality: Quality) {
   claim @improves_on(old self)
   claim not (@has_spare_for(quality) and @has_waiting(quality))
 
-  ids = @requests.keys()
+  ids = @ids_in_turn()
   for at, id in ids {
     invariant @improves_on(old self)
     invariant @has_served(ids[..at], quality)
@@ -116,7 +116,7 @@ fn Line.offer_molds(edit self, quality: Quality) {
   claim @improves_on(old self) and @has_no_more_room_than(old self)
   claim not (@has_mold_for(quality) and @has_waiting(quality))
 
-  ids = @requests.keys()
+  ids = @ids_in_turn()
   for at, id in ids {
     invariant @improves_on(old self) and @has_no_more_room_than(old self)
     invariant @has_served(ids[..at], quality)

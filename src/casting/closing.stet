@@ -112,5 +112,7 @@ pub fn Line.made_for(self, order: Int, qualities: [Quality]) -> List<Cast> {
 }
 
 pub fn Line.has_made(self, cast: Cast, order: Int, quality: Quality) -> Bool {
-  any _, request in @requests { request == Request { order, quality, place: :made(cast) } }
+  any _, it in @requests {
+    (it.order, it.quality, it.place) == (order, quality, :made(cast))
+  }
 }

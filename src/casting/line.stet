@@ -9,6 +9,7 @@ part revising
 part sequence
 part shifts
 part supply
+part urgency
 
 import server/store
 import /share/bone { Quality }
@@ -23,7 +24,8 @@ pub data Cast { mold: Size, number: Size }
 pub type Place = waiting | booked(mold: Size) | made(Cast)
 
 // An item of three casts makes three requests. An order has at most one item of each quality here.
-pub data Request { order: Int, quality: Quality, place: Place }
+// `is_urgent` is its order's mark.
+pub data Request { order: Int, quality: Quality, place: Place, is_urgent: Bool = false }
 
 // Whether it's for one of the order's items of these qualities.
 pub fn Request.is_for(self, order: Int, qualities: [Quality]) -> Bool {
@@ -100,9 +102,11 @@ pub fn Line.molds_in_use(self) -> List<Size> {
   in_use
 }
 
-// Oldest first, which is the order in which they'll be given places.
+// In the order in which they'll be given places.
 pub fn Line.waiting(self, quality: Quality) -> List<Request> {
-  @requests.values().filter(request => request.place is :waiting and request.quality == quality)
+  @requests.values()
+    .filter(request => request.place is :waiting and request.quality == quality)
+    .sorted_by(request => not request.is_urgent)
 }
 
 pub fn Line.is_sharp(self, cast: Cast) -> Bool { cast.number <= @molds[cast.mold].limits.sharp }

@@ -248,6 +248,86 @@ test "a broken cast is poured again, ahead of later orders" {
   expect plan(line, 0) == [(2, 1), (3, 2)]
 }
 
+// ## Urgent orders
+
+test "an urgent display order only takes the sharp casts that no study order needs" {
+  var line = line_with([limits(8, 5)])
+  line.add_order(1, :study, 4)
+  line.add_order(2, :display, 1)
+  line.add_order(3, :display, 3)
+  line.set_urgent(3, true)
+  expect plan(line, 0) == [(1, 3), (2, 1), (3, 1), (4, 1), (5, 1), (6, 3), (7, 3), (8, 2)]
+
+  // A failure uses up the spare one.
+  line.record(0, pour(:failed))
+  expect plan(line, 0) == [(2, 1), (3, 1), (4, 1), (5, 1), (6, 3), (7, 3), (8, 3)]
+  expect line.places_of(2) == [:waiting]
+}
+
+test "an urgent display order doesn't keep a new study order from the sharp casts" {
+  var line = line_with([limits(5, 2)])
+  line.add_order(1, :display, 2)
+  line.set_urgent(1, true)
+  line.add_order(2, :study, 1)
+  expect plan(line, 0) == [(1, 1), (2, 2), (3, 1)]
+  line.add_order(3, :study, 1)
+  expect plan(line, 0) == [(1, 2), (2, 3), (3, 1), (4, 1)]
+}
+
+test "an urgent display order waits for the saved casts, until they're released" {
+  var line = line_with([limits(5, 2, saves_sharp: true)])
+  line.add_order(1, :study, 1)
+  line.add_order(2, :display, 1)
+  line.add_order(3, :display, 1)
+  line.set_urgent(3, true)
+  expect plan(line, 0) == [(1, 1), (2, 0), (3, 3), (4, 2)]
+  line.revise(0, limits(5, 2), false)
+  expect plan(line, 0) == [(1, 3), (2, 1), (3, 2)]
+}
+
+test "among urgent orders the oldest goes first, whatever its quality" {
+  var line = line_with([limits(8, 5)])
+  for order, quality in [Quality.study, :display, :study, :display] {
+    line.add_order(order + 1, quality, 1)
+  }
+
+  for order in [4, 3, 2] { line.set_urgent(order, true) }
+  expect plan(line, 0) == [(1, 2), (2, 3), (3, 4), (4, 1)]
+}
+
+test "an urgent order that waits takes nobody's place, but gets what comes free first" {
+  var line = line_with([limits(2, 0)])
+  line.add_order(1, :display, 2)
+  line.add_order(2, :display, 1)
+  line.add_order(3, :display, 2)
+  line.record(0, pour(:good))
+  line.set_urgent(3, true)
+  expect line.places_of(1) == [made(0, 1), :booked(0)] and line.places_of(3) == [:waiting, :waiting]
+  expect line.waiting(:display).map(it => it.order) == [3, 3, 2]
+  line.cancel(1)
+  expect line.places_of(3) == [made(0, 1), :booked(0)] and line.places_of(2) == [:waiting]
+}
+
+test "what comes free still goes to a study order before an urgent display order" {
+  var line = Line()
+  line.add_order(1, :display, 1)
+  line.add_order(2, :study, 1)
+  line.set_urgent(1, true)
+  line.add_mold(limits(1, 1))
+  expect line.places_of(1) == [:waiting] and line.places_of(2) == [:booked(0)]
+}
+
+test "a cast that was made before its order was marked is urgent if it has to be replaced" {
+  var line = line_with([limits(5, 2)])
+  line.add_order(1, :display, 1)
+  line.record(0, pour(:good))
+  line.add_order(2, :display, 1)
+  line.set_urgent(2, true)
+  line.set_urgent(1, true)
+  expect line.write_off(Cast { mold: 0, number: 1 })
+  expect plan(line, 0) == [(2, 1), (3, 2)]
+}
+
 // ## What a saved line may hold
 // No method breaks these claims, so nothing else would notice if one were weakened.
 

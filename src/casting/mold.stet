@@ -29,7 +29,7 @@ pub fn Mold.saved_left(self) -> Size {
 
 pub fn Mold.failures(self) -> Size { @pours.count(pour => pour.outcome is :failed) }
 
-// Study casts are poured first, then any others that are saved, and then display casts.
+// Every study cast needs a sharp one, and no display cast may have one that's saved.
 pub fn Mold.can_hold(self, study: Size, display: Size) -> Bool {
   claim if result and study > 0 { @pours.size + study <= @limits.sharp }
   claim if result { @pours.size + study + display <= @limits.expected }

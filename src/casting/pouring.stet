@@ -56,8 +56,9 @@ pub fn Line.next_request(self, mold: Size) -> Int? {
   require mold < @molds.size
   claim result == @sequence(mold).first()?.request_id
 
-  if @booked_ids(mold, :study).first() is some(id) { return id }
-  if @molds[mold].saved_left() > 0 { none } else { @booked_ids(mold, :display).first() }
+  (early, late) = @split_bookings(mold)
+  if early.first() is some(id) { return id }
+  if @molds[mold].saved_left() > 0 { none } else { late.first() }
 }
 
 // The request that would lose its place on the mold if the next pour failed.
@@ -143,8 +144,8 @@ fn Line.refit(edit self, mold: Size, changed: Mold) {
   @molds[mold] = changed
 }
 
-// The newest study request if there are too many to be sharp, or else the newest display request.
-// It's none if `changed` can hold them all.
+// The last study request in turn if there are too many to be sharp, or else the last display
+// request. It's none if `changed` can hold them all.
 fn Line.first_to_go(self, mold: Size, changed: Mold) -> Int? {
   spec booked_now = @load(mold)
   claim (result is none) == changed.can_hold(booked_now.study, booked_now.display)

@@ -41,15 +41,26 @@ pub fn Line.sequence(self, mold: Size) -> List<Slot> {
     }
   }
 
-  (study, display) = (@booked_ids(mold, :study), @booked_ids(mold, :display))
-  display_start = max(study.size, @molds[mold].saved_left())
-  List.filled_by(display_start + display.size, i => Slot {
+  (early, late) = @split_bookings(mold)
+  late_start = max(early.size, @molds[mold].saved_left())
+  List.filled_by(late_start + late.size, i => Slot {
     number: @molds[mold].used() + 1 + i,
-    request_id: if i < display_start { study.get(i) } else { display[i - display_start] },
+    request_id: if i < late_start { early.get(i) } else { late[i - late_start] },
   })
 }
 
-// The requests of one quality that are booked on a mold, oldest first.
+// The requests that are poured before any unclaimed saved casts, and those that come after. An
+// urgent display request only joins the study requests if there's a sharp cast to spare for it.
+fn Line.split_bookings(self, mold: Size) -> (List<Int>, List<Int>) {
+  require mold < @molds.size
+
+  (study, display) = (@booked_ids(mold, :study), @booked_ids(mold, :display))
+  spare = @molds[mold].sharp_left() - max(study.size, @molds[mold].saved_left())
+  joining = min(spare, display.count(id => @requests[id].is_urgent))
+  ((study + display[..joining]).sorted_by(id => @turn(id)), display[joining..])
+}
+
+// The requests of one quality that are booked on a mold, in the order of their turns.
 fn Line.booked_ids(self, mold: Size, quality: Quality) -> List<Int> {
   claim result.size == booked(@requests, mold, quality)
   claim every id in result {
@@ -67,5 +78,5 @@ fn Line.booked_ids(self, mold: Size, quality: Quality) -> List<Int> {
     if request.is_booked(mold, quality) { ids.push(id) }
   }
 
-  ids
+  ids.sorted_by(id => @turn(id))
 }
