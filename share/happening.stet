@@ -13,6 +13,7 @@ pub type Happening =
   | canceled(by_staff: Bool, reason: Text)
   | item_canceled(by_staff: Bool, reason: Text)
   | switched(by_staff: Bool)
+  | marked(is_urgent: Bool)
 
 // The casts of one item that a piece of news is about. `bone` is the name that it had then, and
 // `waiting` is only for an order that has just been placed.
@@ -45,6 +46,8 @@ fn Happening.sentence(self) -> Text {
     :canceled(by_staff, reason) => "Canceled by {who(by_staff)}. {reason}".trim()
     :item_canceled(by_staff, reason) => "An item was canceled by {who(by_staff)}. {reason}".trim()
     :switched(by_staff) => "Switched to “Send as they're made” by {who(by_staff)}."
+    :marked(true) => "Marked as urgent by the fossil site."
+    :marked(false) => "The fossil site took off the urgent mark."
   }
 }
 

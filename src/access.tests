@@ -89,6 +89,22 @@ test "only staff and the customer can tell which customer placed an order" with 
   })
 }
 
+test "only staff and the customer can tell that an order is urgent, if no number moves"
+    with scenarios {
+  set_time_limit(5m)
+  two_worlds.run(play, worlds => {
+    (admin, ann, bo) = (signed_in("admin"), joined("ann"), joined("bo"))
+    skull = add_skull(admin, 20, 5)
+    for customer in [ann, bo] { _ = buy(customer, skull, :study, 2) }
+    _ = worlds.secretly(
+      owner: admin,
+      outsiders: [bo, anonymous()],
+      () => admin.post_call(Server.orders.set_urgent(1001, true)),
+    )
+    pry_at_order([bo, anonymous()], skull)
+  })
+}
+
 test "not even staff can tell what's in a customer's basket" with scenarios {
   set_time_limit(5m)
   two_worlds.run(play, worlds => {
@@ -128,13 +144,14 @@ fn try_staff_mutations(outsider: TestClient, skull: Str) {
   retiring = Edit.of(setup, Setup { ..setup, is_retired: true })
   _ = outsider.post_call(Server.molds.revise(skull, 0, 30, retiring))
   _ = outsider.post_call(Server.molds.write_off(skull, 0, 1))
+  _ = outsider.post_call(Server.orders.set_urgent(1001, true))
   _ = outsider.post_call(Server.orders.cancel(Seen.of(Standing { number: 1001, made: [] }), ""))
   _ = outsider.post_call(Server.orders.send(Seen.of(Standing { number: 1001, made: [] }), ""))
 }
 
 const only_for_staff = """
   /_calls/people/* /_calls/account/staff /_calls/catalog/add /_calls/catalog/update /_calls/bench/*
-  /_calls/molds/* /_calls/pours/* /_calls/orders/send /_calls/tracking/all
+  /_calls/molds/* /_calls/pours/* /_calls/orders/send /_calls/orders/set_urgent /_calls/tracking/all
   """
 
 // List what a lower role may use after `except`, so that a route that's added later is refused too.
@@ -153,7 +170,8 @@ fn set_up_users(name: Str) -> Customer {
 
   skull = add_skull(admin, 20, 5)
   theirs = Checkout { institution: "{name} museum", address: "{name} street", sending: :together }
-  _ = buy(user, skull, :study, 2, checkout: theirs)
+  order = buy(user, skull, :study, 2, checkout: theirs)
+  for is_urgent in [true, false] { clerk.send(Server.orders.set_urgent(order, is_urgent)) }
 
   user.send(Server.basket.add(skull, :display, 3))
 

@@ -12,7 +12,7 @@ import ./orders { available }
 pub data Shop { admin: TestClient, skull: Text, jaw: Text, claw: Text }
 
 // The skull's mold saves its sharp casts, the jaw's has released them, and the claw has no mold.
-pub fn open_shop() -> Shop {
+pub fn open_shop(jaw_casts: Int = 5, sharp_jaws: Int = 2) -> Shop {
   admin = signed_in("admin")
   skull = add_skull(admin, 10, 4, saves_sharp: true)
   jaw = admin.send(Server.catalog.add(Bone {
@@ -22,7 +22,12 @@ pub fn open_shop() -> Shop {
     display_price: 40,
   }))
 
-  admin.send(Server.molds.add(jaw, Limits { expected: 5, sharp: 2, saves_sharp: false }))
+  admin.send(Server.molds.add(jaw, Limits {
+    expected: jaw_casts,
+    sharp: sharp_jaws,
+    saves_sharp: false,
+  }))
+
   claw =
     admin.send(Server.catalog.add(Bone { ..sample_bone("Claw"), shape: :claw, display_price: 15 }))
   Shop { admin, skull, jaw, claw }

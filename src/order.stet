@@ -24,6 +24,7 @@ pub data Order {
   email: Text,  // the customer's, for the invoice
   placed_at: Moment,
   sending: Sending = :as_made,
+  is_urgent: Bool = false,  // This only counts while it's open.
 } where 1 <= items.size <= max_items
 
 pub Order is store.Row {
@@ -154,9 +155,10 @@ pub fn Order.settles(self, bone_id: Text, request: Request) -> Bool {
 }
 
 // An order keeps its terms and its items, and gains no more. While it's open, it can stop being
-// sent together.
+// sent together, and be marked as urgent or not.
 pub fn Order.can_become(self, later: Order) -> Bool {
-  later == Order { ..self, items: later.items, sending: later.sending }
+  later == Order { ..self, items: later.items, sending: later.sending, is_urgent: later.is_urgent }
+    and (later.is_urgent == @is_urgent or @is_open())
     and (later.sending == @sending or (@is_open() and later.sending is :as_made))
     and (every key, _ in later.items { @items.has(key) })
     and every key, item in @items { later.items.get(key) is some(now) and item.can_become(now) }

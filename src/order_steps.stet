@@ -21,6 +21,15 @@ fn book(edit db: State, edit tx: Tx, number: Int, order: Order) {
   }
 }
 
+// Gives the order's mark to all of its requests.
+fn mark_lines(edit db: State, edit tx: Tx, number: Int, order: Order) {
+  for key in order.items.keys() {
+    var line = access.line(db, key.bone_id)
+    line.set_urgent(number, order.is_urgent)
+    history.save_line(edit db, edit tx, key.bone_id, line)
+  }
+}
+
 // Returns what's in the parcel.
 fn send_made(edit db: State, edit tx: Tx, edit found: FoundOrder) -> List<Mention> {
   proved require found.is_saved_in(db)

@@ -1,4 +1,4 @@
-// Placing orders, sending them and canceling them.
+// Placing orders, marking them as urgent, sending them and canceling them.
 part order_lemmas
 part order_steps
 
@@ -137,6 +137,27 @@ fn check_limits(db: State, user: User, now: Moment, new_items: Size) {
       "You've ordered {placed} items in a day, and may order {max_daily_items} at most. Please try again tomorrow."
     )
   }
+}
+
+// Marks the order as urgent, or takes the mark off.
+export mutation set_urgent(
+  staff: Staff,
+  edit db: State,
+  edit tx: Tx,
+  number: Int,
+  is_urgent: Bool,
+) {
+  var found = open_order(db, User.of_staff(staff), number)
+  if found.order.is_urgent == is_urgent {
+    fail calls.invalid(
+      if is_urgent { "This order is already urgent." } else { "This order isn't urgent." }
+    )
+  }
+
+  found.order.is_urgent = is_urgent
+  mark_lines(edit db, edit tx, number, found.order)
+  db.orders.put(number, seal(found.customer_id, found.order))
+  history.add(edit db, edit tx, number, :marked(is_urgent), [])
 }
 
 // Sends whichever of the order's casts have been made, in one parcel.

@@ -8,7 +8,7 @@ import ./orders { available, buy }
 import ./people { invited }
 import ./tracking { casts_of }
 
-fn next_on(preparator: TestClient, bone_id: Str) -> Seen<NextPour> {
+pub fn next_on(preparator: TestClient, bone_id: Str) -> Seen<NextPour> {
   station = preparator.send(Server.bench.station(bone_id))
   Seen.of(station.molds[0].next else panic("the mold has casts left"))
 }

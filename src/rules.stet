@@ -67,6 +67,14 @@ pub fn orders_stay_with_owners(before: State, after: State, user_id: Str, is_sta
   })
 }
 
+// No order gains or loses the mark, and a new one doesn't have it.
+pub fn marks_stay(before: State, after: State) -> Bool {
+  after.orders.all_changes(before.orders, (_, was, now) => {
+    later = now else return true
+    open_for_rules(later).is_urgent == (was is some(earlier) and open_for_rules(earlier).is_urgent)
+  })
+}
+
 pub fn orders_are_paced(before: State, after: State, now: Moment) -> Bool {
   after.orders.all_changes(before.orders, (_, was, added) => {
     (none, some(stored)) = (was, added) else return true

@@ -121,6 +121,12 @@ pub State is saved_state.Stored {
     )
     proved require kept_terms
 
+    kept_marks = tx.keeps_rule(
+      "only staff mark an order as urgent, or take the mark off",
+      is_staff or rules.marks_stay(before, after),
+    )
+    proved require kept_marks
+
     kept_parcels = tx.keeps_rule(
       "only staff send a cast, and only one that was made for that order",
       rules.only_made_casts_are_sent(before, after, is_staff),

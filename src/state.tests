@@ -67,6 +67,10 @@ fn pair_by(customer_id: Str) -> Private<Order> {
   ]))
 }
 
+fn marked(stored: Private<Order>) -> Private<Order> {
+  Private(stored.owner, Order { ..order.open_for_rules(stored), is_urgent: true })
+}
+
 const first_cast = Cast { mold: 0, number: 1 }
 
 // Each of these does to order 1 what the mutation would.
@@ -219,6 +223,24 @@ test "an order only stops being sent together, and only while it's open" {
   together =
     copy order.open_for_rules(order_by("ann", is_canceled: is_canceled, sending: :together))
   expect together.can_become(Order { ..together, sending: :as_made }) == not is_canceled
+}
+
+test "only staff mark an order as urgent, or take the mark off" {
+  rule = "only staff mark an order as urgent, or take the mark off"
+  expect broken_by("pat", staff, current => current.orders.put(1, marked(order_by("ann")))) == ""
+  expect broken_by("ann", current => current.orders.put(1, marked(order_by("ann")))) == rule
+  expect broken_by("ann", current => current.orders.put(3, marked(order_by("ann")))) == rule
+
+  var urgent = State {}, unmarked = State {}
+  urgent.orders.put(1, marked(order_by("ann")))
+  unmarked.orders.put(1, order_by("ann"))
+  expect not rules.marks_stay(urgent, unmarked)
+}
+
+test "a closed order's mark doesn't change" {
+  canceled = marked(order_by("ann", is_canceled: true))
+  expect broken_by("pat", staff, current => current.orders.put(2, canceled))
+    == "an order keeps its terms, and is closed only once"
 }
 
 test "no parcel leaves behind part of an order that's to be sent together" {

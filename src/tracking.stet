@@ -33,6 +33,7 @@ pub data OrderSummary {
   institution: Text,
   placed_at: Moment,
   stage: Stage,
+  is_urgent: Bool,  // never once it's closed
 }
 
 // Where one cast of an order is. `ahead` counts pours for a booked cast, and casts of the same
@@ -157,6 +158,7 @@ fn summarize(db: State, found: FoundOrder, items: [ItemSummary]) -> OrderSummary
     institution: found.order.institution,
     placed_at: found.order.placed_at,
     stage: order_stage(items.map(item => item.stage)),
+    is_urgent: found.order.is_urgent and found.order.is_open(),
   }
 }
 

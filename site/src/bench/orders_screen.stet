@@ -17,6 +17,7 @@ data Row {
   quality: List<Quality>,
   tally: Text,
   stage: Stage,
+  is_urgent: Bool,
   total: Dollars,
   placed_at: Moment,
 }
@@ -24,7 +25,7 @@ data Row {
 Row is fields.Fields
 
 fn Row.new(order: OrderSummary) -> Row {
-  OrderSummary { number, institution, customer, items, stage, total, placed_at } = order
+  OrderSummary { number, institution, customer, items, stage, is_urgent, total, placed_at } = order
   Row {
     number,
     institution,
@@ -33,6 +34,7 @@ fn Row.new(order: OrderSummary) -> Row {
     quality: Quality.all.filter(quality => items.any(it => it.item.quality == quality)),
     tally: words.tally(items),
     stage,
+    is_urgent,
     total,
     placed_at,
   }
