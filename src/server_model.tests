@@ -30,7 +30,7 @@ data PlainItem {
 
 fn PlainItem.is_open(self) -> Bool { not @is_canceled and @sent.size < @quantity }
 
-data PlainOrder { number: Int, items: List<PlainItem>, is_together: Bool }
+data PlainOrder { number: Int, items: List<PlainItem>, is_together: Bool, is_urgent: Bool = false }
 
 data Site {
   admin: TestClient,
@@ -58,7 +58,7 @@ test "everyone is shown what the plain version works out" (seed: u32) with scena
     }
 
     // Most steps go to the first bone, so that its molds fill up and wear.
-    for step in busy_life(seed, 32) {
+    for step in busy_life(seed, 39) {
       site.take_step(step, Int(rng.below(4) == 0), edit rng)
       if rng.below(12) == 0 and not site.orders.is_empty() {
         site.switch(rng.below(site.orders.size))
@@ -102,6 +102,7 @@ fn Site.take_step(edit self, step: Step, bone: Size, edit rng: random.Rng) {
       reply = @admin.post_call(Server.molds.write_off(@bones[bone], mold, number))
       expect_answer(reply.status(), is_accepted: @plains[bone].write_off(Cast { mold, number }))
     }
+    :mark(nth, is_urgent) => if nth < @orders.size { @mark(@orders.size - 1 - nth, is_urgent) }
   }
 }
 
@@ -222,6 +223,15 @@ fn Site.switch(edit self, at: Int) {
   if may_switch { @orders[at].is_together = false }
 }
 
+fn Site.mark(edit self, at: Int, is_urgent: Bool) {
+  may_mark = @orders[at].is_urgent != is_urgent and @open_orders().has(at)
+  reply = @admin.post_call(Server.orders.set_urgent(@orders[at].number, is_urgent))
+  expect_answer(reply.status(), is_accepted: may_mark)
+  if not may_mark { return }
+  @orders[at].is_urgent = is_urgent
+  for edit plain in @plains { plain.mark(@orders[at].number, is_urgent) }
+}
+
 // ## What's shown
 
 fn Site.expect_all_is_shown(self) {
@@ -239,6 +249,7 @@ fn Site.expect_all_is_shown(self) {
     expect shown.summary.stage == stage_of(order, casts.flat_map(it => it))
     expect shown.summary.total == Dollars.units(order.items.sum(cents))
     expect (shown.sending is :together) == order.is_together
+    expect shown.summary.is_urgent == (order.is_urgent and order.items.any(it => it.is_open()))
   }
 }
 
@@ -249,7 +260,7 @@ fn cents(item: PlainItem) -> Int {
 
 fn Site.casts_of(self, order: PlainOrder, item: PlainItem) -> List<Progress> {
   plain = @plains[item.bone]
-  tickets = plain.tickets.filter(it => it.quality == item.quality)
+  tickets = plain.oldest_first(item.quality).map(at => plain.tickets[at])
   var casts = item.sent.map(cast => Progress.sent(cast.mold, cast.number))
   for ticket in tickets {
     if ticket.order == order.number and ticket.place is :made(cast) {

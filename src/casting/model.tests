@@ -19,6 +19,7 @@ pub type Step =
   | cancel_item(order: Few, Quality)
   | send(order: Few)
   | write_off(mold: Few, number: Few)
+  | mark(nth_newest: Few, is_urgent: Bool)
 
 type Steps = List<Step> where it.size <= 100  // The plain version is too slow for many more.
 
@@ -37,13 +38,13 @@ test "no run of orders, pours and second thoughts breaks the brief" (steps: Step
 }
 
 // Generated lists are mostly too short for a mold to fill up and then wear.
-test "nor does a long and busy one" (seed: u32) { live_through(busy_life(seed, 60)) }
+test "nor does a long and busy one" (seed: u32) { live_through(busy_life(seed, 74)) }
 
 pub fn busy_life(seed: u32, length: Size) -> List<Step> {
   var rng = random.new(seed), steps = List<Step>()
   for _ in 0..length {
     (a, b, c, is_heads) = (rng.below(4), rng.below(4), rng.below(4), rng.below(2) == 0)
-    steps.push(match rng.below(18) {
+    steps.push(match rng.below(22) {
       0..=1 => :order(:study, a)
       2..=3 => :order(:display, a)
       4 => :add_mold(a, b, is_heads)
@@ -54,6 +55,8 @@ pub fn busy_life(seed: u32, length: Size) -> List<Step> {
       13 => :send(a)
       14 => :order_both(a, b)
       15 => :cancel_item(a, if is_heads { :study } else { :display })
+      16..=18 => :mark(a, true)
+      19 => :mark(a, false)
       else => :write_off(a, b)
     })
   }
@@ -102,6 +105,10 @@ fn take_step(edit world: World, step: Step) {
       expect world.line.write_off(cast) == world.good.has(cast)
       expect world.plain.write_off(cast) == world.good.has(cast)
       world.good.retain(other => other != cast)
+    }
+    :mark(nth, is_urgent) => if world.open.keys().sorted().reversed().get(nth) is some(order) {
+      world.line.set_urgent(order, is_urgent)
+      world.plain.mark(order, is_urgent)
     }
   }
 }
@@ -190,7 +197,7 @@ fn expect_nobody_waits_needlessly(world: World) {
   }
 }
 
-// Everyone has the same place, and each booked cast has the same number.
+// Everyone has the same place, and each cast that's booked or waiting has the same number.
 fn expect_same_as_plain(line: Line, plain: Plain) {
   expect line.requests.map((_, it) => Ticket {
     order: it.order,
@@ -199,6 +206,12 @@ fn expect_same_as_plain(line: Line, plain: Plain) {
   }) == plain.tickets
 
   expect line.drawer == plain.drawer
+
+  for quality in Quality.all {
+    waiting =
+      plain.oldest_first(quality).map(at => plain.tickets[at]).filter(it => it.place is :waiting)
+    expect line.waiting(quality).map(it => it.order) == waiting.map(it => it.order)
+  }
 
   ids = line.requests.keys()
   for mold in 0..line.molds.size {

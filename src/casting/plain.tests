@@ -20,6 +20,7 @@ pub data Plain {
   molds: List<PlainMold> = [],
   tickets: List<Ticket> = [],  // oldest first
   drawer: List<Cast> = [],
+  urgent: Set<Int> = Set(),  // the orders that have the mark
 }
 
 // ## Who has which cast
@@ -28,16 +29,36 @@ pub data Plain {
 pub fn Plain.deal(self, mold: Size) -> List<(Int, Int)> {
   limits = @molds[mold].limits
   var dealt = List<(Int, Int)>(), number: Int = @molds[mold].poured + 1
-  for quality in [Quality.study, :display] {
-    while quality is :display and limits.saves_sharp and number <= limits.sharp { number += 1 }
-    for at, ticket in @tickets {
-      if ticket.place != :booked(mold) or ticket.quality != quality { continue }
-      dealt.push((at, number))
-      number += 1
+  var queue = @wishes().filter(at => @tickets[at].place == :booked(mold))
+  while not queue.is_empty() {
+    // A display ticket is passed over if this cast is saved, or a study ticket would miss out.
+    study = queue.count(at => @tickets[at].quality is :study)
+    is_closed = (limits.saves_sharp and number <= limits.sharp)
+      or (study > 0 and number + study > limits.sharp)
+    if queue.find_where(at => @tickets[at].quality is :study or not is_closed) is some(first) {
+      dealt.push((queue.remove(first), number))
     }
+
+    number += 1
   }
 
   dealt
+}
+
+// How the tickets would be poured if any cast would do: the urgent orders from the oldest, and then
+// the other study and display tickets.
+fn Plain.wishes(self) -> List<Int> {
+  List.filled_by(@tickets.size, at => at).sorted_by(at => {
+    (order, is_display) = (@tickets[at].order, @tickets[at].quality is :display)
+    if @urgent.has(order) { (0, order, is_display) } else { (1, 0, is_display) }
+  })
+}
+
+// The positions of one quality's tickets, where an urgent order counts as older than any other.
+pub fn Plain.oldest_first(self, quality: Quality) -> List<Int> {
+  all = List.filled_by(@tickets.size, at => at).filter(at => @tickets[at].quality == quality)
+  all.filter(at => @urgent.has(@tickets[at].order))
+    + all.filter(at => not @urgent.has(@tickets[at].order))
 }
 
 // The first ticket in the mold's sequence whose number it can't have.
@@ -82,7 +103,7 @@ fn Plain.book(edit self, at: Int) {
 
 // Study orders come first, and then the oldest.
 fn Plain.share_out(edit self) {
-  turns = List.filled_by(@tickets.size, at => at).sorted_by(at => @tickets[at].quality is :display)
+  turns = @oldest_first(:study) + @oldest_first(:display)
   for at in turns {
     if @tickets[at].place is not :made(_) { @take_spare(at) }
   }
@@ -118,6 +139,11 @@ pub fn Plain.available(self, quality: Quality) -> Int {
     if trial.tickets.last()?.place == :waiting { return count }
     count += 1
   }
+}
+
+pub fn Plain.mark(edit self, order: Int, is_urgent: Bool) {
+  if is_urgent { _ = @urgent.add(order) } else { _ = @urgent.swap_remove(order) }
+  @share_out()
 }
 
 pub fn Plain.add_mold(edit self, limits: Limits) {
