@@ -40,6 +40,24 @@ test "no run of orders, pours and second thoughts breaks the brief" (steps: Step
 // Generated lists are mostly too short for a mold to fill up and then wear.
 test "nor does a long and busy one" (seed: u32) { live_through(busy_life(seed, 74)) }
 
+// Those lives' molds are small, and seldom have a sharp cast to spare for an urgent display order.
+test "nor does a roomy mold with several urgent orders" (seed: u32) {
+  var rng = random.new(seed), world = World {}
+  roomy = Limits { expected: 16, sharp: 4 + rng.below(10), saves_sharp: rng.below(4) == 0 }
+  world.line.add_mold(roomy)
+  world.plain.add_mold(roomy)
+  for _ in 0..30 {
+    take_step(edit world, match rng.below(10) {
+      0..=2 => :order(Quality.all[rng.below(2)], rng.below(3))
+      3 => :order_both(rng.below(2), rng.below(2))
+      4..=7 => :mark(rng.below(4), rng.below(4) > 0)
+      else => :pour(0, Outcome.all[rng.below(2)])
+    })
+
+    expect_same_as_plain(world.line, world.plain)
+  }
+}
+
 pub fn busy_life(seed: u32, length: Size) -> List<Step> {
   var rng = random.new(seed), steps = List<Step>()
   for _ in 0..length {
