@@ -172,6 +172,7 @@ fn set_up_users(name: Str) -> Customer {
   theirs = Checkout { institution: "{name} museum", address: "{name} street", sending: :together }
   order = buy(user, skull, :study, 2, checkout: theirs)
   for is_urgent in [true, false] { clerk.send(Server.orders.set_urgent(order, is_urgent)) }
+  pour(admin, skull, [:good, :good])  // so that it can be sent
 
   user.send(Server.basket.add(skull, :display, 3))
 
