@@ -56,7 +56,7 @@ form .alert { margin: 0 }
 .grow { flex: 1 }
 .plate { border-radius: var(--radius); overflow: hidden }
 .thumbnail { flex: none; width: 5rem }
-.stage { font-family: var(--font-sans); letter-spacing: normal; vertical-align: middle }
+.stage, .urgent { font-family: var(--font-sans); letter-spacing: normal; vertical-align: middle }
 .prose { white-space: pre-line; overflow-wrap: anywhere }
 
 /* One long word from a customer would otherwise push the other columns out of sight. */

@@ -7,11 +7,12 @@ import ./casting/line { Line, Request }
 import ./state { State }
 import ./strips { Strip }
 
-// Enough of an order to write on a cast's tag.
+// Enough of an order to write on a cast's tag. It leaves out the urgent mark, so that marking the
+// order whose cast is next doesn't stop that pour from being recorded.
 pub data Tag { order: Int, institution: Text, quality: Quality }
 
 // Casts in a row for the same item, or for the drawer if there's no tag.
-pub data Run { key first: Int, last: Int, tag: Tag? }
+pub data Run { key first: Int, last: Int, tag: Tag?, is_urgent: Bool }
 
 // A pour is recorded against this, so that two people can't both record the same one.
 pub data NextPour { bone_id: Text, mold: Size, number: Int, tag: Tag? }
@@ -20,7 +21,7 @@ pub data NextPour { bone_id: Text, mold: Size, number: Int, tag: Tag? }
 pub data BenchMold { strip: Strip, queue: List<Run>, next: NextPour?, at_risk: Tag? }
 
 // Some of one item's casts.
-pub data Batch { tag: Tag, sending: Sending, count: Int }
+pub data Batch { tag: Tag, sending: Sending, is_urgent: Bool, count: Int }
 
 pub data Spare { mold: Size, number: Size, is_sharp: Bool }
 
@@ -89,6 +90,7 @@ fn queue(db: State, staff: Staff, line: Line, mold: Size) -> List<Run> {
         first: slot.number,
         last: slot.number,
         tag: request.map(it => tag(db, staff, it)),
+        is_urgent: request?.is_urgent == true,
       })
     }
   }
@@ -103,6 +105,7 @@ fn batches(db: State, staff: Staff, requests: [Request]) -> List<Batch> {
     by_item.get_or_insert_by(item, () => Batch {
       tag: tag(db, staff, request),
       sending: access.order(db, User.of_staff(staff), request.order).order.sending,
+      is_urgent: request.is_urgent,
       count: 0,
     }).count += 1
   }

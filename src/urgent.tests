@@ -1,5 +1,6 @@
 // Marking an order as urgent, and taking the mark off.
 import tasks
+import test_tabs { css }
 import server/scenarios { TestClient, anonymous, kill, start, wait }
 import ../share/limits { Limits }
 import ./account { joined }
@@ -168,5 +169,80 @@ test "if two staff mark an order during a pour, it's marked once and the cast go
         else => false
       }
     })
+  })
+}
+
+test "marking the order whose cast is next doesn't stop that pour" with scenarios {
+  play(() => {
+    (shop, ann, _) = set_up()
+    order = buy(ann, shop.jaw, :display, 1)
+    next = pours.next_on(shop.admin, shop.jaw)
+    shop.mark(order)
+    shop.admin.send(Server.pours.record(next, :good, ""))
+    expect casts_of(ann, order) == [:made(0, 1)]
+  })
+}
+
+// ## Through the page
+
+// How many times "Urgent" shows on each of these screens.
+fn badges(person: TestClient, paths: [Text]) -> List<Int> {
+  paths.map(path => person.open_tab(path).count(css(".badge", text: "Urgent")))
+}
+
+test "an order's page, both lists and the bench show that it's urgent, until it isn't or is closed"
+    with scenarios, test_tabs {
+  play(() => {
+    (shop, ann, bo) = set_up()
+    (anns, bos) = (buy(ann, shop.jaw, :display, 3), buy(bo, shop.jaw, :display, 2))
+    staffs: List<Text> = ["/orders/{bos}", "/all-orders", "/bench", "/bench/bones/{shop.jaw}"]
+    his: List<Text> = ["/orders/{bos}", "/orders"]
+    office = shop.admin.open_tab("/orders/{bos}")
+    office.click("Mark as urgent")
+    expect office.texts(css(".history .prose"))[0] == "Marked as urgent by the fossil site."
+    expect badges(shop.admin, staffs) == [1, 1, 1, 1] and badges(bo, his) == [1, 1]
+    expect shop.admin.open_tab("/all-orders").texts(css("tr:has(.urgent) .row-link")) == ["{bos}"]
+    expect not bo.open_tab("/orders/{bos}").is_visible("Take off urgent mark")
+
+    home = ann.open_tab("/orders/{anns}")
+    home.click("Casts of Jaw, display")
+    expect home.texts(css(".casts li > div"))
+      == ["Mold 1, cast 3", "Mold 1, cast 4", "Mold 1, cast 5"]
+    for path in ["/orders/{anns}", "/orders", "/bones/{shop.jaw}"] {
+      home.visit(path)
+      expect not home.screen().lower_ascii().contains("urgent")
+        and not home.screen().contains("{bos}")
+    }
+
+    if each(false, true) {
+      office.click("Take off urgent mark")
+    } else {
+      bo.send(Server.orders.cancel(seen_by(bo, bos), ""))
+    }
+
+    expect badges(shop.admin, staffs) == [0, 0, 0, 0] and badges(bo, his) == [0, 0]
+  })
+}
+
+test "the bench shows an urgent order that isn't next, or is waiting, and lists its mold sooner"
+    with scenarios, test_tabs {
+  play(() => {
+    (shop, ann, bo) = set_up()
+    fill(ann, [(shop.jaw, :display, 1), (shop.claw, :display, 1)])
+    fill(bo, [(shop.skull, :display, 2), (shop.claw, :display, 1)])
+    for customer in [ann, bo] { _ = customer.send(placing(customer)) }
+    office = shop.admin.open_tab("/bench")
+    expect office.texts(css(".job h3 a")) == ["Jaw", "Skull"]
+
+    shop.mark(1002)
+    office.reload()
+    expect office.texts(css(".job h3 a")) == ["Skull", "Jaw"]
+    expect office.texts(css(".later .number")) == ["From cast 5"]
+    expect office.texts(css(".tag:has(.urgent) a")) == ["Naracoorte High (1002)"]
+    expect office.texts(css(".shortages .badge")) == ["Urgent", "2 display"]
+
+    office.visit("/bench/bones/{shop.claw}")
+    expect office.texts(css(".waiting a")) == ["Naracoorte High (1002)", "Naracoorte High (1001)"]
+    expect office.texts(css(".waiting .badge")) == ["Display", "Urgent", "Display"]
   })
 }

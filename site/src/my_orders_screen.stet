@@ -3,7 +3,7 @@ import locale
 import /src/tracking { OrderSummary }
 import ./drawing { Drawing }
 import ./layout { Shell }
-import ./order_parts { StageBadge }
+import ./order_parts { StageBadge, UrgentBadge }
 import ./words
 
 view MyOrdersScreen() at "/orders" in Shell {
@@ -33,6 +33,7 @@ view OrderRow(order: OrderSummary) {
       </small>
     </div>
     <span class="muted tally">{words.tally(order.items)}</span>
+    if order.is_urgent { <UrgentBadge/> }
     <StageBadge stage={order.stage}/>
   </li>
 }

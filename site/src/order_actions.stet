@@ -1,5 +1,5 @@
-// The buttons that send an order's casts and cancel it or an item. Each dialog shows all that its
-// decision depends on, so only a change after it opens has to stop the person.
+// The buttons that mark an order, send its casts and cancel it or an item. Each dialog shows all
+// that its decision depends on, so only a change after it opens has to stop the person.
 import calls
 import icons { Icon }
 import page { Window }
@@ -16,6 +16,12 @@ pub view OrderActions(details: OrderDetails, is_staff: Bool, is_held_up: Bool) {
 
   standing = details.standing
 
+  if is_staff {
+    is_urgent = details.summary.is_urgent
+    <button on.click={await Server.orders.set_urgent(standing.number, not is_urgent)}>
+      if is_urgent { "Take off urgent mark" } else { "Mark as urgent" }
+    </button>
+  }
   <button on.click={@asking = :cancel}>"Cancel order"</button>
   if is_staff and not is_held_up and not standing.made.is_empty() {
     <button class="primary" on.click={@asking = :send}>

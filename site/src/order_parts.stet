@@ -4,3 +4,7 @@ import /share/ordering { Stage }
 pub view StageBadge(stage: Stage) {
   <span class="badge stage {stage.tone}">{stage.label}</span>
 }
+
+pub view UrgentBadge() {
+  <span class="badge urgent danger">"Urgent"</span>
+}

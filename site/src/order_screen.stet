@@ -7,7 +7,7 @@ import /src/tracking { ItemDetails, ItemSummary, OrderDetails, Progress }
 import ./bench/write_off_button { WriteOffButton }
 import ./layout { Shell }
 import ./order_actions { CancelItemButton, OrderActions, SwitchButton }
-import ./order_parts { StageBadge }
+import ./order_parts { StageBadge, UrgentBadge }
 import ./strip { Legend, MoldStrip }
 import ./words
 
@@ -19,7 +19,10 @@ view OrderScreen(number: Int) at "/orders/{number}" in Shell {
 
   <title>"Order {number}"</title>
   <header>
-    <h1>"Order {number} " <StageBadge stage={@order.stage}/></h1>
+    <h1>
+      "Order {number} " <StageBadge stage={@order.stage}/>
+      if @order.is_urgent { " " <UrgentBadge/> }
+    </h1>
     if @order.stage is not :sent | :canceled {
       <OrderActions details={@details} is_staff={@me.is_staff} is_held_up={@is_held_up}/>
     }
@@ -124,7 +127,7 @@ view Molds(strips: List<Strip>) {
   }
   <Legend/>
   <p class="muted">
-    "A cast's number can move as study orders go ahead of it. It only loses its place if a pour fails or the mold wears early."
+    "A cast's number can move as other orders go ahead of it. It only loses its place if a pour fails or the mold wears early."
   </p>
 }
 

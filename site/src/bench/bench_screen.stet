@@ -4,6 +4,7 @@ import /share/bone { Quality }
 import /src/bench { BenchMold, NextPour, Station }
 import ../drawing { Drawing }
 import ../layout { Shell }
+import ../order_parts { UrgentBadge }
 import ../strip { Legend, MoldStrip }
 import ../words
 import ./pour_button { PourButton }
@@ -61,7 +62,7 @@ fn booked(mold: BenchMold) -> Int { mold.strip.cells.count(cell => cell.order is
 data Job { bone: Text, mold: BenchMold, next: NextPour }
 
 // The molds that have orders on them. Those whose next cast is for study come first, and then the
-// one with the oldest order.
+// one with the oldest order, where an urgent order counts as older than any other.
 fn jobs(stations: [Station]) -> List<Job> {
   var found = List<Job>()
   for station in stations {
@@ -75,7 +76,8 @@ fn jobs(stations: [Station]) -> List<Job> {
   found.sorted_by(
     job => (
       job.next.tag?.quality != :study,
-      job.mold.strip.cells.filter_map(cell => cell.order).min() else 0,
+      job.mold.queue.filter_map(run => run.tag.map(tag => (not run.is_urgent, tag.order))).min()
+        else (true, 0),
     )
   )
 }
@@ -98,11 +100,17 @@ view ToPour(stations: List<Station>) {
               <a href="/bench/bones/{job.next.bone_id}">{job.bone}</a>
               <span class="muted">" · {words.cast(job.next.mold, job.next.number)}"</span>
             </h3>
-            <TagLine tag={job.next.tag}/>
+            <TagLine tag={job.next.tag} is_urgent={job.mold.queue[0].is_urgent}/>
           </div>
           <PourButton bone={job.bone} mold={job.mold} next={job.next}/>
         </div>
         <MoldStrip strip={job.mold.strip}/>
+        for run in job.mold.queue[1..] if run.is_urgent {
+          <div class="row later">
+            <span class="number muted">"From cast {run.first}"</span>
+            <TagLine tag={run.tag} is_urgent={true}/>
+          </div>
+        }
       </article>
     }
   </div>
@@ -115,6 +123,7 @@ view MoldsToMake(stations: List<Station>) {
     for station in stations {
       <li>
         <div><a href="/bench/bones/{station.id}">{station.bone.name}</a></div>
+        if station.waiting.any(it => it.is_urgent) { <UrgentBadge/> }
         for quality in Quality.all {
           count = station.waiting.filter(it => it.tag.quality == quality).sum(it => it.count)
           if count > 0 {
@@ -137,6 +146,7 @@ view ToSend(stations: List<Station>) {
             <a href="/orders/{batch.tag.order}">{tags.describe(batch.tag)}</a>
             <small>"{batch.count} × {station.bone.name}"</small>
           </div>
+          if batch.is_urgent { <UrgentBadge/> }
           if batch.sending is :together { <span class="badge">{batch.sending.label}</span> }
           <span class="badge {batch.tag.quality.name}">{batch.tag.quality.label}</span>
         </li>

@@ -29,7 +29,10 @@ pub view MoldCard(bone_id: Text, bone: Str, mold: BenchMold) {
     if not mold.queue.is_empty() {
       <ol class="list queue" aria-label="Sequence">
         for run in mold.queue {
-          <li><span class="number muted casts">{numbers(run)}</span><TagLine tag={run.tag}/></li>
+          <li>
+            <span class="number muted casts">{numbers(run)}</span>
+            <TagLine tag={run.tag} is_urgent={run.is_urgent}/>
+          </li>
         }
       </ol>
     }

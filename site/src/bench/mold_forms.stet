@@ -87,6 +87,6 @@ view LimitFields(edit limits: Draft<Limits>) {
     "Save the sharp casts for research"
   </label>
   <small class="muted">
-    "Saved casts that nobody has ordered are poured for the drawer, where they wait for a study order. With this off, display orders may have them, though study orders still go first."
+    "Saved casts that nobody has ordered are poured for the drawer, where they wait for a study order. With this off, display orders may have them, though study orders still go first unless a display order is urgent."
   </small>
 }

@@ -6,7 +6,7 @@ import /share/bone { Dollars, Quality }
 import /share/ordering { Stage }
 import /src/tracking { OrderSummary }
 import ../layout { Shell }
-import ../order_parts { StageBadge }
+import ../order_parts { StageBadge, UrgentBadge }
 import ../words
 
 data Row {
@@ -93,7 +93,10 @@ view OrdersScreen(
         "quality" => <span class="qualities">
           for quality in row.quality { <span class="badge {quality.name}">{quality.label}</span> }
         </span>
-        "stage" => <StageBadge stage={row.stage}/>
+        "stage" => <span class="standing">
+          <StageBadge stage={row.stage}/>
+          if row.is_urgent { <UrgentBadge/> }
+        </span>
         "total" => "{words.dollars(row.total)}"
         "placed_at" => "{locale.moment_date(row.placed_at)}"
         else => "{@table.cell_text(row, field)}"

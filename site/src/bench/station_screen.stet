@@ -63,7 +63,8 @@ view WaitingList(waiting: List<Batch>) {
       <ol class="list waiting">
         for batch in waiting key (batch.tag.order, batch.tag.quality) {
           <li>
-            <TagLine tag={batch.tag}/><span class="number end">{words.casts(batch.count)}</span>
+            <TagLine tag={batch.tag} is_urgent={batch.is_urgent}/>
+            <span class="number end">{words.casts(batch.count)}</span>
           </li>
         }
       </ol>
