@@ -56,7 +56,8 @@ test "the bench adds up the work, and puts study pours first" with scenarios, te
     expect tab.texts(css(".job .tag a")) == ["Flinders University (1003)", "Naracoorte High (1001)"]
     expect tab.texts(css(".shortages a")) == ["Marsupial lion skull", "Marsupial tapir claw"]
     expect tab.texts(css(".shortages .badge")) == ["2 display", "1 study"]
-    expect tab.texts(css(".parcels small")) == ["1 × Diprotodon jaw", "2 × Marsupial lion skull"]
+    expect tab.texts(css(".parcels small"))
+      == ["1 × Diprotodon jaw, display", "2 × Marsupial lion skull, study"]
     expect tab.texts(css(".bones small")) == [
       "Mold 1: 9 casts left, none sharp",
       "Mold 1: 13 casts left, 3 sharp",

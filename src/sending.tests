@@ -12,7 +12,7 @@ import ./history { story }
 import ./main { play }
 import ./molds
 import ./order_mail { once_mail_has_gone }
-import ./orders { delivery, placing, seen_by }
+import ./orders { buy, delivery, placing, seen_by }
 import ./pours { pour }
 import ./tracking { casts_of }
 
@@ -69,7 +69,7 @@ test "an order that's to be sent together waits for its last cast, and says so"
     pour(shop.admin, shop.skull, [:good])
     expect send(shop) fails e and e.message.ends_with("is held up by Jaw (display).")
     office = shop.admin.open_tab("/bench")
-    expect office.texts(css(".parcels .badge")) == ["Send together", "Study"]
+    expect office.count(css(".parcels li")) == 0
     office.visit("/orders/1001")
     wait(15s)
     for tab in [home, office] {
@@ -96,6 +96,47 @@ test "an order that's to be sent together waits for its last cast, and says so"
     office.click("Mark as sent")
     wait(1m)
     expect status(ann, 1001) == "Sent, $280.00" and since.outgoing_calls("MAIL").size == 1
+  })
+}
+
+test "the bench lists a set to send once it's all made, in one row" with scenarios, test_tabs {
+  play(() => {
+    shop = open_shop(jaw_casts: 8, sharp_jaws: 5)
+    _ = order_together(shop, shop.jaw)
+    pour(shop.admin, shop.skull, [:good])
+    office = shop.admin.open_tab("/bench")
+    expect office.count(css(".parcels li")) == 0
+    expect office.is_visible("No order has casts that can be sent now.")
+    expect office.texts(css(".stats dd"))[2] == "1"  // It's still made and not yet sent.
+
+    pour(shop.admin, shop.jaw, [:good])
+    office.reload()
+    expect office.texts(css(".parcels li a")) == ["Naracoorte High (1001)"]
+    expect office.texts(css(".parcels small")) == ["1 × Skull, study", "1 × Jaw, display"]
+    expect office.texts(css(".parcels .badge")) == ["Send together"]
+  })
+}
+
+test "the bench lists an order that's partly made unless it's held up, and urgent ones first"
+    with scenarios, test_tabs {
+  play(() => {
+    shop = open_shop()
+    ann = order_together(shop, shop.claw)
+    _ = buy(ann, shop.jaw, :display, 3)
+    _ = buy(ann, shop.skull, :study, 1)
+    for bone in [shop.skull, shop.jaw] { pour(shop.admin, bone, [:good, :good]) }
+    office = shop.admin.open_tab("/bench")
+    expect office.texts(css(".parcels li a"))
+      == ["Naracoorte High (1002)", "Naracoorte High (1003)"]
+
+    ann.send(Server.orders.switch_to_as_made(1001))
+    shop.admin.send(Server.orders.set_urgent(1003, true))
+    office.reload()
+    expect office.texts(css(".parcels li a"))
+      == [1003, 1001, 1002].map(it => "Naracoorte High ({it})")
+    expect office.texts(css(".parcels small"))
+      == ["1 × Skull, study", "1 × Skull, study", "2 × Jaw, display"]
+    expect office.texts(css(".parcels .badge")) == ["Urgent"]
   })
 }
 

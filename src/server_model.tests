@@ -2,6 +2,7 @@
 // shown has to match the plain version in casting/plain.tests, and the plain orders here.
 import calls { Edit, Seen }
 import random
+import test_tabs { css }
 import server/scenarios { TestClient, kill, start }
 import ../share/bone { Dollars, Quality }
 import ../share/ordering { Checkout, Stage }
@@ -42,7 +43,7 @@ data Site {
 
 fn Site.customer(self, order: PlainOrder) -> read TestClient { @customers[order.number % 2] }
 
-test "everyone is shown what the plain version works out" (seed: u32) with scenarios {
+test "everyone is shown what the plain version works out" (seed: u32) with scenarios, test_tabs {
   set_time_limit(5m)
   play(() => {
     admin = signed_in("admin")
@@ -70,6 +71,7 @@ test "everyone is shown what the plain version works out" (seed: u32) with scena
     kill()
     start([])
     site.expect_all_is_shown()
+    site.expect_parcels_are_listed()
   })
 }
 
@@ -202,11 +204,15 @@ fn Site.cancel_item(edit self, at: Int, position: Size) {
   @orders[at].items[position].is_canceled = true
 }
 
-fn Site.send(edit self, at: Int) {
-  order = copy @orders[at]
+fn Site.may_send(self, order: PlainOrder) -> Bool {
   owed = @plains.flat_map(plain => plain.tickets.filter(it => it.order == order.number))
   made = owed.count(it => it.place is :made(_))
-  may_go = made > 0 and (made == owed.size or not order.is_together)
+  made > 0 and (made == owed.size or not order.is_together)
+}
+
+fn Site.send(edit self, at: Int) {
+  order = copy @orders[at]
+  may_go = @may_send(order)
   reply = @admin.post_call(Server.orders.send(seen_by(@admin, order.number), ""))
   expect_answer(reply.status(), is_accepted: may_go)
   if not may_go { return }
@@ -251,6 +257,12 @@ fn Site.expect_all_is_shown(self) {
     expect (shown.sending is :together) == order.is_together
     expect shown.summary.is_urgent == (order.is_urgent and order.items.any(it => it.is_open()))
   }
+}
+
+fn Site.expect_parcels_are_listed(self) {
+  ready = @orders.filter(order => @may_send(order)).sorted_by(order => not order.is_urgent)
+  expect @admin.open_tab("/bench").texts(css(".parcels li a"))
+    == ready.map(order => "Naracoorte High ({order.number})")
 }
 
 fn cents(item: PlainItem) -> Int {

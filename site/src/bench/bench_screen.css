@@ -7,4 +7,4 @@
 
 .bones { display: grid; grid-template-columns: repeat(auto-fill, minmax(min(20rem, 100%), 1fr)); column-gap: 2rem }
 .bones li { border: 0 }
-.bones small { display: block }
+.bones small, .parcels small { display: block }

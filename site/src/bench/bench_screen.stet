@@ -1,6 +1,7 @@
 // The preparator's first screen: what to pour, which molds to make, and what to send.
 import icons { Icon }
 import /share/bone { Quality }
+import /share/ordering { Sending }
 import /src/bench { BenchMold, NextPour, Station }
 import ../drawing { Drawing }
 import ../layout { Shell }
@@ -30,7 +31,7 @@ view BenchScreen() at "/bench" in Shell {
         <MoldsToMake stations={@stations.filter(it => not it.waiting.is_empty())}/>
       </div>
       <div class="card panel">
-        <ToSend stations={@stations.filter(it => not it.made.is_empty())}/>
+        <ToSend stations={@stations}/>
       </div>
     </div>
   </div>
@@ -135,22 +136,45 @@ view MoldsToMake(stations: List<Station>) {
   </ul>
 }
 
+// All that's made for one order, with a line of `contents` for each item.
+data Parcel { key order: Int, title: Text, sending: Sending, is_urgent: Bool, contents: List<Text> = [] }
+
+// The orders that can be sent now. Urgent ones come first, and then the oldest.
+fn parcels(stations: [Station]) -> List<Parcel> {
+  unfinished = Set.of(stations.flat_map(orders_to_pour))
+  var by_order = Map<Int, Parcel>()
+  for station in stations {
+    for batch in station.made {
+      if batch.sending is :together and unfinished.has(batch.tag.order) { continue }
+      edit parcel = by_order.get_or_insert(batch.tag.order, Parcel { order: batch.tag.order, title: tags.describe(batch.tag), sending: batch.sending, is_urgent: batch.is_urgent })
+      parcel.contents.push("{batch.count} × {station.bone.name}, {batch.tag.quality.name}")
+    }
+  }
+
+  by_order.values().sorted_by(it => (not it.is_urgent, it.order))
+}
+
+// The orders that have a cast of this bone booked or waiting.
+fn orders_to_pour(station: Station) -> List<Int> {
+  station.molds.flat_map(mold => mold.queue.filter_map(run => run.tag?.order))
+    + station.waiting.map(batch => batch.tag.order)
+}
+
 view ToSend(stations: List<Station>) {
+  live to_send = parcels(stations)
+
   <h2>"Casts to send"</h2>
-  if stations.is_empty() { <p class="muted">"Everything that's made has been sent."</p> }
+  if @to_send.is_empty() { <p class="muted">"No order has casts that can be sent now."</p> }
   <ul class="list parcels">
-    for station in stations {
-      for batch in station.made key (batch.tag.order, batch.tag.quality) {
-        <li>
-          <div>
-            <a href="/orders/{batch.tag.order}">{tags.describe(batch.tag)}</a>
-            <small>"{batch.count} × {station.bone.name}"</small>
-          </div>
-          if batch.is_urgent { <UrgentBadge/> }
-          if batch.sending is :together { <span class="badge">{batch.sending.label}</span> }
-          <span class="badge {batch.tag.quality.name}">{batch.tag.quality.label}</span>
-        </li>
-      }
+    for parcel in @to_send {
+      <li>
+        <div>
+          <a href="/orders/{parcel.order}">{parcel.title}</a>
+          for i, casts in parcel.contents key i { <small>{casts}</small> }
+        </div>
+        if parcel.is_urgent { <UrgentBadge/> }
+        if parcel.sending is :together { <span class="badge">{parcel.sending.label}</span> }
+      </li>
     }
   </ul>
 }
