@@ -16,6 +16,7 @@
 
 .badge.study { color: var(--study); background: var(--study-tint) }
 .badge.display { color: var(--display); background: var(--display-tint) }
+.badge.urgent { flex: none; color: var(--background); background: var(--foreground) }
 
 .brand { font-family: var(--font-heading); font-size: 1.1rem }
 .account { display: flex; align-items: center; gap: 0.5rem; color: inherit; text-decoration: none }

@@ -6,5 +6,5 @@ pub view StageBadge(stage: Stage) {
 }
 
 pub view UrgentBadge() {
-  <span class="badge urgent danger">"Urgent"</span>
+  <span class="badge urgent">"Urgent"</span>
 }
