@@ -1,6 +1,6 @@
 import calls { Edit, Seen }
 import server/access_test { Customer }
-import server/scenarios { TestClient, anonymous, checkpoint }
+import server/scenarios { Reply, TestClient, anonymous, checkpoint, wait }
 import server/two_worlds
 import ../share/limits { Limits }
 import ../share/ordering { Checkout }
@@ -9,7 +9,8 @@ import ./basket
 import ./main { play }
 import ./molds { Setup, add_skull }
 import ./order { item_key }
-import ./orders { buy, buying, placing }
+import ./order_mail { once_mail_has_gone }
+import ./orders { buy, buying, delivery, placing, seen_by }
 import ./people { invited }
 import ./pours { pour }
 import ./tracking { Standing }
@@ -26,7 +27,7 @@ test "each route keeps users apart" with scenarios {
     :shared_input("/_calls/orders/place /_calls/basket/*", "bone_id"),
 
     // These are free text, so they accept another's id. The test can't look into that for itself,
-    // since placing an order empties the basket.
+    // since placing an order empties the basket, so the two under "Ids typed as text" do.
     :shared_input("/_calls/orders/place", "institution"),
     :shared_input("/_calls/orders/place", "address"),
     :shared_input("/_calls/orders/place", "note"),
@@ -148,6 +149,91 @@ fn try_staff_mutations(outsider: TestClient, skull: Str) {
   _ = outsider.post_call(Server.orders.cancel(Seen.of(Standing { number: 1001, made: [] }), ""))
   _ = outsider.post_call(Server.orders.send(Seen.of(Standing { number: 1001, made: [] }), ""))
 }
+
+// ## Ids typed as text
+
+// Three checkouts, each with the text in one of the fields that take any.
+fn typed_as_each_field(text: Str) -> List<Checkout> {
+  [
+    Checkout { ..delivery(), institution: text },
+    Checkout { ..delivery(), address: text },
+    Checkout { ..delivery(), note: text },
+  ]
+}
+
+// All that the customer of order 1001 is told about what's theirs.
+fn all_of_theirs(customer: TestClient) -> List<Text> {
+  replies = [
+    customer.post_call(Server.account.me()),
+    customer.post_call(Server.basket.mine()),
+    customer.post_call(Server.tracking.mine()),
+    customer.post_call(Server.tracking.one(1001)),
+    customer.post_call(Server.tracking.last_delivery()),
+  ]
+  expect replies.all(reply => reply.status() == 200)
+  replies.map(reply => copy reply.body)
+}
+
+const annikas = Checkout { institution: "annika museum", address: "annika street", note: "annika" }
+
+test "another's id, typed as an institution, address or note, is only text and changes nothing of theirs"
+    with scenarios {
+  play(() => {
+    (admin, (annika, annika_id), bo) = (signed_in("admin"), invited("annika"), joined("bo"))
+    (her_bone, his_bone) = (add_skull(admin, 20, 5), add_skull(admin, 20, 5))
+    expect buy(annika, her_bone, :study, 2, checkout: annikas) == 1001
+    annika.send(Server.basket.add(her_bone, :display, 3))
+    (since, before) = (once_mail_has_gone(), all_of_theirs(annika))
+
+    for checkout in [annika_id, "1001"].flat_map(id => typed_as_each_field(id)) {
+      order = buy(bo, his_bone, :study, 1, checkout: checkout)
+      shown = bo.send(Server.tracking.one(order))
+      expect (shown.summary.institution, shown.address, shown.note)
+        == (checkout.institution, checkout.address, checkout.note)
+      expect (shown.summary.customer, shown.email) == ("bo", "bo@example.com")
+      expect annika.send(Server.tracking.one(order)) fails e and e.kind is :not_found
+
+      // Nor does the id come into play later on.
+      bo.send(Server.orders.cancel(seen_by(bo, order), ""))
+      expect not bo.post_call(Server.tracking.one(order)).contains("annika")
+      expect all_of_theirs(annika) == before
+    }
+
+    wait(1m)
+    mails = since.outgoing_calls("MAIL")
+    expect not mails.is_empty() and mails.size == since.outgoing_calls("MAIL bo@example.com").size
+    expect mails.all(mail => not mail.body.contains("annika"))
+  })
+}
+
+test "typing another's id there gives away nothing of their order or basket, by any route"
+    with scenarios {
+  set_time_limit(5m)
+  two_worlds.run(play, worlds => {
+    (admin, (annika, annika_id), bo) = (signed_in("admin"), invited("annika"), joined("bo"))
+    skull = add_skull(admin, 20, 5)
+    _ = worlds.secretly_either(
+      owner: annika,
+      outsiders: [bo],
+      () => order_and_refill(annika, skull, annikas, 3),
+      () => order_and_refill(annika, skull, Checkout { ..delivery(), sending: :together }, 7),
+    )
+    for checkout in [annika_id, "1001"].flat_map(id => typed_as_each_field(id)) {
+      order = buy(bo, skull, :display, 1, checkout: checkout)
+      _ = bo.send(Server.tracking.one(order))
+      _ = bo.send(Server.tracking.last_delivery())
+    }
+
+    pry_at_order([bo], skull)
+  })
+}
+
+fn order_and_refill(customer: TestClient, skull: Str, checkout: Checkout, quantity: Int) -> Reply {
+  _ = buy(customer, skull, :study, 2, checkout: checkout)
+  customer.post_call(Server.basket.add(skull, :display, quantity))
+}
+
+// ## Each route's set-up
 
 const only_for_staff = """
   /_calls/people/* /_calls/account/staff /_calls/catalog/add /_calls/catalog/update /_calls/bench/*
