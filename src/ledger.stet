@@ -8,7 +8,10 @@ import ./casting/line { Cast, Line }
 import ./order { Item, Order, open_for_rules }
 import ./state { State }
 
-pub spec fn is_balanced(db: State) -> Bool {
+// It's only given the orders and the lines, so it's plain to a proof that no other table matters.
+pub spec fn is_balanced(db: State) -> Bool { agrees(State { orders: db.orders, lines: db.lines }) }
+
+spec fn agrees(db: State) -> Bool {
   opaque  // so that a proof passes it along whole
 
   items_match_lines(db) and requests_match_items(db) and no_cast_is_sent_twice(db)
@@ -26,10 +29,12 @@ spec fn items_match_lines(db: State) -> Bool {
   }
 }
 
+// Each request is for an item, and is urgent just if that item's order is.
 spec fn requests_match_items(db: State) -> Bool {
   every bone_id: Text {
     every _, request in line_of(db, bone_id).requests {
       item_at(db, request.order, ItemKey { bone_id, quality: request.quality }) is not none
+        and order_at(db, request.order)?.is_urgent == request.is_urgent
     }
   }
 }
@@ -91,5 +96,6 @@ pub fn audit(db: State) -> Bool {
   items_agree and lines.all((bone_id, line) => line.requests.all((_, request) => {
     orders.get(request.order) is some(stored)
       and open_for_rules(stored).items.has(ItemKey { bone_id, quality: request.quality })
+      and open_for_rules(stored).is_urgent == request.is_urgent
   }))
 }

@@ -79,6 +79,19 @@ test "each request is for an order of its own bone and quality" {
   })
 }
 
+test "a request is urgent just if its order is" {
+  (order_is_urgent, request_is_urgent) = (each(false, true), each(false, true))
+  var db = books(), line = db.lines.get("skull") else panic("the books have a skull")
+  line.set_urgent(1, request_is_urgent)
+  db.lines.put("skull", line)
+  db.orders.put(1, order.seal("ann", Order {
+    ..skulls(:study, 2, [cast(1)]),
+    is_urgent: order_is_urgent,
+  }))
+
+  expect audit(db) == (order_is_urgent == request_is_urgent)
+}
+
 test "a cast that was sent came out good, and sharp if it was for study" {
   expect passes_with(2, skulls(:display, 1, [cast(5)]))
   expect not passes_with(2, skulls(:study, 1, [cast(3)]))

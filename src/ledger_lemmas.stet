@@ -1,10 +1,26 @@
-// Why each change to an order keeps the balance. None of this runs. A change to a line alone needs
-// no lemma, if its method claims `owes_the_same_as` and `honors_casts_of`.
+// Why each change to an order keeps the balance. None of this runs. A change to a line alone can
+// use the first, if its method claims `owes_the_same_as` and `honors_casts_of`.
 part of ledger
+
+pub proof fn casting_keeps_balance(before: State, after: State, bone_id: Text) {
+  spec (earlier, later) = (line_of(before, bone_id), line_of(after, bone_id))
+
+  require identical(after.orders, before.orders)
+    and after.lines.differs_only_at(before.lines, bone_id)
+  require later.owes_the_same_as(earlier) and later.honors_casts_of(earlier)
+
+  claim if is_balanced(before) { is_balanced(after) }
+
+  if not is_balanced(before) { return }
+  prove items_match_lines(after)
+  prove requests_match_items(after)
+  prove no_cast_is_sent_twice(after)
+}
 
 pub proof fn placing_keeps_balance(before: State, after: State, number: Int, order: Order) {
   require order_at(before, number) is none and saves_order(before, after, number, order)
   require every _, item in order.items { item.sent.is_empty() and not item.is_canceled }
+  require not order.is_urgent
   require has_booked(before, after, number, order, order.items.keys())
 
   claim if is_balanced(before) { is_balanced(after) }
@@ -29,6 +45,7 @@ pub spec fn has_booked(
       and (every id, request in later.requests {
         earlier.requests.get(id) == request
           or (request.order == number
+            and not request.is_urgent
             and order.items.has(ItemKey { bone_id, quality: request.quality }))
       })
       and every other: Int {
@@ -69,6 +86,25 @@ pub proof fn booking_goes_on(
   claim has_booked(first, third, number, order, keys[..at + 1])
 }
 
+pub proof fn marking_keeps_balance(before: State, after: State, number: Int, order: Order) {
+  require order_at(before, number) is some(was) and identical(order.items, was.items)
+  require saves_order(before, after, number, order)
+  require every bone_id: Text {
+    line_of(after, bone_id).only_marks(number, line_of(before, bone_id))
+  }
+
+  require every key, _ in order.items {
+    line_of(after, key.bone_id).has_mark(number, order.is_urgent)
+  }
+
+  claim if is_balanced(before) { is_balanced(after) }
+
+  if not is_balanced(before) { return }
+  prove items_match_lines(after)
+  prove requests_match_items(after)
+  prove no_cast_is_sent_twice(after)
+}
+
 pub proof fn sending_keeps_balance(
   before: State,
   after: State,
@@ -88,6 +124,7 @@ pub proof fn sending_keeps_balance(
     other == key or identical(order.items.get(other), item_at(before, number, other))
   }
 
+  require order_at(before, number)?.is_urgent == order.is_urgent
   require saves_order(before, after, number, order)
     and after.lines.differs_only_at(before.lines, key.bone_id)
   require later.has_sent(parcel, number, key.quality, earlier)

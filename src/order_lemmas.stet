@@ -20,10 +20,17 @@ spec fn only_adds(before: State, after: State) -> Bool {
   }
 }
 
+// On the lines, nothing differs but that order's marks.
+spec fn only_marks(before: State, after: State, number: Int) -> Bool {
+  keeps_the_rest(before, after) and every bone_id: Text {
+    line_of(after, bone_id).only_marks(number, line_of(before, bone_id))
+  }
+}
+
 // The one order has had casts sent or canceled, and nobody else is any worse off.
 spec fn winds_down(before: State, after: State, was: FoundOrder, now: FoundOrder) -> Bool {
-  (now.number, now.customer_id, now.order.sending)
-      == (was.number, was.customer_id, was.order.sending)
+  (now.number, now.customer_id, now.order.sending, now.order.is_urgent)
+      == (was.number, was.customer_id, was.order.sending, was.order.is_urgent)
     and was.order.can_become(now.order)
     and now.is_saved_in(after)
     and after.orders.differs_only_at(before.orders, was.number)
@@ -77,6 +84,16 @@ proof fn adding_goes_on(first: State, second: State, third: State, bone_id: Text
   require later.has_no_needless_wait() or not earlier.has_no_needless_wait()
 
   claim only_adds(first, third)
+}
+
+proof fn marking_goes_on(first: State, second: State, third: State, number: Int, bone_id: Text) {
+  spec (earlier, later) = (line_of(second, bone_id), line_of(third, bone_id))
+
+  require only_marks(first, second, number)
+  require history.saves_only(second, third, bone_id, later) and later.only_marks(number, earlier)
+  require later.has_no_needless_wait() or not earlier.has_no_needless_wait()
+
+  claim only_marks(first, third, number)
 }
 
 proof fn winding_down_goes_on(

@@ -23,10 +23,26 @@ fn book(edit db: State, edit tx: Tx, number: Int, order: Order) {
 
 // Gives the order's mark to all of its requests.
 fn mark_lines(edit db: State, edit tx: Tx, number: Int, order: Order) {
-  for key in order.items.keys() {
+  claim if succeeds {
+    only_marks(old db, db, number) and identical(db.orders, old db.orders)
+  }
+
+  claim if succeeds {
+    every key, _ in order.items { line_of(db, key.bone_id).has_mark(number, order.is_urgent) }
+  }
+
+  keys = order.items.keys()
+  for at, key in keys {
+    invariant only_marks(old db, db, number) and identical(db.orders, old db.orders)
+    invariant every done in keys[..at] {
+      line_of(db, done.bone_id).has_mark(number, order.is_urgent)
+    }
+
+    spec so_far = db
     var line = access.line(db, key.bone_id)
     line.set_urgent(number, order.is_urgent)
     history.save_line(edit db, edit tx, key.bone_id, line)
+    proof marking_goes_on(old db, so_far, db, number, key.bone_id)
   }
 }
 

@@ -147,6 +147,16 @@ export mutation set_urgent(
   number: Int,
   is_urgent: Bool,
 ) {
+  // No order changes in any other way, so each costs what it did.
+  claim if succeeds {
+    ledger.order_at(old db, number) is some(was)
+      and identical(ledger.order_at(db, number), some(Order { ..was, is_urgent }))
+      and db.orders.differs_only_at(old db.orders, number)
+  }
+
+  // Everyone is owed what they were, and keeps their made casts and their molds.
+  claim if succeeds { only_marks(old db, db, number) }
+
   var found = open_order(db, User.of_staff(staff), number)
   if found.order.is_urgent == is_urgent {
     fail calls.invalid(
@@ -158,6 +168,7 @@ export mutation set_urgent(
   mark_lines(edit db, edit tx, number, found.order)
   db.orders.put(number, seal(found.customer_id, found.order))
   history.add(edit db, edit tx, number, :marked(is_urgent), [])
+  proof ledger.marking_keeps_balance(old db, db, number, found.order)
 }
 
 // Sends whichever of the order's casts have been made, in one parcel.

@@ -7,6 +7,7 @@ import ./account
 import ./bench { NextPour }
 import ./casting/mold { Outcome, Pour }
 import ./history
+import ./ledger
 import ./state { State }
 
 export mutation record(
@@ -25,6 +26,7 @@ export mutation record(
 
   line.record(mold, Pour { outcome, note, preparator_id: tx.user_id, at: tx.now })
   history.save_line(edit db, edit tx, bone_id, line)
+  proof ledger.casting_keeps_balance(old db, db, bone_id)
 }
 
 pub data LoggedPour {

@@ -160,11 +160,9 @@ pub State is saved_state.Stored {
 
   // These are true of all the rows. A release also tests them on the rows that it starts with.
   fn invariants(before: State, after: State, edit checks: saved_state.Checks) {
-    // A start goes from an empty State to all the saved rows. Any later change is proved instead.
     // Keep this first, since a proof can't follow `have_passed` after a `keeps_rule`.
-    is_audited = before.orders.size() > 0 or ledger.audit(after)
-    checks.guard_rule("the orders and the lines agree", is_audited)
-    proved require if ledger.is_balanced(before) and is_audited and checks.have_passed() {
+    enforce_audit(before, after, edit checks)
+    proved require if ledger.is_balanced(before) and checks.have_passed() {
       ledger.is_balanced(after)
     }
 
@@ -174,4 +172,13 @@ pub State is saved_state.Stored {
     )
     proved require kept_serving
   }
+}
+
+// A start goes from an empty State to all the saved rows. Any later change is proved instead. This
+// has a claim of its own, since a proof of the whole start only sometimes finds the guard.
+fn enforce_audit(before: State, after: State, edit checks: saved_state.Checks) {
+  claim if before.orders.size() == 0 and checks.have_passed() { ledger.is_balanced(after) }
+
+  is_audited = before.orders.size() > 0 or ledger.audit(after)
+  checks.guard_rule("the orders and the lines agree", is_audited)
 }

@@ -68,7 +68,8 @@ pub spec fn Line.adds_requests_to(
     }
   })
     and every id, request in @requests {
-      earlier.requests.get(id) == request or (request.order == order and request.quality == quality)
+      earlier.requests.get(id) == request
+        or (request.order == order and request.quality == quality and not request.is_urgent)
     }
 }
 

@@ -124,7 +124,7 @@ pub spec fn Line.has_same_casts_as(self, earlier: Line) -> Bool {
   every cast: Cast { @copies_of(cast) == earlier.copies_of(cast) }
 }
 
-// Every order is owed as many casts as it was, of the same quality.
+// Every order is owed as many casts as it was, of the same quality and as urgently.
 pub spec fn Line.owes_the_same_as(self, earlier: Line) -> Bool {
   @has_no_new_requests(earlier) and every order: Int {
     every quality: Quality { @owed_to(order, quality) == earlier.owed_to(order, quality) }
@@ -133,7 +133,8 @@ pub spec fn Line.owes_the_same_as(self, earlier: Line) -> Bool {
 
 pub spec fn Line.has_no_new_requests(self, earlier: Line) -> Bool {
   every id, now in @requests {
-    earlier.requests.get(id) is some(was) and was.order == now.order and was.quality == now.quality
+    earlier.requests.get(id) is some(was)
+      and (was.order, was.quality, was.is_urgent) == (now.order, now.quality, now.is_urgent)
   }
 }
 

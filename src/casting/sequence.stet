@@ -41,6 +41,20 @@ pub fn Line.sequence(self, mold: Size) -> List<Slot> {
     }
   }
 
+  // Nobody is poured before an urgent cast unless they're urgent too, or it's a display cast that
+  // has to stay past the sharp limit and theirs is for study.
+  claim every i, slot in result {
+    every earlier in result[..i] {
+      if slot.request_id is some(id) and earlier.request_id is some(other) {
+        not @requests[id].is_urgent
+          or @requests[other].is_urgent
+          or (@requests[id].quality is :display
+            and @requests[other].quality is :study
+            and slot.number > limits.sharp)
+      }
+    }
+  }
+
   (early, late) = @split_bookings(mold)
   late_start = max(early.size, @molds[mold].saved_left())
   List.filled_by(late_start + late.size, i => Slot {
@@ -53,10 +67,21 @@ pub fn Line.sequence(self, mold: Size) -> List<Slot> {
 // urgent display request only joins the study requests if there's a sharp cast to spare for it.
 fn Line.split_bookings(self, mold: Size) -> (List<Int>, List<Int>) {
   require mold < @molds.size
+  claim @has_urgent_first(result.0) and @has_urgent_first(result.1)
+
+  // An urgent request is only late if every sharp cast is spoken for, and none that's early could
+  // give way to it.
+  claim every id in result.1 {
+    if @requests[id].is_urgent {
+      max(result.0.size, @molds[mold].saved_left()) == @molds[mold].sharp_left()
+    }
+  }
+
+  claim every id in result.0 { @requests[id].is_urgent or @requests[id].quality is :study }
 
   (study, display) = (@booked_ids(mold, :study), @booked_ids(mold, :display))
   spare = @molds[mold].sharp_left() - max(study.size, @molds[mold].saved_left())
-  joining = min(spare, display.count(id => @requests[id].is_urgent))
+  joining = min(spare, display.find_where(id => not @requests[id].is_urgent) else display.size)
   ((study + display[..joining]).sorted_by(id => @turn(id)), display[joining..])
 }
 
@@ -72,6 +97,7 @@ fn Line.booked_ids(self, mold: Size, quality: Quality) -> List<Int> {
   }
 
   claim every i, id in result { not result[..i].has(id) }
+  claim @has_urgent_first(result)
 
   var ids = List<Int>()
   for id, request in @requests {

@@ -137,7 +137,13 @@ view MoldsToMake(stations: List<Station>) {
 }
 
 // All that's made for one order, with a line of `contents` for each item.
-data Parcel { key order: Int, title: Text, sending: Sending, is_urgent: Bool, contents: List<Text> = [] }
+data Parcel {
+  key order: Int,
+  title: Text,
+  sending: Sending,
+  is_urgent: Bool,
+  contents: List<Text> = [],
+}
 
 // The orders that can be sent now. Urgent ones come first, and then the oldest.
 fn parcels(stations: [Station]) -> List<Parcel> {
@@ -146,7 +152,13 @@ fn parcels(stations: [Station]) -> List<Parcel> {
   for station in stations {
     for batch in station.made {
       if batch.sending is :together and unfinished.has(batch.tag.order) { continue }
-      edit parcel = by_order.get_or_insert(batch.tag.order, Parcel { order: batch.tag.order, title: tags.describe(batch.tag), sending: batch.sending, is_urgent: batch.is_urgent })
+      edit parcel = by_order.get_or_insert(batch.tag.order, Parcel {
+        order: batch.tag.order,
+        title: tags.describe(batch.tag),
+        sending: batch.sending,
+        is_urgent: batch.is_urgent,
+      })
+
       parcel.contents.push("{batch.count} × {station.bone.name}, {batch.tag.quality.name}")
     }
   }
@@ -164,7 +176,9 @@ view ToSend(stations: List<Station>) {
   live to_send = parcels(stations)
 
   <h2>"Casts to send"</h2>
-  if @to_send.is_empty() { <p class="muted">"No order has casts that can be sent now."</p> }
+  if @to_send.is_empty() {
+    <p class="muted">"No order has casts that can be sent now."</p>
+  }
   <ul class="list parcels">
     for parcel in @to_send {
       <li>
