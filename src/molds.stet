@@ -5,6 +5,7 @@ import ../share/limits { Limits }
 import ./access
 import ./casting/line { Cast, Line }
 import ./history
+import ./ledger
 import ./state { State }
 
 pub data Setup { limits: Limits, is_retired: Bool }
@@ -13,6 +14,7 @@ export mutation add(_: Staff, edit db: State, edit tx: Tx, bone_id: Text, limits
   var line = access.line(db, bone_id)
   line.add_mold(limits)
   history.save_line(edit db, edit tx, bone_id, line)
+  proof ledger.casting_keeps_balance(old db, db, bone_id)
 }
 
 // How many accepted casts a revision would push off the mold. One that would be refused pushes off
@@ -48,6 +50,7 @@ export mutation revise(
   }
 
   history.save_line(edit db, edit tx, bone_id, line)
+  proof ledger.casting_keeps_balance(old db, db, bone_id)
   setup
 }
 
@@ -79,4 +82,5 @@ export mutation write_off(
   }
 
   history.save_line(edit db, edit tx, bone_id, line)
+  proof ledger.casting_keeps_balance(old db, db, bone_id)
 }

@@ -147,15 +147,18 @@ export mutation set_urgent(
   number: Int,
   is_urgent: Bool,
 ) {
-  // No order changes in any other way, so each costs what it did.
+  // It's an open order. No order changes in any other way, so each costs what it did.
   claim if succeeds {
     ledger.order_at(old db, number) is some(was)
+      and was.is_open()
       and identical(ledger.order_at(db, number), some(Order { ..was, is_urgent }))
+      and db.orders.row(number)?.owner == (old db).orders.row(number)?.owner
       and db.orders.differs_only_at(old db.orders, number)
   }
 
   // Everyone is owed what they were, and keeps their made casts and their molds.
   claim if succeeds { only_marks(old db, db, number) }
+  claim if succeeds and is_balanced(old db) { is_balanced(db) }
 
   var found = open_order(db, User.of_staff(staff), number)
   if found.order.is_urgent == is_urgent {
