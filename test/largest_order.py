@@ -41,7 +41,14 @@ def main():
     bones = [add_bone(admin, f"Bone {at}") for at in range(5)]
 
     # Four such orders are all that one account may have open.
-    first, second, _, _ = [order_everything(admin, bones) for _ in range(4)]
+    first, second, third, _ = [order_everything(admin, bones) for _ in range(4)]
+
+    # While it's urgent, the third has each mold's first display casts, after the 30 that are saved.
+    for is_urgent, number in [(True, 31), (False, 91)]:
+        admin.call("orders/set_urgent", number=third, is_urgent=is_urgent)
+        display = admin.call("tracking/one", number=third)["items"][::2]
+        assert [item["casts"][0] for item in display] == [{"booked": [0, number, number - 1]}] * 5
+
     pour_everything(admin, bones)
 
     # Canceling the first passes all of its casts to the second.

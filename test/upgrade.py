@@ -31,3 +31,11 @@ with server():
     ann.call("basket/add", **item["summary"]["item"], quantity=1)
     checkout = {"institution": "Naracoorte High", "address": "1 Cave Road"}
     assert ann.call("orders/place", seen=ann.call("basket/mine"), checkout=checkout) == 1002
+
+    # The old order isn't urgent, so the new one can go ahead of it, until it's marked too.
+    assert not order["summary"]["is_urgent"]
+    admin = signed_in("admin")
+    for number, next_casts in [(1002, [3, 4]), (1001, [2, 3])]:
+        admin.call("orders/set_urgent", number=number, is_urgent=True)
+        [item] = ann.call("tracking/one", number=1001)["items"]
+        assert [cast["booked"][1] for cast in item["casts"][1:]] == next_casts
