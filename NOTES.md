@@ -64,7 +64,7 @@ Here each item counts as an order of its own, and is as old as the order that it
 - Among urgent orders on a mold the oldest goes first, whatever its quality and whenever it was marked. An order's study item goes before its display item.
 - Urgent display casts go ahead of study casts only as far as there are sharp casts that no study order needs, and the rest of them follow the last study cast. So a failed pour or a new study order can move one back. On a mold that saves its sharp casts, they come straight after the saved ones.
 - The mark moves no cast on to a mold or off one. An urgent cast that's waiting goes ahead of those that aren't urgent, and waits until something comes free.
-- While it's open, an urgent order shows "Urgent" on its page, in both lists and on the bench. Its history records each marking and unmarking, and nobody is emailed. Other customers see only their own new numbers.
+- While it's open, an urgent order shows "Urgent" on its page, in both lists and on the bench. Its history records each marking and unmarking, and nobody is emailed. Other customers see only their own new numbers. A mold's strip still shows anyone which casts are for study and which for display, but not which are urgent.
 - The bench's "Pour next" lists first the molds whose next cast is for study. Within those and within the rest, it goes by each mold's oldest order, where an urgent one counts as older.
 
 **Sending and canceling**

@@ -1,6 +1,6 @@
 # Casts Left in the Mold
 
-An order book for a fossil site that sells casts of marsupial bones from rubber molds that wear out. Schools and museums fill a basket with bones at study or display quality, order it as one set, and see which cast of which mold is theirs, or that they must wait for a new one. The preparator lists bones and molds, records every pour and sends what's made. Each mold's sharp early casts are saved for research. [NOTES.md](NOTES.md) has the rules.
+An order book for a fossil site that sells casts of marsupial bones from rubber molds that wear out. Schools and museums fill a basket with bones at study or display quality, order it as one set, and see which cast of which mold is theirs, or that they must wait for a new one. The preparator lists bones and molds, records every pour, sends what's made, and can mark an order as urgent so that it's poured first. Each mold's sharp early casts are saved for research. [NOTES.md](NOTES.md) has the rules.
 
 ## Starting it
 
@@ -16,6 +16,7 @@ For the code that does the casting:
 
 - Recording a pour uses up exactly one cast of that mold, whether it's good or it fails. A good one adds just that cast to the site, and only sending a cast or writing it off takes it away.
 - No mold is booked for more casts than it has left. Its sequence includes every booking once, gives no number twice, and gives no saved cast to a display order.
+- In that sequence, no urgent cast is behind one that isn't urgent, except a display cast that's past the sharp limit and behind a study cast. Unclaimed saved casts aren't counted here.
 - A good pour goes to whoever the sequence had at that number, and costs nobody their place.
 - Adding an item leaves every earlier item's casts on the molds that they had.
 - A revision never pushes a display order off by saving more casts for research, and is only refused for a reason that's true.
@@ -23,6 +24,10 @@ For the code that does the casting:
 For placing an order:
 
 - An order that's placed has every item that was in its customer's basket and no other, each at its quantity and at its bone's price then. That a refusal saves nothing rests on the store, and is tested.
+
+For marking an order as urgent, or taking the mark off:
+
+- It changes that order's mark and nothing else in any order, so none costs any more or less. Everyone is owed what they were, and keeps their made casts and their molds.
 
 For every mutation, including any that's added later:
 
@@ -37,12 +42,13 @@ For every mutation, including any that's added later:
 - A recorded pour is never changed or removed, and nor is an order's history. Moving the sharp limit never makes a soft cast sharp, or a sharp one soft.
 - A customer can't change a bone or a mold, or take away another customer's cast or its place on a mold. Only staff can take any cast off the site, even a spare.
 - An order is placed in its customer's own name, and only they or staff can change it. It never gains or loses an item, and their prices and quantities never change. It can stop being sent together but never start, and nothing about an item or an order changes once that's closed.
+- Only staff mark an order as urgent or take the mark off, and a new order doesn't have it. Each cast that an order is owed is urgent just if the order is.
 - Only its owner changes a basket.
 
 For privacy:
 
 - The one function that opens a saved order for a screen opens it only for its customer or for staff.
-- Apart from the casts that it takes up, a saved order makes no difference to the catalog, or to what another customer is sent or refused when they ask for an order's page. So neither shows who ordered or where it's going. This leaves out the order's history, which only the line above covers. Neither hides from the server's own code whose an order is, when it was placed, or how many items it has and has open, since those are in its indexes.
+- Apart from the casts that it takes up and their turn, a saved order makes no difference to the catalog, or to what another customer is sent or refused when they ask for an order's page. So neither shows who ordered or where it's going. This leaves out the order's history, which only the line above covers. Neither hides from the server's own code whose an order is, when it was placed, or how many items it has and has open, since those are in its indexes.
 - What's in someone else's basket makes no difference to the basket that a person is shown, even if they're staff.
 
 The proofs take Stet's store on trust, and say nothing of a call that panics or of how long one takes. They'd also pass a server that refused every call.
@@ -50,31 +56,32 @@ The proofs take Stet's store on trust, and say nothing of a call that panics or 
 ## What's checked as it runs
 
 - Only staff can set someone else's name, and nobody orders more than 100 items in a day. Those are checked at each change, and aren't proved.
-- The proofs don't cover rows that another release saved. So when a release starts on such rows, it checks that no cast is in two places, that the orders agree with what's owed and sent, and that nobody waits needlessly. If they don't pass, it doesn't start.
+- The proofs don't cover rows that another release saved. So when a release starts on such rows, it checks that no cast is in two places, that the orders agree with what's owed, sent and urgent, and that nobody waits needlessly. If they don't pass, it doesn't start. It's proved that this audit is enforced: rows that get through a start's checks have balanced books.
 
 ## What's only tested
 
-- Who goes first, including an order's study item before its display item, which mold or spare cast an order gets, who gets what comes free, and which order is the one that's pushed off.
+- Who goes first, including the oldest among urgent orders and an order's study item before its display item, which mold or spare cast an order gets, who gets what comes free, and which order is the one that's pushed off, whether or not any is urgent.
 - How many casts the catalog says are available and a basket says would wait, that a basket reserves nothing and empties when it's ordered, and that saved casts in the drawer are kept from display orders.
 - That each mutation accepts a fair request and passes on what was asked for, and that the order page and the bench show the sequence's numbers.
-- That the other queries and the mutations give away nothing of another customer's order or basket.
+- That the other queries and the mutations give away nothing of another customer's order or basket, or that their order is urgent, beyond the numbers that move and the colors on a mold's strip.
+- That another customer's id or order number, typed as an order's institution, address or note, gives away and changes nothing of theirs.
 - The limit of 40 open items, and that an order, a pour, a parcel or a cancel is stopped if what the person saw has changed.
 - That a parcel for an order that's sent as it's made takes every made cast, and that a cancel covers just the items that were asked for.
 - That orders saved before there were baskets keep their numbers, places, prices and history.
-- Totals and statuses, the emails and their order, and everything on the page. How the packing slip comes out on paper was only checked by hand.
+- Totals and statuses, the emails and their order, and everything on the page, such as which orders "Casts to send" lists. How the packing slip comes out on paper was only checked by hand.
 
 src/casting/plain.tests is a slow, plain version of the rules, which shares no logic with the code. src/casting/model.tests compares the two on random lives of a bone, and src/server_model.tests plays such lives of two bones, with orders of several items, through the real server. src/state.tests and src/ledger.tests break the rules on purpose. The other .tests files mostly drive the real server and page as several people, with races, lost replies, restarts and a mail relay that fails. The scripts in test/ run the built server on the largest order, and on data from before there were baskets.
 
 ## Finding your way
 
 - **src/casting/** is the heart of it, and has no server in it. Start at line.stet.
-- **src/state.stet** has what's saved and its rules, **src/ledger.stet** ties each item of an order to its bone's line, **src/orders.stet** places, sends and cancels orders, and **src/access.stet** says who may see what. Most other files in src/ export what the screens call.
+- **src/state.stet** has what's saved and its rules, **src/ledger.stet** ties each item of an order to its bone's line, **src/orders.stet** places, marks, sends and cancels orders, and **src/access.stet** says who may see what. Most other files in src/ export what the screens call.
 - **site/src/** is the page, with the preparator's screens in bench/. **share/** has the types that both sides use.
 
 The page uses Stet's look, data tables, dialogs, toasts and tooltips. It leaves out extra/sortable, since the rules decide the sequence and nobody may drag it, extra/data_table for the basket and the packing slip, which are plain lists with nothing to sort or page, and uploads, since each bone has a built-in drawing and no photo.
 
 ## Putting it online
-Stet's pages are experimental. Run `stet accept` whenever the saved types change. Orders from before there were baskets are upgraded as they're read, and going back to a release without baskets takes a backup from before the upgrade.
+Stet's pages are experimental. Run `stet accept` whenever the saved types change. Orders from before there were baskets are upgraded as they're read, and those from before there was an urgent mark aren't urgent. Going back to a release without either takes a backup from before the upgrade.
 
 For a hosting service, run `stet release --verify --target x86_64-linux-gnu` and then `stet deploy docker`, which adds a Dockerfile and out/backup. Ship everything in out/, and give it these settings. `stet doc DEPLOY BACKUPS` has the rest.
 - HOST=0.0.0.0 serves other machines, and PORT is 8080 by default. HOSTS lists the names that people call it by, separated by commas, such as notes.example.com or a router's nas.lan or nas.fritz.box. The server refuses any other, apart from an address or a local name such as localhost.
