@@ -16,14 +16,14 @@ For the code that does the casting:
 
 - Recording a pour uses up exactly one cast of that mold, whether it's good or it fails. A good one adds just that cast to the site, and only sending a cast or writing it off takes it away.
 - No mold is booked for more casts than it has left. Its sequence includes every booking once, gives no number twice, and gives no saved cast to a display order.
-- In that sequence, no urgent cast is behind one that isn't urgent, except a display cast that's past the sharp limit and behind a study cast. Unclaimed saved casts aren't counted here.
+- In that sequence, urgent casts go before those that aren't urgent. The exception is an urgent display cast that's past the sharp limit, which may follow study casts. Saved casts that nobody has ordered may also come before it.
 - A good pour goes to whoever the sequence had at that number, and costs nobody their place.
 - Adding an item leaves every earlier item's casts on the molds that they had.
-- A revision never pushes a display order off by saving more casts for research, and is only refused for a reason that's true.
+- Revising a mold never pushes a display order off by saving more casts for research, and is only refused for a reason that's true.
 
 For placing an order:
 
-- An order that's placed has every item that was in its customer's basket and no other, each at its quantity and at its bone's price then. That a refusal saves nothing rests on the store, and is tested.
+- An order that's placed has every item that was in its customer's basket and no other, each at its quantity and at its bone's price then. Picking the study or the display price for an item is only tested, and so is that a refusal saves nothing.
 
 For marking an order as urgent, or taking the mark off:
 
@@ -36,19 +36,19 @@ For every mutation, including any that's added later:
 - Until an item is canceled, what it has been sent and what it's still owed add up to its quantity, in its own bone and quality. A canceled item is owed nothing, and none is sent more than it asked for.
 - An item is owed each cast until that's sent or the item is canceled. A cast that has been made for it stays with it until then, unless it's written off.
 - Only staff send a cast, and only to the item that it was made for. What's sent stays sent.
-- While an order is to be sent together, a parcel leaves it owed nothing. Sending keeps to that by looking at what its parcel would leave and refusing, so it's checked on every call.
+- While an order is to be sent together, a parcel leaves it owed nothing. That's checked on every call, and a parcel that would leave something behind is refused.
 - An accepted cast is only moved off its mold, to another or to the waiting list, if a pour from that mold fails, or it's retired, or its numbers are lowered. Even then no more are moved than the mold can't hold, and a failed pour moves one at most.
 - Nobody waits while the drawer has a cast that they may have, or a mold has room for one more of theirs. So an order is accepted as far as there's room.
 - A recorded pour is never changed or removed, and nor is an order's history. Moving the sharp limit never makes a soft cast sharp, or a sharp one soft.
-- A customer can't change a bone or a mold, or take away another customer's cast or its place on a mold. Only staff can take any cast off the site, even a spare.
+- A customer can't change a bone or a mold, take away another customer's cast, or push it off its mold, though its number there may change. Only staff can take any cast off the site, even a spare.
 - An order is placed in its customer's own name, and only they or staff can change it. It never gains or loses an item, and their prices and quantities never change. It can stop being sent together but never start, and nothing about an item or an order changes once that's closed.
-- Only staff mark an order as urgent or take the mark off, and a new order doesn't have it. Each cast that an order is owed is urgent just if the order is.
+- Only staff mark an order as urgent or take the mark off, and a customer can't place an order that has it. The mark covers every cast that the order is owed, and no other.
 - Only its owner changes a basket.
 
 For privacy:
 
-- The one function that opens a saved order for a screen opens it only for its customer or for staff.
-- Apart from the casts that it takes up and their turn, a saved order makes no difference to the catalog, or to what another customer is sent or refused when they ask for an order's page. So neither shows who ordered or where it's going. This leaves out the order's history, which only the line above covers. Neither hides from the server's own code whose an order is, when it was placed, or how many items it has and has open, since those are in its indexes.
+- The one function that opens a saved order or its history for a screen does so only for its customer or for staff. Any of the server's code can still find whose an order is, when it was placed, and how many items it has and has open.
+- The catalog, and the page of any order that a customer asks for, give away nothing of who placed someone else's order, or of its address, note or prices. That order's number, casts and urgent mark are also kept with the molds, and this proof leaves those out, along with its history.
 - What's in someone else's basket makes no difference to the basket that a person is shown, even if they're staff.
 
 The proofs take Stet's store on trust, and say nothing of a call that panics or of how long one takes. They'd also pass a server that refused every call.
@@ -56,14 +56,14 @@ The proofs take Stet's store on trust, and say nothing of a call that panics or 
 ## What's checked as it runs
 
 - Only staff can set someone else's name, and nobody orders more than 100 items in a day. Those are checked at each change, and aren't proved.
-- The proofs don't cover rows that another release saved. So when a release starts on such rows, it checks that no cast is in two places, that the orders agree with what's owed, sent and urgent, and that nobody waits needlessly. If they don't pass, it doesn't start. It's proved that this audit is enforced: rows that get through a start's checks have balanced books.
+- The proofs don't cover rows that another release saved. So when a release starts on such rows, it checks that no cast is in two places, that the orders agree with what's owed, sent and urgent, and that nobody waits needlessly. If they don't pass, it doesn't start. It's proved that this audit is enforced: on any rows that get through it, the orders and the casts agree.
 
 ## What's only tested
 
 - Who goes first, including the oldest among urgent orders and an order's study item before its display item, which mold or spare cast an order gets, who gets what comes free, and which order is the one that's pushed off, whether or not any is urgent.
 - How many casts the catalog says are available and a basket says would wait, that a basket reserves nothing and empties when it's ordered, and that saved casts in the drawer are kept from display orders.
 - That each mutation accepts a fair request and passes on what was asked for, and that the order page and the bench show the sequence's numbers.
-- That the other queries and the mutations give away nothing of another customer's order or basket, or that their order is urgent, beyond the numbers that move and the colors on a mold's strip.
+- The rest of privacy: that no screen or call shows another customer's order number, urgent mark or history, and that the other screens and calls give away nothing of their order or basket. Anyone can see the colors on a mold's strip, and a customer sees their own numbers move.
 - That another customer's id or order number, typed as an order's institution, address or note, gives away and changes nothing of theirs.
 - The limit of 40 open items, and that an order, a pour, a parcel or a cancel is stopped if what the person saw has changed.
 - That a parcel for an order that's sent as it's made takes every made cast, and that a cancel covers just the items that were asked for.
