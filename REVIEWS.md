@@ -34,3 +34,41 @@ Each of these was seen, and none breaks a rule in NOTES.md. They could still hur
 6. **Two staff who both mean to mark an order can leave it unmarked.** The first one's mark turns the other's button into "Take off urgent mark". A press a quarter of a second later took it off, where sending or canceling would have asked again.
 7. **A visitor can tell that an order is urgent,** though not whose, when a mold's strip shows a display cast ahead of study casts.
 8. **One new account can take every sharp cast.** Seven study orders took a whole mold of 200, and others then wait until staff cancel them.
+
+## 2027-01-09, of 8f5d0ab
+
+A second review of the same code, which looked where the first didn't. It found two small bugs on the page, and nothing wrong in the casting rules, the accounts or what's saved. The first review's bug hasn't been fixed yet.
+
+### What was tried
+
+All of it ran on the built server, and the pages in Chromium.
+
+- Accounts: invitations that are withdrawn, disabled or sent again by a lower rank, an old reset link, unusual addresses, and two admins demoting each other at once. Being demoted or disabled with an order open, and Back after signing out.
+- Leaving a half-filled basket and coming back, Back with a dialog open, "Pour next" reordering under a pour's dialog, and two staff editing one mold or bone.
+- The tables' search, filters and sorting, markup and control characters in names, odd URLs, other languages and time zones, and printing a slip in dark mode.
+- Data that's cut short, damaged or missing, and a second server on the same data. Each either refused to start or had every order. 301 pieces of unsent news for one order lasted through a kill, and all arrived.
+- One bone with 63 molds, 3,000 pours and 14,400 casts on order, where the slowest call timed, listing a mold, took 0.7 s.
+- Not tried: backing up and restoring, since `stet deploy docker` needs a tool that this toolchain lacks.
+
+### Bugs
+
+**1. "Add more bones" silently undoes a returning customer's "Send together".**
+
+- **Input:** As a customer who has ordered before, put a jaw in the basket and choose "Send together". Press "Add more bones", add a skull, and press "Place order".
+- **Right answer:** The order is sent together, or the page says that the choice was dropped. A new customer who has filled in the form does get it all back, and the choice matters since an order can never be switched to "Send together".
+- **What it did:** The basket came back with "Send as they're made" selected and no notice, and the order was placed that way. Its mail doesn't say how it will be sent, and staff could send the jaw alone. A newly typed address also goes back to the last order's, though a notice then quotes what was typed.
+
+**2. A customer's text can reverse their order's number on the bench.**
+
+- **Input:** Place order 1003 with the institution "Museum " followed by U+202E, the invisible right-to-left override. Open the bench.
+- **Right answer:** "Museum (1003)", since that's what the preparator writes on the cast's tag.
+- **What it did:** "Pour next" showed "Museum (3001)", with nothing odd to see. The link and the saved order were right. It takes a customer who means to, or who pastes that character.
+
+### For the owner to decide
+
+Each of these was seen, and none breaks a rule in NOTES.md.
+
+1. **Releasing a mold gives away the drawer's sharp casts at once, and for good.** On a mold of 8 with 5 saved, all 5 were in the drawer, and Ann's 3 display casts were booked as 6 to 8. Turning saving off gave her sharp casts 1 to 3, and left the soft ones free. The dialog gave no count or warning, as a pour's does, and turning saving on again left research with 2.
+2. **Bringing a mold out of retirement doesn't undo retiring it.** Ann had all 8 casts of a released mold for display, and Bo's later 5 for study were waiting. After it was retired and brought straight back, Bo had casts 1 to 5, and 5 of Ann's waited.
+3. **A cast that breaks can put an urgent order behind later ones.** On a mold of 4, Ann's urgent study cast was made, and Bo then ordered the other 3. When hers was written off she waited for a new mold, and he kept casts 2 to 4. Had her pour failed instead, the rules would have pushed off one of his.
+4. **One click makes any customer an admin,** with no question asked. "Make admin" is next to "Disable" in each row of People, anyone can join, and a new admin can disable all the others.
