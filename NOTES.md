@@ -2,7 +2,7 @@
 
 ## Open questions
 
-- Should an urgent display order go ahead of *every* other cast on its mold, as its ticket says? Two rules below forbid that, and they were kept. It goes ahead of study casts only while those all stay within the sharp limit, and it never takes a cast that the mold is saving. On a mold of 8 with 5 sharp and released, an urgent order of 3 display casts beside 4 study casts gets casts 1, 6 and 7. If the 5 are saved it gets 6 to 8, until the preparator releases them.
+None.
 
 ## Rules that must always hold
 
@@ -19,6 +19,7 @@
 - Marking an order as urgent, or taking the mark off, never changes what any order is owed or costs, and never takes a made cast from anyone.
 - An accepted cast only loses its mold when that mold wears: a pour fails, or the preparator retires it or lowers its numbers. Even then, the mold keeps all that it can still hold.
 - While a mold saves its sharp casts, no display order is booked on one.
+- An urgent display cast goes ahead of study casts only while those all stay within the sharp limit, and it never takes a saved cast.
 - Nobody waits for a new mold while there's a cast that they could have.
 
 **People**
