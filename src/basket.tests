@@ -33,6 +33,13 @@ pub fn open_shop(jaw_casts: Int = 5, sharp_jaws: Int = 2) -> Shop {
   Shop { admin, skull, jaw, claw }
 }
 
+// The jaw's mold has 8 casts with 5 sharp, and the claw has one of 4 with none.
+pub fn open_full_shop() -> Shop {
+  shop = open_shop(jaw_casts: 8, sharp_jaws: 5)
+  shop.admin.send(Server.molds.add(shop.claw, Limits { expected: 4, sharp: 0 }))
+  shop
+}
+
 pub fn fill(customer: TestClient, items: [(Text, Quality, Int)]) {
   for (bone_id, quality, quantity) in items {
     customer.send(Server.basket.add(bone_id, quality, quantity))
