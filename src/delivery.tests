@@ -1,11 +1,12 @@
 // The basket's delivery form, which stays as its customer left it until they order.
+import random
 import test_tabs { BrowserTab, css, role }
-import server/scenarios { TestClient }
+import server/scenarios { TestClient, wait }
 import ../share/ordering { Sending }
 import ./account { joined, sign_in_by_form }
-import ./basket { fill, open_full_shop }
+import ./basket { open_full_shop }
 import ./main { play }
-import ./orders { buy }
+import ./orders { buy, placing }
 import ./tracking
 
 const fields = ["School or museum", "Delivery address", "What it's for (optional)"]
@@ -72,5 +73,90 @@ test "a new customer's choice of sending is kept, and the next person sees nothi
     sign_in_by_form(tab, "cy", "a-password")
     add_from_catalog(tab, "Jaw")
     expect shown(tab) == Details {} and not tab.screen().contains("Bo Lane")
+  })
+}
+
+// Each of these leaves the form, and comes back to a basket that has a jaw in it.
+type Trip = more_bones | link | back | reload | reload_elsewhere | empty_basket
+
+fn take_trip(tab: BrowserTab, trip: Trip) {
+  match trip {
+    :more_bones => add_more(tab, "Jaw")
+    :link => {
+      tab.click("My orders")
+      tab.click("Basket")
+    }
+    :back => {
+      tab.click("Your account")
+      tab.back()
+    }
+    :reload => tab.reload()
+    :reload_elsewhere => {
+      tab.click("Catalog")
+      tab.reload()
+      tab.click("Basket")
+    }
+    :empty_basket => {
+      tab.click("Remove Jaw, display")
+      expect tab.is_visible("Your basket is empty.") and not tab.is_visible("Place order")
+      add_more(tab, "Jaw")
+    }
+  }
+}
+
+type Ordering = plainly | with_lost_reply | then_reloading | on_another_device
+
+// Orders the basket, and returns what the next form should start with.
+fn order(customer: TestClient, tab: BrowserTab, chosen: Details, how: Ordering) -> Details {
+  number = 1001 + customer.send(Server.tracking.mine()).size
+  if how is :on_another_device {
+    tab.click("Catalog")
+    _ = customer.send(placing(customer))
+    return Details { texts: ["Naracoorte High", "1 Cave Road", ""] }
+  }
+
+  if how is not :plainly { tab.set_network(:lost_reply(1)) }
+  tab.click("Place order")
+  if how is :then_reloading { tab.reload() }
+  wait(15s)
+  expect placed(customer, number) == chosen
+  Details { texts: chosen.texts[..2] + [""] }
+}
+
+test "wherever a customer goes, the form and then the order have what they last chose" (seed: u32)
+    with scenarios, test_tabs {
+  set_time_limit(5m)
+  play(() => {
+    (shop, ann) = (open_full_shop(), joined("ann"))
+    var rng = random.new(seed), chosen = Details {}
+    if rng.below(2) == 0 {
+      _ = buy(ann, shop.claw, :display, 1)
+      chosen.texts = ["Naracoorte High", "1 Cave Road", ""]
+    }
+
+    tab = ann.open_tab("/")
+    add_from_catalog(tab, "Jaw")
+    for step in 0..16 {
+      match rng.below(8) {
+        0..=1 => {
+          at = rng.below(fields.size)
+          chosen.texts[at] = if rng.below(5) == 0 { "" } else { "Text {step}" }
+          tab.type(fields[at], chosen.texts[at])
+        }
+        2 => {
+          chosen.sending = Sending.all[rng.below(2)]
+          tab.click(chosen.sending.label)
+        }
+        3 if not chosen.texts[..2].has("") => {
+          chosen = order(ann, tab, chosen, Ordering.all[rng.below(Ordering.all.size)])
+          tab.click("Catalog")
+          add_from_catalog(tab, "Jaw")
+        }
+        else => take_trip(tab, Trip.all[rng.below(Trip.all.size)])
+      }
+
+      expect shown(tab) == chosen
+      expect not tab.screen().contains("You had typed")
+    }
   })
 }
