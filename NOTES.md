@@ -15,6 +15,7 @@ None.
 - A cast that's made for an item stays with it, unless it's written off or the item is canceled. Only staff send it, and it then stays sent.
 - While an order is to be sent together, no parcel leaves behind anything that it's owed.
 - A good pour goes to whoever was shown that cast's number just before it.
+- An order is placed with the quantities and delivery details that its customer last chose and was shown.
 - An order is placed whole or not at all, and never pushes an accepted cast off its mold.
 - Marking an order as urgent, or taking the mark off, never changes what any order is owed or costs, and never takes a made cast from anyone.
 - An accepted cast only loses its mold when that mold wears: a pour fails, or the preparator retires it or lowers its numbers. Even then, the mold keeps all that it can still hold.
@@ -40,6 +41,7 @@ None.
 - A customer may have 40 items open, and may place 100 in any 24 hours, counting those that they cancel. A basket that would pass either is refused whole. The limits are for each account, so one can hold 1,200 casts.
 - Anyone can join and order study quality, with nobody's approval. The preparator sees who ordered and why, and can cancel with a reason.
 - A basket shows today's prices, and how many of each item's casts would wait. If it has a bone at both qualities, the study item takes its places first.
+- The delivery form starts with the last order's school or museum and address, no note, and "Send as they're made". It stays as the customer left it while they move about the app, reload or empty the basket, and then offers to discard it. It's kept on that device only, until they sign out or place an order from anywhere.
 - An order is accepted at once as far as there's room, and the rest of it waits. Nothing is ordered if a bone is off sale, or its details have changed since the basket was shown, or more of an item would wait than was shown. The refusal names the bone, and the basket stays. It's also refused if the basket has been changed in another window.
 - A bone that's off sale can't be added to a basket or ordered. It stays in any basket that has it, and its open items carry on.
 - Prices are in Australian dollars. The app records them, and the site invoices outside it. Order numbers count up from 1001 across all customers.

@@ -73,6 +73,31 @@ test "a new customer's choice of sending is kept, and the next person sees nothi
     sign_in_by_form(tab, "cy", "a-password")
     add_from_catalog(tab, "Jaw")
     expect shown(tab) == Details {} and not tab.screen().contains("Bo Lane")
+
+    // It has gone from the device, so not even Bo gets it back.
+    tab.click("Sign out")
+    tab.click("Sign in")
+    sign_in_by_form(tab, "bo", "a-password")
+    tab.click("Basket")
+    expect shown(tab) == Details {}
+  })
+}
+
+test "an order that's refused leaves the form as it was, even after another trip"
+    with scenarios, test_tabs {
+  play(() => {
+    (shop, ann) = (open_full_shop(), joined("ann"))
+    _ = buy(ann, shop.claw, :display, 1)
+    tab = ann.open_tab("/")
+    add_from_catalog(tab, "Jaw")
+    tab.click("Send together")
+    _ = buy(joined("bo"), shop.jaw, :display, 8)
+    wait(15s)
+    tab.click("Place order")
+    expect tab.has_text(css("form"), "Nothing was ordered.")
+    add_more(tab, "Skull")
+    expect shown(tab)
+      == Details { texts: ["Naracoorte High", "1 Cave Road", ""], sending: :together }
   })
 }
 

@@ -69,7 +69,7 @@ pub data OrderDetails {
   history: List<Event>,  // newest first
 }
 
-pub data Delivery { institution: Text = "", address: Text = "" }
+pub data Delivery { order: Int? = none, institution: Text = "", address: Text = "" }
 
 // Newest first.
 export query mine(user: User, db: State) -> List<OrderSummary> {
@@ -98,8 +98,8 @@ export query one(user: User, db: State, number: Int) -> OrderDetails {
 
 // Where their last order went, so that they needn't type it again.
 export query last_delivery(user: User, db: State) -> Delivery {
-  last = access.newest_own_order(db, user)?.order else return Delivery {}
-  Delivery { institution: last.institution, address: last.address }
+  last = access.newest_own_order(db, user) else return Delivery {}
+  Delivery { order: last.number, institution: last.order.institution, address: last.order.address }
 }
 
 pub fn standing(db: State, found: FoundOrder, only: ItemKey?) -> Standing {

@@ -1,6 +1,7 @@
 // A customer's basket, which says beforehand how many casts would have to wait, and the form that
 // orders it.
 import calls { Seen }
+import drafts
 import editing { Draft }
 import router
 import /share/ordering { Checkout, ItemKey, Quantity, Sending, max_quantity }
@@ -46,9 +47,10 @@ view BasketScreen() at "/basket" in Shell {
   <header><h1>"Basket"</h1><a class="button" href="/">"Add more bones"</a></header>
   if @quote.items.is_empty() {
     <p class="empty">"Your basket is empty."</p>
-    return
   }
-  <div class="two-columns">
+
+  // If the form were removed instead, the page would say that its text had been lost.
+  <div class="two-columns" hidden={@quote.items.is_empty()}>
     <div class="stack">
       <ul class="list basket">
         for item in @quote.items {
@@ -111,7 +113,13 @@ view CheckoutForm(quote: Quote, last_delivery: Delivery, is_changing: Bool, on.p
     editing.enter(edit new.address, last_delivery.address)
   })
 
-  <form class="card" edits={edit @draft} key="checkout" on.submit={await on.place(form)}>
+  // A draft is for one order. So once that's placed, even on another device, the form starts afresh.
+  name = "checkout after {last_delivery.order else 0}"
+
+  <form class="card" edits={edit @draft} key={name} on.submit={
+    await on.place(form)
+    form.reset()
+  }>
     <h2>"Delivery"</h2>
     <Field
       label="School or museum"
@@ -143,6 +151,7 @@ view CheckoutForm(quote: Quote, last_delivery: Delivery, is_changing: Bool, on.p
         </label>
       }
     </div>
+    <drafts.Autosave name={name}/>
     <div class="row">
       <p class="total">"Total " <b class="number">{words.dollars(quote.total)}</b></p>
       <button class="primary end" disabled={is_changing}>"Place order"</button>
