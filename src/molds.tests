@@ -1,11 +1,13 @@
 import test_tabs { BrowserTab, css, open_tab }
-import server/scenarios { TestClient }
+import server/scenarios { TestClient, wait }
 import ./account { joined, signed_in }
 import ./catalog { add_bone }
+import ./checkout { numbers }
 import ./main { play }
 import ./orders { available, buy }
 import ./pours { pour }
 import ./tracking { casts_of }
+import ./bench
 
 // Lists a skull with one mold, and returns the bone's id.
 pub fn add_skull(
@@ -123,5 +125,83 @@ test "a spare that breaks is written off, once" with scenarios, test_tabs {
     tab.click("Write it off")
     expect available(skull) == [0, 5]
     expect admin.send(Server.molds.write_off(skull, 0, 1)) fails e and e.message.contains("already")
+  })
+}
+
+// ## Releasing saved casts
+
+// Returns the admin and a bone whose mold of 8 has put its 5 saved casts in the drawer.
+fn with_five_saved() -> (TestClient, Text) {
+  admin = signed_in("admin")
+  skull = add_skull(admin, 8, 5, saves_sharp: true)
+  pour(admin, skull, [:good, :good, :good, :good, :good])
+  (admin, skull)
+}
+
+fn drawer(staff: TestClient, bone_id: Str) -> List<Int> {
+  staff.send(Server.bench.station(bone_id)).drawer.map(spare => Int(spare.number))
+}
+
+fn turn_saving_off(tab: BrowserTab) {
+  tab.click("Revise Mold 1")
+  tab.click("Save the sharp casts for research")
+}
+
+fn warnings(tab: BrowserTab) -> List<Text> { tab.texts(css("dialog .warning")) }
+
+fn would_leave(casts: Str) -> Text {
+  "{casts} would leave the drawer for good, to fill display orders. This can't be undone."
+}
+
+test "a preparator sees how many sharp casts releasing a mold gives away, before saving it"
+    with scenarios, test_tabs {
+  play(() => {
+    ((admin, skull), ann) = (with_five_saved(), joined("ann"))
+    order = buy(ann, skull, :display, 3)
+    tab = admin.open_tab("/bench/bones/{skull}")
+    turn_saving_off(tab)
+    expect warnings(tab) == [would_leave("3 sharp casts")]
+    tab.click("Cancel")
+    expect numbers(ann, order) == [[6, 7, 8]] and drawer(admin, skull) == [1, 2, 3, 4, 5]
+
+    turn_saving_off(tab)
+    tab.click("Save")
+    expect casts_of(ann, order) == [:made(0, 1), :made(0, 2), :made(0, 3)]
+    expect drawer(admin, skull) == [4, 5]
+  })
+}
+
+test "there's no warning if no display order would take one" with scenarios, test_tabs {
+  play(() => {
+    (admin, skull) = with_five_saved()
+    tab = admin.open_tab("/bench/bones/{skull}")
+    turn_saving_off(tab)
+    expect warnings(tab) == []
+    tab.click("Save")
+    expect drawer(admin, skull) == [1, 2, 3, 4, 5] and available(skull) == [5, 8]
+  })
+}
+
+test "if more sharp casts would leave than were shown, the preparator is asked again"
+    with scenarios, test_tabs {
+  play(() => {
+    ((admin, skull), ann, bo) = (with_five_saved(), joined("ann"), joined("bo"))
+    anns = buy(ann, skull, :display, 3)
+    tab = admin.open_tab("/bench/bones/{skull}")
+    turn_saving_off(tab)
+
+    // Bo orders while the save is on its way.
+    tab.set_network(:late_request(1s))
+    tab.click("Save")
+    bos = buy(bo, skull, :display, 1)
+    wait(5s)
+    expect numbers(ann, anns) == [[6, 7, 8]] and casts_of(bo, bos) == [:waiting(0)]
+    expect drawer(admin, skull) == [1, 2, 3, 4, 5]
+    expect tab.has_text(css("dialog"), "than you were shown")
+    expect warnings(tab) == [would_leave("4 sharp casts")]
+
+    tab.click("Save")
+    expect numbers(ann, anns) == [[1, 2, 3]] and casts_of(bo, bos) == [:made(0, 4)]
+    expect drawer(admin, skull) == [5]
   })
 }
