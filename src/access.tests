@@ -7,7 +7,7 @@ import ../share/ordering { Checkout }
 import ./account { joined, mailed_code, signed_in }
 import ./basket
 import ./main { play }
-import ./molds { Setup, add_skull }
+import ./molds { Effects, Setup, add_skull }
 import ./order { item_key }
 import ./order_mail { once_mail_has_gone }
 import ./orders { buy, buying, delivery, placing, seen_by }
@@ -143,7 +143,7 @@ fn reset_password(outsider: TestClient, name: Str) {
 fn try_staff_mutations(outsider: TestClient, skull: Str) {
   setup = Setup { limits: Limits { expected: 20, sharp: 5, saves_sharp: false }, is_retired: false }
   retiring = Edit.of(setup, Setup { ..setup, is_retired: true })
-  _ = outsider.post_call(Server.molds.revise(skull, 0, 30, retiring))
+  _ = outsider.post_call(Server.molds.revise(skull, 0, Effects { pushed_off: 30 }, retiring))
   _ = outsider.post_call(Server.molds.write_off(skull, 0, 1))
   _ = outsider.post_call(Server.orders.set_urgent(1001, true))
   _ = outsider.post_call(Server.orders.cancel(Seen.of(Standing { number: 1001, made: [] }), ""))

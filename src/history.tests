@@ -3,7 +3,7 @@ import server/scenarios { TestClient }
 import ../share/limits { Limits }
 import ./account { joined, signed_in }
 import ./main { play }
-import ./molds { Setup, add_skull }
+import ./molds { Effects, Setup, add_skull }
 import ./orders { buy }
 import ./pours { pour }
 import ./tracking
@@ -25,7 +25,7 @@ test "an order's history tells of each thing that moved its casts, and nothing e
     admin.send(Server.molds.add(skull, Limits { expected: 3, sharp: 0 }))
 
     was = Setup { limits: Limits { expected: 4, sharp: 1, saves_sharp: false }, is_retired: false }
-    _ = admin.send(Server.molds.revise(skull, 0, 2, Edit.of(was, Setup {
+    _ = admin.send(Server.molds.revise(skull, 0, Effects { pushed_off: 2 }, Edit.of(was, Setup {
       ..was,
       is_retired: true,
     })))

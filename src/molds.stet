@@ -10,6 +10,10 @@ import ./state { State }
 
 pub data Setup { limits: Limits, is_retired: Bool }
 
+// What a revision does that the preparator has to be shown first: how many accepted casts it pushes
+// off the mold, and how many sharp casts it takes out of the drawer.
+pub data Effects { pushed_off: Int = 0, sharp_given: Int = 0 }
+
 export mutation add(_: Staff, edit db: State, edit tx: Tx, bone_id: Text, limits: Limits) {
   var line = access.line(db, bone_id)
   line.add_mold(limits)
@@ -26,16 +30,21 @@ export query pushed_off_by(_: Staff, db: State, bone_id: Text, mold: Size, setup
   after.pushed_off_since(before)
 }
 
-// `may_push_off` is the number that the preparator was shown.
 export mutation revise(
   _: Staff,
   edit db: State,
   edit tx: Tx,
   bone_id: Text,
   mold: Size,
-  may_push_off: Int,
+  shown: Effects,
   change: Edit<Setup>,
 ) -> Setup {
+  // Display orders get no more of the drawer's sharp casts than the preparator was shown.
+  claim if succeeds {
+    spent_on_display(ledger.line_of(old db, bone_id), ledger.line_of(db, bone_id))
+      <= shown.sharp_given
+  }
+
   before = line_with_mold(db, bone_id, mold)
   saved = before.molds[mold]
   setup = change.over(Setup { limits: saved.limits, is_retired: saved.is_retired })
@@ -45,13 +54,22 @@ export mutation revise(
     fail calls.invalid(explain(refusal))
   }
 
-  if line.pushed_off_since(before) > may_push_off {
+  if line.pushed_off_since(before) > shown.pushed_off {
     fail calls.invalid("That would push off more casts than you were shown. Check and save again.")
   }
 
   history.save_line(edit db, edit tx, bone_id, line)
   proof ledger.casting_keeps_balance(old db, db, bone_id)
   setup
+}
+
+// How many of the sharp casts that were in the drawer are now with display orders.
+spec fn spent_on_display(before: Line, after: Line) -> Int {
+  before.drawer.count(cast => {
+    cast.number <= before.molds[cast.mold].limits.sharp and any _, request in after.requests {
+      request.quality is :display and request.place == :made(cast)
+    }
+  })
 }
 
 fn line_with_mold(db: State, bone_id: Str, mold: Size) -> Line {

@@ -92,7 +92,8 @@ test "a revision that's refused says why, and changes nothing" with scenarios {
       (Limits { ..was.limits, saves_sharp: true }, "already promised"),
       (Limits { ..was.limits, expected: 4 }, "more casts than you were shown"),
     )
-    revising = Server.molds.revise(skull, 0, 0, Edit.of(was, Setup { limits, is_retired: false }))
+    revising =
+      Server.molds.revise(skull, 0, Effects {}, Edit.of(was, Setup { limits, is_retired: false }))
     expect admin.send(revising) fails e and e.message.contains(reason)
     expect ann.send(revising) fails e and e.kind is :forbidden
     expect available(skull) == [1, 1]

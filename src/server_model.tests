@@ -13,7 +13,7 @@ import ./casting/mold { Outcome }
 import ./casting/plain { Plain }
 import ./catalog { add_bone }
 import ./main { play }
-import ./molds { Setup }
+import ./molds { Effects, Setup }
 import ./orders { available, delivery, placing, seen_by }
 import ./tracking { Progress }
 import ./basket
@@ -171,7 +171,9 @@ fn Site.revise(edit self, bone: Size, mold: Size, setup: Setup) {
   }
 
   warned_of = @admin.send(Server.molds.pushed_off_by(@bones[bone], mold, setup))
-  reply = @admin.post_call(Server.molds.revise(@bones[bone], mold, warned_of, Edit.of(was, setup)))
+  reply = @admin.post_call(
+    Server.molds.revise(@bones[bone], mold, Effects { pushed_off: warned_of }, Edit.of(was, setup))
+  )
 
   booked_before = @plains[bone].deal(mold).map(it => it.0)
   expect_answer(

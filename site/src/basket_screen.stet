@@ -113,13 +113,19 @@ view CheckoutForm(quote: Quote, last_delivery: Delivery, is_changing: Bool, on.p
     editing.enter(edit new.address, last_delivery.address)
   })
 
-  // A draft is for one order. So once that's placed, even on another device, the form starts afresh.
+  // A draft is for one order. So once that's placed, even on another device, the form starts
+  // afresh.
   name = "checkout after {last_delivery.order else 0}"
 
-  <form class="card" edits={edit @draft} key={name} on.submit={
-    await on.place(form)
-    form.reset()
-  }>
+  <form
+    class="card"
+    edits={edit @draft}
+    key={name}
+    on.submit={
+      await on.place(form)
+      form.reset()
+    }
+  >
     <h2>"Delivery"</h2>
     <Field
       label="School or museum"

@@ -2,7 +2,7 @@
 import editing { Draft }
 import widgets/dialog
 import /share/limits { Limits }
-import /src/molds { Setup }
+import /src/molds { Effects, Setup }
 import /src/strips { Strip }
 import ../layout { Field }
 import ../words
@@ -41,7 +41,7 @@ pub view ReviseDialog(bone_id: Text, strip: Strip, on.close) {
       edits={edit @draft}
       key={strip.mold}
       on.submit={
-        await Server.molds.revise(bone_id, strip.mold, @pushed_off, form)
+        await Server.molds.revise(bone_id, strip.mold, Effects { pushed_off: @pushed_off }, form)
         await on.close()
       }
     >
