@@ -21,6 +21,7 @@ None.
 - An accepted cast only loses its mold when that mold wears: a pour fails, or the preparator retires it or lowers its numbers. Even then, the mold keeps all that it can still hold.
 - While a mold saves its sharp casts, no display order is booked on one.
 - An urgent display cast goes ahead of study casts only while those all stay within the sharp limit, and it never takes a saved cast.
+- Revising a mold never gives more of the drawer's sharp casts to display orders than the preparator was shown.
 - Nobody waits for a new mold while there's a cast that they could have.
 
 **People**
@@ -57,6 +58,7 @@ Here each item counts as an order of its own, and is as old as the order that it
 - Whatever comes free goes to study orders first, and then to the oldest display order.
 - A pour can't be undone. A cast that breaks, or was recorded as good by mistake, is written off, and its order gets another. A pour that never happened is made up for by raising the mold's numbers.
 - The preparator can retire a mold or lower its numbers, after being shown how many casts that pushes off.
+- Releasing a mold gives its sharp casts in the drawer at once to display orders that are booked or waiting, and saving again doesn't bring them back. The dialog says beforehand how many would leave, and keeps that count up to date. If more would leave than it showed when Save was pressed, nothing is saved and the preparator is asked again.
 - A mold with no casts left takes no pours until the preparator raises its numbers or brings it out of retirement. One that outlasts 200 has to be listed again.
 - The sharp limit can be moved across failed pours and casts that are still to come, but not across a good pour. So if a cast is sharper or softer than expected, revise the mold before recording it.
 - Saving can't be turned on, or the sharp limit raised, if that would push off a display order that would otherwise keep its place, even when the mold's numbers are lowered at the same time.

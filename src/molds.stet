@@ -21,13 +21,15 @@ export mutation add(_: Staff, edit db: State, edit tx: Tx, bone_id: Text, limits
   proof ledger.casting_keeps_balance(old db, db, bone_id)
 }
 
-// How many accepted casts a revision would push off the mold. One that would be refused pushes off
-// none.
-export query pushed_off_by(_: Staff, db: State, bone_id: Text, mold: Size, setup: Setup) -> Int {
+// A revision that would be refused has none.
+export query effects_of(_: Staff, db: State, bone_id: Text, mold: Size, setup: Setup) -> Effects {
   before = line_with_mold(db, bone_id, mold)
   var after = copy before
-  after.revise(mold, setup.limits, setup.is_retired) catch _ { return 0 }
-  after.pushed_off_since(before)
+  after.revise(mold, setup.limits, setup.is_retired) catch _ { return Effects {} }
+  Effects {
+    pushed_off: after.pushed_off_since(before),
+    sharp_given: after.sharp_given_since(before),
+  }
 }
 
 export mutation revise(
@@ -41,7 +43,7 @@ export mutation revise(
 ) -> Setup {
   // Display orders get no more of the drawer's sharp casts than the preparator was shown.
   claim if succeeds {
-    spent_on_display(ledger.line_of(old db, bone_id), ledger.line_of(db, bone_id))
+    ledger.line_of(db, bone_id).spent_on_display_since(ledger.line_of(old db, bone_id))
       <= shown.sharp_given
   }
 
@@ -58,18 +60,15 @@ export mutation revise(
     fail calls.invalid("That would push off more casts than you were shown. Check and save again.")
   }
 
+  if line.sharp_given_since(before) > shown.sharp_given {
+    fail calls.invalid(
+      "More sharp casts would leave the drawer than you were shown. Check and save again."
+    )
+  }
+
   history.save_line(edit db, edit tx, bone_id, line)
   proof ledger.casting_keeps_balance(old db, db, bone_id)
   setup
-}
-
-// How many of the sharp casts that were in the drawer are now with display orders.
-spec fn spent_on_display(before: Line, after: Line) -> Int {
-  before.drawer.count(cast => {
-    cast.number <= before.molds[cast.mold].limits.sharp and any _, request in after.requests {
-      request.quality is :display and request.place == :made(cast)
-    }
-  })
 }
 
 fn line_with_mold(db: State, bone_id: Str, mold: Size) -> Line {

@@ -206,3 +206,20 @@ test "if more sharp casts would leave than were shown, the preparator is asked a
     expect drawer(admin, skull) == [5]
   })
 }
+
+test "a save that's pressed before the count has come gives nothing away"
+    with scenarios, test_tabs {
+  play(() => {
+    (admin, skull) = with_five_saved()
+    _ = buy(joined("ann"), skull, :display, 1)
+    tab = admin.open_tab("/bench/bones/{skull}")
+    tab.click("Revise Mold 1")
+    tab.set_network(:late_reply(1s), only: "effects_of")
+    tab.click("Save the sharp casts for research")
+    expect warnings(tab) == []
+    tab.click("Save")
+    wait(5s)
+    expect drawer(admin, skull) == [1, 2, 3, 4, 5]
+    expect warnings(tab) == [would_leave("1 sharp cast")]
+  })
+}

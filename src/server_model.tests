@@ -37,8 +37,18 @@ data Site {
   admin: TestClient,
   customers: List<TestClient>,
   bones: List<Text>,
-  plains: List<Plain> = [Plain {}, Plain {}],
+  plains: List<Plain>,
   orders: List<PlainOrder> = [],
+}
+
+fn Site.new(names: [Str]) -> Site {
+  admin = signed_in("admin")
+  Site {
+    admin: copy admin,
+    customers: [joined("ann"), joined("bo")],
+    bones: names.map(name => add_bone(admin, name)),
+    plains: names.map(_ => Plain {}),
+  }
 }
 
 fn Site.customer(self, order: PlainOrder) -> read TestClient { @customers[order.number % 2] }
@@ -46,13 +56,7 @@ fn Site.customer(self, order: PlainOrder) -> read TestClient { @customers[order.
 test "everyone is shown what the plain version works out" (seed: u32) with scenarios, test_tabs {
   set_time_limit(5m)
   play(() => {
-    admin = signed_in("admin")
-    var site = Site {
-      admin: copy admin,
-      customers: [joined("ann"), joined("bo")],
-      bones: [add_bone(admin, "Skull"), add_bone(admin, "Jaw")],
-    }
-
+    var site = Site(["Skull", "Jaw"])
     var rng = random.new(seed +% 1)
     for bone in 0..2 {
       site.take_step(:add_mold(2, 2, rng.below(2) == 0), bone, edit rng)
@@ -72,6 +76,24 @@ test "everyone is shown what the plain version works out" (seed: u32) with scena
     start([])
     site.expect_all_is_shown()
     site.expect_parcels_are_listed()
+  })
+}
+
+// Those lives seldom release a mold while the drawer has its casts and a display order wants them.
+test "releasing a mold does what the preparator was shown, whatever else is revised" (seed: u32)
+    with scenarios {
+  play(() => {
+    var site = Site(["Skull", "Jaw"]), rng = random.new(seed)
+    for mold in 0..2 {
+      site.take_step(:add_mold(rng.below(4), 3, true), 0, edit rng)
+      for _ in 0..rng.below(5) { site.take_step(:pour(mold, :good), 0, edit rng) }
+    }
+
+    for mold in 0..2 {
+      site.take_step(:order_both(0, rng.below(4)), 0, edit rng)
+      site.take_step(:revise(mold, rng.below(4), 3, false, rng.below(3) == 0), 0, edit rng)
+      site.expect_all_is_shown()
+    }
   })
 }
 
@@ -170,19 +192,31 @@ fn Site.revise(edit self, bone: Size, mold: Size, setup: Setup) {
     is_retired: @plains[bone].molds[mold].is_retired,
   }
 
-  warned_of = @admin.send(Server.molds.pushed_off_by(@bones[bone], mold, setup))
-  reply = @admin.post_call(
-    Server.molds.revise(@bones[bone], mold, Effects { pushed_off: warned_of }, Edit.of(was, setup))
-  )
+  shown = @admin.send(Server.molds.effects_of(@bones[bone], mold, setup))
+  change = Edit.of(was, setup)
+  if shown.sharp_given > 0 {
+    too_few = Effects { ..shown, sharp_given: shown.sharp_given - 1 }
+    refusal = @admin.post_call(Server.molds.revise(@bones[bone], mold, too_few, change))
+    expect_answer(refusal.status(), is_accepted: false)
+  }
 
-  booked_before = @plains[bone].deal(mold).map(it => it.0)
+  reply = @admin.post_call(Server.molds.revise(@bones[bone], mold, shown, change))
+
+  before = copy @plains[bone]
   expect_answer(
     reply.status(),
     is_accepted: @plains[bone].revise(mold, setup.limits, setup.is_retired),
   )
-  expect warned_of == booked_before.count(at => {
+  expect shown.pushed_off == before.deal(mold).count(((at, _)) => {
     @plains[bone].tickets[at].place is not :made(_)
       and @plains[bone].tickets[at].place != :booked(mold)
+  })
+
+  expect shown.sharp_given == @plains[bone].tickets.count(ticket => {
+    ticket.quality is :display
+      and ticket.place is :made(cast)
+      and before.drawer.has(cast)
+      and cast.number <= before.molds[cast.mold].limits.sharp
   })
 }
 

@@ -24,6 +24,22 @@ pub fn Line.pushed_off_since(self, earlier: Line) -> Int {
   total
 }
 
+// How many sharp casts have left the drawer.
+pub fn Line.sharp_given_since(self, earlier: Line) -> Int {
+  claim @spent_on_display_since(earlier) <= result
+
+  earlier.drawer.count(cast => earlier.is_sharp(cast) and not @drawer.has(cast))
+}
+
+// How many of the sharp casts that were in the drawer are now with display orders.
+pub spec fn Line.spent_on_display_since(self, earlier: Line) -> Int {
+  earlier.drawer.count(cast => {
+    cast.number <= earlier.molds[cast.mold].limits.sharp and any _, request in @requests {
+      request.quality is :display and request.place == :made(cast)
+    }
+  })
+}
+
 fn Line.shift(self, earlier: Line, from: Place, to: Place) -> Shift {
   match (from, to) {
     (:made(_), _) => :broken

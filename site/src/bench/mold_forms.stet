@@ -32,8 +32,8 @@ pub view NewMoldDialog(bone_id: Text, on.close) {
 pub view ReviseDialog(bone_id: Text, strip: Strip, on.close) {
   live saved = Setup { limits: strip.limits, is_retired: strip.is_retired }
   var draft = Draft.of(@saved)
-  live preview = Server.molds.pushed_off_by(bone_id, strip.mold, @draft.value() else @saved)
-  live pushed_off = @preview else 0
+  live preview = Server.molds.effects_of(bone_id, strip.mold, @draft.value() else @saved)
+  live effects = @preview else Effects {}
 
   <dialog.Dialog aria-label="Revise a mold" on.close={on.close()}>
     <h2>"Revise {words.mold(strip.mold)}"</h2>
@@ -41,7 +41,7 @@ pub view ReviseDialog(bone_id: Text, strip: Strip, on.close) {
       edits={edit @draft}
       key={strip.mold}
       on.submit={
-        await Server.molds.revise(bone_id, strip.mold, Effects { pushed_off: @pushed_off }, form)
+        await Server.molds.revise(bone_id, strip.mold, @effects, form)
         await on.close()
       }
     >
@@ -50,14 +50,19 @@ pub view ReviseDialog(bone_id: Text, strip: Strip, on.close) {
         <input type="checkbox" role="switch" checked={edit @draft.is_retired}/>
         "Retired, because it's torn or perished"
       </label>
-      if @pushed_off > 0 {
+      if @effects.pushed_off > 0 {
         <p role="status" class="alert warning">
-          "This pushes {words.casts(@pushed_off)} off the mold, to another that has room or else to the waiting list."
+          "This pushes {words.casts(@effects.pushed_off)} off the mold, to another that has room or else to the waiting list."
+        </p>
+      }
+      if @effects.sharp_given > 0 {
+        <p role="status" class="alert warning">
+          "{@effects.sharp_given.with_noun("sharp cast", "sharp casts")} would leave the drawer for good, to fill display orders. This can't be undone."
         </p>
       }
       <footer>
         <button type="button" on.click={on.close()}>"Cancel"</button>
-        <button class={if @pushed_off > 0 { "danger" } else { "primary" }}>
+        <button class={if @effects == Effects {} { "primary" } else { "danger" }}>
           "Save"
         </button>
       </footer>
