@@ -4,7 +4,7 @@ import test_tabs { css }
 import server/scenarios { TestClient, anonymous, kill, start, wait }
 import ../share/limits { Limits }
 import ./account { joined }
-import ./basket { Shop, fill, open_shop }
+import ./basket { Shop, fill, open_full_shop, open_shop }
 import ./checkout { numbers, status }
 import ./history { story }
 import ./main { play }
@@ -244,5 +244,25 @@ test "the bench shows an urgent order that isn't next, or is waiting, and lists 
     office.visit("/bench/bones/{shop.claw}")
     expect office.texts(css(".waiting a")) == ["Naracoorte High (1002)", "Naracoorte High (1001)"]
     expect office.texts(css(".waiting .badge")) == ["Display", "Urgent", "Display"]
+  })
+}
+
+fn pour_next(staff: TestClient) -> List<Text> { staff.open_tab("/bench").texts(css(".job h3 a")) }
+
+test "\"Pour next\" lists the molds that have an urgent cast first, by their oldest urgent order"
+    with scenarios, test_tabs {
+  play(() => {
+    (shop, ann, bo, cy) = (open_full_shop(), joined("ann"), joined("bo"), joined("cy"))
+    _ = (buy(ann, shop.jaw, :study, 1), buy(bo, shop.skull, :study, 1))
+    (jaws, claws) = (buy(cy, shop.jaw, :display, 1), buy(ann, shop.claw, :display, 1))
+    expect pour_next(shop.admin) == ["Jaw", "Skull", "Claw"]
+    shop.mark(claws)
+    expect pour_next(shop.admin) == ["Claw", "Jaw", "Skull"]
+    shop.mark(jaws)
+    expect pour_next(shop.admin) == ["Jaw", "Claw", "Skull"]
+    shop.unmark(claws)
+    expect pour_next(shop.admin) == ["Jaw", "Skull", "Claw"]
+    shop.unmark(jaws)
+    expect pour_next(shop.admin) == ["Jaw", "Skull", "Claw"]
   })
 }
