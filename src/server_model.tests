@@ -2,7 +2,7 @@
 // shown has to match the plain version in casting/plain.tests, and the plain orders here.
 import calls { Edit, Seen }
 import random
-import test_tabs { css }
+import test_tabs { BrowserTab, css }
 import server/scenarios { TestClient, kill, start }
 import ../share/bone { Dollars, Quality }
 import ../share/ordering { Checkout, Stage }
@@ -33,21 +33,22 @@ fn PlainItem.is_open(self) -> Bool { not @is_canceled and @sent.size < @quantity
 
 data PlainOrder { number: Int, items: List<PlainItem>, is_together: Bool, is_urgent: Bool = false }
 
+const bone_names = ["Skull", "Jaw"]
+
 data Site {
   admin: TestClient,
   customers: List<TestClient>,
   bones: List<Text>,
-  plains: List<Plain>,
+  plains: List<Plain> = [Plain {}, Plain {}],
   orders: List<PlainOrder> = [],
 }
 
-fn Site.new(names: [Str]) -> Site {
+fn Site.new() -> Site {
   admin = signed_in("admin")
   Site {
     admin: copy admin,
     customers: [joined("ann"), joined("bo")],
-    bones: names.map(name => add_bone(admin, name)),
-    plains: names.map(_ => Plain {}),
+    bones: bone_names.map(name => add_bone(admin, name)),
   }
 }
 
@@ -56,7 +57,7 @@ fn Site.customer(self, order: PlainOrder) -> read TestClient { @customers[order.
 test "everyone is shown what the plain version works out" (seed: u32) with scenarios, test_tabs {
   set_time_limit(5m)
   play(() => {
-    var site = Site(["Skull", "Jaw"])
+    var site = Site()
     var rng = random.new(seed +% 1)
     for bone in 0..2 {
       site.take_step(:add_mold(2, 2, rng.below(2) == 0), bone, edit rng)
@@ -83,7 +84,7 @@ test "everyone is shown what the plain version works out" (seed: u32) with scena
 test "releasing a mold does what the preparator was shown, whatever else is revised" (seed: u32)
     with scenarios {
   play(() => {
-    var site = Site(["Skull", "Jaw"]), rng = random.new(seed)
+    var site = Site(), rng = random.new(seed)
     for mold in 0..2 {
       site.take_step(:add_mold(rng.below(4), 3, true), 0, edit rng)
       for _ in 0..rng.below(5) { site.take_step(:pour(mold, :good), 0, edit rng) }
@@ -93,6 +94,34 @@ test "releasing a mold does what the preparator was shown, whatever else is revi
       site.take_step(:order_both(0, rng.below(4)), 0, edit rng)
       site.take_step(:revise(mold, rng.below(4), 3, false, rng.below(3) == 0), 0, edit rng)
       site.expect_all_is_shown()
+    }
+  })
+}
+
+test "\"Pour next\" is in the plain version's sequence, and a mark never drops a mold" (seed: u32)
+    with scenarios, test_tabs {
+  set_time_limit(5m)
+  play(() => {
+    var site = Site(), rng = random.new(seed)
+    for at in 0..4 {
+      site.take_step(:add_mold(rng.below(4), rng.below(4), rng.below(3) == 0), at % 2, edit rng)
+    }
+
+    for _ in 0..5 {
+      site.take_step(:order(Quality.all[rng.below(2)], rng.below(2)), rng.below(2), edit rng)
+    }
+
+    site.take_step(:pour(rng.below(2), :good), rng.below(2), edit rng)
+    tab = site.admin.open_tab("/bench")
+    for _ in 0..6 {
+      (at, before) = (rng.below(site.orders.size), pour_next(tab))
+      site.mark(at, not site.orders[at].is_urgent)
+      tab.click("Bench")
+      if site.orders[at].is_urgent {
+        site.expect_no_mold_dropped(site.orders[at].number, before, pour_next(tab))
+      }
+
+      expect pour_next(tab) == site.molds_to_pour().map(mold => mold.heading)
     }
   })
 }
@@ -299,6 +328,45 @@ fn Site.expect_parcels_are_listed(self) {
   ready = @orders.filter(order => @may_send(order)).sorted_by(order => not order.is_urgent)
   expect @admin.open_tab("/bench").texts(css(".parcels li a"))
     == ready.map(order => "Naracoorte High ({order.number})")
+}
+
+fn pour_next(tab: BrowserTab) -> List<Text> { tab.texts(css(".job h3")) }
+
+data MoldToPour { heading: Text, orders: List<Int>, is_study_next: Bool }
+
+// Each urgent order in turn brings its molds. Then come the rest, in their usual sequence.
+fn Site.molds_to_pour(self) -> List<MoldToPour> {
+  var molds = List<MoldToPour>()
+  for bone, plain in @plains {
+    for at, mold in plain.molds {
+      dealt = plain.deal(at)
+      (first, number) = dealt.first() else continue
+      molds.push(MoldToPour {
+        heading: "{bone_names[bone]} · Mold {at + 1}, cast {mold.poured + 1}",
+        orders: dealt.map(it => plain.tickets[it.0].order),
+        is_study_next: number == mold.poured + 1 and plain.tickets[first].quality is :study,
+      })
+    }
+  }
+
+  var listed = List<MoldToPour>()
+  for order in @orders.filter(it => it.is_urgent) {
+    its_own = molds.filter(mold => mold.orders.has(order.number))
+    listed += its_own.sorted_by(mold => not mold.is_study_next)
+    molds.retain(mold => not its_own.has(mold))
+  }
+
+  listed + molds.sorted_by(mold => (not mold.is_study_next, mold.orders.min() else 0))
+}
+
+// Each of the order's molds is still above every other mold that it was above.
+fn Site.expect_no_mold_dropped(self, order: Int, before: [Text], after: [Text]) {
+  its_own = @molds_to_pour().filter(mold => mold.orders.has(order)).map(mold => mold.heading)
+  for at, heading in before {
+    if not its_own.has(heading) { continue }
+    now_above = after[..after.find(heading) else panic("it's still listed")]
+    expect before[at..].filter(other => now_above.has(other) and not its_own.has(other)) == []
+  }
 }
 
 fn cents(item: PlainItem) -> Int {
