@@ -18,6 +18,7 @@ None.
 - An order is placed with the quantities and delivery details that its customer last chose and was shown.
 - An order is placed whole or not at all, and never pushes an accepted cast off its mold.
 - Marking an order as urgent, or taking the mark off, never changes what any order is owed or costs, and never takes a made cast from anyone.
+- Marking an order never drops one of its molds, in "Pour next", below a mold on which it has no cast.
 - An accepted cast only loses its mold when that mold wears: a pour fails, or the preparator retires it or lowers its numbers. Even then, the mold keeps all that it can still hold.
 - While a mold saves its sharp casts, no display order is booked on one.
 - An urgent display cast goes ahead of study casts only while those all stay within the sharp limit, and it never takes a saved cast.
@@ -70,7 +71,7 @@ Here each item counts as an order of its own, and is as old as the order that it
 - Urgent display casts go ahead of study casts only as far as there are sharp casts that no study order needs, and the rest of them follow the last study cast. So a failed pour or a new study order can move one back. On a mold that saves its sharp casts, they come straight after the saved ones.
 - The mark moves no cast on to a mold or off one. An urgent cast that's waiting goes ahead of those that aren't urgent, and waits until something comes free.
 - While it's open, an urgent order shows "Urgent" on its page, in both lists and on the bench. Its history records each marking and unmarking, and nobody is emailed. Other customers see only their own new numbers. A mold's strip still shows anyone which casts are for study and which for display, but not which are urgent.
-- The bench's "Pour next" lists first the molds whose next cast is for study. Within those and within the rest, it goes by each mold's oldest order, where an urgent one counts as older.
+- The bench's "Pour next" lists first the molds that have an urgent cast booked, by each one's oldest urgent order. Of those that share it, a mold whose next cast is for study goes first. The other molds follow: first those whose next cast is for study, and within those and within the rest, by each mold's oldest order. Any tie goes to the bone and then the mold that was listed first.
 
 **Sending and canceling**
 

@@ -2,7 +2,7 @@
 import icons { Icon }
 import /share/bone { Quality }
 import /share/ordering { Sending }
-import /src/bench { BenchMold, NextPour, Station }
+import /src/bench { BenchMold, NextPour, Run, Station }
 import ../drawing { Drawing }
 import ../layout { Shell }
 import ../order_parts { UrgentBadge }
@@ -62,8 +62,9 @@ fn booked(mold: BenchMold) -> Int { mold.strip.cells.count(cell => cell.order is
 
 data Job { bone: Text, mold: BenchMold, next: NextPour }
 
-// The molds that have orders on them. Those whose next cast is for study come first, and then the
-// one with the oldest order, where an urgent order counts as older than any other.
+// The molds that have orders on them. Those with an urgent cast come first, by their oldest urgent
+// order. After that, a mold whose next cast is for study goes first, and then the one with the
+// oldest order, where an urgent order counts as older than any other.
 fn jobs(stations: [Station]) -> List<Job> {
   var found = List<Job>()
   for station in stations {
@@ -74,13 +75,16 @@ fn jobs(stations: [Station]) -> List<Job> {
     }
   }
 
-  found.sorted_by(
-    job => (
-      job.next.tag?.quality != :study,
-      job.mold.queue.filter_map(run => run.tag.map(tag => (not run.is_urgent, tag.order))).min()
-        else (true, 0),
-    )
-  )
+  found.sorted_by(job => {
+    urgent = job.mold.queue.filter(run => run.is_urgent)
+    counted = if urgent.is_empty() { job.mold.queue } else { urgent }
+    (oldest_order(urgent), job.next.tag?.quality != :study, oldest_order(counted))
+  })
+}
+
+// If there's none, this sorts after any order.
+fn oldest_order(runs: [Run]) -> Int {
+  runs.filter_map(run => run.tag?.order).min() else Int.max_value()
 }
 
 view ToPour(stations: List<Station>) {
