@@ -1,4 +1,5 @@
 // A basket's quantity box, on a link that's slow or down.
+import random
 import test_tabs { BrowserTab, css, role }
 import server/scenarios { TestClient, wait }
 import ./account { joined }
@@ -35,5 +36,48 @@ test "on a slow link, every key press in the quantity counts" with scenarios, te
     place_by_form(tab)
     wait(5s)
     expect ordered(ann) == [8]
+  })
+}
+
+test "whatever the link does, the boxes and then the order have what was last chosen" (seed: u32)
+    with scenarios, test_tabs {
+  set_time_limit(5m)
+  play(() => {
+    (shop, ann) = (open_full_shop(), joined("ann"))
+    fill(ann, [(shop.jaw, :display, 15), (shop.skull, :study, 15)])
+    (tab, boxes) = (ann.open_tab("/basket"), [jaws, "How many of Skull, study"])
+    tab.type("School or museum", "Naracoorte High")
+    tab.type("Delivery address", "1 Cave Road")
+
+    var rng = random.new(seed), chosen: List<Int> = [15, 15]
+    for _ in 0..8 {
+      delay = Duration.from_ms(rng.below(1500))
+      tab.set_network(
+        match rng.below(8) {
+          0 => :lost_request(1)
+          1 => :lost_reply(1)
+          2 => :repeat(delay)
+          3..=4 => :late_reply(delay)
+          else => :late_request(delay)
+        },
+        optional: true,
+      )
+
+      (at, is_more) = (rng.below(2), rng.below(3) > 0)
+      tab.press_in(boxes[at], if is_more { "down" } else { "up" })
+      chosen[at] += if is_more { 1 } else { -1 }
+      wait(Duration.from_ms(rng.below(400)))
+      expect boxes.map(box => tab.value(box)) == chosen.map(it => "{it}")
+    }
+
+    // She orders as soon as the page lets her.
+    while tab.is_disabled("Place order") {
+      wait(200ms)
+      expect boxes.map(box => tab.value(box)) == chosen.map(it => "{it}")
+    }
+
+    tab.click("Place order")
+    wait(15s)
+    expect ordered(ann) == chosen
   })
 }
