@@ -43,6 +43,7 @@ None.
 - A customer may have 40 items open, and may place 100 in any 24 hours, counting those that they cancel. A basket that would pass either is refused whole. The limits are for each account, so one can hold 1,200 casts.
 - Anyone can join and order study quality, with nobody's approval. The preparator sees who ordered and why, and can cancel with a reason.
 - A basket shows today's prices, and how many of each item's casts would wait. If it has a bone at both qualities, the study item takes its places first.
+- A quantity shows as it was last chosen while that's being saved, and the order can't be placed until it has been. If it can't be saved, it goes back to the saved quantity, with a notice.
 - The delivery form starts with the last order's school or museum and address, no note, and "Send as they're made". It stays as the customer left it while they move about the app, reload or empty the basket, and then offers to discard it. It's kept on that device only, until they sign out or place an order from anywhere.
 - An order is accepted at once as far as there's room, and the rest of it waits. Nothing is ordered if a bone is off sale, or its details have changed since the basket was shown, or more of an item would wait than was shown. The refusal names the bone, and the basket stays. It's also refused if the basket has been changed in another window.
 - A bone that's off sale can't be added to a basket or ordered. It stays in any basket that has it, and its open items carry on.

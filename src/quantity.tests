@@ -39,6 +39,28 @@ test "on a slow link, every key press in the quantity counts" with scenarios, te
   })
 }
 
+test "a quantity that can't be saved goes back to the saved one, and the page says so"
+    with scenarios, test_tabs {
+  play(() => {
+    (shop, ann) = (open_full_shop(), joined("ann"))
+    fill(ann, [(shop.jaw, :display, 2)])
+    tab = ann.open_tab("/basket")
+    tab.press_in(jaws, "down")
+    tab.set_network(:offline)
+    for _ in 0..3 { tab.press_in(jaws, "down") }
+    expect tab.value(jaws) == "6" and tab.is_disabled("Place order")
+    wait(40s)
+    expect tab.value(jaws) == "3"
+    expect tab.has_text(role(:alert), "{jaws}: The server can't be reached.")
+
+    tab.set_network(:ok)
+    wait(15s)
+    expect saved(ann) == [3]
+    place_by_form(tab)
+    expect ordered(ann) == [3]
+  })
+}
+
 test "whatever the link does, the boxes and then the order have what was last chosen" (seed: u32)
     with scenarios, test_tabs {
   set_time_limit(5m)

@@ -22,7 +22,7 @@ view BasketScreen() at "/basket" in Shell {
 
   // A quantity of none removes the item.
   action change(item: ItemKey, quantity: Quantity?) {
-    queue if running
+    overlap if running  // so that each call is pending at once. The page still sends them in turn.
 
     match quantity {
       some(count) => await Server.basket.set_quantity(item, count)
@@ -82,6 +82,9 @@ fn least_waiting(agreed: Quote, latest: Quote) -> Quote {
 }
 
 view ItemRow(item: QuotedItem, on.change: Quantity?) {
+  // What they last chose, until that's saved or has failed.
+  live quantity = Server.basket.set_quantity.pending_for(item.item)?.quantity else item.quantity
+
   name = "{item.bone.name}, {item.item.quality.name}"
 
   <li>
@@ -97,7 +100,7 @@ view ItemRow(item: QuotedItem, on.change: Quantity?) {
         <span class="status success">"None would wait"</span>
       }
     </div>
-    <select aria-label="How many of {name}" value={item.quantity} on.change={on.change(value)}>
+    <select aria-label="How many of {name}" value={@quantity} on.change={on.change(value)}>
       for count in 1..=max_quantity { <option value="{count}">"{count}"</option> }
     </select>
     <b class="number price">{words.dollars(item.price)}</b>
