@@ -1,12 +1,21 @@
 // Nothing that anyone types may change how the app's own words and numbers read.
-import test_tabs { css }
-import server/scenarios
-import ../share/ordering { Checkout }
-import ./account { joined }
-import ./basket { open_full_shop }
+import calls { Edit, Seen }
+import random
+import test_tabs { BrowserTab, css }
+import server/scenarios { anonymous, checkpoint, wait }
+import ../share/bone { Bone }
+import ../share/limits { Limits }
+import ../share/ordering { Checkout, Sending }
+import ./account { joined, mailed_code, signed_in }
+import ./basket { fill, open_full_shop }
+import ./catalog { add_bone, sample_bone }
 import ./main { play }
-import ./orders { buy, delivery }
-import ./pours { pour }
+import ./orders { buy, delivery, placing, seen_by }
+import ./pours { next_on, pour }
+import ./people
+import ./reset
+import ./molds
+import ./tracking
 
 const hebrew = "מוזיאון הטבע"
 
@@ -48,5 +57,114 @@ test "an order's number reads the same after any name, on the bench and the pack
     tab.click("Send 1 cast")
     expect tab.texts(css("dialog h2, dialog .address"))
       == ["Packing slip for order {number}", "{name} 1 Cave Road"]
+  })
+}
+
+// ## Every field, on every screen
+
+// Those that Unicode's bidirectional algorithm doesn't just lay out from left to right.
+const right_to_left =
+  "\u{5d0}\u{628}\u{78b}\u{7ca}\u{8a0}\u{fb2a}\u{fefb}\u{10900}\u{1e900}\u{663}\u{200f}\u{61c}"
+
+const controls = "\u{202a}\u{202b}\u{202c}\u{202d}\u{202e}\u{2066}\u{2067}\u{2068}\u{2069}"
+const paragraph_ends = "\n\r\u{1c}\u{1d}\u{1e}\u{85}\u{2029}"
+
+fn odd_text(seed: u32) -> Text {
+  var rng = random.new(seed), text = "A"
+  for _ in 0..8 {
+    kind =
+      [right_to_left, right_to_left, controls, controls, paragraph_ends, "a1 (.\t"][rng.below(6)]
+    var choices = List<Char>()
+    for char in kind.chars { choices.push(char) }
+    text.push_char(choices[rng.below(choices.size)])
+  }
+
+  text + " z"
+}
+
+// The text as far as the first character that could move what's around it, or none if none could.
+// Right-to-left letters are only safe inside an isolate, which has to close within its paragraph.
+fn first_leak(text: Str) -> Text? {
+  var is_isolated = false, so_far = ""
+  for char in text.chars {
+    so_far.push_char(char)
+    if char == (if is_isolated { '\u{2069}' } else { '\u{2068}' }) {
+      is_isolated = not is_isolated
+    } else if controls.contains("{char}")
+        or (if is_isolated { paragraph_ends } else { right_to_left }).contains("{char}") {
+      return so_far
+    }
+  }
+
+  if is_isolated { so_far } else { none }
+}
+
+fn expect_no_leak(tab: BrowserTab) {
+  for text in tab.texts(css("body")) + [tab.title()] { expect first_leak(text) == none }
+}
+
+test "odd text in every field moves nothing else on any screen, or in a refusal or a mail"
+    with scenarios, test_tabs {
+  set_time_limit(5m)
+  play(() => {
+    (odd, admin, since) = (odd_text(u32(each(0..8))), signed_in("admin"), checkpoint())
+    admin.send(Server.people.invite(odd, "pat@example.com", :preparator))
+    anonymous().send(Server.reset.set_password(mailed_code("pat", since), "a-password"))
+    admin.send(Server.people.invite(odd, "\u{5d0}@example.com", :customer))
+    pat = signed_in("pat")
+    bone = Bone { ..sample_bone(odd), species: odd, description: odd }
+    id = pat.send(Server.catalog.add(bone))
+    pat.send(Server.molds.add(id, Limits { expected: 6, sharp: 0 }))
+
+    // Order 1001 has had a parcel and a canceled item, 1002 is held up, and 1003 is canceled.
+    for sending in [Sending.as_made, :together, :as_made] {
+      fill(pat, [(id, :display, 3), (id, :study, 1)])
+      _ = pat.send(placing(pat, checkout: Checkout {
+        institution: odd,
+        address: odd,
+        note: odd,
+        sending,
+      }))
+    }
+
+    pat.send(Server.pours.record(next_on(pat, id), :good, odd))
+    admin.send(Server.orders.send(seen_by(admin, 1001), odd))
+    admin.send(Server.orders.cancel(seen_by(admin, 1003), odd))
+    study = admin.send(Server.tracking.one(1001)).items[1].standing
+    admin.send(Server.orders.cancel(Seen.of(study), odd))
+    pour(pat, id, [:good])
+    fill(pat, [(id, :display, 1)])
+    _ = buy(admin, add_bone(admin, "Skull"), :display, 1)
+
+    tab = pat.open_tab("/")
+    for path in [
+      "/", "/bones/{id}", "/basket", "/orders", "/orders/1001", "/orders/1002", "/orders/1003",
+      "/bench", "/bench/bones/{id}", "/bench/bones/{id}/edit", "/all-orders", "/people", "/account",
+    ] {
+      tab.visit(path)
+      expect_no_leak(tab)
+    }
+
+    for (path, button) in [
+      ("/bench", css(".job button")),
+      ("/orders/1001", "Send 1 cast"),
+      ("/orders/1002", css(".item:first-child button", text: "Cancel item")),
+      ("/all-orders", "Filter by Bone"),
+    ] {
+      tab.visit(path)
+      tab.click(button)
+      expect_no_leak(tab)
+    }
+
+    as_shown = placing(pat)
+    _ = pat.send(Server.catalog.update(id, Edit.of(bone, Bone { ..bone, is_on_sale: false })))
+    expect pat.send(as_shown) fails e and first_leak(e.message) == none
+    expect fill(pat, [(id, :study, 1)]) fails e and first_leak(e.message) == none
+    expect pat.send(Server.orders.send(seen_by(pat, 1002), "")) fails e
+      and first_leak(e.message) == none
+
+    wait(1m)
+    mails = since.outgoing_calls("MAIL pat@example.com")
+    expect mails.size > 3 and mails.filter_map(mail => first_leak(mail.body)) == []
   })
 }
