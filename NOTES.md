@@ -32,6 +32,7 @@ None.
 - A basket is seen and changed by its owner alone, and not by staff. It reserves nothing.
 - A preparator also lists bones and molds, records pours, and sees, sends, switches and cancels any order. They can invite and disable customers.
 - Only staff mark an order as urgent, or take the mark off. The mark covers all of the order's items.
+- Nothing that anyone types changes how the app's own words and numbers read, on any page or the packing slip.
 - An admin can do all that a preparator can, and gives out the roles.
 - An order keeps the items that it was placed with, and an item that's all sent or is canceled stays that way. An order that's sent as it's made never goes back to being sent together.
 
@@ -89,3 +90,7 @@ Here each item counts as an order of its own, and is as old as the order that it
 - News that hasn't gone yet is repeated under the next, so an order's latest mail starts with its latest news. A mail is given up if the relay refuses it or is down for three days, and the news is then only on the order's page.
 - News names each bone as it was called at the time, and its quality. Orders from before there were baskets have one item, sent as it's made, and their earlier news keeps its words, which name no bone.
 - A disabled customer keeps their places until staff cancel their orders, and is still emailed.
+
+**Typed text**
+
+- Text in any script is accepted, and is saved as it was typed. Pages and mail show Hebrew or Arabic from right to left in its own place, as in a name and then its order's number. They ignore any invisible character in it that overrides or embeds a direction.

@@ -1,4 +1,5 @@
 // The things that can happen to an order, in the words that its page and its emails use.
+import ./typed { isolate }
 import ./bone { Quality }
 
 pub type Cause = failed_pour | worn_mold
@@ -23,7 +24,7 @@ pub data Mention { bone: Text, quality: Quality, count: Int, waiting: Int = 0 }
 pub fn Happening.describe(self, mentions: [Mention]) -> Text {
   var text = @sentence()
   for mention in mentions {
-    text.add("\n{mention.count} × {mention.bone}, {mention.quality.name}")
+    text.add("\n{mention.count} × {isolate(mention.bone)}, {mention.quality.name}")
     if mention.waiting > 0 { text.add(" ({mention.waiting} waiting)") }
   }
 
@@ -42,9 +43,10 @@ fn Happening.sentence(self) -> Text {
     :shifted(:pushed_off(cause), count) =>
       "{explain(cause)}, so {casts(count)} must wait for a new mold."
     :shifted(:broken, count) => "{casts(count)} had to be written off, and will be replaced."
-    :sent(count, note) => "{casts(count)} sent. {note}".trim()
-    :canceled(by_staff, reason) => "Canceled by {who(by_staff)}. {reason}".trim()
-    :item_canceled(by_staff, reason) => "An item was canceled by {who(by_staff)}. {reason}".trim()
+    :sent(count, note) => "{casts(count)} sent. {isolate(note)}".trim()
+    :canceled(by_staff, reason) => "Canceled by {who(by_staff)}. {isolate(reason)}".trim()
+    :item_canceled(by_staff, reason) =>
+      "An item was canceled by {who(by_staff)}. {isolate(reason)}".trim()
     :switched(by_staff) => "Switched to “Send as they're made” by {who(by_staff)}."
     :marked(true) => "Marked as urgent by the fossil site."
     :marked(false) => "The fossil site took off the urgent mark."

@@ -4,6 +4,7 @@ import server/backend { Tx, User }
 import server/private_rows { Private }
 import ../share/bone { Bone, Dollars, Quality }
 import ../share/ordering { ItemKey, Quantity, max_items, max_quantity }
+import ../share/typed { isolate }
 import ./access
 import ./state { Basket, State }
 
@@ -54,7 +55,10 @@ export mutation add(
   quantity: Quantity,
 ) {
   bone = access.specimen(db, bone_id).bone
-  if not bone.is_on_sale { fail calls.invalid("{bone.name} has been taken off sale.") }
+  if not bone.is_on_sale {
+    fail calls.invalid("{isolate(bone.name)} has been taken off sale.")
+  }
+
   key = ItemKey { bone_id, quality }
   var items = access.basket(db, user).items
   if not items.has(key) and items.size >= max_items {

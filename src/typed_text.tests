@@ -6,6 +6,7 @@ import server/scenarios { anonymous, checkpoint, wait }
 import ../share/bone { Bone }
 import ../share/limits { Limits }
 import ../share/ordering { Checkout, Sending }
+import ../share/typed { isolate }
 import ./account { joined, mailed_code, signed_in }
 import ./basket { fill, open_full_shop }
 import ./catalog { add_bone, sample_bone }
@@ -102,6 +103,21 @@ fn first_leak(text: Str) -> Text? {
 fn expect_no_leak(tab: BrowserTab) {
   for text in tab.texts(css("body")) + [tab.title()] { expect first_leak(text) == none }
 }
+
+test "isolated text can't move what's around it, and loses only its controls" (seed: u32) {
+  odd = odd_text(seed)
+  expect first_leak(isolate(odd)) == none
+  expect without_controls(isolate(odd)) == without_controls(odd)
+}
+
+fn without_controls(text: Str) -> Text {
+  var rest = Text(text)
+  for control in controls.chars { rest = rest.replace("{control}", "") }
+  rest
+}
+
+expect isolate("St Mary’s 🦴\n1 Cave Road") == "St Mary’s 🦴\n1 Cave Road"
+expect isolate("{hebrew} 5\nIsrael") == "{isolated("{hebrew} 5")}\nIsrael"
 
 test "odd text in every field moves nothing else on any screen, or in a refusal or a mail"
     with scenarios, test_tabs {

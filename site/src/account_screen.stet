@@ -1,4 +1,5 @@
 // A user's own account.
+import /share/typed { isolate }
 import /src/account
 import ./layout { Field, Shell }
 
@@ -8,7 +9,7 @@ view AccountScreen() at "/account" in Shell {
 
   <title>"Your account"</title>
   <header>
-    <hgroup><h1>"Your account"</h1><p>{@me.name}</p></hgroup>
+    <hgroup><h1>"Your account"</h1><p>{isolate(@me.name)}</p></hgroup>
     <button class="narrow-only" on.click={Server.sign_out("/")}>"Sign out"</button>
   </header>
   <form

@@ -5,6 +5,7 @@ import drafts
 import editing { Draft }
 import router
 import /share/ordering { Checkout, ItemKey, Quantity, Sending, max_quantity }
+import /share/typed { isolate }
 import /src/basket { Quote, QuotedItem }
 import /src/orders
 import /src/tracking { Delivery }
@@ -85,7 +86,7 @@ view ItemRow(item: QuotedItem, on.change: Quantity?) {
   // What they last chose, until that's saved or has failed.
   live quantity = Server.basket.set_quantity.pending_for(item.item)?.quantity else item.quantity
 
-  name = "{item.bone.name}, {item.item.quality.name}"
+  name = "{isolate(item.bone.name)}, {item.item.quality.name}"
 
   <li>
     <span class="plate thumbnail wide-only"><Drawing shape={item.bone.shape}/></span>

@@ -1,4 +1,5 @@
 // One bone, as customers see it.
+import /share/typed { isolate }
 import /src/account
 import /src/catalog
 import /src/strips { Strip }
@@ -14,14 +15,14 @@ view BoneScreen(id: Text) at "/bones/{id}" in Shell {
   live viewer = await Server.account.viewer()
   live bone = @listing.bone
 
-  <title>{@bone.name}</title>
+  <title>{isolate(@bone.name)}</title>
   <header>
-    <hgroup><h1>{@bone.name}</h1><p><i>{@bone.species}</i></p></hgroup>
+    <hgroup><h1>{isolate(@bone.name)}</h1><p><i>{isolate(@bone.species)}</i></p></hgroup>
   </header>
   <div class="two-columns">
     <div class="stack">
       <div class="plate"><Drawing shape={@bone.shape}/></div>
-      <p class="prose">{@bone.description}</p>
+      <p class="prose">{isolate(@bone.description)}</p>
       <Molds strips={@strips}/>
     </div>
     if not @bone.is_on_sale {

@@ -1,5 +1,6 @@
 // The first screen, which anyone can see.
 import text_search
+import /share/typed { isolate }
 import /src/catalog { Listing }
 import ./drawing { Drawing }
 import ./layout { Shell }
@@ -36,8 +37,8 @@ view BoneCard(listing: Listing) {
   <li class="card">
     <Drawing shape={listing.bone.shape}/>
     <hgroup>
-      <h2><a href="/bones/{listing.id}">{listing.bone.name}</a></h2>
-      <p><i>{listing.bone.species}</i></p>
+      <h2><a href="/bones/{listing.id}">{isolate(listing.bone.name)}</a></h2>
+      <p><i>{isolate(listing.bone.species)}</i></p>
     </hgroup>
     for offer in listing.offers {
       <p class="offer">

@@ -5,6 +5,7 @@ import router
 import widgets/dialog
 import widgets/toasts
 import widgets/tooltips
+import /share/typed { isolate }
 import /src/account
 import ./sign_in { SignInAgain }
 
@@ -67,7 +68,7 @@ pub view Shell(children: view()) in Layout {
         if @viewer is some(viewer) {
           <a class="account" href="/account" aria-label="Your account">
             <Avatar name={viewer.name}/>
-            <span class="wide-only">{viewer.name}</span>
+            <span class="wide-only">{isolate(viewer.name)}</span>
           </a>
           <button class="ghost small wide-only" on.click={Server.sign_out("/")}>"Sign out"</button>
         } else {

@@ -4,6 +4,7 @@ import calls
 import icons { Icon }
 import page { Window }
 import widgets/dialog
+import /share/typed { isolate }
 import /src/orders
 import /src/tracking { OrderDetails, Standing }
 import ./layout { Field }
@@ -105,7 +106,7 @@ view PackingSlip(details: OrderDetails) {
   order = details.summary
 
   <h2>"Packing slip for order {order.number}"</h2>
-  <p class="prose address">"{order.institution}\n{details.address}"</p>
+  <p class="prose address">"{isolate(order.institution)}\n{isolate(details.address)}"</p>
   <ol class="packing">
     for item in details.items key item.summary.item {
       for made in item.standing.made key (made.cast.mold, made.cast.number) {

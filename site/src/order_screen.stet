@@ -1,5 +1,6 @@
 // One order, for its customer or for staff.
 import locale
+import /share/typed { isolate }
 import /src/account
 import /src/order { Event }
 import /src/strips { Strip }
@@ -177,11 +178,11 @@ view Facts(details: OrderDetails) {
     <dt>"Total"</dt>
     <dd class="total"><b>{words.dollars(order.total)}</b></dd>
     <dt>"Ordered"</dt>
-    <dd>"{locale.moment_date(order.placed_at)}, by {order.customer}"</dd>
+    <dd>"{locale.moment_date(order.placed_at)}, by {isolate(order.customer)}"</dd>
     <dt>"Email"</dt>
-    <dd class="prose">{details.email}</dd>
+    <dd class="prose">{isolate(details.email)}</dd>
     <dt>"Deliver to"</dt>
-    <dd class="prose">"{order.institution}\n{details.address}"</dd>
+    <dd class="prose">"{isolate(order.institution)}\n{isolate(details.address)}"</dd>
     <dt>"Sending"</dt>
     <dd class="row">
       <span class="sending">{details.sending.label}</span>
@@ -191,7 +192,7 @@ view Facts(details: OrderDetails) {
     </dd>
     if not details.note.is_blank() {
       <dt>"Purpose"</dt>
-      <dd class="prose">{details.note}</dd>
+      <dd class="prose">{isolate(details.note)}</dd>
     }
   </dl>
 }

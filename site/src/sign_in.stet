@@ -2,6 +2,7 @@
 import calls
 import router
 import /share/joining { anyone_may_join }
+import /share/typed { isolate }
 import /src/account
 import ./layout { Doorway, Field }
 
@@ -20,7 +21,7 @@ view SignInScreen(bone: Text? = none) at "/sign-in" in Doorway {
     }
   }
 
-  <p>"Welcome, {@me.name}."</p>
+  <p>"Welcome, {isolate(@me.name)}."</p>
 }
 
 pub view SignInForm() {

@@ -1,6 +1,7 @@
 // How things are worded on more than one screen.
 import locale
 import /share/bone { Dollars }
+import /share/typed { isolate }
 import /src/strips { Strip }
 import /src/tracking { ItemSummary }
 
@@ -24,7 +25,7 @@ pub fn stock(available: Int) -> Text {
 
 pub fn cast(position: Int, number: Int) -> Text { "{mold(position)}, cast {number}" }
 
-pub fn item_name(item: ItemSummary) -> Text { "{item.bone}, {item.item.quality.name}" }
+pub fn item_name(item: ItemSummary) -> Text { "{isolate(item.bone)}, {item.item.quality.name}" }
 
 pub fn contents(item: ItemSummary) -> Text { "{item.quantity} × {item_name(item)}" }
 

@@ -2,6 +2,7 @@
 import icons { Icon }
 import /share/bone { Quality }
 import /share/ordering { Sending }
+import /share/typed { isolate }
 import /src/bench { BenchMold, NextPour, Run, Station }
 import ../drawing { Drawing }
 import ../layout { Shell }
@@ -102,7 +103,7 @@ view ToPour(stations: List<Station>) {
         <div class="row">
           <div class="grow">
             <h3>
-              <a href="/bench/bones/{job.next.bone_id}">{job.bone}</a>
+              <a href="/bench/bones/{job.next.bone_id}">{isolate(job.bone)}</a>
               <span class="muted">" · {words.cast(job.next.mold, job.next.number)}"</span>
             </h3>
             <TagLine tag={job.next.tag} is_urgent={job.mold.queue[0].is_urgent}/>
@@ -127,7 +128,7 @@ view MoldsToMake(stations: List<Station>) {
   <ul class="list shortages">
     for station in stations {
       <li>
-        <div><a href="/bench/bones/{station.id}">{station.bone.name}</a></div>
+        <div><a href="/bench/bones/{station.id}">{isolate(station.bone.name)}</a></div>
         if station.waiting.any(it => it.is_urgent) { <UrgentBadge/> }
         for quality in Quality.all {
           count = station.waiting.filter(it => it.tag.quality == quality).sum(it => it.count)
@@ -163,7 +164,7 @@ fn parcels(stations: [Station]) -> List<Parcel> {
         is_urgent: batch.is_urgent,
       })
 
-      parcel.contents.push("{batch.count} × {station.bone.name}, {batch.tag.quality.name}")
+      parcel.contents.push("{batch.count} × {isolate(station.bone.name)}, {batch.tag.quality.name}")
     }
   }
 
@@ -203,7 +204,7 @@ view BoneRow(station: Station) {
   <li>
     <span class="plate thumbnail"><Drawing shape={station.bone.shape}/></span>
     <div>
-      <a href="/bench/bones/{station.id}">{station.bone.name}</a>
+      <a href="/bench/bones/{station.id}">{isolate(station.bone.name)}</a>
       if in_use.is_empty() { <small>"No mold in use"</small> }
       for mold in in_use key mold.strip.mold {
         <small>"{words.mold(mold.strip.mold)}: {words.life_left(mold.strip)}"</small>

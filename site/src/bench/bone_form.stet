@@ -2,6 +2,7 @@
 import editing { Draft }
 import router
 import /share/bone { Bone, Shape }
+import /share/typed { isolate }
 import /src/account
 import /src/catalog
 import ../drawing { Drawing }
@@ -30,8 +31,8 @@ view EditBone(id: Text) at "/bench/bones/{id}/edit" in Shell {
   live listing = await Server.catalog.listing(id)
   var draft = Draft.of(@listing.bone)
 
-  <title>"Edit {@listing.bone.name}"</title>
-  <h1>"Edit {@listing.bone.name}"</h1>
+  <title>"Edit {isolate(@listing.bone.name)}"</title>
+  <h1>"Edit {isolate(@listing.bone.name)}"</h1>
   <form
     edits={edit @draft}
     key={id}

@@ -4,6 +4,7 @@ import locale
 import extra/data_table { DataTable, FilterOption, Query }
 import /share/bone { Dollars, Quality }
 import /share/ordering { Stage }
+import /share/typed { isolate }
 import /src/tracking { OrderSummary }
 import ../layout { Shell }
 import ../order_parts { StageBadge, UrgentBadge }
@@ -30,7 +31,7 @@ fn Row.new(order: OrderSummary) -> Row {
     number,
     institution,
     customer,
-    bone: Set.of(items.map(it => it.bone)).keys(),
+    bone: Set.of(items.map(it => isolate(it.bone))).keys(),
     quality: Quality.all.filter(quality => items.any(it => it.item.quality == quality)),
     tally: words.tally(items),
     stage,
@@ -88,7 +89,7 @@ view OrdersScreen(
       match field {
         "number" => <a class="row-link" href="/orders/{row.number}">"{row.number}"</a>
         "institution" => <div>
-          {row.institution}<br/><small class="muted">{row.customer}</small>
+          {isolate(row.institution)}<br/><small class="muted">{isolate(row.customer)}</small>
         </div>
         "quality" => <span class="qualities">
           for quality in row.quality { <span class="badge {quality.name}">{quality.label}</span> }

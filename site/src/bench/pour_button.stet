@@ -4,6 +4,7 @@ import icons { Icon }
 import widgets/dialog
 import widgets/toasts
 import /share/ordering { Note }
+import /share/typed { isolate }
 import /src/bench { BenchMold, NextPour, Tag }
 import /src/casting/mold { Outcome }
 import /src/pours
@@ -24,14 +25,14 @@ pub view PourButton(bone: Str, mold: BenchMold, next: NextPour) {
 
   <button
     class="primary"
-    aria-label="Record a pour of {bone}, {words.mold(next.mold)}"
+    aria-label="Record a pour of {isolate(bone)}, {words.mold(next.mold)}"
     on.click={@is_open = true}
   >
     <Icon name={icons.paint_bucket}/>"Record pour"
   </button>
   if @is_open {
     <dialog.Dialog aria-label="Record a pour" on.close={@is_open = false}>
-      <hgroup><h2>{words.cast(next.mold, next.number)}</h2><p>{bone}</p></hgroup>
+      <hgroup><h2>{words.cast(next.mold, next.number)}</h2><p>{isolate(bone)}</p></hgroup>
       // allow(unchecked-edit): this adds a pour, and its fields start empty.
       <form key={next.number} on.submit={await record(form)}>
         if next.tag?.quality == :display and mold.strip.sharp_left > 0 {

@@ -2,6 +2,7 @@
 import fields
 import locale
 import extra/data_table
+import /share/typed { isolate }
 import /src/casting/mold { Outcome }
 import /src/pours { LoggedPour }
 import ../words
@@ -34,7 +35,7 @@ pub view PourLog(pours: List<LoggedPour>) {
         "outcome" if row.outcome is :good => <span class="status success">"Good"</span>
         "outcome" => <span class="status danger">"Failed"</span>
         "at" => "{locale.date_time(row.at)}"
-        else => "{@table.cell_text(row, field)}"
+        else => "{isolate(@table.cell_text(row, field))}"
       }
     }
   </data_table.Table>

@@ -1,5 +1,6 @@
 // One bone, as the preparator sees it.
 import icons { Icon }
+import /share/typed { isolate }
 import /src/bench { Batch, Spare }
 import /src/pours
 import ../layout { Shell }
@@ -17,12 +18,12 @@ view StationScreen(id: Text) at "/bench/bones/{id}" in Shell {
   live bone = @station.bone
   var is_adding_mold = false
 
-  <title>{@bone.name}</title>
+  <title>{isolate(@bone.name)}</title>
   <header>
     <hgroup>
-      <h1>{@bone.name}</h1>
+      <h1>{isolate(@bone.name)}</h1>
       <p>
-        <i>{@bone.species}</i>
+        <i>{isolate(@bone.species)}</i>
         if not @bone.is_on_sale { " · Off sale" }
       </p>
     </hgroup>

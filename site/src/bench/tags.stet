@@ -1,4 +1,5 @@
 // How the bench names the order that a cast is for.
+import /share/typed { isolate }
 import /src/bench { Tag }
 import ../order_parts { UrgentBadge }
 
@@ -16,4 +17,4 @@ pub view TagLine(tag: Tag?, is_urgent: Bool) {
   </span>
 }
 
-pub fn describe(tag: Tag) -> Text { "{tag.institution} ({tag.order})" }
+pub fn describe(tag: Tag) -> Text { "{isolate(tag.institution)} ({tag.order})" }
