@@ -184,3 +184,20 @@ test "odd text in every field moves nothing else on any screen, or in a refusal 
     expect mails.size > 3 and mails.filter_map(mail => first_leak(mail.body)) == []
   })
 }
+
+test "nor does it in the question about someone else's change to a bone" with scenarios, test_tabs {
+  play(() => {
+    (admin, was, odd) = (signed_in("admin"), sample_bone("Skull"), "Theirs \u{202e}")
+    id = add_bone(admin, was.name)
+    tab = admin.open_tab("/bench/bones/{id}/edit")
+    for field in ["Name", "Species", "Description"] { tab.type(field, "Mine") }
+    theirs = Bone { ..was, name: odd, species: odd, description: odd }
+    _ = admin.send(Server.catalog.update(id, Edit.of(was, theirs)))
+    wait(5s)
+    tab.click("Save")
+    expect tab.count(
+      css(".field-error", showing: "This changed to “Theirs ” while you were editing.")
+    ) == 3
+    expect_no_leak(tab)
+  })
+}
