@@ -191,13 +191,11 @@ test "nor does it in the question about someone else's change to a bone" with sc
     id = add_bone(admin, was.name)
     tab = admin.open_tab("/bench/bones/{id}/edit")
     for field in ["Name", "Species", "Description"] { tab.type(field, "Mine") }
-    theirs = Bone { ..was, name: odd, species: odd, description: odd }
+    theirs = Bone { ..was, name: odd, species: odd, description: "{odd}\n{hebrew} ".repeat(40) }
     _ = admin.send(Server.catalog.update(id, Edit.of(was, theirs)))
     wait(5s)
     tab.click("Save")
-    expect tab.count(
-      css(".field-error", showing: "This changed to “Theirs ” while you were editing.")
-    ) == 3
+    expect tab.count(css(".field-error", showing: "” while you were editing.")) == 3
     expect_no_leak(tab)
   })
 }

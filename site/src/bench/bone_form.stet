@@ -1,5 +1,6 @@
 // Listing a bone, and changing what the catalog says about it.
 import editing { Draft }
+import notices { Notices }
 import router
 import /share/bone { Bone, Shape }
 import /share/typed { isolate }
@@ -49,15 +50,22 @@ view BoneFields(edit bone: Draft<Bone>, back_to: Href) {
   <div class="two-columns">
     <div class="stack">
       <div class="field-row">
-        <Field label="Name" hint="Such as Marsupial lion skull" value={edit @bone.name} required/>
-        <Field
-          label="Species"
-          hint="Such as Thylacoleo carnifex"
-          value={edit @bone.species}
-          required
-        />
+        <div>
+          <Field label="Name" hint="Such as Marsupial lion skull" value={edit @bone.name} required/>
+          <TextNotices field="name"/>
+        </div>
+        <div>
+          <Field
+            label="Species"
+            hint="Such as Thylacoleo carnifex"
+            value={edit @bone.species}
+            required
+          />
+          <TextNotices field="species"/>
+        </div>
       </div>
       <label>"Description" <textarea rows="4" value={edit @bone.description}></textarea></label>
+      <TextNotices field="description"/>
       <div class="field-row">
         <Field label="Study price ($)" inputmode="decimal" value={edit @bone.study_price} required/>
         <Field
@@ -83,4 +91,15 @@ view BoneFields(edit bone: Draft<Bone>, back_to: Href) {
     <button class="primary">"Save"</button>
     <button type="button" on.click={router.push(back_to)}>"Cancel"</button>
   </div>
+}
+
+// A text field's messages, which quote what someone else has saved in it meanwhile.
+view TextNotices(field: Str) {
+  <Notices field={field}>
+    view show(notice) {
+      // `notice.quote` is empty here, so this isolates all that comes before a closing quote.
+      text = notice.text.split_text("”").list().map(part => isolate(part)).join("”")
+      <small class="field-error">"{text} " <notices.Buttons notice={notice}/></small>
+    }
+  </Notices>
 }
