@@ -1,5 +1,8 @@
 #!/usr/bin/env python3
-"""Takes the largest order through the built server: 10 items of 30 casts, with the longest texts."""
+"""Takes the largest order through the built server: 10 items of 30 casts, with the longest texts.
+
+It then releases the largest mold's saved casts.
+"""
 import pathlib
 import sys
 
@@ -36,6 +39,27 @@ def pour_everything(staff, bones):
             staff.call("pours/record", seen=pour, outcome="good", note="")
 
 
+def release_a_full_drawer(staff):
+    """Saves all 200 casts of the largest mold, and then releases them to 7 display orders."""
+    bone = {"name": "Jaw", "species": "Diprotodon", "study_price": 1, "display_price": 1}
+    bone_id = staff.call("catalog/add", bone=bone)
+    saved = {"limits": {"expected": 200, "sharp": 200, "saves_sharp": True}, "is_retired": False}
+    staff.call("molds/add", bone_id=bone_id, limits=saved["limits"])
+    for _ in range(200):
+        pour = staff.call("bench/station", id=bone_id)["molds"][0]["next"]
+        staff.call("pours/record", seen=pour, outcome="good", note="")
+    for _ in range(7):
+        staff.call("basket/add", bone_id=bone_id, quality="display", quantity=30)
+        staff.call("orders/place", seen=staff.call("basket/mine"), checkout=CHECKOUT)
+
+    released = saved | {"limits": saved["limits"] | {"saves_sharp": False}}
+    shown = staff.call("molds/effects_of", bone_id=bone_id, mold=0, setup=released)
+    assert shown == {"pushed_off": 0, "sharp_given": 200}
+    change = {"was": saved, "now": released}
+    staff.call("molds/revise", bone_id=bone_id, mold=0, shown=shown, change=change)
+    assert staff.call("bench/station", id=bone_id)["drawer"] == []
+
+
 def main():
     admin = signed_in("admin")
     bones = [add_bone(admin, f"Bone {at}") for at in range(5)]
@@ -63,6 +87,8 @@ def main():
         ("waiting", 30_000_000),
         ("waiting", 30_000_000),
     ]
+
+    release_a_full_drawer(admin)
     for export, seconds in admin.slowest.items():
         print(f"{export}: {seconds * 1000:.0f} ms")
 
