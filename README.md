@@ -25,6 +25,10 @@ For placing an order:
 
 - An order that's placed has every item that was in its customer's basket and no other, each at its quantity and at its bone's price then. Picking the study or the display price for an item is only tested, and so is that a refusal saves nothing.
 
+For revising a mold:
+
+- Display orders get no more of the drawer's sharp casts than the count that's sent with the revision. That's checked on every call, and a revision that would give more is refused. That the dialog shows the right count, and sends the one that it shows, is only tested.
+
 For marking an order as urgent, or taking the mark off:
 
 - It changes that order's mark and nothing else in any order, so none costs any more or less. Everyone is owed what they were, and keeps their made casts and their molds.
@@ -68,17 +72,20 @@ The proofs take Stet's store on trust, and say nothing of a call that panics or 
 - The limit of 40 open items, and that an order, a pour, a parcel or a cancel is stopped if what the person saw has changed.
 - That a parcel for an order that's sent as it's made takes every made cast, and that a cancel covers just the items that were asked for.
 - That orders saved before there were baskets keep their numbers, places, prices and history.
+- That the delivery form and the quantities stay as the customer chose them, on random trips round the app and on a bad link, and that the order then has them.
+- The sequence of "Pour next", and that marking an order never drops one of its molds there.
+- That typed text can't change how the app's own words and numbers read. The tests look for any character that could, on every screen that shows such text, apart from the brief welcome after signing in. How a browser then lays it out was only checked by hand.
 - Totals and statuses, the emails and their order, and everything on the page, such as which orders "Casts to send" lists. How the packing slip comes out on paper was only checked by hand.
 
-src/casting/plain.tests is a slow, plain version of the rules, which shares no logic with the code. src/casting/model.tests compares the two on random lives of a bone, and src/server_model.tests plays such lives of two bones, with orders of several items, through the real server. src/state.tests and src/ledger.tests break the rules on purpose. The other .tests files mostly drive the real server and page as several people, with races, lost replies, restarts and a mail relay that fails. The scripts in test/ run the built server on the largest order, and on data from before there were baskets.
+src/casting/plain.tests is a slow, plain version of the rules, which shares no logic with the code. src/casting/model.tests compares the two on random lives of a bone, and src/server_model.tests plays such lives of two bones, with orders of several items, through the real server. src/state.tests and src/ledger.tests break the rules on purpose. The other .tests files mostly drive the real server and page as several people, with races, lost replies, restarts and a mail relay that fails. The scripts in test/ run the built server on the largest order and the fullest drawer, and on data from before there were baskets.
 
 ## Finding your way
 
 - **src/casting/** is the heart of it, and has no server in it. Start at line.stet.
 - **src/state.stet** has what's saved and its rules, **src/ledger.stet** ties each item of an order to its bone's line, **src/orders.stet** places, marks, sends and cancels orders, and **src/access.stet** says who may see what. Most other files in src/ export what the screens call.
-- **site/src/** is the page, with the preparator's screens in bench/. **share/** has the types that both sides use.
+- **site/src/** is the page, with the preparator's screens in bench/. **share/** has the types that both sides use, and typed.stet there makes people's text safe to show among the app's own.
 
-The page uses Stet's look, data tables, dialogs, toasts and tooltips. It leaves out extra/sortable, since the rules decide the sequence and nobody may drag it, extra/data_table for the basket and the packing slip, which are plain lists with nothing to sort or page, and uploads, since each bone has a built-in drawing and no photo.
+The page uses Stet's look, data tables, drafts, dialogs, toasts and tooltips. It leaves out extra/sortable, since the rules decide the sequence and nobody may drag it, extra/data_table for the basket and the packing slip, which are plain lists with nothing to sort or page, and uploads, since each bone has a built-in drawing and no photo.
 
 ## Putting it online
 Stet's pages are experimental. Run `stet accept` whenever the saved types change. Orders from before there were baskets are upgraded as they're read, and those from before there was an urgent mark aren't urgent. Going back to a release without either takes a backup from before the upgrade.
