@@ -6,15 +6,14 @@ import ../share/limits { Limits }
 import ../share/ordering { Checkout }
 import ./account { joined, mailed_code, signed_in }
 import ./basket
+import ./helpers { add_skull, buy, buying, once_mail_has_gone, placing, pour, seen_by }
 import ./main { play }
-import ./molds { Effects, Setup, add_skull }
-import ./order { item_key }
-import ./order_mail { once_mail_has_gone }
-import ./orders { buy, buying, delivery, placing, seen_by }
+import ./molds { Effects, Setup }
 import ./people { invited }
-import ./pours { pour }
+import ./samples { delivery, item_key }
 import ./tracking { Standing }
 import ./reset
+import ./orders
 
 // This fails if a user can see or change what's another's, or use what's only for staff. It finds
 // each export by itself, and the list has what the app means to share.

@@ -1,57 +1,11 @@
 import calls { Edit }
 import tasks
 import server/scenarios { TestClient, anonymous, kill, start }
-import ../share/limits { Limits }
 import ./account { joined, signed_in }
-import ./catalog { add_bone, sample_bone }
+import ./helpers { add_bone, available, contents, fill, open_shop }
 import ./main { play }
-import ./molds { add_skull }
-import ./order { item_key }
-import ./orders { available }
-
-pub data Shop { admin: TestClient, skull: Text, jaw: Text, claw: Text }
-
-// The skull's mold saves its sharp casts, the jaw's has released them, and the claw has no mold.
-pub fn open_shop(jaw_casts: Int = 5, sharp_jaws: Int = 2) -> Shop {
-  admin = signed_in("admin")
-  skull = add_skull(admin, 10, 4, saves_sharp: true)
-  jaw = admin.send(Server.catalog.add(Bone {
-    ..sample_bone("Jaw"),
-    shape: :jaw,
-    study_price: 120,
-    display_price: 40,
-  }))
-
-  admin.send(Server.molds.add(jaw, Limits {
-    expected: jaw_casts,
-    sharp: sharp_jaws,
-    saves_sharp: false,
-  }))
-
-  claw =
-    admin.send(Server.catalog.add(Bone { ..sample_bone("Claw"), shape: :claw, display_price: 15 }))
-  Shop { admin, skull, jaw, claw }
-}
-
-// The jaw's mold has 8 casts with 5 sharp, and the claw has one of 4 with none.
-pub fn open_full_shop() -> Shop {
-  shop = open_shop(jaw_casts: 8, sharp_jaws: 5)
-  shop.admin.send(Server.molds.add(shop.claw, Limits { expected: 4, sharp: 0 }))
-  shop
-}
-
-pub fn fill(customer: TestClient, items: [(Text, Quality, Int)]) {
-  for (bone_id, quality, quantity) in items {
-    customer.send(Server.basket.add(bone_id, quality, quantity))
-  }
-}
-
-// Such as "3 display Jaw for 120.00, 1 waiting".
-pub fn contents(customer: TestClient) -> List<Text> {
-  customer.send(Server.basket.mine()).items.map(it => {
-    "{it.quantity} {it.item.quality.name} {it.bone.name} for {it.price}, {it.waiting} waiting"
-  })
-}
+import ./catalog
+import ./samples { item_key, sample_bone }
 
 test "a basket shows its prices and what would wait, lasts, and reserves nothing" with scenarios {
   play(() => {

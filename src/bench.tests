@@ -4,11 +4,11 @@ import ../share/bone { Shape }
 import ../share/limits { Limits }
 import ../share/ordering { Checkout }
 import ./account { joined, signed_in }
-import ./catalog { sample_bone }
+import ./helpers { buy, pour }
 import ./main { play }
-import ./orders
-import ./pours { pour }
 import ./molds
+import ./catalog
+import ./samples { sample_bone }
 
 fn add(staff: TestClient, name: Str, species: Str, shape: Shape, molds: [Limits]) -> Text {
   id = staff.send(Server.catalog.add(Bone { ..sample_bone(name), species, shape }))
@@ -18,7 +18,7 @@ fn add(staff: TestClient, name: Str, species: Str, shape: Shape, molds: [Limits]
 
 fn order(customer: TestClient, institution: Str, bone_id: Str, quality: Quality, quantity: Int) {
   checkout = Checkout { institution, address: "12 Cave Road\nNaracoorte SA 5271" }
-  _ = orders.buy(customer, bone_id, quality, quantity, checkout: checkout)
+  _ = buy(customer, bone_id, quality, quantity, checkout: checkout)
 }
 
 // A few days at a busy site. Returns the admin, a teacher and the id of the skull.

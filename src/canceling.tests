@@ -3,20 +3,12 @@ import calls { ExportCall, Seen }
 import test_tabs { css }
 import server/scenarios { TestClient, wait }
 import ./account { joined }
-import ./basket { fill, open_shop }
-import ./bench
-import ./history { story }
-import ./main { play }
-import ./order_mail { once_mail_has_gone }
-import ./orders { buy, placing, seen_by }
-import ./checkout { numbers, status }
-import ./pours { pour }
-import ./tracking { casts_of }
-
-// The call that cancels the item at this position in order 1001, as the person sees it now.
-pub fn canceling(person: TestClient, item: Size, reason: Str = "") -> ExportCall<()> {
-  Server.orders.cancel(Seen.of(person.send(Server.tracking.one(1001)).items[item].standing), reason)
+import ./helpers {
+  available, buy, canceling, casts_of, drawer, fill, numbers, once_mail_has_gone, open_shop,
+  placing, pour, seen_by, status, story,
 }
+import ./main { play }
+import ./orders
 
 test "canceling the study item passes its places to the same order's display item" with scenarios {
   play(() => {
@@ -45,7 +37,7 @@ test "canceling a whole order doesn't first give one of its items the other's pl
     expect story(ann, anns)[1..]
       == ["Canceled by the customer.\n2 × Jaw, study\n1 × Skull, display\n4 × Jaw, display"]
     expect story(bo, bos)[1..] == ["Found a place on a mold for 5 casts.\n5 × Jaw, display"]
-    expect status(ann, anns) == "Canceled, $0.00" and orders.available(shop.skull) == [4, 6]
+    expect status(ann, anns) == "Canceled, $0.00" and available(shop.skull) == [4, 6]
     wait(1m)
     expect since.outgoing_calls("MAIL ann@example.com").is_empty()
   })
@@ -68,7 +60,7 @@ test "a canceled item is charged for what it was sent, and the order carries on"
     shop.admin.send(Server.orders.send(seen_by(shop.admin, order), ""))
     pour(shop.admin, shop.jaw, [:good])
     ann.send(canceling(ann, 1))
-    expect shop.admin.send(Server.bench.station(shop.jaw)).drawer.map(it => it.number) == [4]
+    expect drawer(shop.admin, shop.jaw) == [4]
     expect status(ann, order) == "Accepted, $175.50"
     ann.send(canceling(ann, 0))
     expect status(ann, order) == "Canceled, $80.00"

@@ -1,15 +1,9 @@
 import test_tabs { css, open_tab }
 import server/scenarios { TestClient, anonymous }
 import ./account { joined, signed_in }
+import ./helpers { add_bone }
 import ./main { play }
-
-pub fn sample_bone(name: Str) -> Bone {
-  Bone { name, species: "Thylacoleo carnifex", study_price: 240, display_price: 95.50 }
-}
-
-pub fn add_bone(preparator: TestClient, name: Str) -> Text {
-  preparator.send(Server.catalog.add(sample_bone(name)))
-}
+import ./samples { sample_bone }
 
 test "a visitor sees the bones that are on sale, and no others" with scenarios, test_tabs {
   play(() => {

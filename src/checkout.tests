@@ -6,32 +6,16 @@ import server/scenarios { TestClient, checkpoint, wait }
 import ../share/bone { Bone }
 import ../share/limits { Limits }
 import ./account { joined }
-import ./basket { contents, fill, open_shop }
-import ./catalog { sample_bone }
+import ./helpers {
+  available, buy, contents, fill, numbers, open_shop, place_by_form, placing, seen_by, status,
+}
 import ./main { play }
-import ./orders { available, buy, placing }
+import ./samples { item_key, sample_bone }
 import ./tracking { Progress }
 import ./molds
-import ./order
-
-// The numbers that each of the order's items has on its mold, with 0 for a cast that waits.
-pub fn numbers(customer: TestClient, order: Int) -> List<List<Int>> {
-  customer.send(Server.tracking.one(order)).items.map(item => item.casts.map(number_of))
-}
-
-fn number_of(cast: Progress) -> Int {
-  match cast {
-    :sent(_, number) | :made(_, number) => number
-    :booked(_, number, _) => number
-    :waiting(_) => 0
-  }
-}
-
-// Such as "Accepted, $160.00".
-pub fn status(customer: TestClient, order: Int) -> Text {
-  summary = customer.send(Server.tracking.one(order)).summary
-  "{summary.stage.label}, ${summary.total}"
-}
+import ./catalog
+import ./basket
+import ./orders
 
 test "a basket becomes one order, with one number and one email" with scenarios {
   play(() => {
@@ -154,7 +138,7 @@ test "the limit of forty counts items, and refuses a basket whole" with scenario
     fill(ann, [(shop.skull, :display, 1), (shop.jaw, :display, 1), (shop.jaw, :study, 1)])
     expect ann.send(placing(ann)) fails e and e.message.contains("38 items open")
     expect contents(ann).size == 3 and available(shop.skull) == [4, 6]
-    ann.send(Server.basket.remove(order.item_key(shop.jaw, :study)))
+    ann.send(Server.basket.remove(item_key(shop.jaw, :study)))
     expect ann.send(placing(ann)) == 1020
   })
 }
@@ -165,7 +149,7 @@ test "the limit of a hundred a day counts items too" with scenarios {
     for _ in 0..33 {
       fill(ann, [(shop.skull, :display, 1), (shop.jaw, :display, 1), (shop.jaw, :study, 1)])
       number = ann.send(placing(ann))
-      ann.send(Server.orders.cancel(orders.seen_by(ann, number), ""))
+      ann.send(Server.orders.cancel(seen_by(ann, number), ""))
     }
 
     fill(ann, [(shop.skull, :display, 1), (shop.jaw, :display, 1)])
@@ -182,12 +166,6 @@ fn add_by_form(tab: BrowserTab, bone: Str, quality: Str, quantity: Int) {
   tab.click(quality)
   tab.type("How many", "{quantity}")
   tab.click("Add to basket")
-}
-
-pub fn place_by_form(tab: BrowserTab) {
-  tab.type("School or museum", "Naracoorte High")
-  tab.type("Delivery address", "1 Cave Road")
-  tab.click("Place order")
 }
 
 test "a customer fills a basket, changes it and orders it, and each list has one row"

@@ -4,9 +4,8 @@ import test_tabs { BrowserTab, css, role }
 import server/scenarios { TestClient, wait }
 import ../share/ordering { Sending }
 import ./account { joined, sign_in_by_form }
-import ./basket { open_full_shop }
+import ./helpers { buy, open_full_shop, placing }
 import ./main { play }
-import ./orders { buy, placing }
 import ./tracking
 
 const fields = ["School or museum", "Delivery address", "What it's for (optional)"]

@@ -2,18 +2,9 @@ import calls { Edit }
 import server/scenarios { TestClient }
 import ../share/limits { Limits }
 import ./account { joined, signed_in }
+import ./helpers { add_skull, buy, pour, story }
 import ./main { play }
-import ./molds { Effects, Setup, add_skull }
-import ./orders { buy }
-import ./pours { pour }
-import ./tracking
-
-// Oldest first.
-pub fn story(customer: TestClient, order: Int) -> List<Text> {
-  customer.send(Server.tracking.one(order)).history
-    .reversed()
-    .map(it => it.happening.describe(it.mentions))
-}
+import ./molds { Effects, Setup }
 
 test "an order's history tells of each thing that moved its casts, and nothing else"
     with scenarios {

@@ -3,8 +3,8 @@
 import ../share/bone { Quality }
 import ../share/limits { Limits }
 import ./casting/line { Request, tampered }
-import ./casting/mold { Outcome, pour }
-import ./order { item_key, sample_order }
+import ./casting/mold { Outcome }
+import ./samples { item_key, sample_order, sample_pour }
 
 fn cast(number: Size) -> Cast { Cast { mold: 0, number } }
 
@@ -28,7 +28,10 @@ fn books() -> State {
   line.add_mold(Limits { expected: 9, sharp: 2 })
   line.add_order(1, :study, 2)
   line.add_order(2, :display, 1)
-  for outcome in [Outcome.good, :failed, :good, :good, :good] { line.record(0, pour(outcome)) }
+  for outcome in [Outcome.good, :failed, :good, :good, :good] {
+    line.record(0, sample_pour(outcome))
+  }
+
   expect line.send(1, :study) == [cast(1)]
     and line.send(2, :display) == [cast(3)]
     and line.write_off(cast(5))

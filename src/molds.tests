@@ -1,28 +1,8 @@
 import test_tabs { BrowserTab, css, open_tab }
 import server/scenarios { TestClient, wait }
 import ./account { joined, signed_in }
-import ./catalog { add_bone }
-import ./checkout { numbers }
+import ./helpers { add_bone, add_skull, available, buy, casts_of, cells, drawer, numbers, pour }
 import ./main { play }
-import ./orders { available, buy }
-import ./pours { pour }
-import ./tracking { casts_of }
-import ./bench
-
-// Lists a skull with one mold, and returns the bone's id.
-pub fn add_skull(
-  preparator: TestClient,
-  expected: Int,
-  sharp: Int,
-  saves_sharp: Bool = false,
-) -> Text {
-  skull = add_bone(preparator, "Skull")
-  preparator.send(Server.molds.add(skull, Limits { expected, sharp, saves_sharp }))
-  skull
-}
-
-// The numbers of the cells that are drawn with this class.
-pub fn cells(tab: BrowserTab, class: Str) -> Text { tab.texts(css(".strip .{class}")).join(" ") }
 
 test "a preparator lists a mold, and the catalog counts its casts" with scenarios, test_tabs {
   play(() => {
@@ -137,10 +117,6 @@ fn with_five_saved() -> (TestClient, Text) {
   skull = add_skull(admin, 8, 5, saves_sharp: true)
   pour(admin, skull, [:good, :good, :good, :good, :good])
   (admin, skull)
-}
-
-fn drawer(staff: TestClient, bone_id: Str) -> List<Int> {
-  staff.send(Server.bench.station(bone_id)).drawer.map(spare => Int(spare.number))
 }
 
 fn turn_saving_off(tab: BrowserTab) {

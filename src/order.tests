@@ -1,16 +1,5 @@
 import ./order_v1 { WantedV1 }
-
-pub fn item_key(bone_id: Str, quality: Quality) -> ItemKey { ItemKey { bone_id, quality } }
-
-pub fn sample_order(items: [(ItemKey, Item)]) -> Order {
-  Order {
-    items: Map.of_pairs(items),
-    institution: "Naracoorte High",
-    address: "1 Cave Road",
-    email: "",
-    placed_at: Moment.epoch(),
-  }
-}
+import ./samples { item_key }
 
 test "an order from before baskets becomes one of one item, with all that it had" {
   (quality, is_canceled) = (each(Quality.all), each(false, true))

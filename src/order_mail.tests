@@ -4,21 +4,10 @@ import server/scenarios {
 }
 import ../share/limits { Limits }
 import ./account { joined, signed_in }
+import ./helpers { add_skull, buy, last_mail_to, once_mail_has_gone, pour, seen_by }
 import ./main { play }
-import ./molds { add_skull }
-import ./orders { buy, seen_by }
-import ./pours { pour }
-
-pub fn once_mail_has_gone() -> Checkpoint {
-  wait(1m)
-  checkpoint()
-}
-
-fn last_mail_to(name: Str, since: Checkpoint) -> Text? {
-  wait(1m)
-  sent = since.outgoing_calls("MAIL {name}@example.com")
-  if sent.is_empty() { none } else { copy last_as_reply(sent).body }
-}
+import ./molds
+import ./orders
 
 test "a customer is emailed when their cast is pushed off, has a place again or is sent"
     with scenarios {

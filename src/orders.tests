@@ -4,53 +4,12 @@ import server/scenarios { TestClient, anonymous, kill, start, wait }
 import ../share/bone { Bone, Quality }
 import ../share/ordering { Stage }
 import ./account { joined, signed_in }
-import ./basket
-import ./catalog { sample_bone }
+import ./helpers { add_skull, available, buy, buying, casts_of, placing, pour, seen_by }
 import ./main { play }
-import ./molds { add_skull }
-import ./pours { pour }
-import ./tracking { Progress, casts_of }
-
-pub fn delivery() -> Checkout {
-  Checkout { institution: "Naracoorte High", address: "1 Cave Road" }
-}
-
-// The call that orders the customer's basket, on the figures that it shows now.
-pub fn placing(customer: TestClient, checkout: Checkout = delivery()) -> ExportCall<Int> {
-  Server.orders.place(Seen.of(customer.send(Server.basket.mine())), checkout)
-}
-
-// Leaves just this item in the customer's basket, and returns the call that orders it.
-pub fn buying(
-  customer: TestClient,
-  bone_id: Str,
-  quality: Quality,
-  quantity: Int,
-  checkout: Checkout = delivery(),
-) -> ExportCall<Int> {
-  for left in customer.send(Server.basket.mine()).items {
-    customer.send(Server.basket.remove(left.item))
-  }
-
-  customer.send(Server.basket.add(bone_id, quality, quantity))
-  placing(customer, checkout: checkout)
-}
-
-// Places an order of one item, and returns its number.
-pub fn buy(
-  customer: TestClient,
-  bone_id: Str,
-  quality: Quality,
-  quantity: Int,
-  checkout: Checkout = delivery(),
-) -> Int {
-  customer.send(buying(customer, bone_id, quality, quantity, checkout: checkout))
-}
-
-// How many study casts and how many display casts the catalog offers.
-pub fn available(skull: Str) -> List<Int> {
-  anonymous().send(Server.catalog.listing(skull)).offers.map(offer => offer.available)
-}
+import ./samples { sample_bone }
+import ./tracking { Progress }
+import ./catalog
+import ./molds
 
 test "five schools race for three casts, and exactly three get one" with scenarios {
   play(() => {
@@ -153,10 +112,6 @@ test "canceling doesn't let a customer order more than a hundred items in a day"
 }
 
 // ## Sending and canceling
-
-pub fn seen_by(person: TestClient, order: Int) -> Seen<Standing> {
-  Seen.of(person.send(Server.tracking.one(order)).standing)
-}
 
 test "canceling passes what was made and what was booked to those who wait" with scenarios {
   play(() => {

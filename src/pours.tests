@@ -2,23 +2,9 @@ import tasks
 import test_tabs { BrowserTab, css }
 import server/scenarios { TestClient, kill, start, wait }
 import ./account { joined, signed_in }
+import ./helpers { add_skull, available, buy, casts_of, cells, next_on, pour }
 import ./main { play }
-import ./molds { add_skull, cells }
-import ./orders { available, buy }
 import ./people { invited }
-import ./tracking { casts_of }
-
-pub fn next_on(preparator: TestClient, bone_id: Str) -> Seen<NextPour> {
-  station = preparator.send(Server.bench.station(bone_id))
-  Seen.of(station.molds[0].next else panic("the mold has casts left"))
-}
-
-// Records pours from a bone's first mold.
-pub fn pour(preparator: TestClient, bone_id: Str, outcomes: [Outcome]) {
-  for outcome in outcomes {
-    preparator.send(Server.pours.record(next_on(preparator, bone_id), outcome, ""))
-  }
-}
 
 test "a failed pour uses a cast and pushes the last order off, which lasts through a restart"
     with scenarios {

@@ -3,10 +3,10 @@ import random
 import test_tabs { BrowserTab, css, role }
 import server/scenarios { TestClient, wait }
 import ./account { joined }
-import ./basket { fill, open_full_shop }
-import ./checkout { place_by_form }
+import ./helpers { fill, open_full_shop, place_by_form }
 import ./main { play }
 import ./tracking
+import ./basket
 
 const jaws = "How many of Jaw, display"
 

@@ -5,16 +5,15 @@ import test_tabs { css }
 import server/scenarios { TestClient, wait }
 import ../share/ordering { Checkout }
 import ./account { joined }
-import ./basket { Shop, fill, open_shop }
-import ./canceling { canceling }
-import ./checkout { place_by_form, status }
-import ./history { story }
+import ./helpers {
+  Shop, buy, canceling, casts_of, fill, once_mail_has_gone, open_shop, place_by_form, placing, pour,
+  seen_by, status, story,
+}
 import ./main { play }
 import ./molds
-import ./order_mail { once_mail_has_gone }
-import ./orders { buy, delivery, placing, seen_by }
-import ./pours { pour }
-import ./tracking { casts_of }
+import ./orders
+import ./samples { delivery }
+import ./tracking
 
 // Ann orders a study skull and a display cast of the other bone, to be sent together.
 fn order_together(shop: Shop, other_bone: Str) -> TestClient {

@@ -11,14 +11,15 @@ import ./casting/line { Cast }
 import ./casting/model { Step, busy_life, limits }
 import ./casting/mold { Outcome }
 import ./casting/plain { Plain }
-import ./catalog { add_bone }
+import ./helpers { add_bone, available, casts_of, fill, placing, pour, seen_by }
 import ./main { play }
 import ./molds { Effects, Setup }
-import ./orders { available, delivery, placing, seen_by }
+import ./samples { delivery }
 import ./tracking { Progress }
 import ./basket
 import ./bench
 import ./pours
+import ./orders
 
 // `bone` is a position in the site's bones.
 data PlainItem {
@@ -189,7 +190,7 @@ fn Site.place(edit self, take items: List<PlainItem>, edit rng: random.Rng) {
   }
 
   customer = @customer(order)
-  basket.fill(customer, order.items.map(it => (copy @bones[it.bone], it.quality, Int(it.quantity))))
+  fill(customer, order.items.map(it => (copy @bones[it.bone], it.quality, Int(it.quantity))))
   expect customer.send(Server.basket.mine()).items.map(it => it.waiting)
     == order.items.map(item => @casts_of(order, item).count(cast => cast is :waiting(_)))
 

@@ -4,9 +4,9 @@
 import ../share/limits { Limits }
 import ../share/ordering { Sending }
 import ./casting/line { Cast, tampered }
-import ./casting/mold { Outcome, pour }
-import ./catalog { sample_bone }
-import ./order { Item, item_key, sample_order }
+import ./casting/mold { Outcome }
+import ./order { Item }
+import ./samples { item_key, sample_bone, sample_order, sample_pour }
 
 // Returns the first rule that stops `user_id` from making this edit, or "" if none does. The State
 // has one bone, with a good pour behind it. Ann's order 1 has that cast and two more booked, which
@@ -38,7 +38,7 @@ fn skull_line(pours: [Outcome] = [:good], sharp: Int = 1) -> Line {
   var line = Line()
   line.add_mold(Limits { expected: 4, sharp, saves_sharp: false })
   line.add_order(1, :display, 3)
-  for outcome in pours { line.record(0, pour(outcome)) }
+  for outcome in pours { line.record(0, sample_pour(outcome)) }
   line
 }
 

@@ -3,17 +3,12 @@ import server/scenarios { TestClient, wait }
 import ../share/limits { Limits }
 import ../share/ordering { Checkout }
 import ./account { join_by_form, joined, signed_in }
+import ./helpers { add_skull, buy, casts_of, cells, pour }
 import ./main { play }
-import ./molds { add_skull, cells }
-import ./order { item_key, sample_order }
-import ./orders { buy }
-import ./pours { pour }
 import ./catalog
+import ./samples { item_key, sample_bone, sample_order }
 import ./state { Specimen }
-
-pub fn casts_of(customer: TestClient, order: Int) -> List<Progress> {
-  customer.send(Server.tracking.one(order)).items.flat_map(item => item.casts)
-}
+import ./molds
 
 test "a later study order goes first, and takes only what's free" with scenarios {
   play(() => {
@@ -58,7 +53,7 @@ test "a list of orders takes time in proportion to its length" {
   count = 20_000
   order = sample_order([(item_key("skull", :display), Item { quantity: 30, unit_price: 95 })])
   var db = State {}
-  db.specimens.put("skull", Specimen { bone: catalog.sample_bone("Skull") })
+  db.specimens.put("skull", Specimen { bone: sample_bone("Skull") })
   db.lines.put("skull", line.all_waiting(count, each_wants: 30))
 
   found = List.filled_by(count, number => FoundOrder { number, customer_id: "ann", order })

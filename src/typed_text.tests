@@ -8,15 +8,16 @@ import ../share/limits { Limits }
 import ../share/ordering { Checkout, Sending }
 import ../share/typed { isolate }
 import ./account { joined, mailed_code, signed_in }
-import ./basket { fill, open_full_shop }
-import ./catalog { add_bone, sample_bone }
+import ./helpers { add_bone, buy, fill, next_on, open_full_shop, placing, pour, seen_by }
 import ./main { play }
-import ./orders { buy, delivery, placing, seen_by }
-import ./pours { next_on, pour }
 import ./people
 import ./reset
 import ./molds
+import ./samples { delivery, sample_bone }
 import ./tracking
+import ./catalog
+import ./pours
+import ./orders
 
 const hebrew = "מוזיאון הטבע"
 

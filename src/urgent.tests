@@ -4,16 +4,16 @@ import test_tabs { css }
 import server/scenarios { TestClient, anonymous, kill, start, wait }
 import ../share/limits { Limits }
 import ./account { joined }
-import ./basket { Shop, fill, open_full_shop, open_shop }
-import ./checkout { numbers, status }
-import ./history { story }
+import ./helpers {
+  Shop, buy, casts_of, fill, next_on, numbers, once_mail_has_gone, open_full_shop, open_shop,
+  placing, pour, seen_by, status, story,
+}
 import ./main { play }
 import ./molds
-import ./order_mail { once_mail_has_gone }
-import ./orders { buy, placing, seen_by }
 import ./people { invited }
-import ./pours { pour }
-import ./tracking { casts_of }
+import ./orders
+import ./tracking
+import ./pours
 
 // Returns the shop, Ann and Bo. The jaw's mold has 8 casts, of which 5 are sharp and released.
 fn set_up() -> (Shop, TestClient, TestClient) {
@@ -154,7 +154,7 @@ test "if two staff mark an order during a pour, it's marked once and the cast go
   play(() => {
     ((shop, ann, bo), (pat, _)) = (set_up(), invited("pat", :preparator))
     (anns, bos) = (buy(ann, shop.jaw, :display, 1), buy(bo, shop.jaw, :display, 1))
-    for_ann = pours.next_on(pat, shop.jaw)
+    for_ann = next_on(pat, shop.jaw)
     simulate(only: [], () => {
       is_done = tasks.map_index(3, i => match i {
         0 => pat.post_call(Server.pours.record(for_ann, :good, "")).status() == 200
@@ -176,7 +176,7 @@ test "marking the order whose cast is next doesn't stop that pour" with scenario
   play(() => {
     (shop, ann, _) = set_up()
     order = buy(ann, shop.jaw, :display, 1)
-    next = pours.next_on(shop.admin, shop.jaw)
+    next = next_on(shop.admin, shop.jaw)
     shop.mark(order)
     shop.admin.send(Server.pours.record(next, :good, ""))
     expect casts_of(ann, order) == [:made(0, 1)]

@@ -1,4 +1,5 @@
-import ./mold { Outcome, pour }
+import ../samples { sample_pour }
+import ./mold { Outcome }
 
 fn limits(expected: Int, sharp: Int, saves_sharp: Bool = false) -> Limits {
   Limits { expected, sharp, saves_sharp }
@@ -87,7 +88,7 @@ test "a good pour goes to whoever is first, and nobody else's number changes" {
   var line = line_with([limits(5, 2)])
   line.add_order(1, :display, 2)
   line.add_order(2, :study, 1)
-  line.record(0, pour(:good))
+  line.record(0, sample_pour(:good))
   expect line.places_of(2) == [made(0, 1)] and plan(line, 0) == [(2, 1), (3, 1)]
 }
 
@@ -96,7 +97,7 @@ test "a failure moves everyone one later, and pushes the last display cast off a
   line.add_order(1, :display, 1)
   line.add_order(2, :display, 1)
   line.add_order(3, :study, 1)
-  line.record(0, pour(:failed))
+  line.record(0, sample_pour(:failed))
   expect plan(line, 0) == [(2, 3), (3, 1)] and line.places_of(2) == [:waiting]
 }
 
@@ -105,23 +106,23 @@ test "a failure pushes a study cast off rather than past the sharp limit" {
   line.add_order(1, :study, 1)
   line.add_order(2, :study, 1)
   line.add_order(3, :display, 1)
-  line.record(0, pour(:failed))
+  line.record(0, sample_pour(:failed))
   expect plan(line, 0) == [(2, 1), (3, 3)] and line.places_of(2) == [:waiting]
 }
 
 test "a cast that's pushed off moves to another mold that has room, but displaces nobody" {
   var line = line_with([limits(2, 0), limits(2, 1)])
   line.add_order(1, :display, 3)
-  line.record(0, pour(:failed))
+  line.record(0, sample_pour(:failed))
   expect line.places_of(1) == [:booked(0), :booked(1), :booked(1)]
-  line.record(0, pour(:failed))
+  line.record(0, sample_pour(:failed))
   expect line.places_of(1) == [:waiting, :booked(1), :booked(1)]
 }
 
 test "a saved cast waits in the drawer for a study order" {
   var line = line_with([limits(2, 1, saves_sharp: true)])
   line.add_order(1, :display, 2)
-  line.record(0, pour(:good))
+  line.record(0, sample_pour(:good))
   expect line.places_of(1) == [:booked(0), :waiting] and line.available(:study) == 1
   line.add_order(2, :study, 1)
   expect line.places_of(2) == [made(0, 1)] and line.drawer.is_empty()
@@ -129,7 +130,7 @@ test "a saved cast waits in the drawer for a study order" {
 
 test "a display order takes a soft cast from the drawer before a sharp one" {
   var line = line_with([limits(3, 1)])
-  for _ in 0..2 { line.record(0, pour(:good)) }
+  for _ in 0..2 { line.record(0, sample_pour(:good)) }
   line.add_order(1, :display, 1)
   expect line.places_of(1) == [made(0, 2)]
 }
@@ -140,7 +141,7 @@ test "a canceled order's casts go to those who were waiting" {
   var line = line_with([limits(2, 0)])
   line.add_order(1, :display, 2)
   line.add_order(2, :display, 3)
-  line.record(0, pour(:good))
+  line.record(0, sample_pour(:good))
   line.cancel(1)
   expect line.places_of(1) == [] and line.places_of(2) == [made(0, 1), :booked(0), :waiting]
 }
@@ -148,7 +149,7 @@ test "a canceled order's casts go to those who were waiting" {
 test "a sharp cast that comes free goes to a study order, even a later one that's booked" {
   var line = line_with([limits(5, 3)])
   line.add_order(1, :display, 1)
-  line.record(0, pour(:good))
+  line.record(0, sample_pour(:good))
   line.add_order(2, :display, 1)
   line.add_order(3, :study, 1)
   line.cancel(1)
@@ -158,7 +159,7 @@ test "a sharp cast that comes free goes to a study order, even a later one that'
 test "a place that's freed by a cast from the drawer goes to a study order first" {
   var line = line_with([limits(1, 0), limits(1, 1)])
   line.add_order(1, :display, 1)
-  line.record(0, pour(:good))
+  line.record(0, sample_pour(:good))
   line.add_order(2, :display, 2)
   line.add_order(3, :study, 1)
   line.cancel(1)
@@ -193,7 +194,7 @@ test "retiring a mold pushes everyone off, and bringing it back books them again
 test "releasing saved casts gives the drawer to display orders" {
   var line = line_with([limits(1, 1, saves_sharp: true)])
   line.add_order(1, :display, 1)
-  line.record(0, pour(:good))
+  line.record(0, sample_pour(:good))
   line.revise(0, limits(1, 1), false)
   expect line.places_of(1) == [made(0, 1)]
 }
@@ -201,7 +202,7 @@ test "releasing saved casts gives the drawer to display orders" {
 test "a revision can't rewrite the past, or save casts that are promised" {
   var line = line_with([limits(5, 3)])
   line.add_order(1, :display, 5)
-  for _ in 0..2 { line.record(0, pour(:good)) }
+  for _ in 0..2 { line.record(0, sample_pour(:good)) }
   expect line.revise(0, limits(1, 1), false) fails :fewer_than_poured
   expect line.revise(0, limits(5, 1), false) fails :unsharpens_a_cast
   expect line.revise(0, limits(5, 3, saves_sharp: true), false) fails :takes_promised
@@ -210,7 +211,7 @@ test "a revision can't rewrite the past, or save casts that are promised" {
 test "the sharp limit can be lowered past a pour that failed, but not past a good one" {
   var line = line_with([limits(9, 5)])
   line.add_order(1, :study, 3)
-  for outcome in [Outcome.good, :failed] { line.record(0, pour(outcome)) }
+  for outcome in [Outcome.good, :failed] { line.record(0, sample_pour(outcome)) }
   expect line.revise(0, limits(9, 0), false) fails :unsharpens_a_cast
   expect line.revise(0, limits(9, 1), false) succeeds
   expect line.places_of(1) == [made(0, 1), :waiting, :waiting]
@@ -218,9 +219,9 @@ test "the sharp limit can be lowered past a pour that failed, but not past a goo
 
 test "the sharp limit can be raised until a good cast has come out soft" {
   var line = line_with([limits(9, 1)])
-  for outcome in [Outcome.good, :failed] { line.record(0, pour(outcome)) }
+  for outcome in [Outcome.good, :failed] { line.record(0, sample_pour(outcome)) }
   expect line.revise(0, limits(9, 3), false) succeeds
-  for _ in 0..2 { line.record(0, pour(:good)) }
+  for _ in 0..2 { line.record(0, sample_pour(:good)) }
   expect line.revise(0, limits(9, 4), false) fails :sharpens_a_cast
 }
 
@@ -243,7 +244,7 @@ test "a broken cast is poured again, ahead of later orders" {
   var line = line_with([limits(5, 0)])
   line.add_order(1, :display, 1)
   line.add_order(2, :display, 1)
-  line.record(0, pour(:good))
+  line.record(0, sample_pour(:good))
   expect line.write_off(Cast { mold: 0, number: 1 })
   expect plan(line, 0) == [(2, 1), (3, 2)]
 }
@@ -259,7 +260,7 @@ test "an urgent display order only takes the sharp casts that no study order nee
   expect plan(line, 0) == [(1, 3), (2, 1), (3, 1), (4, 1), (5, 1), (6, 3), (7, 3), (8, 2)]
 
   // A failure uses up the spare one.
-  line.record(0, pour(:failed))
+  line.record(0, sample_pour(:failed))
   expect plan(line, 0) == [(2, 1), (3, 1), (4, 1), (5, 1), (6, 3), (7, 3), (8, 3)]
   expect line.places_of(2) == [:waiting]
 }
@@ -300,7 +301,7 @@ test "an urgent order that waits takes nobody's place, but gets what comes free 
   line.add_order(1, :display, 2)
   line.add_order(2, :display, 1)
   line.add_order(3, :display, 2)
-  line.record(0, pour(:good))
+  line.record(0, sample_pour(:good))
   line.set_urgent(3, true)
   expect line.places_of(1) == [made(0, 1), :booked(0)] and line.places_of(3) == [:waiting, :waiting]
   expect line.waiting(:display).map(it => it.order) == [3, 3, 2]
@@ -320,7 +321,7 @@ test "what comes free still goes to a study order before an urgent display order
 test "a cast that was made before its order was marked is urgent if it has to be replaced" {
   var line = line_with([limits(5, 2)])
   line.add_order(1, :display, 1)
-  line.record(0, pour(:good))
+  line.record(0, sample_pour(:good))
   line.add_order(2, :display, 1)
   line.set_urgent(2, true)
   line.set_urgent(1, true)
@@ -332,7 +333,7 @@ test "a cast that was made before its order was marked is urgent if it has to be
 // No method breaks these claims, so nothing else would notice if one were weakened.
 
 test "only a pour that was recorded as good is a cast" {
-  molds = [Mold { limits: limits(5, 2), pours: [pour(:failed), pour(:good)] }]
+  molds = [Mold { limits: limits(5, 2), pours: [sample_pour(:failed), sample_pour(:good)] }]
   expect came_out_good(molds, Cast { mold: 0, number: 2 })
   expect not came_out_good(molds, Cast { mold: 0, number: each(0, 1, 3) })
   expect not came_out_good(molds, Cast { mold: 1, number: 2 })
@@ -385,7 +386,7 @@ test "a wait is needless just if a mold or the drawer has a cast for it" {
   line.add_order(1, :display, 1)
   expect not may_wait(line, :study) and may_wait(line, :display)
 
-  for _ in 0..2 { line.record(0, pour(:good)) }
+  for _ in 0..2 { line.record(0, sample_pour(:good)) }
   expect not may_wait(line, :study) and may_wait(line, :display)
   line.cancel(1)
   line.add_order(2, :study, 1)
@@ -395,8 +396,8 @@ test "a wait is needless just if a mold or the drawer has a cast for it" {
 test "a good cast has been changed if the sharp limit moves across it, either way" {
   outcome = each(Outcome.good, Outcome.failed)
   var soft = line_with([limits(5, 0)]), sharp = line_with([limits(5, 1)])
-  soft.record(0, pour(outcome))
-  sharp.record(0, pour(outcome))
+  soft.record(0, sample_pour(outcome))
+  sharp.record(0, sample_pour(outcome))
   expect sharp.keeps_pours_of(soft) == (outcome is :failed)
   expect soft.keeps_pours_of(sharp) == (outcome is :failed)
 }
@@ -405,7 +406,7 @@ test "a failure only excuses pushing off a study cast that would be past the sha
   var before = line_with([limits(9, 2)])
   before.add_order(1, :study, 1)
   var after = copy before
-  after.record(0, pour(:failed))
+  after.record(0, sample_pour(:failed))
   expect after.sheds_fewest_since(before)
   expect not tampered(after, (edit requests, edit _) => requests[0].place = :waiting)
     .sheds_fewest_since(before)

@@ -3,8 +3,9 @@
 import random
 import /share/bone { Quality }
 import /share/limits { Limits }
+import ../samples { sample_pour }
 import ./line { Cast, Line, Place }
-import ./mold { Outcome, pour }
+import ./mold { Outcome }
 import ./plain { Plain, Ticket }
 
 pub type Few = Int where 0 <= it <= 3
@@ -155,7 +156,7 @@ fn record_pour(edit world: World, mold: Size, outcome: Outcome) {
   if not world.plain.can_pour(mold) { return }
   before = copy world.line
   cast = Cast { mold, number: before.molds[mold].pours.size + 1 }
-  world.line.record(mold, pour(outcome))
+  world.line.record(mold, sample_pour(outcome))
   world.plain.pour(mold, outcome)
 
   pushed_off = before.requests.count((id, was) => {

@@ -1,8 +1,11 @@
-pub fn pour(outcome: Outcome) -> Pour { Pour { outcome, preparator_id: "pat", at: Moment.epoch() } }
+import ../samples { sample_pour }
 
 // A mold of ten casts, of which four are sharp.
 fn mold_after(outcomes: [Outcome], saves_sharp: Bool = false) -> Mold {
-  Mold { limits: Limits { expected: 10, sharp: 4, saves_sharp }, pours: outcomes.map(pour) }
+  Mold {
+    limits: Limits { expected: 10, sharp: 4, saves_sharp },
+    pours: outcomes.map(it => sample_pour(it)),
+  }
 }
 
 test "a failed pour uses up a cast, as a good one does" {

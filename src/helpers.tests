@@ -1,0 +1,198 @@
+// What the scenes share. Only the starter's helpers are elsewhere: `play` in main.tests, `invited`
+// in people.tests, and those that join and sign in, in account.tests.
+import calls { ExportCall, Seen }
+import test_tabs { BrowserTab, css }
+import server/scenarios { Checkpoint, TestClient, anonymous, checkpoint, last_as_reply, wait }
+import ../share/bone { Bone, Quality }
+import ../share/limits { Limits }
+import ../share/ordering { Checkout }
+import ./account { signed_in }
+import ./basket
+import ./bench { NextPour }
+import ./casting/mold { Outcome }
+import ./catalog
+import ./molds
+import ./orders
+import ./pours
+import ./samples { delivery, sample_bone }
+import ./tracking { Progress, Standing }
+
+// ## Setting up
+
+pub fn add_bone(preparator: TestClient, name: Str) -> Text {
+  preparator.send(Server.catalog.add(sample_bone(name)))
+}
+
+// Lists a skull with one mold, and returns the bone's id.
+pub fn add_skull(
+  preparator: TestClient,
+  expected: Int,
+  sharp: Int,
+  saves_sharp: Bool = false,
+) -> Text {
+  skull = add_bone(preparator, "Skull")
+  preparator.send(Server.molds.add(skull, Limits { expected, sharp, saves_sharp }))
+  skull
+}
+
+pub data Shop { admin: TestClient, skull: Text, jaw: Text, claw: Text }
+
+// The skull's mold saves its sharp casts, the jaw's has released them, and the claw has no mold.
+pub fn open_shop(jaw_casts: Int = 5, sharp_jaws: Int = 2) -> Shop {
+  admin = signed_in("admin")
+  skull = add_skull(admin, 10, 4, saves_sharp: true)
+  jaw = admin.send(Server.catalog.add(Bone {
+    ..sample_bone("Jaw"),
+    shape: :jaw,
+    study_price: 120,
+    display_price: 40,
+  }))
+
+  admin.send(Server.molds.add(jaw, Limits {
+    expected: jaw_casts,
+    sharp: sharp_jaws,
+    saves_sharp: false,
+  }))
+
+  claw =
+    admin.send(Server.catalog.add(Bone { ..sample_bone("Claw"), shape: :claw, display_price: 15 }))
+  Shop { admin, skull, jaw, claw }
+}
+
+// The jaw's mold has 8 casts with 5 sharp, and the claw has one of 4 with none.
+pub fn open_full_shop() -> Shop {
+  shop = open_shop(jaw_casts: 8, sharp_jaws: 5)
+  shop.admin.send(Server.molds.add(shop.claw, Limits { expected: 4, sharp: 0 }))
+  shop
+}
+
+// ## What people do
+
+pub fn fill(customer: TestClient, items: [(Text, Quality, Int)]) {
+  for (bone_id, quality, quantity) in items {
+    customer.send(Server.basket.add(bone_id, quality, quantity))
+  }
+}
+
+// The call that orders the customer's basket, on the figures that it shows now.
+pub fn placing(customer: TestClient, checkout: Checkout = delivery()) -> ExportCall<Int> {
+  Server.orders.place(Seen.of(customer.send(Server.basket.mine())), checkout)
+}
+
+// Leaves just this item in the customer's basket, and returns the call that orders it.
+pub fn buying(
+  customer: TestClient,
+  bone_id: Str,
+  quality: Quality,
+  quantity: Int,
+  checkout: Checkout = delivery(),
+) -> ExportCall<Int> {
+  for left in customer.send(Server.basket.mine()).items {
+    customer.send(Server.basket.remove(left.item))
+  }
+
+  customer.send(Server.basket.add(bone_id, quality, quantity))
+  placing(customer, checkout: checkout)
+}
+
+// Places an order of one item, and returns its number.
+pub fn buy(
+  customer: TestClient,
+  bone_id: Str,
+  quality: Quality,
+  quantity: Int,
+  checkout: Checkout = delivery(),
+) -> Int {
+  customer.send(buying(customer, bone_id, quality, quantity, checkout: checkout))
+}
+
+pub fn next_on(preparator: TestClient, bone_id: Str) -> Seen<NextPour> {
+  station = preparator.send(Server.bench.station(bone_id))
+  Seen.of(station.molds[0].next else panic("the mold has casts left"))
+}
+
+// Records pours from a bone's first mold.
+pub fn pour(preparator: TestClient, bone_id: Str, outcomes: [Outcome]) {
+  for outcome in outcomes {
+    preparator.send(Server.pours.record(next_on(preparator, bone_id), outcome, ""))
+  }
+}
+
+pub fn seen_by(person: TestClient, order: Int) -> Seen<Standing> {
+  Seen.of(person.send(Server.tracking.one(order)).standing)
+}
+
+// The call that cancels the item at this position in order 1001, as the person sees it now.
+pub fn canceling(person: TestClient, item: Size, reason: Str = "") -> ExportCall<()> {
+  Server.orders.cancel(Seen.of(person.send(Server.tracking.one(1001)).items[item].standing), reason)
+}
+
+// ## What they're told
+
+// How many study casts and how many display casts the catalog offers.
+pub fn available(skull: Str) -> List<Int> {
+  anonymous().send(Server.catalog.listing(skull)).offers.map(offer => offer.available)
+}
+
+// Such as "3 display Jaw for 120.00, 1 waiting".
+pub fn contents(customer: TestClient) -> List<Text> {
+  customer.send(Server.basket.mine()).items.map(it => {
+    "{it.quantity} {it.item.quality.name} {it.bone.name} for {it.price}, {it.waiting} waiting"
+  })
+}
+
+// Such as "Accepted, $160.00".
+pub fn status(customer: TestClient, order: Int) -> Text {
+  summary = customer.send(Server.tracking.one(order)).summary
+  "{summary.stage.label}, ${summary.total}"
+}
+
+pub fn casts_of(customer: TestClient, order: Int) -> List<Progress> {
+  customer.send(Server.tracking.one(order)).items.flat_map(item => item.casts)
+}
+
+// The numbers that each of the order's items has on its mold, with 0 for a cast that waits.
+pub fn numbers(customer: TestClient, order: Int) -> List<List<Int>> {
+  customer.send(Server.tracking.one(order)).items.map(item => item.casts.map(number_of))
+}
+
+fn number_of(cast: Progress) -> Int {
+  match cast {
+    :sent(_, number) | :made(_, number) => number
+    :booked(_, number, _) => number
+    :waiting(_) => 0
+  }
+}
+
+// Oldest first.
+pub fn story(customer: TestClient, order: Int) -> List<Text> {
+  customer.send(Server.tracking.one(order)).history
+    .reversed()
+    .map(it => it.happening.describe(it.mentions))
+}
+
+pub fn drawer(staff: TestClient, bone_id: Str) -> List<Int> {
+  staff.send(Server.bench.station(bone_id)).drawer.map(spare => Int(spare.number))
+}
+
+pub fn once_mail_has_gone() -> Checkpoint {
+  wait(1m)
+  checkpoint()
+}
+
+pub fn last_mail_to(name: Str, since: Checkpoint) -> Text? {
+  wait(1m)
+  sent = since.outgoing_calls("MAIL {name}@example.com")
+  if sent.is_empty() { none } else { copy last_as_reply(sent).body }
+}
+
+// ## On the page
+
+pub fn place_by_form(tab: BrowserTab) {
+  tab.type("School or museum", "Naracoorte High")
+  tab.type("Delivery address", "1 Cave Road")
+  tab.click("Place order")
+}
+
+// The numbers of the cells that are drawn with this class.
+pub fn cells(tab: BrowserTab, class: Str) -> Text { tab.texts(css(".strip .{class}")).join(" ") }
