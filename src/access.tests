@@ -6,14 +6,14 @@ import ../share/limits { Limits }
 import ../share/ordering { Checkout }
 import ./account { joined, mailed_code, signed_in }
 import ./basket
-import ./helpers { add_skull, buy, buying, once_mail_has_gone, placing, pour, seen_by }
+import ./helpers { add_skull, buy, buying, cancel, once_mail_has_gone, placing, pour }
 import ./main { play }
 import ./molds { Effects, Setup }
+import ./orders
 import ./people { invited }
+import ./reset
 import ./samples { delivery, item_key }
 import ./tracking { Standing }
-import ./reset
-import ./orders
 
 // This fails if a user can see or change what's another's, or use what's only for staff. It finds
 // each export by itself, and the list has what the app means to share.
@@ -193,7 +193,7 @@ test "another's id, typed as an institution, address or note, is only text and c
       expect annika.send(Server.tracking.one(order)) fails e and e.kind is :not_found
 
       // Nor does the id come into play later on.
-      bo.send(Server.orders.cancel(seen_by(bo, order), ""))
+      cancel(bo, order)
       expect not bo.post_call(Server.tracking.one(order)).contains("annika")
       expect all_of_theirs(annika) == before
     }

@@ -1,15 +1,15 @@
 import calls { Edit }
 import tasks
-import server/scenarios { TestClient, anonymous, kill, start }
+import server/scenarios { anonymous, kill, start }
 import ./account { joined, signed_in }
+import ./catalog
 import ./helpers { add_bone, available, contents, fill, open_shop }
 import ./main { play }
-import ./catalog
 import ./samples { item_key, sample_bone }
 
 test "a basket shows its prices and what would wait, lasts, and reserves nothing" with scenarios {
   play(() => {
-    (shop, ann) = (open_shop(), joined("ann"))
+    (shop, ann) = (open_shop(:low), joined("ann"))
     fill(ann, [(shop.skull, :display, 2), (shop.jaw, :display, 3), (shop.claw, :display, 1)])
     kill()
     start([])
@@ -24,7 +24,7 @@ test "a basket shows its prices and what would wait, lasts, and reserves nothing
 
 test "a basket's study item takes its places first, though it was added last" with scenarios {
   play(() => {
-    (shop, ann) = (open_shop(), joined("ann"))
+    (shop, ann) = (open_shop(:low), joined("ann"))
     fill(ann, [(shop.jaw, :display, 4), (shop.jaw, :study, 2)])
     expect contents(ann)
       == ["4 display Jaw for 160.00, 1 waiting", "2 study Jaw for 240.00, 0 waiting"]
@@ -38,7 +38,7 @@ test "a basket's study item takes its places first, though it was added last" wi
 
 test "adding the same bone and quality raises its quantity, as far as thirty" with scenarios {
   play(() => {
-    (shop, ann) = (open_shop(), joined("ann"))
+    (shop, ann) = (open_shop(:low), joined("ann"))
     fill(ann, [(shop.jaw, :display, 12), (shop.jaw, :display, 8)])
     expect fill(ann, [(shop.jaw, :display, 11)]) fails e and e.message.contains("has 20 of these")
     expect contents(ann) == ["20 display Jaw for 800.00, 15 waiting"]
@@ -67,7 +67,7 @@ test "a basket holds ten items, even if twelve are added at once" with scenarios
 
 test "an item is changed or removed by its own customer, and nobody else sees it" with scenarios {
   play(() => {
-    (shop, ann, bo) = (open_shop(), joined("ann"), joined("bo"))
+    (shop, ann, bo) = (open_shop(:low), joined("ann"), joined("bo"))
     fill(ann, [(shop.skull, :study, 1), (shop.jaw, :display, 3), (shop.jaw, :study, 1)])
     (skull, jaw) = (item_key(shop.skull, :study), item_key(shop.jaw, :display))
     for other in [bo, shop.admin] {
@@ -86,7 +86,7 @@ test "an item is changed or removed by its own customer, and nobody else sees it
 
 test "a basket takes no bone that's off sale or unlisted, and a visitor has none" with scenarios {
   play(() => {
-    (shop, ann) = (open_shop(), joined("ann"))
+    (shop, ann) = (open_shop(:low), joined("ann"))
     withdrawn = Bone { ..sample_bone("Skull"), is_on_sale: false }
     _ = shop.admin.send(Server.catalog.update(shop.skull, Edit.of(sample_bone("Skull"), withdrawn)))
     expect fill(ann, [(shop.skull, :study, 1)]) fails e

@@ -4,10 +4,10 @@ import ../share/bone { Shape }
 import ../share/limits { Limits }
 import ../share/ordering { Checkout }
 import ./account { joined, signed_in }
-import ./helpers { buy, pour }
+import ./catalog
+import ./helpers { buy, pour, pour_next }
 import ./main { play }
 import ./molds
-import ./catalog
 import ./samples { sample_bone }
 
 fn add(staff: TestClient, name: Str, species: Str, shape: Shape, molds: [Limits]) -> Text {
@@ -51,7 +51,7 @@ test "the bench adds up the work, and puts study pours first" with scenarios, te
 
     // The jaw has 3 display casts to pour, and the skull has 2 for study and 10 for display.
     expect tab.texts(css(".stats dd")) == ["15", "3", "3", "1"]
-    expect tab.texts(css(".job h3"))
+    expect pour_next(tab)
       == ["Marsupial lion skull · Mold 1, cast 4", "Diprotodon jaw · Mold 1, cast 4"]
     expect tab.texts(css(".job .tag a")) == ["Flinders University (1003)", "Naracoorte High (1001)"]
     expect tab.texts(css(".shortages a")) == ["Marsupial lion skull", "Marsupial tapir claw"]

@@ -1,21 +1,19 @@
 // Canceling some or all of an order that has several items.
-import calls { ExportCall, Seen }
 import test_tabs { css }
-import server/scenarios { TestClient, wait }
+import server/scenarios { wait }
 import ./account { joined }
 import ./helpers {
-  available, buy, canceling, casts_of, drawer, fill, numbers, once_mail_has_gone, open_shop,
-  placing, pour, seen_by, status, story,
+  available, buy, cancel, canceling, casts_of, drawer, fill, numbers, once_mail_has_gone, open_shop,
+  placing, pour, send_parcel, status, story,
 }
 import ./main { play }
-import ./orders
 
 test "canceling the study item passes its places to the same order's display item" with scenarios {
   play(() => {
-    (shop, ann) = (open_shop(), joined("ann"))
+    (shop, ann) = (open_shop(:low), joined("ann"))
     fill(ann, [(shop.jaw, :display, 4), (shop.jaw, :study, 2)])
     expect numbers(ann, ann.send(placing(ann))) == [[3, 4, 5, 0], [1, 2]]
-    study = canceling(ann, 1)
+    study = canceling(ann, 1001, item: 1)
     ann.send(study)
     expect numbers(ann, 1001) == [[1, 2, 3, 4], []] and status(ann, 1001) == "Accepted, $160.00"
     expect story(ann, 1001)[1..] == [
@@ -29,11 +27,11 @@ test "canceling the study item passes its places to the same order's display ite
 test "canceling a whole order doesn't first give one of its items the other's places"
     with scenarios {
   play(() => {
-    (shop, ann, bo) = (open_shop(), joined("ann"), joined("bo"))
+    (shop, ann, bo) = (open_shop(:low), joined("ann"), joined("bo"))
     fill(ann, [(shop.jaw, :study, 2), (shop.skull, :display, 1), (shop.jaw, :display, 4)])
     (anns, bos) = (ann.send(placing(ann)), buy(bo, shop.jaw, :display, 5))
     since = once_mail_has_gone()
-    ann.send(Server.orders.cancel(seen_by(ann, anns), ""))
+    cancel(ann, anns)
     expect story(ann, anns)[1..]
       == ["Canceled by the customer.\n2 × Jaw, study\n1 × Skull, display\n4 × Jaw, display"]
     expect story(bo, bos)[1..] == ["Found a place on a mold for 5 casts.\n5 × Jaw, display"]
@@ -45,7 +43,7 @@ test "canceling a whole order doesn't first give one of its items the other's pl
 
 test "a canceled item is charged for what it was sent, and the order carries on" with scenarios {
   play(() => {
-    (shop, ann) = (open_shop(), joined("ann"))
+    (shop, ann) = (open_shop(:low), joined("ann"))
     fill(ann, [(shop.skull, :display, 1), (shop.jaw, :display, 5)])
     (order, since) = (ann.send(placing(ann)), once_mail_has_gone())
     pour(shop.admin, shop.jaw, [:failed])
@@ -57,12 +55,12 @@ test "a canceled item is charged for what it was sent, and the order carries on"
       )
 
     pour(shop.admin, shop.jaw, [:good, :good])
-    shop.admin.send(Server.orders.send(seen_by(shop.admin, order), ""))
+    send_parcel(shop.admin, order)
     pour(shop.admin, shop.jaw, [:good])
-    ann.send(canceling(ann, 1))
+    cancel(ann, order, item: 1)
     expect drawer(shop.admin, shop.jaw) == [4]
     expect status(ann, order) == "Accepted, $175.50"
-    ann.send(canceling(ann, 0))
+    cancel(ann, order, item: 0)
     expect status(ann, order) == "Canceled, $80.00"
   })
 }
@@ -70,28 +68,26 @@ test "a canceled item is charged for what it was sent, and the order carries on"
 test "an item that's all sent isn't canceled with the rest, so the order ends as sent"
     with scenarios {
   play(() => {
-    (shop, ann) = (open_shop(), joined("ann"))
+    (shop, ann) = (open_shop(:low), joined("ann"))
     fill(ann, [(shop.jaw, :study, 1), (shop.claw, :display, 1)])
     order = ann.send(placing(ann))
     pour(shop.admin, shop.jaw, [:good])
-    shop.admin.send(Server.orders.send(seen_by(shop.admin, order), ""))
-    expect ann.send(canceling(ann, 0)) fails e and e.message.contains("already been sent")
-    ann.send(Server.orders.cancel(seen_by(ann, order), ""))
+    send_parcel(shop.admin, order)
+    expect cancel(ann, order, item: 0) fails e and e.message.contains("already been sent")
+    cancel(ann, order)
     expect status(ann, order) == "Sent, $120.00" and casts_of(ann, order) == [:sent(0, 1)]
   })
 }
 
 test "a cancel is only stopped by a change to the casts of what it cancels" with scenarios {
   play(() => {
-    (shop, ann) = (open_shop(), joined("ann"))
+    (shop, ann) = (open_shop(:low), joined("ann"))
     fill(ann, [(shop.skull, :study, 2), (shop.jaw, :display, 2)])
     order = ann.send(placing(ann))
-    (skulls, jaws) = (canceling(ann, 0), canceling(ann, 1))
-    whole = Server.orders.cancel(seen_by(ann, order), "")
+    (skulls, jaws) = (canceling(ann, order, item: 0), canceling(ann, order, item: 1))
+    whole = canceling(ann, order)
     pour(shop.admin, shop.jaw, [:good])
-    if each(false, true) {
-      shop.admin.send(Server.orders.send(seen_by(shop.admin, order), ""))
-    }
+    if each(false, true) { send_parcel(shop.admin, order) }
 
     for stale in [whole, jaws] {
       expect ann.send(stale) fails e and e.code == "changed_elsewhere"
@@ -103,13 +99,13 @@ test "a cancel is only stopped by a change to the casts of what it cancels" with
 
 test "a canceled item stops counting as open" with scenarios {
   play(() => {
-    (shop, ann) = (open_shop(), joined("ann"))
+    (shop, ann) = (open_shop(:low), joined("ann"))
     for _ in 0..20 {
       fill(ann, [(shop.claw, :display, 1), (shop.claw, :study, 1)])
       _ = ann.send(placing(ann))
     }
 
-    ann.send(canceling(ann, 0))
+    cancel(ann, 1001, item: 0)
     expect buy(ann, shop.jaw, :display, 1) == 1021
     expect buy(ann, shop.jaw, :display, 1) fails e and e.message.contains("40 items open")
   })
@@ -118,10 +114,10 @@ test "a canceled item stops counting as open" with scenarios {
 test "staff cancel an item with a reason, which is emailed, and a stranger can't"
     with scenarios, test_tabs {
   play(() => {
-    (shop, ann) = (open_shop(), joined("ann"))
+    (shop, ann) = (open_shop(:low), joined("ann"))
     fill(ann, [(shop.skull, :study, 1), (shop.jaw, :display, 2)])
     (_, since) = (ann.send(placing(ann)), once_mail_has_gone())
-    expect joined("bo").send(canceling(ann, 1)) fails e and e.kind is :not_found
+    expect joined("bo").send(canceling(ann, 1001, item: 1)) fails e and e.kind is :not_found
 
     tab = shop.admin.open_tab("/orders/1001")
     tab.click("Cancel Jaw, display")

@@ -1,25 +1,22 @@
 // Ordering a basket of several items.
 import calls { Edit }
 import tasks
-import test_tabs { BrowserTab, css }
-import server/scenarios { TestClient, checkpoint, wait }
+import test_tabs { css }
+import server/scenarios { checkpoint, wait }
 import ../share/bone { Bone }
 import ../share/limits { Limits }
 import ./account { joined }
-import ./helpers {
-  available, buy, contents, fill, numbers, open_shop, place_by_form, placing, seen_by, status,
-}
-import ./main { play }
-import ./samples { item_key, sample_bone }
-import ./tracking { Progress }
-import ./molds
-import ./catalog
 import ./basket
-import ./orders
+import ./catalog
+import ./helpers { add_by_form, available, buy, cancel, contents, fill, numbers, open_shop, place_by_form, placing, status }
+import ./main { play }
+import ./molds
+import ./samples { item_key, sample_bone }
+import ./tracking
 
 test "a basket becomes one order, with one number and one email" with scenarios {
   play(() => {
-    (shop, ann, bo) = (open_shop(), joined("ann"), joined("bo"))
+    (shop, ann, bo) = (open_shop(:low), joined("ann"), joined("bo"))
     fill(ann, [(shop.skull, :display, 2), (shop.jaw, :display, 3), (shop.claw, :display, 1)])
     since = checkpoint()
     expect ann.send(placing(ann)) == 1001
@@ -44,7 +41,7 @@ test "a basket becomes one order, with one number and one email" with scenarios 
 test "a bone's study item takes its places first, and the bench tells the two apart"
     with scenarios, test_tabs {
   play(() => {
-    (shop, ann) = (open_shop(), joined("ann"))
+    (shop, ann) = (open_shop(:low), joined("ann"))
     fill(ann, [(shop.jaw, :display, 4), (shop.jaw, :study, 3)])
     expect numbers(ann, ann.send(placing(ann))) == [[3, 4, 5, 0], [1, 2, 0]]
 
@@ -58,7 +55,7 @@ test "a bone's study item takes its places first, and the bench tells the two ap
 
 test "nothing is ordered if more of one item would wait than was shown" with scenarios {
   play(() => {
-    (shop, ann, bo) = (open_shop(), joined("ann"), joined("bo"))
+    (shop, ann, bo) = (open_shop(:low), joined("ann"), joined("bo"))
     fill(ann, [(shop.skull, :display, 2), (shop.jaw, :display, 5)])
     as_shown = placing(ann)
     expect buy(bo, shop.jaw, :display, 1) == 1001
@@ -76,7 +73,7 @@ test "nothing is ordered if more of one item would wait than was shown" with sce
 
 test "one item that waits less doesn't excuse another that waits more" with scenarios {
   play(() => {
-    (shop, ann) = (open_shop(), joined("ann"))
+    (shop, ann) = (open_shop(:low), joined("ann"))
     fill(ann, [(shop.claw, :display, 2), (shop.jaw, :display, 5)])
     (as_shown, is_beaten) = (placing(ann), each(false, true))
     shop.admin.send(Server.molds.add(shop.claw, Limits { expected: 5, sharp: 0 }))
@@ -88,7 +85,7 @@ test "one item that waits less doesn't excuse another that waits more" with scen
 test "nothing is ordered if one bone has changed or is off sale, and the refusal names it"
     with scenarios {
   play(() => {
-    (shop, ann, was) = (open_shop(), joined("ann"), sample_bone("Skull"))
+    (shop, ann, was) = (open_shop(:low), joined("ann"), sample_bone("Skull"))
     fill(ann, [(shop.jaw, :display, 1), (shop.skull, :display, 2)])
     as_shown = placing(ann)
     changed = each(Bone { ..was, description: "Now in resin." }, Bone { ..was, is_on_sale: false })
@@ -102,7 +99,7 @@ test "nothing is ordered if one bone has changed or is off sale, and the refusal
 
 test "nothing is ordered if the basket has been changed in another window" with scenarios {
   play(() => {
-    (shop, ann) = (open_shop(), joined("ann"))
+    (shop, ann) = (open_shop(:low), joined("ann"))
     fill(ann, [(shop.jaw, :display, 1)])
     as_shown = placing(ann)
     fill(ann, [(each(shop.jaw, shop.skull), :display, 1)])
@@ -113,7 +110,7 @@ test "nothing is ordered if the basket has been changed in another window" with 
 test "of two sets that race for the last casts, one is ordered whole and the other not at all"
     with scenarios {
   play(() => {
-    (shop, schools) = (open_shop(), [joined("ann"), joined("bo")])
+    (shop, schools) = (open_shop(:low), [joined("ann"), joined("bo")])
     fill(schools[0], [(shop.skull, :display, 2), (shop.jaw, :display, 3)])
     fill(schools[1], [(shop.jaw, :display, 3), (shop.skull, :display, 2)])
     orders = schools.map(school => placing(school))
@@ -129,7 +126,7 @@ test "of two sets that race for the last casts, one is ordered whole and the oth
 
 test "the limit of forty counts items, and refuses a basket whole" with scenarios {
   play(() => {
-    (shop, ann) = (open_shop(), joined("ann"))
+    (shop, ann) = (open_shop(:low), joined("ann"))
     for _ in 0..19 {
       fill(ann, [(shop.claw, :display, 1), (shop.claw, :study, 1)])
       _ = ann.send(placing(ann))
@@ -145,11 +142,11 @@ test "the limit of forty counts items, and refuses a basket whole" with scenario
 
 test "the limit of a hundred a day counts items too" with scenarios {
   play(() => {
-    (shop, ann) = (open_shop(), joined("ann"))
+    (shop, ann) = (open_shop(:low), joined("ann"))
     for _ in 0..33 {
       fill(ann, [(shop.skull, :display, 1), (shop.jaw, :display, 1), (shop.jaw, :study, 1)])
       number = ann.send(placing(ann))
-      ann.send(Server.orders.cancel(seen_by(ann, number), ""))
+      cancel(ann, number)
     }
 
     fill(ann, [(shop.skull, :display, 1), (shop.jaw, :display, 1)])
@@ -160,26 +157,18 @@ test "the limit of a hundred a day counts items too" with scenarios {
 
 // ## Through the page
 
-fn add_by_form(tab: BrowserTab, bone: Str, quality: Str, quantity: Int) {
-  tab.click("Catalog")
-  tab.click(bone)
-  tab.click(quality)
-  tab.type("How many", "{quantity}")
-  tab.click("Add to basket")
-}
-
 test "a customer fills a basket, changes it and orders it, and each list has one row"
     with scenarios, test_tabs {
   play(() => {
-    shop = open_shop()
+    shop = open_shop(:low)
     tab = joined("ann").open_tab("/basket")
     expect tab.is_visible("Your basket is empty.")
-    add_by_form(tab, "Skull", "Display", 2)
-    add_by_form(tab, "Skull", "Study", 1)
-    add_by_form(tab, "Jaw", "Display", 20)
-    add_by_form(tab, "Jaw", "Display", 11)
+    add_by_form(tab, "Skull", :display, 2)
+    add_by_form(tab, "Skull", :study, 1)
+    add_by_form(tab, "Jaw", :display, 20)
+    add_by_form(tab, "Jaw", :display, 11)
     expect tab.is_visible("Your basket has 20 of these already, and may have 30 at most.")
-    add_by_form(tab, "Claw", "Display", 1)
+    add_by_form(tab, "Claw", :display, 1)
     tab.reload()
     expect tab.value("How many of Jaw, display") == "20"
     tab.type("How many of Jaw, display", "3")
@@ -209,9 +198,9 @@ test "a customer fills a basket, changes it and orders it, and each list has one
 
 test "a second basket starts afresh, apart from the address" with scenarios, test_tabs {
   play(() => {
-    _ = open_shop()
+    _ = open_shop(:low)
     tab = joined("ann").open_tab("/")
-    add_by_form(tab, "Jaw", "Study", 2)
+    add_by_form(tab, "Jaw", :study, 2)
     tab.type("What it's for (optional)", "Year 9")
     tab.click("Send together")
     place_by_form(tab)
@@ -230,7 +219,7 @@ test "a second basket starts afresh, apart from the address" with scenarios, tes
 test "a change that the basket has only just shown stops the order once, and is named"
     with scenarios, test_tabs {
   play(() => {
-    (shop, ann, was) = (open_shop(), joined("ann"), sample_bone("Skull"))
+    (shop, ann, was) = (open_shop(:low), joined("ann"), sample_bone("Skull"))
     fill(ann, [(shop.skull, :display, 2), (shop.jaw, :display, 5)])
     tab = ann.open_tab("/basket")
     _ = buy(joined("bo"), shop.jaw, :display, 1)
@@ -253,7 +242,7 @@ test "a change that the basket has only just shown stops the order once, and is 
 test "staff sort orders by bone, and find one by any of its bones or qualities"
     with scenarios, test_tabs {
   play(() => {
-    (shop, ann) = (open_shop(), joined("ann"))
+    (shop, ann) = (open_shop(:low), joined("ann"))
     fill(ann, [(shop.skull, :display, 1), (shop.jaw, :study, 1)])
     _ = ann.send(placing(ann))
     _ = buy(ann, shop.jaw, :display, 1)

@@ -1,10 +1,10 @@
 // The basket's delivery form, which stays as its customer left it until they order.
 import random
-import test_tabs { BrowserTab, css, role }
+import test_tabs { BrowserTab, css }
 import server/scenarios { TestClient, wait }
 import ../share/ordering { Sending }
 import ./account { joined, sign_in_by_form }
-import ./helpers { buy, open_full_shop, placing }
+import ./helpers { add_by_form, buy, open_shop, placing }
 import ./main { play }
 import ./tracking
 
@@ -24,23 +24,18 @@ fn placed(customer: TestClient, number: Int) -> Details {
   Details { texts: [order.summary.institution, order.address, order.note], sending: order.sending }
 }
 
-fn add_from_catalog(tab: BrowserTab, bone: Str) {
-  tab.click(bone)
-  tab.click("Add to basket")
-}
-
 fn add_more(tab: BrowserTab, bone: Str) {
   tab.click("Add more bones")
-  add_from_catalog(tab, bone)
+  add_by_form(tab, bone, :display, 1)
 }
 
 test "a returning customer's form outlasts \"Add more bones\", and starts afresh after the order"
     with scenarios, test_tabs {
   play(() => {
-    (shop, ann) = (open_full_shop(), joined("ann"))
+    (shop, ann) = (open_shop(:full), joined("ann"))
     _ = buy(ann, shop.claw, :display, 1)
     tab = ann.open_tab("/")
-    add_from_catalog(tab, "Jaw")
+    add_by_form(tab, "Jaw", :display, 1)
     tab.type("Delivery address", "9 New Street")
     tab.type("What it's for (optional)", "Year 9")
     tab.click("Send together")
@@ -50,8 +45,7 @@ test "a returning customer's form outlasts \"Add more bones\", and starts afresh
 
     tab.click("Place order")
     expect placed(ann, 1002) == hers
-    tab.click("Catalog")
-    add_from_catalog(tab, "Jaw")
+    add_by_form(tab, "Jaw", :display, 1)
     expect shown(tab) == Details { texts: ["Naracoorte High", "9 New Street", ""] }
   })
 }
@@ -59,9 +53,9 @@ test "a returning customer's form outlasts \"Add more bones\", and starts afresh
 test "a new customer's choice of sending is kept, and the next person sees nothing of their form"
     with scenarios, test_tabs {
   play(() => {
-    (_, bo, _) = (open_full_shop(), joined("bo"), joined("cy"))
+    (_, bo, _) = (open_shop(:full), joined("bo"), joined("cy"))
     tab = bo.open_tab("/")
-    add_from_catalog(tab, "Jaw")
+    add_by_form(tab, "Jaw", :display, 1)
     tab.click("Send together")
     add_more(tab, "Skull")
     expect shown(tab) == Details { sending: :together }
@@ -70,7 +64,7 @@ test "a new customer's choice of sending is kept, and the next person sees nothi
     tab.click("Sign out")
     tab.click("Sign in")
     sign_in_by_form(tab, "cy", "a-password")
-    add_from_catalog(tab, "Jaw")
+    add_by_form(tab, "Jaw", :display, 1)
     expect shown(tab) == Details {} and not tab.screen().contains("Bo Lane")
 
     // It has gone from the device, so not even Bo gets it back.
@@ -85,10 +79,10 @@ test "a new customer's choice of sending is kept, and the next person sees nothi
 test "an order that's refused leaves the form as it was, even after another trip"
     with scenarios, test_tabs {
   play(() => {
-    (shop, ann) = (open_full_shop(), joined("ann"))
+    (shop, ann) = (open_shop(:full), joined("ann"))
     _ = buy(ann, shop.claw, :display, 1)
     tab = ann.open_tab("/")
-    add_from_catalog(tab, "Jaw")
+    add_by_form(tab, "Jaw", :display, 1)
     tab.click("Send together")
     _ = buy(joined("bo"), shop.jaw, :display, 8)
     wait(15s)
@@ -151,7 +145,7 @@ test "wherever a customer goes, the form and then the order have what they last 
     with scenarios, test_tabs {
   set_time_limit(5m)
   play(() => {
-    (shop, ann) = (open_full_shop(), joined("ann"))
+    (shop, ann) = (open_shop(:full), joined("ann"))
     var rng = random.new(seed), chosen = Details {}
     if rng.below(2) == 0 {
       _ = buy(ann, shop.claw, :display, 1)
@@ -159,7 +153,7 @@ test "wherever a customer goes, the form and then the order have what they last 
     }
 
     tab = ann.open_tab("/")
-    add_from_catalog(tab, "Jaw")
+    add_by_form(tab, "Jaw", :display, 1)
     for step in 0..16 {
       match rng.below(8) {
         0..=1 => {
@@ -173,8 +167,7 @@ test "wherever a customer goes, the form and then the order have what they last 
         }
         3 if not chosen.texts[..2].has("") => {
           chosen = order(ann, tab, chosen, Ordering.all[rng.below(Ordering.all.size)])
-          tab.click("Catalog")
-          add_from_catalog(tab, "Jaw")
+          add_by_form(tab, "Jaw", :display, 1)
         }
         else => take_trip(tab, Trip.all[rng.below(Trip.all.size)])
       }

@@ -15,7 +15,7 @@ import ./molds
 import ./orders
 import ./pours
 import ./samples { delivery, sample_bone }
-import ./tracking { Progress, Standing }
+import ./tracking { Progress }
 
 // ## Setting up
 
@@ -37,8 +37,15 @@ pub fn add_skull(
 
 pub data Shop { admin: TestClient, skull: Text, jaw: Text, claw: Text }
 
-// The skull's mold saves its sharp casts, the jaw's has released them, and the claw has no mold.
-pub fn open_shop(jaw_casts: Int = 5, sharp_jaws: Int = 2) -> Shop {
+// A shop's molds for the jaw, whose sharp casts are released, and for the claw, which has none that
+// are sharp.
+pub table Stock | jaws: Int | sharp_jaws: Int | claws: Int {
+  low           | 5         | 2               | 0
+  full          | 8         | 5               | 4
+}
+
+// The skull's mold always has 10 casts, and saves the 4 that are sharp.
+pub fn open_shop(stock: Stock) -> Shop {
   admin = signed_in("admin")
   skull = add_skull(admin, 10, 4, saves_sharp: true)
   jaw = admin.send(Server.catalog.add(Bone {
@@ -49,24 +56,23 @@ pub fn open_shop(jaw_casts: Int = 5, sharp_jaws: Int = 2) -> Shop {
   }))
 
   admin.send(Server.molds.add(jaw, Limits {
-    expected: jaw_casts,
-    sharp: sharp_jaws,
+    expected: stock.jaws,
+    sharp: stock.sharp_jaws,
     saves_sharp: false,
   }))
 
   claw =
     admin.send(Server.catalog.add(Bone { ..sample_bone("Claw"), shape: :claw, display_price: 15 }))
+  if stock.claws > 0 {
+    admin.send(Server.molds.add(claw, Limits { expected: stock.claws, sharp: 0 }))
+  }
+
   Shop { admin, skull, jaw, claw }
 }
 
-// The jaw's mold has 8 casts with 5 sharp, and the claw has one of 4 with none.
-pub fn open_full_shop() -> Shop {
-  shop = open_shop(jaw_casts: 8, sharp_jaws: 5)
-  shop.admin.send(Server.molds.add(shop.claw, Limits { expected: 4, sharp: 0 }))
-  shop
-}
-
 // ## What people do
+// A name that ends in "ing" returns a call on what the person sees now, without making it. That's
+// for a test that makes it late, twice or as someone else.
 
 pub fn fill(customer: TestClient, items: [(Text, Quality, Int)]) {
   for (bone_id, quality, quantity) in items {
@@ -74,12 +80,11 @@ pub fn fill(customer: TestClient, items: [(Text, Quality, Int)]) {
   }
 }
 
-// The call that orders the customer's basket, on the figures that it shows now.
 pub fn placing(customer: TestClient, checkout: Checkout = delivery()) -> ExportCall<Int> {
   Server.orders.place(Seen.of(customer.send(Server.basket.mine())), checkout)
 }
 
-// Leaves just this item in the customer's basket, and returns the call that orders it.
+// This first leaves just the one item in the customer's basket.
 pub fn buying(
   customer: TestClient,
   bone_id: Str,
@@ -118,14 +123,33 @@ pub fn pour(preparator: TestClient, bone_id: Str, outcomes: [Outcome]) {
   }
 }
 
-pub fn seen_by(person: TestClient, order: Int) -> Seen<Standing> {
-  Seen.of(person.send(Server.tracking.one(order)).standing)
+pub fn sending(person: TestClient, order: Int, note: Str = "") -> ExportCall<()> {
+  Server.orders.send(Seen.of(person.send(Server.tracking.one(order)).standing), note)
 }
 
-// The call that cancels the item at this position in order 1001, as the person sees it now.
-pub fn canceling(person: TestClient, item: Size, reason: Str = "") -> ExportCall<()> {
-  Server.orders.cancel(Seen.of(person.send(Server.tracking.one(1001)).items[item].standing), reason)
+pub fn send_parcel(staff: TestClient, order: Int, note: Str = "") {
+  staff.send(sending(staff, order, note: note))
 }
+
+// `item` is a position in the order. Without one, this is for the whole order.
+pub fn canceling(
+  person: TestClient,
+  order: Int,
+  item: Size? = none,
+  reason: Str = "",
+) -> ExportCall<()> {
+  shown = person.send(Server.tracking.one(order))
+  standing = if item is some(at) { shown.items[at].standing } else { shown.standing }
+  Server.orders.cancel(Seen.of(standing), reason)
+}
+
+pub fn cancel(person: TestClient, order: Int, item: Size? = none, reason: Str = "") {
+  person.send(canceling(person, order, item: item, reason: reason))
+}
+
+pub fn mark(staff: TestClient, order: Int) { staff.send(Server.orders.set_urgent(order, true)) }
+
+pub fn unmark(staff: TestClient, order: Int) { staff.send(Server.orders.set_urgent(order, false)) }
 
 // ## What they're told
 
@@ -188,11 +212,27 @@ pub fn last_mail_to(name: Str, since: Checkpoint) -> Text? {
 
 // ## On the page
 
+// Goes by way of the catalog, and ends at the basket unless it's refused.
+pub fn add_by_form(tab: BrowserTab, bone: Str, quality: Quality, quantity: Int) {
+  if tab.address() != "/" { tab.click("Catalog") }
+  tab.click(bone)
+  tab.click(quality.label)
+  tab.type("How many", "{quantity}")
+  tab.click("Add to basket")
+}
+
+pub fn type_delivery(tab: BrowserTab) {
+  tab.type("School or museum", delivery().institution)
+  tab.type("Delivery address", delivery().address)
+}
+
 pub fn place_by_form(tab: BrowserTab) {
-  tab.type("School or museum", "Naracoorte High")
-  tab.type("Delivery address", "1 Cave Road")
+  type_delivery(tab)
   tab.click("Place order")
 }
 
 // The numbers of the cells that are drawn with this class.
 pub fn cells(tab: BrowserTab, class: Str) -> Text { tab.texts(css(".strip .{class}")).join(" ") }
+
+// The bench's molds from the top, each such as "Jaw · Mold 1, cast 4".
+pub fn pour_next(tab: BrowserTab) -> List<Text> { tab.texts(css(".job h3")) }

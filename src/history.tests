@@ -1,5 +1,5 @@
 import calls { Edit }
-import server/scenarios { TestClient }
+import server/scenarios
 import ../share/limits { Limits }
 import ./account { joined, signed_in }
 import ./helpers { add_skull, buy, pour, story }

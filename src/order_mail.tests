@@ -1,13 +1,10 @@
 import random
-import server/scenarios {
-  Checkpoint, PeerResponse, checkpoint, kill, last_as_reply, set_peer, start, wait,
-}
+import server/scenarios { Checkpoint, PeerResponse, kill, set_peer, start, wait }
 import ../share/limits { Limits }
 import ./account { joined, signed_in }
-import ./helpers { add_skull, buy, last_mail_to, once_mail_has_gone, pour, seen_by }
+import ./helpers { add_skull, buy, cancel, last_mail_to, once_mail_has_gone, pour, send_parcel }
 import ./main { play }
 import ./molds
-import ./orders
 
 test "a customer is emailed when their cast is pushed off, has a place again or is sent"
     with scenarios {
@@ -29,7 +26,7 @@ test "a customer is emailed when their cast is pushed off, has a place again or 
     expect last_mail_to("bo", since) is some(text) and text.starts_with("Found a place")
     expect last_mail_to("ann", since) is none
 
-    admin.send(Server.orders.send(seen_by(admin, 1001), "Post 7QX"))
+    send_parcel(admin, 1001, note: "Post 7QX")
     expect last_mail_to("ann", since) is some(text)
       and text.starts_with("1 cast sent. Post 7QX\n1 × Skull, display\n")
   })
@@ -48,11 +45,11 @@ test "a customer is emailed when a cast is written off or staff cancel, but not 
     expect last_mail_to("ann", since) is some(text)
       and text.starts_with("1 cast had to be written off")
 
-    admin.send(Server.orders.cancel(seen_by(admin, anns), "Unpaid."))
+    cancel(admin, anns, reason: "Unpaid.")
     expect last_mail_to("ann", since) is some(text)
       and text.starts_with("Canceled by the fossil site. Unpaid.\n1 × Skull, display\n")
 
-    bo.send(Server.orders.cancel(seen_by(bo, bos), ""))
+    cancel(bo, bos)
     expect last_mail_to("bo", since) is none
   })
 }
@@ -118,7 +115,7 @@ test "all of an order's news arrives, and none after newer news, however the rel
       at = rng.below(2)
       parcels[at] += 1
       pour(admin, skulls[at], [:good])
-      admin.send(Server.orders.send(seen_by(admin, 1001 + at), "{parcels[at]}"))
+      send_parcel(admin, 1001 + at, note: "{parcels[at]}")
       wait([0s, 2s, 30s, 5m][rng.below(4)])
     }
 

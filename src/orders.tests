@@ -1,15 +1,15 @@
-import calls { Edit, ExportCall }
+import calls { Edit }
 import tasks
 import server/scenarios { TestClient, anonymous, kill, start, wait }
-import ../share/bone { Bone, Quality }
+import ../share/bone { Bone }
 import ../share/ordering { Stage }
 import ./account { joined, signed_in }
-import ./helpers { add_skull, available, buy, buying, casts_of, placing, pour, seen_by }
+import ./catalog
+import ./helpers { add_skull, available, buy, buying, cancel, canceling, casts_of, placing, pour, send_parcel, sending }
 import ./main { play }
+import ./molds
 import ./samples { sample_bone }
 import ./tracking { Progress }
-import ./catalog
-import ./molds
 
 test "five schools race for three casts, and exactly three get one" with scenarios {
   play(() => {
@@ -73,21 +73,18 @@ test "an order that's sent or canceled stops counting as open, but not one that'
     for _ in 0..40 { _ = buy(ann, skull, :display, 2) }
     for is_all_sent in [false, true] {
       pour(admin, skull, [:good])
-      admin.send(Server.orders.send(seen_by(admin, 1001), ""))
+      send_parcel(admin, 1001)
       expect (ann.post_call(buying(ann, skull, :display, 1)).status() == 200) == is_all_sent
     }
 
-    ann.send(Server.orders.cancel(seen_by(ann, 1002), ""))
+    cancel(ann, 1002)
     expect buy(ann, skull, :display, 1) == 1042
     expect buy(ann, skull, :display, 1) fails e and e.message.contains("40 items open")
   })
 }
 
 fn order_and_cancel(customer: TestClient, skull: Str, times: Int) {
-  for _ in 0..times {
-    number = buy(customer, skull, :display, 1)
-    customer.send(Server.orders.cancel(Seen.of(Standing { number, made: [] }), ""))
-  }
+  for _ in 0..times { cancel(customer, buy(customer, skull, :display, 1)) }
 }
 
 test "canceling doesn't let a customer order more than a hundred items in a day" with scenarios {
@@ -118,12 +115,11 @@ test "canceling passes what was made and what was booked to those who wait" with
     (admin, ann, bo) = (signed_in("admin"), joined("ann"), joined("bo"))
     skull = add_skull(admin, 2, 0)
     (anns, bos) = (buy(ann, skull, :display, 2), buy(bo, skull, :display, 2))
-    before_the_pour = seen_by(ann, anns)
+    before_the_pour = canceling(ann, anns)
     pour(admin, skull, [:good])
-    expect ann.send(Server.orders.cancel(before_the_pour, "")) fails e
-      and e.code == "changed_elsewhere"
+    expect ann.send(before_the_pour) fails e and e.code == "changed_elsewhere"
 
-    ann.send(Server.orders.cancel(seen_by(ann, anns), ""))
+    cancel(ann, anns)
     expect casts_of(ann, anns) == [] and casts_of(bo, bos) == [:made(0, 1), :booked(0, 2, 0)]
   })
 }
@@ -133,11 +129,10 @@ test "a cancel is stopped if a parcel has gone since the customer looked" with s
     (admin, ann) = (signed_in("admin"), joined("ann"))
     skull = add_skull(admin, 5, 0)
     order = buy(ann, skull, :display, 3)
-    nothing_to_pay = seen_by(ann, order)
+    nothing_to_pay = canceling(ann, order)
     pour(admin, skull, [:good])
-    admin.send(Server.orders.send(seen_by(admin, order), ""))
-    expect ann.send(Server.orders.cancel(nothing_to_pay, "")) fails e
-      and e.code == "changed_elsewhere"
+    send_parcel(admin, order)
+    expect ann.send(nothing_to_pay) fails e and e.code == "changed_elsewhere"
   })
 }
 
@@ -150,19 +145,19 @@ test "a cancel goes through just if the order's made and sent casts are those th
     skull = add_skull(admin, 9, 0)
     order = buy(ann, skull, :display, 4)
     if each(false, true) { pour(admin, skull, [:good]) }
-    (seen, shown) = (seen_by(ann, order), poured_casts(ann, order))
+    (as_shown, shown) = (canceling(ann, order), poured_casts(ann, order))
 
     for _ in 0..2 {
       match each(Meanwhile.all) {
         :good_pour => pour(admin, skull, [:good])
         :failed_pour => pour(admin, skull, [:failed])
-        :parcel => _ = admin.post_call(Server.orders.send(seen_by(admin, order), ""))
+        :parcel => _ = admin.post_call(sending(admin, order))
         :write_off => _ = admin.post_call(Server.molds.write_off(skull, 0, 1))
       }
     }
 
     is_as_shown = poured_casts(ann, order) == shown
-    expect (ann.post_call(Server.orders.cancel(seen, "")).status() == 200) == is_as_shown
+    expect (ann.post_call(as_shown).status() == 200) == is_as_shown
   })
 }
 
@@ -175,18 +170,16 @@ test "an order goes in parcels as it's made, and is then closed" with scenarios 
     (admin, ann) = (signed_in("admin"), joined("ann"))
     skull = add_skull(admin, 5, 0)
     order = buy(ann, skull, :display, 2)
-    expect admin.send(Server.orders.send(seen_by(admin, order), "")) fails e
-      and e.message.contains("ready")
+    expect send_parcel(admin, order) fails e and e.message.contains("ready")
 
     for stage in [Stage.booked, Stage.sent] {
       pour(admin, skull, [:good])
-      admin.send(Server.orders.send(seen_by(admin, order), ""))
+      send_parcel(admin, order)
       expect ann.send(Server.tracking.one(order)).summary.stage == stage
     }
 
     expect casts_of(ann, order) == [:sent(0, 1), :sent(0, 2)]
-    expect ann.send(Server.orders.cancel(seen_by(ann, order), "")) fails e
-      and e.message.contains("already been sent")
+    expect cancel(ann, order) fails e and e.message.contains("already been sent")
     expect admin.send(Server.molds.write_off(skull, 0, 1)) fails e
       and e.message.contains("already been sent")
   })
@@ -198,11 +191,9 @@ test "only staff send an order, and they need a reason to cancel one" with scena
     skull = add_skull(admin, 5, 0)
     order = buy(ann, skull, :display, 1)
     pour(admin, skull, [:good])
-    seen = seen_by(ann, order)
-    expect ann.send(Server.orders.send(seen, "")) fails e and e.kind is :forbidden
-    expect bo.send(Server.orders.cancel(seen, "Mine now")) fails e and e.kind is :not_found
-    expect admin.send(Server.orders.cancel(seen, " ")) fails e
-      and e.message == "Tell the customer why."
+    expect send_parcel(ann, order) fails e and e.kind is :forbidden
+    expect bo.send(canceling(ann, order, reason: "Mine now")) fails e and e.kind is :not_found
+    expect cancel(admin, order, reason: " ") fails e and e.message == "Tell the customer why."
   })
 }
 
@@ -212,11 +203,11 @@ test "a cast that's sent, canceled and written off at once ends up in one place"
     skull = add_skull(admin, 1, 0)
     (anns, bos) = (buy(ann, skull, :display, 1), buy(bo, skull, :display, 1))
     pour(admin, skull, [:good])
-    seen = seen_by(ann, anns)
+    (parcel, change_of_mind) = (sending(admin, anns), canceling(ann, anns))
     simulate(only: [], () => {
       is_done = tasks.map_index(3, i => match i {
-        0 => admin.post_call(Server.orders.send(seen, "")).status() == 200
-        1 => ann.post_call(Server.orders.cancel(seen, "")).status() == 200
+        0 => admin.post_call(parcel).status() == 200
+        1 => ann.post_call(change_of_mind).status() == 200
         else => admin.post_call(Server.molds.write_off(skull, 0, 1)).status() == 200
       })
 

@@ -1,6 +1,6 @@
 import tasks
 import test_tabs { BrowserTab, css }
-import server/scenarios { TestClient, kill, start, wait }
+import server/scenarios { kill, start, wait }
 import ./account { joined, signed_in }
 import ./helpers { add_skull, available, buy, casts_of, cells, next_on, pour }
 import ./main { play }

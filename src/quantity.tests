@@ -1,12 +1,12 @@
 // A basket's quantity box, on a link that's slow or down.
 import random
-import test_tabs { BrowserTab, css, role }
+import test_tabs { role }
 import server/scenarios { TestClient, wait }
 import ./account { joined }
-import ./helpers { fill, open_full_shop, place_by_form }
+import ./basket
+import ./helpers { fill, open_shop, place_by_form, type_delivery }
 import ./main { play }
 import ./tracking
-import ./basket
 
 const jaws = "How many of Jaw, display"
 
@@ -20,7 +20,7 @@ fn ordered(customer: TestClient) -> List<Int> {
 
 test "on a slow link, every key press in the quantity counts" with scenarios, test_tabs {
   play(() => {
-    (shop, ann) = (open_full_shop(), joined("ann"))
+    (shop, ann) = (open_shop(:full), joined("ann"))
     fill(ann, [(shop.jaw, :display, 2)])
     tab = ann.open_tab("/basket")
     for quantity in 3..=8 {
@@ -42,7 +42,7 @@ test "on a slow link, every key press in the quantity counts" with scenarios, te
 test "a quantity that can't be saved goes back to the saved one, and the page says so"
     with scenarios, test_tabs {
   play(() => {
-    (shop, ann) = (open_full_shop(), joined("ann"))
+    (shop, ann) = (open_shop(:full), joined("ann"))
     fill(ann, [(shop.jaw, :display, 2)])
     tab = ann.open_tab("/basket")
     tab.press_in(jaws, "down")
@@ -65,11 +65,10 @@ test "whatever the link does, the boxes and then the order have what was last ch
     with scenarios, test_tabs {
   set_time_limit(5m)
   play(() => {
-    (shop, ann) = (open_full_shop(), joined("ann"))
+    (shop, ann) = (open_shop(:full), joined("ann"))
     fill(ann, [(shop.jaw, :display, 15), (shop.skull, :study, 15)])
     (tab, boxes) = (ann.open_tab("/basket"), [jaws, "How many of Skull, study"])
-    tab.type("School or museum", "Naracoorte High")
-    tab.type("Delivery address", "1 Cave Road")
+    type_delivery(tab)
 
     var rng = random.new(seed), chosen: List<Int> = [15, 15]
     for _ in 0..8 {

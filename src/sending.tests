@@ -5,10 +5,7 @@ import test_tabs { css }
 import server/scenarios { TestClient, wait }
 import ../share/ordering { Checkout }
 import ./account { joined }
-import ./helpers {
-  Shop, buy, canceling, casts_of, fill, once_mail_has_gone, open_shop, place_by_form, placing, pour,
-  seen_by, status, story,
-}
+import ./helpers { Shop, buy, cancel, casts_of, fill, mark, once_mail_has_gone, open_shop, place_by_form, placing, pour, send_parcel, sending, status, story }
 import ./main { play }
 import ./molds
 import ./orders
@@ -23,13 +20,9 @@ fn order_together(shop: Shop, other_bone: Str) -> TestClient {
   ann
 }
 
-fn send(shop: Shop) {
-  shop.admin.send(Server.orders.send(seen_by(shop.admin, 1001), ""))
-}
-
 test "a parcel takes every made cast of every item, with one email" with scenarios {
   play(() => {
-    (shop, ann) = (open_shop(), joined("ann"))
+    (shop, ann) = (open_shop(:low), joined("ann"))
     fill(ann, [
       (shop.jaw, :display, 3),
       (shop.claw, :display, 1),
@@ -44,7 +37,7 @@ test "a parcel takes every made cast of every item, with one email" with scenari
     jaws = Seen.of(shop.admin.send(Server.tracking.one(order)).items[0].standing)
     expect shop.admin.send(Server.orders.send(jaws, "")) fails e and e.code == "changed_elsewhere"
 
-    send(shop)
+    send_parcel(shop.admin, 1001)
     expect casts_of(ann, order)
       == [:sent(0, 2), :sent(0, 3), :booked(0, 4, 0), :waiting(0), :sent(0, 1), :sent(0, 1)]
     wait(1m)
@@ -58,7 +51,7 @@ test "a parcel takes every made cast of every item, with one email" with scenari
 test "an order that's to be sent together waits for its last cast, and says so"
     with scenarios, test_tabs {
   play(() => {
-    (shop, ann) = (open_shop(), joined("ann"))
+    (shop, ann) = (open_shop(:low), joined("ann"))
     fill(ann, [(shop.skull, :study, 1), (shop.jaw, :display, 1)])
     home = ann.open_tab("/basket")
     expect home.is_checked("Send as they're made")
@@ -66,7 +59,8 @@ test "an order that's to be sent together waits for its last cast, and says so"
     place_by_form(home)
 
     pour(shop.admin, shop.skull, [:good])
-    expect send(shop) fails e and e.message.ends_with("is held up by Jaw (display).")
+    expect send_parcel(shop.admin, 1001) fails e
+      and e.message.ends_with("is held up by Jaw (display).")
     office = shop.admin.open_tab("/bench")
     expect office.count(css(".parcels li")) == 0
     office.visit("/orders/1001")
@@ -80,7 +74,8 @@ test "an order that's to be sent together waits for its last cast, and says so"
     pour(shop.admin, shop.jaw, [:good])
     expect status(ann, 1001) == "Ready to send, $280.00"
     shop.admin.send(Server.molds.write_off(shop.jaw, 0, 1))
-    expect send(shop) fails e and e.message.ends_with("is held up by Jaw (display).")
+    expect send_parcel(shop.admin, 1001) fails e
+      and e.message.ends_with("is held up by Jaw (display).")
     pour(shop.admin, shop.jaw, [:good])
 
     since = once_mail_has_gone()
@@ -100,7 +95,7 @@ test "an order that's to be sent together waits for its last cast, and says so"
 
 test "the bench lists a set to send once it's all made, in one row" with scenarios, test_tabs {
   play(() => {
-    shop = open_shop(jaw_casts: 8, sharp_jaws: 5)
+    shop = open_shop(:full)
     _ = order_together(shop, shop.jaw)
     pour(shop.admin, shop.skull, [:good])
     office = shop.admin.open_tab("/bench")
@@ -119,7 +114,7 @@ test "the bench lists a set to send once it's all made, in one row" with scenari
 test "the bench lists an order that's partly made unless it's held up, and urgent ones first"
     with scenarios, test_tabs {
   play(() => {
-    shop = open_shop()
+    shop = open_shop(:low)
     ann = order_together(shop, shop.claw)
     _ = buy(ann, shop.jaw, :display, 3)
     _ = buy(ann, shop.skull, :study, 1)
@@ -129,7 +124,7 @@ test "the bench lists an order that's partly made unless it's held up, and urgen
       == ["Naracoorte High (1002)", "Naracoorte High (1003)"]
 
     ann.send(Server.orders.switch_to_as_made(1001))
-    shop.admin.send(Server.orders.set_urgent(1003, true))
+    mark(shop.admin, 1003)
     office.reload()
     expect office.texts(css(".parcels li a"))
       == [1003, 1001, 1002].map(it => "Naracoorte High ({it})")
@@ -141,7 +136,7 @@ test "the bench lists an order that's partly made unless it's held up, and urgen
 
 test "a cast that's made after the slip is printed stops the parcel" with scenarios, test_tabs {
   play(() => {
-    (shop, ann) = (open_shop(), joined("ann"))
+    (shop, ann) = (open_shop(:low), joined("ann"))
     fill(ann, [(shop.skull, :study, 1), (shop.jaw, :display, 1)])
     order = ann.send(placing(ann))
     pour(shop.admin, shop.skull, [:good])
@@ -159,12 +154,12 @@ test "a cast that's made after the slip is printed stops the parcel" with scenar
 
 test "canceling the item that holds an order up lets the rest go" with scenarios {
   play(() => {
-    shop = open_shop()
+    shop = open_shop(:low)
     ann = order_together(shop, shop.claw)
     pour(shop.admin, shop.skull, [:good])
-    ann.send(canceling(ann, 1))
+    cancel(ann, 1001, item: 1)
     expect status(ann, 1001) == "Ready to send, $240.00"
-    send(shop)
+    send_parcel(shop.admin, 1001)
     expect status(ann, 1001) == "Sent, $240.00"
     expect ann.send(Server.orders.switch_to_as_made(1001)) fails e
       and e.message.contains("already been sent")
@@ -174,7 +169,7 @@ test "canceling the item that holds an order up lets the rest go" with scenarios
 test "its customer or staff switch an order to be sent as it's made, for good"
     with scenarios, test_tabs {
   play(() => {
-    shop = open_shop()
+    shop = open_shop(:low)
     ann = order_together(shop, shop.claw)
     pour(shop.admin, shop.skull, [:good])
     expect joined("bo").send(Server.orders.switch_to_as_made(1001)) fails e and e.kind is :not_found
@@ -189,7 +184,7 @@ test "its customer or staff switch an order to be sent as it's made, for good"
     expect tab.texts(css(".sending")) == ["Send as they're made"]
       and tab.count(css(".facts button")) == 0
 
-    send(shop)
+    send_parcel(shop.admin, 1001)
     expect status(ann, 1001) == "Waiting for a mold, $255.00"
     expect ann.send(Server.orders.switch_to_as_made(1001)) fails e and e.message.contains("already")
     expect ann.send(Server.tracking.one(1001)).sending is :as_made
@@ -199,13 +194,13 @@ test "its customer or staff switch an order to be sent as it's made, for good"
 test "a set that's sent as one of its casts is written off goes whole or not at all"
     with scenarios {
   play(() => {
-    shop = open_shop()
+    shop = open_shop(:low)
     ann = order_together(shop, shop.jaw)
     for bone in [shop.skull, shop.jaw] { pour(shop.admin, bone, [:good]) }
-    seen = seen_by(shop.admin, 1001)
+    parcel = sending(shop.admin, 1001)
     simulate(only: [], () => {
       is_done = tasks.map_index(2, i => match i {
-        0 => shop.admin.post_call(Server.orders.send(seen, "")).status() == 200
+        0 => shop.admin.post_call(parcel).status() == 200
         else => shop.admin.post_call(Server.molds.write_off(shop.jaw, 0, 1)).status() == 200
       })
 

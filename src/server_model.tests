@@ -2,24 +2,24 @@
 // shown has to match the plain version in casting/plain.tests, and the plain orders here.
 import calls { Edit, Seen }
 import random
-import test_tabs { BrowserTab, css }
+import test_tabs { css }
 import server/scenarios { TestClient, kill, start }
 import ../share/bone { Dollars, Quality }
 import ../share/ordering { Checkout, Stage }
 import ./account { joined, signed_in }
-import ./casting/line { Cast }
-import ./casting/model { Step, busy_life, limits }
-import ./casting/mold { Outcome }
-import ./casting/plain { Plain }
-import ./helpers { add_bone, available, casts_of, fill, placing, pour, seen_by }
-import ./main { play }
-import ./molds { Effects, Setup }
-import ./samples { delivery }
-import ./tracking { Progress }
 import ./basket
 import ./bench
-import ./pours
+import ./casting/line { Cast }
+import ./casting/model { Step, busy_life, small_mold }
+import ./casting/mold { Outcome }
+import ./casting/plain { Plain }
+import ./helpers { add_bone, available, cancel, canceling, fill, placing, pour_next, sending }
+import ./main { play }
+import ./molds { Effects, Setup }
 import ./orders
+import ./pours
+import ./samples { delivery }
+import ./tracking { Progress }
 
 // `bone` is a position in the site's bones.
 data PlainItem {
@@ -140,13 +140,15 @@ fn Site.take_step(edit self, step: Step, bone: Size, edit rng: random.Rng) {
       ],
       edit rng,
     )
-    :add_mold(soft, sharp, saves_sharp) => {
-      @admin.send(Server.molds.add(@bones[bone], limits(soft, sharp, saves_sharp)))
-      @plains[bone].add_mold(limits(soft, sharp, saves_sharp))
+    :add_mold(extra_soft, sharp, saves_sharp) => {
+      @admin.send(Server.molds.add(@bones[bone], small_mold(extra_soft, sharp, saves_sharp)))
+      @plains[bone].add_mold(small_mold(extra_soft, sharp, saves_sharp))
     }
     :pour(mold, outcome) => @pour(bone, mold % molds, outcome)
-    :revise(mold, soft, sharp, saves_sharp, is_retired) =>
-      @revise(bone, mold % molds, Setup { limits: limits(soft, sharp, saves_sharp), is_retired })
+    :revise(mold, extra_soft, sharp, saves_sharp, is_retired) => @revise(bone, mold % molds, Setup {
+      limits: small_mold(extra_soft, sharp, saves_sharp),
+      is_retired,
+    })
     :cancel(nth) => if @open_orders().get(nth) is some(at) { @cancel(at) }
     :cancel_item(nth, _) => if @open_orders().get(nth) is some(at) {
       @cancel_item(at, rng.below(@orders[at].items.size))
@@ -252,7 +254,7 @@ fn Site.revise(edit self, bone: Size, mold: Size, setup: Setup) {
 
 fn Site.cancel(edit self, at: Int) {
   order = copy @orders[at]
-  @customer(order).send(Server.orders.cancel(seen_by(@customer(order), order.number), ""))
+  cancel(@customer(order), order.number)
   for edit plain in @plains { plain.cancel(order.number, Quality.all) }
   for edit item in @orders[at].items {
     if item.is_open() { item.is_canceled = true }
@@ -262,8 +264,7 @@ fn Site.cancel(edit self, at: Int) {
 fn Site.cancel_item(edit self, at: Int, position: Size) {
   order = copy @orders[at]
   item = order.items[position]
-  shown = @customer(order).send(Server.tracking.one(order.number)).items[position].standing
-  reply = @customer(order).post_call(Server.orders.cancel(Seen.of(shown), ""))
+  reply = @customer(order).post_call(canceling(@customer(order), order.number, item: position))
   expect_answer(reply.status(), is_accepted: item.is_open())
   if not item.is_open() { return }
   @plains[item.bone].cancel(order.number, [item.quality])
@@ -279,7 +280,7 @@ fn Site.may_send(self, order: PlainOrder) -> Bool {
 fn Site.send(edit self, at: Int) {
   order = copy @orders[at]
   may_go = @may_send(order)
-  reply = @admin.post_call(Server.orders.send(seen_by(@admin, order.number), ""))
+  reply = @admin.post_call(sending(@admin, order.number))
   expect_answer(reply.status(), is_accepted: may_go)
   if not may_go { return }
   for edit item in @orders[at].items {
@@ -330,8 +331,6 @@ fn Site.expect_parcels_are_listed(self) {
   expect @admin.open_tab("/bench").texts(css(".parcels li a"))
     == ready.map(order => "Naracoorte High ({order.number})")
 }
-
-fn pour_next(tab: BrowserTab) -> List<Text> { tab.texts(css(".job h3")) }
 
 data MoldToPour { heading: Text, orders: List<Int>, is_study_next: Bool }
 

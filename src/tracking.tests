@@ -1,14 +1,14 @@
-import test_tabs { BrowserTab, css, open_tab }
-import server/scenarios { TestClient, wait }
+import test_tabs { css, open_tab }
+import server/scenarios { wait }
 import ../share/limits { Limits }
 import ../share/ordering { Checkout }
 import ./account { join_by_form, joined, signed_in }
-import ./helpers { add_skull, buy, casts_of, cells, pour }
-import ./main { play }
 import ./catalog
+import ./helpers { add_by_form, add_skull, buy, casts_of, cells, place_by_form, pour, type_delivery }
+import ./main { play }
+import ./molds
 import ./samples { item_key, sample_bone, sample_order }
 import ./state { Specimen }
-import ./molds
 
 test "a later study order goes first, and takes only what's free" with scenarios {
   play(() => {
@@ -63,14 +63,6 @@ test "a list of orders takes time in proportion to its length" {
 
 // ## Through the page
 
-fn fill_in_order(tab: BrowserTab, quality: Str, quantity: Int) {
-  tab.click(quality)
-  tab.type("How many", "{quantity}")
-  tab.click("Add to basket")
-  tab.type("School or museum", "Flinders University")
-  tab.type("Delivery address", "2 Sturt Road")
-}
-
 test "a visitor joins, orders more study casts than are left, and sees which wait"
     with scenarios, test_tabs {
   play(() => {
@@ -80,10 +72,11 @@ test "a visitor joins, orders more study casts than are left, and sees which wai
     tab.click("Skull")
     tab.click("Sign in to order")
     join_by_form(tab, "ann")
-    fill_in_order(tab, "Study", 3)
+    expect tab.address() == "/bones/{skull}"
+    add_by_form(tab, "Skull", :study, 3)
     expect tab.is_visible("1 would wait for a new mold")
     expect tab.is_visible("Total $720.00")
-    tab.click("Place order")
+    place_by_form(tab)
 
     expect tab.texts(css(".item .tally")) == ["0 sent, 0 made, 2 booked, 1 waiting"]
     expect tab.count(css(".casts li")) == 0 and tab.count(css(".strip")) == 0
@@ -120,8 +113,9 @@ test "someone who is beaten to the last cast is asked before they're made to wai
     with scenarios, test_tabs {
   play(() => {
     (skull, ann, bo) = (add_skull(signed_in("admin"), 8, 1), joined("ann"), joined("bo"))
-    tab = ann.open_tab("/bones/{skull}")
-    fill_in_order(tab, "Study", 1)
+    tab = ann.open_tab("/")
+    add_by_form(tab, "Skull", :study, 1)
+    type_delivery(tab)
     tab.set_network(:late_request(2s))
     tab.click("Place order")
     _ = buy(bo, skull, :study, 1)

@@ -1,5 +1,5 @@
 // Nothing that anyone types may change how the app's own words and numbers read.
-import calls { Edit, Seen }
+import calls { Edit }
 import random
 import test_tabs { BrowserTab, css }
 import server/scenarios { anonymous, checkpoint, wait }
@@ -8,16 +8,14 @@ import ../share/limits { Limits }
 import ../share/ordering { Checkout, Sending }
 import ../share/typed { isolate }
 import ./account { joined, mailed_code, signed_in }
-import ./helpers { add_bone, buy, fill, next_on, open_full_shop, placing, pour, seen_by }
-import ./main { play }
-import ./people
-import ./reset
-import ./molds
-import ./samples { delivery, sample_bone }
-import ./tracking
 import ./catalog
+import ./helpers { add_bone, buy, cancel, fill, next_on, open_shop, placing, pour, send_parcel }
+import ./main { play }
+import ./molds
+import ./people
 import ./pours
-import ./orders
+import ./reset
+import ./samples { delivery, sample_bone }
 
 const hebrew = "מוזיאון הטבע"
 
@@ -27,7 +25,7 @@ fn isolated(text: Str) -> Text { "\u{2068}{text}\u{2069}" }
 test "an order's number reads the same after any name, on the bench and the packing slip"
     with scenarios, test_tabs {
   play(() => {
-    shop = open_full_shop()
+    shop = open_shop(:full)
     _ = buy(joined("ann"), shop.jaw, :display, 1)
     _ = buy(joined("bo"), shop.claw, :display, 1, checkout: Checkout {
       ..delivery(),
@@ -145,10 +143,9 @@ test "odd text in every field moves nothing else on any screen, or in a refusal 
     }
 
     pat.send(Server.pours.record(next_on(pat, id), :good, odd))
-    admin.send(Server.orders.send(seen_by(admin, 1001), odd))
-    admin.send(Server.orders.cancel(seen_by(admin, 1003), odd))
-    study = admin.send(Server.tracking.one(1001)).items[1].standing
-    admin.send(Server.orders.cancel(Seen.of(study), odd))
+    send_parcel(admin, 1001, note: odd)
+    cancel(admin, 1003, reason: odd)
+    cancel(admin, 1001, item: 1, reason: odd)
     pour(pat, id, [:good])
     fill(pat, [(id, :display, 1)])
     _ = buy(admin, add_bone(admin, "Skull"), :display, 1)
@@ -177,8 +174,7 @@ test "odd text in every field moves nothing else on any screen, or in a refusal 
     _ = pat.send(Server.catalog.update(id, Edit.of(bone, Bone { ..bone, is_on_sale: false })))
     expect pat.send(as_shown) fails e and first_leak(e.message) == none
     expect fill(pat, [(id, :study, 1)]) fails e and first_leak(e.message) == none
-    expect pat.send(Server.orders.send(seen_by(pat, 1002), "")) fails e
-      and first_leak(e.message) == none
+    expect send_parcel(pat, 1002) fails e and first_leak(e.message) == none
 
     wait(1m)
     mails = since.outgoing_calls("MAIL pat@example.com")

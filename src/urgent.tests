@@ -4,25 +4,13 @@ import test_tabs { css }
 import server/scenarios { TestClient, anonymous, kill, start, wait }
 import ../share/limits { Limits }
 import ./account { joined }
-import ./helpers {
-  Shop, buy, casts_of, fill, next_on, numbers, once_mail_has_gone, open_full_shop, open_shop,
-  placing, pour, seen_by, status, story,
-}
+import ./helpers { buy, cancel, casts_of, fill, mark, next_on, numbers, once_mail_has_gone, open_shop, placing, pour, pour_next, send_parcel, status, story, unmark }
 import ./main { play }
 import ./molds
-import ./people { invited }
 import ./orders
-import ./tracking
+import ./people { invited }
 import ./pours
-
-// Returns the shop, Ann and Bo. The jaw's mold has 8 casts, of which 5 are sharp and released.
-fn set_up() -> (Shop, TestClient, TestClient) {
-  (open_shop(jaw_casts: 8, sharp_jaws: 5), joined("ann"), joined("bo"))
-}
-
-fn Shop.mark(self, order: Int) { @admin.send(Server.orders.set_urgent(order, true)) }
-
-fn Shop.unmark(self, order: Int) { @admin.send(Server.orders.set_urgent(order, false)) }
+import ./tracking
 
 fn is_urgent(person: TestClient, order: Int) -> Bool {
   person.send(Server.tracking.one(order)).summary.is_urgent
@@ -31,22 +19,22 @@ fn is_urgent(person: TestClient, order: Int) -> Bool {
 test "an urgent order is poured first, and without the mark it goes back to its turn"
     with scenarios {
   play(() => {
-    (shop, ann, bo) = set_up()
+    (shop, ann, bo) = (open_shop(:full), joined("ann"), joined("bo"))
     (anns, bos) = (buy(ann, shop.jaw, :display, 3), buy(bo, shop.jaw, :display, 2))
     since = once_mail_has_gone()
-    shop.mark(bos)
+    mark(shop.admin, bos)
     expect numbers(bo, bos) == [[1, 2]] and numbers(ann, anns) == [[3, 4, 5]]
     expect is_urgent(bo, bos) and not is_urgent(ann, anns)
-    expect shop.mark(bos) fails e and e.message == "This order is already urgent."
+    expect mark(shop.admin, bos) fails e and e.message == "This order is already urgent."
 
     kill()
     start([])
     pour(shop.admin, shop.jaw, [:good])
-    shop.unmark(bos)
+    unmark(shop.admin, bos)
     expect casts_of(bo, bos) == [:made(0, 1), :booked(0, 5, 3)]
       and numbers(ann, anns) == [[2, 3, 4]]
     expect not is_urgent(bo, bos)
-    expect shop.unmark(bos) fails e and e.message == "This order isn't urgent."
+    expect unmark(shop.admin, bos) fails e and e.message == "This order isn't urgent."
 
     expect status(ann, anns) == "Accepted, $120.00" and status(bo, bos) == "Accepted, $80.00"
     expect story(ann, anns).size == 1
@@ -62,9 +50,9 @@ test "an urgent order is poured first, and without the mark it goes back to its 
 
 test "an urgent display order is poured ahead of a study order" with scenarios {
   play(() => {
-    (shop, ann, bo) = set_up()
+    (shop, ann, bo) = (open_shop(:full), joined("ann"), joined("bo"))
     (anns, bos) = (buy(ann, shop.jaw, :study, 1), buy(bo, shop.jaw, :display, 2))
-    shop.mark(bos)
+    mark(shop.admin, bos)
     expect numbers(bo, bos) == [[1, 2]] and numbers(ann, anns) == [[3]]
     pour(shop.admin, shop.jaw, [:good, :good, :good])
     expect casts_of(bo, bos) == [:made(0, 1), :made(0, 2)] and casts_of(ann, anns) == [:made(0, 3)]
@@ -73,11 +61,11 @@ test "an urgent display order is poured ahead of a study order" with scenarios {
 
 test "it puts no study cast past the sharp limit, and takes none that's saved" with scenarios {
   play(() => {
-    (shop, ann, bo) = set_up()
+    (shop, ann, bo) = (open_shop(:full), joined("ann"), joined("bo"))
     fill(ann, [(shop.jaw, :study, 4), (shop.skull, :study, 1), (shop.skull, :display, 1)])
     fill(bo, [(shop.jaw, :display, 3), (shop.skull, :display, 2)])
     (anns, bos) = (ann.send(placing(ann)), bo.send(placing(bo)))
-    shop.mark(bos)
+    mark(shop.admin, bos)
     expect numbers(bo, bos) == [[1, 6, 7], [5, 6]]
       and numbers(ann, anns) == [[2, 3, 4, 5], [1], [7]]
   })
@@ -85,14 +73,14 @@ test "it puts no study cast past the sharp limit, and takes none that's saved" w
 
 test "the oldest urgent order goes first on every mold, whenever it was marked" with scenarios {
   play(() => {
-    ((shop, ann, bo), cy) = (set_up(), joined("cy"))
+    (shop, ann, bo, cy) = (open_shop(:full), joined("ann"), joined("bo"), joined("cy"))
     for customer in [ann, bo, cy] {
       fill(customer, [(shop.skull, :study, 1), (shop.jaw, :display, 1)])
       _ = customer.send(placing(customer))
     }
 
-    shop.mark(1003)
-    shop.mark(1002)
+    mark(shop.admin, 1003)
+    mark(shop.admin, 1002)
     expect numbers(bo, 1002) == [[1], [1]]
     expect numbers(cy, 1003) == [[2], [2]]
     expect numbers(ann, 1001) == [[3], [3]]
@@ -101,10 +89,10 @@ test "the oldest urgent order goes first on every mold, whenever it was marked" 
 
 test "a failed pour pushes off an older order before an urgent one" with scenarios {
   play(() => {
-    (shop, ann, bo) = set_up()
+    (shop, ann, bo) = (open_shop(:full), joined("ann"), joined("bo"))
     (anns, bos) = (buy(ann, shop.jaw, :display, 6), buy(bo, shop.jaw, :display, 2))
     since = once_mail_has_gone()
-    shop.mark(bos)
+    mark(shop.admin, bos)
     pour(shop.admin, shop.jaw, [:failed])
     expect numbers(bo, bos) == [[2, 3]] and numbers(ann, anns) == [[4, 5, 6, 7, 8, 0]]
     wait(1m)
@@ -116,9 +104,9 @@ test "a failed pour pushes off an older order before an urgent one" with scenari
 
 test "an urgent order is first in line for a new mold" with scenarios {
   play(() => {
-    (shop, ann, bo) = set_up()
+    (shop, ann, bo) = (open_shop(:low), joined("ann"), joined("bo"))
     (anns, bos) = (buy(ann, shop.claw, :display, 2), buy(bo, shop.claw, :display, 2))
-    shop.mark(bos)
+    mark(shop.admin, bos)
     expect casts_of(bo, bos) == [:waiting(0), :waiting(1)]
     shop.admin.send(Server.molds.add(shop.claw, Limits { expected: 3, sharp: 0 }))
     expect numbers(bo, bos) == [[1, 2]] and casts_of(ann, anns) == [:booked(0, 3, 2), :waiting(0)]
@@ -127,32 +115,33 @@ test "an urgent order is first in line for a new mold" with scenarios {
 
 test "only staff mark an order or unmark it, and only while it's open" with scenarios {
   play(() => {
-    ((shop, _, bo), (pat, _)) = (set_up(), invited("pat", :preparator))
+    (shop, bo, (pat, _)) = (open_shop(:full), joined("bo"), invited("pat", :preparator))
     order = buy(bo, shop.jaw, :display, 1)
-    expect bo.send(Server.orders.set_urgent(order, true)) fails e and e.kind is :forbidden
+    expect mark(bo, order) fails e and e.kind is :forbidden
     expect anonymous().send(Server.orders.set_urgent(order, true)) fails e and e.kind is :signed_out
-    pat.send(Server.orders.set_urgent(order, true))
-    expect bo.send(Server.orders.set_urgent(order, false)) fails e and e.kind is :forbidden
+    mark(pat, order)
+    expect unmark(bo, order) fails e and e.kind is :forbidden
     expect is_urgent(bo, order)
 
     if each(false, true) {
-      bo.send(Server.orders.cancel(seen_by(bo, order), ""))
+      cancel(bo, order)
     } else {
       pour(pat, shop.jaw, [:good])
-      pat.send(Server.orders.send(seen_by(pat, order), ""))
+      send_parcel(pat, order)
     }
 
     expect not is_urgent(bo, order)
-    expect shop.mark(order) fails e and e.message.contains("already been sent or canceled")
-    expect shop.unmark(order) fails e and e.message.contains("already been sent or canceled")
-    expect shop.mark(order + 1) fails e and e.kind is :not_found
+    expect mark(shop.admin, order) fails e and e.message.contains("already been sent or canceled")
+    expect unmark(shop.admin, order) fails e and e.message.contains("already been sent or canceled")
+    expect mark(shop.admin, order + 1) fails e and e.kind is :not_found
   })
 }
 
 test "if two staff mark an order during a pour, it's marked once and the cast goes to whom was shown"
     with scenarios {
   play(() => {
-    ((shop, ann, bo), (pat, _)) = (set_up(), invited("pat", :preparator))
+    (shop, ann, bo) = (open_shop(:full), joined("ann"), joined("bo"))
+    (pat, _) = invited("pat", :preparator)
     (anns, bos) = (buy(ann, shop.jaw, :display, 1), buy(bo, shop.jaw, :display, 1))
     for_ann = next_on(pat, shop.jaw)
     simulate(only: [], () => {
@@ -174,10 +163,10 @@ test "if two staff mark an order during a pour, it's marked once and the cast go
 
 test "marking the order whose cast is next doesn't stop that pour" with scenarios {
   play(() => {
-    (shop, ann, _) = set_up()
+    (shop, ann) = (open_shop(:full), joined("ann"))
     order = buy(ann, shop.jaw, :display, 1)
     next = next_on(shop.admin, shop.jaw)
-    shop.mark(order)
+    mark(shop.admin, order)
     shop.admin.send(Server.pours.record(next, :good, ""))
     expect casts_of(ann, order) == [:made(0, 1)]
   })
@@ -193,7 +182,7 @@ fn badges(person: TestClient, paths: [Text]) -> List<Int> {
 test "an order's page, both lists and the bench show that it's urgent, until it isn't or is closed"
     with scenarios, test_tabs {
   play(() => {
-    (shop, ann, bo) = set_up()
+    (shop, ann, bo) = (open_shop(:full), joined("ann"), joined("bo"))
     (anns, bos) = (buy(ann, shop.jaw, :display, 3), buy(bo, shop.jaw, :display, 2))
     staffs: List<Text> = ["/orders/{bos}", "/all-orders", "/bench", "/bench/bones/{shop.jaw}"]
     his: List<Text> = ["/orders/{bos}", "/orders"]
@@ -214,11 +203,7 @@ test "an order's page, both lists and the bench show that it's urgent, until it 
         and not home.screen().contains("{bos}")
     }
 
-    if each(false, true) {
-      office.click("Take off urgent mark")
-    } else {
-      bo.send(Server.orders.cancel(seen_by(bo, bos), ""))
-    }
+    if each(false, true) { office.click("Take off urgent mark") } else { cancel(bo, bos) }
 
     expect badges(shop.admin, staffs) == [0, 0, 0, 0] and badges(bo, his) == [0, 0]
   })
@@ -227,16 +212,16 @@ test "an order's page, both lists and the bench show that it's urgent, until it 
 test "the bench shows an urgent order that isn't next, or is waiting, and lists its mold sooner"
     with scenarios, test_tabs {
   play(() => {
-    (shop, ann, bo) = set_up()
+    (shop, ann, bo) = (open_shop(:low), joined("ann"), joined("bo"))
     fill(ann, [(shop.jaw, :display, 1), (shop.claw, :display, 1)])
     fill(bo, [(shop.skull, :display, 2), (shop.claw, :display, 1)])
     for customer in [ann, bo] { _ = customer.send(placing(customer)) }
     office = shop.admin.open_tab("/bench")
-    expect office.texts(css(".job h3 a")) == ["Jaw", "Skull"]
+    expect pour_next(office) == [first_cast("Jaw"), first_cast("Skull")]
 
-    shop.mark(1002)
+    mark(shop.admin, 1002)
     office.reload()
-    expect office.texts(css(".job h3 a")) == ["Skull", "Jaw"]
+    expect pour_next(office) == [first_cast("Skull"), first_cast("Jaw")]
     expect office.texts(css(".later .number")) == ["From cast 5"]
     expect office.texts(css(".tag:has(.urgent) a")) == ["Naracoorte High (1002)"]
     expect office.texts(css(".shortages .badge")) == ["Urgent", "2 display"]
@@ -247,22 +232,23 @@ test "the bench shows an urgent order that isn't next, or is waiting, and lists 
   })
 }
 
-fn pour_next(staff: TestClient) -> List<Text> { staff.open_tab("/bench").texts(css(".job h3 a")) }
+fn first_cast(bone: Str) -> Text { "{bone} · Mold 1, cast 1" }
 
 test "\"Pour next\" lists the molds that have an urgent cast first, by their oldest urgent order"
     with scenarios, test_tabs {
   play(() => {
-    (shop, ann, bo, cy) = (open_full_shop(), joined("ann"), joined("bo"), joined("cy"))
+    (shop, ann, bo, cy) = (open_shop(:full), joined("ann"), joined("bo"), joined("cy"))
     _ = (buy(ann, shop.jaw, :study, 1), buy(bo, shop.skull, :study, 1))
     (jaws, claws) = (buy(cy, shop.jaw, :display, 1), buy(ann, shop.claw, :display, 1))
-    expect pour_next(shop.admin) == ["Jaw", "Skull", "Claw"]
-    shop.mark(claws)
-    expect pour_next(shop.admin) == ["Claw", "Jaw", "Skull"]
-    shop.mark(jaws)
-    expect pour_next(shop.admin) == ["Jaw", "Claw", "Skull"]
-    shop.unmark(claws)
-    expect pour_next(shop.admin) == ["Jaw", "Skull", "Claw"]
-    shop.unmark(jaws)
-    expect pour_next(shop.admin) == ["Jaw", "Skull", "Claw"]
+    (jaw, skull, claw) = (first_cast("Jaw"), first_cast("Skull"), first_cast("Claw"))
+    expect pour_next(shop.admin.open_tab("/bench")) == [jaw, skull, claw]
+    mark(shop.admin, claws)
+    expect pour_next(shop.admin.open_tab("/bench")) == [claw, jaw, skull]
+    mark(shop.admin, jaws)
+    expect pour_next(shop.admin.open_tab("/bench")) == [jaw, claw, skull]
+    unmark(shop.admin, claws)
+    expect pour_next(shop.admin.open_tab("/bench")) == [jaw, skull, claw]
+    unmark(shop.admin, jaws)
+    expect pour_next(shop.admin.open_tab("/bench")) == [jaw, skull, claw]
   })
 }

@@ -13,14 +13,19 @@ pub type Few = Int where 0 <= it <= 3
 pub type Step =
   | order(Quality, Few)
   | order_both(study: Few, display: Few)
-  | add_mold(soft: Few, sharp: Few, saves_sharp: Bool)
+  | add_mold(extra_soft: Few, sharp: Few, saves_sharp: Bool)
   | pour(mold: Few, Outcome)
-  | revise(mold: Few, soft: Few, sharp: Few, saves_sharp: Bool, is_retired: Bool)
+  | revise(mold: Few, extra_soft: Few, sharp: Few, saves_sharp: Bool, is_retired: Bool)
   | cancel(order: Few)
   | cancel_item(order: Few, Quality)
   | send(order: Few)
   | write_off(mold: Few, number: Few)
   | mark(nth_newest: Few, is_urgent: Bool)
+
+// The numbers that a step gives a mold. It always has a soft cast, so any three make a valid mold.
+pub fn small_mold(extra_soft: Few, sharp: Few, saves_sharp: Bool) -> Limits {
+  Limits { expected: sharp + 1 + extra_soft, sharp, saves_sharp }
+}
 
 type Steps = List<Step> where it.size <= 100  // The plain version is too slow for many more.
 
@@ -98,13 +103,13 @@ fn take_step(edit world: World, step: Step) {
     :order(quality, extra) => place_order(edit world, [(quality, extra + 1)])
     :order_both(study, display) =>
       place_order(edit world, [(:study, study + 1), (:display, display + 1)])
-    :add_mold(soft, sharp, saves_sharp) => {
-      world.line.add_mold(limits(soft, sharp, saves_sharp))
-      world.plain.add_mold(limits(soft, sharp, saves_sharp))
+    :add_mold(extra_soft, sharp, saves_sharp) => {
+      world.line.add_mold(small_mold(extra_soft, sharp, saves_sharp))
+      world.plain.add_mold(small_mold(extra_soft, sharp, saves_sharp))
     }
     :pour(mold, outcome) => record_pour(edit world, mold, outcome)
-    :revise(mold, soft, sharp, saves_sharp, is_retired) => if mold < world.line.molds.size {
-      revise(edit world, mold, limits(soft, sharp, saves_sharp), is_retired)
+    :revise(mold, extra_soft, sharp, saves_sharp, is_retired) => if mold < world.line.molds.size {
+      revise(edit world, mold, small_mold(extra_soft, sharp, saves_sharp), is_retired)
     }
     :cancel(nth) => if world.open.keys().get(nth) is some(order) {
       world.line.cancel(order)
@@ -130,10 +135,6 @@ fn take_step(edit world: World, step: Step) {
       world.plain.mark(order, is_urgent)
     }
   }
-}
-
-pub fn limits(soft: Few, sharp: Few, saves_sharp: Bool) -> Limits {
-  Limits { expected: sharp + soft + 1, sharp, saves_sharp }
 }
 
 fn place_order(edit world: World, items: [(Quality, Size)]) {
