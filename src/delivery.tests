@@ -2,11 +2,11 @@
 import random
 import test_tabs { BrowserTab, css }
 import server/scenarios { TestClient, wait }
-import ../share/ordering { Sending }
-import ./account { joined, sign_in_by_form }
-import ./helpers { add_by_form, buy, open_shop, placing }
+import ../share/ordering { Checkout, Sending }
+import ./account { joined, sign_in_by_form, signed_in }
+import ./helpers { add_by_form, add_skull, buy, open_shop, place_by_form, placing }
 import ./main { play }
-import ./tracking
+import ./tracking { Delivery }
 
 const fields = ["School or museum", "Delivery address", "What it's for (optional)"]
 
@@ -27,6 +27,53 @@ fn placed(customer: TestClient, number: Int) -> Details {
 fn add_more(tab: BrowserTab, bone: Str) {
   tab.click("Add more bones")
   add_by_form(tab, bone, :display, 1)
+}
+
+test "a customer is offered the address of their own newest order" with scenarios {
+  play(() => {
+    (skull, ann, bo) = (add_skull(signed_in("admin"), 5, 2), joined("ann"), joined("bo"))
+    expect ann.send(Server.tracking.last_delivery()) == Delivery {}
+    for (customer, address) in [(ann, "1 Old Road"), (ann, "2 New Road"), (bo, "3 Far Road")] {
+      _ = buy(customer, skull, :display, 1, checkout: Checkout { institution: "Flinders", address })
+    }
+
+    expect ann.send(Server.tracking.last_delivery()).address == "2 New Road"
+  })
+}
+
+test "a second order starts with the last address, and is placed once on any network"
+    with scenarios, test_tabs {
+  play(() => {
+    (skull, ann) = (add_skull(signed_in("admin"), 8, 3), joined("ann"))
+    _ = buy(ann, skull, :study, 1)
+    tab = ann.open_tab("/bones/{skull}")
+    tab.click("Add to basket")
+    expect tab.value("Delivery address") == "1 Cave Road" and tab.is_visible("Total $95.50")
+    tab.set_network(each(:lost_request(1), :lost_reply(1), :repeat(5s)))
+    tab.click("Place order")
+    wait(45s)
+    expect tab.address() == "/orders/1002" and ann.send(Server.tracking.mine()).size == 2
+  })
+}
+
+test "a second basket starts afresh, apart from the address" with scenarios, test_tabs {
+  play(() => {
+    _ = open_shop(:low)
+    tab = joined("ann").open_tab("/")
+    add_by_form(tab, "Jaw", :study, 2)
+    tab.type("What it's for (optional)", "Year 9")
+    tab.click("Send together")
+    place_by_form(tab)
+    expect tab.is_visible("Year 9")
+
+    tab.click("Catalog")
+    tab.click("Jaw")
+    expect tab.value("How many") == "1" and tab.is_checked("Display")
+    tab.click("Add to basket")
+    expect tab.value("Delivery address") == "1 Cave Road"
+      and tab.value("What it's for (optional)") == ""
+    expect tab.is_checked("Send as they're made") and not tab.screen().contains("Year 9")
+  })
 }
 
 test "a returning customer's form outlasts \"Add more bones\", and starts afresh after the order"

@@ -6,7 +6,7 @@ import server/scenarios { Checkpoint, TestClient, anonymous, checkpoint, last_as
 import ../share/bone { Bone, Quality }
 import ../share/limits { Limits }
 import ../share/ordering { Checkout }
-import ./account { signed_in }
+import ./account { joined, signed_in }
 import ./basket
 import ./bench { NextPour }
 import ./casting/mold { Outcome }
@@ -68,6 +68,14 @@ pub fn open_shop(stock: Stock) -> Shop {
   }
 
   Shop { admin, skull, jaw, claw }
+}
+
+// Ann orders a study skull and a display cast of the other bone, to be sent together. Returns her.
+pub fn order_together(shop: Shop, other_bone: Str) -> TestClient {
+  ann = joined("ann")
+  fill(ann, [(shop.skull, :study, 1), (other_bone, :display, 1)])
+  expect ann.send(placing(ann, checkout: Checkout { ..delivery(), sending: :together })) == 1001
+  ann
 }
 
 // ## What people do

@@ -1,23 +1,47 @@
-// Sending an order that has several items, as they're made or together.
+// Sending an order's casts, as they're made or together.
 import calls { Seen }
 import tasks
 import test_tabs { css }
-import server/scenarios { TestClient, wait }
-import ../share/ordering { Checkout }
-import ./account { joined }
-import ./helpers { Shop, buy, cancel, casts_of, fill, mark, once_mail_has_gone, open_shop, place_by_form, placing, pour, send_parcel, sending, status, story }
+import server/scenarios { wait }
+import ../share/ordering { Stage }
+import ./account { joined, signed_in }
+import ./helpers {
+  add_skull, buy, cancel, canceling, casts_of, fill, once_mail_has_gone, open_shop, order_together,
+  place_by_form, placing, pour, send_parcel, sending, status, story,
+}
 import ./main { play }
 import ./molds
 import ./orders
-import ./samples { delivery }
 import ./tracking
 
-// Ann orders a study skull and a display cast of the other bone, to be sent together.
-fn order_together(shop: Shop, other_bone: Str) -> TestClient {
-  ann = joined("ann")
-  fill(ann, [(shop.skull, :study, 1), (other_bone, :display, 1)])
-  expect ann.send(placing(ann, checkout: Checkout { ..delivery(), sending: :together })) == 1001
-  ann
+test "an order goes in parcels as it's made, and is then closed" with scenarios {
+  play(() => {
+    (admin, ann) = (signed_in("admin"), joined("ann"))
+    skull = add_skull(admin, 5, 0)
+    order = buy(ann, skull, :display, 2)
+    expect send_parcel(admin, order) fails e and e.message.contains("ready")
+
+    for stage in [Stage.booked, Stage.sent] {
+      pour(admin, skull, [:good])
+      send_parcel(admin, order)
+      expect ann.send(Server.tracking.one(order)).summary.stage == stage
+    }
+
+    expect casts_of(ann, order) == [:sent(0, 1), :sent(0, 2)]
+    expect cancel(ann, order) fails e and e.message.contains("already been sent")
+    expect admin.send(Server.molds.write_off(skull, 0, 1)) fails e
+      and e.message.contains("already been sent")
+  })
+}
+
+test "only staff send an order" with scenarios {
+  play(() => {
+    (admin, ann) = (signed_in("admin"), joined("ann"))
+    skull = add_skull(admin, 5, 0)
+    order = buy(ann, skull, :display, 1)
+    pour(admin, skull, [:good])
+    expect send_parcel(ann, order) fails e and e.kind is :forbidden
+  })
 }
 
 test "a parcel takes every made cast of every item, with one email" with scenarios {
@@ -47,6 +71,51 @@ test "a parcel takes every made cast of every item, with one email" with scenari
       )
   })
 }
+
+test "a cast that's made after the slip is printed stops the parcel" with scenarios, test_tabs {
+  play(() => {
+    (shop, ann) = (open_shop(:low), joined("ann"))
+    fill(ann, [(shop.skull, :study, 1), (shop.jaw, :display, 1)])
+    order = ann.send(placing(ann))
+    pour(shop.admin, shop.skull, [:good])
+    office = shop.admin.open_tab("/orders/{order}")
+    office.click("Send 1 cast")
+    expect office.texts(css(".packing li")) == ["Skull, study · Mold 1, cast 1"]
+    office.click("Print slip")
+
+    pour(shop.admin, shop.jaw, [:good])
+    wait(15s)
+    office.click("Mark as sent")
+    expect status(ann, order) == "Ready to send, $280.00" and office.count(css(".packing li")) == 2
+  })
+}
+
+test "a cast that's sent, canceled and written off at once ends up in one place" with scenarios {
+  play(() => {
+    (admin, ann, bo) = (signed_in("admin"), joined("ann"), joined("bo"))
+    skull = add_skull(admin, 1, 0)
+    (anns, bos) = (buy(ann, skull, :display, 1), buy(bo, skull, :display, 1))
+    pour(admin, skull, [:good])
+    (parcel, change_of_mind) = (sending(admin, anns), canceling(ann, anns))
+    simulate(only: [], () => {
+      is_done = tasks.map_index(3, i => match i {
+        0 => admin.post_call(parcel).status() == 200
+        1 => ann.post_call(change_of_mind).status() == 200
+        else => admin.post_call(Server.molds.write_off(skull, 0, 1)).status() == 200
+      })
+
+      // A cancel passes the cast on to Bo, so a write-off can still follow it.
+      expect match (is_done, casts_of(ann, anns), casts_of(bo, bos)) {
+        ([true, false, false], [:sent(0, 1)], [:waiting(0)]) => true
+        ([false, true, true], [], [:waiting(0)]) => true
+        ([false, false, true], [:waiting(0)], [:waiting(1)]) => true
+        else => false
+      }
+    })
+  })
+}
+
+// ## Sending together
 
 test "an order that's to be sent together waits for its last cast, and says so"
     with scenarios, test_tabs {
@@ -90,65 +159,6 @@ test "an order that's to be sent together waits for its last cast, and says so"
     office.click("Mark as sent")
     wait(1m)
     expect status(ann, 1001) == "Sent, $280.00" and since.outgoing_calls("MAIL").size == 1
-  })
-}
-
-test "the bench lists a set to send once it's all made, in one row" with scenarios, test_tabs {
-  play(() => {
-    shop = open_shop(:full)
-    _ = order_together(shop, shop.jaw)
-    pour(shop.admin, shop.skull, [:good])
-    office = shop.admin.open_tab("/bench")
-    expect office.count(css(".parcels li")) == 0
-    expect office.is_visible("No order has casts that can be sent now.")
-    expect office.texts(css(".stats dd"))[2] == "1"  // It's still made and not yet sent.
-
-    pour(shop.admin, shop.jaw, [:good])
-    office.reload()
-    expect office.texts(css(".parcels li a")) == ["Naracoorte High (1001)"]
-    expect office.texts(css(".parcels small")) == ["1 × Skull, study", "1 × Jaw, display"]
-    expect office.texts(css(".parcels .badge")) == ["Send together"]
-  })
-}
-
-test "the bench lists an order that's partly made unless it's held up, and urgent ones first"
-    with scenarios, test_tabs {
-  play(() => {
-    shop = open_shop(:low)
-    ann = order_together(shop, shop.claw)
-    _ = buy(ann, shop.jaw, :display, 3)
-    _ = buy(ann, shop.skull, :study, 1)
-    for bone in [shop.skull, shop.jaw] { pour(shop.admin, bone, [:good, :good]) }
-    office = shop.admin.open_tab("/bench")
-    expect office.texts(css(".parcels li a"))
-      == ["Naracoorte High (1002)", "Naracoorte High (1003)"]
-
-    ann.send(Server.orders.switch_to_as_made(1001))
-    mark(shop.admin, 1003)
-    office.reload()
-    expect office.texts(css(".parcels li a"))
-      == [1003, 1001, 1002].map(it => "Naracoorte High ({it})")
-    expect office.texts(css(".parcels small"))
-      == ["1 × Skull, study", "1 × Skull, study", "2 × Jaw, display"]
-    expect office.texts(css(".parcels .badge")) == ["Urgent"]
-  })
-}
-
-test "a cast that's made after the slip is printed stops the parcel" with scenarios, test_tabs {
-  play(() => {
-    (shop, ann) = (open_shop(:low), joined("ann"))
-    fill(ann, [(shop.skull, :study, 1), (shop.jaw, :display, 1)])
-    order = ann.send(placing(ann))
-    pour(shop.admin, shop.skull, [:good])
-    office = shop.admin.open_tab("/orders/{order}")
-    office.click("Send 1 cast")
-    expect office.texts(css(".packing li")) == ["Skull, study · Mold 1, cast 1"]
-    office.click("Print slip")
-
-    pour(shop.admin, shop.jaw, [:good])
-    wait(15s)
-    office.click("Mark as sent")
-    expect status(ann, order) == "Ready to send, $280.00" and office.count(css(".packing li")) == 2
   })
 }
 

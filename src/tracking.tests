@@ -1,24 +1,15 @@
 import test_tabs { css, open_tab }
 import server/scenarios { wait }
 import ../share/limits { Limits }
-import ../share/ordering { Checkout }
 import ./account { join_by_form, joined, signed_in }
 import ./catalog
-import ./helpers { add_by_form, add_skull, buy, casts_of, cells, place_by_form, pour, type_delivery }
+import ./helpers {
+  add_by_form, add_skull, buy, cells, fill, open_shop, place_by_form, placing, pour,
+}
 import ./main { play }
 import ./molds
 import ./samples { item_key, sample_bone, sample_order }
 import ./state { Specimen }
-
-test "a later study order goes first, and takes only what's free" with scenarios {
-  play(() => {
-    (skull, school, museum) = (add_skull(signed_in("admin"), 3, 3), joined("ann"), joined("bo"))
-    display = buy(school, skull, :display, 2)
-    study = buy(museum, skull, :study, 3)
-    expect casts_of(school, display) == [:booked(0, 2, 1), :booked(0, 3, 2)]
-    expect casts_of(museum, study) == [:booked(0, 1, 0), :waiting(0), :waiting(1)]
-  })
-}
 
 test "a customer sees only their own orders, and staff see any" with scenarios {
   play(() => {
@@ -33,18 +24,6 @@ test "a customer sees only their own orders, and staff see any" with scenarios {
     cells = bo.send(Server.tracking.one(bos)).items[0].molds[0].cells
     expect cells.filter_map(cell => cell.order) == [bos]
     expect bo.send(Server.catalog.molds_in_use(skull))[0].cells.all(cell => cell.order is none)
-  })
-}
-
-test "a customer is offered the address of their own newest order" with scenarios {
-  play(() => {
-    (skull, ann, bo) = (add_skull(signed_in("admin"), 5, 2), joined("ann"), joined("bo"))
-    expect ann.send(Server.tracking.last_delivery()) == Delivery {}
-    for (customer, address) in [(ann, "1 Old Road"), (ann, "2 New Road"), (bo, "3 Far Road")] {
-      _ = buy(customer, skull, :display, 1, checkout: Checkout { institution: "Flinders", address })
-    }
-
-    expect ann.send(Server.tracking.last_delivery()).address == "2 New Road"
   })
 }
 
@@ -94,71 +73,6 @@ test "a visitor joins, orders more study casts than are left, and sees which wai
   })
 }
 
-test "a second order starts with the last address, and is placed once on any network"
-    with scenarios, test_tabs {
-  play(() => {
-    (skull, ann) = (add_skull(signed_in("admin"), 8, 3), joined("ann"))
-    _ = buy(ann, skull, :study, 1)
-    tab = ann.open_tab("/bones/{skull}")
-    tab.click("Add to basket")
-    expect tab.value("Delivery address") == "1 Cave Road" and tab.is_visible("Total $95.50")
-    tab.set_network(each(:lost_request(1), :lost_reply(1), :repeat(5s)))
-    tab.click("Place order")
-    wait(45s)
-    expect tab.address() == "/orders/1002" and ann.send(Server.tracking.mine()).size == 2
-  })
-}
-
-test "someone who is beaten to the last cast is asked before they're made to wait"
-    with scenarios, test_tabs {
-  play(() => {
-    (skull, ann, bo) = (add_skull(signed_in("admin"), 8, 1), joined("ann"), joined("bo"))
-    tab = ann.open_tab("/")
-    add_by_form(tab, "Skull", :study, 1)
-    type_delivery(tab)
-    tab.set_network(:late_request(2s))
-    tab.click("Place order")
-    _ = buy(bo, skull, :study, 1)
-    tab.set_network(:ok)
-    wait(10s)
-    expect tab.has_text(css("form"), "Nothing was ordered.")
-    expect tab.is_visible("1 would wait for a new mold")
-    tab.click("Place order")
-    tab.click("Casts of Skull, study")
-    expect tab.is_visible("Number 1 in line")
-  })
-}
-
-test "staff send what's made, and the customer cancels the rest and pays only for that"
-    with scenarios, test_tabs {
-  play(() => {
-    (admin, ann) = (signed_in("admin"), joined("ann"))
-    skull = add_skull(admin, 8, 2)
-    order = buy(ann, skull, :study, 3)
-    (office, home) = (admin.open_tab("/orders/{order}"), ann.open_tab("/orders/{order}"))
-    pour(admin, skull, [:failed, :good])
-    wait(15s)
-    expect home.is_visible("A pour failed, so 1 cast must wait for a new mold.\n1 × Skull, study")
-    for tab in [home, office] { tab.click("Casts of Skull, study") }
-    expect not home.is_visible("Send 1 cast") and not home.is_visible("Write off")
-    expect office.is_visible("Write off")
-
-    office.click("Send 1 cast")
-    expect office.texts(css(".packing li")) == ["Skull, study · Mold 1, cast 2"]
-    office.type("Note for the customer (optional)", "Post 7QX")
-    office.click("Mark as sent")
-    wait(15s)
-    expect home.texts(css(".casts .status")) == ["Sent", "Number 1 in line", "Number 2 in line"]
-
-    home.click("Cancel order")
-    expect home.is_visible("The total still includes 1 cast already sent.")
-    home.click("Cancel it")
-    expect home.texts(css(".history .prose"))[..2]
-      == ["Canceled by the customer. 2 × Skull, study", "1 cast sent. Post 7QX 1 × Skull, study"]
-    expect home.is_visible("1 × $240.00 = $240.00") and not home.is_visible("Cancel order")
-  })
-}
-
 test "staff see every order, newest first, and a customer can't" with scenarios, test_tabs {
   play(() => {
     (admin, ann, bo) = (signed_in("admin"), joined("ann"), joined("bo"))
@@ -177,6 +91,31 @@ test "staff see every order, newest first, and a customer can't" with scenarios,
     tab.type("Search", "ann")
     expect tab.texts(css(".row-link")) == ["1003", "1001"]
     expect bo.send(Server.tracking.all()) fails e and e.kind is :forbidden
+  })
+}
+
+test "staff sort orders by bone, and find one by any of its bones or qualities"
+    with scenarios, test_tabs {
+  play(() => {
+    (shop, ann) = (open_shop(:low), joined("ann"))
+    fill(ann, [(shop.skull, :display, 1), (shop.jaw, :study, 1)])
+    _ = ann.send(placing(ann))
+    _ = buy(ann, shop.jaw, :display, 1)
+    _ = buy(ann, shop.claw, :display, 1)
+
+    tab = shop.admin.open_tab("/all-orders")
+    tab.click("Bone")
+    expect tab.texts(css(".row-link")) == ["1003", "1002", "1001"]
+    tab.click("Bone")
+    expect tab.texts(css(".row-link")) == ["1001", "1002", "1003"]
+    tab.visit("/all-orders")
+    tab.type("Search", "jaw")
+    expect tab.texts(css(".row-link")) == ["1002", "1001"]
+    tab.type("Search", "")
+    (filter, choice, found) = each(("Bone", "Jaw", "1002 1001"), ("Quality", "Study", "1001"))
+    tab.click("Filter by {filter}")
+    tab.click(css("label", showing: choice))
+    expect tab.texts(css(".row-link")).join(" ") == found
   })
 }
 

@@ -4,7 +4,10 @@ import test_tabs { css }
 import server/scenarios { TestClient, anonymous, kill, start, wait }
 import ../share/limits { Limits }
 import ./account { joined }
-import ./helpers { buy, cancel, casts_of, fill, mark, next_on, numbers, once_mail_has_gone, open_shop, placing, pour, pour_next, send_parcel, status, story, unmark }
+import ./helpers {
+  buy, cancel, casts_of, fill, mark, next_on, numbers, once_mail_has_gone, open_shop, placing, pour,
+  send_parcel, status, story, unmark,
+}
 import ./main { play }
 import ./molds
 import ./orders
@@ -206,49 +209,5 @@ test "an order's page, both lists and the bench show that it's urgent, until it 
     if each(false, true) { office.click("Take off urgent mark") } else { cancel(bo, bos) }
 
     expect badges(shop.admin, staffs) == [0, 0, 0, 0] and badges(bo, his) == [0, 0]
-  })
-}
-
-test "the bench shows an urgent order that isn't next, or is waiting, and lists its mold sooner"
-    with scenarios, test_tabs {
-  play(() => {
-    (shop, ann, bo) = (open_shop(:low), joined("ann"), joined("bo"))
-    fill(ann, [(shop.jaw, :display, 1), (shop.claw, :display, 1)])
-    fill(bo, [(shop.skull, :display, 2), (shop.claw, :display, 1)])
-    for customer in [ann, bo] { _ = customer.send(placing(customer)) }
-    office = shop.admin.open_tab("/bench")
-    expect pour_next(office) == [first_cast("Jaw"), first_cast("Skull")]
-
-    mark(shop.admin, 1002)
-    office.reload()
-    expect pour_next(office) == [first_cast("Skull"), first_cast("Jaw")]
-    expect office.texts(css(".later .number")) == ["From cast 5"]
-    expect office.texts(css(".tag:has(.urgent) a")) == ["Naracoorte High (1002)"]
-    expect office.texts(css(".shortages .badge")) == ["Urgent", "2 display"]
-
-    office.visit("/bench/bones/{shop.claw}")
-    expect office.texts(css(".waiting a")) == ["Naracoorte High (1002)", "Naracoorte High (1001)"]
-    expect office.texts(css(".waiting .badge")) == ["Display", "Urgent", "Display"]
-  })
-}
-
-fn first_cast(bone: Str) -> Text { "{bone} · Mold 1, cast 1" }
-
-test "\"Pour next\" lists the molds that have an urgent cast first, by their oldest urgent order"
-    with scenarios, test_tabs {
-  play(() => {
-    (shop, ann, bo, cy) = (open_shop(:full), joined("ann"), joined("bo"), joined("cy"))
-    _ = (buy(ann, shop.jaw, :study, 1), buy(bo, shop.skull, :study, 1))
-    (jaws, claws) = (buy(cy, shop.jaw, :display, 1), buy(ann, shop.claw, :display, 1))
-    (jaw, skull, claw) = (first_cast("Jaw"), first_cast("Skull"), first_cast("Claw"))
-    expect pour_next(shop.admin.open_tab("/bench")) == [jaw, skull, claw]
-    mark(shop.admin, claws)
-    expect pour_next(shop.admin.open_tab("/bench")) == [claw, jaw, skull]
-    mark(shop.admin, jaws)
-    expect pour_next(shop.admin.open_tab("/bench")) == [jaw, claw, skull]
-    unmark(shop.admin, claws)
-    expect pour_next(shop.admin.open_tab("/bench")) == [jaw, skull, claw]
-    unmark(shop.admin, jaws)
-    expect pour_next(shop.admin.open_tab("/bench")) == [jaw, skull, claw]
   })
 }

@@ -1,6 +1,5 @@
 import ../samples { sample_pour }
 
-
 // A mold of ten casts, of which four are sharp.
 fn mold_after(outcomes: [Outcome], saves_sharp: Bool = false) -> Mold {
   Mold {

@@ -1,17 +1,19 @@
-// Ordering a basket of several items.
+// Placing an order. Its limits are in order_limits.tests, and its form in delivery.tests.
 import calls { Edit }
 import tasks
 import test_tabs { css }
-import server/scenarios { checkpoint, wait }
+import server/scenarios { anonymous, checkpoint, kill, start, wait }
 import ../share/bone { Bone }
 import ../share/limits { Limits }
-import ./account { joined }
-import ./basket
+import ./account { joined, signed_in }
 import ./catalog
-import ./helpers { add_by_form, available, buy, cancel, contents, fill, numbers, open_shop, place_by_form, placing, status }
+import ./helpers {
+  add_by_form, add_skull, available, buy, buying, casts_of, contents, fill, numbers, open_shop,
+  place_by_form, placing, status, type_delivery,
+}
 import ./main { play }
 import ./molds
-import ./samples { item_key, sample_bone }
+import ./samples { sample_bone }
 import ./tracking
 
 test "a basket becomes one order, with one number and one email" with scenarios {
@@ -53,6 +55,16 @@ test "a bone's study item takes its places first, and the bench tells the two ap
   })
 }
 
+test "a later study order goes first, and takes only what's free" with scenarios {
+  play(() => {
+    (skull, school, museum) = (add_skull(signed_in("admin"), 3, 3), joined("ann"), joined("bo"))
+    display = buy(school, skull, :display, 2)
+    study = buy(museum, skull, :study, 3)
+    expect casts_of(school, display) == [:booked(0, 2, 1), :booked(0, 3, 2)]
+    expect casts_of(museum, study) == [:booked(0, 1, 0), :waiting(0), :waiting(1)]
+  })
+}
+
 test "nothing is ordered if more of one item would wait than was shown" with scenarios {
   play(() => {
     (shop, ann, bo) = (open_shop(:low), joined("ann"), joined("bo"))
@@ -82,6 +94,23 @@ test "one item that waits less doesn't excuse another that waits more" with scen
   })
 }
 
+test "nobody orders at a price that has changed, or a bone that's off sale" with scenarios {
+  play(() => {
+    (admin, ann) = (signed_in("admin"), joined("ann"))
+    (skull, was) = (add_skull(admin, 10, 4), sample_bone("Skull"))
+    at_old_price = buying(ann, skull, :study, 1)
+    dearer = Bone { ..was, study_price: 900 }
+    _ = admin.send(Server.catalog.update(skull, Edit.of(was, dearer)))
+    expect ann.send(at_old_price) fails e and e.message.contains("price or details of Skull")
+
+    withdrawn = Bone { ..was, is_on_sale: false }
+    _ = admin.send(Server.catalog.update(skull, Edit.of(dearer, withdrawn)))
+    expect ann.send(placing(ann)) fails e
+      and e.message.starts_with("Skull (study) has been taken off sale.")
+    expect available(skull) == [4, 10]
+  })
+}
+
 test "nothing is ordered if one bone has changed or is off sale, and the refusal names it"
     with scenarios {
   play(() => {
@@ -107,6 +136,26 @@ test "nothing is ordered if the basket has been changed in another window" with 
   })
 }
 
+test "a visitor can't order" with scenarios {
+  play(() => {
+    (skull, ann) = (add_skull(signed_in("admin"), 10, 4), joined("ann"))
+    expect anonymous().send(buying(ann, skull, :study, 1)) fails e and e.kind is :signed_out
+  })
+}
+
+test "five schools race for three casts, and exactly three get one" with scenarios {
+  play(() => {
+    simulate(only: [], () => {
+      skull = add_skull(signed_in("admin"), 3, 0)
+      schools = ["ann", "bo", "cy", "di", "ed"].map(name => joined(name))
+      orders = schools.map(school => buying(school, skull, :display, 1))
+      replies = tasks.map_index(schools.size, i => schools[i].post_call(orders[i]))
+      expect replies.count(reply => reply.status() == 200) == 3
+      expect replies.count(reply => reply.contains("1 of yours would wait")) == 2
+    })
+  })
+}
+
 test "of two sets that race for the last casts, one is ordered whole and the other not at all"
     with scenarios {
   play(() => {
@@ -124,34 +173,17 @@ test "of two sets that race for the last casts, one is ordered whole and the oth
   })
 }
 
-test "the limit of forty counts items, and refuses a basket whole" with scenarios {
+test "an order is placed once, even if the server crashes or its disk fails" with scenarios {
   play(() => {
-    (shop, ann) = (open_shop(:low), joined("ann"))
-    for _ in 0..19 {
-      fill(ann, [(shop.claw, :display, 1), (shop.claw, :study, 1)])
-      _ = ann.send(placing(ann))
-    }
-
-    fill(ann, [(shop.skull, :display, 1), (shop.jaw, :display, 1), (shop.jaw, :study, 1)])
-    expect ann.send(placing(ann)) fails e and e.message.contains("38 items open")
-    expect contents(ann).size == 3 and available(shop.skull) == [4, 6]
-    ann.send(Server.basket.remove(item_key(shop.jaw, :study)))
-    expect ann.send(placing(ann)) == 1020
-  })
-}
-
-test "the limit of a hundred a day counts items too" with scenarios {
-  play(() => {
-    (shop, ann) = (open_shop(:low), joined("ann"))
-    for _ in 0..33 {
-      fill(ann, [(shop.skull, :display, 1), (shop.jaw, :display, 1), (shop.jaw, :study, 1)])
-      number = ann.send(placing(ann))
-      cancel(ann, number)
-    }
-
-    fill(ann, [(shop.skull, :display, 1), (shop.jaw, :display, 1)])
-    expect ann.send(placing(ann)) fails e and e.message.contains("99 items in a day")
-    expect buy(ann, shop.jaw, :display, 1) == 1034
+    skull = add_skull(signed_in("admin"), 10, 4)
+    ann = joined("ann")
+    (call, same_key) =
+      (buying(ann, skull, :study, 3), ann.with_header("idempotency-key", "first-order"))
+    _ = simulate(() => same_key.post_call(call))
+    expect same_key.send(call) == 1001
+    kill()
+    start([])
+    expect available(skull) == [1, 7]
   })
 }
 
@@ -196,23 +228,23 @@ test "a customer fills a basket, changes it and orders it, and each list has one
   })
 }
 
-test "a second basket starts afresh, apart from the address" with scenarios, test_tabs {
+test "someone who is beaten to the last cast is asked before they're made to wait"
+    with scenarios, test_tabs {
   play(() => {
-    _ = open_shop(:low)
-    tab = joined("ann").open_tab("/")
-    add_by_form(tab, "Jaw", :study, 2)
-    tab.type("What it's for (optional)", "Year 9")
-    tab.click("Send together")
-    place_by_form(tab)
-    expect tab.is_visible("Year 9")
-
-    tab.click("Catalog")
-    tab.click("Jaw")
-    expect tab.value("How many") == "1" and tab.is_checked("Display")
-    tab.click("Add to basket")
-    expect tab.value("Delivery address") == "1 Cave Road"
-      and tab.value("What it's for (optional)") == ""
-    expect tab.is_checked("Send as they're made") and not tab.screen().contains("Year 9")
+    (skull, ann, bo) = (add_skull(signed_in("admin"), 8, 1), joined("ann"), joined("bo"))
+    tab = ann.open_tab("/")
+    add_by_form(tab, "Skull", :study, 1)
+    type_delivery(tab)
+    tab.set_network(:late_request(2s))
+    tab.click("Place order")
+    _ = buy(bo, skull, :study, 1)
+    tab.set_network(:ok)
+    wait(10s)
+    expect tab.has_text(css("form"), "Nothing was ordered.")
+    expect tab.is_visible("1 would wait for a new mold")
+    tab.click("Place order")
+    tab.click("Casts of Skull, study")
+    expect tab.is_visible("Number 1 in line")
   })
 }
 
@@ -236,30 +268,5 @@ test "a change that the basket has only just shown stops the order once, and is 
     expect tab.has_text(css("form"), "Fewer casts of Jaw (display) are left")
     tab.click("Place order")
     expect status(ann, 1002) == "Waiting for a mold, $400.00"
-  })
-}
-
-test "staff sort orders by bone, and find one by any of its bones or qualities"
-    with scenarios, test_tabs {
-  play(() => {
-    (shop, ann) = (open_shop(:low), joined("ann"))
-    fill(ann, [(shop.skull, :display, 1), (shop.jaw, :study, 1)])
-    _ = ann.send(placing(ann))
-    _ = buy(ann, shop.jaw, :display, 1)
-    _ = buy(ann, shop.claw, :display, 1)
-
-    tab = shop.admin.open_tab("/all-orders")
-    tab.click("Bone")
-    expect tab.texts(css(".row-link")) == ["1003", "1002", "1001"]
-    tab.click("Bone")
-    expect tab.texts(css(".row-link")) == ["1001", "1002", "1003"]
-    tab.visit("/all-orders")
-    tab.type("Search", "jaw")
-    expect tab.texts(css(".row-link")) == ["1002", "1001"]
-    tab.type("Search", "")
-    (filter, choice, found) = each(("Bone", "Jaw", "1002 1001"), ("Quality", "Study", "1001"))
-    tab.click("Filter by {filter}")
-    tab.click(css("label", showing: choice))
-    expect tab.texts(css(".row-link")).join(" ") == found
   })
 }
