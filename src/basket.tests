@@ -1,13 +1,14 @@
-import calls { Edit }
+import calls
 import random
 import tasks
 import test_tabs { role }
 import server/scenarios { TestClient, anonymous, kill, start, wait }
 import ./account { joined, signed_in }
-import ./catalog
-import ./helpers { add_bone, available, contents, fill, open_shop, place_by_form, type_delivery }
+import ./helpers {
+  add_bone, available, contents, edit_bone, fill, open_shop, place_by_form, type_delivery,
+}
 import ./main { play }
-import ./samples { item_key, sample_bone }
+import ./samples { item_key }
 import ./tracking
 
 test "a basket shows its prices and what would wait, lasts, and reserves nothing" with scenarios {
@@ -90,8 +91,7 @@ test "an item is changed or removed by its own customer, and nobody else sees it
 test "a basket takes no bone that's off sale or unlisted, and a visitor has none" with scenarios {
   play(() => {
     (shop, ann) = (open_shop(:low), joined("ann"))
-    withdrawn = Bone { ..sample_bone("Skull"), is_on_sale: false }
-    _ = shop.admin.send(Server.catalog.update(shop.skull, Edit.of(sample_bone("Skull"), withdrawn)))
+    edit_bone(shop.admin, shop.skull, bone => bone.is_on_sale = false)
     expect fill(ann, [(shop.skull, :study, 1)]) fails e
       and e.message == "Skull has been taken off sale."
     expect fill(ann, [("no-bone", :study, 1)]) fails e and e.kind is :not_found

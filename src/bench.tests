@@ -8,8 +8,8 @@ import ./catalog
 import ./helpers { buy, fill, mark, open_shop, order_together, placing, pour, pour_next, unmark }
 import ./main { play }
 import ./molds
-import ./samples { sample_bone }
 import ./orders
+import ./samples { sample_bone }
 
 fn add(staff: TestClient, name: Str, species: Str, shape: Shape, molds: [Limits]) -> Text {
   id = staff.send(Server.catalog.add(Bone { ..sample_bone(name), species, shape }))

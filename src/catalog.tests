@@ -1,7 +1,9 @@
 import test_tabs { css, open_tab }
 import server/scenarios { anonymous }
 import ./account { joined, signed_in }
-import ./helpers { add_bone }
+import ./helpers {
+  add_bone, buy, casts_of, edit_bone, fill, open_shop, place_by_form, pour, send_parcel,
+}
 import ./main { play }
 import ./samples { sample_bone }
 
@@ -56,5 +58,32 @@ test "a preparator lists a bone, and later takes it off sale" with scenarios, te
     tab.click("Save")
     expect tab.is_visible("Phascolonus gigas · Off sale")
     expect open_tab("/", browser: "visitor").is_visible("No bones are on sale yet.")
+  })
+}
+
+test "a bone that's off sale stays in a basket, and its open orders carry on"
+    with scenarios, test_tabs {
+  play(() => {
+    (shop, ann, bo) = (open_shop(:full), joined("ann"), joined("bo"))
+    anns = buy(ann, shop.jaw, :display, 1)
+    fill(bo, [(shop.jaw, :display, 1)])
+    edit_bone(shop.admin, shop.jaw, bone => bone.is_on_sale = false)
+
+    tab = bo.open_tab("/bones/{shop.jaw}")
+    expect tab.is_visible("This bone isn't on sale at the moment.")
+    expect not tab.is_visible("Add to basket")
+    tab.click("Basket")
+    expect tab.texts(css(".basket .status")) == ["Off sale"]
+    place_by_form(tab)
+    expect tab.has_text(css("form"), "Jaw (display) has been taken off sale. Nothing was ordered.")
+
+    pour(shop.admin, shop.jaw, [:good])
+    send_parcel(shop.admin, anns)
+    expect casts_of(ann, anns) == [:sent(0, 1)]
+
+    edit_bone(shop.admin, shop.jaw, bone => bone.is_on_sale = true)
+    tab.reload()
+    tab.click("Place order")
+    expect casts_of(bo, 1002) == [:booked(0, 2, 0)]
   })
 }

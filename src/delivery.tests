@@ -97,6 +97,23 @@ test "a returning customer's form outlasts \"Add more bones\", and starts afresh
   })
 }
 
+test "\"Discard\" starts the form afresh, and leaves the basket alone" with scenarios, test_tabs {
+  play(() => {
+    (shop, ann) = (open_shop(:full), joined("ann"))
+    _ = buy(ann, shop.claw, :display, 1)
+    tab = ann.open_tab("/")
+    add_by_form(tab, "Jaw", :display, 1)
+    tab.type("Delivery address", "9 New Street")
+    tab.click("Send together")
+    tab.click("Catalog")
+    tab.click("Basket")
+    tab.click("Discard")
+    expect shown(tab)
+      == Details { texts: ["Naracoorte High", "1 Cave Road", ""], sending: :as_made }
+    expect tab.texts(css(".basket a")) == ["Jaw, display"]
+  })
+}
+
 test "a new customer's choice of sending is kept, and the next person sees nothing of their form"
     with scenarios, test_tabs {
   play(() => {

@@ -1,6 +1,6 @@
 // What the scenes share. Only the starter's helpers are elsewhere: `play` in main.tests, `invited`
 // in people.tests, and those that join and sign in, in account.tests.
-import calls { ExportCall, Seen }
+import calls { Edit, ExportCall, Seen }
 import test_tabs { BrowserTab, css }
 import server/scenarios { Checkpoint, TestClient, anonymous, checkpoint, last_as_reply, wait }
 import ../share/bone { Bone, Quality }
@@ -117,6 +117,13 @@ pub fn buy(
   checkout: Checkout = delivery(),
 ) -> Int {
   customer.send(buying(customer, bone_id, quality, quantity, checkout: checkout))
+}
+
+pub fn edit_bone(staff: TestClient, bone_id: Str, change: fn(edit Bone)) {
+  was = staff.send(Server.catalog.listing(bone_id)).bone
+  var now = copy was
+  change(edit now)
+  _ = staff.send(Server.catalog.update(bone_id, Edit.of(was, now)))
 }
 
 pub fn next_on(preparator: TestClient, bone_id: Str) -> Seen<NextPour> {

@@ -1,8 +1,9 @@
 import calls { Edit }
+import test_tabs { css }
 import server/scenarios
 import ../share/limits { Limits }
 import ./account { joined, signed_in }
-import ./helpers { add_skull, buy, pour, story }
+import ./helpers { add_skull, buy, edit_bone, open_shop, pour, story }
 import ./main { play }
 import ./molds { Effects, Setup }
 
@@ -35,5 +36,24 @@ test "an order's history tells of each thing that moved its casts, and nothing e
       "A mold wore out sooner than expected, so 1 cast moved to another mold.\n1 × Skull, display",
       "A mold wore out sooner than expected, so 1 cast must wait for a new mold.\n1 × Skull, display",
     ]
+  })
+}
+
+test "old news keeps a bone's old name, and the order keeps its price" with scenarios, test_tabs {
+  play(() => {
+    (shop, ann) = (open_shop(:full), joined("ann"))
+    order = buy(ann, shop.jaw, :display, 2)
+    edit_bone(shop.admin, shop.jaw, bone => {
+      bone.name = "Mandible"
+      bone.display_price = 50
+    })
+
+    pour(shop.admin, shop.jaw, [:good])
+    tab = ann.open_tab("/orders/{order}")
+    expect tab.texts(css(".item h2")) == ["2 × Mandible, display"]
+    expect tab.texts(css(".total")) == ["$80.00"]
+    expect tab.texts(css(".history .prose"))
+      == ["1 cast made. 1 × Mandible, display", "Ordered, with 2 casts accepted. 2 × Jaw, display"]
+    expect shop.admin.open_tab("/bench").texts(css(".parcels small")) == ["1 × Mandible, display"]
   })
 }

@@ -1,7 +1,10 @@
 import test_tabs { BrowserTab, css, open_tab }
 import server/scenarios { TestClient, wait }
 import ./account { joined, signed_in }
-import ./helpers { add_bone, add_skull, available, buy, casts_of, cells, drawer, numbers, pour }
+import ./helpers {
+  add_bone, add_skull, available, buy, casts_of, cells, drawer, last_mail_to, numbers,
+  once_mail_has_gone, open_shop, pour,
+}
 import ./main { play }
 
 test "a preparator lists a mold, and the catalog counts its casts" with scenarios, test_tabs {
@@ -106,6 +109,42 @@ test "a spare that breaks is written off, once" with scenarios, test_tabs {
     tab.click("Write it off")
     expect available(skull) == [0, 5]
     expect admin.send(Server.molds.write_off(skull, 0, 1)) fails e and e.message.contains("already")
+  })
+}
+
+test "bringing a mold straight back doesn't undo retiring it" with scenarios, test_tabs {
+  play(() => {
+    (shop, ann, bo) = (open_shop(:full), joined("ann"), joined("bo"))
+    (anns, bos) = (buy(ann, shop.jaw, :display, 8), buy(bo, shop.jaw, :study, 5))
+    expect numbers(bo, bos) == [[0, 0, 0, 0, 0]]
+
+    tab = shop.admin.open_tab("/bench/bones/{shop.jaw}")
+    for _ in 0..2 {
+      tab.click("Revise Mold 1")
+      tab.click("Retired, because it's torn or perished")
+      tab.click("Save")
+    }
+
+    expect numbers(bo, bos) == [[1, 2, 3, 4, 5]]
+    expect numbers(ann, anns) == [[6, 7, 8, 0, 0, 0, 0, 0]]
+  })
+}
+
+test "a mold that's worn out takes pours again once its numbers are raised"
+    with scenarios, test_tabs {
+  play(() => {
+    (shop, ann) = (open_shop(:full), joined("ann"))
+    order = buy(ann, shop.claw, :display, 5)
+    pour(shop.admin, shop.claw, [:good, :good, :good, :good])
+    (tab, since) = (shop.admin.open_tab("/bench/bones/{shop.claw}"), once_mail_has_gone())
+    expect casts_of(ann, order)[4] == :waiting(0) and not tab.is_visible("Record pour")
+
+    tab.click("Revise Mold 1")
+    tab.type("Expected casts", "5")
+    tab.click("Save")
+    expect casts_of(ann, order)[4] == :booked(0, 5, 0) and tab.is_visible("Record pour")
+    expect last_mail_to("ann", since) is some(text)
+      and text.starts_with("Found a place on a mold for 1 cast.\n")
   })
 }
 

@@ -2,7 +2,10 @@ import random
 import server/scenarios { Checkpoint, PeerResponse, kill, set_peer, start, wait }
 import ../share/limits { Limits }
 import ./account { joined, signed_in }
-import ./helpers { add_skull, buy, cancel, last_mail_to, once_mail_has_gone, pour, send_parcel }
+import ./helpers {
+  add_skull, buy, cancel, casts_of, last_mail_to, mark, numbers, once_mail_has_gone, open_shop,
+  pour, send_parcel,
+}
 import ./main { play }
 import ./molds
 
@@ -51,6 +54,29 @@ test "a customer is emailed when a cast is written off or staff cancel, but not 
 
     cancel(bo, bos)
     expect last_mail_to("bo", since) is none
+  })
+}
+
+test "no mail says that a written-off cast waits, or that it's then filled from the drawer"
+    with scenarios {
+  play(() => {
+    (shop, ann, bo) = (open_shop(:full), joined("ann"), joined("bo"))
+    anns = buy(ann, shop.claw, :display, 1)
+    mark(shop.admin, anns)
+    pour(shop.admin, shop.claw, [:good])
+    (bos, since) = (buy(bo, shop.claw, :display, 3), once_mail_has_gone())
+
+    // Urgent as it is, her order doesn't push his off.
+    shop.admin.send(Server.molds.write_off(shop.claw, 0, 1))
+    expect casts_of(ann, anns) == [:waiting(0)] and numbers(bo, bos) == [[2, 3, 4]]
+    expect last_mail_to("ann", since) is some(text)
+      and text.starts_with("1 cast had to be written off, and will be replaced.\n")
+      and not text.contains("wait")
+
+    later = once_mail_has_gone()
+    pour(shop.admin, shop.claw, [:good])
+    cancel(bo, bos)
+    expect casts_of(ann, anns) == [:made(0, 2)] and last_mail_to("ann", later) is none
   })
 }
 

@@ -1,6 +1,7 @@
 import test_tabs { open_tab }
 import server/scenarios { TestClient, anonymous, checkpoint }
-import ./account { mailed_code, signed_in }
+import ./account { joined, mailed_code, signed_in }
+import ./helpers { buy, casts_of, last_mail_to, numbers, once_mail_has_gone, open_shop, pour }
 import ./main { play }
 import ./people
 import ./reset
@@ -56,5 +57,22 @@ test "an admin can disable another, even the first, but not themselves" with sce
     ann.send(Server.people.set_disabled(id_of(ann, "admin"), true))
     expect first.send(Server.people.list()) fails e and e.kind is :signed_out
     expect ann.send(Server.people.set_disabled(ann_id, true)) fails e and e.kind is :forbidden
+  })
+}
+
+test "a disabled customer keeps their places, and is still emailed" with scenarios {
+  play(() => {
+    (shop, ann, bo) = (open_shop(:full), joined("ann"), joined("bo"))
+    (anns, bos) = (buy(ann, shop.claw, :display, 4), buy(bo, shop.claw, :display, 1))
+    shop.admin.send(Server.people.set_disabled(id_of(shop.admin, "ann"), true))
+    expect numbers(shop.admin, anns) == [[1, 2, 3, 4]] and casts_of(bo, bos) == [:waiting(0)]
+
+    since = once_mail_has_gone()
+    pour(shop.admin, shop.claw, [:failed])
+    expect casts_of(shop.admin, anns)
+      == [:booked(0, 2, 0), :booked(0, 3, 1), :booked(0, 4, 2), :waiting(0)]
+    expect casts_of(bo, bos) == [:waiting(1)]
+    expect last_mail_to("ann", since) is some(text)
+      and text.starts_with("A pour failed, so 1 cast must wait for a new mold.\n")
   })
 }

@@ -1,15 +1,14 @@
 // Placing an order. Its limits are in order_limits.tests, and its form in delivery.tests.
-import calls { Edit }
+import calls
 import tasks
 import test_tabs { css }
 import server/scenarios { anonymous, checkpoint, kill, start, wait }
 import ../share/bone { Bone }
 import ../share/limits { Limits }
 import ./account { joined, signed_in }
-import ./catalog
 import ./helpers {
-  add_by_form, add_skull, available, buy, buying, casts_of, contents, fill, numbers, open_shop,
-  place_by_form, placing, status, type_delivery,
+  add_by_form, add_skull, available, buy, buying, casts_of, contents, edit_bone, fill, numbers,
+  open_shop, place_by_form, placing, status, type_delivery,
 }
 import ./main { play }
 import ./molds
@@ -97,14 +96,12 @@ test "one item that waits less doesn't excuse another that waits more" with scen
 test "nobody orders at a price that has changed, or a bone that's off sale" with scenarios {
   play(() => {
     (admin, ann) = (signed_in("admin"), joined("ann"))
-    (skull, was) = (add_skull(admin, 10, 4), sample_bone("Skull"))
+    skull = add_skull(admin, 10, 4)
     at_old_price = buying(ann, skull, :study, 1)
-    dearer = Bone { ..was, study_price: 900 }
-    _ = admin.send(Server.catalog.update(skull, Edit.of(was, dearer)))
+    edit_bone(admin, skull, bone => bone.study_price = 900)
     expect ann.send(at_old_price) fails e and e.message.contains("price or details of Skull")
 
-    withdrawn = Bone { ..was, is_on_sale: false }
-    _ = admin.send(Server.catalog.update(skull, Edit.of(dearer, withdrawn)))
+    edit_bone(admin, skull, bone => bone = Bone { ..sample_bone("Skull"), is_on_sale: false })
     expect ann.send(placing(ann)) fails e
       and e.message.starts_with("Skull (study) has been taken off sale.")
     expect available(skull) == [4, 10]
@@ -118,7 +115,7 @@ test "nothing is ordered if one bone has changed or is off sale, and the refusal
     fill(ann, [(shop.jaw, :display, 1), (shop.skull, :display, 2)])
     as_shown = placing(ann)
     changed = each(Bone { ..was, description: "Now in resin." }, Bone { ..was, is_on_sale: false })
-    _ = shop.admin.send(Server.catalog.update(shop.skull, Edit.of(was, changed)))
+    edit_bone(shop.admin, shop.skull, bone => bone = changed)
     expect ann.send(as_shown) fails e
       and e.message.contains("Skull")
       and not e.message.contains("Jaw")
@@ -251,15 +248,11 @@ test "someone who is beaten to the last cast is asked before they're made to wai
 test "a change that the basket has only just shown stops the order once, and is named"
     with scenarios, test_tabs {
   play(() => {
-    (shop, ann, was) = (open_shop(:low), joined("ann"), sample_bone("Skull"))
+    (shop, ann) = (open_shop(:low), joined("ann"))
     fill(ann, [(shop.skull, :display, 2), (shop.jaw, :display, 5)])
     tab = ann.open_tab("/basket")
     _ = buy(joined("bo"), shop.jaw, :display, 1)
-    _ = shop.admin.send(Server.catalog.update(shop.skull, Edit.of(was, Bone {
-      ..was,
-      display_price: 100,
-    })))
-
+    edit_bone(shop.admin, shop.skull, bone => bone.display_price = 100)
     wait(15s)
     expect tab.is_visible("Total $400.00")
 

@@ -1,5 +1,5 @@
 // Nothing that anyone types may change how the app's own words and numbers read.
-import calls { Edit }
+import calls
 import random
 import test_tabs { BrowserTab, css }
 import server/scenarios { anonymous, checkpoint, wait }
@@ -9,7 +9,9 @@ import ../share/ordering { Checkout, Sending }
 import ../share/typed { isolate }
 import ./account { joined, mailed_code, signed_in }
 import ./catalog
-import ./helpers { add_bone, buy, cancel, fill, next_on, open_shop, placing, pour, send_parcel }
+import ./helpers {
+  add_bone, buy, cancel, edit_bone, fill, next_on, open_shop, placing, pour, send_parcel,
+}
 import ./main { play }
 import ./molds
 import ./people
@@ -171,7 +173,7 @@ test "odd text in every field moves nothing else on any screen, or in a refusal 
     }
 
     as_shown = placing(pat)
-    _ = pat.send(Server.catalog.update(id, Edit.of(bone, Bone { ..bone, is_on_sale: false })))
+    edit_bone(pat, id, it => it.is_on_sale = false)
     expect pat.send(as_shown) fails e and first_leak(e.message) == none
     expect fill(pat, [(id, :study, 1)]) fails e and first_leak(e.message) == none
     expect send_parcel(pat, 1002) fails e and first_leak(e.message) == none
@@ -189,7 +191,7 @@ test "nor does it in the question about someone else's change to a bone" with sc
     tab = admin.open_tab("/bench/bones/{id}/edit")
     for field in ["Name", "Species", "Description"] { tab.type(field, "Mine") }
     theirs = Bone { ..was, name: odd, species: odd, description: "{odd}\n{hebrew} ".repeat(40) }
-    _ = admin.send(Server.catalog.update(id, Edit.of(was, theirs)))
+    edit_bone(admin, id, bone => bone = theirs)
     wait(5s)
     tab.click("Save")
     expect tab.count(css(".field-error", showing: "” while you were editing.")) == 3

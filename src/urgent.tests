@@ -105,6 +105,17 @@ test "a failed pour pushes off an older order before an urgent one" with scenari
   })
 }
 
+test "once an urgent order has had the spare sharp casts, a failure pushes a study cast off"
+    with scenarios {
+  play(() => {
+    (shop, ann, bo) = (open_shop(:full), joined("ann"), joined("bo"))
+    (anns, bos) = (buy(ann, shop.jaw, :study, 3), buy(bo, shop.jaw, :display, 2))
+    mark(shop.admin, bos)
+    pour(shop.admin, shop.jaw, [:good, :good, :failed])
+    expect casts_of(bo, bos) == [:made(0, 1), :made(0, 2)] and numbers(ann, anns) == [[4, 5, 0]]
+  })
+}
+
 test "an urgent order is first in line for a new mold" with scenarios {
   play(() => {
     (shop, ann, bo) = (open_shop(:low), joined("ann"), joined("bo"))
