@@ -19,6 +19,9 @@ pub table Sending | label: Str {
   together        | "Send together"
 }
 
+// Whether an order can't have a parcel yet. `unmade` counts its casts that are booked or waiting.
+pub fn is_held_up(sending: Sending, unmade: Int) -> Bool { sending is :together and unmade > 0 }
+
 // What a customer adds to their basket when they order it.
 pub data Checkout {
   institution: Name,

@@ -1,5 +1,6 @@
 // One order, for its customer or for staff.
 import locale
+import /share/ordering
 import /share/typed { isolate }
 import /src/account
 import /src/order { Event }
@@ -16,7 +17,7 @@ view OrderScreen(number: Int) at "/orders/{number}" in Shell {
   live details = await Server.tracking.one(number)
   live me = await Server.account.me()
   live order = @details.summary
-  live is_held_up = @details.sending is :together and @order.stage is :waiting | :booked
+  live is_held_up = ordering.is_held_up(@details.sending, @order.items.sum(unmade))
 
   <title>"Order {number}"</title>
   <header>
@@ -39,12 +40,14 @@ view OrderScreen(number: Int) at "/orders/{number}" in Shell {
   </div>
 }
 
+fn unmade(item: ItemSummary) -> Int { item.booked + item.waiting }
+
 view Holdups(items: List<ItemSummary>) {
   <div class="alert warning holdups">
     <div>
       "This order is to be sent together, and is held up by:"
       <ul>
-        for item in items if item.booked + item.waiting > 0 {
+        for item in items if unmade(item) > 0 {
           <li>"{words.item_name(item)}: {words.tally([ItemSummary { ..item, made: 0 }])}"</li>
         }
       </ul>

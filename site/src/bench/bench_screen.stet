@@ -1,9 +1,8 @@
 // The preparator's first screen: what to pour, which molds to make, and what to send.
 import icons { Icon }
 import /share/bone { Quality }
-import /share/ordering { Sending }
 import /share/typed { isolate }
-import /src/bench { BenchMold, NextPour, Run, Station }
+import /src/bench { Station }
 import ../drawing { Drawing }
 import ../layout { Shell }
 import ../order_parts { UrgentBadge }
@@ -11,6 +10,7 @@ import ../strip { Legend, MoldStrip }
 import ../words
 import ./pour_button { PourButton }
 import ./tags { TagLine }
+import ./worklists
 
 view BenchScreen() at "/bench" in Shell {
   live stations = await Server.bench.stations()
@@ -46,7 +46,10 @@ view BenchScreen() at "/bench" in Shell {
 
 view Totals(stations: List<Station>) {
   <dl class="stats">
-    <div><dt>"Ordered casts to pour"</dt><dd>"{stations.sum(it => it.molds.sum(booked))}"</dd></div>
+    <div>
+      <dt>"Ordered casts to pour"</dt>
+      <dd>"{stations.sum(it => it.molds.sum(worklists.ordered_casts))}"</dd>
+    </div>
     <div>
       <dt>"Waiting for a new mold"</dt>
       <dd>"{stations.sum(it => it.waiting.sum(batch => batch.count))}"</dd>
@@ -59,37 +62,8 @@ view Totals(stations: List<Station>) {
   </dl>
 }
 
-fn booked(mold: BenchMold) -> Int { mold.strip.cells.count(cell => cell.order is not none) }
-
-data Job { bone: Text, mold: BenchMold, next: NextPour }
-
-// The molds that have orders on them. Those with an urgent cast come first, by their oldest urgent
-// order. After that, a mold whose next cast is for study goes first, and then the one with the
-// oldest order, where an urgent order counts as older than any other.
-fn jobs(stations: [Station]) -> List<Job> {
-  var found = List<Job>()
-  for station in stations {
-    for mold in station.molds {
-      if mold.next is some(next) and booked(mold) > 0 {
-        found.push(Job { bone: station.bone.name, mold, next })
-      }
-    }
-  }
-
-  found.sorted_by(job => {
-    urgent = job.mold.queue.filter(run => run.is_urgent)
-    counted = if urgent.is_empty() { job.mold.queue } else { urgent }
-    (oldest_order(urgent), job.next.tag?.quality != :study, oldest_order(counted))
-  })
-}
-
-// If there's none, this sorts after any order.
-fn oldest_order(runs: [Run]) -> Int {
-  runs.filter_map(run => run.tag?.order).min() else Int.max_value()
-}
-
 view ToPour(stations: List<Station>) {
-  live to_pour = jobs(stations)
+  live to_pour = worklists.to_pour(stations)
 
   <div class="stack">
     <h2>"Pour next"</h2>
@@ -141,44 +115,8 @@ view MoldsToMake(stations: List<Station>) {
   </ul>
 }
 
-// All that's made for one order, with a line of `contents` for each item.
-data Parcel {
-  key order: Int,
-  title: Text,
-  sending: Sending,
-  is_urgent: Bool,
-  contents: List<Text> = [],
-}
-
-// The orders that can be sent now. Urgent ones come first, and then the oldest.
-fn parcels(stations: [Station]) -> List<Parcel> {
-  unfinished = Set.of(stations.flat_map(orders_to_pour))
-  var by_order = Map<Int, Parcel>()
-  for station in stations {
-    for batch in station.made {
-      if batch.sending is :together and unfinished.has(batch.tag.order) { continue }
-      edit parcel = by_order.get_or_insert(batch.tag.order, Parcel {
-        order: batch.tag.order,
-        title: tags.describe(batch.tag),
-        sending: batch.sending,
-        is_urgent: batch.is_urgent,
-      })
-
-      parcel.contents.push("{batch.count} × {isolate(station.bone.name)}, {batch.tag.quality.name}")
-    }
-  }
-
-  by_order.values().sorted_by(it => (not it.is_urgent, it.order))
-}
-
-// The orders that have a cast of this bone booked or waiting.
-fn orders_to_pour(station: Station) -> List<Int> {
-  station.molds.flat_map(mold => mold.queue.filter_map(run => run.tag?.order))
-    + station.waiting.map(batch => batch.tag.order)
-}
-
 view ToSend(stations: List<Station>) {
-  live to_send = parcels(stations)
+  live to_send = worklists.to_send(stations)
 
   <h2>"Casts to send"</h2>
   if @to_send.is_empty() {
