@@ -7,8 +7,8 @@ import ../share/bone { Bone }
 import ../share/limits { Limits }
 import ./account { joined, signed_in }
 import ./helpers {
-  add_by_form, add_skull, available, buy, buying, casts_of, contents, edit_bone, fill, numbers,
-  open_shop, place_by_form, placing, status, type_delivery,
+  add_by_form, add_skull, available, buy, buying, cancel, casts_of, contents, edit_bone, fill,
+  numbers, open_shop, place_by_form, placing, status, type_delivery,
 }
 import ./main { play }
 import ./molds
@@ -261,5 +261,30 @@ test "a change that the basket has only just shown stops the order once, and is 
     expect tab.has_text(css("form"), "Fewer casts of Jaw (display) are left")
     tab.click("Place order")
     expect status(ann, 1002) == "Waiting for a mold, $400.00"
+  })
+}
+
+test "once the basket has shown that fewer would wait, the order isn't placed on more"
+    with scenarios, test_tabs {
+  play(() => {
+    (shop, ann, bo) = (open_shop(:low), joined("ann"), joined("bo"))
+    bos = buy(bo, shop.jaw, :display, 1)
+    fill(ann, [(shop.jaw, :display, 5)])
+    tab = ann.open_tab("/basket")
+    expect tab.is_visible("1 would wait for a new mold")
+    type_delivery(tab)
+    cancel(bo, bos)
+    wait(15s)
+    expect tab.is_visible("None would wait")
+
+    // Bo orders again while hers is on its way.
+    tab.set_network(:late_request(2s))
+    tab.click("Place order")
+    _ = buy(bo, shop.jaw, :display, 1)
+    wait(10s)
+    expect tab.has_text(
+      css("form"),
+      "so 1 of yours would wait for a new mold. Nothing was ordered.",
+    )
   })
 }

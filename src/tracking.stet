@@ -69,6 +69,8 @@ pub data OrderDetails {
   history: List<Event>,  // newest first
 }
 
+// Where a customer's last order went. `order` is its number, which is never shown: the delivery
+// form names its draft by it, so that each order starts with a fresh one.
 pub data Delivery { order: Int? = none, institution: Text = "", address: Text = "" }
 
 // Newest first.
@@ -96,7 +98,7 @@ export query one(user: User, db: State, number: Int) -> OrderDetails {
   }
 }
 
-// Where their last order went, so that they needn't type it again.
+// So that they needn't type it again.
 export query last_delivery(user: User, db: State) -> Delivery {
   last = access.newest_own_order(db, user) else return Delivery {}
   Delivery { order: last.number, institution: last.order.institution, address: last.order.address }

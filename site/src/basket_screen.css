@@ -1,7 +1,6 @@
 .basket a { overflow-wrap: anywhere }
 .basket select { flex: none; width: 4.5rem }
 .price { min-width: 5rem }
-.total b { font-size: 1.2rem }
 .two-columns[hidden] { display: none }
 
 /* On a phone, an item's name has a line to itself, and its controls go below. */

@@ -1,0 +1,1 @@
+.total b { font-size: 1.2rem }
