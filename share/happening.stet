@@ -1,6 +1,7 @@
 // The things that can happen to an order, in the words that its page and its emails use.
-import ./typed { isolate }
 import ./bone { Quality }
+import ./item_words { casts }
+import ./typed { isolate }
 
 pub type Cause = failed_pour | worn_mold
 
@@ -24,7 +25,7 @@ pub data Mention { bone: Text, quality: Quality, count: Int, waiting: Int = 0 }
 pub fn Happening.describe(self, mentions: [Mention]) -> Text {
   var text = @sentence()
   for mention in mentions {
-    text.add("\n{mention.count} × {isolate(mention.bone)}, {mention.quality.name}")
+    text.add("\n{item_words.counted(mention.count, mention.bone, mention.quality)}")
     if mention.waiting > 0 { text.add(" ({mention.waiting} waiting)") }
   }
 
@@ -65,5 +66,3 @@ table explain(cause: Cause) -> Str {
 fn who(is_staff: Bool) -> Str {
   if is_staff { "the fossil site" } else { "the customer" }
 }
-
-fn casts(count: Int) -> Text { count.with_noun("cast", "casts") }

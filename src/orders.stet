@@ -6,8 +6,8 @@ import calls { Seen }
 import server/backend { Staff, Tx, User }
 import ../share/bone { Quality }
 import ../share/happening { Happening, Mention }
+import ../share/item_words
 import ../share/ordering { Checkout, ItemKey, Note }
-import ../share/typed { isolate }
 import ./access { FoundOrder }
 import ./basket { Quote, QuotedItem }
 import ./casting/line { Line, Request }
@@ -108,7 +108,7 @@ fn objection(db: State, number: Int, shown: QuotedItem) -> Text? {
 }
 
 fn name_of(db: State, key: ItemKey) -> Text {
-  "{isolate(access.specimen(db, key.bone_id).bone.name)} ({key.quality.name})"
+  item_words.in_sentence(access.specimen(db, key.bone_id).bone.name, key.quality)
 }
 
 // Begins the order's history, and mails that to the customer with the total.

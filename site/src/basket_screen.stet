@@ -1,8 +1,8 @@
 // A customer's basket, which says beforehand how many casts would have to wait.
 import calls { Seen }
 import router
+import /share/item_words
 import /share/ordering { Checkout, ItemKey, Quantity, max_quantity }
-import /share/typed { isolate }
 import /src/basket { Quote, QuotedItem }
 import /src/orders
 import /src/tracking
@@ -94,7 +94,7 @@ view ItemRow(item: QuotedItem, on.choose: Quantity, on.remove) {
   // What they last chose, until that's saved or has failed.
   live quantity = Server.basket.set_quantity.pending_for(item.item)?.quantity else item.quantity
 
-  name = "{isolate(item.bone.name)}, {item.item.quality.name}"
+  name = item_words.name(item.bone.name, item.item.quality)
 
   <li>
     <span class="plate thumbnail wide-only"><Drawing shape={item.bone.shape}/></span>

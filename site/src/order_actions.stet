@@ -4,6 +4,7 @@ import calls
 import icons { Icon }
 import page { Window }
 import widgets/dialog
+import /share/item_words
 import /share/typed { isolate }
 import /src/orders
 import /src/tracking { OrderDetails, Standing }
@@ -26,7 +27,7 @@ pub view OrderActions(details: OrderDetails, is_staff: Bool, is_held_up: Bool) {
   <button on.click={@asking = :cancel}>"Cancel order"</button>
   if is_staff and not is_held_up and not standing.made.is_empty() {
     <button class="primary" on.click={@asking = :send}>
-      <Icon name={icons.truck}/>"Send {words.casts(standing.made.size)}"
+      <Icon name={icons.truck}/>"Send {item_words.casts(standing.made.size)}"
     </button>
   }
   if @asking == :send {
@@ -130,12 +131,12 @@ view CancelDialog(what: Str, standing: Standing, is_staff: Bool, on.close) {
       <p>
         "Whatever hasn't been sent will be offered to other orders"
         if not standing.made.is_empty() {
-          ", including {words.casts(standing.made.size)} already made"
+          ", including {item_words.casts(standing.made.size)} already made"
         }
         ". This can't be undone."
       </p>
       if standing.sent > 0 {
-        <p>"The total still includes {words.casts(standing.sent)} already sent."</p>
+        <p>"The total still includes {item_words.casts(standing.sent)} already sent."</p>
       }
       <Field
         label={if is_staff { "Reason, for the customer" } else { "Reason (optional)" }}

@@ -1,13 +1,12 @@
-// How things are worded on more than one screen.
+// How things are worded on more than one screen. share/item_words.stet has what the server says
+// too.
 import locale
 import /share/bone { Dollars }
-import /share/typed { isolate }
+import /share/item_words
 import /src/strips { Strip }
 import /src/tracking { ItemSummary }
 
 pub fn dollars(amount: Dollars) -> Text { locale.money(amount, "AUD") }
-
-pub fn casts(count: Int) -> Text { count.with_noun("cast", "casts") }
 
 // People count molds from 1.
 pub fn mold(position: Int) -> Text { "Mold {position + 1}" }
@@ -16,7 +15,7 @@ pub fn life_left(strip: Strip) -> Text {
   if strip.is_retired { return "Retired" }
   if strip.left == 0 { return "Worn out" }
   sharp = if strip.sharp_left == 0 { "none" } else { "{strip.sharp_left}" }
-  "{casts(strip.left)} left, {sharp} sharp"
+  "{item_words.casts(strip.left)} left, {sharp} sharp"
 }
 
 pub fn stock(available: Int) -> Text {
@@ -25,9 +24,11 @@ pub fn stock(available: Int) -> Text {
 
 pub fn cast(position: Int, number: Int) -> Text { "{mold(position)}, cast {number}" }
 
-pub fn item_name(item: ItemSummary) -> Text { "{isolate(item.bone)}, {item.item.quality.name}" }
+pub fn item_name(item: ItemSummary) -> Text { item_words.name(item.bone, item.item.quality) }
 
-pub fn contents(item: ItemSummary) -> Text { "{item.quantity} × {item_name(item)}" }
+pub fn contents(item: ItemSummary) -> Text {
+  item_words.counted(item.quantity, item.bone, item.item.quality)
+}
 
 // Such as "1 made, 2 waiting".
 pub fn tally(items: [ItemSummary]) -> Text {

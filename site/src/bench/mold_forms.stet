@@ -1,6 +1,7 @@
 // The dialogs in which the preparator lists a mold and revises it.
 import editing { Draft }
 import widgets/dialog
+import /share/item_words
 import /share/limits { Limits }
 import /src/molds { Effects, Setup }
 import /src/strips { Strip }
@@ -52,7 +53,7 @@ pub view ReviseDialog(bone_id: Text, strip: Strip, on.close) {
       </label>
       if @effects.pushed_off > 0 {
         <p role="status" class="alert warning">
-          "This pushes {words.casts(@effects.pushed_off)} off the mold, to another that has room or else to the waiting list."
+          "This pushes {item_words.casts(@effects.pushed_off)} off the mold, to another that has room or else to the waiting list."
         </p>
       }
       if @effects.sharp_given > 0 {

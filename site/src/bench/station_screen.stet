@@ -1,5 +1,6 @@
 // One bone, as the preparator sees it.
 import icons { Icon }
+import /share/item_words
 import /share/typed { isolate }
 import /src/bench { Batch, Spare }
 import /src/pours
@@ -65,7 +66,7 @@ view WaitingList(waiting: List<Batch>) {
         for batch in waiting key (batch.tag.order, batch.tag.quality) {
           <li>
             <TagLine tag={batch.tag} is_urgent={batch.is_urgent}/>
-            <span class="number end">{words.casts(batch.count)}</span>
+            <span class="number end">{item_words.casts(batch.count)}</span>
           </li>
         }
       </ol>

@@ -1,6 +1,6 @@
 // What goes in the bench's "Pour next" and "Casts to send", and in what sequence.
+import /share/item_words
 import /share/ordering { Sending, is_held_up }
-import /share/typed { isolate }
 import /src/bench { BenchMold, NextPour, Run, Station }
 import ./tags
 
@@ -67,7 +67,7 @@ pub fn to_send(stations: [Station]) -> List<Parcel> {
         is_urgent: batch.is_urgent,
       })
 
-      parcel.contents.push("{batch.count} × {isolate(station.bone.name)}, {batch.tag.quality.name}")
+      parcel.contents.push(item_words.counted(batch.count, station.bone.name, batch.tag.quality))
     }
   }
 
