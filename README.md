@@ -83,7 +83,7 @@ src/casting/plain.tests is a slow, plain version of the rules, which shares no l
 
 - **src/casting/** is the heart of it, and has no server in it. Start at line.stet.
 - **src/state.stet** has what's saved and its rules, **src/ledger.stet** ties each item of an order to its bone's line, **src/orders.stet** places, marks, sends and cancels orders, and **src/access.stet** says who may see what. Most other files in src/ export what the screens call.
-- **site/src/** is the page, with the preparator's screens in bench/. **share/** has the types that both sides use, and typed.stet there makes people's text safe to show among the app's own.
+- **site/src/** is the page, with the preparator's screens in bench/. **share/** has the types that both sides use, and text_direction.stet there makes people's text safe to show among the app's own.
 
 The page uses Stet's look, data tables, drafts, dialogs, toasts and tooltips. It leaves out extra/sortable, since the rules decide the sequence and nobody may drag it, extra/data_table for the basket and the packing slip, which are plain lists with nothing to sort or page, and uploads, since each bone has a built-in drawing and no photo.
 

@@ -1,7 +1,7 @@
 // The things that can happen to an order, in the words that its page and its emails use.
 import ./bone { Quality }
 import ./item_words { casts }
-import ./typed { isolate }
+import ./text_direction { isolate }
 
 pub type Cause = failed_pour | worn_mold
 

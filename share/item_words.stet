@@ -1,7 +1,7 @@
 // How an item is put into words, on the page, in refusals and in mail. A bone's name is typed text,
 // which these isolate.
 import ./bone { Quality }
-import ./typed { isolate }
+import ./text_direction { isolate }
 
 // Such as "Jaw, display".
 pub fn name(bone: Str, quality: Quality) -> Text { "{isolate(bone)}, {quality.name}" }

@@ -1,8 +1,6 @@
 // What a customer says when ordering, and how an order can stand.
 import ./bone { Name, Quality }
-
-pub const max_quantity = 30
-pub const max_items = 10
+import ./order_limits { max_quantity }
 
 pub type Quantity = Int where 1 <= it <= max_quantity, "Order from 1 to 30 at a time."
 

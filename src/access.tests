@@ -2,7 +2,7 @@ import calls { Edit, Seen }
 import server/access_test { Customer }
 import server/scenarios { Reply, TestClient, anonymous, checkpoint, wait }
 import server/two_worlds
-import ../share/limits { Limits }
+import ../share/mold_limits { Limits }
 import ../share/ordering { Checkout }
 import ./account { joined, mailed_code, signed_in }
 import ./basket

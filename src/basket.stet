@@ -3,8 +3,9 @@ import calls
 import server/backend { Tx, User }
 import server/private_rows { Private }
 import ../share/bone { Bone, Dollars, Quality }
-import ../share/ordering { ItemKey, Quantity, max_items, max_quantity }
-import ../share/typed { isolate }
+import ../share/order_limits { max_items, max_quantity }
+import ../share/ordering { ItemKey, Quantity }
+import ../share/text_direction { isolate }
 import ./access
 import ./state { Basket, State }
 

@@ -1,7 +1,7 @@
 import test_tabs { css }
 import server/scenarios { TestClient, wait }
 import ../share/bone { Shape }
-import ../share/limits { Limits }
+import ../share/mold_limits { Limits }
 import ../share/ordering { Checkout }
 import ./account { joined, signed_in }
 import ./catalog

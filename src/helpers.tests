@@ -4,7 +4,7 @@ import calls { Edit, ExportCall, Seen }
 import test_tabs { BrowserTab, css }
 import server/scenarios { Checkpoint, TestClient, anonymous, checkpoint, last_as_reply, wait }
 import ../share/bone { Bone, Quality }
-import ../share/limits { Limits }
+import ../share/mold_limits { Limits }
 import ../share/ordering { Checkout }
 import ./account { joined, signed_in }
 import ./basket

@@ -1,7 +1,7 @@
 import calls { Edit }
 import test_tabs { css }
 import server/scenarios
-import ../share/limits { Limits }
+import ../share/mold_limits { Limits }
 import ./account { joined, signed_in }
 import ./helpers { add_skull, buy, edit_bone, open_shop, pour, story }
 import ./main { play }

@@ -1,7 +1,7 @@
 // These tests put the books out of balance on purpose. The mutations never do, so nothing else
 // would notice if the ledger asked for too little.
 import ../share/bone { Quality }
-import ../share/limits { Limits }
+import ../share/mold_limits { Limits }
 import ./casting/line { Request, tampered }
 import ./casting/mold { Outcome }
 import ./samples { item_key, sample_order, sample_pour }

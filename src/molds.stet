@@ -1,7 +1,7 @@
 // What the preparator does to molds and to the casts that are on the site.
 import calls { Edit }
 import server/backend { Staff, Tx }
-import ../share/limits { Limits }
+import ../share/mold_limits { Limits }
 import ./access
 import ./casting/line { Cast, Line }
 import ./history

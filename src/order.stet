@@ -4,7 +4,8 @@ import server/private_rows { Private }
 import server/store
 import ../share/bone { Dollars, Name, Price, Quality }
 import ../share/happening { Happening, Mention }
-import ../share/ordering { Address, ItemKey, Note, Quantity, Sending, max_items }
+import ../share/order_limits { max_items }
+import ../share/ordering { Address, ItemKey, Note, Quantity, Sending }
 import ./casting/line { Cast, Request }
 import ./order_v1 { OrderV1 }
 
@@ -76,10 +77,6 @@ pub OrderIndexes is store.Indexes<Int, Private<Order>> {
     }
   }
 }
-
-// No order is ever removed, so this bounds how fast one account can fill the store. It leaves room
-// to open as many items as are allowed, cancel them all and start again.
-pub const max_daily_items = 100
 
 pub fn Item.is_open(self) -> Bool { not @is_canceled and @sent.size < @quantity }
 

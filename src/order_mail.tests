@@ -1,6 +1,6 @@
 import random
 import server/scenarios { Checkpoint, PeerResponse, kill, set_peer, start, wait }
-import ../share/limits { Limits }
+import ../share/mold_limits { Limits }
 import ./account { joined, signed_in }
 import ./helpers {
   add_skull, buy, cancel, casts_of, last_mail_to, mark, numbers, once_mail_has_gone, open_shop,

@@ -7,22 +7,20 @@ import server/backend { Staff, Tx, User }
 import ../share/bone { Quality }
 import ../share/happening { Happening, Mention }
 import ../share/item_words
+import ../share/order_limits { max_daily_items, max_open_items }
 import ../share/ordering { Checkout, ItemKey, Note }
 import ./access { FoundOrder }
 import ./basket { Quote, QuotedItem }
 import ./casting/line { Line, Request }
 import ./history
 import ./ledger { is_balanced, line_of }
-import ./order { Item, Order, max_daily_items, seal }
+import ./order { Item, Order, seal }
 import ./order_mail
 import ./rules
 import ./state { Basket, State }
 import ./tracking { Standing }
 
 const first_number = 1001
-
-// This bounds how long one account can make a line. It can still book a whole mold.
-const max_open_items = 40
 
 // Orders all that's in the basket, and returns the order's number. A refusal saves nothing.
 export mutation place(

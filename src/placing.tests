@@ -4,7 +4,7 @@ import tasks
 import test_tabs { css }
 import server/scenarios { anonymous, checkpoint, kill, start, wait }
 import ../share/bone { Bone }
-import ../share/limits { Limits }
+import ../share/mold_limits { Limits }
 import ./account { joined, signed_in }
 import ./helpers {
   add_by_form, add_skull, available, buy, buying, cancel, casts_of, contents, edit_bone, fill,

@@ -1,7 +1,8 @@
 // The tests behind `State.rules`. Each public one is given the State before a change and after it.
 // The helpers' claims name an easy case, which shortens the proof for each mutation.
+import ../share/order_limits { max_daily_items }
 import ./casting/line { Line }
-import ./order { Order, max_daily_items, open_for_rules }
+import ./order { Order, open_for_rules }
 import ./state { State }
 
 pub fn pours_stay(before: State, after: State) -> Bool {

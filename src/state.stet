@@ -5,7 +5,8 @@ import server/private_rows { Private }
 import server/saved_state
 import server/store
 import ../share/bone { Bone }
-import ../share/ordering { ItemKey, Quantity, max_items }
+import ../share/order_limits { max_items }
+import ../share/ordering { ItemKey, Quantity }
 import ./casting/line { Line }
 import ./ledger
 import ./order { Event, Order, OrderIndexes }

@@ -1,7 +1,7 @@
 // These tests break each rule in `State.rules` on purpose. The mutations never do, so nothing else
 // would notice if a rule were weakened or removed. Each names the rule that it expects to break,
 // since otherwise one rule could cover for another.
-import ../share/limits { Limits }
+import ../share/mold_limits { Limits }
 import ../share/ordering { Sending }
 import ./casting/line { Cast, tampered }
 import ./casting/mold { Outcome }

@@ -1,6 +1,6 @@
 // A mold's whole life as a row of cells, one for each cast, which is how every screen draws it.
-import ../share/limits { Limits }
 import ../share/cast_use { CastUse }
+import ../share/mold_limits { Limits }
 import ./casting/line { Line, Request, Slot }
 
 // `order` is only there for someone who may see that order.

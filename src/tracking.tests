@@ -1,6 +1,6 @@
 import test_tabs { css, open_tab }
 import server/scenarios { wait }
-import ../share/limits { Limits }
+import ../share/mold_limits { Limits }
 import ./account { join_by_form, joined, signed_in }
 import ./catalog
 import ./helpers {

@@ -4,9 +4,9 @@ import random
 import test_tabs { BrowserTab, css }
 import server/scenarios { anonymous, checkpoint, wait }
 import ../share/bone { Bone }
-import ../share/limits { Limits }
+import ../share/mold_limits { Limits }
 import ../share/ordering { Checkout, Sending }
-import ../share/typed { isolate }
+import ../share/text_direction { isolate }
 import ./account { joined, mailed_code, signed_in }
 import ./catalog
 import ./helpers {

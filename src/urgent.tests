@@ -2,7 +2,7 @@
 import tasks
 import test_tabs { css }
 import server/scenarios { TestClient, anonymous, kill, start, wait }
-import ../share/limits { Limits }
+import ../share/mold_limits { Limits }
 import ./account { joined }
 import ./helpers {
   buy, cancel, casts_of, fill, mark, next_on, numbers, once_mail_has_gone, open_shop, placing, pour,

@@ -1,5 +1,5 @@
 // A user's own account.
-import /share/typed { isolate }
+import /share/text_direction { isolate }
 import /src/account
 import ./layout { Field, Shell }
 

@@ -2,7 +2,8 @@
 import calls { Seen }
 import router
 import /share/item_words
-import /share/ordering { Checkout, ItemKey, Quantity, max_quantity }
+import /share/order_limits { max_quantity }
+import /share/ordering { Checkout, ItemKey, Quantity }
 import /src/basket { Quote, QuotedItem }
 import /src/orders
 import /src/tracking

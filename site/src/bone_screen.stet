@@ -1,5 +1,5 @@
 // One bone, as customers see it.
-import /share/typed { isolate }
+import /share/text_direction { isolate }
 import /src/account
 import /src/catalog
 import /src/strips { Strip }

@@ -1,6 +1,6 @@
 // The first screen, which anyone can see.
 import text_search
-import /share/typed { isolate }
+import /share/text_direction { isolate }
 import /src/catalog { Listing }
 import ./drawing { Drawing }
 import ./layout { Shell }

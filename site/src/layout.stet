@@ -5,7 +5,7 @@ import router
 import widgets/dialog
 import widgets/toasts
 import widgets/tooltips
-import /share/typed { isolate }
+import /share/text_direction { isolate }
 import /src/account
 import ./sign_in { SignInAgain }
 

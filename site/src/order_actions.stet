@@ -5,7 +5,7 @@ import icons { Icon }
 import page { Window }
 import widgets/dialog
 import /share/item_words
-import /share/typed { isolate }
+import /share/text_direction { isolate }
 import /src/orders
 import /src/tracking { OrderDetails, Standing }
 import ./layout { Field }

@@ -1,7 +1,7 @@
 // One order, for its customer or for staff.
 import locale
 import /share/ordering
-import /share/typed { isolate }
+import /share/text_direction { isolate }
 import /src/account
 import /src/order { Event }
 import /src/strips { Strip }

@@ -2,7 +2,7 @@
 import calls
 import router
 import /share/joining { anyone_may_join }
-import /share/typed { isolate }
+import /share/text_direction { isolate }
 import /src/account
 import ./layout { Doorway, Field }
 

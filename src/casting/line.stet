@@ -14,7 +14,7 @@ part urgency
 import server/store
 import /share/bone { Quality }
 import /share/happening { Cause, Shift }
-import /share/limits { Limits }
+import /share/mold_limits { Limits }
 import ./mold { Load, Mold, Pour }
 
 // `mold` is a position in the line's molds, and `number` counts that mold's pours from 1.

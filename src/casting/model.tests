@@ -2,7 +2,7 @@
 // has happened here, and against the plain version in plain.tests.
 import random
 import /share/bone { Quality }
-import /share/limits { Limits }
+import /share/mold_limits { Limits }
 import ../samples { sample_pour }
 import ./line { Cast, Line, Place }
 import ./mold { Outcome }

@@ -1,7 +1,7 @@
 // One rubber mold, and the arithmetic of what's left in it. Its casts come out in order, so a
 // cast's number is its place in the mold's life, and a failed pour takes a number like any other.
 import /share/bone { Quality }
-import /share/limits { Limits }
+import /share/mold_limits { Limits }
 
 pub type Outcome = good | failed
 

@@ -1,7 +1,7 @@
 // A slow, plain version of a bone's line, written from NOTES.md. It calls none of the line's code,
 // and does no sums about room: to see whether a cast fits, it books it and deals out the numbers.
 import /share/bone { Quality }
-import /share/limits { Limits }
+import /share/mold_limits { Limits }
 import ./line { Cast, Place }
 import ./mold { Outcome }
 

@@ -1,7 +1,7 @@
 // The preparator's first screen: what to pour, which molds to make, and what to send.
 import icons { Icon }
 import /share/bone { Quality }
-import /share/typed { isolate }
+import /share/text_direction { isolate }
 import /src/bench { Station }
 import ../drawing { Drawing }
 import ../layout { Shell }

@@ -3,7 +3,7 @@ import editing { Draft }
 import notices { Notices }
 import router
 import /share/bone { Bone, Shape }
-import /share/typed { isolate }
+import /share/text_direction { isolate }
 import /src/account
 import /src/catalog
 import ../drawing { Drawing }

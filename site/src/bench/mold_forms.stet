@@ -2,7 +2,7 @@
 import editing { Draft }
 import widgets/dialog
 import /share/item_words
-import /share/limits { Limits }
+import /share/mold_limits { Limits }
 import /src/molds { Effects, Setup }
 import /src/strips { Strip }
 import ../layout { Field }

@@ -4,7 +4,7 @@ import locale
 import extra/data_table { DataTable, FilterOption, Query }
 import /share/bone { Dollars, Quality }
 import /share/ordering { Stage }
-import /share/typed { isolate }
+import /share/text_direction { isolate }
 import /src/tracking { OrderSummary }
 import ../layout { Shell }
 import ../order_parts { StageBadge, UrgentBadge }

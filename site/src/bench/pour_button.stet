@@ -4,7 +4,7 @@ import icons { Icon }
 import widgets/dialog
 import widgets/toasts
 import /share/ordering { Note }
-import /share/typed { isolate }
+import /share/text_direction { isolate }
 import /src/bench { BenchMold, NextPour, Tag }
 import /src/casting/mold { Outcome }
 import /src/pours

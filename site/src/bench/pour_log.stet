@@ -2,7 +2,7 @@
 import fields
 import locale
 import extra/data_table
-import /share/typed { isolate }
+import /share/text_direction { isolate }
 import /src/casting/mold { Outcome }
 import /src/pours { LoggedPour }
 import ../words

@@ -1,7 +1,7 @@
 // One bone, as the preparator sees it.
 import icons { Icon }
 import /share/item_words
-import /share/typed { isolate }
+import /share/text_direction { isolate }
 import /src/bench { Batch, Spare }
 import /src/pours
 import ../layout { Shell }

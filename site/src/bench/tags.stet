@@ -1,5 +1,5 @@
 // How the bench names the order that a cast is for.
-import /share/typed { isolate }
+import /share/text_direction { isolate }
 import /src/bench { Tag }
 import ../order_parts { UrgentBadge }
 
