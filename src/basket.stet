@@ -41,7 +41,7 @@ fn room_for(db: State, basket: Basket, key: ItemKey) -> Int {
   var line = access.line(db, key.bone_id)
   if key.quality is :display
       and basket.items.get(ItemKey { ..key, quality: :study }) is some(study) {
-    line.add_order(0, :study, study)  // This copy isn't saved, so any number will do.
+    line.add_item(0, :study, study)  // This copy isn't saved, so any number will do.
   }
 
   line.available(key.quality)

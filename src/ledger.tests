@@ -26,14 +26,14 @@ fn pair(study: Item, display: Item) -> Order {
 fn books() -> State {
   var line = Line()
   line.add_mold(Limits { expected: 9, sharp: 2 })
-  line.add_order(1, :study, 2)
-  line.add_order(2, :display, 1)
+  line.add_item(1, :study, 2)
+  line.add_item(2, :display, 1)
   for outcome in [Outcome.good, :failed, :good, :good, :good] {
     line.record(0, sample_pour(outcome))
   }
 
-  expect line.send(1, :study) == [cast(1)]
-    and line.send(2, :display) == [cast(3)]
+  expect line.send_item(1, :study) == [cast(1)]
+    and line.send_item(2, :display) == [cast(3)]
     and line.write_off(cast(5))
 
   var db = State {}

@@ -14,7 +14,7 @@ fn book(edit db: State, edit tx: Tx, number: Int, order: Order) {
 
     spec so_far = db
     var line = access.line(db, key.bone_id)
-    line.add_order(number, key.quality, order.items[key].quantity)
+    line.add_item(number, key.quality, order.items[key].quantity)
     history.save_line(edit db, edit tx, key.bone_id, line)
     proof adding_goes_on(old db, so_far, db, key.bone_id)
     proof ledger.booking_goes_on(old db, so_far, db, number, order, keys, at)
@@ -81,7 +81,7 @@ fn send_item(edit db: State, edit tx: Tx, edit found: FoundOrder, key: ItemKey) 
   }
 
   var line = access.line(db, key.bone_id)
-  casts = line.send(found.number, key.quality)
+  casts = line.send_item(found.number, key.quality)
   found.order.items[key].add_parcel(casts)
   save(edit db, edit tx, found, key.bone_id, line)
   proof ledger.sending_keeps_balance(old db, db, found.number, found.order, key, casts)
@@ -127,7 +127,7 @@ fn cancel_bone(
   }
 
   var line = access.line(db, bone_id)
-  line.cancel(found.number, qualities: qualities)
+  line.cancel_items(found.number, qualities)
   found.order.cancel(bone_id, qualities)
   save(edit db, edit tx, found, bone_id, line)
   proof ledger.canceling_keeps_balance(old db, db, found.number, found.order, bone_id, qualities)

@@ -89,9 +89,7 @@ fn priced(db: State, basket: Basket) -> Map<ItemKey, Item> {
 }
 
 fn count_waiting(db: State, number: Int, key: ItemKey) -> Int {
-  access.line(db, key.bone_id)
-    .places_of(number, qualities: [key.quality])
-    .count(place => place is :waiting)
+  access.line(db, key.bone_id).places_of(number, key.quality).count(place => place is :waiting)
 }
 
 // Why an item that has been given its places can't be ordered as it was shown.

@@ -186,7 +186,7 @@ fn Site.place(edit self, take items: List<PlainItem>, edit rng: random.Rng) {
   for quality in [Quality.study, :display] {
     for item in order.items {
       if item.quality == quality {
-        @plains[item.bone].add_order(order.number, quality, item.quantity)
+        @plains[item.bone].add_item(order.number, quality, item.quantity)
       }
     }
   }
@@ -255,7 +255,7 @@ fn Site.revise(edit self, bone: Size, mold: Size, setup: Setup) {
 fn Site.cancel(edit self, at: Int) {
   order = copy @orders[at]
   cancel(@customer(order), order.number)
-  for edit plain in @plains { plain.cancel(order.number, Quality.all) }
+  for edit plain in @plains { plain.cancel_items(order.number, Quality.all) }
   for edit item in @orders[at].items {
     if item.is_open() { item.is_canceled = true }
   }
@@ -267,7 +267,7 @@ fn Site.cancel_item(edit self, at: Int, position: Size) {
   reply = @customer(order).post_call(canceling(@customer(order), order.number, item: position))
   expect_answer(reply.status(), is_accepted: item.is_open())
   if not item.is_open() { return }
-  @plains[item.bone].cancel(order.number, [item.quality])
+  @plains[item.bone].cancel_items(order.number, [item.quality])
   @orders[at].items[position].is_canceled = true
 }
 
@@ -284,7 +284,7 @@ fn Site.send(edit self, at: Int) {
   expect_answer(reply.status(), is_accepted: may_go)
   if not may_go { return }
   for edit item in @orders[at].items {
-    item.sent += @plains[item.bone].send(order.number, item.quality)
+    item.sent += @plains[item.bone].send_item(order.number, item.quality)
   }
 }
 

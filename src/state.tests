@@ -1,6 +1,7 @@
 // These tests break each rule in `State.rules` on purpose. The mutations never do, so nothing else
 // would notice if a rule were weakened or removed. Each names the rule that it expects to break,
 // since otherwise one rule could cover for another.
+import ../share/bone { Quality }
 import ../share/mold_limits { Limits }
 import ../share/ordering { Sending }
 import ./casting/line { Cast, tampered }
@@ -37,7 +38,7 @@ fn broken_by_line(user_id: Str, role: Int, line: Line) -> Text {
 fn skull_line(pours: [Outcome] = [:good], sharp: Int = 1) -> Line {
   var line = Line()
   line.add_mold(Limits { expected: 4, sharp, saves_sharp: false })
-  line.add_order(1, :display, 3)
+  line.add_item(1, :display, 3)
   for outcome in pours { line.record(0, sample_pour(outcome)) }
   line
 }
@@ -86,7 +87,7 @@ fn send_order(edit current: State) {
 
 fn canceled_line() -> Line {
   var line = skull_line()
-  line.cancel(1)
+  line.cancel_items(1, Quality.all)
   line
 }
 

@@ -109,7 +109,7 @@ pub fn standing(db: State, found: FoundOrder, only: ItemKey?) -> Standing {
   for key, item in found.order.items {
     if only is some(wanted) and key != wanted { continue }
     made += access.line(db, key.bone_id)
-      .made_for(found.number, [key.quality])
+      .made_for(found.number, key.quality)
       .map(cast => MadeCast { item: key, cast })
     sent += item.sent.size
   }
@@ -119,7 +119,7 @@ pub fn standing(db: State, found: FoundOrder, only: ItemKey?) -> Standing {
 
 fn describe_item(db: State, found: FoundOrder, key: ItemKey, item: Item) -> ItemDetails {
   (number, line) = (found.number, access.line(db, key.bone_id))
-  places = line.places_of(number, qualities: [key.quality])
+  places = line.places_of(number, key.quality)
   ItemDetails {
     standing: standing(db, found, key),
     summary: summarize_item(db, key, item, places),
@@ -127,7 +127,7 @@ fn describe_item(db: State, found: FoundOrder, key: ItemKey, item: Item) -> Item
       + progress(line, number, key.quality),
     molds: line.molds_in_use()
       .filter(mold => places.has(:booked(mold)))
-      .map(mold => strips.of(line, mold, request => request.is_for(number, [key.quality]))),
+      .map(mold => strips.of(line, mold, request => request.is_for(number, key.quality))),
   }
 }
 
@@ -197,10 +197,10 @@ fn order_stage(items: [Stage]) -> Stage {
 
 // The item's casts that are made, then those that are booked, and then those that wait.
 fn progress(line: Line, order: Int, quality: Quality) -> List<Progress> {
-  var casts = line.made_for(order, [quality]).map(cast => Progress.made(cast.mold, cast.number))
+  var casts = line.made_for(order, quality).map(cast => Progress.made(cast.mold, cast.number))
   for mold in line.molds_in_use() {
     for ahead, slot in line.sequence(mold) {
-      if slot.request_id is some(id) and line.requests[id].is_for(order, [quality]) {
+      if slot.request_id is some(id) and line.requests[id].is_for(order, quality) {
         casts.push(:booked(mold, slot.number, ahead))
       }
     }

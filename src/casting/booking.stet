@@ -1,9 +1,9 @@
 // Finding places for requests. Nothing in this file takes a place away.
 part of line
 
-// Gives each cast of a new order's item the best place that's free. Any that don't fit wait for a
+// Gives each cast of a new item the best place that's free. Any that don't fit wait for a
 // new mold.
-pub fn Line.add_order(edit self, order: Int, quality: Quality, quantity: Size) {
+pub fn Line.add_item(edit self, order: Int, quality: Quality, quantity: Size) {
   // Everyone who ordered earlier keeps the place that they had.
   claim @only_adds_to(old self)
   claim @requests.size == (old @requests).size + quantity and @has_same_casts_as(old self)

@@ -23,13 +23,12 @@ pub data Cast { mold: Size, number: Size }
 // A booked request has no number of its own, since that changes as others go ahead of it.
 pub type Place = waiting | booked(mold: Size) | made(Cast)
 
-// An item of three casts makes three requests. An order has at most one item of each quality here.
-// `is_urgent` is its order's mark.
+// An order has at most one item of each quality here, so those two name an item. An item of three
+// casts makes three requests, and `is_urgent` is their order's mark.
 pub data Request { order: Int, quality: Quality, place: Place, is_urgent: Bool = false }
 
-// Whether it's for one of the order's items of these qualities.
-pub fn Request.is_for(self, order: Int, qualities: [Quality]) -> Bool {
-  @order == order and qualities.has(@quality)
+pub fn Request.is_for(self, order: Int, quality: Quality) -> Bool {
+  @order == order and @quality == quality
 }
 
 fn Request.is_booked(self, mold: Size, quality: Quality) -> Bool {
@@ -119,13 +118,11 @@ pub fn Line.is_fit_for(self, cast: Cast, quality: Quality) -> Bool {
   is_possible(@molds, Request { order: 0, quality, place: :made(cast) })
 }
 
-// How many casts of this quality the order is still owed.
+// How many casts the item is still owed.
 pub fn Line.owed_to(self, order: Int, quality: Quality) -> Size {
-  @requests.count((_, request) => request.order == order and request.quality == quality)
+  @requests.count((_, request) => request.is_for(order, quality))
 }
 
-pub fn Line.places_of(self, order: Int, qualities: [Quality] = Quality.all) -> List<Place> {
-  @requests.values()
-    .filter(request => request.is_for(order, qualities))
-    .map(request => request.place)
+pub fn Line.places_of(self, order: Int, quality: Quality) -> List<Place> {
+  @requests.values().filter(request => request.is_for(order, quality)).map(request => request.place)
 }

@@ -112,13 +112,13 @@ fn take_step(edit world: World, step: Step) {
       revise(edit world, mold, small_mold(extra_soft, sharp, saves_sharp), is_retired)
     }
     :cancel(nth) => if world.open.keys().get(nth) is some(order) {
-      world.line.cancel(order)
-      world.plain.cancel(order, Quality.all)
+      world.line.cancel_items(order, Quality.all)
+      world.plain.cancel_items(order, Quality.all)
       _ = world.open.swap_remove(order)
     }
     :cancel_item(nth, quality) => if world.open.keys().get(nth) is some(order) {
-      world.line.cancel(order, qualities: [quality])
-      world.plain.cancel(order, [quality])
+      world.line.cancel_items(order, [quality])
+      world.plain.cancel_items(order, [quality])
       _ = world.open[order].swap_remove(quality)
     }
     :send(nth) => if world.open.keys().get(nth) is some(order) {
@@ -142,12 +142,11 @@ fn place_order(edit world: World, items: [(Quality, Size)]) {
   world.next_order += 1
   for (quality, quantity) in items {
     available = world.plain.available(quality)
-    world.line.add_order(order, quality, quantity)
-    world.plain.add_order(order, quality, quantity)
+    world.line.add_item(order, quality, quantity)
+    world.plain.add_item(order, quality, quantity)
     world.open.get_or_insert(order, Map())[quality] = quantity
 
-    accepted =
-      world.line.places_of(order, qualities: [quality]).count(place => place is not :waiting)
+    accepted = world.line.places_of(order, quality).count(place => place is not :waiting)
     expect accepted == min(quantity, available)
   }
 }
@@ -187,9 +186,9 @@ fn revise(edit world: World, mold: Size, new_limits: Limits, is_retired: Bool) {
 }
 
 fn send_item(edit world: World, order: Int, quality: Quality) {
-  ready = world.line.places_of(order, qualities: [quality]).count(place => place is :made(_))
-  casts = world.line.send(order, quality)
-  expect casts.size == ready and casts == world.plain.send(order, quality)
+  ready = world.line.places_of(order, quality).count(place => place is :made(_))
+  casts = world.line.send_item(order, quality)
+  expect casts.size == ready and casts == world.plain.send_item(order, quality)
   world.open[order][quality] -= ready
   world.good.retain(cast => not casts.has(cast))
 }

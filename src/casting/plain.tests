@@ -126,7 +126,7 @@ fn Plain.shed(edit self, mold: Size) -> Int {
 
 // ## What people do
 
-pub fn Plain.add_order(edit self, order: Int, quality: Quality, quantity: Size) {
+pub fn Plain.add_item(edit self, order: Int, quality: Quality, quantity: Size) {
   for _ in 0..quantity { @tickets.push(Ticket { order, quality }) }
   @share_out()
 }
@@ -135,7 +135,7 @@ pub fn Plain.add_order(edit self, order: Int, quality: Quality, quantity: Size) 
 pub fn Plain.available(self, quality: Quality) -> Int {
   var trial = copy self, count = 0
   loop {
-    trial.add_order(0, quality, 1)
+    trial.add_item(0, quality, 1)
     if trial.tickets.last()?.place == :waiting { return count }
     count += 1
   }
@@ -207,7 +207,7 @@ pub fn Plain.write_off(edit self, cast: Cast) -> Bool {
   is_here
 }
 
-pub fn Plain.send(edit self, order: Int, quality: Quality) -> List<Cast> {
+pub fn Plain.send_item(edit self, order: Int, quality: Quality) -> List<Cast> {
   @take_made(order, [quality])
 }
 
@@ -226,7 +226,7 @@ fn Plain.take_made(edit self, order: Int, qualities: [Quality]) -> List<Cast> {
 }
 
 // Cancels the order's items of these qualities.
-pub fn Plain.cancel(edit self, order: Int, qualities: [Quality]) {
+pub fn Plain.cancel_items(edit self, order: Int, qualities: [Quality]) {
   made = @take_made(order, qualities)
   @drawer += made
   @tickets.retain(ticket => ticket.order != order or not qualities.has(ticket.quality))
