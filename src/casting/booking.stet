@@ -93,17 +93,18 @@ pub fn Line.available(self, quality: Quality) -> Int {
 fn Line.fill_gaps(edit self) {
   claim @improves_on(old self) and @has_no_needless_wait()
 
-  @offer_drawer(:study)
-  @offer_drawer(:display)
-  @offer_molds(:study)
-  @offer_molds(:display)
+  ids = @in_turn(@requests.keys())
+  @offer_drawer(:study, ids)
+  @offer_drawer(:display, ids)
+  @offer_molds(:study, ids)
+  @offer_molds(:display, ids)
 }
 
-fn Line.offer_drawer(edit self, quality: Quality) {
+fn Line.offer_drawer(edit self, quality: Quality, ids: [Int]) {
+  proved require @has_just_these(ids)
   claim @improves_on(old self)
   claim not (@has_spare_for(quality) and @has_waiting(quality))
 
-  ids = @ids_in_turn()
   for at, id in ids {
     invariant @improves_on(old self)
     invariant @has_served(ids[..at], quality)
@@ -113,11 +114,11 @@ fn Line.offer_drawer(edit self, quality: Quality) {
   }
 }
 
-fn Line.offer_molds(edit self, quality: Quality) {
+fn Line.offer_molds(edit self, quality: Quality, ids: [Int]) {
+  proved require @has_just_these(ids)
   claim @improves_on(old self) and @has_no_more_room_than(old self)
   claim not (@has_mold_for(quality) and @has_waiting(quality))
 
-  ids = @ids_in_turn()
   for at, id in ids {
     invariant @improves_on(old self) and @has_no_more_room_than(old self)
     invariant @has_served(ids[..at], quality)
@@ -142,6 +143,11 @@ spec fn Line.has_no_more_room_than(self, earlier: Line) -> Bool {
   every at in 0..@molds.size {
     @load(at).study >= earlier.load(at).study and @load(at).display >= earlier.load(at).display
   }
+}
+
+// These are all of the line's requests.
+spec fn Line.has_just_these(self, ids: [Int]) -> Bool {
+  (every id in ids { @requests.has(id) }) and every id, _ in @requests { ids.has(id) }
 }
 
 // None of these requests is waiting for a cast of this quality.

@@ -77,12 +77,16 @@ fn came_out_good(molds: [Mold], cast: Cast) -> Bool {
     and molds[cast.mold].pours[cast.number - 1].outcome is :good
 }
 
+fn is_fit(molds: [Mold], cast: Cast, quality: Quality) -> Bool {
+  came_out_good(molds, cast)
+    and (quality is :display or cast.number <= molds[cast.mold].limits.sharp)
+}
+
 fn is_possible(molds: [Mold], request: Request) -> Bool {
   match request.place {
     :waiting => true
     :booked(mold) => mold < molds.size
-    :made(cast) => came_out_good(molds, cast)
-      and (request.quality is :display or cast.number <= molds[cast.mold].limits.sharp)
+    :made(cast) => is_fit(molds, cast, request.quality)
   }
 }
 
@@ -103,9 +107,12 @@ pub fn Line.molds_in_use(self) -> List<Size> {
 
 // In the order in which they'll be given places.
 pub fn Line.waiting(self, quality: Quality) -> List<Request> {
-  @requests.values()
-    .filter(request => request.place is :waiting and request.quality == quality)
-    .sorted_by(request => not request.is_urgent)
+  var ids = List<Int>()
+  for id, request in @requests {
+    if request.place is :waiting and request.quality == quality { ids.push(id) }
+  }
+
+  @in_turn(ids).map(id => @requests[id])
 }
 
 pub fn Line.is_sharp(self, cast: Cast) -> Bool { cast.number <= @molds[cast.mold].limits.sharp }
@@ -114,9 +121,7 @@ pub fn Line.is_sharp(self, cast: Cast) -> Bool { cast.number <= @molds[cast.mold
 pub fn Line.has_cast(self, cast: Cast) -> Bool { holders(@requests, @drawer, cast) > 0 }
 
 // Whether the cast came out good, and sharp enough for this quality, wherever it is now.
-pub fn Line.is_fit_for(self, cast: Cast, quality: Quality) -> Bool {
-  is_possible(@molds, Request { order: 0, quality, place: :made(cast) })
-}
+pub fn Line.is_fit_for(self, cast: Cast, quality: Quality) -> Bool { is_fit(@molds, cast, quality) }
 
 // How many casts the item is still owed.
 pub fn Line.owed_to(self, order: Int, quality: Quality) -> Size {

@@ -102,10 +102,11 @@ pub fn Mold.has_cast_between(self, after: Int, through: Int) -> Bool {
   any i, pour in @pours { pour.outcome is :good and after < i + 1 <= through }
 }
 
-// Whether this could be a later state of `earlier`. A cast that came out sharp may be with a
-// researcher by now, so the sharp limit can't drop below it.
+// Whether this could be a later state of `earlier`. It has the same pours so far, and the sharp
+// limit hasn't crossed a good one in either direction.
 pub spec fn Mold.follows(self, earlier: Mold) -> Bool {
   @used() >= earlier.used()
     and @pours[..earlier.used()] == earlier.pours
     and not earlier.has_cast_between(@limits.sharp, earlier.limits.sharp)
+    and not earlier.has_cast_between(earlier.limits.sharp, @limits.sharp)
 }

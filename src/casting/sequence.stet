@@ -82,7 +82,7 @@ fn Line.split_bookings(self, mold: Size) -> (List<Int>, List<Int>) {
   (study, display) = (@booked_ids(mold, :study), @booked_ids(mold, :display))
   spare = @molds[mold].sharp_left() - max(study.size, @molds[mold].saved_left())
   joining = min(spare, display.find_where(id => not @requests[id].is_urgent) else display.size)
-  ((study + display[..joining]).sorted_by(id => @turn(id)), display[joining..])
+  (@in_turn(study + display[..joining]), display[joining..])
 }
 
 // The requests of one quality that are booked on a mold, in the order of their turns.
@@ -104,5 +104,5 @@ fn Line.booked_ids(self, mold: Size, quality: Quality) -> List<Int> {
     if request.is_booked(mold, quality) { ids.push(id) }
   }
 
-  ids.sorted_by(id => @turn(id))
+  @in_turn(ids)
 }

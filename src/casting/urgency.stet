@@ -47,17 +47,18 @@ spec fn Line.has_urgent_first(self, ids: [Int]) -> Bool {
   }
 }
 
-// The lower goes first: urgent requests before the rest, and then the oldest.
-fn Line.turn(self, id: Int) -> (Bool, Int) { (not @requests[id].is_urgent, id) }
+// Puts requests in the order of their turns: the urgent ones first, and then the oldest. A long
+// line comes with its ids in order already, so this is much quicker than sorting by both at once.
+fn Line.in_turn(self, ids: [Int]) -> List<Int> {
+  proved require every id in ids { @requests.has(id) }
+  claim is_permutation(result, ids) and @has_urgent_first(result)
 
-// Every request, in the order of their turns. A line may be long, so this doesn't sort it.
-fn Line.ids_in_turn(self) -> List<Int> {
-  claim every id in result { @requests.has(id) }
-  claim every id, _ in @requests { result.has(id) }
-
+  oldest_first = ids.sorted()
   var urgent = List<Int>(), rest = List<Int>()
-  for id, request in @requests {
-    if request.is_urgent { urgent.push(id) } else { rest.push(id) }
+  for at, id in oldest_first {
+    invariant is_permutation(urgent + rest, oldest_first[..at])
+
+    if @requests[id].is_urgent { urgent.push(id) } else { rest.push(id) }
   }
 
   urgent + rest
