@@ -1,9 +1,38 @@
-// The tests behind `State.rules`. Each public one is given the State before a change and after it.
-// The helpers' claims name an easy case, which shortens the proof for each mutation.
+// The tests behind `State.rules`, in its sequence. Each is given the State before a change and
+// after. The helpers' claims name an easy case, which shortens the proof for each mutation.
 import ../share/order_limits { max_daily_items }
 import ./casting/line { Line }
 import ./order { Order, open_for_rules }
 import ./state { State }
+
+// ## Accounts
+
+pub fn only_own_name_changes(before: State, after: State, user_id: Str) -> Bool {
+  after.names.all_changes(before.names, (member_id, _, _) => member_id == user_id)
+}
+
+pub fn orders_are_paced(before: State, after: State, now: Moment) -> Bool {
+  after.orders.all_changes(before.orders, (_, was, added) => {
+    (none, some(stored)) = (was, added) else return true
+    after.placed_in_last_day(stored.owner, now) <= max_daily_items
+  })
+}
+
+pub fn only_own_basket_changes(before: State, after: State, user_id: Str) -> Bool {
+  after.baskets.all_changes(before.baskets, (customer_id, _, basket) => {
+    customer_id == user_id and (basket is none or basket?.owner == customer_id)
+  })
+}
+
+// ## Bones and molds
+
+// Staff may add a bone or edit one, and nobody may remove one.
+pub fn bones_stay(before: State, after: State, is_staff: Bool) -> Bool {
+  after.specimens.all_changes(
+    before.specimens,
+    (_, _, specimen) => is_staff and specimen is not none,
+  )
+}
 
 pub fn pours_stay(before: State, after: State) -> Bool {
   after.lines.all_changes(before.lines, (_, was, now) => {
@@ -20,13 +49,6 @@ pub fn promises_stay(before: State, after: State) -> Bool {
 pub fn fewest_are_shed(before: State, after: State) -> Bool {
   after.lines.all_changes(before.lines, (_, was, now) => {
     now is some(line) and line.sheds_fewest_since(was else Line())
-  })
-}
-
-// Every line starts out empty, so a line that's never the first to break this always keeps it.
-pub fn nobody_is_left_waiting(before: State, after: State) -> Bool {
-  after.lines.all_changes(before.lines, (_, was, now) => {
-    (now else Line()).has_no_needless_wait() or not (was else Line()).has_no_needless_wait()
   })
 }
 
@@ -54,11 +76,7 @@ fn spares_others(before: State, earlier: Line, later: Line, customer_id: Str) ->
   }
 }
 
-pub fn casts_stay(before: State, after: State) -> Bool {
-  after.lines.all_changes(before.lines, (_, was, now) => {
-    now is some(line) and line.keeps_casts_of(was else Line())
-  })
-}
+// ## Orders
 
 pub fn orders_stay_with_owners(before: State, after: State, user_id: Str, is_staff: Bool) -> Bool {
   after.orders.all_changes(before.orders, (_, was, now) => {
@@ -68,25 +86,18 @@ pub fn orders_stay_with_owners(before: State, after: State, user_id: Str, is_sta
   })
 }
 
+pub fn orders_are_only_closed(before: State, after: State) -> Bool {
+  after.orders.all_changes(before.orders, (_, was, now) => {
+    (some(earlier), some(later)) = (was, now) else return true
+    open_for_rules(earlier).can_become(open_for_rules(later))
+  })
+}
+
 // No order gains or loses the mark, and a new one doesn't have it.
 pub fn marks_stay(before: State, after: State) -> Bool {
   after.orders.all_changes(before.orders, (_, was, now) => {
     later = now else return true
     open_for_rules(later).is_urgent == (was is some(earlier) and open_for_rules(earlier).is_urgent)
-  })
-}
-
-pub fn orders_are_paced(before: State, after: State, now: Moment) -> Bool {
-  after.orders.all_changes(before.orders, (_, was, added) => {
-    (none, some(stored)) = (was, added) else return true
-    after.placed_in_last_day(stored.owner, now) <= max_daily_items
-  })
-}
-
-pub fn orders_are_only_closed(before: State, after: State) -> Bool {
-  after.orders.all_changes(before.orders, (_, was, now) => {
-    (some(earlier), some(later)) = (was, now) else return true
-    open_for_rules(earlier).can_become(open_for_rules(later))
   })
 }
 
@@ -125,6 +136,8 @@ pub fn sets_go_whole(before: State, after: State) -> Bool {
   })
 }
 
+// ## Bookkeeping
+
 // A request stays on the line, for the same item, until its cast is sent or that item is canceled.
 pub fn requests_stay(before: State, after: State) -> Bool {
   after.lines.all_changes(before.lines, (bone_id, was, now) => {
@@ -139,4 +152,23 @@ fn only_settled_leave(bone_id: Text, earlier: Line, later: Line, after: State) -
       or (after.orders.get(request.order) is some(stored)
         and open_for_rules(stored).settles(bone_id, request))
   }
+}
+
+pub fn casts_stay(before: State, after: State) -> Bool {
+  after.lines.all_changes(before.lines, (_, was, now) => {
+    now is some(line) and line.keeps_casts_of(was else Line())
+  })
+}
+
+pub fn history_stays(before: State, after: State) -> Bool {
+  after.history.all_old_rows(before.history, _ => false)
+}
+
+// ## For `State.invariants`
+
+// Every line starts out empty, so a line that's never the first to break this always keeps it.
+pub fn nobody_is_left_waiting(before: State, after: State) -> Bool {
+  after.lines.all_changes(before.lines, (_, was, now) => {
+    (now else Line()).has_no_needless_wait() or not (was else Line()).has_no_needless_wait()
+  })
 }

@@ -63,100 +63,13 @@ pub State is saved_state.Stored {
   // This runs after every change, whichever mutation, job or sign-up made it. If a rule is broken,
   // nothing is saved. state.tests breaks each one on purpose.
   fn rules(before: State, after: State, edit tx: saved_state.Tx) {
-    // A new table won't compile until it's listed here. Give it a rule, or write `name: _`.
-    State { names, specimens, lines: _, orders: _, history, baskets } = after
+    // A new table won't compile until it's listed here, as a reminder to give it some rules below.
+    State { names: _, specimens: _, lines: _, orders: _, history: _, baskets: _ } = after
 
-    is_staff = tx.role >= Role.preparator.rank()
-
-    only_own_name = names.all_changes(before.names, (member_id, _, _) => member_id == tx.user_id)
-    tx.guard_rule("only staff can set someone else's name", only_own_name or is_staff)
-
-    tx.guard_rule(
-      "a customer only orders so many items in a day",
-      rules.orders_are_paced(before, after, tx.now),
-    )
-
-    only_own_basket = baskets.all_changes(before.baskets, (customer_id, _, basket) => {
-      customer_id == tx.user_id and (basket is none or basket?.owner == customer_id)
-    })
-
-    kept_baskets = tx.keeps_rule("only its owner changes a basket", only_own_basket)
-    proved require kept_baskets
-
-    catalog_is_kept =
-      specimens.all_changes(before.specimens, (_, _, specimen) => is_staff and specimen is not none)
-    kept_catalog = tx.keeps_rule("only staff change a bone, and none is removed", catalog_is_kept)
-    proved require kept_catalog
-
-    kept_pours =
-      tx.keeps_rule("a recorded pour is never changed or removed", rules.pours_stay(before, after))
-    proved require kept_pours
-
-    kept_promises = tx.keeps_rule(
-      "an accepted cast only leaves a mold that has worn",
-      rules.promises_stay(before, after),
-    )
-    proved require kept_promises
-
-    kept_fewest = tx.keeps_rule(
-      "a mold that wears pushes off no more casts than it has to",
-      rules.fewest_are_shed(before, after),
-    )
-    proved require kept_fewest
-
-    kept_others = tx.keeps_rule(
-      "a customer never changes a mold or sets back another's cast",
-      is_staff or rules.others_are_spared(before, after, tx.user_id),
-    )
-    proved require kept_others
-
-    kept_owners = tx.keeps_rule(
-      "only its customer places an order, and only they or staff change it",
-      rules.orders_stay_with_owners(before, after, tx.user_id, is_staff),
-    )
-    proved require kept_owners
-
-    kept_terms = tx.keeps_rule(
-      "an order keeps its terms, and is closed only once",
-      rules.orders_are_only_closed(before, after),
-    )
-    proved require kept_terms
-
-    kept_marks = tx.keeps_rule(
-      "only staff mark an order as urgent, or take the mark off",
-      is_staff or rules.marks_stay(before, after),
-    )
-    proved require kept_marks
-
-    kept_parcels = tx.keeps_rule(
-      "only staff send a cast, and only one that was made for that order",
-      rules.only_made_casts_are_sent(before, after, is_staff),
-    )
-    proved require kept_parcels
-
-    kept_sets = tx.keeps_rule(
-      "no parcel leaves behind part of an order that's to be sent together",
-      rules.sets_go_whole(before, after),
-    )
-    proved require kept_sets
-
-    kept_requests = tx.keeps_rule(
-      "an order's cast is never dropped or given to another",
-      rules.requests_stay(before, after),
-    )
-    proved require kept_requests
-
-    kept_casts = tx.keeps_rule(
-      "only staff take a cast off the site",
-      is_staff or rules.casts_stay(before, after),
-    )
-    proved require kept_casts
-
-    kept_history = tx.keeps_rule(
-      "an order's history is only added to",
-      history.all_old_rows(before.history, _ => false),
-    )
-    proved require kept_history
+    account_rules(before, after, edit tx)
+    bone_and_mold_rules(before, after, edit tx)
+    order_rules(before, after, edit tx)
+    bookkeeping_rules(before, after, edit tx)
   }
 
   // These are true of all the rows. A release also tests them on the rows that it starts with.
@@ -182,4 +95,108 @@ fn enforce_audit(before: State, after: State, edit checks: saved_state.Checks) {
 
   is_audited = before.orders.size() > 0 or ledger.audit(after)
   checks.guard_rule("the orders and the lines agree", is_audited)
+}
+
+// ## The rules, by subject
+// rules.stet has the test for each. They're all checked as the server runs, and each one that has a
+// `proved require` is also proved of every mutation.
+
+fn is_staff(tx: saved_state.Tx) -> Bool { tx.role >= Role.preparator.rank() }
+
+fn account_rules(before: State, after: State, edit tx: saved_state.Tx) {
+  tx.guard_rule(
+    "only staff can set someone else's name",
+    is_staff(tx) or rules.only_own_name_changes(before, after, tx.user_id),
+  )
+
+  tx.guard_rule(
+    "a customer only orders so many items in a day",
+    rules.orders_are_paced(before, after, tx.now),
+  )
+
+  kept_baskets = tx.keeps_rule(
+    "only its owner changes a basket",
+    rules.only_own_basket_changes(before, after, tx.user_id),
+  )
+  proved require kept_baskets
+}
+
+fn bone_and_mold_rules(before: State, after: State, edit tx: saved_state.Tx) {
+  kept_catalog = tx.keeps_rule(
+    "only staff change a bone, and none is removed",
+    rules.bones_stay(before, after, is_staff(tx)),
+  )
+  proved require kept_catalog
+
+  kept_pours =
+    tx.keeps_rule("a recorded pour is never changed or removed", rules.pours_stay(before, after))
+  proved require kept_pours
+
+  kept_promises = tx.keeps_rule(
+    "an accepted cast only leaves a mold that has worn",
+    rules.promises_stay(before, after),
+  )
+  proved require kept_promises
+
+  kept_fewest = tx.keeps_rule(
+    "a mold that wears pushes off no more casts than it has to",
+    rules.fewest_are_shed(before, after),
+  )
+  proved require kept_fewest
+
+  kept_others = tx.keeps_rule(
+    "a customer never changes a mold or sets back another's cast",
+    is_staff(tx) or rules.others_are_spared(before, after, tx.user_id),
+  )
+  proved require kept_others
+}
+
+fn order_rules(before: State, after: State, edit tx: saved_state.Tx) {
+  kept_owners = tx.keeps_rule(
+    "only its customer places an order, and only they or staff change it",
+    rules.orders_stay_with_owners(before, after, tx.user_id, is_staff(tx)),
+  )
+  proved require kept_owners
+
+  kept_terms = tx.keeps_rule(
+    "an order keeps its terms, and is closed only once",
+    rules.orders_are_only_closed(before, after),
+  )
+  proved require kept_terms
+
+  kept_marks = tx.keeps_rule(
+    "only staff mark an order as urgent, or take the mark off",
+    is_staff(tx) or rules.marks_stay(before, after),
+  )
+  proved require kept_marks
+
+  kept_parcels = tx.keeps_rule(
+    "only staff send a cast, and only one that was made for that order",
+    rules.only_made_casts_are_sent(before, after, is_staff(tx)),
+  )
+  proved require kept_parcels
+
+  kept_sets = tx.keeps_rule(
+    "no parcel leaves behind part of an order that's to be sent together",
+    rules.sets_go_whole(before, after),
+  )
+  proved require kept_sets
+}
+
+fn bookkeeping_rules(before: State, after: State, edit tx: saved_state.Tx) {
+  kept_requests = tx.keeps_rule(
+    "an order's cast is never dropped or given to another",
+    rules.requests_stay(before, after),
+  )
+  proved require kept_requests
+
+  kept_casts = tx.keeps_rule(
+    "only staff take a cast off the site",
+    is_staff(tx) or rules.casts_stay(before, after),
+  )
+  proved require kept_casts
+
+  kept_history =
+    tx.keeps_rule("an order's history is only added to", rules.history_stays(before, after))
+  proved require kept_history
 }
