@@ -136,7 +136,7 @@ pub fn sets_go_whole(before: State, after: State) -> Bool {
   })
 }
 
-// ## Bookkeeping
+// ## Casts
 
 // A request stays on the line, for the same item, until its cast is sent or that item is canceled.
 pub fn requests_stay(before: State, after: State) -> Bool {
@@ -159,6 +159,8 @@ pub fn casts_stay(before: State, after: State) -> Bool {
     now is some(line) and line.keeps_casts_of(was else Line())
   })
 }
+
+// ## History
 
 pub fn history_stays(before: State, after: State) -> Bool {
   after.history.all_old_rows(before.history, _ => false)

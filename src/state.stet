@@ -69,7 +69,13 @@ pub State is saved_state.Stored {
     account_rules(before, after, edit tx)
     bone_and_mold_rules(before, after, edit tx)
     order_rules(before, after, edit tx)
-    bookkeeping_rules(before, after, edit tx)
+    cast_rules(before, after, edit tx)
+
+    // Keep one rule here. A function only leaves its helpers' `proved require` lines to each
+    // mutation if it has such a line of its own.
+    kept_history =
+      tx.keeps_rule("an order's history is only added to", rules.history_stays(before, after))
+    proved require kept_history
   }
 
   // These are true of all the rows. A release also tests them on the rows that it starts with.
@@ -183,7 +189,7 @@ fn order_rules(before: State, after: State, edit tx: saved_state.Tx) {
   proved require kept_sets
 }
 
-fn bookkeeping_rules(before: State, after: State, edit tx: saved_state.Tx) {
+fn cast_rules(before: State, after: State, edit tx: saved_state.Tx) {
   kept_requests = tx.keeps_rule(
     "an order's cast is never dropped or given to another",
     rules.requests_stay(before, after),
@@ -195,8 +201,4 @@ fn bookkeeping_rules(before: State, after: State, edit tx: saved_state.Tx) {
     is_staff(tx) or rules.casts_stay(before, after),
   )
   proved require kept_casts
-
-  kept_history =
-    tx.keeps_rule("an order's history is only added to", rules.history_stays(before, after))
-  proved require kept_history
 }
