@@ -14,7 +14,7 @@ pub fn save_line(edit db: State, edit tx: Tx, bone_id: Str, line: Line) {
   earlier = db.lines.get(bone_id) else Line()
   for (order, quality, shift), count in line.shifts_since(earlier) {
     invariant identical(db.orders, old db.orders) and identical(db.lines, old db.lines)
-    invariant keeps_the_rest(old db, db)
+    invariant keeps_other_tables(old db, db)
 
     casts = mention(db, ItemKey { bone_id, quality }, count)
     add(edit db, edit tx, order, :shifted(shift, count), [casts])
@@ -41,11 +41,11 @@ pub fn add(edit db: State, edit tx: Tx, order: Int, happening: Happening, mentio
 pub spec fn saves_only(before: State, after: State, bone_id: Str, line: Line) -> Bool {
   identical(after.lines.row(bone_id), some(line))
     and after.lines.differs_only_at(before.lines, bone_id)
-    and keeps_the_rest(before, after)
+    and keeps_other_tables(before, after)
 }
 
 // Apart from the lines and the orders, only the history has changed.
-pub spec fn keeps_the_rest(before: State, after: State) -> Bool {
+pub spec fn keeps_other_tables(before: State, after: State) -> Bool {
   identical(after, State {
     ..before,
     lines: after.lines,

@@ -14,17 +14,22 @@ spec fn is_priced_from(items: Map<ItemKey, Item>, basket: Basket, db: State) -> 
 
 // The lines may have gained requests, and are otherwise as they were.
 spec fn only_adds(before: State, after: State) -> Bool {
-  identical(after.orders, before.orders) and keeps_the_rest(before, after) and every bone_id: Text {
-    (earlier, later) = (line_of(before, bone_id), line_of(after, bone_id))
-    later.only_adds_to(earlier) and later.has_same_casts_as(earlier)
-  }
+  identical(after.orders, before.orders)
+    and history.keeps_other_tables(before, after)
+    and keeps_lines_served(before, after)
+    and every bone_id: Text {
+      (earlier, later) = (line_of(before, bone_id), line_of(after, bone_id))
+      later.only_adds_to(earlier) and later.has_same_casts_as(earlier)
+    }
 }
 
 // On the lines, nothing differs but that order's marks.
 spec fn only_marks(before: State, after: State, number: Int) -> Bool {
-  keeps_the_rest(before, after) and every bone_id: Text {
-    line_of(after, bone_id).only_marks(number, line_of(before, bone_id))
-  }
+  history.keeps_other_tables(before, after)
+    and keeps_lines_served(before, after)
+    and every bone_id: Text {
+      line_of(after, bone_id).only_marks(number, line_of(before, bone_id))
+    }
 }
 
 // The one order has had casts sent or canceled, and nobody else is any worse off.
@@ -34,7 +39,8 @@ spec fn winds_down(before: State, after: State, was: FoundOrder, now: FoundOrder
     and was.order.can_become(now.order)
     and now.is_saved_in(after)
     and after.orders.differs_only_at(before.orders, was.number)
-    and keeps_the_rest(before, after)
+    and history.keeps_other_tables(before, after)
+    and keeps_lines_served(before, after)
     and (not is_balanced(before) or is_balanced(after))
     and every bone_id: Text {
       (earlier, later) = (line_of(before, bone_id), line_of(after, bone_id))
@@ -64,8 +70,9 @@ spec fn only_cancels(before: State, after: State, was: FoundOrder, now: FoundOrd
   }
 }
 
-spec fn keeps_the_rest(before: State, after: State) -> Bool {
-  history.keeps_the_rest(before, after) and every bone_id: Text {
+// No line has been removed, and none has begun to keep anyone waiting needlessly.
+spec fn keeps_lines_served(before: State, after: State) -> Bool {
+  every bone_id: Text {
     (before.lines.row(bone_id) is none or after.lines.row(bone_id) is not none)
       and (line_of(after, bone_id).has_no_needless_wait()
         or not line_of(before, bone_id).has_no_needless_wait())

@@ -58,6 +58,8 @@ export mutation place(
     sending: checkout.sending,
   }
 
+  // It's booked before any objection is looked for, since that's the sure way to learn how many of
+  // its casts would wait, where one item can take another's room. A refusal undoes the booking.
   db.orders.insert(number, seal(tx.user_id, order))
   book(edit db, edit tx, number, order)
   proof ledger.placing_keeps_balance(old db, db, number, order)
