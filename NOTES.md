@@ -1,5 +1,7 @@
 # Notes
 
+[README.md](README.md) says what the words mean.
+
 ## Rules that must always hold
 
 **Urgent orders**, below, has three more.
@@ -54,7 +56,7 @@
 
 - An item is 1 to 30 casts of one bone at one quality, and a basket or an order has up to 10 items. Adding the same bone and quality again raises that item's quantity, and going past either limit is refused.
 - A customer may have 40 items open, and may place 100 in any 24 hours, counting those that they cancel. A basket that would pass either is refused whole. So one account can hold 1,200 casts, which may be every sharp one.
-- Anyone can order study quality, with nobody's approval. The preparator sees who ordered and why.
+- Anyone can join and order study quality, with nobody's approval. The preparator sees who ordered and why.
 - A basket shows today's prices, and how many of each item's casts would wait. If it has a bone at both qualities, the study item takes its places first.
 - A quantity shows as it was last chosen while that's being saved, and the order can't be placed until it has been. If it can't be saved, it goes back to the saved quantity, with a notice.
 - The delivery form starts with the last order's school or museum and address, no note, and "Send as they're made". It stays as the customer left it while they move about the app, reload or empty the basket, and then offers "Discard", which starts the form afresh. It's kept on that device only, until they sign out or place an order from anywhere.
@@ -66,7 +68,6 @@
 
 Here each item counts as an order of its own, and is as old as the order that it's in.
 
-- A mold has 1 to 200 casts. A new one saves all of its sharp casts, and those that nobody has ordered by their turn are poured for the drawer, where they wait for a study order. If the preparator releases them, display orders may have those that are unclaimed.
 - A mold is poured for study orders, then for any saved casts that nobody has claimed, and then for display orders. Within each kind the oldest order goes first. So an accepted cast's number can change while it keeps its mold.
 - "Pour next" lists the molds whose next cast is for study ahead of the rest, and each of those groups by the mold's oldest order. A tie goes to the bone and then the mold that was listed first.
 - An order takes a suitable cast from the drawer if there is one, and otherwise goes on the mold with room that has the fewest sharp casts left. A display order takes a soft cast before a sharp one. In a tie, it's the cast that has been in the drawer longest, or the oldest mold.
@@ -75,7 +76,7 @@ Here each item counts as an order of its own, and is as old as the order that it
 - A cast that breaks, or was recorded as good by mistake, is written off, and its order gets another. That pushes nobody off, so if there's no room it waits, however old or urgent its order is. A pour that never happened is made up for by raising the mold's numbers.
 - The preparator can retire a mold or lower its numbers, after being shown how many casts that pushes off. Bringing a mold back doesn't undo retiring it, since its casts are then shared out afresh, to study orders first.
 - Releasing a mold gives its sharp casts in the drawer at once to display orders that are booked or waiting, and saving again doesn't bring them back. The dialog says beforehand how many would leave, and keeps that count up to date. If more would leave than it showed when Save was pressed, the preparator is asked again.
-- A mold with no casts left takes no pours until the preparator raises its numbers or brings it out of retirement. One that outlasts 200 has to be listed again.
+- A mold has 1 to 200 casts, and one that outlasts 200 has to be listed again. With no casts left, it takes no pours until the preparator raises its numbers or brings it out of retirement.
 - The sharp limit can be moved across failed pours and casts that are still to come, but not across a good pour. So if a cast is sharper or softer than expected, revise the mold before recording it.
 - Saving can't be turned on, or the sharp limit raised, if that would push off a display order that would otherwise keep its place, even when the mold's numbers are lowered at the same time.
 

@@ -1,55 +1,77 @@
 # Casts Left in the Mold
 
-An order book for a fossil site that sells casts of marsupial bones from rubber molds that wear out. Schools and museums fill a basket with bones at study or display quality, order it as one set, and see which cast of which mold is theirs, or that they must wait for a new one. The preparator lists bones and molds, records every pour, sends what's made, and can mark an order as urgent so that it's poured first. Each mold's sharp early casts are saved for research. [NOTES.md](NOTES.md) has the rules.
+This web app is the order book of a fossil site that sells casts of extinct marsupials' bones to schools and museums. The casts come from rubber molds, which wear out. The app tells each customer which cast of which mold will be theirs, or that they must wait for a new mold. It tells the preparator, who makes the casts, what to pour and what to send.
 
-## Starting it
+## The words that it uses
+
+- A **mold** is expected to give a certain number of casts, which are numbered from 1. Each **pour** uses up one of them, even if it fails.
+- A mold's first few casts are **sharp**, which means that they're fine enough to measure. The last of those is its **sharp limit**, and the casts after that are **soft**.
+- A **study** order is for research, and has to have sharp casts. A **display** order is for a classroom or a gallery, and soft casts will do.
+- A new mold's sharp casts are **saved** for research, so display orders can't have them unless the preparator **releases** them.
+- The **drawer** holds good casts that belong to no order. A saved cast that nobody has ordered is poured for the drawer, and waits there for a study order.
+- An **item** is some casts of one bone, for study or for display. A customer puts items in a basket, and places that as one order.
+- A cast is **accepted**, or booked, once it has a place on a mold. Otherwise it **waits** for a new one. A mold's **sequence** says whose cast each pour will be.
+- **Staff** are the preparators and the admins. They can mark an order as **urgent** so that it's poured first, and **write off** a cast that breaks.
+
+[NOTES.md](NOTES.md) has the rules in full.
+
+## A first order
+
+You need Stet 56. Start the server from this folder, which keeps what it saves in data/. The numbers below are for a server that has nothing saved yet.
 
     ADMIN_EMAIL=you@example.com ADMIN_PASSWORD=a-long-password stet run --watch
 
-Open http://127.0.0.1:8081, sign in, and list a bone and its first mold on the Bench. Anyone can join as a customer, with a code that's mailed to them, and `stet run` prints the mail. An admin makes someone a preparator under People. Admins can demote or disable each other.
+1. **Sign in as the admin.** Once the terminal says "Open http://127.0.0.1:8081", go there and press "Sign in". Use the address and the password above. You arrive at the Bench, which is the preparator's screen.
+2. **List a bone.** Press "List a bone". Name it Jaw, of the species Diprotodon optatum, with a study price of 120 and a display price of 40, and press "Save".
+3. **List its mold.** Press "New mold", enter 8 expected casts and 5 sharp casts, and press "List the mold". It shows "8 casts left, 5 sharp".
+4. **Join as a customer.** Open the same address in a private window, and press "Sign in" and then "Create an account". Enter ann@example.com, a name and a password, and press "Join". No mail is sent, so copy the code from the terminal, and press "Join" again. The catalog shows 5 jaws available for study and 3 for display.
+5. **Order two for study.** Open the jaw, choose "Study", enter 2 and press "Add to basket". The basket says "None would wait", and the total is $240.00. Enter Naracoorte High and 1 Cave Road, and press "Place order". Order 1001 is accepted, and "Show casts" lists casts 1 and 2 of Mold 1.
+6. **Pour them.** In the admin's window, open the Bench, where "Pour next" has "Jaw · Mold 1, cast 1". Press "Record pour", choose "Good" and press "Record". Record the second pour as "Failed", and the third as "Good".
+7. **Send them.** Under "Casts to send", open "Naracoorte High (1001)" and press "Send 2 casts". The packing slip lists casts 1 and 3, since cast 2 failed. Press "Mark as sent", and the order shows "Sent".
 
-`stet test` runs the tests, which need Node 22.15 or later, and Python 3.9 for `--scripts`, and `stet prove` checks the proofs.
+The catalog now shows 2 available for study and 3 for display. To let someone else do the pouring, make them a preparator under People.
 
 ## What's proved
 
-For the code that does the casting:
+`stet prove` checks the proofs. A line that's about one job, such as recording a pour or working out a sequence, is proved of the code that does that job. The others are proved of every change that the server can make, including any that's added later.
 
-- Recording a pour uses up exactly one cast of that mold, whether it's good or it fails. A good one adds just that cast to the site, and only sending a cast or writing it off takes it away.
+### The brief's three rules
+
+1. **Every pour uses up one of a mold's casts.** Recording a pour uses up exactly one cast of that mold, whether it's good or it fails. A recorded pour is never changed or removed.
+2. **A study order is never assigned a cast past the sharp limit,** whether that cast is still to be poured, made or sent. Moving the limit never makes a soft cast sharp, or a sharp one soft.
+3. **A new order never pushes another customer's accepted cast off its mold,** though that cast's number may change. An accepted cast only leaves its mold if a pour from that mold fails, or it's retired, or its numbers are lowered. Even then no more are moved than the mold can't hold, and a failed pour moves one at most.
+
+### Molds and casts
+
 - No mold is booked for more casts than it has left. Its sequence includes every booking once, gives no number twice, and gives no saved cast to a display order.
-- In that sequence, urgent casts go before those that aren't urgent. The exception is an urgent display cast that's past the sharp limit, which may follow study casts. Saved casts that nobody has ordered may also come before it.
-- A good pour goes to whoever the sequence had at that number, and costs nobody their place.
-- Adding an item leaves every earlier item's casts on the molds that they had.
-- Revising a mold never pushes a display order off by saving more casts for research, and is only refused for a reason that's true.
-
-For placing an order:
-
-- An order that's placed has every item that was in its customer's basket and no other, each at its quantity and at its bone's price then. Picking the study or the display price for an item is only tested, and so is that a refusal saves nothing.
-
-For revising a mold:
-
-- Display orders get no more of the drawer's sharp casts than the count that's sent with the revision. That's checked on every call, and a revision that would give more is refused. That the dialog shows the right count, and sends the one that it shows, is only tested.
-
-For marking an order as urgent, or taking the mark off:
-
-- It changes that order's mark and nothing else in any order, so none costs any more or less. Everyone is owed what they were, and keeps their made casts and their molds.
-
-For every mutation, including any that's added later:
-
-- A study order never has a cast past the sharp limit, whether it's still to be poured, made or sent.
+- Recording a good pour adds just that cast to the site, gives it to whoever the sequence had at that number, and costs nobody their place.
 - Every cast that's with an order, in the drawer or sent was recorded as a good pour, and is in just one of those places. No two items have the same one.
-- Until an item is canceled, what it has been sent and what it's still owed add up to its quantity, in its own bone and quality. A canceled item is owed nothing, and none is sent more than it asked for.
-- An item is owed each cast until that's sent or the item is canceled. A cast that has been made for it stays with it until then, unless it's written off.
-- Only staff send a cast, and only to the item that it was made for. What's sent stays sent.
-- While an order is to be sent together, a parcel leaves it owed nothing. That's checked on every call, and a parcel that would leave something behind is refused.
-- An accepted cast is only moved off its mold, to another or to the waiting list, if a pour from that mold fails, or it's retired, or its numbers are lowered. Even then no more are moved than the mold can't hold, and a failed pour moves one at most.
 - Nobody waits while the drawer has a cast that they may have, or a mold has room for one more of theirs. So an order is accepted as far as there's room.
-- A recorded pour is never changed or removed, and nor is an order's history. Moving the sharp limit never makes a soft cast sharp, or a sharp one soft.
-- A customer can't change a bone or a mold, take away another customer's cast, or push it off its mold, though its number there may change. Only staff can take any cast off the site, even a spare.
-- An order is placed in its customer's own name, and only they or staff can change it. It never gains or loses an item, and their prices and quantities never change. It can stop being sent together but never start, and nothing about an item or an order changes once that's closed.
-- Only staff mark an order as urgent or take the mark off, and a customer can't place an order that has it. The mark covers every cast that the order is owed, and no other.
-- Only its owner changes a basket.
+- Revising a mold never pushes a display order off by saving more casts for research, and the casting code only refuses a revision for a reason that's true.
+- Revising a mold gives display orders no more of the drawer's sharp casts than the count that's sent with the revision. That's checked on every call, and a revision that would give more is refused.
 
-For privacy:
+### Orders
+
+- Placing an order gives it every item that was in its customer's basket and no other, each at its quantity and at its bone's price then.
+- An order never gains or loses an item, and their prices and quantities never change. Nothing about an item or an order changes once that's closed, and an order's history is only added to.
+- Until an item is canceled, what it has been sent and what it's still owed add up to its quantity, in its own bone and quality. A canceled item is owed nothing, and none is sent more than it asked for.
+- A cast that has been made for an item stays with it until it's sent or written off, or the item is canceled. It's only sent to that item, and then stays sent.
+- An order can stop being sent together, but can never start. Until it stops, a parcel leaves it owed nothing. That's checked on every call, and a parcel that would leave something behind is refused.
+
+### Urgent orders
+
+- In a mold's sequence, urgent casts go before those that aren't urgent. The exception is an urgent display cast that's past the sharp limit, which may follow study casts. Saved casts that nobody has ordered may also come before it.
+- Marking an order, or taking the mark off, changes nothing else in any order, so none costs any more or less. Everyone is owed what they were, and keeps their made casts and their molds.
+- The mark covers every cast that the order is owed, and no other.
+
+### Who may do what
+
+- A customer can't change a bone or a mold, or take away another customer's cast.
+- Only staff send a cast, or take one off the site in any other way, even from the drawer.
+- Only staff mark an order as urgent or take the mark off, and a customer can't place an order that has it.
+- An order is placed in its customer's own name, and only they or staff can change it. Only its owner changes a basket.
+
+### Privacy
 
 - The one function that opens a saved order or its history for a screen does so only for its customer or for staff. Any of the server's code can still find whose an order is, when it was placed, and how many items it has and has open.
 - The catalog, and the page of any order that a customer asks for, give away nothing of who placed someone else's order, or of its address, note or prices. That order's number, casts and urgent mark are also kept with the molds, and this proof leaves those out, along with its history.
@@ -60,35 +82,38 @@ The proofs take Stet's store on trust, and say nothing of a call that panics or 
 ## What's checked as it runs
 
 - Only staff can set someone else's name, and nobody orders more than 100 items in a day. Those are checked at each change, and aren't proved.
-- The proofs don't cover rows that another release saved. So when a release starts on such rows, it checks that no cast is in two places, that the orders agree with what's owed, sent and urgent, and that nobody waits needlessly. If they don't pass, it doesn't start. It's proved that this audit is enforced: on any rows that get through it, the orders and the casts agree.
+- The proofs don't cover rows that another release saved. So when a release starts on such rows, it checks that no cast is in two places, that the orders agree with what's owed, sent and urgent, and that nobody waits needlessly. If they don't pass, it doesn't start. It's proved that the orders and the casts agree in any rows that get through that check.
 
 ## What's only tested
 
-- Who goes first, including the oldest among urgent orders and an order's study item before its display item, which mold or spare cast an order gets, who gets what comes free, and which order is the one that's pushed off, whether or not any is urgent.
-- How many casts the catalog says are available and a basket says would wait, that a basket reserves nothing and empties when it's ordered, and that saved casts in the drawer are kept from display orders.
-- That each mutation accepts a fair request and passes on what was asked for, and that the order page and the bench show the sequence's numbers.
-- The rest of privacy: that no screen or call shows another customer's order number, urgent mark or history, and that the other screens and calls give away nothing of their order or basket. Anyone can see the colors on a mold's strip, and a customer sees their own numbers move.
-- That another customer's id or order number, typed as an order's institution, address or note, gives away and changes nothing of theirs.
-- The limit of 40 open items, and that an order, a pour, a parcel or a cancel is stopped if what the person saw has changed.
-- That a parcel for an order that's sent as it's made takes every made cast, and that a cancel covers just the items that were asked for.
-- That orders saved before there were baskets keep their numbers, places, prices and history.
-- That the delivery form and the quantities stay as the customer chose them, on random trips round the app and on a bad link, and that the order then has them.
-- The sequence of "Pour next", and that marking an order never drops one of its molds there.
-- That typed text can't change how the app's own words and numbers read. The tests look for any character that could, on every screen that shows such text, apart from the brief welcome after signing in. How a browser then lays it out was only checked by hand.
-- Totals and statuses, the emails and their order, and everything on the page, such as which orders "Casts to send" lists. How the packing slip comes out on paper was only checked by hand.
+`stet test` runs the tests, which need Node 22.15 or later. With `--scripts` it also runs the built server, for which it needs Python 3.9. The following are tested, and aren't proved.
 
-src/casting/plain.tests is a slow, plain version of the rules, which shares no logic with the code. src/casting/model.tests compares the two on random lives of a bone, and src/server_model.tests plays such lives of two bones, with orders of several items, through the real server. src/state.tests and src/ledger.tests break the rules on purpose. The other .tests files mostly drive the real server and page as several people, with races, lost replies, restarts and a mail relay that fails. The scripts in test/ run the built server on the largest order and the fullest drawer, and on data from before there were baskets.
+- **Turns.** The tests check who goes first, which mold or spare cast an order gets, who gets what comes free, and whose cast is pushed off, with and without urgent orders. They also check that saved casts in the drawer are kept from display orders.
+- **Requests.** They check that the server accepts each fair request and does what was asked, that an item gets the price for its own quality, and that a refusal saves nothing. An order, a pour, a parcel or a cancel is stopped if what the person saw has changed, and nobody has more than 40 items open.
+- **The basket.** They check that it reserves nothing, says how many casts would wait, and empties when it's ordered. The delivery form and the quantities stay as the customer chose them, on random trips round the app and on a bad link, and the order then has them.
+- **Sending and canceling.** They check that a parcel for an order that's sent as it's made takes every made cast, and that a cancel covers just the items that were asked for.
+- **What's shown.** They check the totals, the statuses, the emails and everything on the page. That includes the catalog's counts, the casts' numbers, "Casts to send", and the count that a revision's dialog shows and sends. It includes "Pour next" too, and that marking an order never drops one of its molds there.
+- **The rest of privacy.** They check that no screen or call shows another customer's order number, urgent mark or history, or anything else of their order or basket. Typing another's id or order number as an institution, an address or a note gives away and changes nothing of theirs. Anyone can see which of a mold's casts are booked, and at which quality.
+- **Typed text.** They look for any character that could change how the app's own words and numbers read, on every screen that shows typed text, apart from the brief welcome after signing in.
+- **Old data.** They check that orders saved before there were baskets keep their numbers, places, prices and history.
+
+How a browser lays out right-to-left text, and how the packing slip comes out on paper, were only checked by hand.
 
 ## Finding your way
 
-- **src/casting/** is the heart of it, and has no server in it. Start at line.stet.
-- **src/state.stet** has what's saved and its rules, **src/ledger.stet** ties each item of an order to its bone's line, **src/orders.stet** places, marks, sends and cancels orders, and **src/access.stet** says who may see what. Most other files in src/ export what the screens call.
-- **site/src/** is the page, with the preparator's screens in bench/. **share/** has the types that both sides use, and text_direction.stet there makes people's text safe to show among the app's own.
+- **src/casting/** works out who gets which cast, and has no server in it. Start at line.stet.
+- **src/state.stet** has what's saved and its rules, and **src/ledger.stet** ties each item of an order to its bone's casts. **src/orders.stet** places, marks, sends and cancels orders, and **src/access.stet** says who may see what. Most other files in src/ export what the screens call.
+- **site/src/** is the page, and the preparator's screens are in its folder bench/.
+- **share/** has what both sides use, such as the limits on ordering and the words for an item.
+- **The .tests files** in src/ each have one subject. Most drive the real server and page as several people, with races, lost replies, restarts and a mail relay that fails. state.tests and ledger.tests break the rules on purpose.
+- **src/casting/plain.tests** is a slow, plain version of the rules, which shares no logic with the code. model.tests beside it compares the two on random lives of a bone, and src/server_model.tests plays such lives through the real server.
+- **test/** has the scripts that run the built server, on the largest order, on the fullest drawer and on old data.
 
-The page uses Stet's look, data tables, drafts, dialogs, toasts and tooltips. It leaves out extra/sortable, since the rules decide the sequence and nobody may drag it, extra/data_table for the basket and the packing slip, which are plain lists with nothing to sort or page, and uploads, since each bone has a built-in drawing and no photo.
+The page uses Stet's look, data tables, drafts, dialogs, toasts and tooltips. It leaves out extra/sortable, since the rules decide the sequence and nobody may drag it. The basket and the packing slip don't use extra/data_table, since they have nothing to sort or page. There are no uploads, since each bone has a built-in drawing and no photo.
 
 ## Putting it online
-Stet's pages are experimental. Run `stet accept` whenever the saved types change. Orders from before there were baskets are upgraded as they're read, and those from before there was an urgent mark aren't urgent. Going back to a release without either takes a backup from before the upgrade.
+
+Stet's pages are experimental. Run `stet accept` whenever the saved types change. An order from before there were baskets is read as one item that's sent as it's made, and one from before there was an urgent mark isn't urgent. Going back to a release without either takes a backup from before the upgrade.
 
 For a hosting service, run `stet release --verify --target x86_64-linux-gnu` and then `stet deploy docker`, which adds a Dockerfile and out/backup. Ship everything in out/, and give it these settings. `stet doc DEPLOY BACKUPS` has the rest.
 - HOST=0.0.0.0 serves other machines, and PORT is 8080 by default. HOSTS lists the names that people call it by, separated by commas, such as notes.example.com or a router's nas.lan or nas.fritz.box. The server refuses any other, apart from an address or a local name such as localhost.
