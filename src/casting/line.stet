@@ -123,9 +123,10 @@ pub fn Line.has_cast(self, cast: Cast) -> Bool { holders(@requests, @drawer, cas
 // Whether the cast came out good, and sharp enough for this quality, wherever it is now.
 pub fn Line.is_fit_for(self, cast: Cast, quality: Quality) -> Bool { is_fit(@molds, cast, quality) }
 
-// How many casts the item is still owed.
+// How many casts the item is still owed. Claims use this to judge code that calls `is_for`, so it
+// doesn't call that itself.
 pub fn Line.owed_to(self, order: Int, quality: Quality) -> Size {
-  @requests.count((_, request) => request.is_for(order, quality))
+  @requests.count((_, request) => request.order == order and request.quality == quality)
 }
 
 pub fn Line.places_of(self, order: Int, quality: Quality) -> List<Place> {
